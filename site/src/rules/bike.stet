@@ -1,0 +1,123 @@
+// One bike, and the trips that it has made and will make.
+import json { Json }
+import ./sizing { Model }
+import ./trips { Day, DepotId, Trip }
+
+// The number that's painted on the frame.
+pub type BikeNumber = Int where 1 <= it <= 99_999, "Use a number from 1 to 99999."
+
+// A bike that isn't in service starts no trip from the day `since`.
+pub type Service = in_service | workshop(since: Day, back_on: Day) | retired(since: Day)
+
+pub fn Service.allows(self, day: Int) -> Bool {
+  match self {
+    :in_service => true
+    :workshop(since, back_on) => day < since or day >= back_on
+    :retired(since) => day < since
+  }
+}
+
+// The bike joined the fleet at `home`, on the day `added_on`.
+pub type Bike {
+  pub readonly model: Model,
+  pub readonly home: DepotId,
+  pub readonly added_on: Day,
+  pub readonly service: Service,
+  pub readonly trips: List<Trip>,
+}
+  // Each trip leaves from the depot where the one before it ended.
+  claim every at, trip in @trips {
+    trip.journey.from == if at == 0 { @home } else { @trips[at - 1].journey.to }
+  }
+  // No trip begins until every earlier one is over, and the whole cleaning time has passed.
+  // allow(slow-guard): A bike makes a few dozen trips in a year.
+  claim every later, trip in @trips {
+    every earlier in 0..later {
+      trip.journey.first > @trips[earlier].journey.last + @trips[earlier].journey.cleaning_days
+    }
+  }
+  claim every trip in @trips {
+    trip.journey.first >= @added_on and @service.allows(trip.journey.first)
+  }
+
+pub Bike is Json
+
+pub fn Bike.new(model: Model, home: DepotId, added_on: Day) -> Bike {
+  Bike { model, home, added_on, service: :in_service, trips: [] }
+}
+
+// Where the bike will be once all its trips are made.
+pub fn Bike.ends_at(self) -> DepotId { @trips.last()?.journey.to else @home }
+
+// The first day on which it's clean and free, after all its trips.
+pub fn Bike.ready_on(self) -> Int { @trips.last()?.journey.ready_on() else @added_on }
+
+pub fn Bike.can_make(self, trip: Trip) -> Bool {
+  trip.journey.from == @ends_at()
+    and trip.journey.first >= @ready_on()
+    and @service.allows(trip.journey.first)
+}
+
+// Adds a trip after all the others, or returns false if the bike can't make it.
+pub fn Bike.add_trip(edit self, trip: Trip) -> Bool {
+  claim result == (old self).can_make(trip)
+  claim @trips == if result { old @trips + [trip] } else { old @trips }
+  claim identical(self, Bike { ..old self, trips: @trips })
+
+  if not @can_make(trip) { return false }
+  @trips.push(trip)
+  true
+}
+
+// Drops all but the first `count` trips.
+pub fn Bike.keep_trips(edit self, count: Size) { @trips.truncate(count) }
+
+// Drops the trips that haven't started.
+pub fn Bike.release(edit self, today: Day) {
+  claim @trips.size <= (old @trips).size and @trips == (old @trips)[..@trips.size]
+  claim every at, trip in old @trips { (at < @trips.size) == trip.journey.has_started(today) }
+  claim identical(self, Bike { ..old self, trips: @trips })
+
+  @keep_trips(@trips.find_where(trip => not trip.journey.has_started(today)) else @trips.size)
+}
+
+// Returns false if one of the bike's trips starts while it would be out of service.
+pub fn Bike.set_service(edit self, service: Service) -> Bool {
+  if not @trips.all(trip => service.allows(trip.journey.first)) { return false }
+  @service = service
+  true
+}
+
+pub type Place = away(Trip) | cleaning(DepotId) | workshop(DepotId) | ready(DepotId) | not_in_fleet
+
+pub fn Bike.place_on(self, day: Day) -> Place {
+  // The bike is on each trip for all of its days, so two trips never share a day.
+  claim every trip in @trips {
+    if trip.journey.covers(day) { result == :away(trip) }
+  }
+
+  claim if result is :away(trip) { @trips.has(trip) and trip.journey.covers(day) }
+
+  // Between trips, it's at the depot where it was left, which is where the next trip leaves from.
+  claim if result is :ready(depot) | :cleaning(depot) | :workshop(depot) {
+    every at, trip in @trips {
+      is_next = trip.journey.first > day and (at == 0 or @trips[at - 1].journey.last < day)
+      is_latest =
+        trip.journey.last < day and (at + 1 == @trips.size or @trips[at + 1].journey.first > day)
+
+      (not is_next or trip.journey.from == depot) and (not is_latest or trip.journey.to == depot)
+    }
+  }
+
+  latest = @trips.last_where(trip => trip.journey.first <= day)
+  if latest is some(trip) and trip.journey.covers(day) { return :away(trip) }
+  if day < @added_on { return :not_in_fleet }
+
+  depot = latest?.journey.to else @home
+  if not @service.allows(day) {
+    return if @service is :retired(_) { :not_in_fleet } else { :workshop(depot) }
+  }
+
+  if latest is some(trip) and day < trip.journey.ready_on() { return :cleaning(depot) }
+  :ready(depot)
+}

@@ -1,0 +1,53 @@
+import ./trips { BookingId, Journey, RiderId, Seat, van_trip }
+
+const delft = DepotId(1)
+const gouda = DepotId(2)
+
+fn ride(from: DepotId, to: DepotId, first: Day, last: Day) -> Trip {
+  seat = Seat { booking: BookingId(first), rider: RiderId(1) }
+  Trip { journey: Journey { from, to, first, last, cleaning_days: 2 }, seat }
+}
+
+// The bike is ridden to Gouda on days 10 to 16, and is cleaned there on days 17 and 18.
+fn ridden_bike() -> Bike {
+  var bike = Bike(Model { kind: :city, frame: :m }, delft, 5)
+  expect bike.add_trip(ride(delft, gouda, 10, 16))
+  bike
+}
+
+test "a bike leaves only from where it was left, and only once it's clean" {
+  var bike = ridden_bike()
+  expect not bike.add_trip(ride(delft, gouda, 30, 36))
+  expect not bike.add_trip(ride(gouda, delft, 18, 24))
+  expect bike.add_trip(ride(gouda, delft, 19, 25))
+  expect bike.ends_at() == delft and bike.ready_on() == 28
+}
+
+test "a bike has a place on each day" {
+  var bike = ridden_bike()
+  expect bike.add_trip(van_trip(gouda, delft, 20))
+  expect bike.place_on(4) == :not_in_fleet
+  expect bike.place_on(9) == :ready(delft)
+  expect bike.place_on(10) is :away(_) and bike.place_on(16) is :away(_)
+  expect bike.place_on(17) == :cleaning(gouda) and bike.place_on(18) == :cleaning(gouda)
+  expect bike.place_on(19) == :ready(gouda)
+  expect bike.place_on(20) == :away(van_trip(gouda, delft, 20))
+  expect bike.place_on(21) == :ready(delft)
+}
+
+test "a bike makes no trip while it's in the workshop" {
+  var bike = ridden_bike()
+  expect not bike.set_service(:workshop(10, 25))
+  expect bike.set_service(:workshop(17, 25))
+  expect bike.place_on(24) == :workshop(gouda) and bike.place_on(25) == :ready(gouda)
+  expect not bike.add_trip(ride(gouda, delft, 24, 30))
+  expect bike.add_trip(ride(gouda, delft, 25, 31))
+}
+
+test "a trip can be released until the day that it starts" {
+  var bike = ridden_bike()
+  bike.release(10)
+  expect bike.trips.size == 1
+  bike.release(9)
+  expect bike.trips.is_empty()
+}
