@@ -1,7 +1,7 @@
 // One bike, and the trips that it has made and will make.
 import json { Json }
 import ./sizing { Model }
-import ./trips { Day, DepotId, Trip }
+import ./trips { Day, DepotId, Seat, Trip }
 
 // The number that's painted on the frame.
 pub type BikeNumber = Int where 1 <= it <= 99_999, "Use a number from 1 to 99999."
@@ -51,6 +51,8 @@ pub fn Bike.ends_at(self) -> DepotId { @trips.last()?.journey.to else @home }
 
 // The first day on which it's clean and free, after all its trips.
 pub fn Bike.ready_on(self) -> Int { @trips.last()?.journey.ready_on() else @added_on }
+
+pub fn Bike.carries(self, seat: Seat) -> Bool { @trips.any(trip => trip.seat == seat) }
 
 pub fn Bike.can_make(self, trip: Trip) -> Bool {
   trip.journey.from == @ends_at()

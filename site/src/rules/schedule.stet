@@ -1,0 +1,216 @@
+// The bikes and the bookings together. Only this file can put a rider on a bike or take one off.
+import json { Json }
+import ./bike { Bike, BikeNumber, Service }
+import ./booking { Booking, Rider }
+import ./sizing { Model }
+import ./trips { BookingId, Day, DepotId, Seat, Trip }
+
+pub type Schedule {
+  pub readonly bikes: Map<BikeNumber, Bike>,
+  pub readonly bookings: Map<BookingId, Booking>,
+}
+  // Every ride is for a rider who is booked on just that journey, and the bike fits them.
+  claim every _, bike in @bikes {
+    every trip in bike.trips { is_as_booked(trip, bike.model, @bookings) }
+  }
+  // No rider has two bikes.
+  claim every number, bike in @bikes {
+    every trip in bike.trips {
+      every other_number, other in @bikes {
+        if trip.seat is some(seat) and other.carries(seat) { other_number == number }
+      }
+    }
+  }
+
+fn is_as_booked(trip: Trip, model: Model, bookings: Map<BookingId, Booking>) -> Bool {
+  seat = trip.seat else return true
+  bookings.get(seat.booking) is some(booking) and is_ride_of(booking, trip, model)
+}
+
+fn is_ride_of(booking: Booking, trip: Trip, model: Model) -> Bool {
+  seat = trip.seat else return false
+  rider = booking.riders.get(seat.rider) else return false
+  trip.journey == booking.journey and rider.fits(model)
+}
+
+pub fn Schedule.new() -> Schedule { Schedule { bikes: Map(), bookings: Map() } }
+
+pub fn Schedule.rider(self, seat: Seat) -> read Rider? {
+  (try @bookings.get(seat.booking)).riders.get(seat.rider)
+}
+
+// Whether each trip that had started in `before` is still made by the same bike, with the same
+// rider, from the same depot on the same day. That leaves out the rides of the booking `except`.
+pub spec fn Schedule.keeps_started(self, before: Schedule, today: Day, except: BookingId?) -> Bool {
+  every number, bike in before.bikes {
+    every at, trip in bike.trips {
+      if trip.journey.first <= today and (except is none or trip.seat?.booking != except) {
+        @bikes.get(number) is some(now)
+          and at < now.trips.size
+          and starts_alike(now.trips[at], trip)
+      }
+    }
+  }
+}
+
+spec fn starts_alike(a: Trip, b: Trip) -> Bool {
+  a.seat == b.seat and a.journey.from == b.journey.from and a.journey.first == b.journey.first
+}
+
+// Returns false if the number is taken.
+pub fn Schedule.add_bike(
+  edit self,
+  number: BikeNumber,
+  model: Model,
+  at: DepotId,
+  today: Day,
+) -> Bool {
+  claim @keeps_started(old self, today, none)
+
+  if @bikes.has(number) { return false }
+  @bikes[number] = Bike(model, at, today)
+  true
+}
+
+// Returns false if the bike has ever left its depot, since that's history to keep.
+pub fn Schedule.remove_bike(edit self, number: BikeNumber, today: Day) -> Bool {
+  claim @keeps_started(old self, today, none)
+
+  bike = @bikes.get(number) else return false
+  if bike.trips.any(trip => trip.journey.has_started(today)) { return false }
+  _ = @bikes.swap_remove(number)
+  true
+}
+
+// Drops the bike's trips that haven't started. Returns false if one that has is in the way.
+pub fn Schedule.set_service(edit self, number: BikeNumber, service: Service, today: Day) -> Bool {
+  claim @keeps_started(old self, today, none)
+
+  edit bike = @bikes.get(number) else return false
+  bike.release(today)
+  bike.set_service(service)
+}
+
+// Drops every trip that hasn't started, so that they can be planned afresh.
+pub fn Schedule.release(edit self, today: Day) {
+  claim @keeps_started(old self, today, none)
+  claim identical(@bookings, old @bookings)
+
+  for _, edit bike in @bikes { bike.release(today) }
+}
+
+// Gives a bike its next rider. Returns false if that would break a rule.
+pub fn Schedule.assign(edit self, number: BikeNumber, seat: Seat) -> Bool {
+  claim every today: Day { @keeps_started(old self, today, none) }
+
+  booking = @bookings.get(seat.booking) else return false
+  rider = booking.riders.get(seat.rider) else return false
+  if @bikes.any((_, bike) => bike.carries(seat)) { return false }
+
+  trip = Trip { journey: booking.journey, seat }
+  edit bike = @bikes.get(number) else return false
+  rider.fits(bike.model) and bike.add_trip(trip)
+}
+
+// Moves a bike by van after its last trip. Returns false if it isn't free by then.
+pub fn Schedule.send_by_van(edit self, number: BikeNumber, to: DepotId, day: Day) -> Bool {
+  claim every today: Day { @keeps_started(old self, today, none) }
+
+  edit bike = @bikes.get(number) else return false
+  bike.add_trip(trips.van_trip(bike.ends_at(), to, day))
+}
+
+// Whether the booking's last day has passed. One that doesn't exist hasn't ended.
+pub fn Schedule.has_ended(self, id: BookingId, today: Day) -> Bool {
+  @bookings.get(id) is some(booking) and booking.journey.last < today
+}
+
+// Takes a rider's bike back, as if they had never left with it, and drops its later trips.
+pub fn Schedule.unassign(edit self, seat: Seat) {
+  claim every today: Day {
+    if not @has_ended(seat.booking, today) { @keeps_started(old self, today, seat.booking) }
+  }
+
+  for _, edit bike in @bikes {
+    if bike.trips.find_where(trip => trip.seat == seat) is some(at) { bike.keep_trips(at) }
+  }
+}
+
+// Adds or replaces a booking, or removes it if it's none. Each of its riders keeps their bike if
+// it can still make the journey, and the later trips of those bikes are dropped.
+pub fn Schedule.set_booking(edit self, id: BookingId, booking: Booking?) {
+  claim @bookings.get(id) == booking
+  claim every today: Day {
+    if not (old self).has_ended(id, today) {
+      @keeps_started(old self, today, id)
+        and if booking is some(now)
+            and (old @bookings).get(id) is some(was)
+            and now.leaves_as(was) {
+              @keeps_started(old self, today, none)
+            }
+    }
+  }
+
+  for _, edit bike in @bikes { follow(edit bike, id, booking) }
+  if booking is some(changed) { @bookings[id] = changed } else { _ = @bookings.swap_remove(id) }
+}
+
+// Brings one bike's trips into line with a booking that has changed.
+fn follow(edit bike: Bike, id: BookingId, booking: Booking?) {
+  spec was = old bike.trips
+  claim bike.model == old bike.model and bike.trips.size <= was.size
+  claim every at, trip in bike.trips {
+    trip.seat == was[at].seat
+      and if trip.seat?.booking == id {
+        booking is some(changed) and is_ride_of(changed, trip, bike.model)
+      } else {
+        trip == was[at]
+      }
+  }
+
+  claim every at, trip in was {
+    if was[..at].all(earlier => earlier.seat?.booking != id) {
+      if trip.seat?.booking != id or still_suits(booking, trip, bike.model) { at < bike.trips.size }
+    }
+  }
+
+  at = bike.trips.find_where(trip => trip.seat?.booking == id) else return
+  seat = bike.trips[at].seat
+  bike.keep_trips(at)
+
+  changed = booking else return
+  ride = Trip { journey: changed.journey, seat }
+  if is_ride_of(changed, ride, bike.model) { _ = bike.add_trip(ride) }
+}
+
+spec fn still_suits(booking: Booking?, trip: Trip, model: Model) -> Bool {
+  changed = booking else return false
+  ride = Trip { ..trip, journey: changed.journey }
+  starts_alike(ride, trip) and is_ride_of(changed, ride, model)
+}
+
+pub data Saved { bikes: Map<BikeNumber, Bike>, bookings: Map<BookingId, Booking> }
+pub Saved is Json
+
+// A saved schedule is tested as it's read. This does that in two passes, where the claims as
+// they're written would compare every ride with every other.
+pub Schedule is StandIn {
+  fn stand_in(self) -> Saved { Saved { bikes: @bikes, bookings: @bookings } }
+
+  fn from_stand_in(take saved: Saved) -> Schedule? {
+    var bike_of = Map<Seat, BikeNumber>()
+    for number, bike in saved.bikes {
+      for trip in bike.trips {
+        if trip.seat is some(seat) { bike_of[seat] = number }
+      }
+    }
+
+    is_sound = saved.bikes.all((number, bike) => bike.trips.all(trip => {
+      is_as_booked(trip, bike.model, saved.bookings)
+        and (trip.seat is not some(seat) or bike_of.get(seat) == number)
+    }))
+
+    if not is_sound { return none }
+    Schedule { bikes: saved.bikes, bookings: saved.bookings }
+  }
+}
