@@ -52,6 +52,15 @@ pub fn Bike.ends_at(self) -> DepotId { @trips.last()?.journey.to else @home }
 // The first day on which it's clean and free, after all its trips.
 pub fn Bike.ready_on(self) -> Int { @trips.last()?.journey.ready_on() else @added_on }
 
+// The same, but also out of the workshop. It's none for a bike that's retired.
+pub fn Bike.free_from(self) -> Int? {
+  match @service {
+    :in_service => @ready_on()
+    :workshop(_, back_on) => max(@ready_on(), back_on)
+    :retired(_) => none
+  }
+}
+
 pub fn Bike.carries(self, seat: Seat) -> Bool { @trips.any(trip => trip.seat == seat) }
 
 pub fn Bike.can_make(self, trip: Trip) -> Bool {

@@ -1,0 +1,161 @@
+// Works out which bike each rider should get. It only proposes, and the schedule has the last word.
+//
+// Every rider needs a source: a bike that's standing free, or the one that an earlier rider leaves.
+// Each source serves one rider at most, so the best chains are a cheapest matching of the two.
+import ./bike { Bike, BikeNumber }
+import ./depot { Depot }
+import ./matching
+import ./schedule { Schedule }
+import ./sizing { Model }
+import ./trips { Day, DepotId, Journey, Seat }
+
+// What each outcome costs. Each is far above the next, so they act as an order of priorities.
+const cost_of_losing_a_bike = 1_000_000_000_000
+const cost_of_having_no_bike = 1_000_000_000
+const cost_per_day_sooner = 100_000
+const cost_of_a_van = 10_000
+const cost_per_km = 2
+const cost_of_a_change = 1
+
+// A shortage further off than this is no more urgent for being sooner.
+const urgent_days = 365
+
+// The rider in `seat` should have this bike next, for a tour that starts with `journey`.
+pub data Link { bike: BikeNumber, seat: Seat, journey: Journey }
+
+// What a rider had in the last plan: which bike, and who rode it before them.
+data Promise { bike: BikeNumber, after: Seat?, journey: Journey, model: Model }
+
+data Need { seat: Seat, journey: Journey, promise: Promise? }
+
+type Origin = standing(BikeNumber) | left_by(Seat)
+data Source { origin: Origin, depot: DepotId, ready_on: Int }
+
+// Today's van may have left already, so a new run is tomorrow at the soonest.
+pub fn first_van_day(ready_on: Int, today: Day) -> Int { max(ready_on, today + 1) }
+
+// Proposes a bike for as many waiting riders as it can, in order of their first days. `schedule`
+// holds only the trips that have started, and `last_plan` is what the riders were counting on.
+pub fn propose(
+  schedule: Schedule,
+  last_plan: Schedule,
+  depots: Map<DepotId, Depot>,
+  today: Day,
+) -> List<Link> {
+  var links = List<Link>()
+  for model, needs in waiting_riders(schedule, last_plan, today) {
+    links.append(chain(needs, standing_bikes(schedule, model), depots, today))
+  }
+
+  links.sorted_by(link => link.journey.first)
+}
+
+// `needs` are all for the same model, and in order of their first days.
+fn chain(needs: [Need], standing: [Source], depots: Map<DepotId, Depot>, today: Day) -> List<Link> {
+  // A rider who is matched with their own return gets no bike, and so leaves none to anyone else.
+  sources = needs.map(left_by) + standing
+  costs = needs.map(need => sources.map(source => cost(need, source, depots, today)))
+
+  var links = List<Link>(), bike_of = Map<Seat, BikeNumber>()
+  for row, column in matching.cheapest(costs, sources.size) {
+    Need { seat, journey, .. } = needs[row]
+    bike = match sources[column].origin {
+      :standing(number) => number
+      :left_by(earlier) => bike_of.get(earlier) else continue
+    }
+
+    bike_of[seat] = bike
+    links.push(Link { bike, seat, journey })
+  }
+
+  links
+}
+
+// It's none if the bike can't be there in time.
+fn cost(need: Need, source: Source, depots: Map<DepotId, Depot>, today: Day) -> Int? {
+  if source.origin == :left_by(need.seat) { return cost_without_bike(need, today) }
+
+  change = if is_as_promised(need, source) { 0 } else { cost_of_a_change }
+  if source.depot == need.journey.from {
+    return if source.ready_on <= need.journey.first { change } else { none }
+  }
+
+  if first_van_day(source.ready_on, today) >= need.journey.first { return none }
+  km = depots[source.depot].spot.km_to(depots[need.journey.from].spot)
+  cost_of_a_van + km * cost_per_km + change
+}
+
+// When bikes are short, those who had one keep it, and then the sooner tour comes first.
+fn cost_without_bike(need: Need, today: Day) -> Int {
+  days_sooner = max(0, urgent_days - (need.journey.first - today))
+  base = if need.promise is none { cost_of_having_no_bike } else { cost_of_losing_a_bike }
+  base + days_sooner * cost_per_day_sooner
+}
+
+fn is_as_promised(need: Need, source: Source) -> Bool {
+  promise = need.promise else return false
+  match source.origin {
+    :standing(number) => promise.bike == number
+    :left_by(seat) => promise.after == seat
+  }
+}
+
+fn left_by(need: Need) -> Source {
+  Source { origin: :left_by(need.seat), depot: need.journey.to, ready_on: need.journey.ready_on() }
+}
+
+fn standing_bikes(schedule: Schedule, model: Model) -> List<Source> {
+  var sources = List<Source>()
+  for number, bike in schedule.bikes {
+    if bike.model != model { continue }
+    ready_on = bike.free_from() else continue
+    sources.push(Source { origin: :standing(number), depot: bike.ends_at(), ready_on })
+  }
+
+  sources
+}
+
+// The riders who have no bike and haven't left without one, by the model that they need.
+fn waiting_riders(schedule: Schedule, last_plan: Schedule, today: Day) -> Map<Model, List<Need>> {
+  on_bikes = promises(schedule)
+  promised = promises(last_plan)
+
+  var waiting = Map<Model, List<Need>>()
+  for id, booking in schedule.bookings {
+    journey = booking.journey
+    if journey.first < today { continue }
+    for rider_id, rider in booking.riders {
+      seat = Seat { booking: id, rider: rider_id }
+      if on_bikes.has(seat) { continue }
+      promise = if promised.get(seat) is some(it) and it.holds_for(journey, rider.model()) {
+        some(it)
+      } else {
+        none
+      }
+
+      waiting.get_or_insert(rider.model(), []).push(Need { seat, journey, promise })
+    }
+  }
+
+  for _, edit needs in waiting { needs.sort_by(need => need.journey.first) }
+  waiting
+}
+
+// A rider who changes their dates, depots or bike joins the queue again, behind the others.
+fn Promise.holds_for(self, journey: Journey, model: Model) -> Bool {
+  @model == model and Journey { ..@journey, cleaning_days: journey.cleaning_days } == journey
+}
+
+fn promises(plan: Schedule) -> Map<Seat, Promise> {
+  var found = Map<Seat, Promise>()
+  for number, bike in plan.bikes {
+    var after: Seat? = none
+    for trip in bike.trips {
+      seat = trip.seat else continue
+      found[seat] = Promise { bike: number, after, journey: trip.journey, model: bike.model }
+      after = seat
+    }
+  }
+
+  found
+}

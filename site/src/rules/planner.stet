@@ -1,0 +1,50 @@
+// Plans every trip that hasn't started: who rides which bike, and what the van has to carry.
+import ./chains { Link }
+import ./depot { Depot }
+import ./schedule { Schedule }
+import ./trips { Day, DepotId }
+
+// The day of the latest van run that's been planned from one depot to another.
+type Runs = Map<(DepotId, DepotId), Day>
+
+// `last_plan` is the schedule from before the change that calls for a new plan.
+pub fn replan(
+  edit schedule: Schedule,
+  last_plan: Schedule,
+  depots: Map<DepotId, Depot>,
+  today: Day,
+) {
+  // Whatever is proposed, a tour that has started keeps its bikes.
+  claim schedule.keeps_started(old schedule, today, none)
+  claim identical(schedule.bookings, old schedule.bookings)
+
+  schedule.release(today)
+
+  var runs = Runs()
+  for link in chains.propose(schedule, last_plan, depots, today) {
+    invariant schedule.keeps_started(old schedule, today, none)
+    invariant identical(schedule.bookings, old schedule.bookings)
+
+    if van_day(schedule, link, edit runs, today) is some(day) {
+      if not schedule.send_by_van(link.bike, link.journey.from, day) {
+        panic("the van came too soon")
+      }
+    }
+
+    if not schedule.assign(link.bike, link.seat) { panic("the proposed bike breaks a rule") }
+  }
+}
+
+// Returns none if the bike needs no van. Otherwise it joins the latest run on its road if it's free
+// by then, or gets a new run on the last day that will do. The links come in order of their first
+// days, so that makes as few runs as these moves can be made in.
+fn van_day(schedule: Schedule, link: Link, edit runs: Runs, today: Day) -> Day? {
+  bike = schedule.bikes[link.bike]
+  road = (bike.ends_at(), link.journey.from)
+  if road.0 == road.1 { return none }
+
+  ready_on = bike.free_from() else panic("a retired bike was proposed")
+  if runs.get(road) is some(day) and day >= chains.first_van_day(ready_on, today) { return day }
+  runs[road] = link.journey.first - 1
+  runs[road]
+}

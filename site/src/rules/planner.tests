@@ -1,0 +1,151 @@
+import ./bike { Bike, BikeNumber }
+import ./booking { Booking, Rider, TourId }
+import ./depot { Spot }
+import ./sizing { Model }
+import ./trips { BookingId, Journey, RiderId, Seat }
+
+const delft = DepotId(0)
+const gouda = DepotId(1)
+const assen = DepotId(2)
+const model = Model { kind: :city, frame: :m }
+
+fn depots() -> Map<DepotId, Depot> {
+  places = [(delft, 80, 180), (gouda, 100, 180), (assen, 230, 70)]
+  Map.of(places, ((id, x, y)) => (id, Depot { name: "", spot: Spot { x, y }, cleaning_days: 1 }))
+}
+
+// The bikes are numbered from 1.
+fn fleet(homes: [DepotId]) -> Schedule {
+  var schedule = Schedule()
+  for at, home in homes { expect schedule.add_bike(at + 1, model, home, 0) }
+  schedule
+}
+
+fn journey(from: DepotId, to: DepotId, first: Day, last: Day) -> Journey {
+  Journey { from, to, first, last, cleaning_days: 1 }
+}
+
+fn add_rider(edit schedule: Schedule, id: Int, journey: Journey) {
+  riders = Map.of([1], it => (RiderId(it), Rider { name: "", height: 170, kind: :city }))
+  schedule.set_booking(BookingId(id), Booking { party: "", tour: TourId(1), journey, riders })
+}
+
+fn book(edit schedule: Schedule, id: Int, journey: Journey, today: Day = 0) {
+  last_plan = copy schedule
+  add_rider(edit schedule, id, journey)
+  replan(edit schedule, last_plan, depots(), today)
+}
+
+// Each ride is written as its booking's id, and each van trip as "van" and its day.
+fn diary(schedule: Schedule, number: BikeNumber) -> Text {
+  schedule.bikes[number].trips
+    .map(trip => if trip.seat is some(seat) {
+      "{Int(seat.booking)}"
+    } else {
+      "van{trip.journey.first}"
+    })
+    .join(" ")
+}
+
+test "a bike that one party leaves serves the next, once it's clean" {
+  var schedule = fleet([delft, delft])
+  book(edit schedule, 1, journey(delft, gouda, 10, 16))
+  book(edit schedule, 2, journey(gouda, assen, 18, 24))
+  expect (diary(schedule, 1), diary(schedule, 2)) == ("1 2", "")
+}
+
+test "a party that leaves during the cleaning gets another bike, by van" {
+  var schedule = fleet([delft, delft])
+  book(edit schedule, 1, journey(delft, gouda, 10, 16))
+  book(edit schedule, 2, journey(gouda, assen, 17, 23))
+  expect (diary(schedule, 1), diary(schedule, 2)) == ("1", "van16 2")
+}
+
+test "a new booking can do the van's job" {
+  var schedule = fleet([delft])
+  book(edit schedule, 1, journey(gouda, assen, 18, 24))
+  expect diary(schedule, 1) == "van17 1"
+  book(edit schedule, 2, journey(delft, gouda, 10, 16))
+  expect diary(schedule, 1) == "2 1"
+}
+
+test "the van fetches the nearer bike, and bikes share a run where they can" {
+  var schedule = fleet([assen, delft, delft])
+  book(edit schedule, 1, journey(gouda, assen, 10, 16))
+  book(edit schedule, 2, journey(gouda, assen, 14, 20))
+  expect [diary(schedule, 1), diary(schedule, 2), diary(schedule, 3)] == ["", "van9 1", "van9 2"]
+}
+
+test "a new van run is tomorrow at the soonest" {
+  var schedule = fleet([delft])
+  book(edit schedule, 1, journey(gouda, assen, 11, 11), today: 10)
+  expect diary(schedule, 1) == ""
+  book(edit schedule, 2, journey(gouda, assen, 12, 12), today: 10)
+  expect diary(schedule, 1) == "van11 2"
+}
+
+test "a rider keeps their bike, though two new parties could have used it" {
+  var schedule = fleet([delft])
+  book(edit schedule, 1, journey(delft, delft, 10, 30))
+  book(edit schedule, 2, journey(delft, delft, 5, 11))
+  book(edit schedule, 3, journey(delft, delft, 20, 26))
+  expect diary(schedule, 1) == "1"
+}
+
+test "of two riders who are waiting, the one who leaves sooner gets a new bike" {
+  var schedule = fleet([])
+  book(edit schedule, 1, journey(delft, gouda, 12, 18))
+  book(edit schedule, 2, journey(assen, gouda, 11, 17))
+  expect schedule.add_bike(1, model, delft, 0)
+  replan(edit schedule, copy schedule, depots(), 0)
+  expect diary(schedule, 1) == "van10 2"
+}
+
+type Town = Int where 0 <= it <= 2
+type Start = Int where 1 <= it <= 14
+type Nights = Int where 0 <= it <= 3
+data Wish { from: Town, to: Town, first: Start, nights: Nights }
+
+// Where a bike is, and the first day on which it can leave.
+type Standing = (DepotId, Int)
+
+// Tries every bike, and none, for each journey in turn. It returns the fewest riders without a
+// bike, and then the fewest bikes to move by van.
+fn best_by_trying_all(journeys: [Journey], bikes: [Standing]) -> (Int, Int) {
+  next = journeys.first() else return (0, 0)
+  (without, vans) = best_by_trying_all(journeys[1..], bikes)
+
+  var best = (without + 1, vans)
+  for at, (depot, ready_on) in bikes {
+    days_in_van = if depot == next.from { 0 } else { 1 }
+    if ready_on + days_in_van > next.first { continue }
+    var moved: List<Standing> = bikes
+    moved[at] = (next.to, next.last + 2)
+    rest = best_by_trying_all(journeys[1..], moved)
+    if (rest.0, rest.1 + days_in_van) < best { best = (rest.0, rest.1 + days_in_van) }
+  }
+
+  best
+}
+
+test "no plan serves more riders, or serves them all with fewer van moves" (
+  homes: [Town; 3],
+  wishes: [Wish; 6],
+) {
+  journeys =
+    wishes.map(it => journey(DepotId(it.from), DepotId(it.to), it.first, it.first + it.nights))
+  var schedule = fleet(homes.map(it => DepotId(it)))
+  for id, wish in journeys { add_rider(edit schedule, id, wish) }
+  replan(edit schedule, Schedule(), depots(), 0)
+
+  trips = schedule.bikes.values().flat_map(bike => bike.trips)
+  (without, vans) =
+    best_by_trying_all(journeys.sorted_by(it => it.first), homes.map(it => (DepotId(it), 1)))
+  expect trips.count(trip => trip.seat is not none) == 6 - without
+  if without == 0 { expect trips.count(trip => trip.seat is none) == vans }
+
+  // Planning again, with nothing changed, shuffles no bikes.
+  planned = copy schedule
+  replan(edit schedule, planned, depots(), 0)
+  expect schedule == planned
+}
