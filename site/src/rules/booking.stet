@@ -1,9 +1,15 @@
-// A party of riders, booked on a tour.
+// The tours on offer, and the parties of riders who book them.
 import json { Json }
 import ./sizing { Height, Kind, Model }
-import ./trips { Journey, RiderId }
+import ./trips { CleaningDays, DepotId, Journey, RiderId }
 
 pub type TourId = distinct Int
+
+pub type TourDays = Int where 1 <= it <= 90, "A tour takes from 1 to 90 days."
+
+// `days` counts both the day of the pick-up and the day of the drop-off.
+pub data Tour { name: Text, from: DepotId, to: DepotId, days: TourDays }
+pub Tour is Json
 
 pub data Rider { name: Text, height: Height, kind: Kind }
 
@@ -28,4 +34,8 @@ pub fn Booking.leaves_as(self, other: Booking) -> Bool {
     and @journey.first == other.journey.first
     and @riders.size == other.riders.size
     and other.riders.all((id, rider) => @riders.get(id)?.model() == rider.model())
+}
+
+pub fn Booking.with_cleaning(self, cleaning_days: CleaningDays) -> Booking {
+  Booking { ..self, journey: Journey { ..@journey, cleaning_days } }
 }

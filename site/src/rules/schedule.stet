@@ -53,6 +53,19 @@ pub spec fn Schedule.keeps_started(self, before: Schedule, today: Day, except: B
   }
 }
 
+// Two steps that each keep the started trips also keep them together.
+pub proof fn keeps_started_in_turn(
+  first: Schedule,
+  second: Schedule,
+  third: Schedule,
+  today: Day,
+  except: BookingId?,
+) {
+  require second.keeps_started(first, today, except) or second.keeps_started(first, today, none)
+  require third.keeps_started(second, today, except) or third.keeps_started(second, today, none)
+  claim third.keeps_started(first, today, except)
+}
+
 spec fn starts_alike(a: Trip, b: Trip) -> Bool {
   a.seat == b.seat and a.journey.from == b.journey.from and a.journey.first == b.journey.first
 }

@@ -1,0 +1,61 @@
+// A small company for tests, with depots in Delft, Gouda and Assen.
+import ./bike { BikeNumber }
+import ./booking { Booking, Rider, Tour, TourId }
+import ./change { Change }
+import ./depot { Depot, Spot }
+import ./register { Register }
+import ./sizing { Model }
+import ./trips { BookingId, Day, DepotId, Journey, RiderId, Seat }
+
+pub const delft = DepotId(1)
+pub const gouda = DepotId(2)
+pub const assen = DepotId(3)
+pub const city_53 = Model { kind: :city, frame: :m }
+
+// The ids that the first three bookings get.
+pub const first_party = BookingId(5)
+pub const second_party = BookingId(6)
+pub const third_party = BookingId(7)
+
+pub fn changed(register: Register, changes: [Change], today: Day) -> Register {
+  var next = register
+  for change in changes { next = next.after(change, today) }
+  next
+}
+
+// Its bikes are all 53 cm city bikes in Delft, numbered from 1. Cleaning takes a day.
+pub fn company(bikes: change.BikeCount, today: Day = 0) -> Register {
+  changed(
+    Register(),
+    [
+      :save_depot(none, Depot { name: "Delft", spot: Spot { x: 80, y: 180 }, cleaning_days: 1 }),
+      :save_depot(none, Depot { name: "Gouda", spot: Spot { x: 100, y: 180 }, cleaning_days: 1 }),
+      :save_depot(none, Depot { name: "Assen", spot: Spot { x: 230, y: 70 }, cleaning_days: 1 }),
+      :save_tour(none, Tour { name: "Cheese Trail", from: delft, to: gouda, days: 7 }),
+      :add_bikes(1, bikes, city_53, delft),
+    ],
+    today,
+  )
+}
+
+// Its riders are numbered from 1, and all fit the company's bikes. It's named after the first.
+pub fn party(names: [Str], from: DepotId, to: DepotId, first: Day, last: Day) -> Booking {
+  var riders = Map<RiderId, Rider>()
+  for at, name in names {
+    riders[RiderId(at + 1)] = Rider { name, height: 170, kind: :city }
+  }
+
+  journey = Journey { from, to, first, last, cleaning_days: 0 }
+  Booking { party: "{names[0]}'s party", tour: TourId(4), journey, riders }
+}
+
+pub fn book(names: [Str], from: DepotId, to: DepotId, first: Day, last: Day) -> Change {
+  :save_booking(none, party(names, from, to, first, last))
+}
+
+pub fn leader_of(booking: BookingId) -> Seat { Seat { booking, rider: RiderId(1) } }
+
+pub fn bike_of(register: Register, seat: Seat) -> BikeNumber? {
+  register.schedule.bikes.keys()
+    .first_where(number => register.schedule.bikes[number].carries(seat))
+}

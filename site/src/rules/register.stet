@@ -1,0 +1,248 @@
+// Everything that the office has recorded. It changes only by `after`, which also plans it again.
+import json { Json }
+import unicode
+import ./bike { BikeNumber, Service }
+import ./booking { Booking, Tour, TourId }
+import ./change { BikeCount, Change, Refusal }
+import ./depot { Depot }
+import ./planner
+import ./schedule { Schedule, keeps_started_in_turn }
+import ./sizing { Model }
+import ./trips { BookingId, Day, DepotId, Journey, Seat }
+
+const max_days_ahead = 5 * 366
+
+// `next_id` is the id of the next depot, tour or booking, so no id is ever used twice.
+pub type Register {
+  pub readonly depots: Map<DepotId, Depot>,
+  pub readonly tours: Map<TourId, Tour>,
+  pub readonly schedule: Schedule,
+  pub readonly next_id: Int,
+}
+
+pub Register is Json
+
+pub fn Register.new() -> Register {
+  Register { depots: Map(), tours: Map(), schedule: Schedule(), next_id: 1 }
+}
+
+// The register as it would be after a change that's made today.
+pub fn Register.after(self, change: Change, today: Day) -> Register fails Refusal {
+  // A tour that has started keeps its bikes, unless the office changes them by hand.
+  claim if succeeds {
+    result.schedule.keeps_started(@schedule, today, @changed_by_hand(change, today))
+  }
+
+  var next = self
+  next.record(change, today)
+  spec recorded = next.schedule
+  planner.replan(edit next.schedule, @schedule, next.depots, today)
+  proof keeps_started_in_turn(
+    @schedule,
+    recorded,
+    next.schedule,
+    today,
+    @changed_by_hand(change, today),
+  )
+  next
+}
+
+fn Register.record(edit self, change: Change, today: Day) {
+  claim if succeeds {
+    @schedule.keeps_started(old @schedule, today, (old self).changed_by_hand(change, today))
+  }
+
+  match change {
+    :save_depot(id, depot) => @save_depot(id, depot, today)
+    :remove_depot(id) => @remove_depot(id)
+    :save_tour(id, tour) => @save_tour(id, tour)
+    :remove_tour(id) => @remove_tour(id)
+    :add_bikes(first, count, model, depot) => @add_bikes(first, count, model, depot, today)
+    :remove_bike(number) => @remove_bike(number, today)
+    :send_to_workshop(number, back_on) => @send_to_workshop(number, back_on, today)
+    :retire(number) => @set_service(number, :retired(@hands_in_on(number, today)), today)
+    :return_to_service(number) => @set_service(number, :in_service, today)
+    :save_booking(id, booking) => @save_booking(id, booking, today)
+    :cancel(id) => @cancel(id, today)
+    :swap_bike(seat, number) => @swap_bike(seat, number, today)
+  }
+}
+
+// The one booking whose bikes a change may take back, though its tour has started. That's when a
+// bike is swapped, or when the booking is edited or canceled before the party's first day is over.
+spec fn Register.changed_by_hand(self, change: Change, today: Day) -> BookingId? {
+  match change {
+    :swap_bike(seat, _) => seat.booking
+    :save_booking(some(id), _) | :cancel(id) => {
+      if @schedule.bookings.get(id)?.journey.first == today { id } else { none }
+    }
+    else => none
+  }
+}
+
+fn Register.take_id(edit self) -> Int {
+  @next_id += 1
+  @next_id - 1
+}
+
+// A new cleaning time applies to every bike that hasn't been handed in yet.
+fn Register.save_depot(edit self, known: DepotId?, depot: Depot, today: Day) {
+  claim @schedule.keeps_started(old @schedule, today, none)
+
+  if known is some(id) and not @depots.has(id) { fail Refusal.gone }
+  name = unicode.name_key(depot.name)
+  if @depots.any((id, other) => id != known and unicode.name_key(other.name) == name) {
+    fail Refusal.name_taken
+  }
+
+  id = known else DepotId(@take_id())
+  @depots[id] = depot
+  for booking_id in @schedule.bookings.keys() {
+    invariant @schedule.keeps_started(old @schedule, today, none)
+
+    booking = @schedule.bookings[booking_id]
+    if booking.journey.to != id or booking.journey.last < today { continue }
+    @schedule.set_booking(booking_id, booking.with_cleaning(depot.cleaning_days))
+  }
+}
+
+fn Register.remove_depot(edit self, id: DepotId) {
+  if @used_depots().has(id) { fail Refusal.depot_in_use }
+  _ = @depots.swap_remove(id) else fail Refusal.gone
+}
+
+fn Register.used_depots(self) -> Set<DepotId> {
+  var used = List<DepotId>()
+  for _, tour in @tours { used.extend([tour.from, tour.to]) }
+  for _, booking in @schedule.bookings { used.extend([booking.journey.from, booking.journey.to]) }
+  for _, bike in @schedule.bikes {
+    used += bike.trips.map(trip => trip.journey.to) + [bike.home]
+  }
+
+  Set.of(used)
+}
+
+fn Register.save_tour(edit self, known: TourId?, tour: Tour) {
+  if known is some(id) and not @tours.has(id) { fail Refusal.gone }
+  if not @depots.has(tour.from) or not @depots.has(tour.to) { fail Refusal.gone }
+  id = known else TourId(@take_id())
+  @tours[id] = tour
+}
+
+fn Register.remove_tour(edit self, id: TourId) {
+  if @schedule.bookings.any((_, booking) => booking.tour == id) { fail Refusal.tour_in_use }
+  _ = @tours.swap_remove(id) else fail Refusal.gone
+}
+
+fn Register.add_bikes(
+  edit self,
+  first: BikeNumber,
+  count: BikeCount,
+  model: Model,
+  depot: DepotId,
+  today: Day,
+) {
+  claim @schedule.keeps_started(old @schedule, today, none)
+
+  if not @depots.has(depot) { fail Refusal.gone }
+  for offset in 0..count {
+    invariant @schedule.keeps_started(old @schedule, today, none)
+
+    number = BikeNumber.of(first + offset) else fail Refusal.number_taken
+    if not @schedule.add_bike(number, model, depot, today) { fail Refusal.number_taken }
+  }
+}
+
+fn Register.remove_bike(edit self, number: BikeNumber, today: Day) {
+  if not @schedule.bikes.has(number) { fail Refusal.gone }
+  if not @schedule.remove_bike(number, today) { fail Refusal.bike_has_history }
+}
+
+// The first day on which a bike can be taken out of service. One that's out finishes its trip.
+pub fn Register.hands_in_on(self, number: BikeNumber, today: Day) -> Day {
+  place = @schedule.bikes.get(number)?.place_on(today)
+  if place is some(:away(trip)) { trip.journey.last + 1 } else { today }
+}
+
+fn Register.send_to_workshop(edit self, number: BikeNumber, back_on: Day, today: Day) {
+  since = @hands_in_on(number, today)
+  if back_on <= since { fail Refusal.back_too_soon }
+  if back_on > today + max_days_ahead { fail Refusal.too_far_ahead }
+  @set_service(number, :workshop(since, back_on), today)
+}
+
+fn Register.set_service(edit self, number: BikeNumber, service: Service, today: Day) {
+  if not @schedule.set_service(number, service, today) { fail Refusal.gone }
+}
+
+fn Register.save_booking(edit self, known: BookingId?, booking: Booking, today: Day) {
+  claim if succeeds {
+    @schedule.keeps_started(
+      old @schedule,
+      today,
+      (old self).changed_by_hand(:save_booking(known, booking), today),
+    )
+  }
+
+  journey = booking.journey
+  drop_off = @depots.get(journey.to) else fail Refusal.gone
+  cleaned = booking.with_cleaning(drop_off.cleaning_days)
+  if not @depots.has(journey.from) or not @tours.has(booking.tour) { fail Refusal.gone }
+  if booking.riders.is_empty() { fail Refusal.no_riders }
+  if journey.last > today + max_days_ahead { fail Refusal.too_far_ahead }
+
+  id = known else BookingId(@next_id)
+  was: read Booking? = @schedule.bookings.get(id)
+  if (was is none) != (known is none) { fail Refusal.gone }
+  if @schedule.has_ended(id, today) { fail Refusal.has_ended }
+  if was is some(earlier) and earlier.journey.first < today {
+    if not cleaned.leaves_as(earlier) { fail Refusal.has_left }
+    if journey.last < today { fail Refusal.in_the_past }
+  } else if journey.first < today {
+    fail Refusal.in_the_past
+  }
+
+  if known is none { @next_id += 1 }
+  @schedule.set_booking(id, cleaned)
+}
+
+// A party that doesn't turn up can still be canceled on its first day.
+fn Register.cancel(edit self, id: BookingId, today: Day) {
+  claim if succeeds {
+    @schedule.keeps_started(old @schedule, today, (old self).changed_by_hand(:cancel(id), today))
+  }
+
+  booking = @schedule.bookings.get(id) else fail Refusal.gone
+  if booking.journey.first < today { fail Refusal.has_left }
+  @schedule.set_booking(id, none)
+}
+
+// Records that a rider leaves, or left, with another bike than the one that was planned.
+fn Register.swap_bike(edit self, seat: Seat, number: BikeNumber, today: Day) {
+  claim if succeeds { @schedule.keeps_started(old @schedule, today, seat.booking) }
+
+  booking = @schedule.bookings.get(seat.booking) else fail Refusal.gone
+  if not booking.journey.has_started(today) { fail Refusal.not_started }
+  if booking.journey.last < today { fail Refusal.has_ended }
+
+  @schedule.release(today)
+  spec released = @schedule
+  @schedule.unassign(seat)
+  proof keeps_started_in_turn(old @schedule, released, @schedule, today, seat.booking)
+  spec unassigned = @schedule
+  if not @schedule.assign(number, seat) { fail Refusal.bike_not_free }
+  proof keeps_started_in_turn(old @schedule, unassigned, @schedule, today, seat.booking)
+}
+
+// Reads a saved register. It's none if that breaks a rule, or names something that it doesn't have.
+pub fn read(text: Str) -> Register? {
+  register = try json.try_decode<Register>(text)
+  if register.is_complete() { register } else { none }
+}
+
+fn Register.is_complete(self) -> Bool {
+  @used_depots().all(id => @depots.has(id))
+    and @depots.all((id, _) => Int(id) < @next_id)
+    and @tours.all((id, _) => Int(id) < @next_id)
+    and @schedule.bookings.all((id, booking) => Int(id) < @next_id and @tours.has(booking.tour))
+}
