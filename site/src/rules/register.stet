@@ -235,7 +235,7 @@ fn Register.swap_bike(edit self, seat: Seat, number: BikeNumber, today: Day) {
 }
 
 // Reads a saved register. It's none if that breaks a rule, or names something that it doesn't have.
-pub fn read(text: Str) -> Register? {
+pub fn read_saved(text: Str) -> Register? {
   register = try json.try_decode<Register>(text)
   if register.is_complete() { register } else { none }
 }

@@ -86,9 +86,9 @@ test "mistakes are refused" {
 }
 
 test "a saved register reads back, unless it names a depot that it doesn't have" {
-  expect read(json.encode(handover(2))) == handover(2)
+  expect read_saved(json.encode(handover(2))) == handover(2)
 
   var damaged = handover(2)
   _ = damaged.depots.swap_remove(assen)
-  expect read(json.encode(damaged)) is none
+  expect read_saved(json.encode(damaged)) is none
 }
