@@ -1,0 +1,74 @@
+// Who is touched by a change, found by comparing the plans from before and after it.
+import ./bike { Bike }
+import ./outlook { Ride, Rides }
+import ./schedule { Schedule }
+import ./trips { BookingId, Day, Seat }
+
+// The riders who would get a bike after the party `id` has had it.
+pub fn counting_on(schedule: Schedule, id: BookingId) -> List<Seat> {
+  // Every later rider of those bikes is listed, and nobody else.
+  claim every seat: Seat {
+    result.has(seat) == any _, bike in schedule.bikes { rides_later(bike, seat, id) }
+  }
+
+  schedule.bikes.values().flat_map(bike => later_riders(bike, id))
+}
+
+spec fn rides_later(bike: Bike, seat: Seat, id: BookingId) -> Bool {
+  any later, trip in bike.trips {
+    trip.seat == seat and any earlier in 0..later { bike.trips[earlier].seat?.booking == id }
+  }
+}
+
+fn later_riders(bike: Bike, id: BookingId) -> List<Seat> {
+  claim every seat: Seat { result.has(seat) == rides_later(bike, seat, id) }
+
+  at = bike.trips.find_where(trip => trip.seat?.booking == id) else return []
+  bike.trips[at + 1..].filter_map(trip => trip.seat)
+}
+
+// What one rider had, and what they'd have instead.
+pub data Effect { seat: Seat, was: Ride?, now: Ride? }
+
+pub type Outcome = loses_bike | gains_bike | needs_van | other_bike | same_bike | still_waiting
+
+pub fn Effect.outcome(self) -> Outcome {
+  match (@was, @now) {
+    (none, none) => :still_waiting
+    (some(_), none) => :loses_bike
+    (none, some(_)) => :gains_bike
+    (some(was), some(now)) => {
+      if was.van is none and now.van is not none { return :needs_van }
+      if was.bike == now.bike { :same_bike } else { :other_bike }
+    }
+  }
+}
+
+// One for each rider who is in both plans, and whose tour isn't over, with the soonest first.
+pub fn effects(before: Schedule, after: Schedule, today: Day) -> List<Effect> {
+  (was, now) = (outlook.rides(before), outlook.rides(after))
+  outlook.open_seats(after, today)
+    .filter(seat => before.rider(seat) is not none)
+    .map(seat => Effect { seat, was: was.get(seat), now: now.get(seat) })
+}
+
+// What canceling a booking does. `next` were to take over the party's bikes, and `later` come after
+// them on those bikes. `others` weren't counting on them, but gain or lose a bike or need the van.
+pub data Fallout { next: List<Effect> = [], later: List<Effect> = [], others: List<Effect> = [] }
+
+pub fn fallout(before: Schedule, after: Schedule, canceled: BookingId, today: Day) -> Fallout {
+  counting = Set.of(counting_on(before, canceled))
+
+  var found = Fallout {}
+  for effect in effects(before, after, today) {
+    if effect.was?.before?.booking == canceled {
+      found.next.push(effect)
+    } else if counting.has(effect.seat) {
+      found.later.push(effect)
+    } else if effect.outcome() is :loses_bike | :gains_bike | :needs_van {
+      found.others.push(effect)
+    }
+  }
+
+  found
+}

@@ -1,0 +1,46 @@
+import ./examples {
+  assen, book, changed, company, delft, first_party, gouda, leader_of, second_party,
+}
+
+// Ann and Al ride to Gouda. Bob takes one of their bikes on, and the van brings Cy the other.
+fn plan() -> Schedule {
+  changed(
+    company(3),
+    [
+      book(["Ann", "Al"], delft, gouda, 10, 16),
+      book(["Bob"], gouda, delft, 18, 24),
+      book(["Cy"], assen, delft, 20, 26),
+    ],
+    0,
+  ).schedule
+}
+
+test "a ride says who has the bike before and after" {
+  found = rides(plan())
+  bob = found[leader_of(second_party)]
+  expect bob.before?.booking == first_party and bob.van is none and bob.next is none
+  expect found.count((_, ride) => ride.next is not none) == 2
+}
+
+test "a van run lists its bikes and who they're for" {
+  [run] = van_runs(plan()) else panic("there should be one run")
+  expect (run.day, run.from, run.to) == (19, gouda, assen)
+  expect run.loads.map(load => load.seat) == [leader_of(examples.third_party)]
+}
+
+test "every bike is counted once a day" {
+  counted = census(plan(), each(0..30))
+  expect counted.riding + counted.in_van + counted.in_depots() == 3
+}
+
+test "the count tells cleaning from ready, and the van from the road" {
+  expect census(plan(), 17).at(gouda) == Stock { cleaning: 2 }
+  expect census(plan(), 19) is Census { riding: 1, in_van: 1, .. }
+  expect census(plan(), 19).at(delft) == Stock { ready: 1 }
+}
+
+test "the spare bikes are those that nobody else left with" {
+  taken = rides(plan()).filter((seat, _) => seat.booking == first_party).values().map(it => it.bike)
+  expect spare_bikes(plan(), leader_of(first_party), 10)
+    == [1, 2, 3].filter(it => not taken.has(it))
+}
