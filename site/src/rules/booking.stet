@@ -1,7 +1,7 @@
 // The tours on offer, and the parties of riders who book them.
 import json { Json }
 import ./sizing { Height, Kind, Model }
-import ./trips { CleaningDays, DepotId, Journey, RiderId }
+import ./trips { CleaningDays, Day, DepotId, Journey, RiderId }
 
 pub type TourId = distinct Int
 
@@ -38,4 +38,9 @@ pub fn Booking.leaves_as(self, other: Booking) -> Bool {
 
 pub fn Booking.with_cleaning(self, cleaning_days: CleaningDays) -> Booking {
   Booking { ..self, journey: Journey { ..@journey, cleaning_days } }
+}
+
+// The register fills in the cleaning time when the booking is saved.
+pub fn Tour.starting(self, first: Day) -> Journey {
+  Journey { from: @from, to: @to, first, last: first + @days - 1, cleaning_days: 0 }
 }

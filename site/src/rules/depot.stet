@@ -11,6 +11,10 @@ pub data Spot { x: Int, y: Int } where 0 <= x <= map_width and 0 <= y <= map_hei
 pub data Depot { name: Text, spot: Spot, cleaning_days: CleaningDays }
 pub Depot is Json
 
+pub fn Spot.nearest(x: F64, y: F64) -> Spot {
+  Spot { x: x.round().to_int_clamped(0, map_width), y: y.round().to_int_clamped(0, map_height) }
+}
+
 // The distance in a straight line.
 pub fn Spot.km_to(self, other: Spot) -> Int {
   squared = (@x - other.x).pow(2) + (@y - other.y).pow(2)

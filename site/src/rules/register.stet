@@ -33,7 +33,7 @@ pub fn Register.after(self, change: Change, today: Day) -> Register fails Refusa
     result.schedule.keeps_started(@schedule, today, @changed_by_hand(change, today))
   }
 
-  var next = self
+  var next = copy self
   next.record(change, today)
   spec recorded = next.schedule
   planner.replan(edit next.schedule, @schedule, next.depots, today)
@@ -234,13 +234,8 @@ fn Register.swap_bike(edit self, seat: Seat, number: BikeNumber, today: Day) {
   proof keeps_started_in_turn(old @schedule, unassigned, @schedule, today, seat.booking)
 }
 
-// Reads a saved register. It's none if that breaks a rule, or names something that it doesn't have.
-pub fn read_saved(text: Str) -> Register? {
-  register = try json.try_decode<Register>(text)
-  if register.is_complete() { register } else { none }
-}
-
-fn Register.is_complete(self) -> Bool {
+// Whether it has everything that it names. One that's read from a file may not.
+pub fn Register.is_complete(self) -> Bool {
   @used_depots().all(id => @depots.has(id))
     and @depots.all((id, _) => Int(id) < @next_id)
     and @tours.all((id, _) => Int(id) < @next_id)

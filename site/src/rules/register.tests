@@ -85,10 +85,11 @@ test "mistakes are refused" {
   expect register.after(:cancel(BookingId(99)), 0) fails :gone
 }
 
-test "a saved register reads back, unless it names a depot that it doesn't have" {
-  expect read_saved(json.encode(handover(2))) == handover(2)
+test "a saved register reads back, and is incomplete if it names a depot that it doesn't have" {
+  expect json.try_decode<Register>(json.encode(handover(2))) == handover(2)
+  expect handover(2).is_complete()
 
   var damaged = handover(2)
   _ = damaged.depots.swap_remove(assen)
-  expect read_saved(json.encode(damaged)) is none
+  expect not damaged.is_complete()
 }

@@ -5,7 +5,7 @@ import ./booking { Booking, Rider }
 import ./change { Change }
 import ./depot { Depot }
 import ./examples { changed, company, gouda, party }
-import ./register { Register, read_saved }
+import ./register { Register }
 import ./schedule { Schedule }
 import ./sizing { Model }
 import ./trips { BookingId, CleaningDays, Day, DepotId, RiderId, Seat }
@@ -120,7 +120,7 @@ test "over a season, every bike turns up, and nobody loses one to a newer bookin
     register = next
   }
 
-  expect read_saved(json.encode(register)) == register
+  expect json.try_decode<Register>(json.encode(register)) == register and register.is_complete()
 }
 
 fn is_settled(trip: trips.Trip, today: Day) -> Bool {
