@@ -22,3 +22,18 @@
   background: oklch(0.64 0.15 var(--hue));
   print-color-adjust: exact;
 }
+
+/* A bike's number, like the plate on its frame. */
+.plate {
+  padding: 0.1em 0.45em;
+  border-radius: 5px;
+  background: #f7c948;
+  color: #241c05;
+  font-weight: 700;
+  font-variant-numeric: tabular-nums;
+  white-space: nowrap;
+  print-color-adjust: exact;
+}
+
+.supply { display: inline-flex; gap: 0.45em; align-items: center }
+.supply svg { flex: none }

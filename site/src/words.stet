@@ -46,3 +46,7 @@ pub fn party(seat: Seat) -> Text { office.schedule.bookings.get(seat.booking)?.p
 pub fn rider(seat: Seat) -> Text {
   "{office.schedule.rider(seat)?.name else ""} ({party(seat)})"
 }
+
+pub fn cleaning(days: Int) -> Text {
+  if days == 0 { "cleaned overnight" } else { "{days.with_noun("day", "days")} of cleaning" }
+}

@@ -1,0 +1,37 @@
+// How a bike reaches its rider, or why none does.
+import icons { Icon }
+import ../office
+import ../rules/outlook { Ride }
+import ../rules/schedule { Schedule }
+import ../rules/sizing { Model }
+import ../rules/trips { Journey, Seat }
+import ../words
+
+// `plan` is the schedule that the ride is from, which may be one that isn't saved yet.
+pub view Supply(ride: Ride, plan: Schedule) {
+  <span class="supply">
+    if ride.van is some(van) {
+      <Icon name={icons.truck} class="warning"/>
+      "By van from {words.depot(van.from)}, {words.day(van.first)}"
+    } else if ride.before is some(seat) and plan.bookings.get(seat.booking) is some(earlier) {
+      <Icon name={icons.link} class="success"/>
+      "Left by {earlier.party}, {words.day(earlier.journey.last)}"
+    } else {
+      <Icon name={icons.warehouse} class="muted"/>
+      "In stock at the depot"
+    }
+  </span>
+}
+
+pub fn why_no_bike(model: Model, journey: Journey) -> Text {
+  if journey.first < office.today { return "No bike is recorded for this rider." }
+  is_owned =
+    office.schedule.bikes.any((_, bike) => bike.model == model and bike.free_from() is not none)
+  if not is_owned { return "The fleet has no {model.label()}." }
+  "No {model.label()} can be spared for {words.depot(journey.from)} on {words.day(journey.first)}."
+}
+
+// A rider's name and party, which leads to their booking.
+pub view RiderLink(seat: Seat) {
+  <a href="/bookings/{Int(seat.booking)}">{words.rider(seat)}</a>
+}

@@ -1,0 +1,30 @@
+import test_tabs { css }
+import ../fixtures { open_with, spring }
+
+with test_tabs
+
+test "a booking shows each rider's bike, and who gets it next" {
+  tab = open_with(spring(), "/bookings")
+  tab.click("Ann's party")
+  expect tab.texts(css(".stats dd"))
+    == ["Wed 3 Mar", "in 2 days", "Tue 9 Mar", "in 8 days", "Thu 11 Mar", "1 day of cleaning"]
+  expect tab.texts(css(".plate")) == ["#1", "#2"]
+  expect tab.texts(css(".supply")) == ["In stock at the depot", "In stock at the depot"]
+  expect tab.texts(css(".after > span"))
+    == ["Bob (Bob's party), Thu 11 Mar", "Cy (Cy's party), Sat 13 Mar, by van to Assen"]
+
+  tab.click("Bob (Bob's party)")
+  expect tab.texts(css(".plate")) == ["#1"]
+  expect tab.texts(css(".supply")) == ["Left by Ann's party, Tue 9 Mar"]
+  expect tab.texts(css(".after > span")) == ["Nobody yet. It ends up in Delft"]
+}
+
+test "a booking shows which bike comes by van, and why a rider has none" {
+  tab = open_with(spring(), "/bookings/7")
+  expect tab.texts(css(".before > span"))
+    == ["By van from Gouda, Fri 12 Mar", "The fleet has no City 61 cm."]
+}
+
+test "an address that names no booking says so" {
+  expect open_with(spring(), "/bookings/99").is_visible("There's no such booking")
+}
