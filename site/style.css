@@ -37,3 +37,6 @@
 
 .supply { display: inline-flex; gap: 0.45em; align-items: center }
 .supply svg { flex: none }
+
+dialog.wide { width: min(46rem, 100% - 2rem); max-width: none }
+h2[tabindex="-1"] { outline: none }

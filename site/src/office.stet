@@ -2,6 +2,8 @@
 import json { Json }
 import locale
 import storage
+import extra/undo { History }
+import ./rules/change { Change, Refusal }
 import ./rules/outlook
 import ./rules/register { Register }
 import ./rules/trips { Day }
@@ -14,11 +16,16 @@ pub var today = dutch_today()
 
 var first_visit = Saved { register: sample.company(@today), is_sample: true }
 
-live store = storage.slot("register", @first_visit)
+var history = History<Saved>.new(max_steps: 50)
+
+// Undo would erase what another tab has done, so that clears the history.
+live store = storage.slot("register", @first_visit, on.outside_change: @history.clear())
 
 pub live register = @store.value.register
 pub live schedule = @register.schedule
 pub live rides = outlook.rides(@schedule)
+pub live can_undo = @history.can_undo()
+pub live can_redo = @history.can_redo()
 
 // Tours start by the Dutch calendar, wherever the person is who looks at them.
 fn dutch_today() -> Day {
@@ -29,6 +36,53 @@ fn dutch_today() -> Day {
 task follow_the_calendar {
   loop {
     await sleep(1m)
-    @today = dutch_today()
+    check_the_date()
   }
+}
+
+// A tour may have started overnight, and an earlier plan could have it on other bikes. So Undo
+// reaches back only to this morning.
+fn check_the_date() {
+  now = dutch_today()
+  if now == @today { return }
+  @today = now
+  @history.clear()
+}
+
+pub type Preview = made(Register) | refused(Refusal)
+
+// What a change would do, without making it.
+pub fn preview(change: Change) -> Preview {
+  :made(@register.after(change, @today) catch refusal { return :refused(refusal) })
+}
+
+// Returns why the change was refused, or none if it was made.
+pub fn make(change: Change) -> Refusal? {
+  check_the_date()
+  day = @today
+  before = @store.change(saved => replace(edit saved, Saved {
+    ..saved,
+    register: saved.register.after(change, day),
+  })) catch refusal {
+    return refusal
+  }
+
+  @history.record(before)
+  none
+}
+
+pub fn undo() {
+  var saved = newest()
+  if @history.undo(edit saved) { @store.set(saved) }
+}
+
+pub fn redo() {
+  var saved = newest()
+  if @history.redo(edit saved) { @store.set(saved) }
+}
+
+fn newest() -> Saved {
+  check_the_date()
+  @store.read_again()
+  @store.value
 }

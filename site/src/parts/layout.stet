@@ -1,16 +1,60 @@
 // The frame round every screen.
 import icons { Icon }
 import router
+import widgets/shortcuts { Command }
+import widgets/toasts
+import widgets/tooltips
+import ../office
+
+type Shortcut = undo | redo
+
+const commands = [
+  Command { id: Shortcut.undo, label: "Undo", keys: "mod+z" },
+  Command { id: Shortcut.redo, label: "Redo", keys: "mod+shift+z" },
+]
 
 pub view Layout(children: view()) {
-  <div class="shell side">
+  var listener = shortcuts.Listener()
+
+  <div
+    class="shell side"
+    on.keydown={
+      shortcut = @listener.press(event, commands) else return
+      match shortcut {
+        :undo => office.undo()
+        :redo => office.redo()
+      }
+    }
+  >
     <header>
       <a class="brand" href="/"><Icon name={icons.bike}/>"One-Way Fleet"</a>
       <nav aria-label="Main">
         <NavLink section="bookings" icon={icons.users}>"Bookings"</NavLink>
       </nav>
+      <div class="row tools">
+        <button
+          class="ghost icon"
+          aria-label="Undo"
+          data-tip="Undo"
+          disabled={not office.can_undo}
+          on.click={office.undo()}
+        >
+          <Icon name={icons.undo_2}/>
+        </button>
+        <button
+          class="ghost icon"
+          aria-label="Redo"
+          data-tip="Redo"
+          disabled={not office.can_redo}
+          on.click={office.redo()}
+        >
+          <Icon name={icons.redo_2}/>
+        </button>
+      </div>
     </header>
     <main class="flow">children()</main>
+    <toasts.ToastList/>
+    <tooltips.Tooltips/>
   </div>
 }
 

@@ -8,6 +8,7 @@ import ../rules/booking { Booking, Rider }
 import ../rules/outlook { Ride }
 import ../rules/trips { BookingId, Journey, Seat }
 import ../words
+import ./cancel { CancelDialog }
 
 pub view BookingScreen(id: Int) at "/bookings/{id}" in Layout {
   if office.schedule.bookings.get(BookingId(id)) is some(found) {
@@ -26,6 +27,7 @@ pub view NoSuchBooking() {
 }
 
 view Details(id: BookingId, booking: Booking) {
+  var is_canceling = false
   live journey = booking.journey
   live stage = labels.stage_of(@journey)
 
@@ -39,7 +41,17 @@ view Details(id: BookingId, booking: Booking) {
         <StageBadge stage={@stage}/>
       </p>
     </hgroup>
+    <div class="row">
+      if @journey.first >= office.today {
+        <button on.click={@is_canceling = true}>
+          <Icon name={icons.calendar_x}/>"Cancel booking…"
+        </button>
+      }
+    </div>
   </header>
+  if @is_canceling {
+    <CancelDialog id={id} booking={booking} on.close={@is_canceling = false}/>
+  }
   <dl class="stats">
     <div>
       <dt>"Pick-up"</dt>

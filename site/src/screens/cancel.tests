@@ -1,0 +1,83 @@
+import test_tabs { css, open_tab, wait }
+import ../fixtures { column_texts, march, open_with, spring }
+import ../rules/examples { assen, book, changed, company, delft, gouda }
+
+with test_tabs
+
+test "canceling first shows who was counting on the bikes, and can be called off" {
+  tab = open_with(spring(), "/bookings/5")
+  tab.click("Cancel booking…")
+  expect tab.has_text(
+    css("dialog"),
+    "2 riders are counting on these bikes reaching Gouda on Tue 9 Mar",
+  )
+  expect tab.texts(css(".effects strong")) == ["Bob (Bob's party)", "Cy (Cy's party)"]
+  expect tab.texts(css(".effects .badge")) == ["Needs a van for #1", "Keeps #2"]
+  expect tab.texts(css(".effects .supply"))
+    == ["By van from Delft, Wed 10 Mar", "By van from Delft, Fri 12 Mar"]
+
+  tab.click("Keep booking")
+  expect tab.texts(css("h1")) == ["Ann's party"] and tab.is_disabled("Undo")
+}
+
+test "a canceled booking is gone, after a reload too, and Undo brings it back" {
+  tab = open_with(spring(), "/bookings/5")
+  tab.click("Cancel booking…")
+  tab.click("Cancel booking")
+  expect column_texts(tab, 1) == ["Bob's party", "Cy's party"]
+  expect column_texts(tab, 6) == ["1 by van", "1 without a bike"]
+
+  tab.click("Undo")
+  expect column_texts(tab, 6) == ["No van needed", "No van needed", "1 without a bike"]
+  tab.press("ctrl+shift+z")
+  tab.reload()
+  expect column_texts(tab, 1) == ["Bob's party", "Cy's party"]
+}
+
+test "the riders further down the chain are shown too" {
+  parties = [
+    book(["Ann"], delft, gouda, march(3), march(9)),
+    book(["Bob"], gouda, assen, march(11), march(17)),
+    book(["Cy"], assen, delft, march(19), march(25)),
+  ]
+
+  tab = open_with(changed(company(1), parties, march(1)), "/bookings/5")
+  tab.click("Cancel booking…")
+  expect tab.texts(css("[aria-label='Next riders'] strong")) == ["Bob (Bob's party)"]
+  expect tab.texts(css("[aria-label='Later riders'] strong")) == ["Cy (Cy's party)"]
+
+  tab.visit("/bookings/7")
+  tab.click("Cancel booking…")
+  expect tab.is_visible("No later rider is counting on these bikes.")
+}
+
+test "a dialog that's left open until the party has gone can't cancel it" {
+  tab = open_with(spring(), "/bookings/5")
+  tab.click("Cancel booking…")
+  wait(48h)
+  expect tab.is_visible("They're due today. Only cancel if the bikes are still at the depot.")
+  wait(24h)
+  tab.click("Cancel booking")
+  expect tab.is_visible("This party has left, so only its names and its return can change.")
+  expect tab.texts(css("h1")) == ["Ann's party"] and not tab.is_visible("Cancel booking…")
+}
+
+test "Undo doesn't reach past midnight" {
+  tab = open_with(spring(), "/bookings/7")
+  tab.click("Cancel booking…")
+  tab.click("Cancel booking")
+  expect tab.is_enabled("Undo")
+  wait(15h)
+  expect tab.is_disabled("Undo")
+}
+
+test "two tabs that cancel at the same time keep each other's work" {
+  first = open_with(spring(), "/bookings/6")
+  second = open_tab("/bookings/7")
+  first.click("Cancel booking…")
+  second.click("Cancel booking…")
+  first.click("Cancel booking")
+  second.click("Cancel booking")
+  expect column_texts(first, 1) == ["Ann's party"] and column_texts(second, 1) == ["Ann's party"]
+  expect first.is_disabled("Undo")
+}
