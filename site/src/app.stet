@@ -3,6 +3,7 @@
 import calls { CallError }
 import ./parts/layout { Layout }
 import ./screens/booking
+import ./screens/booking_form
 import ./screens/bookings
 
 view NotFound(error: CallError) at else in Layout {

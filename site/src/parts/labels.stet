@@ -18,6 +18,12 @@ pub view Route(from: DepotId, to: DepotId) {
   <span class="route"><DepotName id={from}/>" → "<DepotName id={to}/></span>
 }
 
+pub view DepotOptions() {
+  for id, depot in office.register.depots key Int(id) {
+    <option value="{Int(id)}">{depot.name}</option>
+  }
+}
+
 pub table Stage | label: Str    | tone: Literal {
   upcoming      | "Upcoming"    | ""
   on_the_road   | "On the road" | "success"

@@ -65,6 +65,11 @@ pub fn van_runs(schedule: Schedule) -> List<VanRun> {
     .sorted_by(run => (run.day, Int(run.from), Int(run.to)))
 }
 
+// How many times a bike is still to be put in the van, counting today's.
+pub fn van_moves(schedule: Schedule, today: Day) -> Int {
+  van_runs(schedule).filter(run => run.day >= today).sum(run => run.loads.size)
+}
+
 // The bikes that stay at one depot all day.
 pub data Stock { ready: Int = 0, cleaning: Int = 0, workshop: Int = 0 }
 

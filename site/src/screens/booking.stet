@@ -42,6 +42,9 @@ view Details(id: BookingId, booking: Booking) {
       </p>
     </hgroup>
     <div class="row">
+      if @stage is not :finished {
+        <a class="button" href="/bookings/{Int(id)}/edit"><Icon name={icons.pencil}/>"Edit"</a>
+      }
       if @journey.first >= office.today {
         <button on.click={@is_canceling = true}>
           <Icon name={icons.calendar_x}/>"Cancel booking…"

@@ -1,5 +1,6 @@
 // The list of bookings.
 import fields
+import icons { Icon }
 import time
 import extra/data_table { DataTable, FilterOption, column }
 import ../office
@@ -74,6 +75,7 @@ pub view Bookings() at "/bookings" in Layout {
     <hgroup>
       <h1>"Bookings"</h1><p>"Open a party to see its bikes, and who gets them next."</p>
     </hgroup>
+    <a class="button primary" href="/bookings/new"><Icon name={icons.plus}/>"New booking"</a>
   </header>
   <DataTable table={@table} label="Bookings" empty="Nobody has booked yet.">
     view cell(row, field) {

@@ -1,0 +1,44 @@
+// Makes a change for the person, and asks first if that would leave a rider without a bike.
+import locale
+import widgets/dialog
+import widgets/toasts
+import ../office
+import ../rules/change { Change, Refusal }
+import ../rules/impact
+import ../words
+
+pub type Verdict = made | called_off | refused(Refusal)
+
+pub fn Verdict.problem(self) -> Text? {
+  if self is :refused(refusal) { refusal.message } else { none }
+}
+
+// `news` is shown once the change is made.
+pub fn commit(change: Change, news: Str) -> Verdict {
+  if not await is_wanted(change) { return :called_off }
+  if office.make(change) is some(refusal) { return :refused(refusal) }
+  toasts.show(news, kind: :success)
+  :made
+}
+
+// The same, for a button that has no form to show a refusal in.
+pub fn commit_or_say_why(change: Change, news: Str) {
+  verdict = await commit(change, news)
+  if verdict.problem() is some(problem) { toasts.show(problem, kind: :error) }
+}
+
+fn is_wanted(change: Change) -> Bool {
+  :made(after) = office.preview(change) else return true
+  losers = impact.effects(office.schedule, after.schedule, office.today)
+    .filter(effect => effect.outcome() is :loses_bike)
+    .map(effect => words.rider(effect.seat))
+
+  if losers.is_empty() { return true }
+  await dialog.confirm(
+    "Leave {words.riders(losers.size)} without a bike?",
+    detail: "No other bike that fits can reach {locale.list(losers)} in time.",
+    accept: "Go ahead",
+    decline: "Go back",
+    is_destructive: true,
+  )
+}

@@ -1,0 +1,86 @@
+// What has been typed in the booking form, which may be half filled.
+import time
+import unicode
+import ../rules/booking { Booking, Rider, Tour, TourDays, TourId }
+import ../rules/sizing { Height, Kind }
+import ../rules/trips { Day, DepotId, Journey, RiderId }
+
+pub data RiderEntry { key id: Int, name: Text = "", height: Height? = none, kind: Kind }
+
+// The tour and the depots are ids. `last_rider_id` only grows, so that a new rider is never taken
+// for one who was removed.
+pub data Entry {
+  party: Text,
+  tour: Int,
+  from: Int,
+  to: Int,
+  first: time.Date?,
+  days: TourDays?,
+  riders: List<RiderEntry>,
+  last_rider_id: Int,
+}
+
+pub fn Entry.blank(id: TourId, tour: Tour, first: Day) -> Entry {
+  riders = Map<RiderId, Rider>()
+  var entry = Entry.of(Booking { party: "", tour: id, journey: tour.starting(first), riders })
+  entry.add_rider()
+  entry
+}
+
+pub fn Entry.of(booking: Booking) -> Entry {
+  journey = booking.journey
+  riders = booking.riders.map((id, it) => RiderEntry {
+    id: Int(id),
+    name: it.name,
+    height: it.height,
+    kind: it.kind,
+  })
+
+  Entry {
+    party: booking.party,
+    tour: Int(booking.tour),
+    from: Int(journey.from),
+    to: Int(journey.to),
+    first: time.Date.from_day_number(journey.first),
+    days: TourDays.of(journey.last - journey.first + 1),
+    riders,
+    last_rider_id: riders.map(it => it.id).max() else 0,
+  }
+}
+
+pub fn Entry.choose_tour(edit self, id: TourId, tour: Tour) {
+  (@tour, @from, @to, @days) = (Int(id), Int(tour.from), Int(tour.to), tour.days)
+}
+
+// A party usually rides one kind of bike, so a new rider starts with the last one's.
+pub fn Entry.add_rider(edit self) {
+  @last_rider_id += 1
+  @riders.push(RiderEntry { id: @last_rider_id, kind: @riders.last()?.kind else :trekking })
+}
+
+pub fn Entry.journey(self) -> Journey? {
+  first = (try @first).day_number()
+  last = try Day.of(first + (try @days) - 1)
+  Journey { from: DepotId(@from), to: DepotId(@to), first, last, cleaning_days: 0 }
+}
+
+// The booking so far, which leaves out the riders who have no height yet.
+pub fn Entry.booking(self) -> Booking? {
+  var riders = Map<RiderId, Rider>()
+  for at, rider in @riders {
+    height = rider.height else continue
+    typed = unicode.trim(rider.name)
+    name: Text = if typed.is_empty() { "Rider {at + 1}" } else { typed }
+    riders[RiderId(rider.id)] = Rider { name, height, kind: rider.kind }
+  }
+
+  Booking { party: unicode.trim(@party), tour: TourId(@tour), journey: try @journey(), riders }
+}
+
+// What has to be filled in before it can be saved.
+pub fn Entry.missing(self) -> Text? {
+  if unicode.trim(@party).is_empty() { return "Give the party a name." }
+  if @journey() is none { return "Choose the first day, and the number of days." }
+  at = try @riders.find_where(rider => rider.height is none)
+  "Enter the height of rider {at + 1}, or remove them."
+}

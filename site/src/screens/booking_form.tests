@@ -1,0 +1,98 @@
+import test_tabs { BrowserTab, css, role, wait }
+import ../fixtures { column_texts, open_with, spring }
+import ../rules/register { Register }
+
+with test_tabs
+
+fn enter_rider(tab: BrowserTab, number: Int, name: Str, height: Str) {
+  tab.type("Name of rider {number}", name)
+  tab.type("Height of rider {number}", height)
+  tab.type("Bike for rider {number}", "city")
+}
+
+test "the form shows which bikes a party would get, and saving gives it those" {
+  tab = open_with(spring(), "/bookings")
+  tab.click("New booking")
+  tab.type("Party", " Visser ")
+  tab.type("First day", "2027-03-21")
+  enter_rider(tab, 1, "Eva", "170")
+  tab.click("Add rider")
+  expect tab.is_focused("Name of rider 2")
+  enter_rider(tab, 2, "", "160")
+  expect tab.is_visible("Until Sat 27 Mar") and tab.is_visible("The fleet has no City 49 cm.")
+  offered = tab.texts(css(".gets .plate"))
+
+  tab.double_click("Save booking")
+  expect tab.texts(css("h1")) == ["Visser"]
+  expect tab.texts(css(".rider strong")) == ["Eva", "Rider 2"]
+  expect offered.size == 1 and tab.texts(css(".plate")) == offered
+  tab.click("Bookings")
+  expect column_texts(tab, 1) == ["Ann's party", "Bob's party", "Cy's party", "Visser"]
+}
+
+test "the form says how a booking changes the van's work" {
+  tab = open_with(spring(), "/bookings/new")
+  tab.type("First day", "2027-03-05")
+  enter_rider(tab, 1, "Eva", "170")
+  expect tab.is_visible("This adds no work for the van.")
+  tab.type("Drop-off", "Assen")
+  expect tab.is_visible("This takes 1 bike off the van's runs.")
+  tab.type("Drop-off", "Gouda")
+  tab.type("Pick-up", "Assen")
+  expect tab.is_visible("This adds 1 bike to the van's runs.")
+}
+
+test "a form that's half filled or wrong says what to mend, and saves nothing" {
+  tab = open_with(spring(), "/bookings/new")
+  tab.click("Save booking")
+  expect tab.texts(role(:alert)) == ["Give the party a name."]
+  tab.type("Party", "Visser")
+  tab.click("Save booking")
+  expect tab.texts(role(:alert)) == ["Enter the height of rider 1, or remove them."]
+
+  enter_rider(tab, 1, "Eva", "17")
+  tab.click("Save booking")
+  expect tab.address() == "/bookings/new"
+
+  enter_rider(tab, 1, "Eva", "170")
+  tab.type("First day", "2027-02-28")
+  tab.click("Save booking")
+  expect tab.texts(role(:alert)) == ["That day has passed."] and tab.is_disabled("Undo")
+}
+
+test "leaving a form that has been typed in asks first" {
+  tab = open_with(spring(), "/bookings/new")
+  tab.type("Party", "Visser")
+  tab.click("Discard")
+  expect tab.value("Party") == "Visser"
+  tab.set_allowed(:dialogs, true)
+  tab.click("Discard")
+  expect tab.address() == "/bookings"
+}
+
+test "removing a rider leaves the others their bikes" {
+  tab = open_with(spring(), "/bookings/5/edit")
+  tab.click("Remove rider 1")
+  tab.click("Save booking")
+  expect tab.texts(css(".rider strong")) == ["Al"] and tab.texts(css(".plate")) == ["#2"]
+}
+
+test "a party on the road can stay longer, and is asked about the rider who then has no bike" {
+  tab = open_with(spring(), "/bookings/5/edit")
+  wait(72h)
+  expect tab.is_disabled("First day") and tab.is_disabled("Height of rider 1")
+  tab.type("Days", "12")
+  expect tab.texts(css(".effects .badge")) == ["Needs a van for #3", "Loses their bike"]
+
+  tab.click("Save booking")
+  expect tab.is_visible("No other bike that fits can reach Cy (Cy's party) in time.")
+  tab.click("Go back")
+  expect tab.is_disabled("Undo")
+  tab.click("Save booking")
+  tab.click("Go ahead")
+  expect tab.texts(css(".plate")) == ["#1", "#2"] and tab.is_visible("Sun 14 Mar")
+}
+
+test "with no tours, the form points to where they're set up" {
+  expect open_with(Register(), "/bookings/new").is_visible("Set up a tour")
+}
