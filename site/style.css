@@ -40,3 +40,11 @@
 
 dialog.wide { width: min(46rem, 100% - 2rem); max-width: none }
 h2[tabindex="-1"] { outline: none }
+
+svg.map {
+  --sea: light-dark(#cfe4ec, #16262f);
+  display: block;
+  width: 100%;
+  border-radius: calc(var(--radius) * 1.5);
+  background: var(--sea);
+}

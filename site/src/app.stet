@@ -5,6 +5,7 @@ import ./parts/layout { Layout }
 import ./screens/booking
 import ./screens/booking_form
 import ./screens/bookings
+import ./screens/overview
 
 view NotFound(error: CallError) at else in Layout {
   <title>"Not found · One-Way Fleet"</title>

@@ -24,6 +24,8 @@ live store = storage.slot("register", @first_visit, on.outside_change: @history.
 pub live register = @store.value.register
 pub live schedule = @register.schedule
 pub live rides = outlook.rides(@schedule)
+pub live van_runs = outlook.van_runs(@schedule)
+pub live without_bike = outlook.open_seats(@schedule, @today).filter(seat => not @rides.has(seat))
 pub live can_undo = @history.can_undo()
 pub live can_redo = @history.can_redo()
 

@@ -30,6 +30,7 @@ pub view Layout(children: view()) {
     <header>
       <a class="brand" href="/"><Icon name={icons.bike}/>"One-Way Fleet"</a>
       <nav aria-label="Main">
+        <NavLink section="" icon={icons.map}>"Map"</NavLink>
         <NavLink section="bookings" icon={icons.users}>"Bookings"</NavLink>
       </nav>
       <div class="row tools">
