@@ -3,6 +3,8 @@ import ../rules/depot { Spot }
 
 pub data Point { x: F64, y: F64 }
 
+pub fn Point.of(spot: Spot) -> Point { Point { x: F64(spot.x), y: F64(spot.y) } }
+
 // A cubic Bézier curve.
 pub data Curve { start: Point, leaving: Point, arriving: Point, end: Point }
 
@@ -11,8 +13,7 @@ const loop_size = 36.0
 // It bows to the left by `bend` of its length, so the way there never hides the way back. A tour
 // that ends where it began is a loop.
 pub fn between(from: Spot, to: Spot, bend: F64) -> Curve {
-  start = Point { x: F64(from.x), y: F64(from.y) }
-  end = Point { x: F64(to.x), y: F64(to.y) }
+  (start, end) = (Point.of(from), Point.of(to))
   if from == to {
     leaving = Point { x: start.x - loop_size, y: start.y - loop_size }
     return Curve { start, leaving, arriving: Point { ..leaving, x: start.x + loop_size }, end }

@@ -1,5 +1,5 @@
 path { fill: none; stroke-linecap: round }
-text { text-anchor: middle }
+text { text-anchor: middle; dominant-baseline: central }
 
 .tour { stroke: var(--muted-foreground); stroke-width: 0.8; stroke-dasharray: 0.1 2.2 }
 .ridden { stroke: var(--primary); stroke-width: 1.4; opacity: 0.7; transition: d 0.6s }
@@ -12,11 +12,12 @@ text { text-anchor: middle }
 
 .depot circle { fill: oklch(0.55 0.14 var(--hue)); stroke: var(--card); stroke-width: 1.2 }
 .depot .count { fill: white; font-size: 7.5px; font-weight: 700 }
-.depot .name { font-size: 7px; font-weight: 700 }
+.depot .name { font-weight: 700 }
 
-.party { color: var(--primary-text); text-decoration: none; transition: translate 0.6s }
+.party { transition: translate 0.6s }
+.party a { color: var(--primary-text); text-decoration: none }
 .party circle { fill: var(--card); stroke: var(--primary); stroke-width: 1 }
-.party .name { fill: var(--primary-text); font-size: 6px }
+.party .name { fill: var(--primary-text) }
 .party:hover circle { fill: var(--selected) }
 
 .van { color: var(--background) }
