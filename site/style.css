@@ -48,3 +48,7 @@ svg.map {
   border-radius: calc(var(--radius) * 1.5);
   background: var(--sea);
 }
+
+@media print {
+  .screen-only { display: none }
+}

@@ -32,6 +32,7 @@ pub view Layout(children: view()) {
       <nav aria-label="Main">
         <NavLink section="" icon={icons.map}>"Map"</NavLink>
         <NavLink section="bookings" icon={icons.users}>"Bookings"</NavLink>
+        <NavLink section="vans" icon={icons.truck}>"Van"</NavLink>
       </nav>
       <div class="row tools">
         <button

@@ -70,6 +70,15 @@ pub fn van_moves(schedule: Schedule, today: Day) -> Int {
   van_runs(schedule).filter(run => run.day >= today).sum(run => run.loads.size)
 }
 
+// How many riders still have to pick up a bike that an earlier rider leaves at their depot.
+pub fn handovers(schedule: Schedule, today: Day) -> Int {
+  rides(schedule).count((seat, ride) => {
+    schedule.bookings[seat.booking].journey.first >= today
+      and ride.before is not none
+      and ride.van is none
+  })
+}
+
 // The bikes that stay at one depot all day.
 pub data Stock { ready: Int = 0, cleaning: Int = 0, workshop: Int = 0 }
 
