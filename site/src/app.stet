@@ -6,6 +6,7 @@ import ./screens/booking
 import ./screens/booking_form
 import ./screens/bookings
 import ./screens/overview
+import ./screens/timeline
 import ./screens/vans
 
 view NotFound(error: CallError) at else in Layout {

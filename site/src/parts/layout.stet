@@ -31,6 +31,7 @@ pub view Layout(children: view()) {
       <a class="brand" href="/"><Icon name={icons.bike}/>"One-Way Fleet"</a>
       <nav aria-label="Main">
         <NavLink section="" icon={icons.map}>"Map"</NavLink>
+        <NavLink section="timeline" icon={icons.chart_gantt}>"Timeline"</NavLink>
         <NavLink section="bookings" icon={icons.users}>"Bookings"</NavLink>
         <NavLink section="vans" icon={icons.truck}>"Van"</NavLink>
       </nav>

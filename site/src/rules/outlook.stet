@@ -1,5 +1,5 @@
 // Reads a schedule the way the office does: by rider, by van run and by depot.
-import ./bike { Bike, BikeNumber }
+import ./bike { Bike, BikeNumber, Place }
 import ./schedule { Schedule }
 import ./trips { Day, DepotId, Journey, Seat }
 
@@ -104,6 +104,23 @@ pub fn census(schedule: Schedule, day: Day) -> Census {
   }
 
   counted
+}
+
+// Days in a row on which a bike is in the same place.
+pub data Stretch { key first: Day, last: Day, place: Place }
+
+pub fn stretches(bike: Bike, first: Day, last: Day) -> List<Stretch> {
+  var found = List<Stretch>()
+  for day in first..=last {
+    place = bike.place_on(day)
+    if found.last()?.place == place {
+      found[found.size - 1].last = day
+    } else {
+      found.push(Stretch { first: day, last: day, place })
+    }
+  }
+
+  found
 }
 
 // The other bikes that a rider could have left with on their first day.

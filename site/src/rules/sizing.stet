@@ -8,9 +8,9 @@ pub const max_height = 215
 pub type Height = Int where min_height <= it <= max_height, "Our frames fit 120 to 215 cm."
 
 pub table Kind | label: Str {
-  city         | "City"
-  trekking     | "Trekking"
   electric     | "E-bike"
+  trekking     | "Trekking"
+  city         | "City"
 }
 
 // Each frame size, in centimeters, with the heights of the riders that it fits.

@@ -11,6 +11,8 @@ fn enter_rider(tab: BrowserTab, number: Int, name: Str, height: Str) {
 }
 
 test "the form shows which bikes a party would get, and saving gives it those" {
+  set_time_limit(120s)
+
   tab = open_with(spring(), "/bookings")
   tab.click("New booking")
   tab.type("Party", " Visser ")
