@@ -2,6 +2,7 @@
 import time
 import ./office
 import ./rules/bike { BikeNumber }
+import ./rules/sizing { Frame }
 import ./rules/trips { Day, DepotId, Journey, Seat }
 
 const weekdays = ["Mon", "Tue", "Wed", "Thu", "Fri", "Sat", "Sun"]
@@ -35,6 +36,8 @@ pub fn depot(id: DepotId) -> Text { office.register.depots.get(id)?.name else ""
 pub fn route(from: DepotId, to: DepotId) -> Text { "{depot(from)} → {depot(to)}" }
 
 pub fn bike(number: BikeNumber) -> Text { "#{number}" }
+
+pub fn heights(frame: Frame) -> Text { "{frame.shortest}–{frame.tallest} cm" }
 
 pub fn bikes(count: Int) -> Text { count.with_noun("bike", "bikes") }
 

@@ -22,7 +22,9 @@ pub fn commit(change: Change, news: Str) -> Verdict {
 }
 
 // The same, for a button that has no form to show a refusal in.
-pub fn commit_or_say_why(change: Change, news: Str) {
+pub action apply(change: Change, news: Text) {
+  skip if running
+
   verdict = await commit(change, news)
   if verdict.problem() is some(problem) { toasts.show(problem, kind: :error) }
 }

@@ -34,6 +34,7 @@ pub view Layout(children: view()) {
         <NavLink section="timeline" icon={icons.chart_gantt}>"Timeline"</NavLink>
         <NavLink section="bookings" icon={icons.users}>"Bookings"</NavLink>
         <NavLink section="vans" icon={icons.truck}>"Van"</NavLink>
+        <NavLink section="bikes" icon={icons.bike}>"Bikes"</NavLink>
       </nav>
       <div class="row tools">
         <button

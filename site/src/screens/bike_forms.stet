@@ -1,0 +1,75 @@
+// The forms for adding bikes, and for sending one to the workshop.
+import time
+import ../office
+import ../parts/form_dialog { FormDialog, Request }
+import ../parts/labels { DepotOptions }
+import ../rules/bike { BikeNumber }
+import ../rules/change { BikeCount }
+import ../rules/sizing { Frame, Kind, Model }
+import ../rules/trips { DepotId }
+import ../words
+
+pub view AddBikes(first_depot: DepotId, on.close) {
+  var model = Model { kind: :trekking, frame: :m }
+  var depot = Int(first_depot)
+  var count: BikeCount? = 1
+  var first = BikeNumber.of((office.schedule.bikes.keys().max() else 0) + 1)
+
+  live request: Request = match (@first, @count) {
+    (some(number), some(many)) =>
+      :change(:add_bikes(number, many, @model, DepotId(@depot)), "Added {words.bikes(many)}.")
+    else => :missing("Enter how many bikes there are, and the number of the first.")
+  }
+
+  <FormDialog title="Add bikes" accept="Add to the fleet" request={@request} on.close={on.close()}>
+    <label>
+      "Type"
+      <select value={edit @model.kind}>
+        for kind in Kind.all { <option value={kind.name}>{kind.label}</option> }
+      </select>
+    </label>
+    <label>
+      "Frame"
+      <select value={edit @model.frame}>
+        for frame in Frame.all {
+          <option value={frame.name}>"{frame.cm} cm, for riders of {words.heights(frame)}"</option>
+        }
+      </select>
+    </label>
+    <label>"Depot" <select value={edit @depot}><DepotOptions/></select></label>
+    <div class="pair">
+      <label>"How many" <input inputmode="numeric" value={edit @count}/></label>
+      <label>"Numbered from" <input inputmode="numeric" value={edit @first}/></label>
+    </div>
+  </FormDialog>
+}
+
+const usual_workshop_days = 3
+
+pub view SendToWorkshop(number: BikeNumber, on.close) {
+  live since = office.register.hands_in_on(number, office.today)
+  var back_on: time.Date? = words.date_of(@since + usual_workshop_days)
+
+  live request: Request = match @back_on {
+    some(date) => :change(
+      :send_to_workshop(number, date.day_number()),
+      "{words.bike(number)} is booked into the workshop.",
+    )
+    none => :missing("Choose the day that it can be ridden again.")
+  }
+
+  <FormDialog
+    title="Send {words.bike(number)} to the workshop"
+    accept="Send"
+    request={@request}
+    on.close={on.close()}
+  >
+    <p>
+      if @since > office.today {
+        "It finishes its trip first, and goes in on {words.day(@since)}. "
+      }
+      "Its next riders get other bikes where they have to."
+    </p>
+    <label>"Ready again on" <input type="date" value={edit @back_on}/></label>
+  </FormDialog>
+}
