@@ -8,6 +8,7 @@ import ./screens/booking_form
 import ./screens/bookings
 import ./screens/overview
 import ./screens/timeline
+import ./screens/tours
 import ./screens/vans
 
 view NotFound(error: CallError) at else in Layout {

@@ -7,7 +7,14 @@ import ./commit { commit }
 // missing.
 pub type Request = change(Change, news: Text) | missing(Text)
 
-pub view FormDialog(title: Str, accept: Str, request: Request, children: view(), on.close) {
+pub view FormDialog(
+  title: Str,
+  accept: Str,
+  request: Request,
+  children: view(),
+  on.close,
+  ...dialog.AlertDialog,
+) {
   var problem: Text? = none
 
   fn submit() {
@@ -21,7 +28,7 @@ pub view FormDialog(title: Str, accept: Str, request: Request, children: view(),
     }
   }
 
-  <dialog.AlertDialog aria-label={title} on.close={on.close()}>
+  <dialog.AlertDialog aria-label={title} on.close={on.close()} ...>
     <form on.submit={await submit()} on.input={@problem = none}>
       <h2>{title}</h2>
       children()

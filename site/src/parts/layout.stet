@@ -30,11 +30,12 @@ pub view Layout(children: view()) {
     <header>
       <a class="brand" href="/"><Icon name={icons.bike}/>"One-Way Fleet"</a>
       <nav aria-label="Main">
-        <NavLink section="" icon={icons.map}>"Map"</NavLink>
-        <NavLink section="timeline" icon={icons.chart_gantt}>"Timeline"</NavLink>
-        <NavLink section="bookings" icon={icons.users}>"Bookings"</NavLink>
-        <NavLink section="vans" icon={icons.truck}>"Van"</NavLink>
-        <NavLink section="bikes" icon={icons.bike}>"Bikes"</NavLink>
+        <NavLink to="/" icon={icons.map}>"Map"</NavLink>
+        <NavLink to="/timeline" icon={icons.chart_gantt}>"Timeline"</NavLink>
+        <NavLink to="/bookings" icon={icons.users}>"Bookings"</NavLink>
+        <NavLink to="/vans" icon={icons.truck}>"Van"</NavLink>
+        <NavLink to="/bikes" icon={icons.bike}>"Bikes"</NavLink>
+        <NavLink to="/tours" icon={icons.route}>"Tours"</NavLink>
       </nav>
       <div class="row tools">
         <button
@@ -64,10 +65,10 @@ pub view Layout(children: view()) {
   </div>
 }
 
-view NavLink(section: Str, icon: icons.Drawing, children: view()) {
-  live is_current = (router.segments().first() else "") == section
+view NavLink(to: Href, icon: icons.Drawing, children: view()) {
+  live is_current = "/{router.segments().first() else ""}" == "{to}"
 
-  <a href="/{section}" aria-current={if @is_current { "page" }}>
+  <a href={to} aria-current={if @is_current { "page" }}>
     <Icon name={icon}/>children()
   </a>
 }
