@@ -9,6 +9,7 @@ import ../rules/outlook { Ride }
 import ../rules/trips { BookingId, Journey, Seat }
 import ../words
 import ./cancel { CancelDialog }
+import ./swap { SwapMenu }
 
 pub view BookingScreen(id: Int) at "/bookings/{id}" in Layout {
   if office.schedule.bookings.get(BookingId(id)) is some(found) {
@@ -113,6 +114,7 @@ view Chain(seat: Seat, rider: Rider, journey: Journey) {
       } else {
         <span class="badge danger">"No bike"</span>
       }
+      if journey.covers(office.today) { <SwapMenu seat={seat} name={rider.name}/> }
     </div>
     <div class="after">
       if @ride is some(ride) {

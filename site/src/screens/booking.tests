@@ -1,5 +1,5 @@
-import test_tabs { css }
-import ../fixtures { open_with, spring }
+import test_tabs { css, wait }
+import ../fixtures { march, open_with, spring }
 
 with test_tabs
 
@@ -27,4 +27,25 @@ test "a booking shows which bike comes by van, and why a rider has none" {
 
 test "an address that names no booking says so" {
   expect open_with(spring(), "/bookings/99").is_visible("There's no such booking")
+}
+
+test "a bike can be swapped by hand once the tour has started, and the chain follows" {
+  tab = open_with(spring(), "/bookings/5")
+  expect not tab.is_visible("Swap the bike of Ann")
+  wait(48h)
+  expect tab.is_visible("This tour has started, so its bikes are never reassigned automatically.")
+  tab.click("Swap the bike of Ann")
+  expect tab.texts(css("[role=menuitem]")) == ["Left with #3"]
+  tab.click("Left with #3")
+  expect tab.texts(css(".plate")) == ["#3", "#2"]
+
+  tab.click("Bob (Bob's party)")
+  expect tab.texts(css(".plate")) == ["#3"]
+}
+
+test "the swap says so when no other bike would do" {
+  tab = open_with(spring().after(:remove_bike(3), march(1)), "/bookings/5")
+  wait(48h)
+  tab.click("Swap the bike of Ann")
+  expect tab.texts(css("[role=menuitem]")) == ["No other bike that fits was free at the pick-up"]
 }
