@@ -2,6 +2,7 @@
 // in office.stet, and each screen has a file in screens/.
 import calls { CallError }
 import ./parts/layout { Layout }
+import ./screens/backups
 import ./screens/bikes
 import ./screens/booking
 import ./screens/booking_form

@@ -14,20 +14,27 @@ pub Saved is Json
 
 pub var today = dutch_today()
 
-var first_visit = Saved { register: sample.company(@today), is_sample: true }
+var first_visit = sample_for(@today)
 
 var history = History<Saved>.new(max_steps: 50)
 
 // Undo would erase what another tab has done, so that clears the history.
-live store = storage.slot("register", @first_visit, on.outside_change: @history.clear())
+live store =
+  storage.slot("register", @first_visit, shows_notice: false, on.outside_change: @history.clear())
 
-pub live register = @store.value.register
+pub live saved = @store.value
+pub live is_unreadable = @store.is_unreadable
+pub live has_save_failed = @store.has_failed
+pub live has_own_work = @store.found is some(found) and not found.register.depots.is_empty()
+pub live register = @saved.register
 pub live schedule = @register.schedule
 pub live rides = outlook.rides(@schedule)
 pub live van_runs = outlook.van_runs(@schedule)
 pub live without_bike = outlook.open_seats(@schedule, @today).filter(seat => not @rides.has(seat))
 pub live can_undo = @history.can_undo()
 pub live can_redo = @history.can_redo()
+
+pub fn sample_for(day: Day) -> Saved { Saved { register: sample.company(day), is_sample: true } }
 
 // Tours start by the Dutch calendar, wherever the person is who looks at them.
 fn dutch_today() -> Day {
@@ -62,10 +69,10 @@ pub fn preview(change: Change) -> Preview {
 pub fn make(change: Change) -> Refusal? {
   check_the_date()
   day = @today
-  before = @store.change(saved => replace(edit saved, Saved {
-    ..saved,
-    register: saved.register.after(change, day),
-  })) catch refusal {
+  before = @store.change(it => {
+    next = Saved { ..it, register: it.register.after(change, day) }
+    replace(edit it, next)
+  }) catch refusal {
     return refusal
   }
 
@@ -73,14 +80,20 @@ pub fn make(change: Change) -> Refusal? {
   none
 }
 
+pub fn replace_all(replacement: Saved) {
+  before = newest()
+  @store.set(replacement)
+  @history.record(before)
+}
+
 pub fn undo() {
-  var saved = newest()
-  if @history.undo(edit saved) { @store.set(saved) }
+  var current = newest()
+  if @history.undo(edit current) { @store.set(current) }
 }
 
 pub fn redo() {
-  var saved = newest()
-  if @history.redo(edit saved) { @store.set(saved) }
+  var current = newest()
+  if @history.redo(edit current) { @store.set(current) }
 }
 
 fn newest() -> Saved {

@@ -56,13 +56,35 @@ pub view Layout(children: view()) {
         >
           <Icon name={icons.redo_2}/>
         </button>
+        <a class="button ghost icon end" href="/backups" aria-label="Backups" data-tip="Backups">
+          <Icon name={icons.archive}/>
+        </a>
       </div>
     </header>
-    <main class="flow">children()</main>
+    <main class="flow"><StorageWarning/>children()</main>
     <dialog.ConfirmDialog/>
     <toasts.ToastList/>
     <tooltips.Tooltips/>
   </div>
+}
+
+view StorageWarning() {
+  if office.has_save_failed {
+    <p class="alert danger" role="alert">
+      <span>
+        "This browser couldn't save your last change. "
+        <a href="/backups">"Download a backup"</a>
+        " before you close the page."
+      </span>
+    </p>
+  } else if office.is_unreadable {
+    <p class="alert danger" role="alert">
+      <span>
+        "What was saved in this browser can't be read, so this is the sample. "
+        <a href="/backups">"Restore a backup"</a>
+      </span>
+    </p>
+  }
 }
 
 view NavLink(to: Href, icon: icons.Drawing, children: view()) {

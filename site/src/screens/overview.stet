@@ -70,6 +70,14 @@ pub view Overview() at "/" in Layout {
   <div class="overview">
     <FleetMap day={@day} census={@census}/>
     <div class="stack beside">
+      if office.saved.is_sample {
+        <p class="alert">
+          <span>
+            "This is a sample company. Press Play to watch its season, or cancel a booking to see who was counting on it. "
+            <a href="/backups">"Start your own register"</a>
+          </span>
+        </p>
+      }
       <Shortages/>
       <Agenda day={@day}/>
       <DepotStock census={@census}/>

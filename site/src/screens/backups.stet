@@ -1,0 +1,94 @@
+// Keeps a copy of the register, or replaces the whole of it.
+import browser
+import icons { Icon }
+import json
+import router
+import uploads { FileButton }
+import widgets/dialog
+import widgets/toasts
+import ../office { Saved }
+import ../parts/layout { Layout }
+import ../rules/register { Register }
+import ../words
+
+pub view Backups() at "/backups" in Layout {
+  <title>"Backups · One-Way Fleet"</title>
+  <header>
+    <hgroup>
+      <h1>"Backups"</h1>
+      <p>
+        "The register is kept in this browser and nowhere else. It has {contents(office.register)}."
+      </p>
+    </hgroup>
+  </header>
+  <ul class="list">
+    <li>
+      <div>
+        "Keep a copy"
+        <small>"One file with everything, which also opens on another computer."</small>
+      </div>
+      <button class="primary" on.click={download()}><Icon name={icons.download}/>"Download"</button>
+    </li>
+    <li>
+      <div>"Restore a copy"<small>"It takes the place of what's here."</small></div>
+      <FileButton accept=".json" multiple={false} on.files={for file in value { restore(file) }}>
+        <Icon name={icons.upload}/>"Choose a file"
+      </FileButton>
+    </li>
+    <li>
+      <div>
+        "Start your own register"<small>"Add your depots, then your tours and bikes."</small>
+      </div>
+      <button on.click={await start_empty()}>"Start empty"</button>
+    </li>
+    <li>
+      <div>"Look around"<small>"A made-up company in the middle of its season."</small></div>
+      <button on.click={await load_sample()}>"Load the sample"</button>
+    </li>
+  </ul>
+}
+
+fn contents(register: Register) -> Text {
+  bookings = register.schedule.bookings.size.with_noun("booking", "bookings")
+  "{words.bikes(register.schedule.bikes.size)} and {bookings}"
+}
+
+fn download() {
+  Files.download(File([json.encode(office.saved)], "bike-fleet-{words.date_of(office.today)}.json"))
+}
+
+action restore(file: File) {
+  skip if running
+
+  text = await Files.read_text(file) else ""
+  backup = json.try_decode<Saved>(text) else return toasts.show(
+    "That file isn't a backup of this register, or it's damaged.",
+    kind: :error,
+  )
+
+  if await replace_with(backup) {
+    toasts.show("Restored {contents(backup.register)}.", kind: :success)
+  }
+}
+
+fn start_empty() {
+  if await replace_with(Saved { register: Register() }) { router.push("/tours") }
+}
+
+fn load_sample() {
+  if await replace_with(office.sample_for(office.today)) { router.push("/") }
+}
+
+// Asks first, unless there's nothing of the person's own to lose.
+fn replace_with(saved: Saved) -> Bool {
+  is_sure = not office.has_own_work
+    or await dialog.confirm(
+      "Replace the whole register?",
+      detail: "Its {contents(office.register)} will go. Download a copy first if you may want them back.",
+      accept: "Replace",
+      is_destructive: true,
+    )
+
+  if is_sure { office.replace_all(saved) }
+  is_sure
+}
