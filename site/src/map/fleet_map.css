@@ -3,9 +3,7 @@ text { text-anchor: middle; dominant-baseline: central }
 
 .tour { stroke: var(--muted-foreground); stroke-width: 0.8; stroke-dasharray: 0.1 2.2 }
 .ridden { stroke: var(--primary); stroke-width: 1.4; opacity: 0.7; transition: d 0.6s }
-.van-road { stroke: var(--foreground); stroke-width: 1; stroke-dasharray: 3 3; animation: drive 0.8s linear infinite }
-
-@keyframes drive { to { stroke-dashoffset: -6 } }
+.van-road { stroke: var(--foreground); stroke-width: 1; stroke-dasharray: 3 3 }
 
 /* The halo keeps a name readable where it crosses a line. */
 .name { fill: var(--foreground); stroke: light-dark(#fbfaf0, #30352c); stroke-width: 2; paint-order: stroke; stroke-linejoin: round }
@@ -25,5 +23,5 @@ text { text-anchor: middle; dominant-baseline: central }
 .van text { fill: currentColor; font-size: 7px; font-weight: 700 }
 
 @media (prefers-reduced-motion) {
-  .ridden, .party, .van-road { transition: none; animation: none }
+  .ridden, .party { transition: none }
 }

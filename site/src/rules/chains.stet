@@ -54,7 +54,7 @@ pub fn propose(
 fn chain(needs: [Need], standing: [Source], depots: Map<DepotId, Depot>, today: Day) -> List<Link> {
   // A rider who is matched with their own return gets no bike, and so leaves none to anyone else.
   sources = needs.map(left_by) + standing
-  costs = needs.map(need => sources.map(source => cost(need, source, depots, today)))
+  costs = List.filled_by(needs.size, at => costs_for(needs[at], at, sources, depots, today))
 
   var links = List<Link>(), bike_of = Map<Seat, BikeNumber>()
   for row, column in matching.cheapest(costs, sources.size) {
@@ -71,18 +71,30 @@ fn chain(needs: [Need], standing: [Source], depots: Map<DepotId, Depot>, today: 
   links
 }
 
-// It's none if the bike can't be there in time.
-fn cost(need: Need, source: Source, depots: Map<DepotId, Depot>, today: Day) -> Int? {
-  if source.origin == :left_by(need.seat) { return cost_without_bike(need, today) }
+// What each source would cost the rider whose own return is at `own`.
+fn costs_for(
+  need: Need,
+  own: Size,
+  sources: [Source],
+  depots: Map<DepotId, Depot>,
+  today: Day,
+) -> List<Int?> {
+  pick_up = depots[need.journey.from].spot
+  km_from = Map.of(depots.keys(), id => (id, depots[id].spot.km_to(pick_up)))
 
+  var costs = sources.map(source => cost(need, source, km_from, today))
+  costs[own] = cost_without_bike(need, today)
+  costs
+}
+
+// It's none if the bike can't be there in time.
+fn cost(need: Need, source: Source, km_from: Map<DepotId, Int>, today: Day) -> Int? {
+  if source.ready_on > need.journey.first { return none }
   change = if is_as_promised(need, source) { 0 } else { cost_of_a_change }
-  if source.depot == need.journey.from {
-    return if source.ready_on <= need.journey.first { change } else { none }
-  }
+  if source.depot == need.journey.from { return change }
 
   if first_van_day(source.ready_on, today) >= need.journey.first { return none }
-  km = depots[source.depot].spot.km_to(depots[need.journey.from].spot)
-  cost_of_a_van + km * cost_per_km + change
+  cost_of_a_van + km_from[source.depot] * cost_per_km + change
 }
 
 // When bikes are short, those who had one keep it, and then the sooner tour comes first.

@@ -23,56 +23,73 @@ data Matching {
   column_prices: List<Int>,
 }
 
-// The cheapest way that's been found to free a column: its cost, and the row that would take it.
-data Path { cost: Int, row: Size }
+const unreached = 1 << 52
+
+// For each column, the least that it's been found to cost to reach, and the row that would take it.
+data Search { costs: List<Int>, rows: List<Size>, is_settled: List<Bool> }
 
 // Finds the cheapest chain of rows to move along, so that a new one has a column too. This is
 // Dijkstra's search, which ends at the first column that has no owner.
 fn Matching.add_row(edit self, new_row: Size, costs: [List<Int?>]) {
-  var paths: List<Path?> = List.filled(@owners.size, none)
-  var is_settled = List.filled(@owners.size, false)
+  var search = Search {
+    costs: List.filled(@owners.size, unreached),
+    rows: List.filled(@owners.size, new_row),
+    is_settled: List.filled(@owners.size, false),
+  }
+
   var row = new_row, spent = 0
-
   loop {
-    var nearest: (Size, Int)? = none
-    for column, cost in costs[row] {
-      if is_settled[column] { continue }
-      if cost is some(plain) {
-        total = spent + plain - @row_prices[row] - @column_prices[column]
-        if paths[column] is not some(known) or total < known.cost {
-          paths[column] = Path { cost: total, row }
-        }
-      }
-
-      path = paths[column] else continue
-      if nearest is not some((_, least)) or path.cost < least { nearest = (column, path.cost) }
-    }
-
-    (column, cost) = nearest else panic("some row can't be paired")
-    is_settled[column] = true
-    spent = cost
+    column = @settle_nearest(edit search, row, costs[row], spent)
+    spent = search.costs[column]
     row = @owners[column] else {
-      @reprice(new_row, paths, is_settled, spent)
-      return @shift_along(paths, column, new_row)
+      @reprice(new_row, search, spent)
+      return @shift_along(search, column, new_row)
     }
   }
 }
 
-fn Matching.reprice(edit self, new_row: Size, paths: [Path?], is_settled: [Bool], spent: Int) {
+// Looks onward from a row that costs `spent` to reach, and settles the column that's now nearest.
+// Many pairs cost the same, so a tie goes to a free column, which ends the search at once.
+fn Matching.settle_nearest(
+  self,
+  edit search: Search,
+  row: Size,
+  costs: [Int?],
+  spent: Int,
+) -> Size {
+  var nearest = 0, least = unreached
+  for column, cost in costs {
+    if search.is_settled[column] { continue }
+    if cost is some(plain) {
+      total = spent + plain - @row_prices[row] - @column_prices[column]
+      if total < search.costs[column] { (search.costs[column], search.rows[column]) = (total, row) }
+    }
+
+    reach = search.costs[column]
+    is_better_tie = reach == least and @owners[column] is none and @owners[nearest] is not none
+    if reach < least or is_better_tie { (nearest, least) = (column, reach) }
+  }
+
+  if least == unreached { panic("some row can't be paired") }
+  search.is_settled[nearest] = true
+  nearest
+}
+
+fn Matching.reprice(edit self, new_row: Size, search: Search, spent: Int) {
   @row_prices[new_row] += spent
-  for column, path in paths {
-    if is_settled[column] and path is some(found) and @owners[column] is some(owner) {
-      @row_prices[owner] += spent - found.cost
-      @column_prices[column] -= spent - found.cost
+  for column, cost in search.costs {
+    if search.is_settled[column] and @owners[column] is some(owner) {
+      @row_prices[owner] += spent - cost
+      @column_prices[column] -= spent - cost
     }
   }
 }
 
 // Each row on the path takes the column that it led to, and leaves its own to the row before it.
-fn Matching.shift_along(edit self, paths: [Path?], free_column: Size, new_row: Size) {
+fn Matching.shift_along(edit self, search: Search, free_column: Size, new_row: Size) {
   var column = free_column
   loop {
-    row = paths[column]?.row else panic("a settled column has a path")
+    row = search.rows[column]
     @owners[column] = row
     column = replace(edit @columns[row], column)
     if row == new_row { return }

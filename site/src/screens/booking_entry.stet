@@ -77,6 +77,13 @@ pub fn Entry.booking(self) -> Booking? {
   Booking { party: unicode.trim(@party), tour: TourId(@tour), journey: try @journey(), riders }
 }
 
+// The same without its names, which don't affect the plan. So typing one needn't plan it again.
+pub fn Entry.nameless(self) -> Booking? {
+  var blank = Entry { ..self, party: "" }
+  for edit rider in blank.riders { rider.name = "" }
+  blank.booking()
+}
+
 // What has to be filled in before it can be saved.
 pub fn Entry.missing(self) -> Text? {
   if unicode.trim(@party).is_empty() { return "Give the party a name." }

@@ -44,7 +44,7 @@ view Form(known: BookingId?, start: Entry) {
   live id = known else BookingId(office.register.next_id)
   live has_left =
     office.schedule.bookings.get(@id) is some(saved) and saved.journey.first < office.today
-  live booking = @entry.booking()
+  live booking = @entry.nameless()
   live preview: Preview? = if @booking is some(it) and not it.riders.is_empty() {
     office.preview(:save_booking(known, it))
   } else {
@@ -67,7 +67,7 @@ view Form(known: BookingId?, start: Entry) {
   fn save() {
     @problem = @entry.missing()
     if @problem is not none { return }
-    finished = @booking else return
+    finished = @entry.booking() else return
     verdict =
       await commit(:save_booking(known, finished), "Saved the booking for {finished.party}.")
     @problem = verdict.problem()
