@@ -30,7 +30,7 @@ pub live register = @saved.register
 pub live schedule = @register.schedule
 pub live rides = outlook.rides(@schedule)
 pub live van_runs = outlook.van_runs(@schedule)
-pub live without_bike = outlook.open_seats(@schedule, @today).filter(seat => not @rides.has(seat))
+pub live without_bike = outlook.without_bike(@schedule, @today)
 pub live can_undo = @history.can_undo()
 pub live can_redo = @history.can_redo()
 

@@ -39,6 +39,11 @@ pub fn open_seats(schedule: Schedule, today: Day) -> List<Seat> {
   seats.sorted_by(seat => schedule.bookings[seat.booking].journey.first)
 }
 
+pub fn without_bike(schedule: Schedule, today: Day) -> List<Seat> {
+  served = rides(schedule)
+  open_seats(schedule, today).filter(seat => not served.has(seat))
+}
+
 // A bike in the van, and the rider who is waiting for it. That's none if they canceled too late to
 // stop the van.
 pub data Load { bike: BikeNumber, seat: Seat? }

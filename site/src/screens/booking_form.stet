@@ -15,6 +15,7 @@ import ../words
 import ./booking as booking_screen
 import ./booking_entry { Entry, RiderEntry }
 import ./booking_outlook { Outlook }
+import ./nearby_days { NearbyDays }
 
 pub view NewBooking() at "/bookings/new" in Layout {
   <title>"New booking · One-Way Fleet"</title>
@@ -122,6 +123,9 @@ view Form(known: BookingId?, start: Entry) {
       some(:made(after)) => <Outlook id={@id} after={after.schedule}/>
       some(:refused(refusal)) if @problem is none => <p class="alert warning">{refusal.message}</p>
       else => {}
+    }
+    if @booking is some(asked) and not asked.riders.is_empty() and not @has_left {
+      <NearbyDays known={known} booking={asked} on.choose={@entry.first = words.date_of(value)}/>
     }
     if @problem is some(message) { <p class="alert danger" role="alert">{message}</p> }
     <footer>

@@ -98,3 +98,26 @@ test "a party on the road can stay longer, and is asked about the rider who then
 test "with no tours, the form points to where they're set up" {
   expect open_with(Register(), "/bookings/new").is_visible("Set up a tour")
 }
+
+test "nearby days are compared, and one can be chosen" {
+  tab = open_with(spring(), "/bookings/new")
+  tab.type("First day", "2027-03-03")
+  tab.type("Pick-up", "Gouda")
+  tab.type("Drop-off", "Assen")
+  enter_rider(tab, 1, "Eva", "170")
+  tab.click("Compare nearby days")
+  wait(1s)
+
+  // The van can't fetch the spare bike before 2 March. If it's in Assen by the 11th, it serves Cy.
+  expect tab.texts(css(".trials button")) == [
+    "Mon 1 Mar 1 bike short",
+    "Tue 2 Mar 1 bike short",
+    "Wed 3 Mar No extra van",
+    "Thu 4 Mar No extra van",
+    "Fri 5 Mar No extra van",
+    "Sat 6 Mar 1 more by van",
+  ]
+
+  tab.click("Fri 5 Mar No extra van")
+  expect tab.value("First day") == "2027-03-05"
+}
