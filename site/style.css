@@ -38,6 +38,9 @@
 .supply { display: inline-flex; gap: 0.45em; align-items: center }
 .supply svg { flex: none }
 
+/* The look cuts a list's second line short, and these lines have figures at their ends. */
+.list small { white-space: normal }
+
 .pair { display: grid; grid-template-columns: repeat(2, minmax(0, 1fr)); gap: 1rem; align-items: start }
 
 dialog.wide { width: min(46rem, 100% - 2rem); max-width: none }

@@ -86,14 +86,19 @@ pub fn replace_all(replacement: Saved) {
   @history.record(before)
 }
 
-pub fn undo() {
+// These two return false if there was no step to take.
+pub fn undo() -> Bool {
   var current = newest()
-  if @history.undo(edit current) { @store.set(current) }
+  if not @history.undo(edit current) { return false }
+  @store.set(current)
+  true
 }
 
-pub fn redo() {
+pub fn redo() -> Bool {
   var current = newest()
-  if @history.redo(edit current) { @store.set(current) }
+  if not @history.redo(edit current) { return false }
+  @store.set(current)
+  true
 }
 
 fn newest() -> Saved {

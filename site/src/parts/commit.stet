@@ -38,7 +38,7 @@ fn is_wanted(change: Change) -> Bool {
   if losers.is_empty() { return true }
   await dialog.confirm(
     "Leave {words.riders(losers.size)} without a bike?",
-    detail: "No other bike that fits can reach {locale.list(losers)} in time.",
+    detail: "No other bike that fits can be spared for {locale.list(losers)}.",
     accept: "Go ahead",
     decline: "Go back",
     is_destructive: true,

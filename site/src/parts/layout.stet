@@ -14,18 +14,20 @@ const commands = [
   Command { id: Shortcut.redo, label: "Redo", keys: "mod+shift+z" },
 ]
 
+// What changes may be on another screen, so a toast says that something has.
+fn run(shortcut: Shortcut) {
+  match shortcut {
+    :undo => if office.undo() { toasts.show("Undid the last change.") }
+    :redo => if office.redo() { toasts.show("Made the change again.") }
+  }
+}
+
 pub view Layout(children: view()) {
   var listener = shortcuts.Listener()
 
   <div
     class="shell side"
-    on.keydown={
-      shortcut = @listener.press(event, commands) else return
-      match shortcut {
-        :undo => office.undo()
-        :redo => office.redo()
-      }
-    }
+    on.keydown={if @listener.press(event, commands) is some(shortcut) { run(shortcut) }}
   >
     <header>
       <a class="brand" href="/"><Icon name={icons.bike}/>"One-Way Fleet"</a>
@@ -43,7 +45,7 @@ pub view Layout(children: view()) {
           aria-label="Undo"
           data-tip="Undo"
           disabled={not office.can_undo}
-          on.click={office.undo()}
+          on.click={run(:undo)}
         >
           <Icon name={icons.undo_2}/>
         </button>
@@ -52,7 +54,7 @@ pub view Layout(children: view()) {
           aria-label="Redo"
           data-tip="Redo"
           disabled={not office.can_redo}
-          on.click={office.redo()}
+          on.click={run(:redo)}
         >
           <Icon name={icons.redo_2}/>
         </button>

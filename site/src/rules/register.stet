@@ -108,7 +108,7 @@ fn Register.save_depot(edit self, known: DepotId?, depot: Depot, today: Day) {
 
 fn Register.remove_depot(edit self, id: DepotId) {
   if @used_depots().has(id) { fail Refusal.depot_in_use }
-  _ = @depots.swap_remove(id) else fail Refusal.gone
+  @depots.retain((other, _) => other != id)
 }
 
 fn Register.used_depots(self) -> Set<DepotId> {
@@ -131,7 +131,7 @@ fn Register.save_tour(edit self, known: TourId?, tour: Tour) {
 
 fn Register.remove_tour(edit self, id: TourId) {
   if @schedule.bookings.any((_, booking) => booking.tour == id) { fail Refusal.tour_in_use }
-  _ = @tours.swap_remove(id) else fail Refusal.gone
+  @tours.retain((other, _) => other != id)
 }
 
 fn Register.add_bikes(

@@ -38,6 +38,7 @@ pub view EditBooking(id: Int) at "/bookings/{id}/edit" in Layout {
 }
 
 view Form(known: BookingId?, start: Entry) {
+  var opened_as = start
   var entry = start
   var problem: Text? = none
   var is_saved = false
@@ -55,7 +56,7 @@ view Form(known: BookingId?, start: Entry) {
   live rides = if @preview is some(:made(after)) { outlook.rides(after.schedule) } else { Rides() }
 
   task guard_typing {
-    run while @entry != start and not @is_saved
+    run while @entry != @opened_as and not @is_saved
 
     await router.ask_before_leaving("Leave without saving this booking?")
   }
@@ -83,6 +84,11 @@ view Form(known: BookingId?, start: Entry) {
     if @has_left {
       <p class="alert">
         "This party has left. You can change its names and its return, and it keeps its bikes."
+      </p>
+    }
+    if known is not none and start != @opened_as and not @is_saved {
+      <p class="alert warning">
+        "This booking has changed since you opened it. Saving replaces that change."
       </p>
     }
     <JourneyFields entry={edit @entry} has_left={@has_left}/>

@@ -1,4 +1,4 @@
-import test_tabs { BrowserTab, css, role, wait }
+import test_tabs { BrowserTab, css, open_tab, role, wait }
 import ../fixtures { column_texts, open_with, spring }
 import ../rules/register { Register }
 
@@ -87,7 +87,7 @@ test "a party on the road can stay longer, and is asked about the rider who then
   expect tab.texts(css(".effects .badge")) == ["Needs a van for #3", "Loses their bike"]
 
   tab.click("Save booking")
-  expect tab.is_visible("No other bike that fits can reach Cy (Cy's party) in time.")
+  expect tab.is_visible("No other bike that fits can be spared for Cy (Cy's party).")
   tab.click("Go back")
   expect tab.is_disabled("Undo")
   tab.click("Save booking")
@@ -120,4 +120,15 @@ test "nearby days are compared, and one can be chosen" {
 
   tab.click("Fri 5 Mar No extra van")
   expect tab.value("First day") == "2027-03-05"
+}
+
+test "the form warns when another tab has changed the same booking" {
+  warning = "This booking has changed since you opened it. Saving replaces that change."
+  first = open_with(spring(), "/bookings/5/edit")
+  second = open_tab("/bookings/5/edit")
+  first.type("Party", "Visser")
+  expect not first.is_visible(warning)
+  second.click("Remove rider 2")
+  second.click("Save booking")
+  expect first.is_visible(warning) and first.value("Party") == "Visser"
 }

@@ -28,6 +28,7 @@ test "a canceled booking is gone, after a reload too, and Undo brings it back" {
   expect column_texts(tab, 6) == ["1 by van", "1 without a bike"]
 
   tab.click("Undo")
+  expect tab.is_visible("Undid the last change.")
   expect column_texts(tab, 6) == ["No van needed", "No van needed", "1 without a bike"]
   tab.press("ctrl+shift+z")
   tab.reload()
