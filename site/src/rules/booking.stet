@@ -18,6 +18,7 @@ pub data Booking { party: Text, tour: TourId, journey: Journey, riders: Map<Ride
 pub Booking is Json
 
 pub fn Rider.fits(self, model: Model) -> Bool {
+  // The bike is of the type that they asked for, and their height is in its frame's range.
   claim result
     == (model.kind == @kind and model.frame.shortest <= @height and @height <= model.frame.tallest)
 

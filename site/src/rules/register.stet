@@ -69,12 +69,14 @@ fn Register.record(edit self, change: Change, today: Day) {
 }
 
 // The one booking whose bikes a change may take back, though its tour has started. That's when a
-// bike is swapped, or when the booking is edited or canceled before the party's first day is over.
+// bike is swapped, or when a party that's due today is canceled or no longer leaves as it was to.
 spec fn Register.changed_by_hand(self, change: Change, today: Day) -> BookingId? {
   match change {
     :swap_bike(seat, _) => seat.booking
-    :save_booking(some(id), _) | :cancel(id) => {
-      if @schedule.bookings.get(id)?.journey.first == today { id } else { none }
+    :cancel(id) if @schedule.bookings.get(id)?.journey.first == today => id
+    :save_booking(some(id), edited) => {
+      was = @schedule.bookings.get(id) else return none
+      if was.journey.first == today and not edited.leaves_as(was) { id } else { none }
     }
     else => none
   }
