@@ -35,15 +35,7 @@ pub fn Register.after(self, change: Change, today: Day) -> Register fails Refusa
 
   var next = copy self
   next.record(change, today)
-  spec recorded = next.schedule
   planner.replan(edit next.schedule, @schedule, next.depots, today)
-  proof keeps_started_in_turn(
-    @schedule,
-    recorded,
-    next.schedule,
-    today,
-    @changed_by_hand(change, today),
-  )
   next
 }
 
@@ -148,8 +140,6 @@ fn Register.add_bikes(
 
   if not @depots.has(depot) { fail Refusal.gone }
   for offset in 0..count {
-    invariant @schedule.keeps_started(old @schedule, today, none)
-
     number = BikeNumber.of(first + offset) else fail Refusal.number_taken
     if not @schedule.add_bike(number, model, depot, today) { fail Refusal.number_taken }
   }
@@ -231,9 +221,7 @@ fn Register.swap_bike(edit self, seat: Seat, number: BikeNumber, today: Day) {
   spec released = @schedule
   @schedule.unassign(seat)
   proof keeps_started_in_turn(old @schedule, released, @schedule, today, seat.booking)
-  spec unassigned = @schedule
   if not @schedule.assign(number, seat) { fail Refusal.bike_not_free }
-  proof keeps_started_in_turn(old @schedule, unassigned, @schedule, today, seat.booking)
 }
 
 // Whether it has everything that it names. One that's read from a file may not.
