@@ -36,11 +36,12 @@ These are **proved** for the code in site/src/rules, through which every change 
 2. A bike's ride has just the dates and depots of its booking. Every trip, by rider or by van,
    leaves from where the one before it ended, and only after the cleaning time that's recorded
    with that one. Copying that time from the depot is only tested.
-3. A bike is in one place each day. Its trips never share a day, and between two trips it's never
-   shown at any depot but the one where it was left.
+3. A bike is in one place each day. Its trips never share a day, and between two trips its place is
+   never any depot but the one where it was left.
 4. Once a tour has started, no change moves its riders to other bikes or takes theirs away. The
    exceptions are by hand, and are only for the booking that they name: swapping a bike, and, on
    the first day, canceling or changing who leaves, when, from where or on which model of bike.
+   That the page gives the rules the right day is only tested.
 5. The riders who count on a booking are exactly those who ride its bikes later. Sorting them into
    the cancel dialog's lists, and what each would get instead, are only tested.
 
@@ -67,9 +68,9 @@ The proofs would also hold for a planner that gave nobody a bike. So these are *
   run is on the last day that suits its first bike. Today's runs are fixed, so a new one is
   tomorrow at the soonest. The planner counts bikes moved and then distance, and not runs.
 - **When bikes are short,** the booking is still taken, and its rider is flagged. Those who had a
-  bike keep one, even if two newcomers could have shared it. A party that changes its dates or
-  depots before it leaves goes to the back of that queue. Any change but a cancellation, which has
-  its own dialog, asks before it leaves someone without a bike.
+  bike come first, even if two newcomers could have shared it. A party that changes its dates or
+  depots before it leaves gives up that place. The page asks before a change takes away someone's
+  bike and has no other for them.
 - **Bike numbers can change** until the tour starts, when that makes a better plan.
 - **A party on the road** can change its names, its last day and its drop-off, and keeps its bikes.
   A swap records which bike a rider left with. There's no record of a change of bike in mid-tour.

@@ -41,3 +41,10 @@ test "a rider loses their bike if it's too late for the van, and one who was wai
   expect summary(found.next) == [(leader_of(second_party), :loses_bike)]
   expect summary(found.others) == [(leader_of(third_party), :gains_bike)]
 }
+
+test "a rider gets another bike if one is standing at their depot" {
+  parties = [book(["Ann"], delft, gouda, 10, 16), book(["Bob"], gouda, assen, 18, 24)]
+  before = changed(company(1), parties + [:add_bikes(2, 1, examples.city_53, gouda)], 0)
+  found = fallout(before.schedule, before.after(:cancel(first_party), 0).schedule, first_party, 0)
+  expect summary(found.next) == [(leader_of(second_party), :other_bike)]
+}

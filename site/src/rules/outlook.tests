@@ -44,3 +44,10 @@ test "the spare bikes are those that nobody else left with" {
   expect spare_bikes(plan(), leader_of(first_party), 10)
     == [1, 2, 3].filter(it => not taken.has(it))
 }
+
+test "a bike in the workshop is counted there, and isn't offered as a spare" {
+  var schedule = plan()
+  expect schedule.set_service(3, :workshop(11, 14), 11)
+  expect census(schedule, 12).at(delft) == Stock { workshop: 1 }
+  expect spare_bikes(schedule, leader_of(first_party), 12).is_empty()
+}

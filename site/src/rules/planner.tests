@@ -76,6 +76,25 @@ test "the van fetches the nearer bike, and bikes share a run where they can" {
   expect [diary(schedule, 1), diary(schedule, 2), diary(schedule, 3)] == ["", "van9 1", "van9 2"]
 }
 
+test "a bike joins a run on the day it's clean, and not the day before" {
+  for (last, expected) in [(7, "2 van9 3"), (8, "2 van13 3")] {
+    var schedule = fleet([delft])
+    book(edit schedule, 1, journey(gouda, assen, 10, 16))
+    expect schedule.add_bike(2, model, delft, 0)
+    book(edit schedule, 2, journey(delft, delft, 4, last))
+    book(edit schedule, 3, journey(gouda, assen, 14, 20))
+    expect (diary(schedule, 1), diary(schedule, 2)) == ("van9 1", expected)
+  }
+}
+
+test "a party that moves its dates can't take the bike of one that didn't" {
+  var schedule = fleet([delft])
+  book(edit schedule, 1, journey(delft, delft, 20, 26))
+  book(edit schedule, 2, journey(delft, delft, 10, 16))
+  book(edit schedule, 2, journey(delft, delft, 15, 21))
+  expect diary(schedule, 1) == "1"
+}
+
 test "a new van run is tomorrow at the soonest" {
   var schedule = fleet([delft])
   book(edit schedule, 1, journey(gouda, assen, 11, 11), today: 10)
