@@ -2,8 +2,10 @@ import ./examples {
   assen, bike_of, book, changed, city_53, company, delft, first_party, gouda, leader_of, party,
   second_party,
 }
+import ./trips { RiderId }
 
 const ann = leader_of(first_party)
+const al = Seat { booking: first_party, rider: RiderId(2) }
 const bob = leader_of(second_party)
 
 // Ann rides bike 1 to Gouda on days 10 to 16, and Bob rides it on from there on day 18.
@@ -69,6 +71,58 @@ test "a bike can be swapped by hand while its tour is on the road" {
   expect handover(2).after(:swap_bike(ann, 2), 9) fails :not_started
   expect handover(2).after(:swap_bike(ann, 2), 17) fails :has_ended
   expect handover(2).after(:swap_bike(bob, 2), 18) fails :bike_not_free
+}
+
+// Ann and Al left on bikes 1 and 2 on day 10, and bikes 3 and 4 stayed in Delft. Al's bike retires
+// when it's back, so the planner wouldn't choose it for him again.
+fn pair_on_the_road() -> Register {
+  booked = company(4).after(book(["Ann", "Al"], delft, gouda, 10, 16), 0)
+  register = booked.after(:retire(2), 10)
+  expect (bike_of(register, ann), bike_of(register, al)) == (1, 2)
+  register
+}
+
+test "a swap leaves the rest of the party on their bikes" {
+  swapped = pair_on_the_road().after(:swap_bike(ann, 3), each(10, 12, 16))
+  expect (bike_of(swapped, ann), bike_of(swapped, al)) == (3, 2)
+  expect pair_on_the_road().after(:swap_bike(ann, 2), 10) fails :bike_not_free
+}
+
+test "a rider who joins on the first day gets a spare bike, and the others keep theirs" {
+  larger = party(["Ann", "Al", "Amy"], delft, gouda, 10, 16)
+  register = pair_on_the_road().after(:save_booking(first_party, larger), 10)
+  amy = Seat { booking: first_party, rider: RiderId(3) }
+  expect [ann, al, amy].map(seat => bike_of(register, seat)) == [1, 2, 3]
+}
+
+test "a height that's corrected on the first day changes only that bike, if it no longer fits" {
+  tall_bike = Change.add_bikes(5, 1, Model { kind: :city, frame: :l }, delft)
+  (height, expected) = each((174, 1), (175, 5))
+
+  var corrected = party(["Ann", "Al"], delft, gouda, 10, 16)
+  corrected.riders[ann.rider].height = height
+  register = changed(pair_on_the_road(), [tall_bike, :save_booking(first_party, corrected)], 10)
+  expect (bike_of(register, ann), bike_of(register, al)) == (expected, 2)
+}
+
+test "a rider who drops out on the first day leaves the others their bikes" {
+  var smaller = party(["Ann", "Al"], delft, gouda, 10, 16)
+  _ = smaller.riders.swap_remove(ann.rider)
+  register = pair_on_the_road().after(:save_booking(first_party, smaller), 10)
+  expect (bike_of(register, ann), bike_of(register, al)) == (none, 2)
+}
+
+test "a party on the road keeps its return when its tour, depot or bike is changed" {
+  before = pair_on_the_road()
+  change: Change = each(
+    :save_tour(TourId(4), Tour { name: "Cheese Trail", from: delft, to: assen, days: 9 }),
+    :save_depot(gouda, Depot { ..before.depots[gouda], cleaning_days: 3 }),
+    :send_to_workshop(1, 30),
+    :retire(1),
+  )
+
+  [ride] = before.after(change, 12).schedule.bikes[1].trips else panic("there should be one trip")
+  expect (ride.seat, ride.journey.to, ride.journey.last) == (ann, gouda, 16)
 }
 
 test "mistakes are refused" {
