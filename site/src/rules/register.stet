@@ -6,7 +6,7 @@ import ./booking { Booking, Tour, TourId }
 import ./change { BikeCount, Change, Refusal }
 import ./depot { Depot }
 import ./planner
-import ./schedule { Schedule, keeps_started_in_turn }
+import ./schedule { Schedule }
 import ./sizing { Model }
 import ./trips { BookingId, Day, DepotId, Journey, Seat }
 
@@ -29,9 +29,7 @@ pub fn Register.new() -> Register {
 // The register as it would be after a change that's made today.
 pub fn Register.after(self, change: Change, today: Day) -> Register fails Refusal {
   // A tour that has started keeps its bikes, unless the office changes them by hand.
-  claim if succeeds {
-    result.schedule.keeps_started(@schedule, today, @changed_by_hand(change, today))
-  }
+  claim if succeeds { result.schedule.keeps_started(@schedule, today, change) }
 
   var next = copy self
   next.record(change, today)
@@ -40,9 +38,7 @@ pub fn Register.after(self, change: Change, today: Day) -> Register fails Refusa
 }
 
 fn Register.record(edit self, change: Change, today: Day) {
-  claim if succeeds {
-    @schedule.keeps_started(old @schedule, today, (old self).changed_by_hand(change, today))
-  }
+  claim if succeeds { @schedule.keeps_started(old @schedule, today, change) }
 
   match change {
     :save_depot(id, depot) => @save_depot(id, depot, today)
@@ -57,20 +53,6 @@ fn Register.record(edit self, change: Change, today: Day) {
     :save_booking(id, booking) => @save_booking(id, booking, today)
     :cancel(id) => @cancel(id, today)
     :swap_bike(seat, number) => @swap_bike(seat, number, today)
-  }
-}
-
-// The one booking whose bikes a change may take back, though its tour has started. That's when a
-// bike is swapped, or when a party that's due today is canceled or no longer leaves as it was to.
-spec fn Register.changed_by_hand(self, change: Change, today: Day) -> BookingId? {
-  match change {
-    :swap_bike(seat, _) => seat.booking
-    :cancel(id) if @schedule.bookings.get(id)?.journey.first == today => id
-    :save_booking(some(id), edited) => {
-      was = @schedule.bookings.get(id) else return none
-      if was.journey.first == today and not edited.leaves_as(was) { id } else { none }
-    }
-    else => none
   }
 }
 
@@ -169,11 +151,7 @@ fn Register.set_service(edit self, number: BikeNumber, service: Service, today: 
 
 fn Register.save_booking(edit self, known: BookingId?, booking: Booking, today: Day) {
   claim if succeeds {
-    @schedule.keeps_started(
-      old @schedule,
-      today,
-      (old self).changed_by_hand(:save_booking(known, booking), today),
-    )
+    @schedule.keeps_started(old @schedule, today, :save_booking(known, booking))
   }
 
   journey = booking.journey
@@ -200,9 +178,7 @@ fn Register.save_booking(edit self, known: BookingId?, booking: Booking, today: 
 
 // A party that doesn't turn up can still be canceled on its first day.
 fn Register.cancel(edit self, id: BookingId, today: Day) {
-  claim if succeeds {
-    @schedule.keeps_started(old @schedule, today, (old self).changed_by_hand(:cancel(id), today))
-  }
+  claim if succeeds { @schedule.keeps_started(old @schedule, today, :cancel(id)) }
 
   booking = @schedule.bookings.get(id) else fail Refusal.gone
   if booking.journey.first < today { fail Refusal.has_left }
@@ -211,16 +187,16 @@ fn Register.cancel(edit self, id: BookingId, today: Day) {
 
 // Records that a rider leaves, or left, with another bike than the one that was planned.
 fn Register.swap_bike(edit self, seat: Seat, number: BikeNumber, today: Day) {
-  claim if succeeds { @schedule.keeps_started(old @schedule, today, seat.booking) }
+  claim if succeeds {
+    @schedule.keeps_started(old @schedule, today, :swap_bike(seat, number))
+  }
 
   booking = @schedule.bookings.get(seat.booking) else fail Refusal.gone
   if not booking.journey.has_started(today) { fail Refusal.not_started }
   if booking.journey.last < today { fail Refusal.has_ended }
 
   @schedule.release(today)
-  spec released = @schedule
   @schedule.unassign(seat)
-  proof keeps_started_in_turn(old @schedule, released, @schedule, today, seat.booking)
   if not @schedule.assign(number, seat) { fail Refusal.bike_not_free }
 }
 

@@ -2,7 +2,9 @@
 import json { Json }
 import ./bike { Bike, BikeNumber, Service }
 import ./booking { Booking, Rider }
+import ./change { Change }
 import ./sizing { Model }
+import ./started
 import ./trips { BookingId, Day, DepotId, Seat, Trip }
 
 pub type Schedule {
@@ -39,35 +41,20 @@ pub fn Schedule.rider(self, seat: Seat) -> read Rider? {
   (try @bookings.get(seat.booking)).riders.get(seat.rider)
 }
 
-// Whether each trip that had started in `before` is still made by the same bike, with the same
-// rider, from the same depot on the same day. That leaves out the rides of the booking `except`.
-pub spec fn Schedule.keeps_started(self, before: Schedule, today: Day, except: BookingId?) -> Bool {
+// Whether each trip that had started in `before` is still made by the same bike, in the same way,
+// apart from what `change` asks for by hand.
+pub spec fn Schedule.keeps_started(self, before: Schedule, today: Day, change: Change?) -> Bool {
   every number, bike in before.bikes {
     every at, trip in bike.trips {
-      if trip.journey.first <= today and (except is none or trip.seat?.booking != except) {
+      if trip.journey.first <= today
+          and not started.is_taken_back(trip, bike.model, today, change) {
         @bikes.get(number) is some(now)
+          and now.model == bike.model
           and at < now.trips.size
-          and starts_alike(now.trips[at], trip)
+          and started.is_kept(now.trips[at], trip, today, change)
       }
     }
   }
-}
-
-// Two steps that each keep the started trips also keep them together.
-pub proof fn keeps_started_in_turn(
-  first: Schedule,
-  second: Schedule,
-  third: Schedule,
-  today: Day,
-  except: BookingId?,
-) {
-  require second.keeps_started(first, today, except) or second.keeps_started(first, today, none)
-  require third.keeps_started(second, today, except) or third.keeps_started(second, today, none)
-  claim third.keeps_started(first, today, except)
-}
-
-spec fn starts_alike(a: Trip, b: Trip) -> Bool {
-  a.seat == b.seat and a.journey.from == b.journey.from and a.journey.first == b.journey.first
 }
 
 // Returns false if the number is taken.
@@ -141,7 +128,11 @@ pub fn Schedule.has_ended(self, id: BookingId, today: Day) -> Bool {
 // Takes a rider's bike back, as if they had never left with it, and drops its later trips.
 pub fn Schedule.unassign(edit self, seat: Seat) {
   claim every today: Day {
-    if not @has_ended(seat.booking, today) { @keeps_started(old self, today, seat.booking) }
+    every number: BikeNumber {
+      if not @has_ended(seat.booking, today) {
+        @keeps_started(old self, today, :swap_bike(seat, number))
+      }
+    }
   }
 
   for _, edit bike in @bikes {
@@ -154,18 +145,23 @@ pub fn Schedule.unassign(edit self, seat: Seat) {
 pub fn Schedule.set_booking(edit self, id: BookingId, booking: Booking?) {
   claim @bookings.get(id) == booking
   claim every today: Day {
-    if not (old self).has_ended(id, today) {
-      @keeps_started(old self, today, id)
-        and if booking is some(now)
-            and (old @bookings).get(id) is some(was)
-            and now.leaves_as(was) {
-              @keeps_started(old self, today, none)
-            }
+    if (old self).may_become(id, booking, today) {
+      change: Change = if booking is some(edited) { :save_booking(id, edited) } else { :cancel(id) }
+      @keeps_started(old self, today, change)
     }
   }
 
   for _, edit bike in @bikes { follow(edit bike, id, booking) }
   if booking is some(changed) { @bookings[id] = changed } else { _ = @bookings.swap_remove(id) }
+}
+
+// A party that has left can change only its names and its return, and no return is in the past.
+spec fn Schedule.may_become(self, id: BookingId, booking: Booking?, today: Day) -> Bool {
+  was = @bookings.get(id) else return true
+  edited = booking else return was.journey.first >= today
+  was.journey.last >= today
+    and edited.journey.last >= today
+    and (was.journey.first >= today or edited.leaves_as(was))
 }
 
 // Brings one bike's trips into line with a booking that has changed.
@@ -183,7 +179,8 @@ fn follow(edit bike: Bike, id: BookingId, booking: Booking?) {
 
   claim every at, trip in was {
     if was[..at].all(earlier => earlier.seat?.booking != id) {
-      if trip.seat?.booking != id or still_suits(booking, trip, bike.model) { at < bike.trips.size }
+      is_suited = booking is some(changed) and started.still_suits(changed, trip, bike.model)
+      if trip.seat?.booking != id or is_suited { at < bike.trips.size }
     }
   }
 
@@ -194,12 +191,6 @@ fn follow(edit bike: Bike, id: BookingId, booking: Booking?) {
   changed = booking else return
   ride = Trip { journey: changed.journey, seat }
   if is_ride_of(changed, ride, bike.model) { _ = bike.add_trip(ride) }
-}
-
-spec fn still_suits(booking: Booking?, trip: Trip, model: Model) -> Bool {
-  changed = booking else return false
-  ride = Trip { ..trip, journey: changed.journey }
-  starts_alike(ride, trip) and is_ride_of(changed, ride, model)
 }
 
 pub data Saved { bikes: Map<BikeNumber, Bike>, bookings: Map<BookingId, Booking> }

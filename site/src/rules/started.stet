@@ -1,0 +1,49 @@
+// What a change may do to a trip that has started. The claims are stated with these, and no code
+// calls them. A `change` of none is a step that nobody asked for by hand, such as planning.
+import ./booking { Booking }
+import ./change { Change }
+import ./sizing { Model }
+import ./trips { Day, DepotId, Trip }
+
+// Whether the office is taking this very rider off their bike, which is a `model`.
+pub spec fn is_taken_back(trip: Trip, model: Model, today: Day, change: Change?) -> Bool {
+  seat = trip.seat else return false
+  is_first_day = trip.journey.first == today
+  match change {
+    some(:swap_bike(swapped, _)) => swapped == seat and today <= trip.journey.last
+    some(:cancel(id)) => id == seat.booking and is_first_day
+    some(:save_booking(some(id), edited)) => {
+      id == seat.booking and is_first_day and not still_suits(edited, trip, model)
+    }
+    else => false
+  }
+}
+
+// Whether the trip's rider still leaves on that day from that depot, and the bike still fits them.
+pub spec fn still_suits(edited: Booking, trip: Trip, model: Model) -> Bool {
+  seat = trip.seat else return false
+  rider = edited.riders.get(seat.rider) else return false
+  edited.journey.from == trip.journey.from
+    and edited.journey.first == trip.journey.first
+    and rider.fits(model)
+}
+
+// Whether `now` is the trip that `was` has to become. Only a ride that isn't over can differ at
+// all: in its cleaning time, and in its return if the office is changing that booking's.
+pub spec fn is_kept(now: Trip, was: Trip, today: Day, change: Change?) -> Bool {
+  if was.seat is none or was.journey.last < today { return now == was }
+
+  now.seat == was.seat
+    and now.journey.from == was.journey.from
+    and now.journey.first == was.journey.first
+    and now.journey.last >= today
+    and (now.journey.to, now.journey.last) == return_of(was, change)
+}
+
+spec fn return_of(ride: Trip, change: Change?) -> (DepotId, Day) {
+  if change is some(:save_booking(some(id), edited)) and ride.seat?.booking == id {
+    (edited.journey.to, edited.journey.last)
+  } else {
+    (ride.journey.to, ride.journey.last)
+  }
+}
