@@ -125,6 +125,16 @@ test "a party on the road keeps its return when its tour, depot or bike is chang
   expect (ride.seat, ride.journey.to, ride.journey.last) == (ann, gouda, 16)
 }
 
+test "a party that moves its start to today can't take the bike of one that didn't move" {
+  parties = [book(["Ann"], delft, delft, 20, 26), book(["Bob"], delft, delft, 12, 18)]
+  before = changed(company(1), parties, 0)
+  sooner = before.after(:save_booking(second_party, party(["Bob"], delft, gouda, 10, 22)), 10)
+  expect (bike_of(sooner, ann), bike_of(sooner, bob)) == (1, none)
+
+  shorter = before.after(:save_booking(second_party, party(["Bob"], delft, gouda, 10, 16)), 10)
+  expect (bike_of(shorter, ann), bike_of(shorter, bob)) == (1, 1)
+}
+
 test "mistakes are refused" {
   register = handover(2)
   shouted = Depot { ..register.depots[delft], name: "DELFT" }

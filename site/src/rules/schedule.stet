@@ -141,7 +141,7 @@ pub fn Schedule.unassign(edit self, seat: Seat) {
 }
 
 // Adds or replaces a booking, or removes it if it's none. Each of its riders keeps their bike if
-// it can still make the journey, and the later trips of those bikes are dropped.
+// it still fits and they leave as they were to, and the later trips of those bikes are dropped.
 pub fn Schedule.set_booking(edit self, id: BookingId, booking: Booking?) {
   claim @bookings.get(id) == booking
   claim every today: Day {
@@ -170,6 +170,7 @@ fn follow(edit bike: Bike, id: BookingId, booking: Booking?) {
   claim bike.model == old bike.model and bike.trips.size <= was.size
   claim every at, trip in bike.trips {
     trip.seat == was[at].seat
+      and trip.journey.first == was[at].journey.first
       and if trip.seat?.booking == id {
         booking is some(changed) and is_ride_of(changed, trip, bike.model)
       } else {
@@ -185,10 +186,12 @@ fn follow(edit bike: Bike, id: BookingId, booking: Booking?) {
   }
 
   at = bike.trips.find_where(trip => trip.seat?.booking == id) else return
-  seat = bike.trips[at].seat
+  Trip { seat, journey } = bike.trips[at]
   bike.keep_trips(at)
 
+  // A ride that moved to today would count as started, and so go ahead of those who had the bike.
   changed = booking else return
+  if changed.journey.first != journey.first { return }
   ride = Trip { journey: changed.journey, seat }
   if is_ride_of(changed, ride, bike.model) { _ = bike.add_trip(ride) }
 }
