@@ -8,7 +8,7 @@ import ./depot { Depot }
 import ./planner
 import ./schedule { Schedule }
 import ./sizing { Model }
-import ./trips { BookingId, Day, DepotId, Journey, Seat }
+import ./trips { BookingId, CleaningDays, Day, DepotId, Journey, Seat }
 
 const max_days_ahead = 5 * 366
 
@@ -30,18 +30,91 @@ pub fn Register.new() -> Register {
 pub fn Register.after(self, change: Change, today: Day) -> Register fails Refusal {
   // A tour that has started keeps its bikes, unless the office changes them by hand.
   claim if succeeds { result.schedule.keeps_started(@schedule, today, change) }
+  claim if succeeds {
+    result.has_depots_cleaning_times(today) and result.leaves_time_to_clean(today)
+  }
 
   var next = copy self
   next.record(change, today)
-  planner.replan(edit next.schedule, @schedule, next.depots, today)
+  next.plan(@schedule, today)
   next
+}
+
+// The same register, unless a booking has another cleaning time than its depot. Then it's planned
+// again with the depot's.
+pub fn Register.with_depots_cleaning_times(self, today: Day) -> Register {
+  claim result.has_depots_cleaning_times(today) and result.leaves_time_to_clean(today)
+  claim result.schedule.keeps_started(@schedule, today, none)
+  claim if @has_depots_cleaning_times(today) { identical(result, self) }
+
+  var next = copy self
+  if not @has_depots_cleaning_times(today) { next.plan(@schedule, today) }
+  next
+}
+
+// Whether each booking that isn't over records the time that its drop-off depot takes.
+pub fn Register.has_depots_cleaning_times(self, today: Day) -> Bool {
+  claim if result { @leaves_time_to_clean(today) }
+  claim result == every _, booking in @schedule.bookings {
+    if booking.journey.last >= today and @depots.get(booking.journey.to) is some(depot) {
+      booking.journey.cleaning_days == depot.cleaning_days
+    }
+  }
+
+  @schedule.bookings.all((_, booking) => @new_cleaning_time(booking.journey, today) is none)
+}
+
+// No bike that's handed in from today on leaves again before that depot has had time to clean it.
+spec fn Register.leaves_time_to_clean(self, today: Day) -> Bool {
+  every _, bike in @schedule.bikes {
+    every later, trip in bike.trips {
+      every ride in bike.trips[..later] {
+        if ride.seat is not none
+            and ride.journey.last >= today
+            and @depots.get(ride.journey.to) is some(depot) {
+          trip.journey.first > ride.journey.last + depot.cleaning_days
+        }
+      }
+    }
+  }
+}
+
+// The depot's cleaning time, if the journey has another and its bikes haven't been handed in yet.
+fn Register.new_cleaning_time(self, journey: Journey, today: Day) -> CleaningDays? {
+  days = (try @depots.get(journey.to)).cleaning_days
+  if journey.last >= today and journey.cleaning_days != days { days } else { none }
+}
+
+fn Register.plan(edit self, last_plan: Schedule, today: Day) {
+  claim @schedule.keeps_started(old @schedule, today, none)
+  claim @has_depots_cleaning_times(today)
+
+  @copy_cleaning_times(today)
+  planner.replan(edit @schedule, last_plan, @depots, today)
+}
+
+fn Register.copy_cleaning_times(edit self, today: Day) {
+  claim @schedule.keeps_started(old @schedule, today, none)
+  claim @has_depots_cleaning_times(today)
+
+  ids = @schedule.bookings.keys()
+  for at, id in ids {
+    invariant @schedule.keeps_started(old @schedule, today, none)
+    invariant every other, booking in @schedule.bookings {
+      ids[at..].has(other) or @new_cleaning_time(booking.journey, today) is none
+    }
+
+    booking = @schedule.bookings[id]
+    days = @new_cleaning_time(booking.journey, today) else continue
+    @schedule.set_booking(id, booking.with_cleaning(days))
+  }
 }
 
 fn Register.record(edit self, change: Change, today: Day) {
   claim if succeeds { @schedule.keeps_started(old @schedule, today, change) }
 
   match change {
-    :save_depot(id, depot) => @save_depot(id, depot, today)
+    :save_depot(id, depot) => @save_depot(id, depot)
     :remove_depot(id) => @remove_depot(id)
     :save_tour(id, tour) => @save_tour(id, tour)
     :remove_tour(id) => @remove_tour(id)
@@ -61,10 +134,7 @@ fn Register.take_id(edit self) -> Int {
   @next_id - 1
 }
 
-// A new cleaning time applies to every bike that hasn't been handed in yet.
-fn Register.save_depot(edit self, known: DepotId?, depot: Depot, today: Day) {
-  claim @schedule.keeps_started(old @schedule, today, none)
-
+fn Register.save_depot(edit self, known: DepotId?, depot: Depot) {
   if known is some(id) and not @depots.has(id) { fail Refusal.gone }
   name = unicode.name_key(depot.name)
   if @depots.any((id, other) => id != known and unicode.name_key(other.name) == name) {
@@ -73,13 +143,6 @@ fn Register.save_depot(edit self, known: DepotId?, depot: Depot, today: Day) {
 
   id = known else DepotId(@take_id())
   @depots[id] = depot
-  for booking_id in @schedule.bookings.keys() {
-    invariant @schedule.keeps_started(old @schedule, today, none)
-
-    booking = @schedule.bookings[booking_id]
-    if booking.journey.to != id or booking.journey.last < today { continue }
-    @schedule.set_booking(booking_id, booking.with_cleaning(depot.cleaning_days))
-  }
 }
 
 fn Register.remove_depot(edit self, id: DepotId) {
@@ -155,9 +218,8 @@ fn Register.save_booking(edit self, known: BookingId?, booking: Booking, today: 
   }
 
   journey = booking.journey
-  drop_off = @depots.get(journey.to) else fail Refusal.gone
-  cleaned = booking.with_cleaning(drop_off.cleaning_days)
-  if not @depots.has(journey.from) or not @tours.has(booking.tour) { fail Refusal.gone }
+  if not @depots.has(journey.from) or not @depots.has(journey.to) { fail Refusal.gone }
+  if not @tours.has(booking.tour) { fail Refusal.gone }
   if booking.riders.is_empty() { fail Refusal.no_riders }
   if journey.last > today + max_days_ahead { fail Refusal.too_far_ahead }
 
@@ -166,14 +228,14 @@ fn Register.save_booking(edit self, known: BookingId?, booking: Booking, today: 
   if (was is none) != (known is none) { fail Refusal.gone }
   if @schedule.has_ended(id, today) { fail Refusal.has_ended }
   if was is some(earlier) and earlier.journey.first < today {
-    if not cleaned.leaves_as(earlier) { fail Refusal.has_left }
+    if not booking.leaves_as(earlier) { fail Refusal.has_left }
     if journey.last < today { fail Refusal.in_the_past }
   } else if journey.first < today {
     fail Refusal.in_the_past
   }
 
   if known is none { @next_id += 1 }
-  @schedule.set_booking(id, cleaned)
+  @schedule.set_booking(id, copy booking)
 }
 
 // A party that doesn't turn up can still be canceled on its first day.

@@ -39,6 +39,32 @@ test "a longer cleaning time applies to a bike that's still on the road" {
   expect (bike_of(register, ann), bike_of(register, bob)) == (1, none)
 }
 
+test "a new cleaning time applies until the day of the drop-off, and not after it" {
+  slow = Change.save_depot(gouda, Depot { ..handover(1).depots[gouda], cleaning_days: 2 })
+  expect bike_of(handover(1).after(slow, 16), bob) is none
+
+  too_late = handover(1).after(slow, 17)
+  expect bike_of(too_late, bob) == 1
+  expect too_late.has_depots_cleaning_times(17) and not too_late.has_depots_cleaning_times(16)
+}
+
+test "a booking gets its drop-off depot's cleaning time, whatever it comes with" {
+  slow = Change.save_depot(assen, Depot { ..company(1).depots[assen], cleaning_days: 3 })
+  hasty = party(["Ann"], delft, assen, 10, 16).with_cleaning(each(0, 2))
+  register = changed(company(1), [slow, :save_booking(none, hasty)], 0)
+  expect register.schedule.bikes[1].ready_on() == 20
+}
+
+test "a register whose depot takes longer than its bookings say is planned again" {
+  var hasty = handover(1)
+  hasty.depots[gouda].cleaning_days = 3
+  expect not hasty.has_depots_cleaning_times(12)
+
+  mended = hasty.with_depots_cleaning_times(12)
+  expect (bike_of(mended, ann), bike_of(mended, bob)) == (1, none)
+  expect bike_of(hasty.after(:add_bikes(2, 1, city_53, assen), 12), bob) == 2
+}
+
 test "a party that has left can change its return, and nothing else" {
   longer = handover(1).after(:save_booking(first_party, party(["Ann"], delft, assen, 10, 20)), 12)
   expect (bike_of(longer, ann), bike_of(longer, bob)) == (1, none)

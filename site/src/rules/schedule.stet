@@ -143,7 +143,11 @@ pub fn Schedule.unassign(edit self, seat: Seat) {
 // Adds or replaces a booking, or removes it if it's none. Each of its riders keeps their bike if
 // it still fits and they leave as they were to, and the later trips of those bikes are dropped.
 pub fn Schedule.set_booking(edit self, id: BookingId, booking: Booking?) {
-  claim @bookings.get(id) == booking
+  claim identical(@bookings.get(id), booking)
+  claim every other: BookingId {
+    other == id or identical(@bookings.get(other), (old @bookings).get(other))
+  }
+
   claim every today: Day {
     if (old self).may_become(id, booking, today) {
       change: Change = if booking is some(edited) { :save_booking(id, edited) } else { :cancel(id) }
