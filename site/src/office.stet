@@ -22,7 +22,11 @@ var history = History<Saved>.new(max_steps: 50)
 live store =
   storage.slot("register", @first_visit, shows_notice: false, on.outside_change: @history.clear())
 
-pub live saved = @store.value
+// Wrong cleaning times are mended and not refused. A sound register can seem to have them when the
+// clock is set back, and refusing it would hide the person's only copy.
+pub live saved =
+  Saved { ..@store.value, register: @store.value.register.with_depots_cleaning_times(@today) }
+
 pub live is_unreadable = @store.is_unreadable
 pub live has_save_failed = @store.has_failed
 pub live has_own_work = @store.found is some(found) and not found.register.depots.is_empty()

@@ -66,6 +66,13 @@ action restore(file: File) {
     kind: :error,
   )
 
+  if not backup.register.has_depots_cleaning_times(office.today) {
+    return toasts.show(
+      "That backup has a tour whose cleaning time isn't its depot's. It's damaged, or this device's date is too early.",
+      kind: :error,
+    )
+  }
+
   if await replace_with(backup) {
     toasts.show("Restored {contents(backup.register)}.", kind: :success)
   }

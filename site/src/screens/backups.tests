@@ -1,5 +1,8 @@
-import test_tabs { BrowserTab, css, open_blank_tab, open_tab, role }
-import ../fixtures { column_texts, open_with, spring }
+import json
+import test_tabs { BrowserTab, css, open_blank_tab, open_tab, role, wait }
+import ../fixtures { column_texts, march, open_with, spring }
+import ../rules/depot { Depot }
+import ../rules/examples { book, changed, company, delft }
 
 with test_tabs
 
@@ -34,10 +37,60 @@ test "a file that isn't a backup, or that breaks a rule, changes nothing" {
       "hello",
       text.replace(`"height":170`, `"height":190`),
       text.replace(`"next_id":8`, `"next_id":5`),
+      text.replace(`"home":1`, `"home":2`),
+      text.replace(`"cleaning_days":1`, `"cleaning_days":2`),
     ),
   )
   expect tab.is_visible("That file isn't a backup of this register, or it's damaged.")
   expect tab.is_disabled("Undo")
+}
+
+// Delft cleans for 3 days, but both tours record 0, and Bob leaves on Ann's bike the day after she
+// hands it in.
+fn hasty_backup() -> Text {
+  overnight = Depot { ..company(1).depots[delft], cleaning_days: 0 }
+  register = changed(
+    company(1, march(1)),
+    [
+      :save_depot(delft, overnight),
+      book(["Ann"], delft, delft, march(2), march(3)),
+      book(["Bob"], delft, delft, march(4), march(9)),
+    ],
+    march(1),
+  )
+
+  expect register.schedule.bikes[1].trips.size == 2
+  json.encode(Saved { register })
+    .replace(json.encode(overnight), json.encode(Depot { ..overnight, cleaning_days: 3 }))
+}
+
+const hasty_refusal = "That backup has a tour whose cleaning time isn't its depot's. It's damaged, or this device's date is too early."
+
+test "a backup is refused if a tour to come doesn't have its depot's cleaning time" {
+  tab = open_tab("/backups")
+  choose_file(tab, hasty_backup())
+  expect tab.is_visible(hasty_refusal) and tab.is_disabled("Undo")
+}
+
+test "a tour that's over can have another cleaning time, since the depot's may have changed" {
+  tab = open_tab("/backups")
+  wait(9 * 24h)
+  choose_file(tab, hasty_backup())
+  expect tab.is_visible("Restored 1 bike and 2 bookings.")
+}
+
+test "a saved register with the wrong cleaning times is kept, and planned with the depot's" {
+  tab = open_blank_tab()
+  tab.store(:local, "register", hasty_backup())
+  tab.visit("/bookings")
+  expect column_texts(tab, 1) == ["Ann's party", "Bob's party"]
+  expect column_texts(tab, 6) == ["No van needed", "1 without a bike"]
+
+  tab.visit("/backups")
+  tab.click("Download")
+  laptop = open_tab("/backups", browser: "laptop")
+  choose_file(laptop, tab.downloads()[0].text())
+  expect laptop.is_visible("Restored 1 bike and 2 bookings.")
 }
 
 test "the sample is left without a question, but someone's own work isn't" {
