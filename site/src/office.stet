@@ -24,8 +24,10 @@ live store =
 
 // Wrong cleaning times are mended and not refused. A sound register can seem to have them when the
 // clock is set back, and refusing it would hide the person's only copy.
-pub live saved =
-  Saved { ..@store.value, register: @store.value.register.with_depots_cleaning_times(@today) }
+pub live saved = Saved {
+  ..@store.value,
+  register: @store.value.register.with_depots_cleaning_times(@today),
+}
 
 pub live is_unreadable = @store.is_unreadable
 pub live has_save_failed = @store.has_failed
@@ -55,7 +57,7 @@ task follow_the_calendar {
 
 // A tour may have started overnight, and an earlier plan could have it on other bikes. So Undo
 // reaches back only to this morning.
-fn check_the_date() {
+pub fn check_the_date() {
   now = dutch_today()
   if now == @today { return }
   @today = now

@@ -30,6 +30,8 @@ pub action apply(change: Change, news: Text) {
 }
 
 fn is_wanted(change: Change) -> Bool {
+  // The change will be made for the real date, so the question has to be asked for it too.
+  office.check_the_date()
   :made(after) = office.preview(change) else return true
   losers = impact.effects(office.schedule, after.schedule, office.today)
     .filter(effect => effect.outcome() is :loses_bike)

@@ -1,0 +1,97 @@
+import test_tabs { BrowserTab, css, open_blank_tab, wait }
+import time
+import ./fixtures { march, open_with }
+import ./rules/examples { book, changed, company, delft, gouda }
+
+with test_tabs
+
+// Dutch clocks are an hour ahead of UTC in winter, and two in summer.
+const midnight = "2027-03-01T23:00:00Z"
+const summer_midnight = "2027-03-28T22:00:00Z"
+
+fn wait_until(moment: Str, seconds_off: Int) {
+  target = time.parse(moment) else panic("not a time")
+  wait(target + 1s * seconds_off - Clock.now())
+}
+
+// Ann is to leave on bike 1 on 2 March, and bike 2 is spare.
+fn ann_leaves_tomorrow() -> Register {
+  changed(company(2, march(1)), [book(["Ann"], delft, gouda, march(2), march(8))], march(1))
+}
+
+// The page looks at the calendar once a minute, so it won't notice midnight for another 50 seconds.
+fn open_just_before_midnight(booked: Register) -> BrowserTab {
+  tab = open_with(booked, "/bikes")
+  wait_until(midnight, -10)
+  tab.reload()
+  tab
+}
+
+fn remove_bike_1(tab: BrowserTab) {
+  tab.click("Actions for #1")
+  tab.click("Remove")
+}
+
+fn bike_of_ann(tab: BrowserTab) -> List<Text> {
+  tab.visit("/bookings/5")
+  tab.texts(css(".plate"))
+}
+
+test "a change just after midnight doesn't move the bike of a tour that has just started" {
+  (waited, expected) = each((0s, "#2"), (15s, "#1"))
+  tab = open_just_before_midnight(ann_leaves_tomorrow())
+  wait(waited)
+  remove_bike_1(tab)
+  expect bike_of_ann(tab) == [expected]
+}
+
+test "Undo and Redo just after midnight don't move it either" {
+  (waited, after_undo, after_redo) = each((0s, "#1", "#2"), (15s, "#2", "#1"))
+  tab = open_just_before_midnight(ann_leaves_tomorrow())
+  remove_bike_1(tab)
+  if each("undo", "redo") == "undo" {
+    wait(waited)
+    tab.press("ctrl+z")
+    expect bike_of_ann(tab) == [after_undo]
+  } else {
+    tab.press("ctrl+z")
+    wait(waited)
+    tab.press("ctrl+shift+z")
+    expect bike_of_ann(tab) == [after_redo]
+  }
+}
+
+test "a question that's answered after midnight doesn't take the bike of a tour that has started" {
+  tab = open_just_before_midnight(ann_leaves_tomorrow().after(:remove_bike(2), march(1)))
+  remove_bike_1(tab)
+  wait(15s)
+  tab.click("Go ahead")
+  expect bike_of_ann(tab) == ["#1"]
+}
+
+test "just after midnight, the page asks about a rider whom the van can no longer reach" {
+  booked = changed(
+    company(1, march(1)),
+    [book(["Ann"], delft, gouda, march(3), march(9)), :add_bikes(2, 1, examples.city_53, gouda)],
+    march(1),
+  )
+
+  tab = open_just_before_midnight(booked)
+  wait(15s)
+  remove_bike_1(tab)
+  expect tab.is_visible("Leave 1 rider without a bike?")
+}
+
+test "a tour starts at Dutch midnight, in any season and on a device in any time zone" {
+  (moment, first) = each((midnight, march(2)), (summer_midnight, march(29)))
+  booked = company(1, march(1)).after(book(["Ann"], delft, gouda, first, first + 6), march(1))
+
+  tab = open_blank_tab()
+  wait_until(moment, -30)
+  tab.set_time_zone(each("America/Los_Angeles", "Asia/Tokyo"))
+  tab.store(:local, "register", json.encode(Saved { register: booked }))
+  tab.visit("/bookings/5")
+  expect not tab.is_visible("Swap the bike of Ann")
+  wait(61s)
+  expect tab.is_visible("Swap the bike of Ann")
+}
