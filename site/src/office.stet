@@ -74,7 +74,10 @@ pub fn preview(change: Change) -> Preview {
 // Returns why the change was refused, or none if it was made.
 pub fn make(change: Change) -> Refusal? {
   check_the_date()
-  day = @today
+  save_change(change, @today)
+}
+
+fn save_change(change: Change, day: Day) -> Refusal? {
   before = @store.change(it => {
     next = Saved { ..it, register: it.register.after(change, day) }
     replace(edit it, next)
