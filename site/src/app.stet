@@ -20,6 +20,7 @@ claim before office.save_change(_, day) {
 
 // No handler saves the register in any other way, and only the Backups screen replaces all of it.
 claim never uses office.replace_all except [backups.replace_with]
+
 claim never uses Storage.set except [
   office.save_change,
   office.replace_all,

@@ -34,10 +34,39 @@ pub fn Register.after(self, change: Change, today: Day) -> Register fails Refusa
     result.has_depots_cleaning_times(today) and result.leaves_time_to_clean(today)
   }
 
+  // A change does what it says to the booking that it names, and leaves the others alone.
+  claim if succeeds { result.has_recorded(change, self) }
+  claim if succeeds and change is :swap_bike(seat, number) {
+    result.has_left_with(seat, number, today)
+  }
+
   var next = copy self
   next.record(change, today)
   next.plan(@schedule, today)
   next
+}
+
+// Whether the bookings are those of `before` with just this change, apart from their cleaning
+// times.
+spec fn Register.has_recorded(self, change: Change, before: Register) -> Bool {
+  every id: BookingId {
+    expected: read Booking? = match change {
+      :save_booking(known, saved) if id == (known else BookingId(before.next_id)) => saved
+      :cancel(canceled) if id == canceled => none
+      else => before.schedule.bookings.get(id)
+    }
+
+    is_alike(@schedule.bookings.get(id), expected)
+  }
+}
+
+spec fn Register.has_left_with(self, seat: Seat, number: BikeNumber, today: Day) -> Bool {
+  bike = @schedule.bikes.get(number) else return false
+  any trip in bike.trips { trip.seat == seat and trip.journey.first <= today }
+}
+
+spec fn is_alike(a: read Booking?, b: read Booking?) -> Bool {
+  identical(a.map(it => it.with_cleaning(0)), b.map(it => it.with_cleaning(0)))
 }
 
 // The same register, unless a booking has another cleaning time than its depot. Then it's planned
@@ -88,6 +117,9 @@ fn Register.new_cleaning_time(self, journey: Journey, today: Day) -> CleaningDay
 fn Register.plan(edit self, last_plan: Schedule, today: Day) {
   claim @schedule.keeps_started(old @schedule, today, none)
   claim @has_depots_cleaning_times(today)
+  claim every id: BookingId {
+    is_alike(@schedule.bookings.get(id), (old @schedule).bookings.get(id))
+  }
 
   @copy_cleaning_times(today)
   planner.replan(edit @schedule, last_plan, @depots, today)
@@ -96,6 +128,9 @@ fn Register.plan(edit self, last_plan: Schedule, today: Day) {
 fn Register.copy_cleaning_times(edit self, today: Day) {
   claim @schedule.keeps_started(old @schedule, today, none)
   claim @has_depots_cleaning_times(today)
+  claim every id: BookingId {
+    is_alike(@schedule.bookings.get(id), (old @schedule).bookings.get(id))
+  }
 
   ids = @schedule.bookings.keys()
   for at, id in ids {
@@ -112,6 +147,8 @@ fn Register.copy_cleaning_times(edit self, today: Day) {
 
 fn Register.record(edit self, change: Change, today: Day) {
   claim if succeeds { @schedule.keeps_started(old @schedule, today, change) }
+  claim if succeeds { @has_recorded(change, old self) }
+  claim if succeeds and change is :swap_bike(seat, number) { @has_left_with(seat, number, today) }
 
   match change {
     :save_depot(id, depot) => @save_depot(id, depot)
