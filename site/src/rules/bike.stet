@@ -120,6 +120,18 @@ pub fn Bike.place_on(self, day: Day) -> Place {
     }
   }
 
+  // It has a place on every day from when it joins the fleet until it's retired.
+  claim if result is :not_in_fleet {
+    day < @added_on or (@service is :retired(since) and day >= since)
+  }
+
+  // It's never called ready while it's being cleaned or is out of service.
+  claim if result is :ready(_) {
+    @service.allows(day) and every trip in @trips {
+      day < trip.journey.first or day > trip.journey.last + trip.journey.cleaning_days
+    }
+  }
+
   latest = @trips.last_where(trip => trip.journey.first <= day)
   if latest is some(trip) and trip.journey.covers(day) { return :away(trip) }
   if day < @added_on { return :not_in_fleet }

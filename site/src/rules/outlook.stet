@@ -1,7 +1,7 @@
 // Reads a schedule the way the office does: by rider, by van run and by depot.
 import ./bike { Bike, BikeNumber, Place }
 import ./schedule { Schedule }
-import ./trips { Day, DepotId, Journey, Seat }
+import ./trips { Day, DepotId, Journey, Seat, Trip }
 
 // A rider's bike, and how it reaches them. `before` and `next` are its riders on either side, and
 // `van` is the move that brings it.
@@ -10,6 +10,15 @@ pub data Ride { bike: BikeNumber, before: Seat?, van: Journey?, next: Seat? }
 pub type Rides = Map<Seat, Ride>
 
 pub fn rides(schedule: Schedule) -> Rides {
+  // Each rider is shown with the bike that's assigned to them, and with none if there isn't one.
+  claim every seat, ride in result {
+    schedule.bikes.get(ride.bike) is some(bike) and bike.carries(seat)
+  }
+
+  claim every _, bike in schedule.bikes {
+    every trip in bike.trips { trip.seat is not some(seat) or result.has(seat) }
+  }
+
   var found = Rides()
   for number, bike in schedule.bikes {
     var before: Seat? = none, van: Journey? = none
@@ -30,16 +39,34 @@ pub fn rides(schedule: Schedule) -> Rides {
 
 // Every rider whose tour isn't over, with the soonest first.
 pub fn open_seats(schedule: Schedule, today: Day) -> List<Seat> {
+  claim every seat: Seat { result.has(seat) == is_open(schedule, seat, today) }
+
   var seats = List<Seat>()
   for id, booking in schedule.bookings {
+    invariant every seat: Seat {
+      seats.has(seat) == (is_open(schedule, seat, today) and not _rest.has(seat.booking))
+    }
+
     if booking.journey.last < today { continue }
-    for rider, _ in booking.riders { seats.push(Seat { booking: id, rider }) }
+    seats.append(booking.riders.keys().map(rider => Seat { booking: id, rider }))
   }
 
   seats.sorted_by(seat => schedule.bookings[seat.booking].journey.first)
 }
 
+spec fn is_open(schedule: Schedule, seat: Seat, today: Day) -> Bool {
+  booking = schedule.bookings.get(seat.booking) else return false
+  booking.riders.has(seat.rider) and booking.journey.last >= today
+}
+
 pub fn without_bike(schedule: Schedule, today: Day) -> List<Seat> {
+  // Every rider who has no bike is flagged, and nobody else.
+  claim every seat: Seat {
+    result.has(seat)
+      == (is_open(schedule, seat, today)
+        and every _, bike in schedule.bikes { not bike.carries(seat) })
+  }
+
   served = rides(schedule)
   open_seats(schedule, today).filter(seat => not served.has(seat))
 }
@@ -49,9 +76,38 @@ pub fn without_bike(schedule: Schedule, today: Day) -> List<Seat> {
 pub data Load { bike: BikeNumber, seat: Seat? }
 pub data VanRun { day: Day, from: DepotId, to: DepotId, loads: List<Load> }
 
+// A run's day, and the depots that it goes from and to.
+type Leg = (Day, DepotId, DepotId)
+
 // Every van run, past or to come, in order of their days.
 pub fn van_runs(schedule: Schedule) -> List<VanRun> {
-  var loads = Map<(Day, DepotId, DepotId), List<Load>>()
+  // No bike that goes by van is left off the list.
+  claim every number, bike in schedule.bikes {
+    every trip in bike.trips {
+      if trip.seat is none {
+        any run in result {
+          (run.day, run.from, run.to) == leg_of(trip) and run.loads.any(load => load.bike == number)
+        }
+      }
+    }
+  }
+
+  van_loads(schedule)
+    .map(((day, from, to), carried) => VanRun {
+      day,
+      from,
+      to,
+      loads: carried.sorted_by(it => it.bike),
+    })
+    .sorted_by(run => (run.day, Int(run.from), Int(run.to)))
+}
+
+fn van_loads(schedule: Schedule) -> Map<Leg, List<Load>> {
+  claim every number, bike in schedule.bikes {
+    every trip in bike.trips { trip.seat is not none or is_loaded(result, number, trip) }
+  }
+
+  var loads = Map<Leg, List<Load>>()
   for number, bike in schedule.bikes {
     for at, trip in bike.trips {
       if trip.seat is not none { continue }
@@ -61,13 +117,12 @@ pub fn van_runs(schedule: Schedule) -> List<VanRun> {
   }
 
   loads
-    .map(((day, from, to), carried) => VanRun {
-      day,
-      from,
-      to,
-      loads: carried.sorted_by(it => it.bike),
-    })
-    .sorted_by(run => (run.day, Int(run.from), Int(run.to)))
+}
+
+spec fn leg_of(trip: Trip) -> Leg { (trip.journey.first, trip.journey.from, trip.journey.to) }
+
+spec fn is_loaded(loads: Map<Leg, List<Load>>, number: BikeNumber, trip: Trip) -> Bool {
+  loads.get(leg_of(trip)) is some(carried) and carried.any(load => load.bike == number)
 }
 
 // How many times a bike is still to be put in the van, counting today's.
@@ -97,8 +152,14 @@ pub fn Census.at(self, depot: DepotId) -> Stock { @depots.get(depot) else Stock 
 pub fn Census.in_depots(self) -> Int { @depots.values().sum(stock => stock.total()) }
 
 pub fn census(schedule: Schedule, day: Day) -> Census {
+  // Each bike in the fleet is counted once.
+  claim result.total() == schedule.bikes.values().count(bike => is_in_fleet(bike, day))
+
   var counted = Census {}
   for _, bike in schedule.bikes {
+    invariant counted.total() + _rest.entry_list().count(it => is_in_fleet(it.value, day))
+      == schedule.bikes.entry_list().count(it => is_in_fleet(it.value, day))
+
     match bike.place_on(day) {
       :away(trip) => if trip.seat is none { counted.in_van += 1 } else { counted.riding += 1 }
       :ready(depot) => counted.depots.get_or_insert(depot, Stock {}).ready += 1
@@ -110,6 +171,12 @@ pub fn census(schedule: Schedule, day: Day) -> Census {
 
   counted
 }
+
+spec fn Census.total(self) -> Int {
+  @riding + @in_van + @depots.values().sum(stock => stock.ready + stock.cleaning + stock.workshop)
+}
+
+spec fn is_in_fleet(bike: Bike, day: Day) -> Bool { bike.place_on(day) is not :not_in_fleet }
 
 // Days in a row on which a bike is in the same place.
 pub data Stretch { key first: Day, last: Day, place: Place }
@@ -132,7 +199,7 @@ pub fn stretches(bike: Bike, first: Day, last: Day) -> List<Stretch> {
 pub fn spare_bikes(schedule: Schedule, seat: Seat, today: Day) -> List<BikeNumber> {
   booking = schedule.bookings.get(seat.booking) else return []
   rider = booking.riders.get(seat.rider) else return []
-  ride = trips.Trip { journey: booking.journey, seat }
+  ride = Trip { journey: booking.journey, seat }
 
   var spare = List<BikeNumber>()
   for number, bike in schedule.bikes {
