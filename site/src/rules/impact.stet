@@ -46,10 +46,19 @@ pub fn Effect.outcome(self) -> Outcome {
 
 // One for each rider who is in both plans, and whose tour isn't over, with the soonest first.
 pub fn effects(before: Schedule, after: Schedule, today: Day) -> List<Effect> {
+  claim every seat: Seat {
+    is_listed(result, seat)
+      == (before.rider(seat) is not none and outlook.is_open(after, seat, today))
+  }
+
   (was, now) = (outlook.rides(before), outlook.rides(after))
   outlook.open_seats(after, today)
     .filter(seat => before.rider(seat) is not none)
     .map(seat => Effect { seat, was: was.get(seat), now: now.get(seat) })
+}
+
+spec fn is_listed(listed: [Effect], seat: Seat) -> Bool {
+  listed.any(effect => effect.seat == seat)
 }
 
 // What canceling a booking does. `next` were to take over the party's bikes, and `later` come after
@@ -57,10 +66,24 @@ pub fn effects(before: Schedule, after: Schedule, today: Day) -> List<Effect> {
 pub data Fallout { next: List<Effect> = [], later: List<Effect> = [], others: List<Effect> = [] }
 
 pub fn fallout(before: Schedule, after: Schedule, canceled: BookingId, today: Day) -> Fallout {
+  // The two lists have every rider who was counting on the bikes and still has a tour to ride.
+  claim every seat in counting_on(before, canceled) {
+    if before.rider(seat) is not none and outlook.is_open(after, seat, today) {
+      is_listed(result.next, seat) or is_listed(result.later, seat)
+    }
+  }
+
   counting = Set.of(counting_on(before, canceled))
+  all = effects(before, after, today)
 
   var found = Fallout {}
-  for effect in effects(before, after, today) {
+  for at, effect in all {
+    invariant every done in all[..at] {
+      not counting.has(done.seat)
+        or is_listed(found.next, done.seat)
+        or is_listed(found.later, done.seat)
+    }
+
     if effect.was?.before?.booking == canceled {
       found.next.push(effect)
     } else if counting.has(effect.seat) {

@@ -54,7 +54,7 @@ pub fn open_seats(schedule: Schedule, today: Day) -> List<Seat> {
   seats.sorted_by(seat => schedule.bookings[seat.booking].journey.first)
 }
 
-spec fn is_open(schedule: Schedule, seat: Seat, today: Day) -> Bool {
+pub spec fn is_open(schedule: Schedule, seat: Seat, today: Day) -> Bool {
   booking = schedule.bookings.get(seat.booking) else return false
   booking.riders.has(seat.rider) and booking.journey.last >= today
 }
