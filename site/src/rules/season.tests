@@ -5,6 +5,7 @@ import ./booking { Booking, Rider }
 import ./change { Change }
 import ./depot { Depot }
 import ./examples { changed, company, gouda, party }
+import ./outlook
 import ./register { Register }
 import ./schedule { Schedule }
 import ./sizing { Model }
@@ -13,16 +14,20 @@ import ./trips { BookingId, CleaningDays, Day, DepotId, RiderId, Seat }
 type Town = Int where 1 <= it <= 3
 type Few = Int where 0 <= it <= 5
 type Number = Int where 1 <= it <= 6
+type Place = Int where 1 <= it <= 3
 data Plans { from: Town, to: Town, wait: Few, nights: Few, is_pair: Bool, is_tall: Bool }
 
 type Step =
   | next_day
+  | next_morning
   | book(Plans)
   | book_later(Plans)
   | rebook(Few, Plans)
   | return_elsewhere(Few, Town, Few)
+  | set_rider(Few, Place, is_tall: Bool)
+  | drop_rider(Few, Place)
   | cancel(Few)
-  | swap(Few, Number)
+  | swap(Few, Place, Number)
   | workshop(Number, Few)
   | retire(Number)
   | bring_back(Number)
@@ -45,7 +50,7 @@ fn nth_booking(register: Register, n: Few) -> BookingId? {
 
 fn change_for(step: Step, register: Register, today: Day) -> Change? {
   match step {
-    :next_day => none
+    :next_day | :next_morning => none
     :book(plans) => :save_booking(none, booking_for(plans, today))
     :book_later(plans) => :save_booking(none, booking_for(plans, today + 6))
     :rebook(n, plans) => :save_booking(try nth_booking(register, n), booking_for(plans, today))
@@ -56,8 +61,23 @@ fn change_for(step: Step, register: Register, today: Day) -> Change? {
       booking.journey.last = booking.journey.first + days
       :save_booking(id, booking)
     }
+    :set_rider(n, place, is_tall) => {
+      id = try nth_booking(register, n)
+      var booking = register.schedule.bookings[id]
+      height = if is_tall { 175 } else { 170 }
+      booking.riders[RiderId(place)] = Rider { name: "Cy", height, kind: :city }
+      :save_booking(id, booking)
+    }
+    :drop_rider(n, place) => {
+      id = try nth_booking(register, n)
+      var booking = register.schedule.bookings[id]
+      _ = booking.riders.swap_remove(RiderId(place))
+      :save_booking(id, booking)
+    }
     :cancel(n) => :cancel(try nth_booking(register, n))
-    :swap(n, number) => :swap_bike(examples.leader_of(try nth_booking(register, n)), number)
+    :swap(n, place, number) => {
+      :swap_bike(Seat { booking: try nth_booking(register, n), rider: RiderId(place) }, number)
+    }
     :workshop(number, days) => :send_to_workshop(number, today + days)
     :retire(number) => :retire(number)
     :bring_back(number) => :return_to_service(number)
@@ -93,6 +113,76 @@ fn served(schedule: Schedule) -> List<Seat> {
   schedule.bikes.values().flat_map(bike => bike.trips.filter_map(trip => trip.seat))
 }
 
+// A rider has no bike only if none that fits is left over, at their depot or a van's day away.
+fn expect_no_idle_bike_would_do(schedule: Schedule, today: Day) {
+  for id, booking in schedule.bookings {
+    journey = booking.journey
+    for rider_id, rider in booking.riders {
+      seat = Seat { booking: id, rider: rider_id }
+      if journey.first < today or served(schedule).has(seat) { continue }
+
+      for _, bike in schedule.bikes {
+        if bike.model.frame.cm != (if rider.height == 175 { 57 } else { 53 }) { continue }
+        back_on = match bike.service {
+          :in_service => 0
+          :workshop(_, day) => day
+          :retired(_) => continue
+        }
+
+        latest = bike.trips.last()?.journey
+        free_on = max(back_on, latest.map(it => it.last + it.cleaning_days + 1) else 0)
+        is_there = (latest?.to else bike.home) == journey.from
+        expect journey.first < if is_there { free_on } else { max(free_on, today + 1) + 1 }
+      }
+    }
+  }
+}
+
+// The list has each van trip once, and each one to come takes a bike to a rider who is waiting.
+fn expect_every_van_is_needed(schedule: Schedule, today: Day) {
+  runs = outlook.van_runs(schedule)
+  expect runs.sum(run => run.loads.size)
+    == schedule.bikes.values().sum(bike => bike.trips.count(trip => trip.seat is none))
+
+  for run in runs.filter(it => it.day > today) {
+    for load in run.loads {
+      seat = load.seat else panic("the van takes a bike to nobody")
+      journey = schedule.bookings[seat.booking].journey
+      expect run.from != run.to and run.to == journey.from and run.day < journey.first
+      expect schedule.bikes[load.bike].trips.any(trip => trip.seat == seat)
+    }
+  }
+}
+
+fn expect_spares_can_be_taken(register: Register, today: Day) {
+  for id, booking in register.schedule.bookings {
+    if not booking.journey.covers(today) { continue }
+    seat = Seat { booking: id, rider: booking.riders.keys()[0] }
+    for number in outlook.spare_bikes(register.schedule, seat, today) {
+      expect register.after(:swap_bike(seat, number), today) succeeds
+    }
+  }
+}
+
+// A rider who left without a bike is never said to have had one, except by a swap.
+fn expect_no_late_bikes(before: Register, after: Register, change: Change, today: Day) {
+  for seat in served(after.schedule) {
+    if after.schedule.bookings[seat.booking].journey.first >= today { continue }
+    expect served(before.schedule).has(seat) or (change is :swap_bike(named, _) and named == seat)
+  }
+}
+
+// A party that moves its first day costs the others no more bikes than if it had canceled.
+fn expect_no_queue_jumping(before: Register, after: Register, change: Change, today: Day) {
+  :save_booking(some(id), edited) = change else return
+  if edited.journey.first == before.schedule.bookings[id].journey.first { return }
+
+  others = served(before.schedule).filter(seat => seat.booking != id)
+  if_canceled = served(before.after(:cancel(id), today).schedule)
+  if_moved = served(after.schedule)
+  expect others.count(seat => if_moved.has(seat)) >= others.count(seat => if_canceled.has(seat))
+}
+
 test "over a season, every bike turns up, and nobody loses one to a newer booking" (
   steps: [Step; 24],
 ) {
@@ -102,10 +192,16 @@ test "over a season, every bike turns up, and nobody loses one to a newer bookin
   var register = changed(company(2), [:add_bikes(3, 2, examples.city_53, gouda)], 0)
   for step in steps {
     if step is :next_day { today += 2 }
+    if step is :next_morning { today += 1 }
     change = change_for(step, register, today) else continue
     next = register.after(change, today) catch _ { continue }
 
     expect_every_bike_turns_up(next, today)
+    expect_no_idle_bike_would_do(next.schedule, today)
+    expect_every_van_is_needed(next.schedule, today)
+    expect_spares_can_be_taken(next, today)
+    expect_no_late_bikes(register, next, change, today)
+    expect_no_queue_jumping(register, next, change, today)
     if step is :book(_) | :book_later(_) | :buy(_, _) {
       expect served(register.schedule).all(seat => served(next.schedule).has(seat))
     }
