@@ -1,6 +1,7 @@
 // Plays a season of random changes, and checks what must never happen without using the rules' own
 // helpers.
 import json
+import random { Rng }
 import ./booking { Booking, Rider }
 import ./change { Change }
 import ./depot { Depot }
@@ -183,11 +184,7 @@ fn expect_no_queue_jumping(before: Register, after: Register, change: Change, to
   expect others.count(seat => if_moved.has(seat)) >= others.count(seat => if_canceled.has(seat))
 }
 
-test "over a season, every bike turns up, and nobody loses one to a newer booking" (
-  steps: [Step; 24],
-) {
-  set_time_limit(120s)
-
+fn play(steps: [Step]) {
   var today: Day = 0
   var register = changed(company(2), [:add_bikes(3, 2, examples.city_53, gouda)], 0)
   for step in steps {
@@ -221,4 +218,47 @@ test "over a season, every bike turns up, and nobody loses one to a newer bookin
 
 fn is_settled(trip: trips.Trip, today: Day) -> Bool {
   trip.journey.last < today or (trip.seat is none and trip.journey.first == today)
+}
+
+test "over a season, every bike turns up, and nobody loses one to a newer booking" (
+  steps: [Step; 24],
+) {
+  set_time_limit(120s)
+  play(steps)
+}
+
+// Mostly bookings and changes to them, so that the parties compete for the bikes.
+fn busy_step(edit rng: Rng) -> Step {
+  plans = Plans {
+    from: 1 + rng.below(2),
+    to: 1 + rng.below(3),
+    wait: rng.below(6),
+    nights: rng.below(6),
+    is_pair: rng.below(2) == 0,
+    is_tall: rng.below(8) == 0,
+  }
+
+  (n, place, number) = (rng.below(6), 1 + rng.below(3), 1 + rng.below(6))
+  match rng.below(20) {
+    0..=2 => :next_morning
+    3..=5 => :book(plans)
+    6..=7 => :book_later(plans)
+    8..=10 => :rebook(n, plans)
+    11 => :return_elsewhere(n, plans.to, plans.nights)
+    12 => :set_rider(n, place, plans.is_tall)
+    13 => :drop_rider(n, place)
+    14 => :cancel(n)
+    15 => :swap(n, place, number)
+    16 => :workshop(number, plans.wait)
+    17 => if plans.is_pair { :retire(number) } else { :bring_back(number) }
+    18 => if plans.is_pair { :buy(number, plans.to) } else { :remove(number) }
+    else => :clean_for(plans.to, rng.below(4))
+  }
+}
+
+test "the same holds in a busy season, when bikes are short" (seed: u64) {
+  set_time_limit(120s)
+
+  var rng = random.new(seed)
+  play(List.filled_by(40, _ => busy_step(edit rng)))
 }
