@@ -44,6 +44,12 @@ test "a bike makes no trip while it's in the workshop" {
   expect bike.add_trip(ride(gouda, delft, 25, 31))
 }
 
+test "a retired bike leaves the fleet on that day" {
+  var bike = ridden_bike()
+  expect bike.set_service(:retired(20))
+  expect bike.place_on(19) == :ready(gouda) and bike.place_on(20) == :not_in_fleet
+}
+
 test "a trip can be released until the day that it starts" {
   var bike = ridden_bike()
   bike.release(10)

@@ -51,3 +51,12 @@ test "a bike in the workshop is counted there, and isn't offered as a spare" {
   expect census(schedule, 12).at(delft) == Stock { workshop: 1 }
   expect spare_bikes(schedule, leader_of(first_party), 12).is_empty()
 }
+
+test "a bike that's only planned for a later rider is a spare too" {
+  parties = [book(["Ann"], delft, gouda, 10, 16), book(["Bob"], delft, gouda, 12, 18)]
+  expect spare_bikes(changed(company(2), parties, 0).schedule, leader_of(first_party), 10) == [2]
+}
+
+test "a van move counts until its day is over" {
+  expect van_moves(plan(), 19) == 1 and van_moves(plan(), 20) == 0
+}

@@ -161,6 +161,74 @@ test "a party that moves its start to today can't take the bike of one that didn
   expect (bike_of(shorter, ann), bike_of(shorter, bob)) == (1, 1)
 }
 
+test "a party that hasn't left gives up its place by staying longer" {
+  parties = [book(["Ann"], delft, delft, 10, 16), book(["Bob"], delft, gouda, 18, 24)]
+  longer = Change.save_booking(first_party, party(["Ann"], delft, delft, 10, 20))
+  register = changed(company(1), parties + [longer], 0)
+  expect (bike_of(register, ann), bike_of(register, bob)) == (none, 1)
+}
+
+test "a rider who asks for another model can't take it from one who had it" {
+  var ann_electric = party(["Ann"], delft, gouda, 10, 16)
+  var bob_electric = party(["Bob"], delft, gouda, 12, 18)
+  ann_electric.riders[ann.rider].kind = :electric
+  bob_electric.riders[bob.rider].kind = :electric
+
+  changes = [
+    :add_bikes(2, 1, Model { ..city_53, kind: :electric }, delft),
+    book(["Ann"], delft, gouda, 10, 16),
+    :save_booking(none, bob_electric),
+    :save_booking(first_party, ann_electric),
+  ]
+
+  register = changed(company(1), changes, 0)
+  expect (bike_of(register, ann), bike_of(register, bob)) == (none, 2)
+}
+
+test "a new cleaning time doesn't cost a rider their place" {
+  changes = [
+    book(["Ann"], delft, gouda, 20, 26),
+    book(["Bob"], delft, assen, 15, 21),
+    :save_depot(gouda, Depot { ..company(1).depots[gouda], cleaning_days: 2 }),
+  ]
+
+  register = changed(company(1), changes, 0)
+  expect (bike_of(register, ann), bike_of(register, bob)) == (1, none)
+}
+
+test "a party that comes back early can hand in its bikes today" {
+  back = handover(1).after(:save_booking(first_party, party(["Ann"], delft, delft, 10, 12)), 12)
+  expect back.schedule.bikes[1].place_on(13) == :cleaning(delft)
+}
+
+test "a change is refused if it names something that another tab has removed" {
+  (no_depot, no_tour) = (DepotId(99), TourId(99))
+  register = handover(2)
+  tour = register.tours[TourId(4)]
+  change: Change = each(
+    book(["Cy"], no_depot, gouda, 4, 10),
+    book(["Cy"], delft, no_depot, 4, 10),
+    :save_booking(none, Booking { ..party(["Cy"], delft, gouda, 4, 10), tour: no_tour }),
+    :save_booking(BookingId(99), party(["Cy"], delft, gouda, 4, 10)),
+    :save_depot(no_depot, Depot { ..register.depots[delft], name: "Edam" }),
+    :save_tour(no_tour, tour),
+    :save_tour(none, Tour { ..tour, from: no_depot }),
+    :save_tour(none, Tour { ..tour, to: no_depot }),
+    :add_bikes(3, 1, city_53, no_depot),
+    :remove_bike(99),
+    :retire(99),
+    :swap_bike(leader_of(BookingId(99)), 1),
+  )
+
+  expect register.after(change, 0) fails :gone
+}
+
+test "removing a tour leaves the others" {
+  tour = Tour { name: "Hunebed Way", from: gouda, to: assen, days: 5 }
+  register = changed(company(1), [:save_tour(none, tour), :remove_tour(TourId(4))], 0)
+  expect register.tours.values() == [tour]
+}
+
 test "mistakes are refused" {
   register = handover(2)
   shouted = Depot { ..register.depots[delft], name: "DELFT" }
@@ -173,6 +241,7 @@ test "mistakes are refused" {
   expect register.after(book(["Cy"], delft, gouda, 4, 10), 5) fails :in_the_past
   expect register.after(book(["Cy"], delft, gouda, 4000, 4006), 5) fails :too_far_ahead
   expect register.after(:cancel(BookingId(99)), 0) fails :gone
+  expect register.after(:send_to_workshop(1, 4000), 5) fails :too_far_ahead
 }
 
 test "a saved register reads back, and is incomplete if it names a depot that it doesn't have" {
@@ -181,5 +250,16 @@ test "a saved register reads back, and is incomplete if it names a depot that it
 
   var damaged = handover(2)
   _ = damaged.depots.swap_remove(assen)
+  expect not damaged.is_complete()
+}
+
+test "a register is incomplete if a booking's tour is missing, or an id would be given out again" {
+  var damaged = handover(2)
+  match each("no tour", "depot's id", "tour's id") {
+    "no tour" => damaged.tours.clear()
+    "depot's id" => damaged.depots[DepotId(damaged.next_id)] = damaged.depots[delft]
+    else => damaged.tours[TourId(damaged.next_id)] = damaged.tours[TourId(4)]
+  }
+
   expect not damaged.is_complete()
 }

@@ -1,5 +1,7 @@
 import test_tabs { BrowserTab, css, open_tab, role, wait }
-import ../fixtures { column_texts, open_with, spring }
+import ../fixtures { column_texts, march, open_with, spring }
+import ../rules/booking { Tour }
+import ../rules/examples { assen, gouda }
 import ../rules/register { Register }
 
 with test_tabs
@@ -42,6 +44,18 @@ test "the form says how a booking changes the van's work" {
   tab.type("Drop-off", "Gouda")
   tab.type("Pick-up", "Assen")
   expect tab.is_visible("This adds 1 bike to the van's runs.")
+}
+
+test "choosing another tour books its depots and its days" {
+  hunebeds = Tour { name: "Hunebed Way", from: gouda, to: assen, days: 4 }
+  tab = open_with(spring().after(:save_tour(none, hunebeds), march(1)), "/bookings/new")
+  tab.type("Party", "Visser")
+  tab.type("Tour", "Hunebed Way (Gouda → Assen)")
+  tab.type("First day", "2027-03-21")
+  enter_rider(tab, 1, "Eva", "170")
+  tab.click("Save booking")
+  expect tab.texts(css("hgroup .depot-name")) == ["Gouda", "Assen"]
+  expect tab.texts(css(".stats dd:first-of-type")) == ["Sun 21 Mar", "Wed 24 Mar", "Fri 26 Mar"]
 }
 
 test "a form that's half filled or wrong says what to mend, and saves nothing" {
