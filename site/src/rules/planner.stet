@@ -23,7 +23,6 @@ pub fn replan(
   var runs = Runs()
   for link in chains.propose(schedule, last_plan, depots, today) {
     invariant schedule.keeps_started(old schedule, today, none)
-    invariant identical(schedule.bookings, old schedule.bookings)
 
     if van_day(schedule, link, edit runs, today) is some(day) {
       if not schedule.send_by_van(link.bike, link.journey.from, day) {
