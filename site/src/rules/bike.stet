@@ -61,7 +61,11 @@ pub fn Bike.free_from(self) -> Int? {
   }
 }
 
-pub fn Bike.carries(self, seat: Seat) -> Bool { @trips.any(trip => trip.seat == seat) }
+pub fn Bike.carries(self, seat: Seat) -> Bool {
+  claim result == any trip in @trips { trip.seat == seat }
+
+  @trips.any(trip => trip.seat == seat)
+}
 
 pub fn Bike.can_make(self, trip: Trip) -> Bool {
   trip.journey.from == @ends_at()

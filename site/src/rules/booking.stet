@@ -38,6 +38,10 @@ pub fn Booking.leaves_as(self, other: Booking) -> Bool {
 }
 
 pub fn Booking.with_cleaning(self, cleaning_days: CleaningDays) -> Booking {
+  claim result.journey.cleaning_days == cleaning_days
+  claim Journey { ..result.journey, cleaning_days: @journey.cleaning_days } == @journey
+  claim identical(Booking { ..result, journey: @journey }, self)
+
   Booking { ..self, journey: Journey { ..@journey, cleaning_days } }
 }
 

@@ -24,7 +24,11 @@ pub data Seat { booking: BookingId, rider: RiderId }
 pub data Trip { journey: Journey, seat: Seat? }
 pub Trip is Json
 
-pub fn Journey.covers(self, day: Int) -> Bool { @first <= day <= @last }
+pub fn Journey.covers(self, day: Int) -> Bool {
+  claim result == not (day < @first or day > @last)
+
+  @first <= day <= @last
+}
 
 // A tour counts as started from the morning of its first day.
 pub fn Journey.has_started(self, today: Day) -> Bool { @first <= today }
