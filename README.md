@@ -34,36 +34,66 @@ These are **proved** for the code in site/src/rules, through which every change 
 1. Every assigned bike is of the type that its rider asked for, and their height is in its frame's
    range. No rider has two bikes.
 2. A bike's ride has just the dates and depots of its booking. Every trip, by rider or by van,
-   leaves from where the one before it ended, and only after the cleaning time that's recorded
-   with that one. Copying that time from the depot is only tested.
-3. A bike is in one place each day. Its trips never share a day, and between two trips its place is
-   never any depot but the one where it was left.
-4. Once a tour has started, no change moves its riders to other bikes or takes theirs away. The
-   exceptions are by hand, and are only for the booking that they name: swapping a bike, and, on
-   the first day, canceling or changing who leaves, when, from where or on which model of bike.
-   That the page gives the rules the right day is only tested.
-5. The riders who count on a booking are exactly those who ride its bikes later. Sorting them into
-   the cancel dialog's lists, and what each would get instead, are only tested.
+   leaves from where the one before it ended, and only after that one's cleaning time. For a bike
+   that's handed in today or later, that's the time that its drop-off depot takes. For one that was
+   handed in earlier, it's the time that was recorded with the ride.
+3. A bike is in one place each day, from when it joins the fleet until it's retired. Its trips never
+   share a day, and between two trips its place is never any depot but the one where it was left.
+   It's never called ready while it's being cleaned or is out of service.
+4. Once a tour has started, each of its riders keeps their bike. The exceptions are by hand, and
+   leave the rest of the party alone:
+   - A swap changes the bike of the one rider that it names, while their tour isn't over.
+   - On the first day, a rider gives up their bike if they're canceled or removed, if they now leave
+     on another day or from another depot, or if it no longer fits them.
+5. Where and when a started ride ends changes only when the office edits that booking's return,
+   and never to a day that has passed. A trip that's over, or is in today's van, never changes.
+6. A change alters no booking but the one that it names, apart from cleaning times. A swap that's
+   accepted puts the rider on the bike that was chosen.
+7. The riders who count on a booking are exactly those who ride its bikes later. Each of them whose
+   tour isn't over is in one of the cancel dialog's lists. Which list, and what they'd get instead,
+   are only tested.
+8. In what the screens are drawn from, each rider has the bike that's assigned to them, the riders
+   who are flagged are exactly those with no bike whose tour isn't over, every van trip is in a
+   run for its day and road, and the map's counts add up to the fleet.
 
-A saved register or a backup is checked against rules 1 to 3 as it's read, and refused if it breaks
-one. Undo and restoring a backup put back a whole earlier register, so rule 4 doesn't cover them.
-That Undo stops at midnight is tested.
+For the page, it's proved that a change is made for a day that the clock gave while that click was
+being handled. That relies on Stet's experimental model of pages. The compiler checks that nothing
+else saves the register but Undo, Redo and the Backups screen. Those put back a whole register, so
+rules 4 to 6 don't cover them.
 
-The proofs would also hold for a planner that gave nobody a bike. So these are **only tested**:
+These are **checked as the page runs**:
+
+- A saved register or a backup is refused as it's read if a bike doesn't fit, a rider has two, a
+  ride differs from its booking, or a bike's trips don't follow on from each other.
+- A backup is also refused if a tour that isn't over has another cleaning time than its depot. The
+  register that's saved in the browser is planned again with the depots' times instead, since a
+  clock that's set back can make a sound one look like that. A tour that's over is taken at its
+  word, because the depot's time may have changed since.
+- The register has every depot and tour that it names. That's checked on reading and on each change.
+- The planner only proposes. If a proposal would break rules 1 to 3, the change isn't made.
+
+The proofs would also hold for a planner that gave nobody a bike, or a page that refused every
+change. So these are **only tested**:
 
 - The plan serves as many riders as it can and, if that's everyone, moves the fewest bikes by van.
   That's compared with trying every plan, for three bikes and six riders.
-- A new booking never leaves an earlier one's rider without a bike, and no change rewrites a trip
-  that's over. That's tried on random seasons.
-- The days of van runs, saving, two tabs at once, and everything that the page draws.
+- On random seasons: a new booking never leaves an earlier one's rider without a bike, a party that
+  moves its first day doesn't jump the queue, nobody is short while a bike that would do stands
+  idle, no van is planned for nobody or for a day that has begun, and only a swap gives a bike to a
+  rider who left without one.
+- The day turns at Dutch midnight. It's read again after any question that the page asks, and Undo
+  and Redo stop at it, even in a tab that hasn't noticed midnight yet.
+- Which changes are accepted, the days of van runs, saving, two tabs at once, and everything that
+  the page draws.
 
 ## What the brief left open
 
 - **Fit.** There are seven frame sizes, for riders of 120 to 215 cm. Each height has one size, and
   a rider is never put on the next size or another type.
-- **Days.** A tour has started from midnight on its first day, Dutch time, by the device's clock. A
-  depot cleans a bike for 0 to 3 whole days after the day it's left. A new cleaning time applies to
-  the bikes that haven't been handed in yet.
+- **Days.** A tour has started from midnight on its first day, Dutch time, by the device's clock, so
+  setting that back makes a tour look unstarted. The screens and their previews can take a minute
+  to notice midnight. A depot cleans a bike for 0 to 3 whole days after the day it's left. A new
+  cleaning time applies to the bikes that are handed in from that day on.
 - **The van** takes a day, carries only clean bikes, and has no limit on its load or its runs. A
   run is on the last day that suits its first bike. Today's runs are fixed, so a new one is
   tomorrow at the soonest. The planner counts bikes moved and then distance, and not runs.
@@ -82,7 +112,7 @@ The proofs would also hold for a planner that gave nobody a bike. So these are *
 
 - site/src/rules has no vars or views. bike and schedule keep the rules in their types. chains
   proposes a plan, as a cheapest matching of riders with bikes, planner carries it out, and
-  register is the one way to change anything.
+  register is the one way to change anything. started has what rules 4 and 5 allow.
 - site/src/office.stet has the saved state. screens, parts and map have the views.
 
 It uses Stet's look, data_table, dialog, toasts, menus, tooltips, shortcuts, combobox, uploads, undo
