@@ -95,3 +95,16 @@ test "a tour starts at Dutch midnight, in any season and on a device in any time
   wait(61s)
   expect tab.is_visible("Swap the bike of Ann")
 }
+
+// Ann left on bike 1 on 3 March, and on the 5th the office retired it. The clock now says 1 March.
+fn changed_after_ann_left() -> Register {
+  booked = company(2, march(1)).after(book(["Ann"], delft, gouda, march(3), march(9)), march(1))
+  booked.after(:retire(1), march(5))
+}
+
+test "a tour that has started keeps its bike when the device's clock is set back" {
+  tab = open_with(changed_after_ann_left(), "/bikes")
+  tab.click("Add bikes")
+  tab.click("Add to the fleet")
+  expect bike_of_ann(tab) == ["#1"]
+}
