@@ -13,11 +13,13 @@ import ./trips { BookingId, CleaningDays, Day, DepotId, Journey, Seat }
 const max_days_ahead = 5 * 366
 
 // `next_id` is the id of the next depot, tour or booking, so no id is ever used twice.
+// `changed_on` is the day of the latest change. Earlier versions of the page didn't save it.
 pub type Register {
   pub readonly depots: Map<DepotId, Depot>,
   pub readonly tours: Map<TourId, Tour>,
   pub readonly schedule: Schedule,
   pub readonly next_id: Int,
+  pub readonly changed_on: Day? = none,
 }
 
 pub Register is Json
@@ -30,6 +32,13 @@ pub fn Register.new() -> Register {
 pub fn Register.after(self, change: Change, today: Day) -> Register fails Refusal {
   // A tour that has started keeps its bikes, unless the office changes them by hand.
   claim if succeeds { result.schedule.keeps_started(@schedule, today, change) }
+
+  // So does one that had started by the last change, whatever the clock says now.
+  claim if succeeds { result.changed_on == today }
+  claim if succeeds and @changed_on is some(day) and day > today {
+    result.schedule.keeps_started(@schedule, day, change)
+  }
+
   claim if succeeds {
     result.has_depots_cleaning_times(today) and result.leaves_time_to_clean(today)
   }
@@ -43,6 +52,7 @@ pub fn Register.after(self, change: Change, today: Day) -> Register fails Refusa
   var next = copy self
   next.record(change, today)
   next.plan(@schedule, today)
+  next.changed_on = today
   next
 }
 
