@@ -106,5 +106,30 @@ test "a tour that has started keeps its bike when the device's clock is set back
   tab = open_with(changed_after_ann_left(), "/bikes")
   tab.click("Add bikes")
   tab.click("Add to the fleet")
+  expect tab.is_visible("This device's date is before the last change. Set its clock first.")
   expect bike_of_ann(tab) == ["#1"]
+}
+
+test "changes are accepted again once the clock reaches the day of the last one" {
+  tab = open_with(changed_after_ann_left(), "/bikes")
+  wait(3 * 24h)
+  expect tab.has_text(
+    css(".alert"),
+    "it's 4 March 2027, but the register was last changed on 5 March",
+  )
+  wait(24h)
+  tab.click("Add bikes")
+  tab.click("Add to the fleet")
+  expect tab.is_visible("Added 1 bike.") and tab.count(css(".alert")) == 0
+}
+
+test "the office can say that it was the last change's date that was wrong" {
+  tab = open_with(changed_after_ann_left(), "/bikes")
+  tab.click("The clock is right…")
+  tab.click("Cancel")
+  expect tab.is_disabled("Undo")
+
+  tab.click("The clock is right…")
+  tab.click("Yes, go by this date")
+  expect tab.count(css(".alert")) == 0 and bike_of_ann(tab) == ["#2"]
 }

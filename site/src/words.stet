@@ -18,6 +18,12 @@ pub fn day(number: Day) -> Text {
   if (number - office.today).abs() > 150 { "{text} {date.year}" } else { text }
 }
 
+// As in "11 January 2027", for when today's own date is in doubt.
+pub fn full_date(number: Day) -> Text {
+  date = date_of(number)
+  "{date.day} {time.month_names[date.month - 1]} {date.year}"
+}
+
 // As in "tomorrow" or "3 days ago".
 pub fn from_today(number: Day) -> Text {
   match number - office.today {

@@ -6,6 +6,8 @@ import widgets/shortcuts { Command }
 import widgets/toasts
 import widgets/tooltips
 import ../office
+import ../words
+import ./commit
 
 type Shortcut = undo | redo
 
@@ -63,7 +65,7 @@ pub view Layout(children: view()) {
         </a>
       </div>
     </header>
-    <main class="flow"><StorageWarning/>children()</main>
+    <main class="flow"><StorageWarning/><ClockWarning/>children()</main>
     <dialog.ConfirmDialog/>
     <toasts.ToastList/>
     <tooltips.Tooltips/>
@@ -86,6 +88,32 @@ view StorageWarning() {
         <a href="/backups">"Restore a backup"</a>
       </span>
     </p>
+  }
+}
+
+view ClockWarning() {
+  fn correct_date() {
+    is_sure = await dialog.confirm(
+      "Is today really {words.full_date(office.today)}?",
+      detail: "Tours that start after that day will count as not started, and may get other bikes.",
+      accept: "Yes, go by this date",
+      is_destructive: true,
+    )
+
+    if is_sure {
+      commit.apply(:correct_date, "The register now goes by this device's date.")
+    }
+  }
+
+  if office.register.is_ahead_of(office.today) and office.register.changed_on is some(day) {
+    <div class="alert danger" role="alert">
+      <div class="stack">
+        <p>
+          "This device says that it's {words.full_date(office.today)}, but the register was last changed on {words.full_date(day)}. Set the device's clock before you change anything."
+        </p>
+        <div><button on.click={await correct_date()}>"The clock is right…"</button></div>
+      </div>
+    </div>
   }
 }
 

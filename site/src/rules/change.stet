@@ -7,7 +7,8 @@ import ./trips { BookingId, Day, DepotId, Seat }
 
 pub type BikeCount = Int where 1 <= it <= 200, "Add from 1 to 200 bikes at a time."
 
-// To save with no id is to add.
+// To save with no id is to add. `correct_date` says that today is right, though the last change was
+// dated later.
 pub type Change =
   | save_depot(DepotId?, Depot)
   | remove_depot(DepotId)
@@ -21,6 +22,7 @@ pub type Change =
   | save_booking(BookingId?, Booking)
   | cancel(BookingId)
   | swap_bike(Seat, BikeNumber)
+  | correct_date
 
 pub table Refusal  | message: Str {
   gone             | "That's no longer in the register. It may have been removed in another tab."
@@ -37,4 +39,5 @@ pub table Refusal  | message: Str {
   has_ended        | "This tour is over, so it can't be changed."
   not_started      | "Bikes are chosen for you until the tour's first day."
   bike_not_free    | "That bike doesn't fit, or wasn't clean and free at the depot."
+  clock_set_back   | "This device's date is before the last change. Set its clock first."
 }

@@ -33,9 +33,10 @@ pub fn Register.after(self, change: Change, today: Day) -> Register fails Refusa
   // A tour that has started keeps its bikes, unless the office changes them by hand.
   claim if succeeds { result.schedule.keeps_started(@schedule, today, change) }
 
-  // So does one that had started by the last change, whatever the clock says now.
+  // So does one that had started by the last change, whatever the clock says now, unless the office
+  // says that it was the last change's date that was wrong.
   claim if succeeds { result.changed_on == today }
-  claim if succeeds and @changed_on is some(day) and day > today {
+  claim if succeeds and @changed_on is some(day) and day > today and change is not :correct_date {
     result.schedule.keeps_started(@schedule, day, change)
   }
 
@@ -49,12 +50,17 @@ pub fn Register.after(self, change: Change, today: Day) -> Register fails Refusa
     result.has_left_with(seat, number, today)
   }
 
+  if @is_ahead_of(today) and change is not :correct_date { fail Refusal.clock_set_back }
+
   var next = copy self
   next.record(change, today)
   next.plan(@schedule, today)
   next.changed_on = today
   next
 }
+
+// Whether its last change was made on a later day. Then the clock is wrong, or it was wrong then.
+pub fn Register.is_ahead_of(self, today: Day) -> Bool { @changed_on is some(day) and day > today }
 
 // Whether the bookings are those of `before` with just this change, apart from their cleaning
 // times.
@@ -173,6 +179,7 @@ fn Register.record(edit self, change: Change, today: Day) {
     :save_booking(id, booking) => @save_booking(id, booking, today)
     :cancel(id) => @cancel(id, today)
     :swap_bike(seat, number) => @swap_bike(seat, number, today)
+    :correct_date => {}
   }
 }
 
