@@ -93,6 +93,15 @@ test "a saved register with the wrong cleaning times is kept, and planned with t
   expect laptop.is_visible("Restored 1 bike and 2 bookings.")
 }
 
+test "a saved register with the wrong cleaning times doesn't give Bob the dirty bike on his day" {
+  tab = open_blank_tab()
+  tab.store(:local, "register", hasty_backup())
+  tab.visit("/bookings/6")
+  expect tab.is_visible("No bike")
+  wait(3 * 24h)
+  expect tab.is_visible("No bike")
+}
+
 test "the sample is left without a question, but someone's own work isn't" {
   visitor = open_tab("/", browser: "laptop")
   visitor.click("Start your own register")
