@@ -102,6 +102,31 @@ test "a saved register with the wrong cleaning times doesn't give Bob the dirty 
   expect tab.is_visible("No bike")
 }
 
+// Ann rode bike 1 from 2 to 3 March, and Bob left on it on the 5th. The day after, Delft began to
+// take 3 days over its cleaning.
+fn slower_since_ann() -> Text {
+  parties = [
+    book(["Ann"], delft, delft, march(2), march(3)),
+    book(["Bob"], delft, delft, march(5), march(9)),
+  ]
+
+  booked = changed(company(1, march(1)), parties, march(1))
+  slow = Depot { ..booked.depots[delft], cleaning_days: 3 }
+  json.encode(Saved { register: booked.after(:save_depot(delft, slow), march(6)) })
+}
+
+test "whatever the clock says, a saved register has the same plan and a backup the same verdict" {
+  (text, is_sound) = each((slower_since_ann(), true), (hasty_backup(), false))
+  tab = open_tab("/backups")
+  wait(each(0, 2, 3, 5, 12) * 24h)
+  choose_file(tab, text)
+  expect tab.is_visible("Restored 1 bike and 2 bookings.") == is_sound
+
+  tab.store(:local, "register", text)
+  tab.visit("/bookings/6")
+  expect tab.texts(css(".plate")) == if is_sound { ["#1"] } else { [] }
+}
+
 test "the sample is left without a question, but someone's own work isn't" {
   visitor = open_tab("/", browser: "laptop")
   visitor.click("Start your own register")
