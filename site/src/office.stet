@@ -22,12 +22,7 @@ var history = History<Saved>.new(max_steps: 50)
 live store =
   storage.slot("register", @first_visit, shows_notice: false, on.outside_change: @history.clear())
 
-// Wrong cleaning times are mended and not refused. A sound register can seem to have them when the
-// clock is set back, and refusing it would hide the person's only copy.
-pub live saved = Saved {
-  ..@store.value,
-  register: @store.value.register.with_depots_cleaning_times(@today),
-}
+pub live saved = mended(@store.value, @today)
 
 pub live is_unreadable = @store.is_unreadable
 pub live has_save_failed = @store.has_failed
@@ -41,6 +36,12 @@ pub live can_undo = @history.can_undo()
 pub live can_redo = @history.can_redo()
 
 pub fn sample_for(day: Day) -> Saved { Saved { register: sample.company(day), is_sample: true } }
+
+// Wrong cleaning times are mended and not refused, since this may be the person's only copy.
+fn mended(stored: Saved, day: Day) -> Saved {
+  found = stored.register
+  Saved { ..stored, register: found.with_depots_cleaning_times(found.planned_on(day)) }
+}
 
 // Tours start by the Dutch calendar, wherever the person is who looks at them.
 fn dutch_today() -> Day {
@@ -79,7 +80,7 @@ pub fn make(change: Change) -> Refusal? {
 
 fn save_change(change: Change, day: Day) -> Refusal? {
   before = @store.change(it => {
-    next = Saved { ..it, register: it.register.after(change, day) }
+    next = Saved { ..it, register: mended(it, day).register.after(change, day) }
     replace(edit it, next)
   }) catch refusal {
     return refusal

@@ -62,6 +62,9 @@ pub fn Register.after(self, change: Change, today: Day) -> Register fails Refusa
 // Whether its last change was made on a later day. Then the clock is wrong, or it was wrong then.
 pub fn Register.is_ahead_of(self, today: Day) -> Bool { @changed_on is some(day) and day > today }
 
+// The day that its plan was made for. One from an earlier version of the page is taken as today's.
+pub fn Register.planned_on(self, today: Day) -> Day { @changed_on else today }
+
 // Whether the bookings are those of `before` with just this change, apart from their cleaning
 // times.
 spec fn Register.has_recorded(self, change: Change, before: Register) -> Bool {

@@ -66,7 +66,7 @@ action restore(file: File) {
     kind: :error,
   )
 
-  if not backup.register.has_depots_cleaning_times(office.today) {
+  if not backup.register.has_depots_cleaning_times(backup.register.planned_on(office.today)) {
     return toasts.show(
       "That backup has a tour whose cleaning time isn't its depot's. It's damaged, or this device's date is too early.",
       kind: :error,

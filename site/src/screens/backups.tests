@@ -72,10 +72,11 @@ test "a backup is refused if a tour to come doesn't have its depot's cleaning ti
   expect tab.is_visible(hasty_refusal) and tab.is_disabled("Undo")
 }
 
-test "a tour that's over can have another cleaning time, since the depot's may have changed" {
+test "in a backup that has no date, a tour that's over can have another cleaning time" {
+  undated = hasty_backup().replace(`,"changed_on":` + "{march(1)}", "")
   tab = open_tab("/backups")
   wait(9 * 24h)
-  choose_file(tab, hasty_backup())
+  choose_file(tab, undated)
   expect tab.is_visible("Restored 1 bike and 2 bookings.")
 }
 
@@ -99,6 +100,13 @@ test "a saved register with the wrong cleaning times doesn't give Bob the dirty 
   tab.visit("/bookings/6")
   expect tab.is_visible("No bike")
   wait(3 * 24h)
+  expect tab.is_visible("No bike")
+
+  // A change saves the plan that was shown.
+  tab.visit("/bikes")
+  tab.click("Add bikes")
+  tab.click("Add to the fleet")
+  tab.visit("/bookings/6")
   expect tab.is_visible("No bike")
 }
 
