@@ -1,6 +1,7 @@
 import test_tabs { BrowserTab, css, open_blank_tab, wait }
 import time
 import ./fixtures { march, open_with }
+import ./rules/depot { Depot }
 import ./rules/examples { book, changed, company, delft, gouda }
 
 with test_tabs
@@ -80,6 +81,31 @@ test "just after midnight, the page asks about a rider whom the van can no longe
   wait(15s)
   remove_bike_1(tab)
   expect tab.is_visible("Leave 1 rider without a bike?")
+}
+
+// Ann rides the only bike to Gouda on 2 March, and Bob takes it on from there the next morning.
+fn tight_handover() -> Register {
+  fleet = company(1, march(1))
+  changes = [
+    :save_depot(gouda, Depot { ..fleet.depots[gouda], cleaning_days: 0 }),
+    book(["Ann"], delft, gouda, march(2), march(2)),
+    book(["Bob"], gouda, delft, march(3), march(5)),
+  ]
+
+  changed(fleet, changes, march(1))
+}
+
+test "canceling just after midnight doesn't take the bike of a rider who was promised a van" {
+  tab = open_just_before_midnight(tight_handover())
+  tab.visit("/bookings/5")
+  tab.click("Cancel booking…")
+  expect tab.texts(css(".effects .badge")) == ["Needs a van for #1"]
+  wait(15s)
+  tab.click("Cancel booking")
+  expect tab.texts(css(".effects .badge")) == ["Loses their bike"]
+
+  tab.click("Cancel booking")
+  expect tab.is_visible("Canceled the booking for Ann's party.")
 }
 
 test "a tour starts at Dutch midnight, in any season and on a device in any time zone" {
