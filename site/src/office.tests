@@ -2,7 +2,7 @@ import test_tabs { BrowserTab, css, open_blank_tab, wait }
 import time
 import ./fixtures { march, open_with }
 import ./rules/depot { Depot }
-import ./rules/examples { book, changed, company, delft, gouda }
+import ./rules/examples { bike_of, book, changed, company, delft, gouda, leader_of }
 
 with test_tabs
 
@@ -106,6 +106,58 @@ test "canceling just after midnight doesn't take the bike of a rider who was pro
 
   tab.click("Cancel booking")
   expect tab.is_visible("Canceled the booking for Ann's party.")
+}
+
+fn stored_register(tab: BrowserTab) -> Register {
+  json.decode<Saved>(tab.stored(:local, "register") else panic("nothing is saved")).register
+}
+
+// Goes as far as the last click of a change, and returns that button and the warning above it.
+fn begin(tab: BrowserTab, change: Str) -> (Text, Text) {
+  match change {
+    "remove" => remove_bike_1(tab)
+    "repair" => {
+      tab.click("Actions for #1")
+      tab.click("Send to the workshop…")
+      tab.type("Ready again on", "2027-03-20")
+      tab.click("Send")
+    }
+    "edit" => {
+      tab.visit("/bookings/5/edit")
+      tab.type("Days", "20")
+      tab.click("Save booking")
+    }
+    else => {
+      tab.visit("/bookings/5")
+      tab.click("Cancel booking…")
+      return ("Cancel booking", tab.texts(css(".effects li:has(.danger) strong")).join(" "))
+    }
+  }
+
+  ("Go ahead", tab.texts(css("dialog")).join(" "))
+}
+
+test "whatever happens while a question is open, nobody loses a bike whom it didn't name" {
+  tab = open_just_before_midnight(tight_handover())
+  (button, warning) = begin(tab, each("remove", "repair", "edit", "cancel"))
+
+  meanwhile = each("nothing", "midnight", "another tab", "another tab, unheard")
+  if meanwhile == "midnight" { wait(15s) }
+  if meanwhile.starts_with("another tab") {
+    busier = tight_handover().after(book(["Cy"], delft, gouda, march(8), march(9)), march(1))
+    text = json.encode(Saved { register: busier })
+    tab.store(:local, "register", text, is_heard: meanwhile == "another tab")
+  }
+
+  before = stored_register(tab)
+  tab.click(button)
+  after = stored_register(tab)
+  if meanwhile == "nothing" { expect after != before }
+  for id, booking in after.schedule.bookings {
+    if bike_of(before, leader_of(id)) is not none and bike_of(after, leader_of(id)) is none {
+      expect warning.contains(booking.party)
+    }
+  }
 }
 
 test "a tour starts at Dutch midnight, in any season and on a device in any time zone" {
