@@ -14,7 +14,7 @@ import ./screens/tours
 import ./screens/vans
 
 // Every handler that makes a change asks the clock for the day, and doesn't trust what's on screen.
-claim before office.save_change(_, day) {
+claim before office.save_change(_, day, _) {
   any office.dutch_today returned now { now == day }
 }
 

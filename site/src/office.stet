@@ -58,11 +58,17 @@ task follow_the_calendar {
 
 // A tour may have started overnight, and an earlier plan could have it on other bikes. So Undo
 // reaches back only to this morning.
-pub fn check_the_date() {
+fn check_the_date() {
   now = dutch_today()
   if now == @today { return }
   @today = now
   @history.clear()
+}
+
+// Takes in a new day, or another tab's change, that this tab hasn't heard of yet.
+pub fn catch_up() {
+  check_the_date()
+  @store.read_again()
 }
 
 pub type Preview = made(Register) | refused(Refusal)
@@ -72,15 +78,17 @@ pub fn preview(change: Change) -> Preview {
   :made(@register.after(change, @today) catch refusal { return :refused(refusal) })
 }
 
-// Returns why the change was refused, or none if it was made.
-pub fn make(change: Change) -> Refusal? {
-  check_the_date()
-  save_change(change, @today)
+// Makes a change, if it still comes to what its preview `promised`. Midnight or another tab may
+// have come in between. Returns why it was refused, or none if it was made.
+pub fn make(change: Change, promised: Register) -> Refusal? {
+  catch_up()
+  save_change(change, @today, promised)
 }
 
-fn save_change(change: Change, day: Day) -> Refusal? {
+fn save_change(change: Change, day: Day, promised: Register) -> Refusal? {
   before = @store.change(it => {
     next = Saved { ..it, register: mended(it, day).register.after(change, day) }
+    if next.register != promised { fail Refusal.outdated }
     replace(edit it, next)
   }) catch refusal {
     return refusal
@@ -112,7 +120,6 @@ pub fn redo() -> Bool {
 }
 
 fn newest() -> Saved {
-  check_the_date()
-  @store.read_again()
+  catch_up()
   @store.value
 }

@@ -103,6 +103,7 @@ test "canceling just after midnight doesn't take the bike of a rider who was pro
   wait(15s)
   tab.click("Cancel booking")
   expect tab.texts(css(".effects .badge")) == ["Loses their bike"]
+  expect tab.has_text(css("body"), "Nothing was saved, since the day or the plan has just changed.")
 
   tab.click("Cancel booking")
   expect tab.is_visible("Canceled the booking for Ann's party.")

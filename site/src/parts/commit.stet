@@ -5,6 +5,7 @@ import widgets/toasts
 import ../office
 import ../rules/change { Change, Refusal }
 import ../rules/impact
+import ../rules/schedule { Schedule }
 import ../words
 
 pub type Verdict = made | called_off | refused(Refusal)
@@ -15,8 +16,14 @@ pub fn Verdict.problem(self) -> Text? {
 
 // `news` is shown once the change is made.
 pub fn commit(change: Change, news: Str) -> Verdict {
-  if not await is_wanted(change) { return :called_off }
-  if office.make(change) is some(refusal) { return :refused(refusal) }
+  office.catch_up()
+  after = match office.preview(change) {
+    :made(register) => register
+    :refused(refusal) => return :refused(refusal)
+  }
+
+  if not await is_wanted(after.schedule) { return :called_off }
+  if office.make(change, after) is some(refusal) { return :refused(refusal) }
   toasts.show(news, kind: :success)
   :made
 }
@@ -29,11 +36,8 @@ pub action apply(change: Change, news: Text) {
   if verdict.problem() is some(problem) { toasts.show(problem, kind: :error) }
 }
 
-fn is_wanted(change: Change) -> Bool {
-  // The change will be made for the real date, so the question has to be asked for it too.
-  office.check_the_date()
-  :made(after) = office.preview(change) else return true
-  losers = impact.effects(office.schedule, after.schedule, office.today)
+fn is_wanted(after: Schedule) -> Bool {
+  losers = impact.effects(office.schedule, after, office.today)
     .filter(effect => effect.outcome() is :loses_bike)
     .map(effect => words.rider(effect.seat))
 

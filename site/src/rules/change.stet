@@ -39,5 +39,6 @@ pub table Refusal  | message: Str {
   has_ended        | "This tour is over, so it can't be changed."
   not_started      | "Bikes are chosen for you until the tour's first day."
   bike_not_free    | "That bike doesn't fit, or wasn't clean and free at the depot."
+  outdated         | "Nothing was saved, since the day or the plan has just changed. Check it and try again."
   clock_set_back   | "This device's date is before the last change. Set its clock first."
 }

@@ -5,17 +5,28 @@ import widgets/toasts
 import ../office
 import ../parts/effects { Effects }
 import ../rules/booking { Booking }
+import ../rules/change { Refusal }
 import ../rules/impact
 import ../rules/register { Register }
 import ../rules/trips { BookingId }
 import ../words
 
 pub view CancelDialog(id: BookingId, booking: Booking, on.close) {
+  live preview = office.preview(:cancel(id))
+
   fn cancel() {
     party = copy booking.party
-    if office.make(:cancel(id)) is some(refusal) {
+    problem: Refusal? = match copy @preview {
+      :made(after) => office.make(:cancel(id), after)
+      :refused(refusal) => refusal
+    }
+
+    if problem is some(refusal) {
       toasts.show(refusal.message, kind: :error)
-      return on.close()
+
+      // The dialog stays open if it has new consequences to show.
+      if refusal is not :outdated { on.close() }
+      return
     }
 
     toasts.show("Canceled the booking for {party}.")
@@ -30,7 +41,7 @@ pub view CancelDialog(id: BookingId, booking: Booking, on.close) {
           "They're due today. Only cancel if the bikes are still at the depot."
         </p>
       }
-      match office.preview(:cancel(id)) {
+      match @preview {
         :made(after) => <Consequences id={id} booking={booking} after={after}/>
         :refused(refusal) => <p class="alert danger">{refusal.message}</p>
       }
