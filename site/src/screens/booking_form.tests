@@ -1,8 +1,10 @@
 import test_tabs { BrowserTab, css, open_tab, role, wait }
 import ../fixtures { column_texts, march, open_with, spring }
 import ../rules/booking { Tour }
-import ../rules/examples { assen, gouda }
+import ../rules/change { Change }
+import ../rules/examples { assen, delft, gouda }
 import ../rules/register { Register }
+import ../rules/sizing { Model }
 
 with test_tabs
 
@@ -107,6 +109,27 @@ test "a party on the road can stay longer, and is asked about the rider who then
   tab.click("Save booking")
   tab.click("Go ahead")
   expect tab.texts(css(".plate")) == ["#1", "#2"] and tab.is_visible("Sun 14 Mar")
+}
+
+// It's Ann and Al's first day, and Delft has a larger bike to spare.
+fn edit_on_first_day() -> BrowserTab {
+  larger = Change.add_bikes(9, 1, Model { kind: :city, frame: :l }, delft)
+  tab = open_with(spring().after(larger, march(1)), "/bookings/5/edit")
+  wait(48h)
+  tab
+}
+
+test "a height that's corrected on the first day asks before it changes the rider's bike" {
+  tab = edit_on_first_day()
+  tab.type("Height of rider 1", "176")
+  tab.click("Save booking")
+  expect tab.is_visible("Is #1 still at the depot?")
+  tab.click("Go back")
+  expect tab.is_disabled("Undo")
+
+  tab.click("Save booking")
+  tab.click("Yes, go ahead")
+  expect tab.texts(css(".plate")) == ["#9", "#2"]
 }
 
 test "with no tours, the form points to where they're set up" {
