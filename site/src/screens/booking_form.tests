@@ -132,6 +132,29 @@ test "a height that's corrected on the first day asks before it changes the ride
   expect tab.texts(css(".plate")) == ["#9", "#2"]
 }
 
+test "on the first day, an edit either leaves each rider their bike or asks about just those it takes" {
+  tab = edit_on_first_day()
+  (field, typed, taken) = each(
+    ("Party", "Visser", ""),
+    ("Days", "6", ""),
+    ("Height of rider 1", "174", ""),
+    ("Height of rider 2", "175", "#2"),
+    ("Bike for rider 1", "electric", "#1"),
+    ("Remove rider 2", "", "#2"),
+    ("First day", "2027-03-04", "#1 and #2"),
+    ("Pick-up", "Gouda", "#1 and #2"),
+  )
+
+  if typed.is_empty() { tab.click(field) } else { tab.type(field, typed) }
+  tab.click("Save booking")
+  if taken.is_empty() {
+    expect tab.address() == "/bookings/5" and tab.texts(css(".plate")) == ["#1", "#2"]
+  } else {
+    verb = if taken.contains("and") { "Are" } else { "Is" }
+    expect tab.is_visible("{verb} {taken} still at the depot?") and tab.is_disabled("Undo")
+  }
+}
+
 test "with no tours, the form points to where they're set up" {
   expect open_with(Register(), "/bookings/new").is_visible("Set up a tour")
 }
