@@ -1,4 +1,5 @@
-// Makes a change for the person, and asks first if that would leave a rider without a bike.
+// Makes a change for the person. It asks first if that would take back a bike that may have left, or
+// leave a rider without one.
 import locale
 import widgets/dialog
 import widgets/toasts
@@ -22,7 +23,9 @@ pub fn commit(change: Change, news: Str) -> Verdict {
     :refused(refusal) => return :refused(refusal)
   }
 
-  if not await is_wanted(after.schedule) { return :called_off }
+  // To choose a swap is already to say which bike the rider has.
+  if change is not :swap_bike(_, _) and not await may_take_back(after.schedule) { return :called_off }
+  if not await may_leave_short(after.schedule) { return :called_off }
   if office.make(change, after) is some(refusal) { return :refused(refusal) }
   toasts.show(news, kind: :success)
   :made
@@ -36,7 +39,19 @@ pub action apply(change: Change, news: Text) {
   if verdict.problem() is some(problem) { toasts.show(problem, kind: :error) }
 }
 
-fn is_wanted(after: Schedule) -> Bool {
+fn may_take_back(after: Schedule) -> Bool {
+  bikes = impact.taken_back(office.schedule, after, office.today).map(words.bike)
+  if bikes.is_empty() { return true }
+  await dialog.confirm(
+    "{if bikes.size == 1 { "Is" } else { "Are" }} {locale.list(bikes)} still at the depot?",
+    detail: "This tour starts today. The change takes back {words.bikes(bikes.size)}, which other riders may then get.",
+    accept: "Yes, go ahead",
+    decline: "Go back",
+    is_destructive: true,
+  )
+}
+
+fn may_leave_short(after: Schedule) -> Bool {
   losers = impact.effects(office.schedule, after, office.today)
     .filter(effect => effect.outcome() is :loses_bike)
     .map(effect => words.rider(effect.seat))

@@ -1,5 +1,5 @@
 // Who is touched by a change, found by comparing the plans from before and after it.
-import ./bike { Bike }
+import ./bike { Bike, BikeNumber }
 import ./outlook { Ride, Rides }
 import ./schedule { Schedule }
 import ./trips { BookingId, Day, Seat }
@@ -59,6 +59,31 @@ pub fn effects(before: Schedule, after: Schedule, today: Day) -> List<Effect> {
 
 spec fn is_listed(listed: [Effect], seat: Seat) -> Bool {
   listed.any(effect => effect.seat == seat)
+}
+
+// The bikes that are out with a rider today, and would no longer be with that rider.
+pub fn taken_back(before: Schedule, after: Schedule, today: Day) -> List<BikeNumber> {
+  claim every number: BikeNumber {
+    result.has(number) == (before.bikes.get(number) is some(bike) and any trip in bike.trips {
+      trip.seat is some(seat) and trip.journey.covers(today) and not is_out_with(after, number, seat, today)
+    })
+  }
+
+  before.bikes.keys()
+    .filter(number => rider_of(before, number, today) is some(seat) and rider_of(after, number, today) != seat)
+    .sorted()
+}
+
+spec fn is_out_with(schedule: Schedule, number: BikeNumber, seat: Seat, day: Day) -> Bool {
+  bike = schedule.bikes.get(number) else return false
+  any trip in bike.trips { trip.seat == seat and trip.journey.covers(day) }
+}
+
+fn rider_of(schedule: Schedule, number: BikeNumber, day: Day) -> Seat? {
+  claim every seat: Seat { (result == seat) == is_out_with(schedule, number, seat, day) }
+
+  :away(trip) = (try schedule.bikes.get(number)).place_on(day) else return none
+  trip.seat
 }
 
 // What canceling a booking does. `next` were to take over the party's bikes, and `later` come after
