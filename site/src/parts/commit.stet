@@ -52,10 +52,7 @@ fn may_take_back(after: Schedule) -> Bool {
 }
 
 fn may_leave_short(after: Schedule) -> Bool {
-  losers = impact.effects(office.schedule, after, office.today)
-    .filter(effect => effect.outcome() is :loses_bike)
-    .map(effect => words.rider(effect.seat))
-
+  losers = impact.left_short(office.schedule, after, office.today).map(words.rider)
   if losers.is_empty() { return true }
   await dialog.confirm(
     "Leave {words.riders(losers.size)} without a bike?",

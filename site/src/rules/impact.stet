@@ -61,6 +61,21 @@ spec fn is_listed(listed: [Effect], seat: Seat) -> Bool {
   listed.any(effect => effect.seat == seat)
 }
 
+// The riders who had a bike and would have none, with the soonest first.
+pub fn left_short(before: Schedule, after: Schedule, today: Day) -> List<Seat> {
+  claim every seat: Seat {
+    result.has(seat)
+      == (outlook.is_open(after, seat, today) and has_bike(before, seat) and not has_bike(after, seat))
+  }
+
+  had = outlook.rides(before)
+  outlook.without_bike(after, today).filter(seat => had.has(seat))
+}
+
+spec fn has_bike(schedule: Schedule, seat: Seat) -> Bool {
+  any _, bike in schedule.bikes { bike.carries(seat) }
+}
+
 // The bikes that are out with a rider today, and would no longer be with that rider.
 pub fn taken_back(before: Schedule, after: Schedule, today: Day) -> List<BikeNumber> {
   claim every number: BikeNumber {
