@@ -27,6 +27,21 @@ test "a bike that's due in the workshop is replaced before the tour, but finishe
   expect handover(2).after(:send_to_workshop(1, 17), 10) fails :back_too_soon
 }
 
+test "a bike that's due in the workshop gets its days there, though its party stays longer" {
+  parties = [book(["Ann"], delft, gouda, 10, 16), book(["Bob"], gouda, assen, 23, 29)]
+  broken = changed(company(1), parties, 0).after(:send_to_workshop(1, 21), 11)
+  longer = broken.after(:save_booking(first_party, party(["Ann"], delft, gouda, 10, 21)), 12)
+  expect longer.schedule.bikes[1].service == :workshop(22, 26) and bike_of(longer, bob) is none
+}
+
+test "a bike that's found broken at the pick-up is out of service as soon as it's swapped" {
+  (change, expected): (Change, bike.Place) =
+    each((:send_to_workshop(1, 21), :workshop(delft)), (:retire(1), :not_in_fleet))
+  swapped = changed(handover(2), [change, :swap_bike(ann, 2)], 10)
+  expect swapped.schedule.bikes[1].place_on(10) == expected
+  expect swapped.after(:swap_bike(ann, 1), 10) fails :bike_not_free
+}
+
 test "a retired bike serves nobody until it's brought back" {
   retired = handover(1).after(:retire(1), 12)
   expect (bike_of(retired, ann), bike_of(retired, bob)) == (1, none)
