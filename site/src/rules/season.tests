@@ -155,6 +155,21 @@ fn expect_every_van_is_needed(schedule: Schedule, today: Day) {
   }
 }
 
+// A bike is on no trip while it's out of service, and goes out as soon as it has been handed in.
+fn expect_held_bikes_stay_in(schedule: Schedule, today: Day) {
+  for _, bike in schedule.bikes {
+    (since, until): (Int, Int) = match bike.service {
+      :in_service => continue
+      :workshop(first, back_on) => (first, back_on)
+      :retired(first) => (first, Int.max_value())
+    }
+
+    journeys = bike.trips.map(trip => trip.journey)
+    expect since < until and journeys.all(it => it.last < since or it.first >= until)
+    expect since <= today or journeys.any(it => it.first <= today and it.last == since - 1)
+  }
+}
+
 fn expect_spares_can_be_taken(register: Register, today: Day) {
   for id, booking in register.schedule.bookings {
     if not booking.journey.covers(today) { continue }
@@ -196,6 +211,7 @@ fn play(steps: [Step]) {
     expect_every_bike_turns_up(next, today)
     expect_no_idle_bike_would_do(next.schedule, today)
     expect_every_van_is_needed(next.schedule, today)
+    expect_held_bikes_stay_in(next.schedule, today)
     expect_spares_can_be_taken(next, today)
     expect_no_late_bikes(register, next, change, today)
     expect_no_queue_jumping(register, next, change, today)
