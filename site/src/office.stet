@@ -67,8 +67,8 @@ fn check_the_date() {
 
 // Takes in a new day, or another tab's change, that this tab hasn't heard of yet.
 pub fn catch_up() {
-  check_the_date()
   @store.read_again()
+  check_the_date()
 }
 
 pub type Preview = made(Register) | refused(Refusal)

@@ -65,7 +65,9 @@ spec fn is_listed(listed: [Effect], seat: Seat) -> Bool {
 pub fn left_short(before: Schedule, after: Schedule, today: Day) -> List<Seat> {
   claim every seat: Seat {
     result.has(seat)
-      == (outlook.is_open(after, seat, today) and has_bike(before, seat) and not has_bike(after, seat))
+      == (outlook.is_open(after, seat, today)
+        and has_bike(before, seat)
+        and not has_bike(after, seat))
   }
 
   had = outlook.rides(before)
@@ -79,13 +81,19 @@ spec fn has_bike(schedule: Schedule, seat: Seat) -> Bool {
 // The bikes that are out with a rider today, and would no longer be with that rider.
 pub fn taken_back(before: Schedule, after: Schedule, today: Day) -> List<BikeNumber> {
   claim every number: BikeNumber {
-    result.has(number) == (before.bikes.get(number) is some(bike) and any trip in bike.trips {
-      trip.seat is some(seat) and trip.journey.covers(today) and not is_out_with(after, number, seat, today)
-    })
+    result.has(number)
+      == (before.bikes.get(number) is some(bike) and any trip in bike.trips {
+        trip.seat is some(seat)
+          and trip.journey.covers(today)
+          and not is_out_with(after, number, seat, today)
+      })
   }
 
   before.bikes.keys()
-    .filter(number => rider_of(before, number, today) is some(seat) and rider_of(after, number, today) != seat)
+    .filter(
+      number => rider_of(before, number, today) is some(seat)
+        and rider_of(after, number, today) != seat
+    )
     .sorted()
 }
 
