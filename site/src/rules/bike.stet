@@ -1,7 +1,7 @@
 // One bike, and the trips that it has made and will make.
 import json { Json }
 import ./sizing { Model }
-import ./trips { Day, DepotId, Seat, Trip }
+import ./trips { Day, DepotId, Journey, Seat, Trip }
 
 // The number that's painted on the frame.
 pub type BikeNumber = Int where 1 <= it <= 99_999, "Use a number from 1 to 99999."
@@ -15,6 +15,10 @@ pub fn Service.allows(self, day: Int) -> Bool {
     :workshop(since, back_on) => day < since or day >= back_on
     :retired(since) => day < since
   }
+}
+
+pub fn Service.allows_all_of(self, journey: Journey) -> Bool {
+  every day in journey.first..=journey.last { @allows(day) }
 }
 
 // The bike joined the fleet at `home`, on the day `added_on`.
@@ -101,6 +105,27 @@ pub fn Bike.set_service(edit self, service: Service) -> Bool {
   if not @trips.all(trip => service.allows(trip.journey.first)) { return false }
   @service = service
   true
+}
+
+// The first day on which it can be taken out of service. One that's out finishes its trip.
+pub fn Bike.hands_in_on(self, today: Day) -> Day {
+  if @place_on(today) is :away(trip) { trip.journey.last + 1 } else { today }
+}
+
+// A bike that's to go out of service after its trip does so when that really ends. If that's later
+// than was thought, the workshop still gets as many days. Its later trips have to be released
+// first.
+pub fn Bike.follow_hand_in(edit self, today: Day) {
+  claim identical(self, Bike { ..old self, service: @service })
+
+  since = @hands_in_on(today)
+  moved: Service = match @service {
+    :workshop(was, back_on) if was > today => :workshop(since, back_on + max(0, since - was))
+    :retired(was) if was > today => :retired(since)
+    else => return
+  }
+
+  if not @set_service(moved) { panic("it has a trip that hasn't started") }
 }
 
 pub type Place = away(Trip) | cleaning(DepotId) | workshop(DepotId) | ready(DepotId) | not_in_fleet

@@ -252,10 +252,8 @@ fn Register.remove_bike(edit self, number: BikeNumber, today: Day) {
   if not @schedule.remove_bike(number, today) { fail Refusal.bike_has_history }
 }
 
-// The first day on which a bike can be taken out of service. One that's out finishes its trip.
 pub fn Register.hands_in_on(self, number: BikeNumber, today: Day) -> Day {
-  place = @schedule.bikes.get(number)?.place_on(today)
-  if place is some(:away(trip)) { trip.journey.last + 1 } else { today }
+  @schedule.bikes.get(number)?.hands_in_on(today) else today
 }
 
 fn Register.send_to_workshop(edit self, number: BikeNumber, back_on: Day, today: Day) {
@@ -313,6 +311,8 @@ fn Register.swap_bike(edit self, seat: Seat, number: BikeNumber, today: Day) {
   booking = @schedule.bookings.get(seat.booking) else fail Refusal.gone
   if not booking.journey.has_started(today) { fail Refusal.not_started }
   if booking.journey.last < today { fail Refusal.has_ended }
+  chosen = @schedule.bikes.get(number) else fail Refusal.gone
+  if not chosen.service.allows_all_of(booking.journey) { fail Refusal.bike_not_free }
 
   @schedule.release(today)
   @schedule.unassign(seat)

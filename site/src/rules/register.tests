@@ -42,6 +42,11 @@ test "a bike that's found broken at the pick-up is out of service as soon as it'
   expect swapped.after(:swap_bike(ann, 1), 10) fails :bike_not_free
 }
 
+test "a rider can't be said to have left with a bike that has been in the workshop since" {
+  repaired = handover(2).after(:send_to_workshop(2, 13), 11)
+  expect repaired.after(:swap_bike(ann, 2), each(12, 14)) fails :bike_not_free
+}
+
 test "a retired bike serves nobody until it's brought back" {
   retired = handover(1).after(:retire(1), 12)
   expect (bike_of(retired, ann), bike_of(retired, bob)) == (1, none)

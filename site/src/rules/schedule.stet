@@ -91,12 +91,16 @@ pub fn Schedule.set_service(edit self, number: BikeNumber, service: Service, tod
   bike.set_service(service)
 }
 
-// Drops every trip that hasn't started, so that they can be planned afresh.
+// Drops every trip that hasn't started, so that they can be planned afresh. A bike that's due out
+// of service goes when the trip that it's on now ends.
 pub fn Schedule.release(edit self, today: Day) {
   claim @keeps_started(old self, today, none)
   claim identical(@bookings, old @bookings)
 
-  for _, edit bike in @bikes { bike.release(today) }
+  for _, edit bike in @bikes {
+    bike.release(today)
+    bike.follow_hand_in(today)
+  }
 }
 
 // Gives a bike its next rider. Returns false if that would break a rule.
