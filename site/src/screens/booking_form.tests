@@ -182,6 +182,13 @@ test "nearby days are compared, and one can be chosen" {
   expect tab.value("First day") == "2027-03-05"
 }
 
+test "nearby days count a rider who has no bike already" {
+  tab = open_with(spring(), "/bookings/7/edit")
+  tab.click("Compare nearby days")
+  wait(1s)
+  expect tab.texts(css(".trials small")) == List.filled(7, "1 bike short")
+}
+
 test "the form warns when another tab has changed the same booking" {
   warning = "This booking has changed since you opened it. Saving replaces that change."
   first = open_with(spring(), "/bookings/5/edit")
