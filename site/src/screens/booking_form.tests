@@ -2,7 +2,7 @@ import test_tabs { BrowserTab, css, open_tab, role, wait }
 import ../fixtures { column_texts, march, open_with, spring }
 import ../rules/booking { Tour }
 import ../rules/change { Change }
-import ../rules/examples { assen, delft, gouda }
+import ../rules/examples { assen, book, delft, gouda }
 import ../rules/register { Register }
 import ../rules/sizing { Model }
 
@@ -187,6 +187,22 @@ test "nearby days count a rider who has no bike already" {
   tab.click("Compare nearby days")
   wait(1s)
   expect tab.texts(css(".trials small")) == List.filled(7, "1 bike short")
+}
+
+test "each nearby day is as many bikes short as the form says once that day is chosen" {
+  // Eva is waiting for a bike, and may get one when another party moves.
+  crowded = spring()
+    .after(:remove_bike(3), march(1))
+    .after(book(["Eva"], delft, delft, march(4), march(6)), march(1))
+  tab = open_with(crowded, "/bookings/{each(5, 6, 7, 8)}/edit")
+  tab.click("Compare nearby days")
+  wait(1s)
+
+  at = each(0..5)
+  promised = tab.texts(css(".trials small"))[at]
+  tab.click(css(".trials button:nth-child({at + 1})"))
+  short = tab.count(css(".gets .danger")) + tab.count(css(".badge", text: "Loses their bike"))
+  expect (if promised.ends_with("short") { promised.cut(' ').0 } else { "0" }) == "{short}"
 }
 
 test "the form warns when another tab has changed the same booking" {
