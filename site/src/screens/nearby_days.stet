@@ -2,13 +2,15 @@
 import icons { Icon }
 import ../office
 import ../rules/booking { Booking }
+import ../rules/impact
 import ../rules/outlook
 import ../rules/trips { BookingId, Day, Journey }
 import ../words
 
 const days_either_side = 3
 
-// `without_bike` and `van_moves` are how many more there would be in the whole plan.
+// `without_bike` counts the party's riders who would have none, and the others who would lose theirs.
+// `van_moves` is how many more there would be in the whole plan.
 data Trial { key first: Day, without_bike: Int, van_moves: Int }
 
 fn try_on(first: Day, known: BookingId?, booking: Booking) -> Trial? {
@@ -17,9 +19,12 @@ fn try_on(first: Day, known: BookingId?, booking: Booking) -> Trial? {
   :made(after) = office.preview(:save_booking(known, moved)) else return none
 
   today = office.today
+  id = known else BookingId(office.register.next_id)
+  own = outlook.without_bike(after.schedule, today).count(seat => seat.booking == id)
+  others = impact.left_short(office.schedule, after.schedule, today).count(seat => seat.booking != id)
   Trial {
     first,
-    without_bike: outlook.without_bike(after.schedule, today).size - office.without_bike.size,
+    without_bike: own + others,
     van_moves: outlook.van_moves(after.schedule, today) - outlook.van_moves(office.schedule, today),
   }
 }
