@@ -88,6 +88,28 @@ test "leaving a form that has been typed in asks first" {
   expect tab.address() == "/bookings"
 }
 
+// Saves a booking for Visser, and begins to type the next.
+fn begin_second_booking() -> BrowserTab {
+  tab = open_with(spring(), "/bookings/new")
+  tab.type("Party", "Visser")
+  enter_rider(tab, 1, "Eva", "170")
+  tab.click("Save booking")
+  tab.click("Bookings")
+  tab.click("New booking")
+  tab.type("Party", "Smit")
+  enter_rider(tab, 1, "Jan", "170")
+  tab
+}
+
+test "Ctrl+Z after choosing the wrong depot doesn't erase the booking before" {
+  tab = begin_second_booking()
+  tab.type("Drop-off", "Assen")
+  tab.press_in("Drop-off", "ctrl+z")
+  tab.click("Save booking")
+  tab.click("Bookings")
+  expect column_texts(tab, 1).has("Visser") and column_texts(tab, 1).has("Smit")
+}
+
 test "removing a rider leaves the others their bikes" {
   tab = open_with(spring(), "/bookings/5/edit")
   tab.click("Remove rider 1")
