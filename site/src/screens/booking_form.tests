@@ -110,6 +110,25 @@ test "Ctrl+Z after choosing the wrong depot doesn't erase the booking before" {
   expect column_texts(tab, 1).has("Visser") and column_texts(tab, 1).has("Smit")
 }
 
+test "wherever the focus is in a booking that's being typed, Ctrl+Z leaves the register alone" {
+  tab = begin_second_booking()
+  saved = tab.stored(:local, "register")
+  match each("a field", "a list", "a button", "a removed row", "the heading", "the menu") {
+    "a field" => tab.focus("First day")
+    "a list" => tab.focus("Bike for rider 1")
+    "a button" => tab.click("Compare nearby days")
+    "a removed row" => {
+      tab.click("Add rider")
+      tab.click("Remove rider 2")
+    }
+    "the heading" => tab.click(css("h1"))
+    else => tab.focus("Bookings")
+  }
+
+  tab.press("ctrl+z")
+  expect tab.stored(:local, "register") == saved
+}
+
 test "removing a rider leaves the others their bikes" {
   tab = open_with(spring(), "/bookings/5/edit")
   tab.click("Remove rider 1")
