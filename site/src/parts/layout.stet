@@ -27,9 +27,12 @@ fn run(shortcut: Shortcut) {
 pub view Layout(children: view()) {
   var listener = shortcuts.Listener()
 
+  // In the booking form, Ctrl+Z would be meant for what's being typed, and not for the register.
+  live is_in_form = router.segments() is ["bookings", "new"] | ["bookings", _, "edit"]
+
   <div
     class="shell side"
-    on.keydown={if @listener.press(event, commands) is some(shortcut) { run(shortcut) }}
+    on.keydown={if not @is_in_form and @listener.press(event, commands) is some(shortcut) { run(shortcut) }}
   >
     <header>
       <a class="brand" href="/"><Icon name={icons.bike}/>"One-Way Fleet"</a>

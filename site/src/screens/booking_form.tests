@@ -88,14 +88,14 @@ test "leaving a form that has been typed in asks first" {
   expect tab.address() == "/bookings"
 }
 
-// Saves a booking for Visser, and begins to type the next.
+// Saves a booking for Visser, and begins to type another, which is a new one or Bob's.
 fn begin_second_booking() -> BrowserTab {
   tab = open_with(spring(), "/bookings/new")
   tab.type("Party", "Visser")
   enter_rider(tab, 1, "Eva", "170")
   tab.click("Save booking")
   tab.click("Bookings")
-  tab.click("New booking")
+  for link in each<List<Str>>(["New booking"], ["Bob's party", "Edit"]) { tab.click(link) }
   tab.type("Party", "Smit")
   enter_rider(tab, 1, "Jan", "170")
   tab
