@@ -167,3 +167,18 @@ test "a change that can't be saved is still in the backup that the page asks for
   tab.click("Download a backup")
   expect tab.has_text(css("hgroup"), "It has 3 bikes and 2 bookings.")
 }
+
+test "the browser asks before a tab is closed on changes that couldn't be saved" {
+  is_full = each(true, false)
+  tab = open_with(spring(), "/bookings/7")
+  tab.set_storage_full(is_full)
+  tab.click("Cancel booking…")
+  tab.click("Cancel booking")
+  tab.click("Bob's party")
+  tab.click("Cancel booking…")
+  tab.click("Cancel booking")
+  expect column_texts(tab, 1) == ["Ann's party"] and tab.browser_messages().is_empty()
+
+  tab.reload()
+  expect tab.browser_messages().has("Leave site?") == is_full
+}
