@@ -76,6 +76,15 @@ pub view Layout(children: view()) {
 }
 
 view StorageWarning() {
+  live leaving = router.hold_before_leaving(office.has_save_failed, "Lose the unsaved changes?")
+
+  // Moving between screens loses nothing, so only the browser asks, before a reload or a close.
+  task let_links_pass {
+    run while @leaving.is_held
+
+    @leaving.go_on()
+  }
+
   if office.has_save_failed {
     <p class="alert danger" role="alert">
       <span>

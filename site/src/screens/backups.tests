@@ -182,3 +182,19 @@ test "the browser asks before a tab is closed on changes that couldn't be saved"
   tab.reload()
   expect tab.browser_messages().has("Leave site?") == is_full
 }
+
+test "with changes that couldn't be saved, Back works and a typed booking is still asked about" {
+  tab = open_with(spring(), "/bookings/7")
+  tab.set_storage_full(true)
+  tab.click("Cancel booking…")
+  tab.click("Cancel booking")
+  tab.click(role(:link, "Bikes"))
+  tab.back()
+  tab.click("New booking")
+  tab.type("Party", "Visser")
+  tab.click("Discard")
+  expect tab.value("Party") == "Visser"
+  tab.set_allowed(:dialogs, true)
+  tab.click("Discard")
+  expect column_texts(tab, 1) == ["Ann's party", "Bob's party"]
+}
