@@ -70,6 +70,14 @@ test "a town that isn't listed is put on the map by a click and the arrow keys" 
   expect tab.attribute(css("[aria-label='Ootmarsum: 0 bikes'] circle"), "cx") == "155"
 }
 
+test "a depot in Assendelft isn't put in Assen" {
+  set_time_limit(120s)
+
+  tab = open_with(spring(), "/tours")
+  add_depot(tab, "Assendelft")
+  expect tab.texts(role(:alert)) == ["Choose a town from the list, or click its place on the map."]
+}
+
 test "what's in use can't be removed, and a name can't be used twice" {
   set_time_limit(120s)
 
