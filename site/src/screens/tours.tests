@@ -78,6 +78,25 @@ test "a depot in Assendelft isn't put in Assen" {
   expect tab.texts(role(:alert)) == ["Choose a town from the list, or click its place on the map."]
 }
 
+test "a depot's pin is on the town that it's named for, or else where the office put it" {
+  set_time_limit(120s)
+
+  tab = open_with(spring(), "/tours")
+  start = each("new", "placed by hand", "renamed")
+  tab.click(if start == "renamed" { "Edit Gouda" } else { "Add a depot" })
+  if start == "placed by hand" { tab.press_in(css(".picker"), "right") }
+
+  own = pin_east(tab)
+  for (town, listed) in [("Hoorn", some("137")), ("Hoornaar", none), ("Ootmarsum", none)] {
+    tab.type("Town", town)
+    expect pin_east(tab) == if listed is some(east) { some("{east}") } else { own }
+  }
+}
+
+fn pin_east(tab: BrowserTab) -> Text? {
+  if tab.count(css(".pin")) == 1 { tab.attribute(css(".pin"), "cx") } else { none }
+}
+
 test "what's in use can't be removed, and a name can't be used twice" {
   set_time_limit(120s)
 
