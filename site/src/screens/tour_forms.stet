@@ -55,15 +55,17 @@ pub view DepotForm(known: DepotId?, on.close) {
   var saved: Depot? = known.map(id => office.register.depots[id])
   var name = @saved?.name else ""
   var spot = @saved?.spot
+  var chosen_spot = @saved?.spot
   var cleaning_days: CleaningDays = @saved?.cleaning_days else 1
 
   live suggestions =
     towns.all.map(town => town.name).filter(town => text_search.contains(town, @name))
   live request = depot_request(known, unicode.trim(@name), @spot, @cleaning_days)
 
+  // A listed town's pin lasts only as long as its name, since Assen is also how Assendelft begins.
   fn rename(typed: Str) {
     @name = typed
-    @spot = towns.spot_of(typed) else return
+    @spot = if towns.spot_of(typed) is some(town) { town } else { @chosen_spot }
   }
 
   <FormDialog
@@ -101,7 +103,7 @@ pub view DepotForm(known: DepotId?, on.close) {
         </small>
         <small class="muted">"If the town isn't listed, click its place on the map."</small>
       </div>
-      <SpotPicker spot={edit @spot}/>
+      <SpotPicker spot={@spot} on.choose={(@spot, @chosen_spot) = (value, value)}/>
     </div>
   </FormDialog>
 }
@@ -119,10 +121,10 @@ fn depot_request(
 
 const km_per_key = 5
 
-view SpotPicker(edit spot: Spot?) {
+view SpotPicker(spot: Spot?, on.choose: Spot) {
   fn nudge(east: Int, south: Int) {
-    from = @spot else Spot { x: map_width / 2, y: map_height / 2 }
-    @spot = Spot.nearest(F64(from.x + east), F64(from.y + south))
+    from = spot else Spot { x: map_width / 2, y: map_height / 2 }
+    on.choose(Spot.nearest(F64(from.x + east), F64(from.y + south)))
   }
 
   <svg
@@ -136,16 +138,16 @@ view SpotPicker(edit spot: Spot?) {
     on.keydown.up.prevent={nudge(0, -km_per_key)}
     on.keydown.down.prevent={nudge(0, km_per_key)}
     on.click={
-      @spot = Spot.nearest(
+      on.choose(Spot.nearest(
         event.x * F64(map_width) / event.width,
         event.y * F64(map_height) / event.height,
-      )
+      ))
     }
   >
     <Land/>
     for id, other in office.register.depots key Int(id) {
       <circle cx={other.spot.x} cy={other.spot.y} r="4" fill="gray"/>
     }
-    if @spot is some(chosen) { <circle class="pin" cx={chosen.x} cy={chosen.y} r="9"/> }
+    if spot is some(chosen) { <circle class="pin" cx={chosen.x} cy={chosen.y} r="9"/> }
   </svg>
 }
