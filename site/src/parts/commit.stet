@@ -1,5 +1,5 @@
-// Makes a change for the person. It asks first if that would take back a bike that may have left, or
-// leave a rider without one.
+// Makes a change for the person. It asks first if that would take back a bike that may have left,
+// or leave a rider without one.
 import locale
 import widgets/dialog
 import widgets/toasts
@@ -24,7 +24,10 @@ pub fn commit(change: Change, news: Str) -> Verdict {
   }
 
   // To choose a swap is already to say which bike the rider has.
-  if change is not :swap_bike(_, _) and not await may_take_back(after.schedule) { return :called_off }
+  if change is not :swap_bike(_, _) and not await may_take_back(after.schedule) {
+    return :called_off
+  }
+
   if not await may_leave_short(after.schedule) { return :called_off }
   if office.make(change, after) is some(refusal) { return :refused(refusal) }
   toasts.show(news, kind: :success)

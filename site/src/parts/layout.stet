@@ -32,7 +32,9 @@ pub view Layout(children: view()) {
 
   <div
     class="shell side"
-    on.keydown={if not @is_in_form and @listener.press(event, commands) is some(shortcut) { run(shortcut) }}
+    on.keydown={
+      if not @is_in_form and @listener.press(event, commands) is some(shortcut) { run(shortcut) }
+    }
   >
     <header>
       <a class="brand" href="/"><Icon name={icons.bike}/>"One-Way Fleet"</a>

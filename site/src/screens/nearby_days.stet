@@ -9,8 +9,8 @@ import ../words
 
 const days_either_side = 3
 
-// `without_bike` counts the party's riders who would have none, and the others who would lose theirs.
-// `van_moves` is how many more there would be in the whole plan.
+// `without_bike` counts the party's riders who would have none, and the others who would lose
+// theirs. `van_moves` is how many more there would be in the whole plan.
 data Trial { key first: Day, without_bike: Int, van_moves: Int }
 
 fn try_on(first: Day, known: BookingId?, booking: Booking) -> Trial? {
@@ -21,7 +21,8 @@ fn try_on(first: Day, known: BookingId?, booking: Booking) -> Trial? {
   today = office.today
   id = known else BookingId(office.register.next_id)
   own = outlook.without_bike(after.schedule, today).count(seat => seat.booking == id)
-  others = impact.left_short(office.schedule, after.schedule, today).count(seat => seat.booking != id)
+  others =
+    impact.left_short(office.schedule, after.schedule, today).count(seat => seat.booking != id)
   Trial {
     first,
     without_bike: own + others,

@@ -137,12 +137,9 @@ view SpotPicker(spot: Spot?, on.choose: Spot) {
     on.keydown.right.prevent={nudge(km_per_key, 0)}
     on.keydown.up.prevent={nudge(0, -km_per_key)}
     on.keydown.down.prevent={nudge(0, km_per_key)}
-    on.click={
-      on.choose(Spot.nearest(
-        event.x * F64(map_width) / event.width,
-        event.y * F64(map_height) / event.height,
-      ))
-    }
+    on.click={on.choose(
+      Spot.nearest(event.x * F64(map_width) / event.width, event.y * F64(map_height) / event.height)
+    )}
   >
     <Land/>
     for id, other in office.register.depots key Int(id) {
