@@ -12,6 +12,27 @@ It's written in Stet, whose pages are experimental. It has been tried only in Ch
     stet prove          # proves the claims
     stet release        # writes the site to site/dist, for a host that answers any path with index.html
 
+## Questions for the owner
+
+The brief doesn't settle these, and each can leave the register wrong or lose work.
+
+1. **Should the office be able to correct the past?** A tour can't be changed after its last day, a
+   van run counts as made once its day comes, and a bike can't be moved by hand. So a party that's
+   late, or a van that didn't go, leaves a bike recorded in the wrong town, and promised from there.
+   Nor can a party that's already on the road be entered. The alternative is a correction by hand,
+   which would be a new exception to rule 5.
+2. **Should a bike keep its service history?** It has only its latest workshop stay or retirement.
+   Once that's replaced, or the bike is put back in service, the map and the timeline show those
+   past days as ready, and a swap can name it for them.
+3. **Is the browser's storage safe enough?** Stet's guide says that a browser that's killed can lose
+   its last minute of saves. Finished tours are never cleared out, so at the size given below the
+   storage fills in some seven seasons. A register that can't be read is set aside under the key
+   `register.unread`, where only a programmer can reach it. The alternative is the browser's
+   database, to which every saved register would have to be moved.
+4. **Can the device's clock be trusted?** The page catches a date that's before the last change. It
+   can't tell one that's too early but not before that, in which case a tour looks unstarted, or one
+   that's too late. That would take a server.
+
 ## Using it
 
 A first visit opens on a sample company. To begin your own, go to Backups and start empty.
@@ -25,7 +46,8 @@ A first visit opens on a sample company. To begin your own, go to Backups and st
 - **Bikes** says where each is today and where it ends up. Add, repair and retire them there.
 - **Tours** has the tours and depots, and each depot's cleaning time.
 
-Ctrl+Z undoes a change, back to the start of the day or the last reload.
+Ctrl+Z undoes a change, back to the start of the day or the last reload. In the booking form, only
+the Undo button does.
 
 ## The rules
 
@@ -39,12 +61,16 @@ These are **proved** for the code in site/src/rules, through which every change 
    handed in earlier, it's the time that was recorded with the ride.
 3. A bike is in one place each day, from when it joins the fleet until it's retired. Its trips never
    share a day, and between two trips its place is never any depot but the one where it was left.
-   It's never called ready while it's being cleaned or is out of service.
+   It's never called ready while it's being cleaned, or during the workshop stay or retirement that's
+   recorded for it. That those begin when it's handed in is only tested.
 4. Once a tour has started, each of its riders keeps their bike. The exceptions are by hand, and
    leave the rest of the party alone:
    - A swap changes the bike of the one rider that it names, while their tour isn't over.
    - On the first day, a rider gives up their bike if they're canceled or removed, if they now leave
      on another day or from another depot, or if it no longer fits them.
+
+   A tour that had started by the last change stays started if the clock is set back, unless the
+   office says that it was that change's date that was wrong.
 5. Where and when a started ride ends changes only when the office edits that booking's return,
    and never to a day that has passed. A trip that's over, or is in today's van, never changes.
 6. A change alters no booking but the one that it names, apart from cleaning times. A swap that's
@@ -55,6 +81,9 @@ These are **proved** for the code in site/src/rules, through which every change 
 8. In what the screens are drawn from, each rider has the bike that's assigned to them, the riders
    who are flagged are exactly those with no bike whose tour isn't over, every van trip is in a
    run for its day and road, and the map's counts add up to the fleet.
+9. The lists for the page's two questions are exact: the riders who would lose their bike and get no
+   other, and the bikes that would be taken back from a rider who has them today. That the page
+   asks is only tested.
 
 For the page, it's proved that a change is made for a day that the clock gave while that click was
 being handled. That relies on Stet's experimental model of pages. The compiler checks that nothing
@@ -65,10 +94,13 @@ These are **checked as the page runs**:
 
 - A saved register or a backup is refused as it's read if a bike doesn't fit, a rider has two, a
   ride differs from its booking, or a bike's trips don't follow on from each other.
-- A backup is also refused if a tour that isn't over has another cleaning time than its depot. The
-  register that's saved in the browser is planned again with the depots' times instead, since a
-  clock that's set back can make a sound one look like that. A tour that's over is taken at its
-  word, because the depot's time may have changed since.
+- A backup is also refused if a tour that wasn't over at its last change has another cleaning time
+  than its depot. The register that's saved in the browser may be the only copy, so it's planned
+  again instead, as of that day and with no notice. A tour that was already over is taken at its
+  word, because the depot's time may have changed since. A register from before the page saved the
+  day of its last change is judged by today's date.
+- A change is saved only if it comes to just what its preview did. If midnight or another tab has
+  come in between, the page says so and saves nothing.
 - The register has every depot and tour that it names. That's checked on reading and on each change.
 - The planner only proposes. If a proposal would break rules 1 to 3, the change isn't made.
 
@@ -79,8 +111,8 @@ change. So these are **only tested**:
   That's compared with trying every plan, for three bikes and six riders.
 - On random seasons: a new booking never leaves an earlier one's rider without a bike, a party that
   moves its first day doesn't jump the queue, nobody is short while a bike that would do stands
-  idle, no van is planned for nobody or for a day that has begun, and only a swap gives a bike to a
-  rider who left without one.
+  idle, no van is planned for nobody or for a day that has begun, no bike is on the road while it's
+  out of service, and only a swap gives a bike to a rider who left without one.
 - The day turns at Dutch midnight. It's read again after any question that the page asks, and Undo
   and Redo stop at it, even in a tab that hasn't noticed midnight yet.
 - Which changes are accepted, the days of van runs, saving, two tabs at once, and everything that
@@ -90,10 +122,13 @@ change. So these are **only tested**:
 
 - **Fit.** There are seven frame sizes, for riders of 120 to 215 cm. Each height has one size, and
   a rider is never put on the next size or another type.
-- **Days.** A tour has started from midnight on its first day, Dutch time, by the device's clock, so
-  setting that back makes a tour look unstarted. The screens and their previews can take a minute
-  to notice midnight. A depot cleans a bike for 0 to 3 whole days after the day it's left. A new
-  cleaning time applies to the bikes that are handed in from that day on.
+- **Days.** A tour has started from midnight on its first day, Dutch time, by the device's clock.
+  While that's before the last change, the page warns and refuses changes. The screens can take a
+  minute to notice midnight. A depot cleans a bike for 0 to 3 whole days after the day it's left. A
+  new cleaning time applies to the bikes that are handed in from that day on.
+- **The workshop.** A bike that's out finishes its trip before it's repaired or retired. If it comes
+  back later than planned, its workshop days move with it. If it's back sooner, it goes in at once,
+  and is still ready on the day that the office chose.
 - **The van** takes a day, carries only clean bikes, and has no limit on its load or its runs. A
   run is on the last day that suits its first bike. Today's runs are fixed, so a new one is
   tomorrow at the soonest. The planner counts bikes moved and then distance, and not runs.
@@ -103,10 +138,11 @@ change. So these are **only tested**:
   bike and has no other for them.
 - **Bike numbers can change** until the tour starts, when that makes a better plan.
 - **A party on the road** can change its names, its last day and its drop-off, and keeps its bikes.
+  On its first day it can change anything, and the page asks before that takes back a bike.
   A swap records which bike a rider left with. There's no record of a change of bike in mid-tour.
 - **Size.** Every change plans the whole future again. With about 360 bikes and 3,000 riders still
-  to come, that took 0.8 seconds in Chromium, and the register took 0.7 of the browser's 5 MB.
-  Finished tours are never cleared out.
+  to come, that took about a second in Chromium, and the register took 0.7 of the browser's 5 MB. If a
+  change can't be saved, the page says so, and the browser asks before the tab is closed.
 
 ## The code
 
