@@ -61,8 +61,8 @@ These are **proved** for the code in site/src/rules, through which every change 
    handed in earlier, it's the time that was recorded with the ride.
 3. A bike is in one place each day, from when it joins the fleet until it's retired. Its trips never
    share a day, and between two trips its place is never any depot but the one where it was left.
-   It's never called ready while it's being cleaned, or during the workshop stay or retirement that's
-   recorded for it. That those begin when it's handed in is only tested.
+   It's never called ready while it's being cleaned, or during the workshop stay or retirement
+   that's recorded for it. That those begin when it's handed in is only tested.
 4. Once a tour has started, each of its riders keeps their bike. The exceptions are by hand, and
    leave the rest of the party alone:
    - A swap changes the bike of the one rider that it names, while their tour isn't over.
@@ -141,8 +141,8 @@ change. So these are **only tested**:
   On its first day it can change anything, and the page asks before that takes back a bike.
   A swap records which bike a rider left with. There's no record of a change of bike in mid-tour.
 - **Size.** Every change plans the whole future again. With about 360 bikes and 3,000 riders still
-  to come, that took about a second in Chromium, and the register took 0.7 of the browser's 5 MB. If a
-  change can't be saved, the page says so, and the browser asks before the tab is closed.
+  to come, that took about a second in Chromium, and the register took 0.7 of the browser's 5 MB. If
+  a change can't be saved, the page says so, and the browser asks before the tab is closed.
 
 ## The code
 
