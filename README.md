@@ -12,27 +12,6 @@ It's written in Stet, whose pages are experimental. It has been tried only in Ch
     stet prove          # proves the claims
     stet release        # writes the site to site/dist, for a host that answers any path with index.html
 
-## Questions for the owner
-
-The brief doesn't settle these, and each can leave the register wrong or lose work.
-
-1. **Should the office be able to correct the past?** A tour can't be changed after its last day, a
-   van run counts as made once its day comes, and a bike can't be moved by hand. So a party that's
-   late, or a van that didn't go, leaves a bike recorded in the wrong town, and promised from there.
-   Nor can a party that's already on the road be entered. The alternative is a correction by hand,
-   which would be a new exception to rule 5.
-2. **Should a bike keep its service history?** It has only its latest workshop stay or retirement.
-   Once that's replaced, or the bike is put back in service, the map and the timeline show those
-   past days as ready, and a swap can name it for them.
-3. **Is the browser's storage safe enough?** Stet's guide says that a browser that's killed can lose
-   its last minute of saves. Finished tours are never cleared out, so at the size given below the
-   storage fills in some seven seasons. A register that can't be read is set aside under the key
-   `register.unread`, where only a programmer can reach it. The alternative is the browser's
-   database, to which every saved register would have to be moved.
-4. **Can the device's clock be trusted?** The page catches a date that's before the last change. It
-   can't tell one that's too early but not before that, in which case a tour looks unstarted, or one
-   that's too late. That would take a server.
-
 ## Using it
 
 A first visit opens on a sample company. To begin your own, go to Backups and start empty.
@@ -117,6 +96,36 @@ change. So these are **only tested**:
   and Redo stop at it, even in a tab that hasn't noticed midnight yet.
 - Which changes are accepted, the days of van runs, saving, two tabs at once, and everything that
   the page draws.
+
+## Putting the record right
+
+The office can correct the record by hand, as exceptions to rules 4 and 5. A correction never takes
+a bike from a rider who left before today, and rules 1 to 3 hold for the record as corrected.
+
+- **A bike that's somewhere else** is at the depot that the office names, from today. Earlier days
+  stay as recorded, and any cleaning or workshop days run on. It comes off today's van. That's
+  refused for a retired bike, and for one that's out with a party that left before today.
+- **A van run of today or yesterday that didn't go** is that correction for each of its bikes, to
+  the depot that they were to leave.
+- **A tour that's over** can be given a later last day, another drop-off, or both. Its riders keep
+  their bikes, which need the drop-off's present cleaning time. A workshop stay or retirement that
+  would overlap the ride moves to the hand-in, and van trips that couldn't have been made are struck
+  out. That's refused if one of the bikes has since left with another party before today, or has
+  since been corrected.
+
+A rider whose tour starts today gives up a bike that can't be there and clean, and gets another if
+there is one. The page names them and asks first. One Undo takes a correction back.
+
+## Limits
+
+- The register stays in the browser's storage, with its finished tours. At the size given below,
+  that fills in some seven seasons. Stet's guide says that a browser that's killed can lose its last
+  minute of saves. A register that can't be read is set aside, and Backups offers it as a file.
+- The device's clock decides the day. The page catches a date that's before the last change. It
+  can't tell one that's too early but not before that, or one that's too late.
+- A party that's already on the road is entered as leaving today.
+- Each height has one frame size, and a booking is taken even when bikes are short.
+- Wrong cleaning times are refused in a backup, but mended in the browser.
 
 ## What the brief left open
 
