@@ -40,3 +40,18 @@ pub fn open_with(register: Register, address: Str) -> BrowserTab {
 pub fn column_texts(tab: BrowserTab, column: Int) -> List<Text> {
   tab.texts(css("tbody td:nth-child({column})"))
 }
+
+// Each bar in a bike's row of the timeline, with how many days it spans.
+pub fn lane(tab: BrowserTab, bike: Int) -> List<(Text, Int)> {
+  var bars = List<(Text, Int)>()
+  for position in 1..=tab.count(css("[data-bike='{bike}'] .stretch")) {
+    stretch = "[data-bike='{bike}'] .stretch:nth-of-type({position})"
+    if tab.count(css("{stretch} .bar")) == 0 { continue }
+    label = tab.attribute(css("{stretch} .bar"), "aria-label") else panic("a bar has no label")
+    style = tab.attribute(css(stretch), "style") else panic("a stretch has no style")
+    length = style.cut_text("--length:").1?.cut(';').0.trim().to_int()
+    bars.push((label, length else panic("a stretch has no length")))
+  }
+
+  bars
+}

@@ -47,6 +47,14 @@ test "a rider can't be said to have left with a bike that has been in the worksh
   expect repaired.after(:swap_bike(ann, 2), each(12, 14)) fails :bike_not_free
 }
 
+test "a bike that's put back in service was still in the workshop until then" {
+  sent = handover(2).after(:send_to_workshop(2, 14), 9)
+  back = sent.after(:return_to_service(2), 12)
+  expect back.after(:swap_bike(ann, 2), 12) fails :bike_not_free
+  expect back.schedule.bikes[2].place_on(11) == :workshop(delft)
+  expect back.schedule.bikes[2].place_on(12) == :ready(delft)
+}
+
 test "a retired bike serves nobody until it's brought back" {
   retired = handover(1).after(:retire(1), 12)
   expect (bike_of(retired, ann), bike_of(retired, bob)) == (1, none)

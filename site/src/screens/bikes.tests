@@ -1,5 +1,6 @@
 import test_tabs { BrowserTab, css, role, wait }
-import ../fixtures { column_texts, open_with, spring }
+import ../fixtures { column_texts, march, open_with, spring }
+import ../rules/examples { book, company, delft, gouda }
 import ../rules/register { Register }
 
 with test_tabs
@@ -52,6 +53,47 @@ test "a bike in the workshop is replaced by the spare, and can be put back" {
 
   choose(tab, 1, "Put back in service")
   expect column_texts(tab, 4) == ["Ready in Delft", "Ready in Delft", "Ready in Delft"]
+}
+
+fn send_to_workshop(tab: BrowserTab, bike: Int, back_on: Str) {
+  choose(tab, bike, "Send to the workshop…")
+  tab.type("Ready again on", back_on)
+  tab.click("Send")
+}
+
+test "a bike's days in the workshop stay so for swaps, on the map and on the timeline" {
+  set_time_limit(120s)
+
+  booked = company(2, march(1)).after(book(["Ann"], delft, gouda, march(2), march(8)), march(1))
+  tab = open_with(booked, "/bikes")
+  send_to_workshop(tab, 2, "2027-03-06")
+  wait(3 * 24h)
+  choose(tab, 2, "Put back in service")
+  tab.visit("/bookings/5")
+  tab.click("Swap the bike of Ann")
+  expect tab.texts(css("[role=menuitem]")) == ["No other bike that fits was free at the pick-up"]
+
+  wait(6 * 24h)
+  tab.visit("/bikes")
+  send_to_workshop(tab, 2, "2027-03-12")
+  tab.visit("/")
+  for day in 1..=12 {
+    tab.type("Day", "{day - 10}")
+    is_in_workshop = day is 1..=3 | 10..=11
+    stock = tab.texts(css(".stock .muted"))[0]
+    expect stock.contains("1 in the workshop") == is_in_workshop
+    if day > 1 and not is_in_workshop { expect stock == "1 ready" }
+  }
+
+  // A week earlier, the timeline runs from 28 February to 27 March.
+  tab.click("Timeline")
+  tab.click("A week earlier")
+  expect fixtures.lane(tab, 2) == [
+    ("In the workshop in Delft", 3),
+    ("Ready in Delft", 6),
+    ("In the workshop in Delft", 2),
+    ("Ready in Delft", 16),
+  ]
 }
 
 test "removing a bike that's needed asks first" {
