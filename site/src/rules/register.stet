@@ -40,6 +40,9 @@ pub fn Register.after(self, change: Change, today: Day) -> Register fails Refusa
     result.schedule.keeps_started(@schedule, day, change)
   }
 
+  // No change forgets a day that a bike has spent in the workshop or retired.
+  claim if succeeds { result.schedule.remembers_service(@schedule, today) }
+
   claim if succeeds {
     result.has_depots_cleaning_times(today) and result.leaves_time_to_clean(today)
   }

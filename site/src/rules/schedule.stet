@@ -57,6 +57,15 @@ pub spec fn Schedule.keeps_started(self, before: Schedule, today: Day, change: C
   }
 }
 
+// Whether each bike is still out of service on every past day on which it was in `before`.
+pub spec fn Schedule.remembers_service(self, before: Schedule, today: Day) -> Bool {
+  every number, bike in before.bikes {
+    if @bikes.get(number) is some(now) {
+      every day: Day { day >= today or now.service.allows(day) == bike.service.allows(day) }
+    }
+  }
+}
+
 // Returns false if the number is taken.
 pub fn Schedule.add_bike(
   edit self,

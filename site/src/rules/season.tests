@@ -199,6 +199,17 @@ fn expect_no_queue_jumping(before: Register, after: Register, change: Change, to
   expect others.count(seat => if_moved.has(seat)) >= others.count(seat => if_canceled.has(seat))
 }
 
+// A past day on which a bike was in the workshop or retired stays so.
+fn expect_held_days_are_remembered(before: Schedule, after: Schedule, today: Day) {
+  for number, bike in before.bikes {
+    now = after.bikes.get(number) else continue
+    for day in 0..today {
+      place = bike.place_on(day)
+      if place is :workshop(_) | :not_in_fleet { expect now.place_on(day) == place }
+    }
+  }
+}
+
 fn play(steps: [Step]) {
   var today: Day = 0
   var register = changed(company(2), [:add_bikes(3, 2, examples.city_53, gouda)], 0)
@@ -212,6 +223,7 @@ fn play(steps: [Step]) {
     expect_no_idle_bike_would_do(next.schedule, today)
     expect_every_van_is_needed(next.schedule, today)
     expect_held_bikes_stay_in(next.schedule, today)
+    expect_held_days_are_remembered(register.schedule, next.schedule, today)
     expect_spares_can_be_taken(next, today)
     expect_no_late_bikes(register, next, change, today)
     expect_no_queue_jumping(register, next, change, today)
