@@ -40,8 +40,9 @@ These are **proved** for the code in site/src/rules, through which every change 
    handed in earlier, it's the time that was recorded with the ride.
 3. A bike is in one place each day, from when it joins the fleet until it's retired. Its trips never
    share a day, and between two trips its place is never any depot but the one where it was left.
-   It's never called ready while it's being cleaned, or during the workshop stay or retirement
-   that's recorded for it. That those begin when it's handed in is only tested.
+   It's never called ready while it's being cleaned or is out of service, and every day that it has
+   spent in the workshop or retired stays so, however often it's sent again or put back. That a stay
+   begins when the bike is handed in is only tested.
 4. Once a tour has started, each of its riders keeps their bike. The exceptions are by hand, and
    leave the rest of the party alone:
    - A swap changes the bike of the one rider that it names, while their tour isn't over.

@@ -1,6 +1,6 @@
 // A small register for the page's tests, whose clock starts on Monday 1 March 2027.
 import json
-import test_tabs { BrowserTab, css, open_blank_tab }
+import test_tabs { BrowserTab, css, open_blank_tab, open_tab, wait }
 import time
 import ./office { Saved }
 import ./rules/examples { assen, book, changed, company, delft, gouda, party }
@@ -34,6 +34,14 @@ pub fn open_with(register: Register, address: Str) -> BrowserTab {
   tab.store(:local, "register", json.encode(Saved { register }))
   tab.visit(address)
   tab
+}
+
+// Closes the page and opens it again on a later day. To leave it open that long is slow in
+// Chromium.
+pub fn reopen(tab: BrowserTab, days_later: Int, address: Str) -> BrowserTab {
+  tab.close()
+  wait(days_later * 24h)
+  open_tab(address)
 }
 
 // The text of each cell in one column of a table, which is counted from 1.

@@ -1,25 +1,11 @@
 // One bike, and the trips that it has made and will make.
 import json { Json }
+import ./service { Service }
 import ./sizing { Model }
 import ./trips { Day, DepotId, Journey, Seat, Trip }
 
 // The number that's painted on the frame.
 pub type BikeNumber = Int where 1 <= it <= 99_999, "Use a number from 1 to 99999."
-
-// A bike that isn't in service starts no trip from the day `since`.
-pub type Service = in_service | workshop(since: Day, back_on: Day) | retired(since: Day)
-
-pub fn Service.allows(self, day: Int) -> Bool {
-  match self {
-    :in_service => true
-    :workshop(since, back_on) => day < since or day >= back_on
-    :retired(since) => day < since
-  }
-}
-
-pub fn Service.allows_all_of(self, journey: Journey) -> Bool {
-  every day in journey.first..=journey.last { @allows(day) }
-}
 
 // The bike joined the fleet at `home`, on the day `added_on`.
 pub type Bike {
@@ -47,7 +33,7 @@ pub type Bike {
 pub Bike is Json
 
 pub fn Bike.new(model: Model, home: DepotId, added_on: Day) -> Bike {
-  Bike { model, home, added_on, service: :in_service, trips: [] }
+  Bike { model, home, added_on, service: Service(), trips: [] }
 }
 
 // Where the bike will be once all its trips are made.
@@ -57,13 +43,7 @@ pub fn Bike.ends_at(self) -> DepotId { @trips.last()?.journey.to else @home }
 pub fn Bike.ready_on(self) -> Int { @trips.last()?.journey.ready_on() else @added_on }
 
 // The same, but also out of the workshop. It's none for a bike that's retired.
-pub fn Bike.free_from(self) -> Int? {
-  match @service {
-    :in_service => @ready_on()
-    :workshop(_, back_on) => max(@ready_on(), back_on)
-    :retired(_) => none
-  }
-}
+pub fn Bike.free_from(self) -> Int? { @service.free_from(@ready_on()) }
 
 pub fn Bike.carries(self, seat: Seat) -> Bool {
   claim result == any trip in @trips { trip.seat == seat }
@@ -112,19 +92,14 @@ pub fn Bike.hands_in_on(self, today: Day) -> Day {
   if @place_on(today) is :away(trip) { trip.journey.last + 1 } else { today }
 }
 
-// A bike that's to go out of service after its trip does so when that really ends. If that's later
-// than was thought, the workshop still gets as many days. Its later trips have to be released
-// first.
+// A bike that's to go out of service after its trip does so when that really ends. Its later trips
+// have to be released first.
 pub fn Bike.follow_hand_in(edit self, today: Day) {
   claim identical(self, Bike { ..old self, service: @service })
+  claim @service.has_past_of(old @service, today)
 
-  since = @hands_in_on(today)
-  moved: Service = match @service {
-    :workshop(was, back_on) if was > today => :workshop(since, back_on + max(0, since - was))
-    :retired(was) if was > today => :retired(since)
-    else => return
-  }
-
+  if @service.holds.all(hold => hold.since <= today) { return }
+  moved = @service.handed_in_on(@hands_in_on(today), today)
   if not @set_service(moved) { panic("it has a trip that hasn't started") }
 }
 
@@ -149,27 +124,24 @@ pub fn Bike.place_on(self, day: Day) -> Place {
     }
   }
 
-  // It has a place on every day from when it joins the fleet until it's retired.
-  claim if result is :not_in_fleet {
-    day < @added_on or (@service is :retired(since) and day >= since)
-  }
+  // It has a place on every day from when it joins the fleet, unless it's retired.
+  claim if result is :not_in_fleet { day < @added_on or @service.is_held(:retired, day) }
+  claim if result is :workshop(_) { @service.is_held(:workshop, day) }
 
   // It's never called ready while it's being cleaned or is out of service.
+  claim if result is :ready(_) | :cleaning(_) { @service.allows(day) }
   claim if result is :ready(_) {
-    @service.allows(day) and every trip in @trips {
+    every trip in @trips {
       day < trip.journey.first or day > trip.journey.last + trip.journey.cleaning_days
     }
   }
 
   latest = @trips.last_where(trip => trip.journey.first <= day)
   if latest is some(trip) and trip.journey.covers(day) { return :away(trip) }
-  if day < @added_on { return :not_in_fleet }
+  if day < @added_on or @service.is_held(:retired, day) { return :not_in_fleet }
 
   depot = latest?.journey.to else @home
-  if not @service.allows(day) {
-    return if @service is :retired(_) { :not_in_fleet } else { :workshop(depot) }
-  }
-
+  if @service.is_held(:workshop, day) { return :workshop(depot) }
   if latest is some(trip) and day < trip.journey.ready_on() { return :cleaning(depot) }
   :ready(depot)
 }

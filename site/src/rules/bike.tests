@@ -1,3 +1,4 @@
+import ./service { Hold }
 import ./trips { BookingId, Journey, RiderId, Seat, van_trip }
 
 const delft = DepotId(1)
@@ -35,10 +36,14 @@ test "a bike has a place on each day" {
   expect bike.place_on(21) == :ready(delft)
 }
 
+fn held(reason: service.Reason, since: Day, back_on: Day?) -> Service {
+  Service().ordered(Hold { reason, since, back_on }, 5)
+}
+
 test "a bike makes no trip while it's in the workshop" {
   var bike = ridden_bike()
-  expect not bike.set_service(:workshop(10, 25))
-  expect bike.set_service(:workshop(17, 25))
+  expect not bike.set_service(held(:workshop, 10, 25))
+  expect bike.set_service(held(:workshop, 17, 25))
   expect bike.place_on(24) == :workshop(gouda) and bike.place_on(25) == :ready(gouda)
   expect not bike.add_trip(ride(gouda, delft, 24, 30))
   expect bike.add_trip(ride(gouda, delft, 25, 31))
@@ -46,7 +51,7 @@ test "a bike makes no trip while it's in the workshop" {
 
 test "a retired bike leaves the fleet on that day" {
   var bike = ridden_bike()
-  expect bike.set_service(:retired(20))
+  expect bike.set_service(held(:retired, 20, none))
   expect bike.place_on(19) == :ready(gouda) and bike.place_on(20) == :not_in_fleet
 }
 

@@ -59,3 +59,20 @@ pub fn bike_of(register: Register, seat: Seat) -> BikeNumber? {
   register.schedule.bikes.keys()
     .first_where(number => register.schedule.bikes[number].carries(seat))
 }
+
+// A letter for each of the bike's days: Ridden, in the Van, Cleaning or in the Workshop. It's a dot
+// when it's ready, and a dash when it isn't in the fleet.
+pub fn diary(register: Register, number: BikeNumber, first: Day, last: Day) -> Text {
+  var letters = ""
+  for day in first..=last {
+    letters.add(match register.schedule.bikes[number].place_on(day) {
+      :away(trip) => if trip.seat is none { "V" } else { "R" }
+      :cleaning(_) => "C"
+      :workshop(_) => "W"
+      :ready(_) => "."
+      :not_in_fleet => "-"
+    })
+  }
+
+  letters
+}

@@ -1,6 +1,7 @@
 import ./examples {
   assen, book, changed, company, delft, first_party, gouda, leader_of, second_party,
 }
+import ./service { Hold }
 
 // Ann and Al ride to Gouda. Bob takes one of their bikes on, and the van brings Cy the other.
 fn plan() -> Schedule {
@@ -47,7 +48,7 @@ test "the spare bikes are those that nobody else left with" {
 
 test "a bike in the workshop is counted there, and isn't offered as a spare" {
   var schedule = plan()
-  expect schedule.set_service(3, :workshop(11, 14), 11)
+  expect schedule.set_service(3, Hold { reason: :workshop, since: 11, back_on: 14 }, 11)
   expect census(schedule, 12).at(delft) == Stock { workshop: 1 }
   expect spare_bikes(schedule, leader_of(first_party), 12).is_empty()
 }

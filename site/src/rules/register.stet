@@ -1,12 +1,13 @@
 // Everything that the office has recorded. It changes only by `after`, which also plans it again.
 import json { Json }
 import unicode
-import ./bike { BikeNumber, Service }
+import ./bike { BikeNumber }
 import ./booking { Booking, Tour, TourId }
 import ./change { BikeCount, Change, Refusal }
 import ./depot { Depot }
 import ./planner
 import ./schedule { Schedule }
+import ./service { Hold }
 import ./sizing { Model }
 import ./trips { BookingId, CleaningDays, Day, DepotId, Journey, Seat }
 
@@ -41,7 +42,7 @@ pub fn Register.after(self, change: Change, today: Day) -> Register fails Refusa
   }
 
   // No change forgets a day that a bike has spent in the workshop or retired.
-  claim if succeeds { result.schedule.remembers_service(@schedule, today) }
+  claim if succeeds { result.schedule.keeps_service(@schedule, today, change) }
 
   claim if succeeds {
     result.has_depots_cleaning_times(today) and result.leaves_time_to_clean(today)
@@ -138,6 +139,7 @@ fn Register.new_cleaning_time(self, journey: Journey, today: Day) -> CleaningDay
 
 fn Register.plan(edit self, last_plan: Schedule, today: Day) {
   claim @schedule.keeps_started(old @schedule, today, none)
+  claim @schedule.keeps_service(old @schedule, today, none)
   claim @has_depots_cleaning_times(today)
   claim every id: BookingId {
     is_alike(@schedule.bookings.get(id), (old @schedule).bookings.get(id))
@@ -149,6 +151,7 @@ fn Register.plan(edit self, last_plan: Schedule, today: Day) {
 
 fn Register.copy_cleaning_times(edit self, today: Day) {
   claim @schedule.keeps_started(old @schedule, today, none)
+  claim @schedule.keeps_service(old @schedule, today, none)
   claim @has_depots_cleaning_times(today)
   claim every id: BookingId {
     is_alike(@schedule.bookings.get(id), (old @schedule).bookings.get(id))
@@ -157,6 +160,7 @@ fn Register.copy_cleaning_times(edit self, today: Day) {
   ids = @schedule.bookings.keys()
   for at, id in ids {
     invariant @schedule.keeps_started(old @schedule, today, none)
+    invariant @schedule.keeps_service(old @schedule, today, none)
     invariant every other, booking in @schedule.bookings {
       ids[at..].has(other) or @new_cleaning_time(booking.journey, today) is none
     }
@@ -169,6 +173,7 @@ fn Register.copy_cleaning_times(edit self, today: Day) {
 
 fn Register.record(edit self, change: Change, today: Day) {
   claim if succeeds { @schedule.keeps_started(old @schedule, today, change) }
+  claim if succeeds { @schedule.keeps_service(old @schedule, today, change) }
   claim if succeeds { @has_recorded(change, old self) }
   claim if succeeds and change is :swap_bike(seat, number) { @has_left_with(seat, number, today) }
 
@@ -180,8 +185,8 @@ fn Register.record(edit self, change: Change, today: Day) {
     :add_bikes(first, count, model, depot) => @add_bikes(first, count, model, depot, today)
     :remove_bike(number) => @remove_bike(number, today)
     :send_to_workshop(number, back_on) => @send_to_workshop(number, back_on, today)
-    :retire(number) => @set_service(number, :retired(@hands_in_on(number, today)), today)
-    :return_to_service(number) => @set_service(number, :in_service, today)
+    :retire(number) => @retire(number, today)
+    :return_to_service(number) => @set_service(number, none, today)
     :save_booking(id, booking) => @save_booking(id, booking, today)
     :cancel(id) => @cancel(id, today)
     :swap_bike(seat, number) => @swap_bike(seat, number, today)
@@ -242,6 +247,7 @@ fn Register.add_bikes(
   today: Day,
 ) {
   claim @schedule.keeps_started(old @schedule, today, none)
+  claim @schedule.keeps_service(old @schedule, today, none)
 
   if not @depots.has(depot) { fail Refusal.gone }
   for offset in 0..count {
@@ -263,11 +269,16 @@ fn Register.send_to_workshop(edit self, number: BikeNumber, back_on: Day, today:
   since = @hands_in_on(number, today)
   if back_on <= since { fail Refusal.back_too_soon }
   if back_on > today + max_days_ahead { fail Refusal.too_far_ahead }
-  @set_service(number, :workshop(since, back_on), today)
+  @set_service(number, Hold { reason: :workshop, since, back_on }, today)
 }
 
-fn Register.set_service(edit self, number: BikeNumber, service: Service, today: Day) {
-  if not @schedule.set_service(number, service, today) { fail Refusal.gone }
+fn Register.retire(edit self, number: BikeNumber, today: Day) {
+  since = @hands_in_on(number, today)
+  @set_service(number, Hold { reason: :retired, since, back_on: none }, today)
+}
+
+fn Register.set_service(edit self, number: BikeNumber, hold: Hold?, today: Day) {
+  if not @schedule.set_service(number, hold, today) { fail Refusal.gone }
 }
 
 fn Register.save_booking(edit self, known: BookingId?, booking: Booking, today: Day) {

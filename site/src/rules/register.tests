@@ -17,13 +17,15 @@ fn handover(bikes: BikeCount) -> Register {
   )
 }
 
+fn stay(since: Day, back_on: Day) -> Hold { Hold { reason: :workshop, since, back_on } }
+
 test "a bike that's due in the workshop is replaced before the tour, but finishes one it's on" {
   before = handover(2).after(:send_to_workshop(1, 40), 9)
   expect (bike_of(before, ann), bike_of(before, bob)) == (2, 2)
 
   during = handover(2).after(:send_to_workshop(1, 40), 10)
   expect (bike_of(during, ann), bike_of(during, bob)) == (1, 2)
-  expect during.schedule.bikes[1].service == :workshop(17, 40)
+  expect during.schedule.bikes[1].service.holds == [stay(17, 40)]
   expect handover(2).after(:send_to_workshop(1, 17), 10) fails :back_too_soon
 }
 
@@ -31,7 +33,7 @@ test "a bike that's due in the workshop gets its days there, though its party st
   parties = [book(["Ann"], delft, gouda, 10, 16), book(["Bob"], gouda, assen, 23, 29)]
   broken = changed(company(1), parties, 0).after(:send_to_workshop(1, 21), 11)
   longer = broken.after(:save_booking(first_party, party(["Ann"], delft, gouda, 10, 21)), 12)
-  expect longer.schedule.bikes[1].service == :workshop(22, 26) and bike_of(longer, bob) is none
+  expect longer.schedule.bikes[1].service.holds == [stay(22, 26)] and bike_of(longer, bob) is none
 }
 
 test "a bike that's found broken at the pick-up is out of service as soon as it's swapped" {
@@ -53,6 +55,23 @@ test "a bike that's put back in service was still in the workshop until then" {
   expect back.after(:swap_bike(ann, 2), 12) fails :bike_not_free
   expect back.schedule.bikes[2].place_on(11) == :workshop(delft)
   expect back.schedule.bikes[2].place_on(12) == :ready(delft)
+}
+
+test "every stay and retirement is remembered, and one that's called off on its day isn't" {
+  orders: List<(Change, Day)> = [
+    (:send_to_workshop(2, 9), 1),
+    (:send_to_workshop(2, 4), 2),
+    (:retire(2), 5),
+    (:return_to_service(2), 7),
+    (:send_to_workshop(2, 30), 8),
+    (:return_to_service(2), 8),
+    (:send_to_workshop(2, 30), 9),
+    (:retire(2), 10),
+  ]
+
+  var register = company(2)
+  for (order, day) in orders { register = register.after(order, day) }
+  expect examples.diary(register, 2, 0, 11) == ".WWW.--..W--"
 }
 
 test "a retired bike serves nobody until it's brought back" {

@@ -1,8 +1,9 @@
 // The bikes and the bookings together. Only this file can put a rider on a bike or take one off.
 import json { Json }
-import ./bike { Bike, BikeNumber, Service }
+import ./bike { Bike, BikeNumber }
 import ./booking { Booking, Rider }
 import ./change { Change }
+import ./service { Hold }
 import ./sizing { Model }
 import ./started
 import ./trips { BookingId, Day, DepotId, Seat, Trip }
@@ -57,12 +58,12 @@ pub spec fn Schedule.keeps_started(self, before: Schedule, today: Day, change: C
   }
 }
 
-// Whether each bike is still out of service on every past day on which it was in `before`.
-pub spec fn Schedule.remembers_service(self, before: Schedule, today: Day) -> Bool {
+// Whether each bike was in the workshop, and was retired, on just the same past days as in
+// `before`, unless `change` removes it from the register.
+pub spec fn Schedule.keeps_service(self, before: Schedule, today: Day, change: Change?) -> Bool {
   every number, bike in before.bikes {
-    if @bikes.get(number) is some(now) {
-      every day: Day { day >= today or now.service.allows(day) == bike.service.allows(day) }
-    }
+    change == :remove_bike(number)
+      or (@bikes.get(number) is some(now) and now.service.has_past_of(bike.service, today))
   }
 }
 
@@ -91,19 +92,22 @@ pub fn Schedule.remove_bike(edit self, number: BikeNumber, today: Day) -> Bool {
   true
 }
 
-// Drops the bike's trips that haven't started. Returns false if one that has is in the way.
-pub fn Schedule.set_service(edit self, number: BikeNumber, service: Service, today: Day) -> Bool {
+// Takes a bike out of service, or puts it back if `hold` is none, and drops its trips that haven't
+// started. Returns false if one that has is in the way.
+pub fn Schedule.set_service(edit self, number: BikeNumber, hold: Hold?, today: Day) -> Bool {
   claim @keeps_started(old self, today, none)
+  claim if hold is not some(it) or it.since >= today { @keeps_service(old self, today, none) }
 
   edit bike = @bikes.get(number) else return false
   bike.release(today)
-  bike.set_service(service)
+  bike.set_service(bike.service.ordered(hold, today))
 }
 
 // Drops every trip that hasn't started, so that they can be planned afresh. A bike that's due out
 // of service goes when the trip that it's on now ends.
 pub fn Schedule.release(edit self, today: Day) {
   claim @keeps_started(old self, today, none)
+  claim @keeps_service(old self, today, none)
   claim identical(@bookings, old @bookings)
 
   for _, edit bike in @bikes {
@@ -115,6 +119,7 @@ pub fn Schedule.release(edit self, today: Day) {
 // Gives a bike its next rider. Returns false if that would break a rule.
 pub fn Schedule.assign(edit self, number: BikeNumber, seat: Seat) -> Bool {
   claim every today: Day { @keeps_started(old self, today, none) }
+  claim every today: Day { @keeps_service(old self, today, none) }
 
   booking = @bookings.get(seat.booking) else return false
   rider = booking.riders.get(seat.rider) else return false
@@ -128,6 +133,7 @@ pub fn Schedule.assign(edit self, number: BikeNumber, seat: Seat) -> Bool {
 // Moves a bike by van after its last trip. Returns false if it isn't free by then.
 pub fn Schedule.send_by_van(edit self, number: BikeNumber, to: DepotId, day: Day) -> Bool {
   claim every today: Day { @keeps_started(old self, today, none) }
+  claim every today: Day { @keeps_service(old self, today, none) }
 
   edit bike = @bikes.get(number) else return false
   bike.add_trip(trips.van_trip(bike.ends_at(), to, day))
@@ -140,6 +146,7 @@ pub fn Schedule.has_ended(self, id: BookingId, today: Day) -> Bool {
 
 // Takes a rider's bike back, as if they had never left with it, and drops its later trips.
 pub fn Schedule.unassign(edit self, seat: Seat) {
+  claim every today: Day { @keeps_service(old self, today, none) }
   claim every today: Day {
     every number: BikeNumber {
       if not @has_ended(seat.booking, today) {
@@ -156,6 +163,7 @@ pub fn Schedule.unassign(edit self, seat: Seat) {
 // Adds or replaces a booking, or removes it if it's none. Each of its riders keeps their bike if
 // it still fits and they leave as they were to, and the later trips of those bikes are dropped.
 pub fn Schedule.set_booking(edit self, id: BookingId, booking: Booking?) {
+  claim every today: Day { @keeps_service(old self, today, none) }
   claim identical(@bookings.get(id), booking)
   claim every other: BookingId {
     other == id or identical(@bookings.get(other), (old @bookings).get(other))
@@ -185,6 +193,7 @@ spec fn Schedule.may_become(self, id: BookingId, booking: Booking?, today: Day) 
 fn follow(edit bike: Bike, id: BookingId, booking: Booking?) {
   spec was = old bike.trips
   claim bike.model == old bike.model and bike.trips.size <= was.size
+  claim identical(bike.service, old bike.service)
   claim every at, trip in bike.trips {
     trip.seat == was[at].seat
       and trip.journey.first == was[at].journey.first

@@ -124,12 +124,8 @@ fn expect_no_idle_bike_would_do(schedule: Schedule, today: Day) {
 
       for _, bike in schedule.bikes {
         if bike.model.frame.cm != (if rider.height == 175 { 57 } else { 53 }) { continue }
-        back_on = match bike.service {
-          :in_service => 0
-          :workshop(_, day) => day
-          :retired(_) => continue
-        }
-
+        if bike.service.holds.any(hold => hold.back_on is none) { continue }
+        back_on = bike.service.holds.filter_map(hold => hold.back_on).max() else 0
         latest = bike.trips.last()?.journey
         free_on = max(back_on, latest.map(it => it.last + it.cleaning_days + 1) else 0)
         is_there = (latest?.to else bike.home) == journey.from
@@ -158,15 +154,12 @@ fn expect_every_van_is_needed(schedule: Schedule, today: Day) {
 // A bike is on no trip while it's out of service, and goes out as soon as it has been handed in.
 fn expect_held_bikes_stay_in(schedule: Schedule, today: Day) {
   for _, bike in schedule.bikes {
-    (since, until): (Int, Int) = match bike.service {
-      :in_service => continue
-      :workshop(first, back_on) => (first, back_on)
-      :retired(first) => (first, Int.max_value())
-    }
-
     journeys = bike.trips.map(trip => trip.journey)
-    expect since < until and journeys.all(it => it.last < since or it.first >= until)
-    expect since <= today or journeys.any(it => it.first <= today and it.last == since - 1)
+    for hold in bike.service.holds {
+      (since, until) = (hold.since, hold.back_on.map(day => Int(day)) else Int.max_value())
+      expect since < until and journeys.all(it => it.last < since or it.first >= until)
+      expect since <= today or journeys.any(it => it.first <= today and it.last == since - 1)
+    }
   }
 }
 

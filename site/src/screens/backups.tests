@@ -45,6 +45,34 @@ test "a file that isn't a backup, or that breaks a rule, changes nothing" {
   expect tab.is_disabled("Undo")
 }
 
+// This is as the page saved it on 4 March, when a bike had only its latest hold. Bike 1 retires
+// after Ann's tour, bike 3 is in the workshop until the 8th, and bike 4 is retired.
+const older_register: Str = embed "older_register.json"
+
+test "a register or a backup from an earlier version opens with the same plan" {
+  set_time_limit(120s)
+
+  tab = open_tab("/backups")
+  wait(3 * 24h)
+  if each("stored", "restored") == "stored" {
+    tab.store(:local, "register", older_register)
+  } else {
+    choose_file(tab, older_register)
+  }
+
+  tab.visit("/bikes")
+  expect column_texts(tab, 4) == [
+    "On tour with Ann (Ann's party) Retires on Wed 10 Mar",
+    "On tour with Al (Ann's party)",
+    "In the workshop in Delft Out of the workshop on Mon 8 Mar",
+    "Retired",
+  ]
+  expect column_texts(tab, 5)
+    == ["Nobody", "Bob (Bob's party) Thu 11 Mar", "Cy (Cy's party) Sat 13 Mar", "Nobody"]
+  tab.click("Van")
+  expect tab.texts(css(".when strong, .road strong")) == ["Fri 12 Mar", "Delft → Assen"]
+}
+
 // Delft cleans for 3 days, but both tours record 0, and Bob leaves on Ann's bike the day after she
 // hands it in.
 fn hasty_backup() -> Text {

@@ -97,12 +97,10 @@ pub view Bikes() at "/bikes" in Layout {
 }
 
 view ServiceNote(bike: Bike) {
-  match bike.service {
-    :workshop(_, back_on) if back_on > office.today => <small>
-      "Out of the workshop on {words.day(back_on)}"
-    </small>
-    :retired(since) if since > office.today => <small>"Retires on {words.day(since)}"</small>
-    else => {}
+  if bike.service.free_from(office.today) is some(day) and day > office.today {
+    <small>"Out of the workshop on {words.day(day)}"</small>
+  } else if bike.service.retires_on() is some(day) and day > office.today {
+    <small>"Retires on {words.day(day)}"</small>
   }
 }
 
@@ -127,8 +125,8 @@ view End(bike: Bike) {
 
 view Actions(number: BikeNumber, bike: Bike, on.repair) {
   live name = words.bike(number)
-  live is_retired = bike.service is :retired(_)
-  live is_held = @is_retired or (bike.service is :workshop(_, back_on) and back_on > office.today)
+  live is_retired = bike.service.retires_on() is not none
+  live is_held = bike.service.free_from(office.today) != office.today
   live has_been_out = bike.trips.any(trip => trip.journey.has_started(office.today))
 
   <Menu class="ghost icon" aria-label="Actions for {@name}">

@@ -1,5 +1,5 @@
 import test_tabs { BrowserTab, css, role, wait }
-import ../fixtures { column_texts, march, open_with, spring }
+import ../fixtures { column_texts, march, open_with, reopen, spring }
 import ../rules/examples { book, company, delft, gouda }
 import ../rules/register { Register }
 
@@ -65,16 +65,15 @@ test "a bike's days in the workshop stay so for swaps, on the map and on the tim
   set_time_limit(120s)
 
   booked = company(2, march(1)).after(book(["Ann"], delft, gouda, march(2), march(8)), march(1))
-  tab = open_with(booked, "/bikes")
+  var tab = open_with(booked, "/bikes")
   send_to_workshop(tab, 2, "2027-03-06")
-  wait(3 * 24h)
+  tab = reopen(tab, 3, "/bikes")
   choose(tab, 2, "Put back in service")
   tab.visit("/bookings/5")
   tab.click("Swap the bike of Ann")
   expect tab.texts(css("[role=menuitem]")) == ["No other bike that fits was free at the pick-up"]
 
-  wait(6 * 24h)
-  tab.visit("/bikes")
+  tab = reopen(tab, 6, "/bikes")
   send_to_workshop(tab, 2, "2027-03-12")
   tab.visit("/")
   for day in 1..=12 {

@@ -23,10 +23,9 @@ live downstream =
 fn groups(first: Day) -> Map<Model, List<BikeNumber>> {
   bikes = office.schedule.bikes
   numbers = bikes
-    .filter(
-      (_, bike) => bike.added_on < first + days_shown
-        and (bike.service is not :retired(since) or since > first)
-    )
+    .filter((_, bike) => any day in first..first + days_shown {
+      bike.place_on(day) is not :not_in_fleet
+    })
     .keys()
     .sorted_by(number => (Int(bikes[number].model.kind), bikes[number].model.frame.cm, number))
 

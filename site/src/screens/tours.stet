@@ -74,7 +74,7 @@ view DepotList() {
     <ul class="list depots">
       for id, depot in office.register.depots key Int(id) {
         ending = office.schedule.bikes.count(
-          (_, bike) => bike.ends_at() == id and bike.service is not :retired(_)
+          (_, bike) => bike.ends_at() == id and bike.service.retires_on() is none
         )
         <Entry name={depot.name} removal={:remove_depot(id)} on.edit={@form = :editing(id)}>
           <DepotName id={id}/>
