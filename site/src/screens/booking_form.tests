@@ -78,6 +78,22 @@ test "a form that's half filled or wrong says what to mend, and saves nothing" {
   expect tab.texts(role(:alert)) == ["That day has passed."] and tab.is_disabled("Undo")
 }
 
+test "a height or a number of days that's out of range is told what the range is" {
+  (field, typed, range) = each(
+    ("Height of rider 1", "119", "120 to 215"),
+    ("Height of rider 1", "216", "120 to 215"),
+    ("Days", "91", "1 to 90"),
+  )
+
+  tab = open_with(spring(), "/bookings/new")
+  tab.type("Party", "Visser")
+  enter_rider(tab, 1, "Eva", "170")
+  tab.type(field, typed)
+  tab.click("Save booking")
+  expect tab.texts(role(:alert)).any(message => message.contains(range))
+  expect tab.value(field) == typed and tab.is_disabled("Undo")
+}
+
 test "leaving a form that has been typed in asks first" {
   tab = open_with(spring(), "/bookings/new")
   tab.type("Party", "Visser")
