@@ -1,5 +1,7 @@
-import test_tabs { css, open_blank_tab }
+import json
+import test_tabs { BrowserTab, css, open_blank_tab, role }
 import ./fixtures { open_with, spring }
+import ./office { Saved }
 import ./rules/register { Register }
 
 with test_tabs
@@ -25,6 +27,45 @@ test "every screen fits a phone" {
   ] {
     tab.visit(address)
     expect not tab.overflows_horizontally(css("html"))
+  }
+}
+
+// Opens a form that's ready to be saved, and returns it with the button that does so.
+fn filled_form(name: Str) -> (BrowserTab, Text) {
+  (address, opener, button) = match name {
+    "booking" => ("/bookings/6", "Edit", "Save booking")
+    "bikes" => ("/bikes", "Add bikes", "Add to the fleet")
+    else => ("/tours", "Edit Cheese Trail", "Save tour")
+  }
+
+  tab = open_with(spring(), address)
+  tab.click(opener)
+  (tab, button)
+}
+
+test "every number field answers a wrong entry with just the range that it takes" {
+  (form, fields): (Str, List<(Str, Int, Int)>) = each(
+    ("booking", [("Days", 1, 90), ("Height of rider 1", 120, 215)]),
+    ("bikes", [("How many", 1, 200), ("Numbered from", 1, 99_999)]),
+    ("tour", [("Days, with the first and the last", 1, 90)]),
+  )
+
+  (tab, button) = filled_form(form)
+  expect tab.count(css("input[inputmode], input[type=number]")) == fields.size
+
+  (field, least, most) = fields[each(0..fields.size)]
+  range = "from {least} to {most}"
+  for wrong in ["{least - 1}", "{most + 1}", "-{least}", "{least}.5", "many", ""] {
+    tab.type(field, wrong)
+    expect tab.has_text(css("form"), range)
+    tab.click(button)
+    expect tab.has_text(role(:alert), range) and tab.value(field) == wrong
+    expect tab.stored(:local, "register") == json.encode(Saved { register: spring() })
+  }
+
+  for right in [least, most] {
+    tab.type(field, "{right}")
+    expect tab.count(css("input:invalid")) == 0
   }
 }
 
