@@ -2,8 +2,15 @@
 import time
 import ./office
 import ./rules/bike { BikeNumber }
-import ./rules/sizing { Frame }
+import ./rules/sizing { Frame, max_height, min_height }
 import ./rules/trips { Day, DepotId, Journey, Seat }
+
+// What each number field takes. The browser would only say that an entry isn't valid, so the forms
+// have `novalidate`, and say these themselves.
+pub const height_range = "Our frames fit riders from {min_height} to {max_height} cm."
+pub const days_range = "A tour takes from 1 to 90 days."
+pub const bike_count_range = "Add from 1 to 200 bikes at a time."
+pub const bike_number_range = "Use a number from 1 to 99999."
 
 const weekdays = ["Mon", "Tue", "Wed", "Thu", "Fri", "Sat", "Sun"]
 

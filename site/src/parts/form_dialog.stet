@@ -29,7 +29,7 @@ pub view FormDialog(
   }
 
   <dialog.AlertDialog aria-label={title} on.close={on.close()} ...>
-    <form on.submit={await submit()} on.input={@problem = none}>
+    <form novalidate on.submit={await submit()} on.input={@problem = none}>
       <h2>{title}</h2>
       children()
       if @problem is some(message) { <p class="alert danger" role="alert">{message}</p> }

@@ -18,7 +18,8 @@ pub view AddBikes(first_depot: DepotId, on.close) {
   live request: Request = match (@first, @count) {
     (some(number), some(many)) =>
       :change(:add_bikes(number, many, @model, DepotId(@depot)), "Added {words.bikes(many)}.")
-    else => :missing("Enter how many bikes there are, and the number of the first.")
+    (_, none) => :missing("Enter how many bikes there are. {words.bike_count_range}")
+    (none, _) => :missing("Enter the number of the first bike. {words.bike_number_range}")
   }
 
   <FormDialog title="Add bikes" accept="Add to the fleet" request={@request} on.close={on.close()}>
@@ -38,8 +39,14 @@ pub view AddBikes(first_depot: DepotId, on.close) {
     </label>
     <label>"Depot" <select value={edit @depot}><DepotOptions/></select></label>
     <div class="pair">
-      <label>"How many" <input inputmode="numeric" value={edit @count}/></label>
-      <label>"Numbered from" <input inputmode="numeric" value={edit @first}/></label>
+      <label>
+        "How many" <input aria-label="How many" inputmode="numeric" value={edit @count}/>
+        <small>{words.bike_count_range}</small>
+      </label>
+      <label>
+        "Numbered from" <input aria-label="Numbered from" inputmode="numeric" value={edit @first}/>
+        <small>{words.bike_number_range}</small>
+      </label>
     </div>
   </FormDialog>
 }

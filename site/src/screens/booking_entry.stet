@@ -4,6 +4,7 @@ import unicode
 import ../rules/booking { Booking, Rider, Tour, TourDays, TourId }
 import ../rules/sizing { Height, Kind }
 import ../rules/trips { Day, DepotId, Journey, RiderId }
+import ../words
 
 pub data RiderEntry { key id: Int, name: Text = "", height: Height? = none, kind: Kind }
 
@@ -87,7 +88,8 @@ pub fn Entry.nameless(self) -> Booking? {
 // What has to be filled in before it can be saved.
 pub fn Entry.missing(self) -> Text? {
   if unicode.trim(@party).is_empty() { return "Give the party a name." }
-  if @journey() is none { return "Choose the first day, and the number of days." }
+  if @days is none { return "Enter the number of days. {words.days_range}" }
+  if @journey() is none { return "Choose the first day." }
   at = try @riders.find_where(rider => rider.height is none)
-  "Enter the height of rider {at + 1}, or remove them."
+  "Enter the height of rider {at + 1}, or remove them. {words.height_range}"
 }

@@ -80,7 +80,7 @@ view Form(known: BookingId?, start: Entry) {
     router.replace("/bookings/{Int(saved_as)}")
   }
 
-  <form class="booking-form" on.submit={await save()} on.input={@problem = none}>
+  <form class="booking-form" novalidate on.submit={await save()} on.input={@problem = none}>
     if @has_left {
       <p class="alert">
         "This party has left. You can change its names and its return, and it keeps its bikes."
@@ -98,7 +98,9 @@ view Form(known: BookingId?, start: Entry) {
         <li>
           <RiderFields rider={edit @entry.riders[at]} number={at + 1} has_left={@has_left}/>
           <div class="gets">
-            if @preview is some(:made(after)) {
+            if rider.height is none {
+              <small class="muted">{words.height_range}</small>
+            } else if @preview is some(:made(after)) {
               <Gets
                 seat={Seat { booking: @id, rider: RiderId(rider.id) }}
                 plan={after.schedule}
@@ -163,7 +165,11 @@ view JourneyFields(edit entry: Entry, has_left: Bool) {
     <label>"First day" <input type="date" value={edit @entry.first} disabled={has_left}/></label>
     <label>
       "Days" <input aria-label="Days" inputmode="numeric" value={edit @entry.days}/>
-      if @entry.journey() is some(journey) { <small>"Until {words.day(journey.last)}"</small> }
+      if @entry.days is none {
+        <small>{words.days_range}</small>
+      } else if @entry.journey() is some(journey) {
+        <small>"Until {words.day(journey.last)}"</small>
+      }
     </label>
     <label>
       "Pick-up" <select value={edit @entry.from} disabled={has_left}><DepotOptions/></select>

@@ -66,7 +66,8 @@ test "a form that's half filled or wrong says what to mend, and saves nothing" {
   expect tab.texts(role(:alert)) == ["Give the party a name."]
   tab.type("Party", "Visser")
   tab.click("Save booking")
-  expect tab.texts(role(:alert)) == ["Enter the height of rider 1, or remove them."]
+  expect tab.texts(role(:alert))
+    == ["Enter the height of rider 1, or remove them. Our frames fit riders from 120 to 215 cm."]
 
   enter_rider(tab, 1, "Eva", "17")
   tab.click("Save booking")

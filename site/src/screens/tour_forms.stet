@@ -10,6 +10,7 @@ import ../rules/booking { Tour, TourDays, TourId }
 import ../rules/depot { Depot, Spot, map_height, map_width }
 import ../rules/trips { CleaningDays, DepotId, max_cleaning_days }
 import ../towns
+import ../words
 
 pub view TourForm(known: TourId?, start: Tour, on.close) {
   var name = start.name
@@ -31,7 +32,9 @@ pub view TourForm(known: TourId?, start: Tour, on.close) {
       <label>"To" <select value={edit @to}><DepotOptions/></select></label>
     </div>
     <label>
-      "Days, with the first and the last" <input inputmode="numeric" value={edit @days}/>
+      "Days, with the first and the last"
+      <input aria-label="Days, with the first and the last" inputmode="numeric" value={edit @days}/>
+      <small>{words.days_range}</small>
     </label>
     if known is not none {
       <p class="muted">"Parties that have booked keep their own dates and depots."</p>
@@ -47,7 +50,7 @@ fn tour_request(
   typed_days: TourDays?,
 ) -> Request {
   if name.is_empty() { return :missing("Give the tour a name.") }
-  days = typed_days else return :missing("Enter how many days it takes.")
+  days = typed_days else return :missing("Enter how many days it takes. {words.days_range}")
   :change(:save_tour(known, Tour { name, from, to, days }), "Saved {name}.")
 }
 
