@@ -37,6 +37,14 @@ pub live can_redo = @history.can_redo()
 
 pub fn sample_for(day: Day) -> Saved { Saved { register: sample.company(day), is_sample: true } }
 
+// Each register that this browser holds and can't read, exactly as it's stored. The slot leaves one
+// where it is until the next save, and then sets it aside under a key of its own.
+pub fn unreadable_registers() -> List<Text> {
+  keys = Storage.keys(:local).filter(key => key.starts_with("register.unread"))
+  in_use: List<Text> = if @is_unreadable { ["register"] } else { [] }
+  (keys + in_use).filter_map(key => Storage.get(:local, key))
+}
+
 // Wrong cleaning times are mended and not refused, since this may be the person's only copy.
 fn mended(stored: Saved, day: Day) -> Saved {
   found = stored.register

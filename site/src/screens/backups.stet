@@ -22,6 +22,7 @@ pub view Backups() at "/backups" in Layout {
     </hgroup>
   </header>
   <ul class="list">
+    <UnreadableRegisters/>
     <li>
       <div>
         "Keep a copy"
@@ -46,6 +47,32 @@ pub view Backups() at "/backups" in Layout {
       <button on.click={await load_sample()}>"Load the sample"</button>
     </li>
   </ul>
+}
+
+view UnreadableRegisters() {
+  var texts = List<Text>()
+
+  task look_for_them {
+    restart on office.is_unreadable
+
+    @texts = office.unreadable_registers()
+  }
+
+  for at, text in @texts key at {
+    number = if @texts.size > 1 { " {at + 1}" } else { "" }
+    <li>
+      <div>
+        "Unreadable register{number}"
+        <small>"It was set aside, and the file has it exactly as it was stored."</small>
+      </div>
+      <button
+        aria-label="Download as it is: unreadable register{number}"
+        on.click={Files.download(File([text], "bike-fleet-unreadable-{at + 1}.json"))}
+      >
+        <Icon name={icons.file_exclamation_point}/>"Download as it is"
+      </button>
+    </li>
+  }
 }
 
 fn contents(register: Register) -> Text {

@@ -187,6 +187,47 @@ test "the page says so when what's saved can't be read" {
   expect tab.has_text(role(:alert), "can't be read")
 }
 
+// Downloads every unreadable register that the screen offers.
+fn rescued(tab: BrowserTab) -> List<Text> {
+  earlier = tab.downloads().size
+  for position in 1..=tab.count(css(".list li"), showing: "Unreadable register") {
+    tab.click(css(".list li:nth-child({position}) button"))
+  }
+
+  tab.downloads()[earlier..].map(file => file.text())
+}
+
+test "a register that can't be read is offered as it was stored, before and after a fresh start" {
+  text = each("[1,2", " \{\"party\": \"Inès\"\r\n", older_register.replace("170", "190"))
+  tab = open_tab("/backups")
+  expect rescued(tab).is_empty()
+
+  tab.store(:local, "register", text)
+  expect rescued(tab) == [text]
+  tab.reload()
+  expect rescued(tab) == [text]
+  tab.click("Start empty")
+  tab.click("Backups")
+  expect rescued(tab) == [text]
+  tab.reload()
+  expect rescued(tab) == [text]
+}
+
+test "each of several unreadable registers is offered, even when storage is full" {
+  tab = open_blank_tab()
+  for text in ["[1,2", "[3"] {
+    tab.store(:local, "register", text)
+    tab.visit("/backups")
+    tab.click("Start empty")
+  }
+
+  tab.store(:local, "register", "[4")
+  tab.visit("/backups")
+  tab.set_storage_full(each(false, true))
+  choose_file(tab, older_register)
+  expect rescued(tab) == ["[1,2", "[3", "[4"]
+}
+
 test "a change that can't be saved is still in the backup that the page asks for" {
   tab = open_with(spring(), "/bookings/7")
   tab.set_storage_full(true)
