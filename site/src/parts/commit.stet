@@ -12,7 +12,7 @@ import ../words
 pub type Verdict = made | called_off | refused(Refusal)
 
 pub fn Verdict.problem(self) -> Text? {
-  if self is :refused(refusal) { refusal.message } else { none }
+  if self is :refused(refusal) { words.refusal(refusal) } else { none }
 }
 
 // `news` is shown once the change is made.

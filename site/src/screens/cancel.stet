@@ -22,7 +22,7 @@ pub view CancelDialog(id: BookingId, booking: Booking, on.close) {
     }
 
     if problem is some(refusal) {
-      toasts.show(refusal.message, kind: :error)
+      toasts.show(words.refusal(refusal), kind: :error)
 
       // The dialog stays open if it has new consequences to show.
       if refusal is not :outdated { on.close() }
@@ -43,7 +43,7 @@ pub view CancelDialog(id: BookingId, booking: Booking, on.close) {
       }
       match @preview {
         :made(after) => <Consequences id={id} booking={booking} after={after}/>
-        :refused(refusal) => <p class="alert danger">{refusal.message}</p>
+        :refused(refusal) => <p class="alert danger">{words.refusal(refusal)}</p>
       }
       <footer class="row">
         <button class="end" on.click={on.close()}>"Keep booking"</button>
