@@ -86,5 +86,8 @@ pub fn refusal(why: Refusal) -> Text {
     :bike_not_free => "That bike doesn't fit, or wasn't clean and free at the depot."
     :outdated => "Nothing was saved, since the day or the plan has just changed. Check it and try again."
     :clock_set_back => "This device's date is before the last change. Set its clock first."
+    :retired(number) => "Bike {bike(number)} is retired. Put it back in service first."
+    :out_with(number, seat) => "Bike {bike(number)} is out with {rider(seat)}, who left before today."
+    :already_there => "That's what the register says already."
   }
 }

@@ -109,7 +109,7 @@ view ClockWarning() {
   fn correct_date() {
     is_sure = await dialog.confirm(
       "Is today really {words.full_date(office.today)}?",
-      detail: "Tours that start after that day will count as not started, and may get other bikes.",
+      detail: "Tours that start after that day will count as not started, and may get other bikes. Bikes that were put at another depot by hand after that day go back.",
       accept: "Yes, go by this date",
       is_destructive: true,
     )

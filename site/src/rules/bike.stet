@@ -7,6 +7,9 @@ import ./trips { Day, DepotId, Journey, Seat, Trip }
 // The number that's painted on the frame.
 pub type BikeNumber = Int where 1 <= it <= 99_999, "Use a number from 1 to 99999."
 
+// The office has said that the bike stands at `depot` from the morning of `day`.
+pub data Correction { day: Day, depot: DepotId }
+
 // The bike joined the fleet at `home`, on the day `added_on`.
 pub type Bike {
   pub readonly model: Model,
@@ -14,13 +17,28 @@ pub type Bike {
   pub readonly added_on: Day,
   pub readonly service: Service,
   pub readonly trips: List<Trip>,
+  pub readonly corrections: List<Correction> = [],
 }
-  // Each trip leaves from the depot where the one before it ended.
+  // Each trip leaves from the depot where the one before it ended, or where the bike was found
+  // since.
+  // allow(slow-guard): A bike makes a few dozen trips in a year, and is seldom corrected.
   claim every at, trip in @trips {
-    trip.journey.from == if at == 0 { @home } else { @trips[at - 1].journey.to }
+    previous: Journey? = if at == 0 { none } else { @trips[at - 1].journey }
+    trip.journey.from == depot_after(previous, trip.journey.first, @home, @corrections)
+  }
+  // The corrections are in order, and none has the bike at a depot in the middle of a trip.
+  // allow(slow-guard): The same.
+  claim every later, correction in @corrections {
+    every earlier in 0..later { @corrections[earlier].day < correction.day }
+  }
+  // allow(slow-guard): The same.
+  claim every correction in @corrections {
+    every trip in @trips {
+      correction.day <= trip.journey.first or correction.day > trip.journey.last
+    }
   }
   // No trip begins until every earlier one is over, and the whole cleaning time has passed.
-  // allow(slow-guard): A bike makes a few dozen trips in a year.
+  // allow(slow-guard): The same.
   claim every later, trip in @trips {
     every earlier in 0..later {
       trip.journey.first > @trips[earlier].journey.last + @trips[earlier].journey.cleaning_days
@@ -32,15 +50,27 @@ pub type Bike {
 
 pub Bike is Json
 
+// Where a bike stands on the morning of `day`, if `previous` is its latest trip before then.
+fn depot_after(previous: Journey?, day: Int, home: DepotId, corrections: [Correction]) -> DepotId {
+  left_at = previous?.to else home
+  latest = corrections.last_where(it => it.day <= day) else return left_at
+  if previous is some(journey) and latest.day <= journey.last { left_at } else { latest.depot }
+}
+
 pub fn Bike.new(model: Model, home: DepotId, added_on: Day) -> Bike {
   Bike { model, home, added_on, service: Service(), trips: [] }
 }
 
 // Where the bike will be once all its trips are made.
-pub fn Bike.ends_at(self) -> DepotId { @trips.last()?.journey.to else @home }
+pub fn Bike.ends_at(self) -> DepotId {
+  depot_after(@trips.last()?.journey, @ready_on(), @home, @corrections)
+}
 
-// The first day on which it's clean and free, after all its trips.
-pub fn Bike.ready_on(self) -> Int { @trips.last()?.journey.ready_on() else @added_on }
+// The first day on which it's clean and free, after all its trips and corrections.
+pub fn Bike.ready_on(self) -> Int {
+  clean_on = @trips.last()?.journey.ready_on() else @added_on
+  max(clean_on, @corrections.last()?.day else clean_on)
+}
 
 // The same, but also out of the workshop. It's none for a bike that's retired.
 pub fn Bike.free_from(self) -> Int? { @service.free_from(@ready_on()) }
@@ -68,16 +98,44 @@ pub fn Bike.add_trip(edit self, trip: Trip) -> Bool {
   true
 }
 
-// Drops all but the first `count` trips.
-pub fn Bike.keep_trips(edit self, count: Size) { @trips.truncate(count) }
+// Drops all but the first `count` trips, and the corrections that came after the next one.
+pub fn Bike.keep_trips(edit self, count: Size) {
+  next = @trips.get(count) else return
+  @corrections.truncate(count_until(@corrections, next.journey.first))
+  @trips.truncate(count)
+}
 
-// Drops the trips that haven't started.
+fn count_until(corrections: [Correction], day: Int) -> Size {
+  corrections.find_where(it => it.day > day) else corrections.size
+}
+
+// Drops the trips that haven't started. A correction is dated later than today only if the clock
+// was wrong, and goes with them.
 pub fn Bike.release(edit self, today: Day) {
   claim @trips.size <= (old @trips).size and @trips == (old @trips)[..@trips.size]
   claim every at, trip in old @trips { (at < @trips.size) == trip.journey.has_started(today) }
-  claim identical(self, Bike { ..old self, trips: @trips })
+  claim identical(self, Bike { ..old self, trips: @trips, corrections: @corrections })
 
   @keep_trips(@trips.find_where(trip => not trip.journey.has_started(today)) else @trips.size)
+  @corrections.truncate(count_until(@corrections, today))
+}
+
+// Puts the bike at a depot from today, and drops its trips from today on. Returns false if it's on
+// one that began earlier.
+pub fn Bike.correct_place(edit self, depot: DepotId, today: Day) -> Bool {
+  if @trips.any(trip => trip.journey.first < today <= trip.journey.last) { return false }
+  @keep_trips(@trips.find_where(trip => trip.journey.first >= today) else @trips.size)
+  @corrections.truncate(count_until(@corrections, today - 1))
+  @corrections.push(Correction { day: today, depot })
+  true
+}
+
+// The latest correction between the trip at this position and the next one.
+pub fn Bike.correction_after(self, at: Size) -> Correction? {
+  @corrections.last_where(it => {
+    it.day > @trips[at].journey.last
+      and (@trips.get(at + 1) is not some(next) or it.day <= next.journey.first)
+  })
 }
 
 // Returns false if one of the bike's trips starts while it would be out of service.
@@ -113,14 +171,26 @@ pub fn Bike.place_on(self, day: Day) -> Place {
 
   claim if result is :away(trip) { @trips.has(trip) and trip.journey.covers(day) }
 
-  // Between trips, it's at the depot where it was left, which is where the next trip leaves from.
+  // Between trips, it's at the depot where it was left, which is where the next trip leaves from,
+  // unless a correction comes in between.
   claim if result is :ready(depot) | :cleaning(depot) | :workshop(depot) {
     every at, trip in @trips {
-      is_next = trip.journey.first > day and (at == 0 or @trips[at - 1].journey.last < day)
-      is_latest =
-        trip.journey.last < day and (at + 1 == @trips.size or @trips[at + 1].journey.first > day)
+      Journey { from, to, first, last, .. } = trip.journey
+      is_next = first > day and (at == 0 or @trips[at - 1].journey.last < day)
+      is_latest = last < day and (at + 1 == @trips.size or @trips[at + 1].journey.first > day)
 
-      (not is_next or trip.journey.from == depot) and (not is_latest or trip.journey.to == depot)
+      (not is_next or from == depot or @is_corrected_between(day, first))
+        and (not is_latest or to == depot or @is_corrected_between(last, day))
+    }
+  }
+
+  // After a correction it's at that depot, until its next trip or correction.
+  claim if result is :ready(depot) | :cleaning(depot) | :workshop(depot) {
+    every correction in @corrections {
+      correction.depot == depot
+        or correction.day > day
+        or @is_corrected_between(correction.day, day)
+        or any trip in @trips { correction.day <= trip.journey.first <= day }
     }
   }
 
@@ -140,8 +210,21 @@ pub fn Bike.place_on(self, day: Day) -> Place {
   if latest is some(trip) and trip.journey.covers(day) { return :away(trip) }
   if day < @added_on or @service.is_held(:retired, day) { return :not_in_fleet }
 
-  depot = latest?.journey.to else @home
+  depot = depot_after(latest?.journey, day, @home, @corrections)
   if @service.is_held(:workshop, day) { return :workshop(depot) }
   if latest is some(trip) and day < trip.journey.ready_on() { return :cleaning(depot) }
   :ready(depot)
+}
+
+spec fn Bike.is_corrected_between(self, after: Day, until: Day) -> Bool {
+  any correction in @corrections { after < correction.day <= until }
+}
+
+// The depot where it stands on that day, or where a rider picks it up then.
+pub fn Bike.depot_on(self, day: Day) -> DepotId? {
+  match @place_on(day) {
+    :ready(depot) | :cleaning(depot) | :workshop(depot) => depot
+    :away(trip) if trip.seat is not none and trip.journey.first == day => trip.journey.from
+    else => none
+  }
 }

@@ -10,6 +10,7 @@ import ./sizing { Model }
 import ./trips { Day, DepotId, Journey, Seat }
 
 // What each outcome costs. Each is far above the next, so they act as an order of priorities.
+const cost_of_losing_a_bike_today = 1_000_000_000_000_000
 const cost_of_losing_a_bike = 1_000_000_000_000
 const cost_of_having_no_bike = 1_000_000_000
 const cost_per_day_sooner = 100_000
@@ -97,8 +98,11 @@ fn cost(need: Need, source: Source, km_from: Map<DepotId, Int>, today: Day) -> I
   cost_of_a_van + km_from[source.depot] * cost_per_km + change
 }
 
-// When bikes are short, those who had one keep it, and then the sooner tour comes first.
+// When bikes are short, those who had one keep it, and then the sooner tour comes first. Ahead of
+// them all is a rider who leaves today, and whose bike a correction has just taken.
 fn cost_without_bike(need: Need, today: Day) -> Int {
+  if need.promise is not none and need.journey.first == today { return cost_of_losing_a_bike_today }
+
   days_sooner = max(0, urgent_days - (need.journey.first - today))
   base = if need.promise is none { cost_of_having_no_bike } else { cost_of_losing_a_bike }
   base + days_sooner * cost_per_day_sooner

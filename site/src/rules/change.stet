@@ -22,6 +22,7 @@ pub type Change =
   | save_booking(BookingId?, Booking)
   | cancel(BookingId)
   | swap_bike(Seat, BikeNumber)
+  | correct_place(BikeNumber, DepotId)
   | correct_date
 
 pub type Refusal =
@@ -41,3 +42,6 @@ pub type Refusal =
   | bike_not_free
   | outdated
   | clock_set_back
+  | retired(BikeNumber)
+  | out_with(BikeNumber, Seat)
+  | already_there

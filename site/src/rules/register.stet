@@ -4,6 +4,7 @@ import unicode
 import ./bike { BikeNumber }
 import ./booking { Booking, Tour, TourId }
 import ./change { BikeCount, Change, Refusal }
+import ./corrections
 import ./depot { Depot }
 import ./planner
 import ./schedule { Schedule }
@@ -190,6 +191,7 @@ fn Register.record(edit self, change: Change, today: Day) {
     :save_booking(id, booking) => @save_booking(id, booking, today)
     :cancel(id) => @cancel(id, today)
     :swap_bike(seat, number) => @swap_bike(seat, number, today)
+    :correct_place(number, depot) => @correct_place(number, depot, today)
     :correct_date => {}
   }
 }
@@ -221,6 +223,7 @@ fn Register.used_depots(self) -> Set<DepotId> {
   for _, booking in @schedule.bookings { used.extend([booking.journey.from, booking.journey.to]) }
   for _, bike in @schedule.bikes {
     used += bike.trips.map(trip => trip.journey.to) + [bike.home]
+    used += bike.corrections.map(correction => correction.depot)
   }
 
   Set.of(used)
@@ -331,6 +334,11 @@ fn Register.swap_bike(edit self, seat: Seat, number: BikeNumber, today: Day) {
   @schedule.release(today)
   @schedule.unassign(seat)
   if not @schedule.assign(number, seat) { fail Refusal.bike_not_free }
+}
+
+fn Register.correct_place(edit self, number: BikeNumber, depot: DepotId, today: Day) {
+  if not @depots.has(depot) { fail Refusal.gone }
+  corrections.correct_place(edit @schedule, number, depot, today)
 }
 
 // Whether it has everything that it names. One that's read from a file may not.

@@ -48,7 +48,8 @@ pub spec fn Schedule.keeps_started(self, before: Schedule, today: Day, change: C
   every number, bike in before.bikes {
     every at, trip in bike.trips {
       if trip.journey.first <= today
-          and not started.is_taken_back(trip, bike.model, today, change) {
+          and not started.is_taken_back(trip, bike.model, today, change)
+          and not started.may_be_struck_out(trip, number, today, change) {
         @bikes.get(number) is some(now)
           and now.model == bike.model
           and at < now.trips.size
@@ -101,6 +102,12 @@ pub fn Schedule.set_service(edit self, number: BikeNumber, hold: Hold?, today: D
   edit bike = @bikes.get(number) else return false
   bike.release(today)
   bike.set_service(bike.service.ordered(hold, today))
+}
+
+// Puts a bike at a depot from today. Returns false if it's on a trip that began earlier.
+pub fn Schedule.correct_place(edit self, number: BikeNumber, depot: DepotId, today: Day) -> Bool {
+  edit bike = @bikes.get(number) else return false
+  bike.correct_place(depot, today)
 }
 
 // Drops every trip that hasn't started, so that they can be planned afresh. A bike that's due out

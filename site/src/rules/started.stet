@@ -1,5 +1,6 @@
 // What a change may do to a trip that has started. The claims are stated with these, and no code
 // calls them. A `change` of none is a step that nobody asked for by hand, such as planning.
+import ./bike { BikeNumber }
 import ./booking { Booking }
 import ./change { Change }
 import ./sizing { Model }
@@ -15,6 +16,14 @@ pub spec fn is_taken_back(trip: Trip, model: Model, today: Day, change: Change?)
     some(:save_booking(some(id), edited)) => {
       id == seat.booking and is_first_day and not still_suits(edited, trip, model)
     }
+    else => false
+  }
+}
+
+// Whether the office is making a correction that can cost the bike `number` this trip.
+pub spec fn may_be_struck_out(trip: Trip, number: BikeNumber, today: Day, change: Change?) -> Bool {
+  match change {
+    some(:correct_place(named, _)) => named == number and trip.journey.first == today
     else => false
   }
 }
