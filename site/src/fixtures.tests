@@ -29,8 +29,11 @@ pub fn spring() -> Register {
   changed(company(3, march(1)), parties, march(1))
 }
 
-pub fn open_with(register: Register, address: Str) -> BrowserTab {
+pub fn open_with(register: Register, address: Str) -> BrowserTab { open_on(1, register, address) }
+
+pub fn open_on(day_of_march: Int, register: Register, address: Str) -> BrowserTab {
   tab = open_blank_tab()
+  if day_of_march > 1 { wait((day_of_march - 1) * 24h) }
   tab.store(:local, "register", json.encode(Saved { register }))
   tab.visit(address)
   tab

@@ -4,9 +4,12 @@ import locale
 import widgets/dialog
 import widgets/toasts
 import ../office
+import ../rules/bike { BikeNumber }
 import ../rules/change { Change, Refusal }
 import ../rules/impact
+import ../rules/outlook
 import ../rules/schedule { Schedule }
+import ../rules/trips { Seat }
 import ../words
 
 pub type Verdict = made | called_off | refused(Refusal)
@@ -23,12 +26,7 @@ pub fn commit(change: Change, news: Str) -> Verdict {
     :refused(refusal) => return :refused(refusal)
   }
 
-  // To choose a swap is already to say which bike the rider has.
-  if change is not :swap_bike(_, _) and not await may_take_back(after.schedule) {
-    return :called_off
-  }
-
-  if not await may_leave_short(after.schedule) { return :called_off }
+  if not await may_go_ahead(change, after.schedule) { return :called_off }
   if office.make(change, after) is some(refusal) { return :refused(refusal) }
   toasts.show(news, kind: :success)
   :made
@@ -42,8 +40,38 @@ pub action apply(change: Change, news: Text) {
   if verdict.problem() is some(problem) { toasts.show(problem, kind: :error) }
 }
 
-fn may_take_back(after: Schedule) -> Bool {
-  bikes = impact.taken_back(office.schedule, after, office.today).map(words.bike)
+fn may_go_ahead(change: Change, after: Schedule) -> Bool {
+  taken = impact.taken_back(office.schedule, after, office.today)
+  losers = impact.left_short(office.schedule, after, office.today)
+
+  // To choose a swap is already to say which bike the rider has.
+  if change is :swap_bike(_, _) { return await may_leave_short(losers) }
+  if not change.is_correction() { return await may_take_back(taken) and await may_leave_short(losers) }
+
+  // The first question says which of these would have no bike, so the second leaves them out.
+  riders = taken.filter_map(number => impact.rider_of(office.schedule, number, office.today))
+  await may_give_up(riders, after) and await may_leave_short(losers.filter(it => not riders.has(it)))
+}
+
+fn may_give_up(riders: [Seat], after: Schedule) -> Bool {
+  if riders.is_empty() { return true }
+  rides = outlook.rides(after)
+  outcomes = riders.map(seat => {
+    instead = if rides.get(seat) is some(ride) { "gets {words.bike(ride.bike)}" } else { "has no bike" }
+    "{words.rider(seat)} gives up {words.bike(office.rides[seat].bike)}, and {instead}."
+  })
+
+  await dialog.confirm(
+    "Take back {words.bikes(riders.size)} from a tour that starts today?",
+    detail: "A bike has to be at the pick-up, and clean. {outcomes.join(" ")}",
+    accept: "Go ahead",
+    decline: "Go back",
+    is_destructive: true,
+  )
+}
+
+fn may_take_back(taken: [BikeNumber]) -> Bool {
+  bikes = taken.map(words.bike)
   if bikes.is_empty() { return true }
   await dialog.confirm(
     "{if bikes.size == 1 { "Is" } else { "Are" }} {locale.list(bikes)} still at the depot?",
@@ -54,8 +82,8 @@ fn may_take_back(after: Schedule) -> Bool {
   )
 }
 
-fn may_leave_short(after: Schedule) -> Bool {
-  losers = impact.left_short(office.schedule, after, office.today).map(words.rider)
+fn may_leave_short(seats: [Seat]) -> Bool {
+  losers = seats.map(words.rider)
   if losers.is_empty() { return true }
   await dialog.confirm(
     "Leave {words.riders(losers.size)} without a bike?",

@@ -18,8 +18,9 @@ pub view Route(from: DepotId, to: DepotId) {
   <span class="route"><DepotName id={from}/>" → "<DepotName id={to}/></span>
 }
 
-pub view DepotOptions() {
+pub view DepotOptions(except: DepotId? = none) {
   for id, depot in office.register.depots key Int(id) {
+    if id == except { continue }
     <option value="{Int(id)}">{depot.name}</option>
   }
 }

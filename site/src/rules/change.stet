@@ -25,6 +25,8 @@ pub type Change =
   | correct_place(BikeNumber, DepotId)
   | correct_date
 
+pub fn Change.is_correction(self) -> Bool { self is :correct_place(_, _) }
+
 pub type Refusal =
   | gone
   | name_taken

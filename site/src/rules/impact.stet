@@ -102,7 +102,7 @@ spec fn is_out_with(schedule: Schedule, number: BikeNumber, seat: Seat, day: Day
   any trip in bike.trips { trip.seat == seat and trip.journey.covers(day) }
 }
 
-fn rider_of(schedule: Schedule, number: BikeNumber, day: Day) -> Seat? {
+pub fn rider_of(schedule: Schedule, number: BikeNumber, day: Day) -> Seat? {
   claim every seat: Seat { (result == seat) == is_out_with(schedule, number, seat, day) }
 
   :away(trip) = (try schedule.bikes.get(number)).place_on(day) else return none

@@ -1,10 +1,10 @@
 // Reads a schedule the way the office does: by rider, by van run and by depot.
-import ./bike { Bike, BikeNumber, Place }
+import ./bike { Bike, BikeNumber, Correction, Place }
 import ./schedule { Schedule }
 import ./trips { Day, DepotId, Journey, Seat, Trip }
 
 // A rider's bike, and how it reaches them. `before` and `next` are its riders on either side, and
-// `van` is the move that brings it.
+// `van` is the move that brings it. It comes from neither if its place has been corrected since.
 pub data Ride { bike: BikeNumber, before: Seat?, van: Journey?, next: Seat? }
 
 pub type Rides = Map<Seat, Ride>
@@ -21,16 +21,17 @@ pub fn rides(schedule: Schedule) -> Rides {
 
   var found = Rides()
   for number, bike in schedule.bikes {
-    var before: Seat? = none, van: Journey? = none
-    for trip in bike.trips {
-      seat = trip.seat else {
+    var latest: Seat? = none, before: Seat? = none, van: Journey? = none
+    for at, trip in bike.trips {
+      if trip.seat is some(seat) {
+        if latest is some(earlier) { found[earlier].next = seat }
+        found[seat] = Ride { bike: number, before, van, next: none }
+        (latest, before, van) = (seat, seat, none)
+      } else {
         van = trip.journey
-        continue
       }
 
-      if before is some(earlier) { found[earlier].next = seat }
-      found[seat] = Ride { bike: number, before, van, next: none }
-      (before, van) = (seat, none)
+      if bike.correction_after(at) is not none { (before, van) = (none, none) }
     }
   }
 
@@ -72,8 +73,8 @@ pub fn without_bike(schedule: Schedule, today: Day) -> List<Seat> {
 }
 
 // A bike in the van, and the rider who is waiting for it. That's none if they canceled too late to
-// stop the van.
-pub data Load { bike: BikeNumber, seat: Seat? }
+// stop the van, or if the bike's place was corrected afterwards.
+pub data Load { bike: BikeNumber, seat: Seat?, correction: Correction? }
 pub data VanRun { day: Day, from: DepotId, to: DepotId, loads: List<Load> }
 
 // A run's day, and the depots that it goes from and to.
@@ -111,7 +112,9 @@ fn van_loads(schedule: Schedule) -> Map<Leg, List<Load>> {
   for number, bike in schedule.bikes {
     for at, trip in bike.trips {
       if trip.seat is not none { continue }
-      load = Load { bike: number, seat: bike.trips.get(at + 1)?.seat }
+      correction = bike.correction_after(at)
+      seat = if correction is none { bike.trips.get(at + 1)?.seat } else { none }
+      load = Load { bike: number, seat, correction }
       loads.get_or_insert((trip.journey.first, trip.journey.from, trip.journey.to), []).push(load)
     }
   }

@@ -1,4 +1,4 @@
-// The forms for adding bikes, and for sending one to the workshop.
+// The forms for adding bikes, for sending one to the workshop, and for saying where one really is.
 import time
 import ../office
 import ../parts/form_dialog { FormDialog, Request }
@@ -78,5 +78,37 @@ pub view SendToWorkshop(number: BikeNumber, on.close) {
       "Its next riders get other bikes where they have to."
     </p>
     <label>"Ready again on" <input type="date" value={edit @back_on}/></label>
+  </FormDialog>
+}
+
+pub view CorrectPlace(number: BikeNumber, on.close) {
+  var chosen: Int? = none
+
+  live recorded = office.schedule.bikes.get(number)?.depot_on(office.today)
+  live request: Request = match @chosen.map(id => DepotId(id)) {
+    some(depot) => :change(
+      :correct_place(number, depot),
+      "{words.bike(number)} is now in {words.depot(depot)}.",
+    )
+    none => :missing("Choose the depot where it stands.")
+  }
+
+  <FormDialog
+    title="Where is {words.bike(number)} really?"
+    accept="Correct the record"
+    request={@request}
+    on.close={on.close()}
+  >
+    <p>
+      if @recorded is some(depot) { "The register has it in {words.depot(depot)}. " }
+      "Earlier days stay as they are, and any cleaning or workshop days run on."
+    </p>
+    <label>
+      "Today it stands in"
+      <select value={edit @chosen}>
+        <option value="">"Choose a depot"</option>
+        <DepotOptions except={@recorded}/>
+      </select>
+    </label>
   </FormDialog>
 }

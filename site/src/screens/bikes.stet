@@ -11,7 +11,7 @@ import ../parts/supply { RiderLink }
 import ../rules/bike { Bike, BikeNumber }
 import ../rules/trips { Trip }
 import ../words
-import ./bike_forms { AddBikes, SendToWorkshop }
+import ./bike_forms { AddBikes, CorrectPlace, SendToWorkshop }
 
 data Row { number: BikeNumber, kind: Text, frame: Text, today: Text, next: Text, ends_at: Text }
 pub Row is fields.Fields
@@ -45,6 +45,7 @@ fn next_ride(bike: Bike) -> Trip? {
 pub view Bikes() at "/bikes" in Layout {
   var is_adding = false
   var repairing: BikeNumber? = none
+  var correcting: BikeNumber? = none
 
   live first_depot = office.register.depots.keys().first()
   live columns = [
@@ -83,7 +84,7 @@ pub view Bikes() at "/bikes" in Layout {
         "today" => <div class="two-lines">{row.today}<ServiceNote bike={bike}/></div>
         "next" => <NextRide bike={bike}/>
         "ends_at" => <End bike={bike}/>
-        "actions" => <Actions number={row.number} bike={bike} on.repair={@repairing = row.number}/>
+        "actions" => <Actions number={row.number} bike={bike} on.repair={@repairing = row.number} on.correct={@correcting = row.number}/>
         else => "{@table.cell_text(row, field)}"
       }
     }
@@ -93,6 +94,9 @@ pub view Bikes() at "/bikes" in Layout {
   }
   if @repairing is some(number) {
     <SendToWorkshop number={number} on.close={@repairing = none}/>
+  }
+  if @correcting is some(number) {
+    <CorrectPlace number={number} on.close={@correcting = none}/>
   }
 }
 
@@ -123,7 +127,7 @@ view End(bike: Bike) {
   </div>
 }
 
-view Actions(number: BikeNumber, bike: Bike, on.repair) {
+view Actions(number: BikeNumber, bike: Bike, on.repair, on.correct) {
   live name = words.bike(number)
   live is_retired = bike.service.retires_on() is not none
   live is_held = bike.service.free_from(office.today) != office.today
@@ -139,6 +143,7 @@ view Actions(number: BikeNumber, bike: Bike, on.repair) {
     if not @is_retired {
       <MenuItem on.click={on.repair()}>"Send to the workshop…"</MenuItem>
     }
+    <MenuItem on.click={on.correct()}>"It's somewhere else…"</MenuItem>
     if not @has_been_out {
       <MenuItem on.click={commit.apply(:remove_bike(number), "Removed {@name}.")}>
         "Remove"

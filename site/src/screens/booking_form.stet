@@ -129,7 +129,9 @@ view Form(known: BookingId?, start: Entry) {
     }
     match @preview {
       some(:made(after)) => <Outlook id={@id} after={after.schedule}/>
-      some(:refused(refusal)) if @problem is none => <p class="alert warning">{words.refusal(refusal)}</p>
+      some(:refused(refusal)) if @problem is none => <p class="alert warning">
+        {words.refusal(refusal)}
+      </p>
       else => {}
     }
     if @booking is some(asked) and not asked.riders.is_empty() and not @has_left {

@@ -48,6 +48,21 @@
 
 .van { margin-inline: 1px; border-radius: 6px; background: var(--foreground); color: var(--background) }
 
+/* It straddles the start of its day, so that the day's own bar still shows. */
+.correction {
+  grid-column: calc(var(--start) + 2);
+  place-self: center start;
+  display: grid;
+  padding: 2px;
+  translate: -50%;
+  border-radius: 50%;
+  background: var(--primary);
+  color: var(--primary-foreground);
+  print-color-adjust: exact;
+}
+
+.correction :global(svg) { width: 1em; height: 1em }
+
 .ride {
   justify-content: start;
   padding-inline: 0.5em;

@@ -89,6 +89,7 @@ view Legend() {
     <span class="end"><Icon name={icons.droplets}/>"Cleaning"</span>
     <span><Icon name={icons.truck}/>"Van"</span>
     <span><Icon name={icons.wrench}/>"Workshop"</span>
+    <span><Icon name={icons.map_pin}/>"Corrected"</span>
     <span><Icon name={icons.lock}/>"Started"</span>
   </div>
 }
@@ -124,6 +125,18 @@ view Lane(number: BikeNumber, first: Day, last: Day) {
       >
         <Bar stretch={stretch}/>
       </div>
+    }
+    for correction in bike.corrections.filter(it => first <= it.day <= last) key correction.day {
+      tip = "Corrected by hand to {words.depot(correction.depot)}, {words.day(correction.day)}"
+      <span
+        class="correction"
+        style.--start={correction.day - first}
+        role="img"
+        aria-label={tip}
+        data-tip={tip}
+      >
+        <Icon name={icons.map_pin}/>
+      </span>
     }
   </div>
 }

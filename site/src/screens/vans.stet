@@ -89,6 +89,8 @@ view Cargo(load: Load) {
     <span class="muted">
       "for " <RiderLink seat={seat}/> ", {words.day(booking.journey.first)}"
     </span>
+  } else if load.correction is some(found) {
+    <span class="muted">"but it was in {words.depot(found.depot)} on {words.day(found.day)}"</span>
   } else {
     <span class="muted">"for a rider who no longer needs it"</span>
   }

@@ -1,0 +1,133 @@
+// The office puts the record right. These go through the whole page, and their days are in March.
+import test_tabs { BrowserTab, css, open_tab, role }
+import ../fixtures { column_texts, march, open_on }
+import ../rules/change { BikeCount, Change }
+import ../rules/examples { book, changed, company, delft, gouda }
+import ../rules/register { Register }
+import ../rules/trips { DepotId }
+
+with test_tabs
+
+// Each rider is a party of one, with the depots and the days that they ride from and to.
+fn booked(bikes: BikeCount, riders: [(Str, DepotId, DepotId, Int, Int)]) -> Register {
+  parties: List<Change> =
+    riders.map(((name, from, to, first, last)) => book([name], from, to, march(first), march(last)))
+  changed(company(bikes, march(1)), parties, march(1))
+}
+
+fn put(tab: BrowserTab, bike: Int, depot: Str) {
+  tab.click(role(:link, "Bikes"))
+  tab.click("Actions for #{bike}")
+  tab.click("It's somewhere else…")
+  tab.type(css("dialog select"), depot)
+  tab.click("Correct the record")
+}
+
+fn question(tab: BrowserTab) -> Text { tab.texts(css("dialog.confirm :is(h2, p)")).join(" ") }
+
+// What a party's screen shows for its rider: their bike, or that they have none.
+fn bike_of(tab: BrowserTab, party: Str) -> Text {
+  tab.click("Bookings")
+  tab.click("{party}'s party")
+  tab.texts(css(".rider :is(.plate, .badge)")).join(" ")
+}
+
+fn runs_to_come(tab: BrowserTab) -> List<Text> {
+  tab.click("Van")
+  tab.texts(css(".when strong, .road strong, .loads li"))
+}
+
+test "when the wrong bike was loaded, the page asks, and the rider gets the one that came" {
+  tab = open_on(5, booked(2, [("Ann", gouda, delft, 5, 8)]), "/bikes")
+  put(tab, 2, "Gouda")
+  expect question(tab) == "" and bike_of(tab, "Ann") == "#1"
+
+  put(tab, 1, "Delft")
+  expect question(tab)
+    == "Take back 1 bike from a tour that starts today? A bike has to be at the pick-up, and clean. Ann (Ann's party) gives up #1, and gets #2."
+  tab.click("Go ahead")
+  expect column_texts(tab, 4) == ["Ready in Delft", "On tour with Ann (Ann's party)"]
+  expect bike_of(tab, "Ann") == "#2" and tab.texts(css(".supply")) == ["In stock at the depot"]
+
+  tab.click("Van")
+  tab.click("Past")
+  expect tab.texts(css(".loads li")) == ["#1 City 53 cm but it was in Delft on Fri 5 Mar"]
+}
+
+fn handover(bob_leaves: Int) -> Register {
+  booked(1, [("Ann", delft, gouda, 2, 5), ("Bob", gouda, delft, bob_leaves, bob_leaves + 3)])
+}
+
+test "a bike that's found in another town is marked on the timeline, and fetched by the van" {
+  set_time_limit(120s)
+
+  tab = open_on(6, handover(9), "/bikes")
+  put(tab, 1, "Assen")
+  expect question(tab) == "" and column_texts(tab, 4) == ["Being cleaned in Assen"]
+  expect runs_to_come(tab)
+    == ["Mon 8 Mar", "Assen → Gouda", "#1 City 53 cm for Bob (Bob's party), Tue 9 Mar"]
+
+  tab.visit("/timeline")
+  expect fixtures.lane(tab, 1)[..4] == [
+    ("Ann (Ann's party), Delft → Gouda, Tue 2 Mar – Fri 5 Mar", 3),
+    ("Being cleaned in Assen", 1),
+    ("Ready in Assen", 1),
+    ("Van, Assen → Gouda, Mon 8 Mar", 1),
+  ]
+  mark = tab.bounding_box(role(:img, "Corrected by hand to Assen, Sat 6 Mar"))
+  expect (mark.x + mark.width / 2.0 - tab.bounding_box(css(".date", text: "Sa6")).x).abs() < 1.0
+
+  tab.click("Map")
+  expect tab.texts(css(".stock .muted")) == ["Empty", "Empty", "1 being cleaned"]
+  tab.click("Day before")
+  expect tab.texts(css(".agenda span")) == ["Ann's party drops off in Gouda"]
+  expect tab.texts(css(".whereabouts")) == ["1 bike on tour, 0 in the van and 0 at the depots"]
+}
+
+test "a bike that was found elsewhere isn't said to be left by the party before" {
+  register = booked(1, [("Ann", delft, gouda, 2, 5), ("Bob", delft, gouda, 9, 12)])
+  tab = open_on(6, register, "/bikes")
+  put(tab, 1, "Delft")
+  expect bike_of(tab, "Bob") == "#1" and tab.texts(css(".supply")) == ["In stock at the depot"]
+  expect bike_of(tab, "Ann") == "#1"
+  expect tab.texts(css(".after > span")) == ["Bob (Bob's party), Tue 9 Mar"]
+}
+
+test "a correction that costs today's rider and a later one their bike asks about each, once" {
+  register = booked(1, [("Ann", delft, gouda, 5, 5), ("Bob", gouda, delft, 7, 9)])
+  tab = open_on(5, register.after(:send_to_workshop(1, march(7)), march(5)), "/bikes")
+  put(tab, 1, "Assen")
+  expect question(tab).ends_with("Ann (Ann's party) gives up #1, and has no bike.")
+  tab.click("Go ahead")
+  expect question(tab)
+    == "Leave 1 rider without a bike? No other bike that fits can be spared for Bob (Bob's party)."
+  tab.click("Go back")
+  expect tab.is_disabled("Undo")
+}
+
+test "a correction isn't saved if another tab has changed the plan since its question" {
+  tab = open_on(5, booked(2, [("Ann", delft, gouda, 5, 8)]), "/bikes")
+  put(tab, 1, "Gouda")
+  expect question(tab).ends_with("gives up #1, and gets #2.")
+  put(open_tab("/bikes"), 2, "Assen")
+  tab.click("Go ahead")
+  expect tab.has_text(role(:alert), "Nothing was saved")
+  expect column_texts(tab, 4) == ["On tour with Ann (Ann's party)", "Ready in Assen"]
+}
+
+fn by_van() -> Register {
+  booked(1, [("Ann", delft, gouda, 2, 5), ("Bob", delft, gouda, 8, 11)])
+}
+
+test "a bike that's out or retired can't be put elsewhere, and the page says why" {
+  (day, message) = each(
+    (9, "Bike #1 is out with Bob (Bob's party), who left before today."),
+    (12, "Bike #1 is retired. Put it back in service first."),
+  )
+
+  tab = open_on(day, by_van().after(:retire(1), march(9)), "/bikes")
+  put(tab, 1, "Assen")
+  expect tab.texts(role(:alert)) == [message]
+  tab.click("Close")
+  expect bike_of(tab, "Bob") == "#1" and tab.is_disabled("Undo")
+}
