@@ -89,5 +89,6 @@ pub fn refusal(why: Refusal) -> Text {
     :retired(number) => "Bike {bike(number)} is retired. Put it back in service first."
     :out_with(number, seat) => "Bike {bike(number)} is out with {rider(seat)}, who left before today."
     :already_there => "That's what the register says already."
+    :run_not_recent => "Only a run of today or yesterday can be marked. Say where each bike is instead."
   }
 }

@@ -7,8 +7,8 @@ import ./trips { BookingId, Day, DepotId, Seat }
 
 pub type BikeCount = Int where 1 <= it <= 200, "Add from 1 to 200 bikes at a time."
 
-// To save with no id is to add. `correct_date` says that today is right, though the last change was
-// dated later.
+// To save with no id is to add. `correct_run` says that a van run didn't go. `correct_date` says that
+// today is right, though the last change was dated later.
 pub type Change =
   | save_depot(DepotId?, Depot)
   | remove_depot(DepotId)
@@ -23,9 +23,10 @@ pub type Change =
   | cancel(BookingId)
   | swap_bike(Seat, BikeNumber)
   | correct_place(BikeNumber, DepotId)
+  | correct_run(day: Day, from: DepotId, to: DepotId)
   | correct_date
 
-pub fn Change.is_correction(self) -> Bool { self is :correct_place(_, _) }
+pub fn Change.is_correction(self) -> Bool { self is :correct_place(_, _) | :correct_run(_, _, _) }
 
 pub type Refusal =
   | gone
@@ -47,3 +48,4 @@ pub type Refusal =
   | retired(BikeNumber)
   | out_with(BikeNumber, Seat)
   | already_there
+  | run_not_recent

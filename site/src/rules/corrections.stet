@@ -2,7 +2,7 @@
 import ./bike { BikeNumber }
 import ./change { Refusal }
 import ./schedule { Schedule }
-import ./trips { Day, DepotId }
+import ./trips { Day, DepotId, van_trip }
 
 // Records that a bike stands at another depot today.
 pub fn correct_place(edit schedule: Schedule, number: BikeNumber, depot: DepotId, today: Day) {
@@ -16,4 +16,18 @@ pub fn correct_place(edit schedule: Schedule, number: BikeNumber, depot: DepotId
   }
 
   if not schedule.correct_place(number, depot, today) { fail Refusal.bike_not_free }
+}
+
+pub fn is_recent(run_day: Day, today: Day) -> Bool { today - 1 <= run_day <= today }
+
+// Records that a van run didn't go, so that its bikes are at the depot that they were to leave.
+pub fn correct_run(edit schedule: Schedule, day: Day, from: DepotId, to: DepotId, today: Day) {
+  if not is_recent(day, today) { fail Refusal.run_not_recent }
+  loaded = schedule.bikes.keys()
+    .filter(number => schedule.bikes[number].trips.has(van_trip(from, to, day)))
+  if loaded.is_empty() { fail Refusal.gone }
+
+  misplaced = loaded.filter(number => schedule.bikes[number].depot_on(today) != from)
+  if misplaced.is_empty() { fail Refusal.already_there }
+  for number in misplaced { correct_place(edit schedule, number, from, today) }
 }

@@ -115,6 +115,45 @@ test "a correction that the clock dated too late goes when the date is put right
   expect found.after(:correct_date, 4).schedule == handover(9).schedule
 }
 
+// The van takes bikes 1 and 2 to Gouda on the 4th for Ann and Al, and bike 3 to Assen for Bob.
+fn two_runs() -> Register {
+  booked(3, [book(["Ann", "Al"], gouda, delft, 5, 8), book(["Bob"], assen, delft, 5, 8)])
+}
+
+fn depots_on(register: Register, day: Day) -> List<DepotId?> {
+  register.schedule.bikes.values().map(bike => bike.depot_on(day))
+}
+
+test "a run that didn't go is the same as putting each of its bikes back, and no others" {
+  today = each(4, 5)
+  stayed = two_runs().after(:correct_run(4, delft, gouda), today)
+  expect stayed == changed(two_runs(), [:correct_place(1, delft), :correct_place(2, delft)], today)
+  expect depots_on(stayed, 5) == [delft, delft, assen]
+  expect (bike_of(stayed, ann), bike_of(stayed, bob)) == (none, 3)
+  expect runs(stayed).has((4, delft, gouda)) == (today == 5)
+}
+
+test "a bike that has been put back already keeps its new rider when its run is marked" {
+  changes = [
+    :correct_place(1, delft),
+    book(["Cy"], delft, gouda, 5, 6),
+    :correct_run(4, delft, gouda),
+  ]
+
+  stayed = changed(two_runs(), changes, 5)
+  expect bike_of(stayed, cy) == 1 and depots_on(stayed, 5) == [delft, delft, assen]
+  expect stayed.after(:correct_run(4, delft, gouda), 5) fails :already_there
+}
+
+test "only a run of today or yesterday can be marked, and not if one of its bikes is retired" {
+  expect two_runs().after(:correct_run(4, delft, gouda), each(3, 6)) fails :run_not_recent
+  expect two_runs().after(:correct_run(4, gouda, delft), 5) fails :gone
+
+  retired = two_runs().after(:retire(2), 4)
+  expect retired.after(:correct_run(4, delft, gouda), 5) fails :retired(2)
+  expect diary(retired.after(:correct_run(4, delft, gouda), 4), 2, 3, 5) == ".--"
+}
+
 test "a corrected register reads back, unless its trips don't follow from its corrections" {
   found = handover(9).after(:correct_place(1, assen), 6)
   text = json.encode(found)

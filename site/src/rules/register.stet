@@ -192,6 +192,7 @@ fn Register.record(edit self, change: Change, today: Day) {
     :cancel(id) => @cancel(id, today)
     :swap_bike(seat, number) => @swap_bike(seat, number, today)
     :correct_place(number, depot) => @correct_place(number, depot, today)
+    :correct_run(day, from, to) => corrections.correct_run(edit @schedule, day, from, to, today)
     :correct_date => {}
   }
 }

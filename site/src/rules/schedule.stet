@@ -49,7 +49,7 @@ pub spec fn Schedule.keeps_started(self, before: Schedule, today: Day, change: C
     every at, trip in bike.trips {
       if trip.journey.first <= today
           and not started.is_taken_back(trip, bike.model, today, change)
-          and not started.may_be_struck_out(trip, number, today, change) {
+          and not started.may_be_struck_out(trip, number, bike, today, change) {
         @bikes.get(number) is some(now)
           and now.model == bike.model
           and at < now.trips.size

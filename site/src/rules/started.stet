@@ -1,10 +1,10 @@
 // What a change may do to a trip that has started. The claims are stated with these, and no code
 // calls them. A `change` of none is a step that nobody asked for by hand, such as planning.
-import ./bike { BikeNumber }
+import ./bike { Bike, BikeNumber }
 import ./booking { Booking }
 import ./change { Change }
 import ./sizing { Model }
-import ./trips { Day, DepotId, Trip }
+import ./trips { Day, DepotId, Trip, van_trip }
 
 // Whether the office is taking this very rider off their bike, which is a `model`.
 pub spec fn is_taken_back(trip: Trip, model: Model, today: Day, change: Change?) -> Bool {
@@ -21,9 +21,12 @@ pub spec fn is_taken_back(trip: Trip, model: Model, today: Day, change: Change?)
 }
 
 // Whether the office is making a correction that can cost the bike `number` this trip.
-pub spec fn may_be_struck_out(trip: Trip, number: BikeNumber, today: Day, change: Change?) -> Bool {
+pub spec fn may_be_struck_out(trip: Trip, number: BikeNumber, bike: Bike, today: Day, change: Change?) -> Bool {
   match change {
     some(:correct_place(named, _)) => named == number and trip.journey.first == today
+    some(:correct_run(day, from, to)) => {
+      bike.trips.has(van_trip(from, to, day)) and trip.journey.first == today
+    }
     else => false
   }
 }

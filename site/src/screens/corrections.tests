@@ -2,7 +2,7 @@
 import test_tabs { BrowserTab, css, open_tab, role }
 import ../fixtures { column_texts, march, open_on }
 import ../rules/change { BikeCount, Change }
-import ../rules/examples { book, changed, company, delft, gouda }
+import ../rules/examples { assen, book, changed, company, delft, gouda }
 import ../rules/register { Register }
 import ../rules/trips { DepotId }
 
@@ -35,6 +35,43 @@ fn bike_of(tab: BrowserTab, party: Str) -> Text {
 fn runs_to_come(tab: BrowserTab) -> List<Text> {
   tab.click("Van")
   tab.texts(css(".when strong, .road strong, .loads li"))
+}
+
+test "when yesterday's van didn't go, the page asks about today's rider, and Undo takes it back" {
+  register = booked(1, [("Ann", gouda, delft, 5, 8), ("Bob", delft, assen, 10, 12)])
+  tab = open_on(5, register, "/vans?past=true")
+  stored = tab.stored(:local, "register")
+  tab.click("Didn't go: Delft → Gouda")
+  expect question(tab).ends_with("Ann (Ann's party) gives up #1, and has no bike.")
+  tab.click("Go back")
+  expect tab.stored(:local, "register") == stored
+
+  tab.click("Didn't go: Delft → Gouda")
+  tab.click("Go ahead")
+  expect tab.texts(css(".loads li")) == ["#1 City 53 cm but it was in Delft on Fri 5 Mar"]
+  expect not tab.is_visible("Didn't go: Delft → Gouda")
+  expect bike_of(tab, "Ann") == "No bike" and bike_of(tab, "Bob") == "#1"
+  expect tab.texts(css(".supply")) == ["In stock at the depot"] and runs_to_come(tab).is_empty()
+  tab.click("Bikes")
+  expect column_texts(tab, 4) == ["Ready in Delft"]
+
+  tab.click("Undo")
+  expect tab.stored(:local, "register") == stored and tab.is_disabled("Undo")
+}
+
+test "a run can be marked on its own day and the next, and today's is then planned again" {
+  (day, can_be_marked) = each((3, false), (4, true), (5, true), (6, false))
+  parties = [("Ann", gouda, delft, 5, 8), ("Bob", gouda, delft, 7, 8)]
+  tab = open_on(day, booked(2, parties), "/vans?past={day > 4}")
+  expect tab.count(css(".runs > li")) == 1
+  expect tab.is_visible("Didn't go: Delft → Gouda") == can_be_marked
+  if day != 4 { return }
+
+  tab.click("Didn't go: Delft → Gouda")
+  expect question(tab).ends_with("can be spared for Ann (Ann's party).")
+  tab.click("Go ahead")
+  expect runs_to_come(tab)
+    == ["Sat 6 Mar", "Delft → Gouda", "#2 City 53 cm for Bob (Bob's party), Sun 7 Mar"]
 }
 
 test "when the wrong bike was loaded, the page asks, and the rider gets the one that came" {

@@ -10,6 +10,7 @@
 }
 
 .runs > .is-today { border-color: var(--primary); background: var(--selected) }
+.did-not-go { grid-column: 1 / -1; justify-self: start }
 .plate { margin-inline-end: 0.25em }
 
 @media (width < 70rem) {

@@ -1,9 +1,11 @@
 // The van's runs: which bikes to load, where, and who is waiting for them.
 import icons { Icon }
 import ../office
+import ../parts/commit
 import ../parts/labels { Route }
 import ../parts/layout { Layout }
 import ../parts/supply { RiderLink }
+import ../rules/corrections
 import ../rules/outlook { Load, VanRun }
 import ../words
 
@@ -79,7 +81,22 @@ view Run(run: VanRun) {
     <ul class="loads">
       for load in run.loads key load.bike { <li><Cargo load={load}/></li> }
     </ul>
+    if corrections.is_recent(run.day, office.today) { <DidNotGo run={run}/> }
   </li>
+}
+
+view DidNotGo(run: VanRun) {
+  live is_marked = run.loads.all(load => load.correction?.depot == run.from)
+  live news = "The bikes of that run are in {words.depot(run.from)}."
+
+  if @is_marked { return }
+  <button
+    class="small screen-only did-not-go"
+    aria-label="Didn't go: {words.route(run.from, run.to)}"
+    on.click={commit.apply(:correct_run(run.day, run.from, run.to), @news)}
+  >
+    "Didn't go"
+  </button>
 }
 
 view Cargo(load: Load) {
