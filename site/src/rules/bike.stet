@@ -130,6 +130,20 @@ pub fn Bike.correct_place(edit self, depot: DepotId, today: Day) -> Bool {
   true
 }
 
+// Gives the trip at this position another return. Its holds make way for it, and each of its later
+// trips is kept if it can still be made.
+pub fn Bike.correct_return(edit self, at: Size, journey: Journey) {
+  require @trips.get(at) is some(was)
+    and (journey.from, journey.first) == (was.journey.from, was.journey.first)
+
+  ride = Trip { journey, seat: @trips[at].seat }
+  later: List<Trip> = copy @trips[at + 1..]
+  @keep_trips(at)
+  if not @add_trip(ride) { panic("it left just as it had") }
+  if not @set_service(@service.after_ride(journey)) { panic("no hold begins sooner than it did") }
+  for trip in later { _ = @add_trip(trip) }
+}
+
 // The latest correction between the trip at this position and the next one.
 pub fn Bike.correction_after(self, at: Size) -> Correction? {
   @corrections.last_where(it => {

@@ -7,8 +7,8 @@ import ./trips { BookingId, Day, DepotId, Seat }
 
 pub type BikeCount = Int where 1 <= it <= 200, "Add from 1 to 200 bikes at a time."
 
-// To save with no id is to add. `correct_run` says that a van run didn't go. `correct_date` says that
-// today is right, though the last change was dated later.
+// To save with no id is to add. `correct_run` says that a van run didn't go. `correct_date` says
+// that today is right, though the last change was dated later.
 pub type Change =
   | save_depot(DepotId?, Depot)
   | remove_depot(DepotId)
@@ -24,9 +24,12 @@ pub type Change =
   | swap_bike(Seat, BikeNumber)
   | correct_place(BikeNumber, DepotId)
   | correct_run(day: Day, from: DepotId, to: DepotId)
+  | correct_return(BookingId, last: Day, to: DepotId)
   | correct_date
 
-pub fn Change.is_correction(self) -> Bool { self is :correct_place(_, _) | :correct_run(_, _, _) }
+pub fn Change.is_correction(self) -> Bool {
+  self is :correct_place(_, _) | :correct_run(_, _, _) | :correct_return(_, _, _)
+}
 
 pub type Refusal =
   | gone
@@ -49,3 +52,8 @@ pub type Refusal =
   | out_with(BikeNumber, Seat)
   | already_there
   | run_not_recent
+  | not_over
+  | not_later
+  | too_long
+  | left_since(BikeNumber, Seat)
+  | corrected_since(BikeNumber, Day)

@@ -2,7 +2,7 @@
 import ./bike { BikeNumber }
 import ./change { Refusal }
 import ./schedule { Schedule }
-import ./trips { Day, DepotId, van_trip }
+import ./trips { BookingId, Day, DepotId, Journey, van_trip }
 
 // Records that a bike stands at another depot today.
 pub fn correct_place(edit schedule: Schedule, number: BikeNumber, depot: DepotId, today: Day) {
@@ -30,4 +30,22 @@ pub fn correct_run(edit schedule: Schedule, day: Day, from: DepotId, to: DepotId
   misplaced = loaded.filter(number => schedule.bikes[number].depot_on(today) != from)
   if misplaced.is_empty() { fail Refusal.already_there }
   for number in misplaced { correct_place(edit schedule, number, from, today) }
+}
+
+// Records that a party whose tour is over came back later, or to another depot.
+pub fn correct_return(edit schedule: Schedule, id: BookingId, journey: Journey, today: Day) {
+  for number, bike in schedule.bikes {
+    at = bike.trips.find_where(trip => trip.seat?.booking == id) else continue
+    for trip in bike.trips[at + 1..] {
+      if trip.seat is some(seat) and trip.journey.first < today {
+        fail Refusal.left_since(number, seat)
+      }
+    }
+
+    if bike.corrections.first_where(it => it.day > journey.first) is some(correction) {
+      fail Refusal.corrected_since(number, correction.day)
+    }
+  }
+
+  schedule.correct_return(id, journey)
 }

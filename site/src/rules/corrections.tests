@@ -154,6 +154,99 @@ test "only a run of today or yesterday can be marked, and not if one of its bike
   expect diary(retired.after(:correct_run(4, delft, gouda), 4), 2, 3, 5) == ".--"
 }
 
+fn late(register: Register, last: Day, to: DepotId, today: Day) -> Register {
+  register.after(:correct_return(first_party, last, to), today)
+}
+
+test "a party that's still on the road keeps its bike, and the next has it only if it's clean" {
+  (last, expected, bobs) = each((6, "RRRRRCRRRR", some(1)), (7, "RRRRRRC...", none))
+  register = late(handover(8), last, gouda, 6)
+  expect diary(register, 1, 2, 11) == expected
+  expect (bike_of(register, ann), bike_of(register, bob)) == (1, bobs)
+}
+
+test "a late return strikes out just the trips that couldn't have been made" {
+  // Each is made on the 8th, when Bob is to leave.
+  (last, to, expected) = each(
+    (7, gouda, "RRRRRRC."),
+    (6, gouda, "RRRRRC.."),
+    (5, assen, "RRRRC..."),
+    (6, delft, "RRRRRCRR"),
+    (9, delft, "RRRRRRRR"),
+  )
+
+  register = late(by_van(), last, to, 8)
+  expect diary(register, 1, 2, 9) == expected and runs(register).is_empty()
+  expect register.schedule.bikes[1].trips[0].journey.to == to
+}
+
+test "a van trip stays if the bike was back in time for it, though it's today's or over" {
+  register = booked(1, [book(["Ann"], delft, gouda, 2, 5), book(["Bob"], delft, gouda, 10, 11)])
+  corrected = late(register, 7, gouda, each(9, 10))
+  expect diary(corrected, 1, 2, 11) == "RRRRRRCVRR" and bike_of(corrected, bob) == 1
+}
+
+test "a rider who leaves today gets another bike when the late party still has theirs" {
+  register = late(handover(8).after(:add_bikes(2, 1, examples.city_53, gouda), 7), 8, gouda, 8)
+  expect (bike_of(register, ann), bike_of(register, bob)) == (1, 2)
+}
+
+test "a late party's bikes need the time that the drop-off takes now" {
+  (last, to, expected) = each((6, gouda, "RRRRRCCC."), (5, assen, "RRRRC...."))
+  register = booked(2, [book(["Ann", "Al"], delft, gouda, 2, 5)])
+  slow = register.after(:save_depot(gouda, Depot { ..register.depots[gouda], cleaning_days: 3 }), 9)
+  expect diary(late(slow, last, to, 12), each(1, 2), 2, 10) == expected
+}
+
+test "a stay or a retirement that would overlap the ride moves with the hand-in" {
+  // Ann's ride ended on the 5th. On the 12th it's said to have ended on the 7th, or to run to the
+  // 13th.
+  (orders, until_7th, until_13th): (List<(Change, Day)>, Str, Str) = each(
+    ([(:send_to_workshop(1, 9), 3)], "RRWWW......", "RRRRRRRRWWW"),
+    ([(:send_to_workshop(1, 9), 7)], "RRWW.......", "RRRRRRRRWW."),
+    ([(:send_to_workshop(1, 11), 9)], "RRCWW......", "RRRRRRRRWW."),
+    ([(:send_to_workshop(1, 7), 6), (:send_to_workshop(1, 12), 10)], "RRW.WW.....", "RRRRRRRRWW."),
+    ([(:retire(1), 6)], "RR---------", "RRRRRRRR---"),
+    ([(:retire(1), 6), (:return_to_service(1), 10)], "RR--.......", "RRRRRRRRC.."),
+    ([(:send_to_workshop(1, 9), 6), (:retire(1), 9)], "RRW--------", "RRRRRRRR---"),
+  )
+
+  var register = booked(1, [book(["Ann"], delft, gouda, 2, 5)])
+  for (order, day) in orders { register = register.after(order, day) }
+  expect diary(late(register, 7, gouda, 12), 1, 6, 16) == until_7th
+  expect diary(late(register, 13, gouda, 12), 1, 6, 16) == until_13th
+}
+
+test "a van trip is struck out if the bike was then still in the workshop" {
+  register = booked(1, [book(["Ann"], delft, gouda, 2, 5), book(["Bob"], delft, gouda, 10, 11)])
+  repaired = register.after(:send_to_workshop(1, 9), 6)
+  expect diary(repaired, 1, 5, 11) == "RWWWVRR"
+  expect diary(late(repaired, 6, gouda, 10), 1, 5, 11) == "RRWWW.."
+}
+
+test "a return can't be corrected once one of its bikes has left again or has been corrected" {
+  expect late(by_van(), 7, gouda, each(9, 20)) fails Refusal.left_since(1, bob)
+  found = handover(9).after(:correct_place(1, assen), 6)
+  expect late(found, 6, gouda, each(6, 8)) fails :corrected_since(1, 6)
+
+  pair = booked(2, [book(["Ann", "Al"], delft, gouda, 2, 5)])
+  expect late(pair.after(:correct_place(2, assen), 9), 6, gouda, 9) fails :corrected_since(2, 9)
+
+  // A correction on the morning that they left is before their ride.
+  parties = [:correct_place(1, gouda), book(["Ann"], gouda, delft, 1, 5)]
+  expect late(booked(1, parties), 6, delft, 9) succeeds
+}
+
+test "only the return of a tour that's over can be corrected, and never to an earlier day" {
+  expect late(by_van(), 7, gouda, 5) fails :not_over
+  expect late(by_van(), 4, assen, 6) fails :not_later
+  expect late(by_van(), 5, gouda, 6) fails :already_there
+  expect late(by_van(), 91, gouda, 6) succeeds
+  expect late(by_van(), 92, gouda, 6) fails :too_long
+  expect late(by_van(), 6, DepotId(99), 6) fails :gone
+  expect late(company(1, 1), 6, gouda, 6) fails :gone
+}
+
 test "a corrected register reads back, unless its trips don't follow from its corrections" {
   found = handover(9).after(:correct_place(1, assen), 6)
   text = json.encode(found)

@@ -2,7 +2,7 @@
 import json { Json }
 import unicode
 import ./bike { BikeNumber }
-import ./booking { Booking, Tour, TourId }
+import ./booking { Booking, Tour, TourDays, TourId }
 import ./change { BikeCount, Change, Refusal }
 import ./corrections
 import ./depot { Depot }
@@ -80,7 +80,15 @@ spec fn Register.has_recorded(self, change: Change, before: Register) -> Bool {
       else => before.schedule.bookings.get(id)
     }
 
-    is_alike(@schedule.bookings.get(id), expected)
+    if change is :correct_return(late, last, to) and id == late {
+      @schedule.bookings.get(id) is some(now)
+        and expected is some(was)
+        and (now.journey.last, now.journey.to) == (last, to)
+        and (now.journey.first, now.journey.from) == (was.journey.first, was.journey.from)
+        and identical(Booking { ..now, journey: was.journey }, was)
+    } else {
+      is_alike(@schedule.bookings.get(id), expected)
+    }
   }
 }
 
@@ -193,6 +201,7 @@ fn Register.record(edit self, change: Change, today: Day) {
     :swap_bike(seat, number) => @swap_bike(seat, number, today)
     :correct_place(number, depot) => @correct_place(number, depot, today)
     :correct_run(day, from, to) => corrections.correct_run(edit @schedule, day, from, to, today)
+    :correct_return(id, last, to) => @correct_return(id, last, to, today)
     :correct_date => {}
   }
 }
@@ -340,6 +349,18 @@ fn Register.swap_bike(edit self, seat: Seat, number: BikeNumber, today: Day) {
 fn Register.correct_place(edit self, number: BikeNumber, depot: DepotId, today: Day) {
   if not @depots.has(depot) { fail Refusal.gone }
   corrections.correct_place(edit @schedule, number, depot, today)
+}
+
+fn Register.correct_return(edit self, id: BookingId, last: Day, to: DepotId, today: Day) {
+  depot = @depots.get(to) else fail Refusal.gone
+  was = @schedule.bookings.get(id)?.journey else fail Refusal.gone
+  if was.last >= today { fail Refusal.not_over }
+  if last < was.last { fail Refusal.not_later }
+  if (last, to) == (was.last, was.to) { fail Refusal.already_there }
+  if TourDays.of(last - was.first + 1) is none { fail Refusal.too_long }
+
+  journey = Journey { ..was, to, last, cleaning_days: depot.cleaning_days }
+  corrections.correct_return(edit @schedule, id, journey, today)
 }
 
 // Whether it has everything that it names. One that's read from a file may not.

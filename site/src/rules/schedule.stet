@@ -6,7 +6,7 @@ import ./change { Change }
 import ./service { Hold }
 import ./sizing { Model }
 import ./started
-import ./trips { BookingId, Day, DepotId, Seat, Trip }
+import ./trips { BookingId, Day, DepotId, Journey, Seat, Trip }
 
 pub type Schedule {
   pub readonly bikes: Map<BikeNumber, Bike>,
@@ -60,11 +60,12 @@ pub spec fn Schedule.keeps_started(self, before: Schedule, today: Day, change: C
 }
 
 // Whether each bike was in the workshop, and was retired, on just the same past days as in
-// `before`, unless `change` removes it from the register.
+// `before`, unless `change` removes it from the register. A late party's bike keeps all such days
+// but those that are now part of the ride.
 pub spec fn Schedule.keeps_service(self, before: Schedule, today: Day, change: Change?) -> Bool {
   every number, bike in before.bikes {
     change == :remove_bike(number)
-      or (@bikes.get(number) is some(now) and now.service.has_past_of(bike.service, today))
+      or (@bikes.get(number) is some(now) and started.keeps_holds(now, bike, today, change))
   }
 }
 
@@ -108,6 +109,20 @@ pub fn Schedule.set_service(edit self, number: BikeNumber, hold: Hold?, today: D
 pub fn Schedule.correct_place(edit self, number: BikeNumber, depot: DepotId, today: Day) -> Bool {
   edit bike = @bikes.get(number) else return false
   bike.correct_place(depot, today)
+}
+
+// Gives a booking another return. Its riders keep their bikes, and the later trips of those bikes
+// are struck out where they could then not be made.
+pub fn Schedule.correct_return(edit self, id: BookingId, journey: Journey) {
+  require @bookings.get(id) is some(was)
+    and (journey.from, journey.first) == (was.journey.from, was.journey.first)
+
+  for _, edit bike in @bikes {
+    at = bike.trips.find_where(trip => trip.seat?.booking == id) else continue
+    bike.correct_return(at, journey)
+  }
+
+  @bookings[id].journey = journey
 }
 
 // Drops every trip that hasn't started, so that they can be planned afresh. A bike that's due out

@@ -47,6 +47,23 @@ pub spec fn Service.has_past_of(self, before: Service, today: Day) -> Bool {
   }
 }
 
+// Whether it has each of the past days that `before` has, but for those from `first` to `last`.
+pub spec fn Service.keeps_all_but(
+  self,
+  before: Service,
+  first: Day,
+  last: Day,
+  today: Day,
+) -> Bool {
+  every reason: Reason {
+    every day: Int {
+      if day < today and not (first <= day <= last) and before.is_held(reason, day) {
+        @is_held(reason, day)
+      }
+    }
+  }
+}
+
 // The day on which it leaves the fleet for good, if it's to.
 pub fn Service.retires_on(self) -> Day? { @holds.first_where(hold => hold.back_on is none)?.since }
 
@@ -77,6 +94,20 @@ pub fn Service.handed_in_on(self, since: Day, today: Day) -> Service {
   Service {
     holds: @holds.map(hold => if hold.since > today { hold.moved_to(since) } else { hold }),
   }
+}
+
+// The holds that would begin during this ride start on the day after it. A retirement that had been
+// ended by then is dropped.
+pub fn Service.after_ride(self, ride: Journey) -> Service {
+  holds = @holds
+    .map(hold => if ride.first < hold.since <= ride.last {
+      hold.moved_to(ride.last + 1)
+    } else {
+      hold
+    })
+    .filter(hold => hold.covers(hold.since))
+
+  Service { holds }
 }
 
 // Earlier versions of the page saved only a bike's latest hold, as one of the first three cases.

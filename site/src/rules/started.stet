@@ -21,11 +21,22 @@ pub spec fn is_taken_back(trip: Trip, model: Model, today: Day, change: Change?)
 }
 
 // Whether the office is making a correction that can cost the bike `number` this trip.
-pub spec fn may_be_struck_out(trip: Trip, number: BikeNumber, bike: Bike, today: Day, change: Change?) -> Bool {
+pub spec fn may_be_struck_out(
+  trip: Trip,
+  number: BikeNumber,
+  bike: Bike,
+  today: Day,
+  change: Change?,
+) -> Bool {
   match change {
     some(:correct_place(named, _)) => named == number and trip.journey.first == today
     some(:correct_run(day, from, to)) => {
       bike.trips.has(van_trip(from, to, day)) and trip.journey.first == today
+    }
+    some(:correct_return(id, _, _)) => {
+      (trip.seat is none or trip.journey.first == today) and any ride in bike.trips {
+        ride.seat?.booking == id and ride.journey.last < trip.journey.first
+      }
     }
     else => false
   }
@@ -41,8 +52,16 @@ pub spec fn still_suits(edited: Booking, trip: Trip, model: Model) -> Bool {
 }
 
 // Whether `now` is the trip that `was` has to become. Only a ride that isn't over can differ at
-// all: in its cleaning time, and in its return if the office is changing that booking's.
+// all: in its cleaning time, and in its return if the office is changing that booking's. One that's
+// over can have its return corrected, but never to an earlier day.
 pub spec fn is_kept(now: Trip, was: Trip, today: Day, change: Change?) -> Bool {
+  if change is some(:correct_return(id, last, to)) and was.seat?.booking == id {
+    return now.seat == was.seat
+      and (now.journey.from, now.journey.first) == (was.journey.from, was.journey.first)
+      and (now.journey.to, now.journey.last) == (to, last)
+      and last >= was.journey.last
+  }
+
   if was.seat is none or was.journey.last < today { return now == was }
 
   now.seat == was.seat
@@ -57,5 +76,15 @@ spec fn return_of(ride: Trip, change: Change?) -> (DepotId, Day) {
     (edited.journey.to, edited.journey.last)
   } else {
     (ride.journey.to, ride.journey.last)
+  }
+}
+
+// Whether a bike is still out of service on the past days on which it was.
+pub spec fn keeps_holds(now: Bike, was: Bike, today: Day, change: Change?) -> Bool {
+  if change is some(:correct_return(id, last, _))
+      and was.trips.first_where(trip => trip.seat?.booking == id) is some(ride) {
+    now.service.keeps_all_but(was.service, ride.journey.first, last, today)
+  } else {
+    now.service.has_past_of(was.service, today)
   }
 }
