@@ -9,6 +9,7 @@ import ../rules/outlook { Ride }
 import ../rules/trips { BookingId, Journey, Seat }
 import ../words
 import ./cancel { CancelDialog }
+import ./late_return { LateReturn }
 import ./swap { SwapMenu }
 
 pub view BookingScreen(id: Int) at "/bookings/{id}" in Layout {
@@ -29,6 +30,7 @@ pub view NoSuchBooking() {
 
 view Details(id: BookingId, booking: Booking) {
   var is_canceling = false
+  var is_correcting = false
   live journey = booking.journey
   live stage = labels.stage_of(@journey)
 
@@ -45,6 +47,10 @@ view Details(id: BookingId, booking: Booking) {
     <div class="row">
       if @stage is not :finished {
         <a class="button" href="/bookings/{Int(id)}/edit"><Icon name={icons.pencil}/>"Edit"</a>
+      } else {
+        <button on.click={@is_correcting = true}>
+          <Icon name={icons.pencil}/>"Correct the return…"
+        </button>
       }
       if @journey.first >= office.today {
         <button on.click={@is_canceling = true}>
@@ -55,6 +61,9 @@ view Details(id: BookingId, booking: Booking) {
   </header>
   if @is_canceling {
     <CancelDialog id={id} booking={booking} on.close={@is_canceling = false}/>
+  }
+  if @is_correcting {
+    <LateReturn id={id} booking={booking} on.close={@is_correcting = false}/>
   }
   <dl class="stats">
     <div>

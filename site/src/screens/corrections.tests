@@ -168,3 +168,74 @@ test "a bike that's out or retired can't be put elsewhere, and the page says why
   tab.click("Close")
   expect bike_of(tab, "Bob") == "#1" and tab.is_disabled("Undo")
 }
+
+fn correct_return(tab: BrowserTab, last: Int, depot: Str = "Gouda") {
+  tab.click("Bookings")
+  tab.click("Ann's party")
+  tab.click("Correct the return…")
+  tab.type("Last day", "2027-03-{last.zero_pad(2)}")
+  tab.type(css("dialog select"), depot)
+  tab.click("Correct the record")
+}
+
+test "a party that's still on the road keeps its bike, and the page asks about the next rider" {
+  tab = open_on(6, handover(8), "/bookings")
+  correct_return(tab, 7)
+  expect question(tab)
+    == "Leave 1 rider without a bike? No other bike that fits can be spared for Bob (Bob's party)."
+  tab.click("Go ahead")
+  expect tab.is_visible("On the road") and tab.count(css("dialog")) == 0
+  expect bike_of(tab, "Ann") == "#1" and bike_of(tab, "Bob") == "No bike"
+
+  tab.click("Timeline")
+  expect fixtures.lane(tab, 1)[..2] == [
+    ("Ann (Ann's party), Delft → Gouda, Tue 2 Mar – Sun 7 Mar", 5),
+    ("Being cleaned in Gouda", 1),
+  ]
+}
+
+test "nothing is asked about a late party that costs nobody a bike" {
+  (last, depot, supply) = each(
+    (6, "Gouda", "Left by Ann's party, Sat 6 Mar"),
+    (5, "Assen", "By van from Assen, Sun 7 Mar"),
+  )
+
+  tab = open_on(6, handover(8), "/bookings")
+  correct_return(tab, last, depot: depot)
+  expect question(tab) == "" and bike_of(tab, "Bob") == "#1"
+  expect tab.texts(css(".supply")) == [supply]
+}
+
+test "a late party strikes out the van's run, and the page asks about the rider who leaves today" {
+  tab = open_on(8, by_van(), "/vans?past=true")
+  stored = tab.stored(:local, "register")
+  expect tab.texts(css(".when strong")) == ["Sun 7 Mar"]
+  correct_return(tab, 7)
+  expect question(tab).ends_with("Bob (Bob's party) gives up #1, and has no bike.")
+  tab.click("Go ahead")
+  expect bike_of(tab, "Bob") == "No bike"
+  tab.click("Bikes")
+  expect column_texts(tab, 4) == ["Being cleaned in Gouda"]
+  tab.click("Van")
+  tab.click("Past")
+  expect tab.is_visible("The van hasn't been out yet.")
+
+  tab.click("Undo")
+  expect tab.stored(:local, "register") == stored and tab.is_disabled("Undo")
+}
+
+test "a return that's too late to correct is refused, with the bike and the reason" {
+  (register, message) = each(
+    (by_van(), "Bike #1 has since left with Bob (Bob's party), so this return has to stay."),
+    (
+      handover(9).after(:correct_place(1, assen), march(6)),
+      "Bike #1 has since had its place corrected, on Sat 6 Mar, so this return has to stay.",
+    ),
+  )
+
+  tab = open_on(9, register, "/bookings")
+  correct_return(tab, 7)
+  expect tab.texts(role(:alert)) == [message]
+  tab.click("Close")
+  expect bike_of(tab, "Bob") == "#1" and tab.is_disabled("Undo")
+}
