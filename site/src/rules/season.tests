@@ -2,6 +2,7 @@
 // helpers.
 import json
 import random { Rng }
+import ./bike { Bike, BikeNumber }
 import ./booking { Booking, Rider }
 import ./change { Change }
 import ./depot { Depot }
@@ -10,7 +11,7 @@ import ./outlook
 import ./register { Register }
 import ./schedule { Schedule }
 import ./sizing { Model }
-import ./trips { BookingId, CleaningDays, Day, DepotId, RiderId, Seat }
+import ./trips { BookingId, CleaningDays, Day, DepotId, Journey, RiderId, Seat, Trip }
 
 type Town = Int where 1 <= it <= 3
 type Few = Int where 0 <= it <= 5
@@ -35,6 +36,9 @@ type Step =
   | remove(Number)
   | buy(Number, Town)
   | clean_for(Town, CleaningDays)
+  | find(Number, Town)
+  | miss_run(Few)
+  | come_late(Few, Town, Few)
 
 fn booking_for(plans: Plans, today: Day) -> Booking {
   first = today + plans.wait
@@ -87,17 +91,38 @@ fn change_for(step: Step, register: Register, today: Day) -> Change? {
     :clean_for(town, cleaning_days) => {
       :save_depot(DepotId(town), Depot { ..register.depots[DepotId(town)], cleaning_days })
     }
+    :find(number, town) => :correct_place(number, DepotId(town))
+    :miss_run(n) => {
+      runs = outlook.van_runs(register.schedule).filter(run => today - 1 <= run.day <= today)
+      run = try runs.get(n % max(1, runs.size))
+      :correct_run(run.day, run.from, run.to)
+    }
+    :come_late(n, town, days) => {
+      over = register.schedule.bookings.filter((_, it) => it.journey.last < today).keys()
+      id = try over.get(n % max(1, over.size))
+      :correct_return(id, register.schedule.bookings[id].journey.last + days, DepotId(town))
+    }
   }
 }
 
 // Follows each bike through the calendar, a day at a time.
 fn expect_every_bike_turns_up(register: Register, today: Day) {
   for _, bike in register.schedule.bikes {
-    var depot = bike.home, busy_until = -1
+    var depot = bike.home, away_until = -1, busy_until = -1
     for day in 0..today + 20 {
+      for correction in bike.corrections.filter(it => it.day == day) {
+        expect day > away_until
+        depot = correction.depot
+      }
+
+      if bike.place_on(day) is :ready(shown) | :cleaning(shown) | :workshop(shown) {
+        expect shown == depot and day > away_until
+      }
+
       for trip in bike.trips.filter(it => it.journey.first == day) {
         expect trip.journey.from == depot and day > busy_until
         (depot, busy_until) = (trip.journey.to, trip.journey.last + trip.journey.cleaning_days)
+        away_until = trip.journey.last
 
         seat = trip.seat else continue
         height = register.schedule.bookings[seat.booking].riders[seat.rider].height
@@ -128,7 +153,8 @@ fn expect_no_idle_bike_would_do(schedule: Schedule, today: Day) {
         back_on = bike.service.holds.filter_map(hold => hold.back_on).max() else 0
         latest = bike.trips.last()?.journey
         free_on = max(back_on, latest.map(it => it.last + it.cleaning_days + 1) else 0)
-        is_there = (latest?.to else bike.home) == journey.from
+        found = bike.corrections.last_where(it => it.day > (latest?.last else -1))
+        is_there = (found?.depot else latest?.to else bike.home) == journey.from
         expect journey.first < if is_there { free_on } else { max(free_on, today + 1) + 1 }
       }
     }
@@ -192,13 +218,125 @@ fn expect_no_queue_jumping(before: Register, after: Register, change: Change, to
   expect others.count(seat => if_moved.has(seat)) >= others.count(seat => if_canceled.has(seat))
 }
 
-// A past day on which a bike was in the workshop or retired stays so.
-fn expect_held_days_are_remembered(before: Schedule, after: Schedule, today: Day) {
+// A past day on which a bike was in the workshop or retired stays so, unless a late party had it.
+fn expect_held_days_are_remembered(before: Schedule, after: Schedule, change: Change, today: Day) {
   for number, bike in before.bikes {
     now = after.bikes.get(number) else continue
     for day in 0..today {
-      place = bike.place_on(day)
-      if place is :workshop(_) | :not_in_fleet { expect now.place_on(day) == place }
+      (was, place) = (bike.place_on(day), now.place_on(day))
+      if was is not :workshop(_) and was is not :not_in_fleet { continue }
+      if change is :correct_return(id, _, _) and rides_with(bike, id) {
+        is_ridden = place is :away(trip) and trip.seat?.booking == id
+        expect is_ridden or place == was or (was, place) is (:workshop(_), :workshop(_))
+      } else {
+        expect place == was
+      }
+    }
+  }
+}
+
+fn rides_with(bike: Bike, id: BookingId) -> Bool {
+  bike.trips.any(trip => trip.seat?.booking == id)
+}
+
+// Where the office is saying that this bike stands today, if it's saying so.
+fn put_at(number: BikeNumber, bike: Bike, change: Change) -> DepotId? {
+  match change {
+    :correct_place(named, depot) if named == number => depot
+    :correct_run(day, from, to) if bike.trips.has(trips.van_trip(from, to, day)) => from
+    else => none
+  }
+}
+
+// The trips that have started which a correction leaves the bike, by the ticket's words. `now` is
+// only asked when it's out of service.
+fn trips_left(
+  number: BikeNumber,
+  bike: Bike,
+  now: Bike,
+  next: Register,
+  change: Change,
+  today: Day,
+) -> List<Trip> {
+  var left = List<Trip>(), is_after_late_ride = false
+  for trip in bike.trips.filter(it => it.journey.first <= today) {
+    Journey { from, first, .. } = trip.journey
+    if change is :correct_return(id, last, to) and trip.seat?.booking == id {
+      cleaning_days = next.depots[to].cleaning_days
+      left.push(Trip { ..trip, journey: Journey { from, to, first, last, cleaning_days } })
+      is_after_late_ride = true
+    } else if is_after_late_ride {
+      latest = left[left.size - 1].journey
+      is_clean = first > latest.last + latest.cleaning_days
+      if from == latest.to and is_clean and now.service.allows(first) { left.push(trip) }
+    } else if first == today and put_at(number, bike, change) is some(depot) {
+      if trip.seat is not none and from == depot { left.push(trip) }
+    } else {
+      left.push(trip)
+    }
+  }
+
+  left
+}
+
+fn expect_correction_does_just_that(before: Register, next: Register, change: Change, today: Day) {
+  for number, bike in before.schedule.bikes {
+    now = next.schedule.bikes[number]
+    left = trips_left(number, bike, now, next, change, today)
+
+    // The new plan may add a rider who leaves today.
+    started = now.trips.filter(it => it.journey.first <= today)
+    expect started[..left.size] == left
+    expect started[left.size..].all(it => it.seat is not none and it.journey.first == today)
+
+    // A bike that was to retire after today's trip does so at once.
+    if put_at(number, bike, change) is some(depot) {
+      if bike.service.retires_on() is none {
+        expect now.depot_on(today) == depot
+      } else {
+        expect now.ends_at() == depot and now.service.retires_on() == today
+      }
+    }
+
+    for trip in bike.trips {
+      seat = trip.seat else continue
+      if trip.journey.first < today { expect now.carries(seat) }
+
+      // One who gives up their bike today goes without only if no other stands ready for them, or
+      // has gone to another who gave up theirs.
+      if trip.journey.first != today or served(next.schedule).has(seat) { continue }
+      for _, other in next.schedule.bikes.filter((_, it) => it.model == bike.model) {
+        place = other.place_on(today)
+        expect place != :ready(trip.journey.from)
+        if place is :away(ride)
+            and ride.seat is some(rider)
+            and ride.journey.first == today
+            and ride.journey.from == trip.journey.from {
+          expect served(before.schedule).has(rider)
+        }
+      }
+    }
+  }
+}
+
+// Only a correction rewrites a trip that's over or in today's van, and only a late return rewrites
+// an earlier day. No change plans a van for a day that has begun.
+fn expect_the_past_stays(before: Schedule, after: Schedule, change: Change, today: Day) {
+  for number, bike in after.bikes {
+    earlier = before.bikes.get(number)?.trips else []
+    if not change.is_correction() {
+      expect bike.trips.filter(it => is_settled(it, today))
+        == earlier.filter(it => is_settled(it, today))
+    }
+
+    was = before.bikes.get(number) else continue
+    if change is :correct_return(id, _, _) and rides_with(was, id) { continue }
+    expect bike.corrections.filter(it => it.day < today)
+      == was.corrections.filter(it => it.day < today)
+    if change.is_correction() {
+      expect every day in 0..today { bike.place_on(day) == was.place_on(day) }
+    } else {
+      expect bike.corrections == was.corrections
     }
   }
 }
@@ -216,7 +354,7 @@ fn play(steps: [Step]) {
     expect_no_idle_bike_would_do(next.schedule, today)
     expect_every_van_is_needed(next.schedule, today)
     expect_held_bikes_stay_in(next.schedule, today)
-    expect_held_days_are_remembered(register.schedule, next.schedule, today)
+    expect_held_days_are_remembered(register.schedule, next.schedule, change, today)
     expect_spares_can_be_taken(next, today)
     expect_no_late_bikes(register, next, change, today)
     expect_no_queue_jumping(register, next, change, today)
@@ -224,11 +362,9 @@ fn play(steps: [Step]) {
       expect served(register.schedule).all(seat => served(next.schedule).has(seat))
     }
 
-    // No change rewrites a trip that's over, or plans a van for a day that has begun.
-    for number, bike in next.schedule.bikes {
-      earlier = register.schedule.bikes.get(number)?.trips else []
-      expect bike.trips.filter(it => is_settled(it, today))
-        == earlier.filter(it => is_settled(it, today))
+    expect_the_past_stays(register.schedule, next.schedule, change, today)
+    if change.is_correction() {
+      expect_correction_does_just_that(register, next, change, today)
     }
 
     register = next
@@ -237,7 +373,7 @@ fn play(steps: [Step]) {
   expect json.try_decode<Register>(json.encode(register)) == register and register.is_complete()
 }
 
-fn is_settled(trip: trips.Trip, today: Day) -> Bool {
+fn is_settled(trip: Trip, today: Day) -> Bool {
   trip.journey.last < today or (trip.seat is none and trip.journey.first == today)
 }
 
@@ -282,4 +418,32 @@ test "the same holds in a busy season, when bikes are short" (seed: u64) {
 
   var rng = random.new(seed)
   play(List.filled_by(40, _ => busy_step(edit rng)))
+}
+
+// The days pass quickly, and much goes wrong, among the steps of a busy season.
+fn troubled_step(edit rng: Rng) -> Step {
+  (n, town, number) = (rng.below(6), 1 + rng.below(3), 1 + rng.below(4))
+  match rng.below(20) {
+    0..=4 => :next_morning
+    5..=8 => :book(Plans {
+      from: 1 + rng.below(3),
+      to: town,
+      wait: n,
+      nights: rng.below(3),
+      is_pair: rng.below(3) == 0,
+      is_tall: false,
+    })
+    9 => :find(number, town)
+    10 => :miss_run(n)
+    11..=14 => :come_late(n, town, rng.below(4))
+    15 => :workshop(number, n)
+    else => busy_step(edit rng)
+  }
+}
+
+test "the same holds in a season that needs many corrections" (seed: u64) {
+  set_time_limit(120s)
+
+  var rng = random.new(seed)
+  play(List.filled_by(60, _ => troubled_step(edit rng)))
 }
