@@ -72,7 +72,8 @@ pub fn refusal(why: Refusal) -> Text {
   match why {
     :gone => "That's no longer in the register. It may have been removed in another tab."
     :name_taken => "There's already a depot with that name."
-    :depot_in_use => "That depot is part of a tour, a booking or a bike's history, so it has to stay."
+    :depot_in_use =>
+      "That depot is part of a tour, a booking or a bike's history, so it has to stay."
     :tour_in_use => "That tour has bookings, so it has to stay."
     :number_taken => "Some of those numbers are taken or too high. Start from another."
     :bike_has_history => "That bike has been out already, so retire it instead."
@@ -81,19 +82,24 @@ pub fn refusal(why: Refusal) -> Text {
     :in_the_past => "That day has passed."
     :too_far_ahead => "That's more than five years away. Check the year."
     :has_left => "This party has left, so only its names and its return can change."
-    :has_ended => "This tour is over, so only its return can be corrected, on the booking's own screen."
+    :has_ended =>
+      "This tour is over, so only its return can be corrected, on the booking's own screen."
     :not_started => "Bikes are chosen for you until the tour's first day."
     :bike_not_free => "That bike doesn't fit, or wasn't clean and free at the depot."
-    :outdated => "Nothing was saved, since the day or the plan has just changed. Check it and try again."
+    :outdated =>
+      "Nothing was saved, since the day or the plan has just changed. Check it and try again."
     :clock_set_back => "This device's date is before the last change. Set its clock first."
     :retired(number) => "Bike {bike(number)} is retired. Put it back in service first."
-    :out_with(number, seat) => "Bike {bike(number)} is out with {rider(seat)}, who left before today."
+    :out_with(number, seat) =>
+      "Bike {bike(number)} is out with {rider(seat)}, who left before today."
     :already_there => "That's what the register says already."
-    :run_not_recent => "Only a run of today or yesterday can be marked. Say where each bike is instead."
+    :run_not_recent =>
+      "Only a run of today or yesterday can be marked. Say where each bike is instead."
     :not_over => "This tour isn't over, so edit its booking instead."
     :not_later => "The last day can only be moved later."
     :too_long => days_range
-    :left_since(number, seat) => "Bike {bike(number)} has since left with {rider(seat)}, so this return has to stay."
+    :left_since(number, seat) =>
+      "Bike {bike(number)} has since left with {rider(seat)}, so this return has to stay."
     :corrected_since(number, on) => "Bike {bike(number)} has since had its place corrected, on {day(on)}, so this return has to stay."
   }
 }

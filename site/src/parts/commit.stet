@@ -46,18 +46,26 @@ fn may_go_ahead(change: Change, after: Schedule) -> Bool {
 
   // To choose a swap is already to say which bike the rider has.
   if change is :swap_bike(_, _) { return await may_leave_short(losers) }
-  if not change.is_correction() { return await may_take_back(taken) and await may_leave_short(losers) }
+  if not change.is_correction() {
+    return await may_take_back(taken) and await may_leave_short(losers)
+  }
 
   // The first question says which of these would have no bike, so the second leaves them out.
   riders = taken.filter_map(number => impact.rider_of(office.schedule, number, office.today))
-  await may_give_up(riders, after) and await may_leave_short(losers.filter(it => not riders.has(it)))
+  await may_give_up(riders, after)
+    and await may_leave_short(losers.filter(it => not riders.has(it)))
 }
 
 fn may_give_up(riders: [Seat], after: Schedule) -> Bool {
   if riders.is_empty() { return true }
   rides = outlook.rides(after)
   outcomes = riders.map(seat => {
-    instead = if rides.get(seat) is some(ride) { "gets {words.bike(ride.bike)}" } else { "has no bike" }
+    instead = if rides.get(seat) is some(ride) {
+      "gets {words.bike(ride.bike)}"
+    } else {
+      "has no bike"
+    }
+
     "{words.rider(seat)} gives up {words.bike(office.rides[seat].bike)}, and {instead}."
   })
 

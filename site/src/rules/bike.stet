@@ -123,6 +123,12 @@ pub fn Bike.release(edit self, today: Day) {
 // Puts the bike at a depot from today, and drops its trips from today on. Returns false if it's on
 // one that began earlier.
 pub fn Bike.correct_place(edit self, depot: DepotId, today: Day) -> Bool {
+  // Earlier days stay as they were recorded, and so do its cleaning and its holds.
+  claim every day: Day { day >= today or @place_on(day) == (old self).place_on(day) }
+  claim every at, trip in old @trips { trip.journey.first >= today or @trips.get(at) == trip }
+  claim identical(self, Bike { ..old self, trips: @trips, corrections: @corrections })
+  claim if result and @place_on(today) is not :not_in_fleet { @depot_on(today) == depot }
+
   if @trips.any(trip => trip.journey.first < today <= trip.journey.last) { return false }
   @keep_trips(@trips.find_where(trip => trip.journey.first >= today) else @trips.size)
   @corrections.truncate(count_until(@corrections, today - 1))
@@ -135,6 +141,17 @@ pub fn Bike.correct_place(edit self, depot: DepotId, today: Day) -> Bool {
 pub fn Bike.correct_return(edit self, at: Size, journey: Journey) {
   require @trips.get(at) is some(was)
     and (journey.from, journey.first) == (was.journey.from, was.journey.first)
+  spec before = old @trips
+  claim @model == old @model and at < @trips.size
+  claim every earlier in 0..at { @trips[earlier] == before[earlier] }
+  claim @trips[at] == Trip { journey, seat: before[at].seat }
+  claim every position, trip in @trips {
+    position <= at or any later in at + 1..before.size { before[later] == trip }
+  }
+
+  claim every today: Day {
+    @service.keeps_all_but(old @service, journey.first, journey.last, today)
+  }
 
   ride = Trip { journey, seat: @trips[at].seat }
   later: List<Trip> = copy @trips[at + 1..]

@@ -1,11 +1,16 @@
 // Puts the record right by hand, where it isn't what really happened.
-import ./bike { BikeNumber }
+import ./bike { Bike, BikeNumber }
 import ./change { Refusal }
 import ./schedule { Schedule }
-import ./trips { BookingId, Day, DepotId, Journey, van_trip }
+import ./started
+import ./trips { BookingId, Day, DepotId, van_trip }
 
 // Records that a bike stands at another depot today.
 pub fn correct_place(edit schedule: Schedule, number: BikeNumber, depot: DepotId, today: Day) {
+  claim schedule.keeps_started(old schedule, today, :correct_place(number, depot))
+  claim schedule.keeps_service(old schedule, today, none)
+  claim identical(schedule.bookings, old schedule.bookings)
+
   bike = schedule.bikes.get(number) else fail Refusal.gone
   match bike.place_on(today) {
     :not_in_fleet => fail Refusal.retired(number)
@@ -22,6 +27,10 @@ pub fn is_recent(run_day: Day, today: Day) -> Bool { today - 1 <= run_day <= tod
 
 // Records that a van run didn't go, so that its bikes are at the depot that they were to leave.
 pub fn correct_run(edit schedule: Schedule, day: Day, from: DepotId, to: DepotId, today: Day) {
+  claim schedule.keeps_started(old schedule, today, :correct_run(day, from, to))
+  claim schedule.keeps_service(old schedule, today, none)
+  claim identical(schedule.bookings, old schedule.bookings)
+
   if not is_recent(day, today) { fail Refusal.run_not_recent }
   loaded = schedule.bikes.keys()
     .filter(number => schedule.bikes[number].trips.has(van_trip(from, to, day)))
@@ -29,23 +38,40 @@ pub fn correct_run(edit schedule: Schedule, day: Day, from: DepotId, to: DepotId
 
   misplaced = loaded.filter(number => schedule.bikes[number].depot_on(today) != from)
   if misplaced.is_empty() { fail Refusal.already_there }
-  for number in misplaced { correct_place(edit schedule, number, from, today) }
+  for number in misplaced {
+    invariant schedule.keeps_started(old schedule, today, :correct_run(day, from, to))
+    invariant schedule.keeps_service(old schedule, today, none)
+
+    correct_place(edit schedule, number, from, today)
+  }
 }
 
-// Records that a party whose tour is over came back later, or to another depot.
-pub fn correct_return(edit schedule: Schedule, id: BookingId, journey: Journey, today: Day) {
-  for number, bike in schedule.bikes {
-    at = bike.trips.find_where(trip => trip.seat?.booking == id) else continue
-    for trip in bike.trips[at + 1..] {
-      if trip.seat is some(seat) and trip.journey.first < today {
-        fail Refusal.left_since(number, seat)
-      }
-    }
+// Refuses to have a party's return corrected if one of its bikes has moved on for good.
+pub fn check_return_is_open(schedule: Schedule, id: BookingId, today: Day) {
+  claim succeeds == every _, bike in schedule.bikes {
+    not started.has_left_since(bike, id, today) and not is_corrected_since(bike, id)
+  }
 
-    if bike.corrections.first_where(it => it.day > journey.first) is some(correction) {
-      fail Refusal.corrected_since(number, correction.day)
+  for number, bike in schedule.bikes { check_bike_is_open(number, bike, id, today) }
+}
+
+fn check_bike_is_open(number: BikeNumber, bike: Bike, id: BookingId, today: Day) {
+  claim fails == (started.has_left_since(bike, id, today) or is_corrected_since(bike, id))
+
+  ride = bike.trips.first_where(trip => trip.seat?.booking == id)?.journey else return
+  for trip in bike.trips {
+    if trip.seat is some(seat) and ride.last < trip.journey.first < today {
+      fail Refusal.left_since(number, seat)
     }
   }
 
-  schedule.correct_return(id, journey)
+  if bike.corrections.first_where(it => it.day > ride.last) is some(correction) {
+    fail Refusal.corrected_since(number, correction.day)
+  }
+}
+
+spec fn is_corrected_since(bike: Bike, id: BookingId) -> Bool {
+  any ride in bike.trips {
+    ride.seat?.booking == id and any it in bike.corrections { it.day > ride.journey.last }
+  }
 }

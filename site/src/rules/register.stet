@@ -42,12 +42,25 @@ pub fn Register.after(self, change: Change, today: Day) -> Register fails Refusa
     result.schedule.keeps_started(@schedule, day, change)
   }
 
+  // A correction never takes a bike from a rider who left before today.
+  claim if succeeds and change.is_correction() {
+    every number, bike in @schedule.bikes {
+      every trip in bike.trips {
+        if trip.seat is some(seat) and trip.journey.first < today {
+          result.schedule.bikes.get(number) is some(now) and now.carries(seat)
+        }
+      }
+    }
+  }
+
   // No change forgets a day that a bike has spent in the workshop or retired.
   claim if succeeds { result.schedule.keeps_service(@schedule, today, change) }
 
   claim if succeeds {
     result.has_depots_cleaning_times(today) and result.leaves_time_to_clean(today)
   }
+
+  claim if succeeds and change is :correct_return(id, _, _) { result.has_present_cleaning_time(id) }
 
   // A change does what it says to the booking that it names, and leaves the others alone.
   claim if succeeds { result.has_recorded(change, self) }
@@ -95,6 +108,11 @@ spec fn Register.has_recorded(self, change: Change, before: Register) -> Bool {
 spec fn Register.has_left_with(self, seat: Seat, number: BikeNumber, today: Day) -> Bool {
   bike = @schedule.bikes.get(number) else return false
   any trip in bike.trips { trip.seat == seat and trip.journey.first <= today }
+}
+
+spec fn Register.has_present_cleaning_time(self, id: BookingId) -> Bool {
+  journey = @schedule.bookings.get(id)?.journey else return false
+  @depots.get(journey.to)?.cleaning_days == journey.cleaning_days
 }
 
 spec fn is_alike(a: read Booking?, b: read Booking?) -> Bool {
@@ -151,6 +169,10 @@ fn Register.plan(edit self, last_plan: Schedule, today: Day) {
   claim @schedule.keeps_service(old @schedule, today, none)
   claim @has_depots_cleaning_times(today)
   claim every id: BookingId {
+    if (old self).has_present_cleaning_time(id) { @has_present_cleaning_time(id) }
+  }
+
+  claim every id: BookingId {
     is_alike(@schedule.bookings.get(id), (old @schedule).bookings.get(id))
   }
 
@@ -162,6 +184,10 @@ fn Register.copy_cleaning_times(edit self, today: Day) {
   claim @schedule.keeps_started(old @schedule, today, none)
   claim @schedule.keeps_service(old @schedule, today, none)
   claim @has_depots_cleaning_times(today)
+  claim every id: BookingId {
+    if (old self).has_present_cleaning_time(id) { @has_present_cleaning_time(id) }
+  }
+
   claim every id: BookingId {
     is_alike(@schedule.bookings.get(id), (old @schedule).bookings.get(id))
   }
@@ -184,6 +210,7 @@ fn Register.record(edit self, change: Change, today: Day) {
   claim if succeeds { @schedule.keeps_started(old @schedule, today, change) }
   claim if succeeds { @schedule.keeps_service(old @schedule, today, change) }
   claim if succeeds { @has_recorded(change, old self) }
+  claim if succeeds and change is :correct_return(id, _, _) { @has_present_cleaning_time(id) }
   claim if succeeds and change is :swap_bike(seat, number) { @has_left_with(seat, number, today) }
 
   match change {
@@ -335,6 +362,8 @@ fn Register.swap_bike(edit self, seat: Seat, number: BikeNumber, today: Day) {
     @schedule.keeps_started(old @schedule, today, :swap_bike(seat, number))
   }
 
+  claim if succeeds { @schedule.keeps_service(old @schedule, today, none) }
+
   booking = @schedule.bookings.get(seat.booking) else fail Refusal.gone
   if not booking.journey.has_started(today) { fail Refusal.not_started }
   if booking.journey.last < today { fail Refusal.has_ended }
@@ -351,16 +380,24 @@ fn Register.correct_place(edit self, number: BikeNumber, depot: DepotId, today: 
   corrections.correct_place(edit @schedule, number, depot, today)
 }
 
+// Records that a party whose tour is over came back later, or to another depot.
 fn Register.correct_return(edit self, id: BookingId, last: Day, to: DepotId, today: Day) {
+  spec change = Change.correct_return(id, last, to)
+  claim if succeeds { @schedule.keeps_started(old @schedule, today, change) }
+  claim if succeeds { @schedule.keeps_service(old @schedule, today, change) }
+  claim if succeeds {
+    @has_recorded(change, old self) and @has_present_cleaning_time(id)
+  }
+
   depot = @depots.get(to) else fail Refusal.gone
   was = @schedule.bookings.get(id)?.journey else fail Refusal.gone
   if was.last >= today { fail Refusal.not_over }
   if last < was.last { fail Refusal.not_later }
   if (last, to) == (was.last, was.to) { fail Refusal.already_there }
   if TourDays.of(last - was.first + 1) is none { fail Refusal.too_long }
+  corrections.check_return_is_open(@schedule, id, today)
 
-  journey = Journey { ..was, to, last, cleaning_days: depot.cleaning_days }
-  corrections.correct_return(edit @schedule, id, journey, today)
+  @schedule.correct_return(id, Journey { ..was, to, last, cleaning_days: depot.cleaning_days })
 }
 
 // Whether it has everything that it names. One that's read from a file may not.

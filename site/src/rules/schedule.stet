@@ -107,6 +107,10 @@ pub fn Schedule.set_service(edit self, number: BikeNumber, hold: Hold?, today: D
 
 // Puts a bike at a depot from today. Returns false if it's on a trip that began earlier.
 pub fn Schedule.correct_place(edit self, number: BikeNumber, depot: DepotId, today: Day) -> Bool {
+  claim @keeps_started(old self, today, :correct_place(number, depot))
+  claim @keeps_service(old self, today, none)
+  claim identical(@bookings, old @bookings)
+
   edit bike = @bikes.get(number) else return false
   bike.correct_place(depot, today)
 }
@@ -116,13 +120,57 @@ pub fn Schedule.correct_place(edit self, number: BikeNumber, depot: DepotId, tod
 pub fn Schedule.correct_return(edit self, id: BookingId, journey: Journey) {
   require @bookings.get(id) is some(was)
     and (journey.from, journey.first) == (was.journey.from, was.journey.first)
-
-  for _, edit bike in @bikes {
-    at = bike.trips.find_where(trip => trip.seat?.booking == id) else continue
-    bike.correct_return(at, journey)
+  claim identical(@bookings.get(id), (old @bookings).get(id).map(it => Booking { ..it, journey }))
+  claim every other: BookingId {
+    other == id or identical(@bookings.get(other), (old @bookings).get(other))
   }
 
+  spec change = Change.correct_return(id, journey.last, journey.to)
+  claim every today: Day { @keeps_service(old self, today, change) }
+  claim every today: Day {
+    if (old self).may_return_late(id, journey, today) { @keeps_started(old self, today, change) }
+  }
+
+  for _, edit bike in @bikes { follow_return(edit bike, id, journey) }
   @bookings[id].journey = journey
+}
+
+// Brings one bike into line with a return that has been corrected.
+fn follow_return(edit bike: Bike, id: BookingId, journey: Journey) {
+  proved require every trip in bike.trips {
+    trip.seat?.booking != id
+      or (trip.journey.from, trip.journey.first) == (journey.from, journey.first)
+  }
+
+  spec was = old bike
+  claim bike.model == was.model
+  claim every trip in bike.trips {
+    if trip.seat is some(seat) and seat.booking == id {
+      trip.journey == journey and was.carries(seat)
+    } else {
+      was.trips.has(trip)
+    }
+  }
+
+  claim every at, trip in was.trips {
+    if every earlier in 0..at { was.trips[earlier].seat?.booking != id } {
+      bike.trips.get(at) == if trip.seat?.booking == id { Trip { ..trip, journey } } else { trip }
+    }
+  }
+
+  claim every today: Day {
+    started.keeps_holds(bike, was, today, :correct_return(id, journey.last, journey.to))
+  }
+
+  at = bike.trips.find_where(trip => trip.seat?.booking == id) else return
+  bike.correct_return(at, journey)
+}
+
+// The return is no earlier than it was, and none of the bikes has left with another party since.
+spec fn Schedule.may_return_late(self, id: BookingId, journey: Journey, today: Day) -> Bool {
+  @bookings.get(id) is some(was)
+    and was.journey.last <= journey.last
+    and every _, bike in @bikes { not started.has_left_since(bike, id, today) }
 }
 
 // Drops every trip that hasn't started, so that they can be planned afresh. A bike that's due out

@@ -99,6 +99,8 @@ pub fn Service.handed_in_on(self, since: Day, today: Day) -> Service {
 // The holds that would begin during this ride start on the day after it. A retirement that had been
 // ended by then is dropped.
 pub fn Service.after_ride(self, ride: Journey) -> Service {
+  claim every today: Day { result.keeps_all_but(self, ride.first, ride.last, today) }
+
   holds = @holds
     .map(hold => if ride.first < hold.since <= ride.last {
       hold.moved_to(ride.last + 1)

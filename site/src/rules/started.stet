@@ -4,7 +4,7 @@ import ./bike { Bike, BikeNumber }
 import ./booking { Booking }
 import ./change { Change }
 import ./sizing { Model }
-import ./trips { Day, DepotId, Trip, van_trip }
+import ./trips { BookingId, Day, DepotId, Trip, van_trip }
 
 // Whether the office is taking this very rider off their bike, which is a `model`.
 pub spec fn is_taken_back(trip: Trip, model: Model, today: Day, change: Change?) -> Bool {
@@ -86,5 +86,14 @@ pub spec fn keeps_holds(now: Bike, was: Bike, today: Day, change: Change?) -> Bo
     now.service.keeps_all_but(was.service, ride.journey.first, last, today)
   } else {
     now.service.has_past_of(was.service, today)
+  }
+}
+
+// Whether the party `id` had this bike, and another party has since left with it before today.
+pub spec fn has_left_since(bike: Bike, id: BookingId, today: Day) -> Bool {
+  any ride in bike.trips {
+    ride.seat?.booking == id and any trip in bike.trips {
+      trip.seat is not none and ride.journey.last < trip.journey.first < today
+    }
   }
 }

@@ -86,10 +86,8 @@ pub view CorrectPlace(number: BikeNumber, on.close) {
 
   live recorded = office.schedule.bikes.get(number)?.depot_on(office.today)
   live request: Request = match @chosen.map(id => DepotId(id)) {
-    some(depot) => :change(
-      :correct_place(number, depot),
-      "{words.bike(number)} is now in {words.depot(depot)}.",
-    )
+    some(depot) =>
+      :change(:correct_place(number, depot), "{words.bike(number)} is now in {words.depot(depot)}.")
     none => :missing("Choose the depot where it stands.")
   }
 

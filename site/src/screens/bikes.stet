@@ -84,7 +84,12 @@ pub view Bikes() at "/bikes" in Layout {
         "today" => <div class="two-lines">{row.today}<ServiceNote bike={bike}/></div>
         "next" => <NextRide bike={bike}/>
         "ends_at" => <End bike={bike}/>
-        "actions" => <Actions number={row.number} bike={bike} on.repair={@repairing = row.number} on.correct={@correcting = row.number}/>
+        "actions" => <Actions
+          number={row.number}
+          bike={bike}
+          on.repair={@repairing = row.number}
+          on.correct={@correcting = row.number}
+        />
         else => "{@table.cell_text(row, field)}"
       }
     }
