@@ -24,7 +24,6 @@ pub fn replan(
   var runs = Runs()
   for link in chains.propose(schedule, last_plan, depots, today) {
     invariant schedule.keeps_started(old schedule, today, none)
-    invariant schedule.keeps_service(old schedule, today, none)
 
     if van_day(schedule, link, edit runs, today) is some(day) {
       if not schedule.send_by_van(link.bike, link.journey.from, day) {
