@@ -115,6 +115,9 @@ pub fn Bike.release(edit self, today: Day) {
   claim @trips.size <= (old @trips).size and @trips == (old @trips)[..@trips.size]
   claim every at, trip in old @trips { (at < @trips.size) == trip.journey.has_started(today) }
   claim identical(self, Bike { ..old self, trips: @trips, corrections: @corrections })
+  claim every it: Correction {
+    @corrections.has(it) == ((old @corrections).has(it) and it.day <= today)
+  }
 
   @keep_trips(@trips.find_where(trip => not trip.journey.has_started(today)) else @trips.size)
   @corrections.truncate(count_until(@corrections, today))
