@@ -20,9 +20,11 @@ A first visit opens on a sample company. To begin your own, go to Backups and st
 - **Timeline** has a row for each bike. Point at a party to see who gets its bikes later.
 - **Bookings** shows, as you type, which bike each rider would get and how it would reach them. It
   can compare nearby days. **Canceling** first lists the later riders who were counting on those
-  bikes, and what each would get instead.
-- **Van** lists the runs, with what to load and for whom, and can be printed.
-- **Bikes** says where each is today and where it ends up. Add, repair and retire them there.
+  bikes, and what each would get instead. A tour that's over has **Correct the return**.
+- **Van** lists the runs, with what to load and for whom, and can be printed. Today's run, and
+  yesterday's under Past, have **Didn't go**.
+- **Bikes** says where each is today and where it ends up. Add, repair and retire them there, or say
+  that one is **somewhere else**.
 - **Tours** has the tours and depots, and each depot's cleaning time.
 
 Ctrl+Z undoes a change, back to the start of the day or the last reload. In the booking form, only
@@ -35,24 +37,31 @@ These are **proved** for the code in site/src/rules, through which every change 
 1. Every assigned bike is of the type that its rider asked for, and their height is in its frame's
    range. No rider has two bikes.
 2. A bike's ride has just the dates and depots of its booking. Every trip, by rider or by van,
-   leaves from where the one before it ended, and only after that one's cleaning time. For a bike
-   that's handed in today or later, that's the time that its drop-off depot takes. For one that was
-   handed in earlier, it's the time that was recorded with the ride.
-3. A bike is in one place each day, from when it joins the fleet until it's retired. Its trips never
-   share a day, and between two trips its place is never any depot but the one where it was left.
-   It's never called ready while it's being cleaned or is out of service, and every day that it has
-   spent in the workshop or retired stays so, however often it's sent again or put back. That a stay
-   begins when the bike is handed in is only tested.
+   leaves from where the one before it ended, or where the office has since said that the bike
+   stands, and only after that one's cleaning time. For a bike that's handed in today or later,
+   that's the time that its drop-off depot takes. For one that was handed in earlier, it's the time
+   that was recorded with the ride. Correcting a return records the depot's present time.
+3. A bike is in one place each day, from when it joins the fleet, unless it's retired. Its trips
+   never share a day, and between two trips its place is never any depot but the one where it was
+   left, or where the office has since said that it stands. It's never called ready while it's being
+   cleaned or is out of service. For as long as it's in the register, every day that it has spent in
+   the workshop or retired stays so, however often it's sent again or put back, unless a late party
+   turns out to have had it then. That a stay begins when the bike is handed in is only tested.
 4. Once a tour has started, each of its riders keeps their bike. The exceptions are by hand, and
-   leave the rest of the party alone:
+   leave everyone else alone:
    - A swap changes the bike of the one rider that it names, while their tour isn't over.
    - On the first day, a rider gives up their bike if they're canceled or removed, if they now leave
      on another day or from another depot, or if it no longer fits them.
+   - On the first day, a rider can give up a bike whose record is being corrected. A correction
+     never takes a bike from a rider who left before today.
 
    A tour that had started by the last change stays started if the clock is set back, unless the
    office says that it was that change's date that was wrong.
 5. Where and when a started ride ends changes only when the office edits that booking's return,
-   and never to a day that has passed. A trip that's over, or is in today's van, never changes.
+   and then never to a day that has passed, or corrects it, and then never to an earlier day. A trip
+   that's over, or is in today's van, changes only by a correction:
+   - A bike that's put at another depot can lose today's trip, and no earlier one.
+   - A late party's bikes can lose the van trips that came after its ride.
 6. A change alters no booking but the one that it names, apart from cleaning times. A swap that's
    accepted puts the rider on the bike that was chosen.
 7. The riders who count on a booking are exactly those who ride its bikes later. Each of them whose
@@ -61,7 +70,7 @@ These are **proved** for the code in site/src/rules, through which every change 
 8. In what the screens are drawn from, each rider has the bike that's assigned to them, the riders
    who are flagged are exactly those with no bike whose tour isn't over, every van trip is in a
    run for its day and road, and the map's counts add up to the fleet.
-9. The lists for the page's two questions are exact: the riders who would lose their bike and get no
+9. The lists for the page's questions are exact: the riders who would lose their bike and get no
    other, and the bikes that would be taken back from a rider who has them today. That the page
    asks is only tested.
 
@@ -73,7 +82,7 @@ rules 4 to 6 don't cover them.
 These are **checked as the page runs**:
 
 - A saved register or a backup is refused as it's read if a bike doesn't fit, a rider has two, a
-  ride differs from its booking, or a bike's trips don't follow on from each other.
+  ride differs from its booking, or a bike's trips and corrections don't follow on from each other.
 - A backup is also refused if a tour that wasn't over at its last change has another cleaning time
   than its depot. The register that's saved in the browser may be the only copy, so it's planned
   again instead, as of that day and with no notice. A tour that was already over is taken at its
@@ -93,6 +102,9 @@ change. So these are **only tested**:
   moves its first day doesn't jump the queue, nobody is short while a bike that would do stands
   idle, no van is planned for nobody or for a day that has begun, no bike is on the road while it's
   out of service, and only a swap gives a bike to a rider who left without one.
+- On those seasons too, a correction puts the bike where the office said, leaves earlier days alone
+  unless it's a late return, and strikes out just the trips that couldn't have been made. That's
+  compared with a slow model. No other change forgets a correction, but for one of the date.
 - The day turns at Dutch midnight. It's read again after any question that the page asks, and Undo
   and Redo stop at it, even in a tab that hasn't noticed midnight yet.
 - Which changes are accepted, the days of van runs, saving, two tabs at once, and everything that
@@ -117,6 +129,19 @@ a bike from a rider who left before today, and rules 1 to 3 hold for the record 
 A rider whose tour starts today gives up a bike that can't be there and clean, and gets another if
 there is one. The page names them and asks first. One Undo takes a correction back.
 
+These were left to the page:
+
+- Yesterday's run that didn't go still shows on yesterday, since earlier days stay as recorded. The
+  list of past runs says where its bikes turned out to be.
+- "Didn't go" counts as a correction of each bike, so **correct a late party first** if that's why
+  the van didn't go. It's refused as a whole if one of its bikes has since been retired.
+- The rider who gives up a bike today is first in line for another, ahead of later riders.
+- A stay that moves keeps its number of days. A retirement that the office has ended still ends on
+  that day. A bike that was to go out of service after today's trip goes at once if it loses that.
+- A late tour still takes 90 days at most.
+- If the office says that the last change's date was wrong, corrections of a bike's place that are
+  dated after today are dropped.
+
 ## Limits
 
 - The register stays in the browser's storage, with its finished tours. At the size given below,
@@ -127,6 +152,8 @@ there is one. The page names them and asks first. One Undo takes a correction ba
 - A party that's already on the road is entered as leaving today.
 - Each height has one frame size, and a booking is taken even when bikes are short.
 - Wrong cleaning times are refused in a backup, but mended in the browser.
+- Older registers and backups open with the same plan, but the workshop stays that they had already
+  forgotten can't be brought back. An older version of the page may not read what this one saves.
 
 ## What the brief left open
 
@@ -138,10 +165,11 @@ there is one. The page names them and asks first. One Undo takes a correction ba
   new cleaning time applies to the bikes that are handed in from that day on.
 - **The workshop.** A bike that's out finishes its trip before it's repaired or retired. If it comes
   back later than planned, its workshop days move with it. If it's back sooner, it goes in at once,
-  and is still ready on the day that the office chose.
+  and is still ready on the day that the office chose. A bike that has never been out can be
+  removed, and its workshop days go with it.
 - **The van** takes a day, carries only clean bikes, and has no limit on its load or its runs. A
-  run is on the last day that suits its first bike. Today's runs are fixed, so a new one is
-  tomorrow at the soonest. The planner counts bikes moved and then distance, and not runs.
+  run is on the last day that suits its first bike. The planner leaves today's runs alone, so a new
+  one is tomorrow at the soonest. It counts bikes moved and then distance, and not runs.
 - **When bikes are short,** the booking is still taken, and its rider is flagged. Those who had a
   bike come first, even if two newcomers could have shared it. A party that changes its dates or
   depots before it leaves gives up that place. The page asks before a change takes away someone's
@@ -158,7 +186,8 @@ there is one. The page names them and asks first. One Undo takes a correction ba
 
 - site/src/rules has no vars or views. bike and schedule keep the rules in their types. chains
   proposes a plan, as a cheapest matching of riders with bikes, planner carries it out, and
-  register is the one way to change anything. started has what rules 4 and 5 allow.
+  register is the one way to change anything. service has a bike's days out of service, corrections
+  decides which corrections are refused, and started has what rules 3 to 5 allow.
 - site/src/office.stet has the saved state. screens, parts and map have the views.
 
 It uses Stet's look, data_table, dialog, toasts, menus, tooltips, shortcuts, combobox, uploads, undo
