@@ -142,6 +142,29 @@ These were left to the page:
 - If the office says that the last change's date was wrong, corrections of a bike's place that are
   dated after today are dropped.
 
+## The van's limits and booked runs
+
+The office can set the most bikes on a run (1 to 60), the most runs in a day (1 to 10), and days
+off, as weekdays and as single dates after today. A run is one road, one way, once that day. New
+limits leave today's and earlier runs alone. With no limits and no booked runs, nothing here applies.
+
+- From tomorrow on, no run is overloaded or on a day off, and no day has too many runs.
+- Before a rider is flagged, a bike goes earlier, a load is split over days, other runs make way, or
+  a bike comes from another depot. Nobody is flagged while a bike that fits stands idle and could
+  reach them with everything else left alone. If only the limits keep it away, the flag says so.
+- Nobody loses a bike by a change after which the old plan could still be carried out, and those who
+  had a bike come first. Where nothing else decides, bikes share a run, on the last day allowed.
+- **A booked run** keeps its day and road until the office moves or releases it. It counts among its
+  day's runs even when it's empty, and is dropped if it's still empty on its day. A rider who needs
+  the van gets a bike by a booked run if one can bring it, unless that costs somebody a bike. No
+  bike is moved just to fill it.
+- Booking or moving a run is refused for a day that isn't after today, a day off, a day whose runs
+  are all booked, or a road that's already booked that day. The page asks before a move that some of
+  the run's bikes can't follow. A limit that a booked run to come would break is refused, and so is
+  removing its depot.
+- A plan that breaks its limits after the day of its last change is refused in a backup, and planned
+  again in the browser.
+
 ## Limits
 
 - The register stays in the browser's storage, with its finished tours. At the size given below,
@@ -167,9 +190,9 @@ These were left to the page:
   back later than planned, its workshop days move with it. If it's back sooner, it goes in at once,
   and is still ready on the day that the office chose. A bike that has never been out can be
   removed, and its workshop days go with it.
-- **The van** takes a day, carries only clean bikes, and has no limit on its load or its runs. A
-  run is on the last day that suits its first bike. The planner leaves today's runs alone, so a new
-  one is tomorrow at the soonest. It counts bikes moved and then distance, and not runs.
+- **The van** takes a day, and carries only clean bikes. A run is on the last day that suits its
+  first bike. The planner leaves today's runs alone, so a new one is tomorrow at the soonest. It
+  counts bikes moved and then distance, and not runs.
 - **When bikes are short,** the booking is still taken, and its rider is flagged. Those who had a
   bike come first, even if two newcomers could have shared it. A party that changes its dates or
   depots before it leaves gives up that place. The page asks before a change takes away someone's
