@@ -1,0 +1,226 @@
+// Finds each bike that needs the van a day to go on, within the van's limits. It only proposes.
+import ./trips { Day, DepotId }
+import ./van { Van }
+
+pub data Road { from: DepotId, to: DepotId }
+
+// A bike has to go along this road, on one of the days from `first` to `last`.
+pub data Move { road: Road, first: Int, last: Int }
+
+// Loads are numbered, and each one that's in the timetable has a ticket for one day.
+pub data Ticket { move: Move, day: Int }
+
+// A run that isn't booked lasts only as long as it has a load.
+data Outing { road: Road, is_booked: Bool, loads: List<Size> }
+
+// One day's runs, and how many it may have.
+data Sheet { most_runs: Int, runs: List<Outing> }
+
+// Of two timetables for the same moves, the one with the lower score is better. So a bike goes by a
+// booked run if it can, then shares a run, and then goes on the last day allowed.
+data Score {
+  unbooked_loads: Int = 0,
+  unbooked_runs: Int = 0,
+  run_lead: Int = 0,
+  load_lead: Int = 0,
+}
+
+Score is Ordered
+
+// `sheets` start on the day `tomorrow`. `journal` has what each ticket was before it was changed.
+// `stuck` are the days, and the full runs, that were found not to be able to make way.
+pub type Timetable {
+  tomorrow: Int,
+  most_bikes: Int,
+  sheets: List<Sheet>,
+  tickets: List<Ticket?>,
+  score: Score = Score {},
+  journal: List<(Size, Ticket?)> = [],
+  stuck: Set<(Int, Road?)> = Set(),
+}
+
+// How many loads or runs in a row may make way for one another.
+const longest_shuffle = 30
+
+// It has the booked runs and no loads, from tomorrow to the day before `until`.
+pub fn Timetable.new(van: Van, load_count: Size, today: Day, until: Day) -> Timetable {
+  limits = van.limits
+  var sheets = List<Sheet>()
+  for day in today + 1..until {
+    most_runs = if limits.is_day_off(day) { 0 } else { limits.most_runs else Int.max_value() }
+    sheets.push(Sheet { most_runs, runs: [] })
+  }
+
+  for run in van.booked.filter(it => today < it.day < until) {
+    road = Road { from: run.from, to: run.to }
+    sheets[run.day - today - 1].runs.push(Outing { road, is_booked: true, loads: [] })
+  }
+
+  most_bikes = limits.most_bikes else Int.max_value()
+  Timetable { tomorrow: today + 1, most_bikes, sheets, tickets: List.filled(load_count, none) }
+}
+
+pub fn Timetable.ticket(self, load: Size) -> Ticket? { @tickets[load] }
+
+fn Timetable.sheet(self, day: Int) -> edit Sheet { @sheets[day - @tomorrow] }
+
+fn Timetable.run_on(self, day: Int, road: Road) -> read Outing? {
+  runs = @sheet(day).runs
+  runs[try runs.find_where(run => run.road == road)]
+}
+
+fn Sheet.has_free_run(self) -> Bool { @runs.size < @most_runs }
+
+// Whether one more bike can go on that day, with everything else left alone.
+fn Timetable.has_room(self, day: Int, road: Road) -> Bool {
+  run = @run_on(day, road) else return @sheet(day).has_free_run()
+  run.loads.size < @most_bikes
+}
+
+// Everything that's changed after this can be taken back with `go_back_to`.
+pub fn Timetable.mark(self) -> Size { @journal.size }
+
+pub fn Timetable.go_back_to(edit self, mark: Size) {
+  while @journal.size > mark and @journal.pop() is some((load, ticket)) { @write(load, ticket) }
+}
+
+pub fn Timetable.remove(edit self, load: Size) { @set(load, none) }
+
+fn Timetable.set(edit self, load: Size, ticket: Ticket?) {
+  @journal.push((load, @tickets[load]))
+  @write(load, ticket)
+}
+
+fn Timetable.write(edit self, load: Size, ticket: Ticket?) {
+  if replace(edit @tickets[load], ticket) is some(was) { @unload(load, was.day, was.move.road) }
+  if ticket is some(it) { @load(load, it.day, it.move.road) }
+}
+
+fn Timetable.load(edit self, load: Size, day: Int, road: Road) {
+  edit runs = @sheets[day - @tomorrow].runs
+  at = runs.find_where(run => run.road == road) else runs.size
+  if at == runs.size { runs.push(Outing { road, is_booked: false, loads: [] }) }
+  if not runs[at].is_booked { @score.count(1, day, is_alone: runs[at].loads.is_empty()) }
+  runs[at].loads.push(load)
+}
+
+fn Timetable.unload(edit self, load: Size, day: Int, road: Road) {
+  edit runs = @sheets[day - @tomorrow].runs
+  at = runs.find_where(run => run.road == road) else panic("each ticket is for a run")
+  runs[at].loads.retain(other => other != load)
+  if runs[at].is_booked { return }
+  @score.count(-1, day, is_alone: runs[at].loads.is_empty())
+  if runs[at].loads.is_empty() { runs.remove(at) }
+}
+
+// Counts a load on a run that isn't booked, or with a `sign` of -1 counts it out.
+fn Score.count(edit self, sign: Int, day: Int, is_alone: Bool = false) {
+  @unbooked_loads += sign
+  @load_lead -= sign * day
+  if is_alone {
+    @unbooked_runs += sign
+    @run_lead -= sign * day
+  }
+}
+
+// Puts a load on just that day. Returns false if that doesn't suit it, or there's no room.
+pub fn Timetable.add_on(edit self, load: Size, move: Move, day: Int) -> Bool {
+  if not (move.first <= day <= move.last and @has_room(day, move.road)) { return false }
+  @set(load, Ticket { move, day })
+  true
+}
+
+// The last day on which a booked run has room, or else another run, or else a new one can be made.
+fn Timetable.best_day(self, move: Move) -> Int? {
+  var shared: Int? = none, fresh: Int? = none
+  for day in reverse move.first..=move.last {
+    if @run_on(day, move.road) is some(run) {
+      if run.loads.size >= @most_bikes { continue }
+      if run.is_booked { return day }
+      shared = shared else day
+    } else if fresh is none and @sheet(day).has_free_run() {
+      fresh = day
+    }
+  }
+
+  if shared is none { fresh } else { shared }
+}
+
+// Finds a load a day, for which others may have to go on other days. Returns false, with every
+// ticket as it was, if it finds none.
+pub fn Timetable.add(edit self, load: Size, move: Move) -> Bool {
+  known = @stuck.size
+  if not @squeeze_in(load, move, longest_shuffle) { return false }
+
+  // Only a search that fails shows that what it tried is stuck.
+  while @stuck.size > known { @stuck.swap_remove(copy @stuck.key_at(@stuck.size - 1)) }
+  true
+}
+
+// What was stuck may not be once other loads have gone.
+pub fn Timetable.forget_what_is_stuck(edit self) { @stuck.clear() }
+
+fn Timetable.squeeze_in(edit self, load: Size, move: Move, depth: Int) -> Bool {
+  if @best_day(move) is some(day) { return @add_on(load, move, day) }
+  if depth == 0 { return false }
+
+  for day in reverse move.first..=move.last {
+    for others in @ways_to_make_room(day, move) {
+      mark = @mark()
+      moves = @take_off(others)
+      @set(load, Ticket { move, day })
+      if moves.all(((other, its_move)) => @squeeze_in(other, its_move, depth - 1)) { return true }
+      @go_back_to(mark)
+    }
+  }
+
+  false
+}
+
+// Each way is the loads that would have to go on other days: one from the road's run if that's
+// full, or else all of another run that isn't booked. No day or run is tried twice.
+fn Timetable.ways_to_make_room(edit self, day: Int, move: Move) -> List<List<Size>> {
+  if @run_on(day, move.road) is not some(full) {
+    if not @stuck.add((day, none)) { return [] }
+    others = @sheet(day).runs.filter(run => not run.is_booked).map(run => run.loads)
+    return others.sorted_by(loads => loads.size)
+  }
+
+  // A load that can go on no other days than the new one can would be no better off.
+  loads = full.loads.filter(other => {
+    @tickets[other] is some(it) and (it.move.first < move.first or it.move.last > move.last)
+  })
+
+  if @stuck.add((day, move.road)) { loads.map(other => [other]) } else { [] }
+}
+
+// Removes these loads, and returns their moves with the most pressing first.
+fn Timetable.take_off(edit self, loads: [Size]) -> List<(Size, Move)> {
+  moves = loads.map(load => (load, @tickets[load]?.move else panic("each load has a ticket")))
+  for load in loads { @remove(load) }
+  moves.sorted_by(((load, move)) => (move.last, -move.first, load))
+}
+
+// Has the loads share runs, on the last days allowed. Returns whether any has moved.
+pub fn Timetable.tidy(edit self) -> Bool {
+  before = @score
+  loop {
+    score = @score
+    var by_road = Map<Road, List<Size>>()
+    for run in @unbooked_runs() { by_road.get_or_insert(run.road, []).extend(run.loads) }
+    for _, loads in by_road { @load_afresh(loads) }
+    for run in reverse @unbooked_runs() { @load_afresh(run.loads) }
+    if @score == score { return @score != before }
+  }
+}
+
+fn Timetable.unbooked_runs(self) -> List<Outing> {
+  @sheets.flat_map(sheet => sheet.runs.filter(run => not run.is_booked))
+}
+
+// Gives each of these loads its best day in turn, if that makes the timetable better.
+fn Timetable.load_afresh(edit self, loads: [Size]) {
+  (mark, score) = (@mark(), @score)
+  is_done = @take_off(loads).all(((load, move)) => @squeeze_in(load, move, 0))
+  if not (is_done and @score < score) { @go_back_to(mark) }
+}
