@@ -16,21 +16,22 @@ const cost_of_having_no_bike = 1_000_000_000
 const cost_per_day_sooner = 100_000
 const cost_of_a_van = 10_000
 const cost_per_km = 2
-const cost_of_a_change = 1
+pub const cost_of_a_change = 1
 
 // A shortage further off than this is no more urgent for being sooner.
 const urgent_days = 365
 
-// The rider in `seat` should have this bike next, for a tour that starts with `journey`.
-pub data Link { bike: BikeNumber, seat: Seat, journey: Journey }
+// The rider in `seat` should have this bike next, for a tour that starts with `journey`. `van_day`
+// is when the van brings it, if that has been settled.
+pub data Link { bike: BikeNumber, seat: Seat, journey: Journey, van_day: Day? = none }
 
 // What a rider had in the last plan: which bike, and who rode it before them.
-data Promise { bike: BikeNumber, after: Seat?, journey: Journey, model: Model }
+pub data Promise { bike: BikeNumber, after: Seat?, journey: Journey, model: Model }
 
-data Need { seat: Seat, journey: Journey, promise: Promise? }
+pub data Need { seat: Seat, journey: Journey, promise: Promise? }
 
-type Origin = standing(BikeNumber) | left_by(Seat)
-data Source { origin: Origin, depot: DepotId, ready_on: Int }
+pub type Origin = standing(BikeNumber) | left_by(Seat)
+pub data Source { origin: Origin, depot: DepotId, ready_on: Int }
 
 // Today's van may have left already, so a new run is tomorrow at the soonest.
 pub fn first_van_day(ready_on: Int, today: Day) -> Int { max(ready_on, today + 1) }
@@ -56,9 +57,13 @@ fn chain(needs: [Need], standing: [Source], depots: Map<DepotId, Depot>, today: 
   // A rider who is matched with their own return gets no bike, and so leaves none to anyone else.
   sources = needs.map(left_by) + standing
   costs = List.filled_by(needs.size, at => costs_for(needs[at], at, sources, depots, today))
+  links_for(needs, sources, matching.cheapest(costs, sources.size))
+}
 
+// Follows each bike along its chain. `chosen` has the position of each rider's source.
+pub fn links_for(needs: [Need], sources: [Source], chosen: [Size]) -> List<Link> {
   var links = List<Link>(), bike_of = Map<Seat, BikeNumber>()
-  for row, column in matching.cheapest(costs, sources.size) {
+  for row, column in chosen {
     Need { seat, journey, .. } = needs[row]
     bike = match sources[column].origin {
       :standing(number) => number
@@ -95,12 +100,14 @@ fn cost(need: Need, source: Source, km_from: Map<DepotId, Int>, today: Day) -> I
   if source.depot == need.journey.from { return change }
 
   if first_van_day(source.ready_on, today) >= need.journey.first { return none }
-  cost_of_a_van + km_from[source.depot] * cost_per_km + change
+  cost_by_van(km_from[source.depot]) + change
 }
+
+pub fn cost_by_van(km: Int) -> Int { cost_of_a_van + km * cost_per_km }
 
 // When bikes are short, those who had one keep it, and then the sooner tour comes first. Ahead of
 // them all is a rider who leaves today, and whose bike a correction has just taken.
-fn cost_without_bike(need: Need, today: Day) -> Int {
+pub fn cost_without_bike(need: Need, today: Day) -> Int {
   if need.promise is not none and need.journey.first == today { return cost_of_losing_a_bike_today }
 
   days_sooner = max(0, urgent_days - (need.journey.first - today))
@@ -116,11 +123,11 @@ fn is_as_promised(need: Need, source: Source) -> Bool {
   }
 }
 
-fn left_by(need: Need) -> Source {
+pub fn left_by(need: Need) -> Source {
   Source { origin: :left_by(need.seat), depot: need.journey.to, ready_on: need.journey.ready_on() }
 }
 
-fn standing_bikes(schedule: Schedule, model: Model) -> List<Source> {
+pub fn standing_bikes(schedule: Schedule, model: Model) -> List<Source> {
   var sources = List<Source>()
   for number, bike in schedule.bikes {
     if bike.model != model { continue }
@@ -132,7 +139,7 @@ fn standing_bikes(schedule: Schedule, model: Model) -> List<Source> {
 }
 
 // The riders who have no bike and haven't left without one, by the model that they need.
-fn waiting_riders(schedule: Schedule, last_plan: Schedule, today: Day) -> Map<Model, List<Need>> {
+pub fn waiting_riders(schedule: Schedule, last_plan: Schedule, today: Day) -> Map<Model, List<Need>> {
   on_bikes = promises(schedule)
   promised = promises(last_plan)
 

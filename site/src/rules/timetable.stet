@@ -186,12 +186,15 @@ fn Timetable.ways_to_make_room(edit self, day: Int, move: Move) -> List<List<Siz
     return others.sorted_by(loads => loads.size)
   }
 
+  if @stuck.has((day, move.road)) { return [] }
+
   // A load that can go on no other days than the new one can would be no better off.
   loads = full.loads.filter(other => {
     @tickets[other] is some(it) and (it.move.first < move.first or it.move.last > move.last)
   })
 
-  if @stuck.add((day, move.road)) { loads.map(other => [other]) } else { [] }
+  @stuck.add((day, move.road))
+  loads.map(other => [other])
 }
 
 // Removes these loads, and returns their moves with the most pressing first.
@@ -224,3 +227,49 @@ fn Timetable.load_afresh(edit self, loads: [Size]) {
   is_done = @take_off(loads).all(((load, move)) => @squeeze_in(load, move, 0))
   if not (is_done and @score < score) { @go_back_to(mark) }
 }
+
+// The days on which the van may be able to take one more bike, if others make way. `open_days` may
+// get a new run, but not on a road whose run is `full`, and `run_days` have a run with room.
+pub type Openings { open_days: List<Int>, run_days: Map<Road, List<Int>>, full: Set<(Int, Road)> }
+
+pub fn Timetable.openings(self) -> Openings {
+  var found = Openings { open_days: [], run_days: Map(), full: Set() }
+  for at, sheet in @sheets {
+    day = @tomorrow + at
+    may_make_way = sheet.runs.any(run => not run.is_booked) and not @stuck.has((day, none))
+    if sheet.has_free_run() or may_make_way { found.open_days.push(day) }
+    for run in sheet.runs {
+      if run.loads.size >= @most_bikes and @stuck.has((day, run.road)) {
+        found.full.add((day, run.road))
+      } else {
+        found.run_days.get_or_insert(run.road, []).push(day)
+      }
+    }
+  }
+
+  found
+}
+
+pub fn Openings.last_day_before(self, until: Int, road: Road) -> Int? {
+  shared = days_before(@run_days.get(road) else [], until).last()
+  fresh = days_before(@open_days, until).last_where(day => not @full.has((day, road)))
+  later_of(shared, fresh)
+}
+
+fn days_before(days: [Int], until: Int) -> [Int] {
+  days[..days.partition_point(day => day < until)]
+}
+
+pub fn later_of(one: Int?, other: Int?) -> Int? {
+  max(one else return other, other else return one)
+}
+
+// The day on which there would be room on this road if the load gave up its ticket.
+pub fn Timetable.day_freed_by(self, load: Size, road: Road) -> Int? {
+  Ticket { move, day } = try @tickets[load]
+  run = try @run_on(day, move.road)
+  if move.road == road or (run.loads.size == 1 and not run.is_booked) { day } else { none }
+}
+
+// It grows when `add` fails for a reason that `openings` didn't know of.
+pub fn Timetable.stuck_count(self) -> Size { @stuck.size }

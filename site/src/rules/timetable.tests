@@ -58,3 +58,12 @@ test "going back restores every ticket" {
   it.go_back_to(mark)
   expect (it.ticket(0)?.day, it.ticket(1)?.day) == (5, none) and not it.tidy()
 }
+
+test "a day is an opening until it's found that nothing can make way on it" {
+  var it = timetable(Limits { most_runs: 1, most_bikes: 1, dates_off: [6] })
+  expect days_of(edit it, [(east, 5, 5)]) == [5]
+  expect it.openings().last_day_before(7, west) == 5
+  expect not it.add(1, Move { road: west, first: 5, last: 6 })
+  expect it.openings().last_day_before(7, west) == 4
+  expect it.day_freed_by(0, west) == 5
+}
