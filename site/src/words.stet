@@ -101,5 +101,6 @@ pub fn refusal(why: Refusal) -> Text {
     :left_since(number, seat) =>
       "Bike {bike(number)} has since left with {rider(seat)}, so this return has to stay."
     :corrected_since(number, on) => "Bike {bike(number)} has since had its place corrected, on {day(on)}, so this return has to stay."
+    :not_after_today => "Choose a day after today."
   }
 }

@@ -139,7 +139,11 @@ pub fn standing_bikes(schedule: Schedule, model: Model) -> List<Source> {
 }
 
 // The riders who have no bike and haven't left without one, by the model that they need.
-pub fn waiting_riders(schedule: Schedule, last_plan: Schedule, today: Day) -> Map<Model, List<Need>> {
+pub fn waiting_riders(
+  schedule: Schedule,
+  last_plan: Schedule,
+  today: Day,
+) -> Map<Model, List<Need>> {
   on_bikes = promises(schedule)
   promised = promises(last_plan)
 

@@ -4,6 +4,7 @@ import ./booking { Booking, Tour, TourId }
 import ./depot { Depot }
 import ./sizing { Model }
 import ./trips { BookingId, Day, DepotId, Seat }
+import ./van { Limits }
 
 pub type BikeCount = Int where 1 <= it <= 200, "Add from 1 to 200 bikes at a time."
 
@@ -26,6 +27,7 @@ pub type Change =
   | correct_run(day: Day, from: DepotId, to: DepotId)
   | correct_return(BookingId, last: Day, to: DepotId)
   | correct_date
+  | set_limits(Limits)
 
 pub fn Change.is_correction(self) -> Bool {
   self is :correct_place(_, _) | :correct_run(_, _, _) | :correct_return(_, _, _)
@@ -57,3 +59,4 @@ pub type Refusal =
   | too_long
   | left_since(BikeNumber, Seat)
   | corrected_since(BikeNumber, Day)
+  | not_after_today

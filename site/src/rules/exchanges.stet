@@ -29,11 +29,7 @@ data Search {
 // Returns exchanges that have no source in common. While some riders have no source at all, those
 // come before any others that end at a free source. `depots` has the sources at each depot.
 pub fn find(bidders: [Bidder], depots: [List<Size>], source_count: Size) -> List<Exchange> {
-  var takers: List<Size?> = List.filled(source_count, none)
-  for rider, bidder in bidders {
-    if bidder.source is some(source) { takers[source] = rider }
-  }
-
+  takers = takers_of(bidders.map(bidder => bidder.source), source_count)
   var search = Search {
     costs: takers.map(taker => if taker is none { 0 } else { unreached }),
     takers,
@@ -54,6 +50,13 @@ pub fn find(bidders: [Bidder], depots: [List<Size>], source_count: Size) -> List
   }
 
   search.chains_from(if first_steps.is_empty() { search.steps_that_pay() } else { first_steps })
+}
+
+// The rider who has each source, given the source that each rider has.
+pub fn takers_of(chosen: [Size?], source_count: Size) -> List<Size?> {
+  var takers: List<Size?> = List.filled(source_count, none)
+  for rider, source in chosen { takers[source else continue] = rider }
+  takers
 }
 
 // Looks once at every rider. Returns false if no source has become cheaper to free.

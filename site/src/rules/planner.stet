@@ -1,8 +1,10 @@
 // Plans every trip that hasn't started: who rides which bike, and what the van has to carry.
 import ./chains { Link }
 import ./depot { Depot }
+import ./dispatch
 import ./schedule { Schedule }
 import ./trips { Day, DepotId }
+import ./van { Van }
 
 // The day of the latest van run that's been planned from one depot to another.
 type Runs = Map<(DepotId, DepotId), Day>
@@ -12,6 +14,7 @@ pub fn replan(
   edit schedule: Schedule,
   last_plan: Schedule,
   depots: Map<DepotId, Depot>,
+  van: Van,
   today: Day,
 ) {
   // Whatever is proposed, a tour that has started keeps its bikes.
@@ -21,8 +24,14 @@ pub fn replan(
 
   schedule.release(today)
 
+  links = if van.limits.apply_after(today) {
+    dispatch.propose(schedule, last_plan, depots, van, today)
+  } else {
+    chains.propose(schedule, last_plan, depots, today)
+  }
+
   var runs = Runs()
-  for link in chains.propose(schedule, last_plan, depots, today) {
+  for link in links {
     invariant schedule.keeps_started(old schedule, today, none)
 
     if van_day(schedule, link, edit runs, today) is some(day) {
@@ -35,13 +44,14 @@ pub fn replan(
   }
 }
 
-// Returns none if the bike needs no van. Otherwise it joins the latest run on its road if it's free
-// by then, or gets a new run on the last day that will do. The links come in order of their first
-// days, so that makes as few runs as these moves can be made in.
+// Returns none if the bike needs no van. Unless its day has been settled, it joins the latest run
+// on its road if it's free by then, or gets a new run on the last day that will do. The links come
+// in order of their first days, so that makes as few runs as these moves can be made in.
 fn van_day(schedule: Schedule, link: Link, edit runs: Runs, today: Day) -> Day? {
   bike = schedule.bikes[link.bike]
   road = (bike.ends_at(), link.journey.from)
   if road.0 == road.1 { return none }
+  if link.van_day is some(day) { return day }
 
   ready_on = bike.free_from() else panic("a retired bike was proposed")
   if runs.get(road) is some(day) and day >= chains.first_van_day(ready_on, today) { return day }

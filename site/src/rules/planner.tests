@@ -33,7 +33,7 @@ fn add_rider(edit schedule: Schedule, id: Int, journey: Journey) {
 fn book(edit schedule: Schedule, id: Int, journey: Journey, today: Day = 0) {
   last_plan = copy schedule
   add_rider(edit schedule, id, journey)
-  replan(edit schedule, last_plan, depots(), today)
+  replan(edit schedule, last_plan, depots(), Van {}, today)
 }
 
 // Each ride is written as its booking's id, and each van trip as "van" and its day.
@@ -116,7 +116,7 @@ test "of two riders who are waiting, the one who leaves sooner gets a new bike" 
   book(edit schedule, 1, journey(delft, gouda, 12, 18))
   book(edit schedule, 2, journey(assen, gouda, 11, 17))
   expect schedule.add_bike(1, model, delft, 0)
-  replan(edit schedule, copy schedule, depots(), 0)
+  replan(edit schedule, copy schedule, depots(), Van {}, 0)
   expect diary(schedule, 1) == "van10 2"
 }
 
@@ -155,7 +155,7 @@ test "no plan serves more riders, or serves them all with fewer van moves" (
     wishes.map(it => journey(DepotId(it.from), DepotId(it.to), it.first, it.first + it.nights))
   var schedule = fleet(homes.map(it => DepotId(it)))
   for id, wish in journeys { add_rider(edit schedule, id, wish) }
-  replan(edit schedule, Schedule(), depots(), 0)
+  replan(edit schedule, Schedule(), depots(), Van {}, 0)
 
   trips = schedule.bikes.values().flat_map(bike => bike.trips)
   (without, vans) =
@@ -165,6 +165,6 @@ test "no plan serves more riders, or serves them all with fewer van moves" (
 
   // Planning again, with nothing changed, shuffles no bikes.
   planned = copy schedule
-  replan(edit schedule, planned, depots(), 0)
+  replan(edit schedule, planned, depots(), Van {}, 0)
   expect schedule == planned
 }

@@ -11,6 +11,7 @@ import ./schedule { Schedule }
 import ./service { Hold }
 import ./sizing { Model }
 import ./trips { BookingId, CleaningDays, Day, DepotId, Journey, Seat }
+import ./van { Van }
 
 const max_days_ahead = 5 * 366
 
@@ -22,6 +23,7 @@ pub type Register {
   pub readonly schedule: Schedule,
   pub readonly next_id: Int,
   pub readonly changed_on: Day? = none,
+  pub readonly van: Van = Van {},
 }
 
 pub Register is Json
@@ -177,7 +179,7 @@ fn Register.plan(edit self, last_plan: Schedule, today: Day) {
   }
 
   @copy_cleaning_times(today)
-  planner.replan(edit @schedule, last_plan, @depots, today)
+  planner.replan(edit @schedule, last_plan, @depots, @van, today)
 }
 
 fn Register.copy_cleaning_times(edit self, today: Day) {
@@ -230,6 +232,7 @@ fn Register.record(edit self, change: Change, today: Day) {
     :correct_run(day, from, to) => corrections.correct_run(edit @schedule, day, from, to, today)
     :correct_return(id, last, to) => @correct_return(id, last, to, today)
     :correct_date => {}
+    :set_limits(limits) => @van.set_limits(limits, today)
   }
 }
 
@@ -403,6 +406,7 @@ fn Register.correct_return(edit self, id: BookingId, last: Day, to: DepotId, tod
 // Whether it has everything that it names. One that's read from a file may not.
 pub fn Register.is_complete(self) -> Bool {
   @used_depots().all(id => @depots.has(id))
+    and @van.booked.all(run => @depots.has(run.from) and @depots.has(run.to))
     and @depots.all((id, _) => Int(id) < @next_id)
     and @tours.all((id, _) => Int(id) < @next_id)
     and @schedule.bookings.all((id, booking) => Int(id) < @next_id and @tours.has(booking.tour))

@@ -204,16 +204,16 @@ fn Timetable.take_off(edit self, loads: [Size]) -> List<(Size, Move)> {
   moves.sorted_by(((load, move)) => (move.last, -move.first, load))
 }
 
-// Has the loads share runs, on the last days allowed. Returns whether any has moved.
-pub fn Timetable.tidy(edit self) -> Bool {
-  before = @score
+// Has the loads share runs, on the last days allowed.
+pub fn Timetable.tidy(edit self) {
+  @forget_what_is_stuck()
   loop {
     score = @score
     var by_road = Map<Road, List<Size>>()
     for run in @unbooked_runs() { by_road.get_or_insert(run.road, []).extend(run.loads) }
     for _, loads in by_road { @load_afresh(loads) }
     for run in reverse @unbooked_runs() { @load_afresh(run.loads) }
-    if @score == score { return @score != before }
+    if @score == score { return }
   }
 }
 

@@ -46,7 +46,7 @@ test "tidying has loads share a run, on the last day allowed" {
     expect it.add_on(load, Move { road: east, first, last }, first)
   }
 
-  expect it.tidy() and not it.tidy()
+  it.tidy()
   expect List.filled_by(4, load => it.ticket(load)?.day) == [3, 3, 9, 9]
 }
 
@@ -56,7 +56,7 @@ test "going back restores every ticket" {
   mark = it.mark()
   expect it.add(1, Move { road: west, first: 5, last: 5 }) and it.ticket(0)?.day == 4
   it.go_back_to(mark)
-  expect (it.ticket(0)?.day, it.ticket(1)?.day) == (5, none) and not it.tidy()
+  expect (it.ticket(0)?.day, it.ticket(1)?.day) == (5, none)
 }
 
 test "a day is an opening until it's found that nothing can make way on it" {

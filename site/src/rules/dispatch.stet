@@ -1,0 +1,113 @@
+// Works out which bike each rider should get, and on which day the van brings it, when the van has
+// limits. It only proposes, and the register has the last word.
+//
+// No quick way finds the best such plan. So this keeps all of the last plan that can still be
+// carried out, and then makes only changes that pay. That's why a rider never loses a bike while
+// the last plan would do.
+import ./bike { BikeNumber }
+import ./chains { Link }
+import ./depot { Depot }
+import ./exchanges { Step }
+import ./pool { Pool, Turn }
+import ./schedule { Schedule }
+import ./timetable { Move, Road, Timetable }
+import ./trips { Day, DepotId, Journey }
+import ./van { Van }
+
+type Draft { pools: List<Pool>, timetable: Timetable }
+
+// As `chains.propose` does, but each link that needs the van has its day.
+pub fn propose(
+  schedule: Schedule,
+  last_plan: Schedule,
+  depots: Map<DepotId, Depot>,
+  van: Van,
+  today: Day,
+) -> List<Link> {
+  var pools = List<Pool>(), loads = 0, until = today
+  for model, needs in chains.waiting_riders(schedule, last_plan, today) {
+    pools.push(Pool(needs, chains.standing_bikes(schedule, model), loads, depots, today))
+    loads += needs.size
+    for need in needs { until = max(until, need.journey.first) }
+  }
+
+  var draft = Draft { pools, timetable: Timetable(van, loads, today, until) }
+  draft.keep(last_plan)
+  for edit pool in draft.pools { pool.settle(edit draft.timetable) }
+  if draft.pools.any(pool => pool.is_short()) { draft.improve(:those_who_had_one) }
+  draft.improve(:everyone)
+
+  draft.pools.flat_map(pool => pool.links(draft.timetable)).sorted_by(link => link.journey.first)
+}
+
+// A rider of the pool at this position, whose bike the van was to bring on `day`.
+data Delivery { pool: Size, rider: Size, move: Move, day: Day }
+
+// Gives each rider who had a bike the source that they had, and its day in the van if that still
+// has room. One whose source can't reach them any more is left to be settled.
+fn Draft.keep(edit self, last_plan: Schedule) {
+  var deliveries = List<Delivery>()
+  for at, edit pool in @pools { deliveries.append(keep_chains(edit pool, at, last_plan)) }
+
+  // If a day has too many runs, the fullest keep it. On a run, the soonest riders keep their
+  // places.
+  var sizes = Map<(Day, Road), Int>()
+  for it in deliveries { sizes.increment((it.day, it.move.road)) }
+  deliveries.sort_by(it => (-sizes[(it.day, it.move.road)], it.move.last))
+  deliveries.retain(it => not @timetable.add_on(@load_of(it), it.move, it.day))
+
+  for it in deliveries.sorted_by(it => it.move.last) {
+    if not @timetable.add(@load_of(it), it.move) { @pools[it.pool].choose(it.rider, none) }
+  }
+}
+
+fn Draft.load_of(self, delivery: Delivery) -> Size {
+  @pools[delivery.pool].first_load + delivery.rider
+}
+
+// Returns what the van has to do for the chains that are kept.
+fn keep_chains(edit pool: Pool, position: Size, last_plan: Schedule) -> List<Delivery> {
+  var latest = Map<BikeNumber, Size>(), deliveries = List<Delivery>()
+  for at, source in pool.sources {
+    if source.origin is :standing(number) { latest[number] = at }
+  }
+
+  for rider, need in copy pool.needs {
+    bike = need.promise?.bike else continue
+    pool.choose(rider, none)
+    step = Step { rider, source: latest.put(bike, rider) else continue }
+    if not pool.is_in_time(step) { continue }
+
+    if pool.move_for(step) is some(move) {
+      van_trip = last_plan.bikes[bike].trips.last_where(trip => {
+        Journey { from, to, first, .. } = trip.journey
+        trip.seat is none and Road { from, to } == move.road and first <= move.last
+      })
+
+      day = van_trip?.journey.first else continue
+      deliveries.push(Delivery { pool: position, rider, move, day })
+    }
+
+    pool.choose(rider, step.source)
+  }
+
+  deliveries
+}
+
+// Goes round the models until none can do better, since what one does can leave room for another.
+fn Draft.improve(edit self, turn: Turn) {
+  var is_better = true
+  while is_better {
+    is_better = false
+    @timetable.tidy()
+    for edit pool in @pools {
+      if pool.improve(edit @timetable, turn) { is_better = true }
+    }
+
+    if is_better { continue }
+    @timetable.forget_what_is_stuck()
+    for edit pool in @pools {
+      if pool.use_idle_bikes(edit @timetable, turn) { is_better = true }
+    }
+  }
+}

@@ -1,0 +1,221 @@
+// The riders who need one model of bike, each with the source that they have so far. Every source
+// that's at another depot has a ticket in the timetable.
+import ./chains { Link, Need, Source }
+import ./depot { Depot }
+import ./exchanges { Bidder, Exchange, Offer, Step }
+import ./timetable { Move, Openings, Road, Timetable, later_of }
+import ./trips { Day, DepotId, Journey }
+
+// The sources at one depot, in the order in which they're ready. `km_to` is how far each depot is.
+data Yard { depot: DepotId, ready_on: List<Int>, km_to: Map<DepotId, Int> }
+
+// `sources` begin with the riders' own returns, and a rider who has chosen theirs has no bike. One
+// who has chosen nothing has yet to be settled. Rider `n` is the load `first_load + n`.
+pub type Pool {
+  pub readonly needs: List<Need>,
+  pub readonly sources: List<Source>,
+  pub readonly first_load: Size,
+  chosen: List<Size?>,
+  yards: List<Yard>,
+  in_yards: List<List<Size>>,
+  today: Day,
+}
+
+// Whose wish for a bike counts. A newcomer can get one even before theirs does, if that helps.
+pub type Turn = those_who_had_one | everyone
+
+// Nobody has a bike yet. `needs` are in order of their first days.
+pub fn Pool.new(
+  take needs: List<Need>,
+  standing: [Source],
+  first_load: Size,
+  depots: Map<DepotId, Depot>,
+  today: Day,
+) -> Pool {
+  sources = needs.map(chains.left_by) + standing
+  var at_depot = Map<DepotId, List<Size>>()
+  for at in List.filled_by(sources.size, at => at).sorted_by(at => sources[at].ready_on) {
+    at_depot.get_or_insert(sources[at].depot, []).push(at)
+  }
+
+  yards = at_depot.map((depot, found) => Yard {
+    depot,
+    ready_on: found.map(at => sources[at].ready_on),
+    km_to: Map.of(depots.keys(), id => (id, depots[depot].spot.km_to(depots[id].spot))),
+  })
+
+  chosen: List<Size?> = List.filled_by(needs.size, rider => rider)
+  Pool { needs, sources, first_load, chosen, yards, in_yards: at_depot.values(), today }
+}
+
+// If the source is at another depot, the caller finds it a ticket.
+pub fn Pool.choose(edit self, rider: Size, source: Size?) { @chosen[rider] = source }
+
+// Whether the source could be at the rider's pick-up in time, if the van had no limits.
+pub fn Pool.is_in_time(self, step: Step) -> Bool {
+  if @move_for(step) is some(move) { return move.first <= move.last }
+  @sources[step.source].ready_on <= @needs[step.rider].journey.first
+}
+
+// What the van has to do for the rider to have that source, if anything.
+pub fn Pool.move_for(self, step: Step) -> Move? {
+  (source, journey) = (@sources[step.source], @needs[step.rider].journey)
+  if step.source == step.rider or source.depot == journey.from { return none }
+  Move {
+    road: Road { from: source.depot, to: journey.from },
+    first: chains.first_van_day(source.ready_on, @today),
+    last: journey.first - 1,
+  }
+}
+
+// Whether somebody who had a bike has none.
+pub fn Pool.is_short(self) -> Bool {
+  any rider, need in @needs { need.promise is not none and @chosen[rider] == rider }
+}
+
+// Gives each rider who has chosen nothing the best source there is, which may be no bike.
+pub fn Pool.settle(edit self, edit timetable: Timetable) {
+  var barred = Barred()
+  while @chosen.has(none) {
+    for exchange in @exchanges(timetable, :those_who_had_one, barred) {
+      _ = @try_exchange(exchange, edit timetable, edit barred)
+    }
+  }
+}
+
+// Makes exchanges until no more pay. Returns whether it made any.
+pub fn Pool.improve(edit self, edit timetable: Timetable, turn: Turn) -> Bool {
+  var barred = Barred(), is_better = false
+  loop {
+    found = @exchanges(timetable, turn, barred)
+    if found.is_empty() { return is_better }
+    for exchange in found {
+      if @try_exchange(exchange, edit timetable, edit barred) { is_better = true }
+    }
+  }
+}
+
+// The roads that are no longer offered to the riders who leave on a day, since the van turned out
+// to have no room for them along with the rest of an exchange.
+type Barred = Set<(Road, Int)>
+
+fn Pool.try_exchange(
+  edit self,
+  exchange: Exchange,
+  edit timetable: Timetable,
+  edit barred: Barred,
+) -> Bool {
+  known = timetable.stuck_count()
+  refused = @exchange(exchange, edit timetable) else return true
+  if timetable.stuck_count() == known { barred.add((refused.road, refused.last + 1)) }
+  false
+}
+
+// Makes the exchange, or else changes nothing and returns a move that the van has no room for.
+fn Pool.exchange(edit self, steps: [Step], edit timetable: Timetable) -> Move? {
+  mark = timetable.mark()
+  for step in steps { timetable.remove(@first_load + step.rider) }
+  for step in steps.sorted_by(step => step.rider) {
+    move = @move_for(step) else continue
+    if not timetable.add(@first_load + step.rider, move) {
+      timetable.go_back_to(mark)
+      return move
+    }
+  }
+
+  for step in steps { @chosen[step.rider] = step.source }
+  none
+}
+
+fn Pool.exchanges(self, timetable: Timetable, turn: Turn, barred: Barred) -> List<Exchange> {
+  openings = timetable.openings()
+  bidders = List.filled_by(@needs.size, rider => {
+    need = @needs[rider]
+    is_heard = turn is :everyone or need.promise is not none
+    cost_without_bike = if is_heard { chains.cost_without_bike(need, @today) } else { 0 }
+    source = @chosen[rider]
+    Bidder {
+      source,
+      cost: if source == rider { cost_without_bike } else { @cost_of_van(rider, timetable) },
+      cost_without_bike,
+      offers: @offers(rider, timetable, openings, barred),
+    }
+  })
+
+  exchanges.find(bidders, @in_yards, @sources.size)
+}
+
+fn Pool.cost_of_van(self, rider: Size, timetable: Timetable) -> Int {
+  road = timetable.ticket(@first_load + rider)?.move.road else return 0
+  yard = @yards.first_where(yard => yard.depot == road.from) else panic("its source is there")
+  chains.cost_by_van(yard.km_to[road.to])
+}
+
+fn Pool.offers(
+  self,
+  rider: Size,
+  timetable: Timetable,
+  openings: Openings,
+  barred: Barred,
+) -> List<Offer> {
+  journey = @needs[rider].journey
+
+  var offers = List<Offer>()
+  for at, yard in @yards {
+    var ready_by: Int = journey.first, cost = 0
+    if yard.depot != journey.from {
+      road = Road { from: yard.depot, to: journey.from }
+      if barred.has((road, journey.first)) { continue }
+      own_day = timetable.day_freed_by(@first_load + rider, road)
+      ready_by = later_of(openings.last_day_before(journey.first, road), own_day) else continue
+      cost = chains.cost_by_van(yard.km_to[road.to])
+    }
+
+    count = yard.ready_on.partition_point(day => day <= ready_by)
+    if count > 0 { offers.push(Offer { depot: at, count, cost }) }
+  }
+
+  offers
+}
+
+// Gives each rider who has no bike one that stands idle, if the van can bring it and then take it
+// on to its next rider. An exchange can miss that, when a road has been barred. Returns whether
+// anyone got one.
+pub fn Pool.use_idle_bikes(edit self, edit timetable: Timetable, turn: Turn) -> Bool {
+  var is_better = false, hopeless = Set<Journey>()
+  for rider, need in copy @needs {
+    if @chosen[rider] != rider or hopeless.has(need.journey) { continue }
+    if need.promise is none and turn is :those_who_had_one { continue }
+    if @lend_to(rider, edit timetable) { is_better = true } else { hopeless.add(need.journey) }
+  }
+
+  is_better
+}
+
+fn Pool.lend_to(edit self, rider: Size, edit timetable: Timetable) -> Bool {
+  takers = exchanges.takers_of(@chosen, @sources.size)
+  for source, next in takers {
+    loan = Step { rider, source }
+    if next == source or not @is_in_time(loan) { continue }
+
+    var steps: Exchange = [loan]
+    if next is some(later) {
+      onward = Step { rider: later, source: rider }
+      if not @is_in_time(onward) { continue }
+      steps.push(onward)
+    }
+
+    if @exchange(steps, edit timetable) is none { return true }
+  }
+
+  false
+}
+
+pub fn Pool.links(self, timetable: Timetable) -> List<Link> {
+  chosen = @chosen.map(source => source else panic("every rider has been settled"))
+  loads = Map.of(List.filled_by(@needs.size, it => it), it => (@needs[it].seat, @first_load + it))
+  chains.links_for(@needs, @sources, chosen).map(link => Link {
+    ..link,
+    van_day: timetable.ticket(loads[link.seat]).map(it => Day(it.day)),
+  })
+}

@@ -1,0 +1,147 @@
+// The van's limits and booked runs. The days are in March 2027, which begins on a Monday. Gouda is
+// nearer to Delft than Assen is.
+import ../fixtures { march }
+import ./change { BikeCount, Change }
+import ./examples {
+  assen, bike_of, book, changed, city_53, company, delft, first_party, gouda, leader_of, party,
+  second_party, third_party,
+}
+import ./impact
+import ./outlook
+import ./register { Register }
+import ./sizing { Model }
+import ./trips { RiderId }
+
+pub fn ride(names: [Str], from: DepotId, to: DepotId, first: Int, last: Int) -> Change {
+  book(names, from, to, march(first), march(last))
+}
+
+pub fn planned(bikes: BikeCount, changes: [Change]) -> Register {
+  changed(company(bikes, march(1)), changes, march(1))
+}
+
+fn then(register: Register, change: Change, day: Int = 1) -> Register {
+  register.after(change, march(day))
+}
+
+fn with_limits(register: Register, limits: Limits) -> Register {
+  then(register, :set_limits(limits))
+}
+
+// Each run's day, its road and how many bikes it carries.
+fn runs(register: Register) -> List<(Int, DepotId, DepotId, Int)> {
+  outlook.van_runs(register.schedule)
+    .map(run => (run.day - march(1) + 1, run.from, run.to, run.loads.size))
+}
+
+fn flagged(register: Register, day: Int = 1) -> List<Text> {
+  outlook.without_bike(register.schedule, march(day))
+    .filter_map(seat => register.schedule.rider(seat)?.name)
+}
+
+pub fn party_of_five() -> Register {
+  planned(5, [ride(["Ann", "Bob", "Cy", "Dee", "Eve"], gouda, delft, 6, 9)])
+}
+
+test "a load is split over the last days, and a rider is flagged only when those run out" {
+  expect runs(party_of_five()) == [(5, delft, gouda, 5)]
+
+  by_twos = with_limits(party_of_five(), Limits { most_bikes: 2 })
+  expect runs(by_twos) == [(3, delft, gouda, 1), (4, delft, gouda, 2), (5, delft, gouda, 2)]
+
+  by_ones = with_limits(by_twos, Limits { most_bikes: 1 })
+  expect runs(by_ones) == [2, 3, 4, 5].map(day => (day, delft, gouda, 1))
+  expect flagged(by_ones).size == 1
+  expect runs(with_limits(by_ones, Limits { most_bikes: 60 })) == runs(party_of_five())
+}
+
+// Bike 1 is clean in Gouda from the 6th, and Bob needs it in Assen on that day.
+pub fn ann_then_bob(bob_leaves: Int) -> Register {
+  planned(1, [
+    ride(["Ann"], delft, gouda, 2, 4),
+    ride(["Bob"], assen, delft, bob_leaves, bob_leaves + 3),
+  ])
+}
+
+test "a run keeps off the days off, and comes back with a working day" {
+  expect runs(ann_then_bob(8)) == [(7, gouda, assen, 1)]
+
+  sundays = Limits { weekdays_off: [:sunday] }
+  rested = with_limits(ann_then_bob(8), sundays)
+  expect runs(rested) == [(6, gouda, assen, 1)]
+
+  stranded = with_limits(rested, Limits { ..sundays, dates_off: [march(6)] })
+  expect runs(stranded).is_empty() and flagged(stranded) == ["Bob"]
+  expect with_limits(stranded, sundays) == rested
+}
+
+test "a new day off has to be after today, but one that has passed can stay" {
+  limits = Limits { dates_off: [march(3)] }
+  expect then(ann_then_bob(8), :set_limits(limits), day: 3) fails Refusal.not_after_today
+  rested = with_limits(ann_then_bob(8), limits)
+  expect then(rested, :set_limits(Limits { ..limits, most_runs: 1 }), day: 3) succeeds
+}
+
+// There's one run a day. Ann leaves bike 1 in Gouda, and the van brings Cy bike 2 on the 7th.
+pub fn ann_and_tall_cy() -> Register {
+  var cy = party(["Cy"], assen, delft, march(8), march(11))
+  cy.riders[RiderId(1)].height = 180
+  planned(1, [
+    :set_limits(Limits { most_runs: 1 }),
+    :add_bikes(2, 1, Model { kind: :city, frame: :l }, delft),
+    ride(["Ann"], delft, gouda, 2, 5),
+    :save_booking(none, cy),
+  ])
+}
+
+test "another run makes way" {
+  expect runs(ann_and_tall_cy()) == [(7, delft, assen, 1)]
+  register = then(ann_and_tall_cy(), ride(["Bob"], delft, gouda, 8, 11))
+  expect runs(register) == [(6, delft, assen, 1), (7, gouda, delft, 1)]
+  expect bike_of(register, leader_of(third_party)) == 1 and flagged(register).is_empty()
+}
+
+// All the bikes are away from Delft.
+pub fn scattered(in_gouda: BikeCount, in_assen: BikeCount, changes: [Change]) -> Register {
+  fleet: List<Change> = [
+    :remove_bike(1),
+    :add_bikes(1, in_gouda, city_53, gouda),
+    :add_bikes(in_gouda + 1, in_assen, city_53, assen),
+  ]
+
+  planned(1, fleet + changes)
+}
+
+test "a bike comes from another depot, whether the party or the limits came first" {
+  trio = ride(["Ann", "Bob", "Cy"], delft, gouda, 3, 6)
+  limits = Change.set_limits(Limits { most_bikes: 2, most_runs: 2 })
+  register = scattered(3, 1, each([trio, limits], [limits, trio]))
+  expect runs(register) == [(2, gouda, delft, 2), (2, assen, delft, 1)]
+
+  tighter = with_limits(register, Limits { most_bikes: 2, most_runs: 1 })
+  expect runs(tighter) == [(2, gouda, delft, 2)]
+  expect impact.left_short(register.schedule, tighter.schedule, march(1)).size == 1
+}
+
+pub fn ann_has_the_van() -> Register {
+  planned(3, [
+    :set_limits(Limits { most_runs: 1 }),
+    ride(["Ann"], gouda, delft, 3, 6),
+    ride(["Bob", "Cy"], assen, delft, 3, 6),
+  ])
+}
+
+test "the earlier rider keeps the van, though two could have shared it" {
+  register = ann_has_the_van()
+  expect runs(register) == [(2, delft, gouda, 1)] and flagged(register) == ["Bob", "Cy"]
+
+  canceled = then(register, :cancel(first_party))
+  expect runs(canceled) == [(2, delft, assen, 2)] and flagged(canceled).is_empty()
+}
+
+test "under limits too, a new booking does the van's job, and gives it back when it's canceled" {
+  register = planned(1, [:set_limits(Limits { most_runs: 1 }), ride(["Ann"], gouda, assen, 18, 24)])
+  chained = then(register, ride(["Bob"], delft, gouda, 10, 16))
+  expect runs(chained).is_empty() and flagged(chained).is_empty()
+  expect runs(then(chained, :cancel(second_party))) == [(17, delft, gouda, 1)]
+}
