@@ -2,6 +2,7 @@
 import icons { Icon }
 import ../office
 import ../rules/outlook { Ride }
+import ../rules/register { Register }
 import ../rules/schedule { Schedule }
 import ../rules/sizing { Model }
 import ../rules/trips { Journey, Seat }
@@ -23,12 +24,19 @@ pub view Supply(ride: Ride, plan: Schedule) {
   </span>
 }
 
-pub fn why_no_bike(model: Model, journey: Journey) -> Text {
+// `register` is the one in which the rider has no bike, which may be one that isn't saved yet.
+pub fn why_no_bike(register: Register, model: Model, journey: Journey) -> Text {
   if journey.first < office.today { return "No bike is recorded for this rider." }
   is_owned =
-    office.schedule.bikes.any((_, bike) => bike.model == model and bike.free_from() is not none)
+    register.schedule.bikes.any((_, bike) => bike.model == model and bike.free_from() is not none)
   if not is_owned { return "The fleet has no {model.label()}." }
-  "No {model.label()} can be spared for {words.depot(journey.from)} on {words.day(journey.first)}."
+
+  pick_up = "{words.depot(journey.from)} on {words.day(journey.first)}"
+  if register.is_van_to_blame(model, journey, office.today) {
+    return "The van's limits keep an idle {model.label()} from being in {pick_up}."
+  }
+
+  "No {model.label()} can be spared for {pick_up}."
 }
 
 // A rider's name and party, which leads to their booking.

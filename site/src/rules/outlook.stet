@@ -1,6 +1,8 @@
 // Reads a schedule the way the office does: by rider, by van run and by depot.
 import ./bike { Bike, BikeNumber, Correction, Place }
+import ./chains
 import ./schedule { Schedule }
+import ./sizing { Model }
 import ./trips { Day, DepotId, Journey, Seat, Trip }
 
 // A rider's bike, and how it reaches them. `before` and `next` are its riders on either side, and
@@ -70,6 +72,33 @@ pub fn without_bike(schedule: Schedule, today: Day) -> List<Seat> {
 
   served = rides(schedule)
   open_seats(schedule, today).filter(seat => not served.has(seat))
+}
+
+// Whether a bike of this model stands idle for long enough to make the journey, if a van with no
+// limits could bring it and then take it on to its next rider.
+pub fn has_idle_bike(schedule: Schedule, model: Model, journey: Journey, today: Day) -> Bool {
+  schedule.bikes.any((_, bike) => bike.model == model and has_time_for(bike, journey, today))
+}
+
+fn has_time_for(bike: Bike, journey: Journey, today: Day) -> Bool {
+  var idle = bike
+  idle.release(today)
+  var depot = idle.ends_at(), ready_on = idle.free_from() else return false
+  for trip in bike.trips[idle.trips.size..].filter(it => it.seat is not none) {
+    if can_reach(depot, ready_on, journey, today)
+        and can_reach(journey.to, journey.ready_on(), trip.journey, today) {
+      return true
+    }
+
+    (depot, ready_on) = (trip.journey.to, trip.journey.ready_on())
+  }
+
+  can_reach(depot, ready_on, journey, today)
+}
+
+fn can_reach(depot: DepotId, ready_on: Int, journey: Journey, today: Day) -> Bool {
+  if depot == journey.from { return ready_on <= journey.first }
+  chains.first_van_day(ready_on, today) < journey.first
 }
 
 // A bike in the van, and the rider who is waiting for it. That's none if they canceled too late to

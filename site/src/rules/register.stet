@@ -6,6 +6,7 @@ import ./booking { Booking, Tour, TourDays, TourId }
 import ./change { BikeCount, Change, Refusal }
 import ./corrections
 import ./depot { Depot }
+import ./outlook
 import ./planner
 import ./schedule { Schedule }
 import ./service { Hold }
@@ -84,6 +85,11 @@ pub fn Register.is_ahead_of(self, today: Day) -> Bool { @changed_on is some(day)
 
 // The day that its plan was made for. One from an earlier version of the page is taken as today's.
 pub fn Register.planned_on(self, today: Day) -> Day { @changed_on else today }
+
+// For a rider who has no bike, whether it's only the van's limits that keep one away.
+pub fn Register.is_van_to_blame(self, model: Model, journey: Journey, today: Day) -> Bool {
+  @van.limits.apply_after(today) and outlook.has_idle_bike(@schedule, model, journey, today)
+}
 
 // Whether the bookings are those of `before` with just this change, apart from their cleaning
 // times.

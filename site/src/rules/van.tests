@@ -34,9 +34,14 @@ fn runs(register: Register) -> List<(Int, DepotId, DepotId, Int)> {
     .map(run => (run.day - march(1) + 1, run.from, run.to, run.loads.size))
 }
 
+// Each rider who has no bike, marked if that's because of the van.
 fn flagged(register: Register, day: Int = 1) -> List<Text> {
-  outlook.without_bike(register.schedule, march(day))
-    .filter_map(seat => register.schedule.rider(seat)?.name)
+  outlook.without_bike(register.schedule, march(day)).map(seat => {
+    booking = register.schedule.bookings[seat.booking]
+    rider = booking.riders[seat.rider]
+    is_van = register.is_van_to_blame(rider.model(), booking.journey, march(day))
+    if is_van { "{rider.name} (van)" } else { "{rider.name}" }
+  })
 }
 
 pub fn party_of_five() -> Register {
@@ -51,7 +56,7 @@ test "a load is split over the last days, and a rider is flagged only when those
 
   by_ones = with_limits(by_twos, Limits { most_bikes: 1 })
   expect runs(by_ones) == [2, 3, 4, 5].map(day => (day, delft, gouda, 1))
-  expect flagged(by_ones).size == 1
+  expect flagged(by_ones) is [rider] and rider.ends_with("(van)")
   expect runs(with_limits(by_ones, Limits { most_bikes: 60 })) == runs(party_of_five())
 }
 
@@ -71,7 +76,7 @@ test "a run keeps off the days off, and comes back with a working day" {
   expect runs(rested) == [(6, gouda, assen, 1)]
 
   stranded = with_limits(rested, Limits { ..sundays, dates_off: [march(6)] })
-  expect runs(stranded).is_empty() and flagged(stranded) == ["Bob"]
+  expect runs(stranded).is_empty() and flagged(stranded) == ["Bob (van)"]
   expect with_limits(stranded, sundays) == rested
 }
 
@@ -133,7 +138,7 @@ pub fn ann_has_the_van() -> Register {
 
 test "the earlier rider keeps the van, though two could have shared it" {
   register = ann_has_the_van()
-  expect runs(register) == [(2, delft, gouda, 1)] and flagged(register) == ["Bob", "Cy"]
+  expect runs(register) == [(2, delft, gouda, 1)] and flagged(register) == ["Bob (van)", "Cy (van)"]
 
   canceled = then(register, :cancel(first_party))
   expect runs(canceled) == [(2, delft, assen, 2)] and flagged(canceled).is_empty()
@@ -144,4 +149,23 @@ test "under limits too, a new booking does the van's job, and gives it back when
   chained = then(register, ride(["Bob"], delft, gouda, 10, 16))
   expect runs(chained).is_empty() and flagged(chained).is_empty()
   expect runs(then(chained, :cancel(second_party))) == [(17, delft, gouda, 1)]
+}
+
+test "the van isn't blamed for a bike that's in use, or that no van could bring in time" {
+  (first, last) = each((2, 3), (4, 5), (6, 7))
+  register = planned(1, [
+    :set_limits(Limits { most_runs: 1 }),
+    ride(["Ann"], delft, delft, 3, 4),
+    ride(["Bob"], gouda, gouda, first, last),
+  ])
+
+  expect flagged(register) == ["Bob"]
+}
+
+test "the van is blamed when it can't bring an idle bike back for its next rider" {
+  parties = [ride(["Ann"], delft, delft, 9, 10), ride(["Bob"], delft, gouda, 2, 4)]
+  expect flagged(planned(1, parties)).is_empty()
+
+  limits = Change.set_limits(Limits { weekdays_off: [:saturday, :sunday, :monday] })
+  expect flagged(planned(1, [limits] + parties)) == ["Bob (van)"]
 }

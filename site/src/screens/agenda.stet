@@ -19,7 +19,8 @@ pub view Shortages() {
       for seat in @seats[..min(@seats.size, most_shortages_shown)] key seat {
         rider = office.schedule.rider(seat) else continue
         booking = office.schedule.bookings.get(seat.booking) else continue
-        <p><RiderLink seat={seat}/>". {supply.why_no_bike(rider.model(), booking.journey)}"</p>
+        why = supply.why_no_bike(office.register, rider.model(), booking.journey)
+        <p><RiderLink seat={seat}/>". {why}"</p>
       }
       if @seats.size > most_shortages_shown { <a href="/bookings">"See the rest in Bookings"</a> }
     </div>

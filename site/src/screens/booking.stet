@@ -110,7 +110,7 @@ view Chain(seat: Seat, rider: Rider, journey: Journey) {
       if @ride is some(ride) {
         <Supply ride={ride} plan={office.schedule}/>
       } else {
-        <span class="danger">{supply.why_no_bike(rider.model(), journey)}</span>
+        <span class="danger">{supply.why_no_bike(office.register, rider.model(), journey)}</span>
       }
     </div>
     <div class="rider">

@@ -8,7 +8,7 @@ import ../parts/layout { Layout }
 import ../parts/supply { Supply }
 import ../rules/booking { TourId }
 import ../rules/outlook { Rides }
-import ../rules/schedule { Schedule }
+import ../rules/register { Register }
 import ../rules/sizing { Kind }
 import ../rules/trips { BookingId, RiderId, Seat }
 import ../words
@@ -103,7 +103,7 @@ view Form(known: BookingId?, start: Entry) {
             } else if @preview is some(:made(after)) {
               <Gets
                 seat={Seat { booking: @id, rider: RiderId(rider.id) }}
-                plan={after.schedule}
+                after={after}
                 rides={@rides}
               />
             }
@@ -203,15 +203,15 @@ view RiderFields(edit rider: RiderEntry, number: Int, has_left: Bool) {
   </select>
 }
 
-view Gets(seat: Seat, plan: Schedule, rides: Rides) {
-  booking = plan.bookings.get(seat.booking) else return
-  rider = plan.rider(seat) else return
+view Gets(seat: Seat, after: Register, rides: Rides) {
+  booking = after.schedule.bookings.get(seat.booking) else return
+  rider = after.schedule.rider(seat) else return
 
   if rides.get(seat) is some(ride) {
     <span class="plate">{words.bike(ride.bike)}</span>
     <span class="muted">"{rider.model().frame.cm} cm"</span>
-    <Supply ride={ride} plan={plan}/>
+    <Supply ride={ride} plan={after.schedule}/>
   } else {
-    <span class="danger">{supply.why_no_bike(rider.model(), booking.journey)}</span>
+    <span class="danger">{supply.why_no_bike(after, rider.model(), booking.journey)}</span>
   }
 }
