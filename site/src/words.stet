@@ -5,6 +5,7 @@ import ./rules/bike { BikeNumber }
 import ./rules/change { Refusal }
 import ./rules/sizing { Frame, max_height, min_height }
 import ./rules/trips { Day, DepotId, Journey, Seat }
+import ./rules/van { Run }
 
 // What each number field takes. The browser would only say that an entry isn't valid, so the forms
 // have `novalidate`, and say these themselves.
@@ -48,6 +49,9 @@ pub fn dates(journey: Journey) -> Text { "{day(journey.first)} – {day(journey.
 pub fn depot(id: DepotId) -> Text { office.register.depots.get(id)?.name else "" }
 
 pub fn route(from: DepotId, to: DepotId) -> Text { "{depot(from)} → {depot(to)}" }
+
+// As in "Delft → Gouda on Mon 11 Jan".
+pub fn run(it: Run) -> Text { "{route(it.from, it.to)} on {day(it.day)}" }
 
 pub fn bike(number: BikeNumber) -> Text { "#{number}" }
 
@@ -102,5 +106,11 @@ pub fn refusal(why: Refusal) -> Text {
       "Bike {bike(number)} has since left with {rider(seat)}, so this return has to stay."
     :corrected_since(number, on) => "Bike {bike(number)} has since had its place corrected, on {day(on)}, so this return has to stay."
     :not_after_today => "Choose a day after today."
+    :no_road => "Choose two different depots."
+    :day_off(on) => "{day(on)} is a day off."
+    :day_fully_booked(on) => "All the runs that the van can make on {day(on)} are booked."
+    :already_booked(it) => "The run {run(it)} is booked already."
+    :run_has_begun => "That run's day has begun, so it can't be moved or released."
+    :booked_run_in_the_way(it) => "The run {run(it)} is booked. Move or release it first."
   }
 }

@@ -4,7 +4,7 @@ import ./booking { Booking, Tour, TourId }
 import ./depot { Depot }
 import ./sizing { Model }
 import ./trips { BookingId, Day, DepotId, Seat }
-import ./van { Limits }
+import ./van { Limits, Run }
 
 pub type BikeCount = Int where 1 <= it <= 200, "Add from 1 to 200 bikes at a time."
 
@@ -28,6 +28,9 @@ pub type Change =
   | correct_return(BookingId, last: Day, to: DepotId)
   | correct_date
   | set_limits(Limits)
+  | book_run(Run)
+  | move_run(Run, to: Day)
+  | release_run(Run)
 
 pub fn Change.is_correction(self) -> Bool {
   self is :correct_place(_, _) | :correct_run(_, _, _) | :correct_return(_, _, _)
@@ -60,3 +63,9 @@ pub type Refusal =
   | left_since(BikeNumber, Seat)
   | corrected_since(BikeNumber, Day)
   | not_after_today
+  | no_road
+  | day_off(Day)
+  | day_fully_booked(Day)
+  | already_booked(Run)
+  | run_has_begun
+  | booked_run_in_the_way(Run)

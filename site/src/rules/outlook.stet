@@ -3,7 +3,8 @@ import ./bike { Bike, BikeNumber, Correction, Place }
 import ./chains
 import ./schedule { Schedule }
 import ./sizing { Model }
-import ./trips { Day, DepotId, Journey, Seat, Trip }
+import ./trips { Day, DepotId, Journey, Seat, Trip, van_trip }
+import ./van { Run, Van }
 
 // A rider's bike, and how it reaches them. `before` and `next` are its riders on either side, and
 // `van` is the move that brings it. It comes from neither if its place has been corrected since.
@@ -155,6 +156,23 @@ spec fn leg_of(trip: Trip) -> Leg { (trip.journey.first, trip.journey.from, trip
 
 spec fn is_loaded(loads: Map<Leg, List<Load>>, number: BikeNumber, trip: Trip) -> Bool {
   loads.get(leg_of(trip)) is some(carried) and carried.any(load => load.bike == number)
+}
+
+// The bikes that a run carries, in order.
+pub fn bikes_on(schedule: Schedule, run: Run) -> List<BikeNumber> {
+  trip = van_trip(run.from, run.to, run.day)
+  schedule.bikes.keys().filter(number => schedule.bikes[number].trips.has(trip)).sorted()
+}
+
+pub fn VanRun.run(self) -> Run { Run { day: @day, from: @from, to: @to } }
+
+// The runs that carry something, and the booked ones that don't but whose day is still to come.
+pub fn with_empty_runs(loaded: [VanRun], van: Van, today: Day) -> List<VanRun> {
+  empty = van.booked_after(today)
+    .filter(run => not loaded.any(it => it.run() == run))
+    .map(run => VanRun { day: run.day, from: run.from, to: run.to, loads: [] })
+
+  (empty + loaded).sorted_by(run => (run.day, Int(run.from), Int(run.to)))
 }
 
 // How many times a bike is still to be put in the van, counting today's.

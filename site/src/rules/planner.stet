@@ -24,7 +24,7 @@ pub fn replan(
 
   schedule.release(today)
 
-  links = if van.limits.apply_after(today) {
+  links = if van.has_a_say(today) {
     dispatch.propose(schedule, last_plan, depots, van, today)
   } else {
     chains.propose(schedule, last_plan, depots, today)

@@ -12,7 +12,7 @@ import ./schedule { Schedule }
 import ./service { Hold }
 import ./sizing { Model }
 import ./trips { BookingId, CleaningDays, Day, DepotId, Journey, Seat }
-import ./van { Van }
+import ./van { Run, Van }
 
 const max_days_ahead = 5 * 366
 
@@ -223,7 +223,7 @@ fn Register.record(edit self, change: Change, today: Day) {
 
   match change {
     :save_depot(id, depot) => @save_depot(id, depot)
-    :remove_depot(id) => @remove_depot(id)
+    :remove_depot(id) => @remove_depot(id, today)
     :save_tour(id, tour) => @save_tour(id, tour)
     :remove_tour(id) => @remove_tour(id)
     :add_bikes(first, count, model, depot) => @add_bikes(first, count, model, depot, today)
@@ -239,6 +239,9 @@ fn Register.record(edit self, change: Change, today: Day) {
     :correct_return(id, last, to) => @correct_return(id, last, to, today)
     :correct_date => {}
     :set_limits(limits) => @van.set_limits(limits, today)
+    :book_run(run) => @book_run(run, today)
+    :move_run(run, day) => @move_run(run, day, today)
+    :release_run(run) => @van.release(run, today)
   }
 }
 
@@ -258,7 +261,8 @@ fn Register.save_depot(edit self, known: DepotId?, depot: Depot) {
   @depots[id] = depot
 }
 
-fn Register.remove_depot(edit self, id: DepotId) {
+fn Register.remove_depot(edit self, id: DepotId, today: Day) {
+  @van.leave_depot(id, today)
   if @used_depots().has(id) { fail Refusal.depot_in_use }
   @depots.retain((other, _) => other != id)
 }
@@ -407,6 +411,16 @@ fn Register.correct_return(edit self, id: BookingId, last: Day, to: DepotId, tod
   corrections.check_return_is_open(@schedule, id, today)
 
   @schedule.correct_return(id, Journey { ..was, to, last, cleaning_days: depot.cleaning_days })
+}
+
+fn Register.book_run(edit self, run: Run, today: Day) {
+  if not @depots.has(run.from) or not @depots.has(run.to) { fail Refusal.gone }
+  @van.book(run, today)
+}
+
+fn Register.move_run(edit self, run: Run, day: Day, today: Day) {
+  if not @van.booked.has(run) and outlook.bikes_on(@schedule, run).is_empty() { fail Refusal.gone }
+  @van.move(run, day, today)
 }
 
 // Whether it has everything that it names. One that's read from a file may not.

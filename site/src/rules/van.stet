@@ -31,8 +31,16 @@ pub fn Limits.apply_after(self, today: Day) -> Bool {
 // One road, driven one way, once on that day.
 pub data Run { day: Day, from: DepotId, to: DepotId }
 
+// `booked` keeps the runs whose day has come, in case that date turns out to have been wrong.
 pub data Van { limits: Limits = Limits {}, booked: List<Run> = [] }
 pub Van is Json
+
+pub fn Van.booked_after(self, today: Day) -> List<Run> { @booked.filter(run => run.day > today) }
+
+// Whether the plan has anything to keep to.
+pub fn Van.has_a_say(self, today: Day) -> Bool {
+  @limits.apply_after(today) or @booked.any(run => run.day > today)
+}
 
 // A date that's off already may have passed, but a new one has to be after today.
 pub fn Van.set_limits(edit self, limits: Limits, today: Day) {
@@ -40,5 +48,56 @@ pub fn Van.set_limits(edit self, limits: Limits, today: Day) {
     fail Refusal.not_after_today
   }
 
+  if Van { ..self, limits }.misfits(today).min_by(run => run.day) is some(run) {
+    fail Refusal.booked_run_in_the_way(run)
+  }
+
   @limits = limits
+}
+
+// The booked runs to come that couldn't be booked now, if those before them had been.
+fn Van.misfits(self, today: Day) -> List<Run> {
+  var found = List<Run>()
+  for at, run in @booked {
+    if run.day > today and obstacle_to(run, @booked[..at], @limits) is not none { found.push(run) }
+  }
+
+  found
+}
+
+fn obstacle_to(run: Run, booked: [Run], limits: Limits) -> Refusal? {
+  if run.from == run.to { return :no_road }
+  if limits.is_day_off(run.day) { return :day_off(run.day) }
+  if booked.has(run) { return :already_booked(run) }
+  if limits.most_runs is some(most) and booked.count(it => it.day == run.day) >= most {
+    return :day_fully_booked(run.day)
+  }
+
+  none
+}
+
+pub fn Van.book(edit self, run: Run, today: Day) {
+  if run.day <= today { fail Refusal.not_after_today }
+  if obstacle_to(run, @booked, @limits) is some(refusal) { fail refusal }
+  @booked.push(run)
+}
+
+// The run is booked on its new day, whether or not it was on its old one.
+pub fn Van.move(edit self, run: Run, day: Day, today: Day) {
+  if run.day <= today { fail Refusal.run_has_begun }
+  @book(Run { ..run, day }, today)
+  if day != run.day { @booked.retain(other => other != run) }
+}
+
+pub fn Van.release(edit self, run: Run, today: Day) {
+  if run.day <= today { fail Refusal.run_has_begun }
+  if not @booked.has(run) { fail Refusal.gone }
+  @booked.retain(other => other != run)
+}
+
+// Forgets a depot that's being removed, unless a booked run to come needs it.
+pub fn Van.leave_depot(edit self, depot: DepotId, today: Day) {
+  needing = @booked_after(today).filter(run => run.from == depot or run.to == depot)
+  if needing.min_by(run => run.day) is some(run) { fail Refusal.booked_run_in_the_way(run) }
+  @booked.retain(run => run.from != depot and run.to != depot)
 }

@@ -28,9 +28,9 @@ fn with_limits(register: Register, limits: Limits) -> Register {
   then(register, :set_limits(limits))
 }
 
-// Each run's day, its road and how many bikes it carries.
-fn runs(register: Register) -> List<(Int, DepotId, DepotId, Int)> {
-  outlook.van_runs(register.schedule)
+// Each listed run's day, its road and how many bikes it carries.
+fn runs(register: Register, day: Int = 1) -> List<(Int, DepotId, DepotId, Int)> {
+  outlook.with_empty_runs(outlook.van_runs(register.schedule), register.van, march(day))
     .map(run => (run.day - march(1) + 1, run.from, run.to, run.loads.size))
 }
 
@@ -168,4 +168,77 @@ test "the van is blamed when it can't bring an idle bike back for its next rider
 
   limits = Change.set_limits(Limits { weekdays_off: [:saturday, :sunday, :monday] })
   expect flagged(planned(1, [limits] + parties)) == ["Bob (van)"]
+}
+
+pub fn run_on(day: Int, from: DepotId, to: DepotId) -> Run { Run { day: march(day), from, to } }
+
+test "a booked run doesn't make way, even for a rider, until it's released" {
+  cys_run = run_on(7, delft, assen)
+  booked = then(then(ann_and_tall_cy(), :book_run(cys_run)), ride(["Bob"], delft, gouda, 8, 11))
+  expect runs(booked) == [(7, delft, assen, 1)] and flagged(booked) == ["Bob (van)"]
+
+  released = then(booked, :release_run(cys_run))
+  expect bike_of(released, leader_of(third_party)) == 1 and flagged(released).is_empty()
+  expect then(released, :release_run(cys_run)) fails Refusal.gone
+}
+
+test "a run that isn't booked makes way for one that is, though that has nothing to carry" {
+  register = then(ann_and_tall_cy(), :book_run(run_on(7, assen, gouda)))
+  expect runs(register) == [(6, delft, assen, 1), (7, assen, gouda, 0)]
+  expect runs(register, day: 7) == [(6, delft, assen, 1)]
+}
+
+// There are two runs a day and Sundays are off. Both runs are booked on the 4th, and one on the
+// 5th.
+fn much_booked() -> Register {
+  planned(1, [
+    :set_limits(Limits { most_runs: 2, weekdays_off: [:sunday] }),
+    :book_run(run_on(4, delft, gouda)),
+    :book_run(run_on(4, gouda, assen)),
+    :book_run(run_on(5, assen, gouda)),
+    :book_run(run_on(9, assen, gouda)),
+  ])
+}
+
+test "a run can't be booked on a day, or moved to one, that has begun, is off or is taken" {
+  (day, why) = each(
+    (1, Refusal.not_after_today),
+    (7, Refusal.day_off(march(7))),
+    (4, Refusal.day_fully_booked(march(4))),
+    (5, Refusal.already_booked(run_on(5, assen, gouda))),
+  )
+
+  change: Change =
+    each(:book_run(run_on(day, assen, gouda)), :move_run(run_on(9, assen, gouda), march(day)))
+  expect refusal_of(much_booked(), change) == why
+}
+
+fn refusal_of(register: Register, change: Change, day: Int = 1) -> Refusal? {
+  _ = register.after(change, march(day)) catch refusal { return refusal }
+  none
+}
+
+test "only a real road can be booked, and only a listed run after today moved or released" {
+  expect refusal_of(much_booked(), :book_run(run_on(6, gouda, gouda))) == :no_road
+  expect refusal_of(much_booked(), :book_run(run_on(6, gouda, DepotId(9)))) == :gone
+  expect refusal_of(much_booked(), :move_run(run_on(6, gouda, delft), march(8))) == :gone
+
+  run = run_on(5, assen, gouda)
+  change: Change = each(:move_run(run, march(8)), :release_run(run))
+  expect refusal_of(much_booked(), change, day: 4) is none
+  expect refusal_of(much_booked(), change, day: 5) == :run_has_begun
+}
+
+test "what a booked run to come would break is refused, naming the run" {
+  (change, run): (Change, Run) = each(
+    (:set_limits(Limits { most_runs: 1 }), run_on(4, gouda, assen)),
+    (:set_limits(Limits { weekdays_off: [:friday] }), run_on(5, assen, gouda)),
+    (:set_limits(Limits { dates_off: [march(9)] }), run_on(9, assen, gouda)),
+    (:remove_depot(assen), run_on(4, gouda, assen)),
+  )
+
+  expect refusal_of(much_booked(), change) == :booked_run_in_the_way(run)
+  if change != :set_limits(Limits { dates_off: [march(9)] }) {
+    expect then(much_booked(), change, day: 9).is_complete()
+  }
 }
