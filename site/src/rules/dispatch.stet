@@ -12,7 +12,10 @@ import ./pool { Pool, Turn }
 import ./schedule { Schedule }
 import ./timetable { Move, Road, Timetable }
 import ./trips { Day, DepotId, Journey }
-import ./van { Van }
+import ./van { Run, Van }
+
+// The office has just moved this run to another day.
+pub data Moved { run: Run, day: Day }
 
 type Draft { pools: List<Pool>, timetable: Timetable }
 
@@ -22,6 +25,7 @@ pub fn propose(
   last_plan: Schedule,
   depots: Map<DepotId, Depot>,
   van: Van,
+  moved: Moved?,
   today: Day,
 ) -> List<Link> {
   var pools = List<Pool>(), loads = 0, until = today
@@ -32,10 +36,14 @@ pub fn propose(
   }
 
   var draft = Draft { pools, timetable: Timetable(van, loads, today, until) }
-  draft.keep(last_plan)
+  draft.keep(last_plan, moved)
   for edit pool in draft.pools { pool.settle(edit draft.timetable) }
   if draft.pools.any(pool => pool.is_short()) { draft.improve(:those_who_had_one) }
   draft.improve(:everyone)
+  if not van.booked_after(today).is_empty() {
+    draft.timetable.favor_booked_runs()
+    draft.improve(:everyone)
+  }
 
   draft.pools.flat_map(pool => pool.links(draft.timetable)).sorted_by(link => link.journey.first)
 }
@@ -45,7 +53,7 @@ data Delivery { pool: Size, rider: Size, move: Move, day: Day }
 
 // Gives each rider who had a bike the source that they had, and its day in the van if that still
 // has room. One whose source can't reach them any more is left to be settled.
-fn Draft.keep(edit self, last_plan: Schedule) {
+fn Draft.keep(edit self, last_plan: Schedule, moved: Moved?) {
   var deliveries = List<Delivery>()
   for at, edit pool in @pools { deliveries.append(keep_chains(edit pool, at, last_plan)) }
 
@@ -54,9 +62,15 @@ fn Draft.keep(edit self, last_plan: Schedule) {
   var sizes = Map<(Day, Road), Int>()
   for it in deliveries { sizes.increment((it.day, it.move.road)) }
   deliveries.sort_by(it => (-sizes[(it.day, it.move.road)], it.move.last))
-  deliveries.retain(it => not @timetable.add_on(@load_of(it), it.move, it.day))
+  displaced = deliveries.filter(it => not @timetable.add_on(@load_of(it), it.move, it.day))
 
-  for it in deliveries.sorted_by(it => it.move.last) {
+  if moved is some(Moved { run, day }) {
+    road = Road { from: run.from, to: run.to }
+    aboard = deliveries.filter(it => (it.day, it.move.road) == (run.day, road))
+    @timetable.shift(aboard.map(it => @load_of(it)), day)
+  }
+
+  for it in displaced.sorted_by(it => it.move.last) {
     if not @timetable.add(@load_of(it), it.move) { @pools[it.pool].choose(it.rider, none) }
   }
 }

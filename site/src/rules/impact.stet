@@ -3,6 +3,7 @@ import ./bike { Bike, BikeNumber }
 import ./outlook { Ride, Rides }
 import ./schedule { Schedule }
 import ./trips { BookingId, Day, Seat }
+import ./van { Run }
 
 // The riders who would get a bike after the party `id` has had it.
 pub fn counting_on(schedule: Schedule, id: BookingId) -> List<Seat> {
@@ -107,6 +108,12 @@ pub fn rider_of(schedule: Schedule, number: BikeNumber, day: Day) -> Seat? {
 
   :away(trip) = (try schedule.bikes.get(number)).place_on(day) else return none
   trip.seat
+}
+
+// The bikes of a run that wouldn't be on it once it's moved to that day.
+pub fn left_behind(before: Schedule, after: Schedule, run: Run, day: Day) -> List<BikeNumber> {
+  following = outlook.bikes_on(after, Run { ..run, day })
+  outlook.bikes_on(before, run).filter(number => not following.has(number))
 }
 
 // What canceling a booking does. `next` were to take over the party's bikes, and `later` come after

@@ -1,7 +1,7 @@
 // Plans every trip that hasn't started: who rides which bike, and what the van has to carry.
 import ./chains { Link }
 import ./depot { Depot }
-import ./dispatch
+import ./dispatch { Moved }
 import ./schedule { Schedule }
 import ./trips { Day, DepotId }
 import ./van { Van }
@@ -16,6 +16,7 @@ pub fn replan(
   depots: Map<DepotId, Depot>,
   van: Van,
   today: Day,
+  moved: Moved? = none,
 ) {
   // Whatever is proposed, a tour that has started keeps its bikes.
   claim schedule.keeps_started(old schedule, today, none)
@@ -25,7 +26,7 @@ pub fn replan(
   schedule.release(today)
 
   links = if van.has_a_say(today) {
-    dispatch.propose(schedule, last_plan, depots, van, today)
+    dispatch.propose(schedule, last_plan, depots, van, moved, today)
   } else {
     chains.propose(schedule, last_plan, depots, today)
   }

@@ -24,6 +24,8 @@ pub type Pool {
 // Whose wish for a bike counts. A newcomer can get one even before theirs does, if that helps.
 pub type Turn = those_who_had_one | everyone
 
+fn Turn.includes(self, need: Need) -> Bool { self is :everyone or need.promise is not none }
+
 // Nobody has a bike yet. `needs` are in order of their first days.
 pub fn Pool.new(
   take needs: List<Need>,
@@ -78,7 +80,7 @@ pub fn Pool.settle(edit self, edit timetable: Timetable) {
   var barred = Barred()
   while @chosen.has(none) {
     for exchange in @exchanges(timetable, :those_who_had_one, barred) {
-      _ = @try_exchange(exchange, edit timetable, edit barred)
+      _ = @try_exchange(exchange, edit timetable, :those_who_had_one, edit barred)
     }
   }
 }
@@ -90,7 +92,7 @@ pub fn Pool.improve(edit self, edit timetable: Timetable, turn: Turn) -> Bool {
     found = @exchanges(timetable, turn, barred)
     if found.is_empty() { return is_better }
     for exchange in found {
-      if @try_exchange(exchange, edit timetable, edit barred) { is_better = true }
+      if @try_exchange(exchange, edit timetable, turn, edit barred) { is_better = true }
     }
   }
 }
@@ -99,20 +101,52 @@ pub fn Pool.improve(edit self, edit timetable: Timetable, turn: Turn) -> Bool {
 // to have no room for them along with the rest of an exchange.
 type Barred = Set<(Road, Int)>
 
+// Makes the exchange if the van has room, and it pays as the van then carries it. That may not be
+// as it was offered, since two riders can be offered the last place on a booked run.
 fn Pool.try_exchange(
   edit self,
-  exchange: Exchange,
+  steps: [Step],
   edit timetable: Timetable,
+  turn: Turn,
   edit barred: Barred,
 ) -> Bool {
-  known = timetable.stuck_count()
-  refused = @exchange(exchange, edit timetable) else return true
-  if timetable.stuck_count() == known { barred.add((refused.road, refused.last + 1)) }
-  false
+  (mark, known, saved) = (timetable.mark(), timetable.stuck_count(), timetable.saved())
+  if @send_vans(steps, edit timetable) is some(move) {
+    if timetable.stuck_count() == known { barred.add((move.road, move.last + 1)) }
+    return false
+  }
+
+  gain = timetable.saved() - saved + steps.sum(step => @gain_by(step, turn))
+  if gain <= 0 and steps.all(step => @chosen[step.rider] is not none) {
+    timetable.go_back_to(mark)
+    for move in steps.filter_map(step => @move_for(step)) { barred.add((move.road, move.last + 1)) }
+    return false
+  }
+
+  for step in steps { @choose(step.rider, step.source) }
+  true
 }
 
-// Makes the exchange, or else changes nothing and returns a move that the van has no room for.
-fn Pool.exchange(edit self, steps: [Step], edit timetable: Timetable) -> Move? {
+fn Pool.gain_by(self, step: Step, turn: Turn) -> Int {
+  source = @chosen[step.rider] else return 0
+  @cost(Step { ..step, source }, turn) - @cost(step, turn)
+}
+
+// What the rider's having that source costs, apart from what a booked run saves.
+fn Pool.cost(self, step: Step, turn: Turn) -> Int {
+  need = @needs[step.rider]
+  if step.source == step.rider {
+    return if turn.includes(need) { chains.cost_without_bike(need, @today) } else { 0 }
+  }
+
+  road = @move_for(step)?.road else return 0
+  yard = @yards.first_where(yard => yard.depot == road.from) else panic("its source is there")
+  chains.cost_by_van(yard.km_to[road.to])
+}
+
+// Gives the riders the tickets that these steps need, or else changes nothing and returns a move
+// that the van has no room for.
+fn Pool.send_vans(self, steps: [Step], edit timetable: Timetable) -> Move? {
   mark = timetable.mark()
   for step in steps { timetable.remove(@first_load + step.rider) }
   for step in steps.sorted_by(step => step.rider) {
@@ -123,32 +157,23 @@ fn Pool.exchange(edit self, steps: [Step], edit timetable: Timetable) -> Move? {
     }
   }
 
-  for step in steps { @chosen[step.rider] = step.source }
   none
 }
 
 fn Pool.exchanges(self, timetable: Timetable, turn: Turn, barred: Barred) -> List<Exchange> {
   openings = timetable.openings()
   bidders = List.filled_by(@needs.size, rider => {
-    need = @needs[rider]
-    is_heard = turn is :everyone or need.promise is not none
-    cost_without_bike = if is_heard { chains.cost_without_bike(need, @today) } else { 0 }
-    source = @chosen[rider]
+    (source, load) = (@chosen[rider], @first_load + rider)
+    saving = if timetable.is_on_booked_run(load) { timetable.saving_for(load) } else { 0 }
     Bidder {
       source,
-      cost: if source == rider { cost_without_bike } else { @cost_of_van(rider, timetable) },
-      cost_without_bike,
+      cost: source.map(it => @cost(Step { rider, source: it }, turn) - saving) else 0,
+      cost_without_bike: @cost(Step { rider, source: rider }, turn),
       offers: @offers(rider, timetable, openings, barred),
     }
   })
 
   exchanges.find(bidders, @in_yards, @sources.size)
-}
-
-fn Pool.cost_of_van(self, rider: Size, timetable: Timetable) -> Int {
-  road = timetable.ticket(@first_load + rider)?.move.road else return 0
-  yard = @yards.first_where(yard => yard.depot == road.from) else panic("its source is there")
-  chains.cost_by_van(yard.km_to[road.to])
 }
 
 fn Pool.offers(
@@ -158,24 +183,40 @@ fn Pool.offers(
   openings: Openings,
   barred: Barred,
 ) -> List<Offer> {
-  journey = @needs[rider].journey
+  (journey, load) = (@needs[rider].journey, @first_load + rider)
 
   var offers = List<Offer>()
   for at, yard in @yards {
-    var ready_by: Int = journey.first, cost = 0
-    if yard.depot != journey.from {
-      road = Road { from: yard.depot, to: journey.from }
-      if barred.has((road, journey.first)) { continue }
-      own_day = timetable.day_freed_by(@first_load + rider, road)
-      ready_by = later_of(openings.last_day_before(journey.first, road), own_day) else continue
+    road = Road { from: yard.depot, to: journey.from }
+    if road.from == road.to {
+      offer(edit offers, at, yard, journey.first, 0)
+    } else if not barred.has((road, journey.first)) {
       cost = chains.cost_by_van(yard.km_to[road.to])
-    }
+      own_day = timetable.day_freed_by(load, road)
+      offer(
+        edit offers,
+        at,
+        yard,
+        later_of(openings.last_day_before(journey.first, road), own_day),
+        cost,
+      )
 
-    count = yard.ready_on.partition_point(day => day <= ready_by)
-    if count > 0 { offers.push(Offer { depot: at, count, cost }) }
+      booked_day = later_of(
+        openings.last_booked_day_before(journey.first, road),
+        if own_day is not none and timetable.is_on_booked_run(load) { own_day } else { none },
+      )
+      offer(edit offers, at, yard, booked_day, cost - timetable.saving_for(load))
+    }
   }
 
   offers
+}
+
+// Offers the yard's sources that are ready by that day, if there are any.
+fn offer(edit offers: List<Offer>, depot: Size, yard: Yard, ready_by: Int?, cost: Int) {
+  last = ready_by else return
+  count = yard.ready_on.partition_point(day => day <= last)
+  if count > 0 { offers.push(Offer { depot, count, cost }) }
 }
 
 // Gives each rider who has no bike one that stands idle, if the van can bring it and then take it
@@ -185,7 +226,7 @@ pub fn Pool.use_idle_bikes(edit self, edit timetable: Timetable, turn: Turn) -> 
   var is_better = false, hopeless = Set<Journey>()
   for rider, need in copy @needs {
     if @chosen[rider] != rider or hopeless.has(need.journey) { continue }
-    if need.promise is none and turn is :those_who_had_one { continue }
+    if not turn.includes(need) { continue }
     if @lend_to(rider, edit timetable) { is_better = true } else { hopeless.add(need.journey) }
   }
 
@@ -205,7 +246,9 @@ fn Pool.lend_to(edit self, rider: Size, edit timetable: Timetable) -> Bool {
       steps.push(onward)
     }
 
-    if @exchange(steps, edit timetable) is none { return true }
+    if @send_vans(steps, edit timetable) is not none { continue }
+    for step in steps { @choose(step.rider, step.source) }
+    return true
   }
 
   false

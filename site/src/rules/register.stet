@@ -6,6 +6,7 @@ import ./booking { Booking, Tour, TourDays, TourId }
 import ./change { BikeCount, Change, Refusal }
 import ./corrections
 import ./depot { Depot }
+import ./dispatch { Moved }
 import ./outlook
 import ./planner
 import ./schedule { Schedule }
@@ -75,7 +76,8 @@ pub fn Register.after(self, change: Change, today: Day) -> Register fails Refusa
 
   var next = copy self
   next.record(change, today)
-  next.plan(@schedule, today)
+  moved: Moved? = if change is :move_run(run, day) { Moved { run, day } } else { none }
+  next.plan(@schedule, today, moved)
   next.changed_on = today
   next
 }
@@ -172,7 +174,7 @@ fn Register.new_cleaning_time(self, journey: Journey, today: Day) -> CleaningDay
   if journey.last >= today and journey.cleaning_days != days { days } else { none }
 }
 
-fn Register.plan(edit self, last_plan: Schedule, today: Day) {
+fn Register.plan(edit self, last_plan: Schedule, today: Day, moved: Moved? = none) {
   claim @schedule.keeps_started(old @schedule, today, none)
   claim @schedule.keeps_service(old @schedule, today, none)
   claim @has_depots_cleaning_times(today)
@@ -185,7 +187,7 @@ fn Register.plan(edit self, last_plan: Schedule, today: Day) {
   }
 
   @copy_cleaning_times(today)
-  planner.replan(edit @schedule, last_plan, @depots, @van, today)
+  planner.replan(edit @schedule, last_plan, @depots, @van, today, moved)
 }
 
 fn Register.copy_cleaning_times(edit self, today: Day) {

@@ -1,4 +1,5 @@
 // Finds each bike that needs the van a day to go on, within the van's limits. It only proposes.
+import ./chains
 import ./trips { Day, DepotId }
 import ./van { Van }
 
@@ -18,22 +19,19 @@ data Sheet { most_runs: Int, runs: List<Outing> }
 
 // Of two timetables for the same moves, the one with the lower score is better. So a bike goes by a
 // booked run if it can, then shares a run, and then goes on the last day allowed.
-data Score {
-  unbooked_loads: Int = 0,
-  unbooked_runs: Int = 0,
-  run_lead: Int = 0,
-  load_lead: Int = 0,
-}
+data Score { less_savings: Int = 0, unbooked_runs: Int = 0, run_lead: Int = 0, load_lead: Int = 0 }
 
 Score is Ordered
 
 // `sheets` start on the day `tomorrow`. `journal` has what each ticket was before it was changed.
-// `stuck` are the days, and the full runs, that were found not to be able to make way.
+// `savings` has what each load saves by going on a booked run. `stuck` are the days, and the full
+// runs, that were found not to be able to make way.
 pub type Timetable {
   tomorrow: Int,
   most_bikes: Int,
   sheets: List<Sheet>,
   tickets: List<Ticket?>,
+  savings: List<Int>,
   score: Score = Score {},
   journal: List<(Size, Ticket?)> = [],
   stuck: Set<(Int, Road?)> = Set(),
@@ -57,10 +55,35 @@ pub fn Timetable.new(van: Van, load_count: Size, today: Day, until: Day) -> Time
   }
 
   most_bikes = limits.most_bikes else Int.max_value()
-  Timetable { tomorrow: today + 1, most_bikes, sheets, tickets: List.filled(load_count, none) }
+  Timetable {
+    tomorrow: today + 1,
+    most_bikes,
+    sheets,
+    tickets: List.filled(load_count, none),
+    savings: List.filled(load_count, chains.saving_by_booked_run),
+  }
 }
 
 pub fn Timetable.ticket(self, load: Size) -> Ticket? { @tickets[load] }
+
+pub fn Timetable.is_on_booked_run(self, load: Size) -> Bool {
+  @tickets[load] is some(it) and @run_on(it.day, it.move.road)?.is_booked == true
+}
+
+pub fn Timetable.saving_for(self, load: Size) -> Int { @savings[load] }
+
+// What all the loads on booked runs save.
+pub fn Timetable.saved(self) -> Int { -@score.less_savings }
+
+// The loads that have a ticket now are taken to need the van.
+pub fn Timetable.favor_booked_runs(edit self) {
+  for load in 0..@tickets.size {
+    ticket = @tickets[load] else continue
+    @write(load, none)
+    @savings[load] = chains.saving_if_van_is_needed
+    @write(load, ticket)
+  }
+}
 
 fn Timetable.sheet(self, day: Int) -> edit Sheet { @sheets[day - @tomorrow] }
 
@@ -100,7 +123,7 @@ fn Timetable.load(edit self, load: Size, day: Int, road: Road) {
   edit runs = @sheets[day - @tomorrow].runs
   at = runs.find_where(run => run.road == road) else runs.size
   if at == runs.size { runs.push(Outing { road, is_booked: false, loads: [] }) }
-  if not runs[at].is_booked { @score.count(1, day, is_alone: runs[at].loads.is_empty()) }
+  @score.count(1, runs[at], day, @savings[load])
   runs[at].loads.push(load)
 }
 
@@ -108,16 +131,19 @@ fn Timetable.unload(edit self, load: Size, day: Int, road: Road) {
   edit runs = @sheets[day - @tomorrow].runs
   at = runs.find_where(run => run.road == road) else panic("each ticket is for a run")
   runs[at].loads.retain(other => other != load)
-  if runs[at].is_booked { return }
-  @score.count(-1, day, is_alone: runs[at].loads.is_empty())
-  if runs[at].loads.is_empty() { runs.remove(at) }
+  @score.count(-1, runs[at], day, @savings[load])
+  if runs[at].loads.is_empty() and not runs[at].is_booked { runs.remove(at) }
 }
 
-// Counts a load on a run that isn't booked, or with a `sign` of -1 counts it out.
-fn Score.count(edit self, sign: Int, day: Int, is_alone: Bool = false) {
-  @unbooked_loads += sign
+// Counts a load that joins the others on this run, or with a `sign` of -1, one that has left them.
+fn Score.count(edit self, sign: Int, run: Outing, day: Int, saving: Int) {
+  if run.is_booked {
+    @less_savings -= sign * saving
+    return
+  }
+
   @load_lead -= sign * day
-  if is_alone {
+  if run.loads.is_empty() {
     @unbooked_runs += sign
     @run_lead -= sign * day
   }
@@ -155,6 +181,27 @@ pub fn Timetable.add(edit self, load: Size, move: Move) -> Bool {
   // Only a search that fails shows that what it tried is stuck.
   while @stuck.size > known { @stuck.swap_remove(copy @stuck.key_at(@stuck.size - 1)) }
   true
+}
+
+// Puts each of these loads on that day, if it suits them and others can make way.
+pub fn Timetable.shift(edit self, loads: [Size], day: Int) {
+  var shifted = List<(Size, Move)>()
+  for load in loads {
+    move = @tickets[load]?.move else continue
+    if not (move.first <= day <= move.last) { continue }
+
+    // For now it can go on no other day, so that it doesn't make way for the next.
+    mark = @mark()
+    @remove(load)
+    if @add(load, Move { ..move, first: day, last: day }) {
+      shifted.push((load, move))
+    } else {
+      @go_back_to(mark)
+    }
+  }
+
+  for (load, move) in shifted { @set(load, Ticket { move, day }) }
+  @forget_what_is_stuck()
 }
 
 // What was stuck may not be once other loads have gone.
@@ -229,17 +276,25 @@ fn Timetable.load_afresh(edit self, loads: [Size]) {
 }
 
 // The days on which the van may be able to take one more bike, if others make way. `open_days` may
-// get a new run, but not on a road whose run is `full`, and `run_days` have a run with room.
-pub type Openings { open_days: List<Int>, run_days: Map<Road, List<Int>>, full: Set<(Int, Road)> }
+// get a new run, but not on a road whose run is `full`, and `run_days` have a run that isn't.
+// `booked_days` have a booked run with room as it is.
+pub type Openings {
+  open_days: List<Int> = [],
+  full: Set<(Int, Road)> = Set(),
+  run_days: Map<Road, List<Int>> = Map(),
+  booked_days: Map<Road, List<Int>> = Map(),
+}
 
 pub fn Timetable.openings(self) -> Openings {
-  var found = Openings { open_days: [], run_days: Map(), full: Set() }
+  var found = Openings {}
   for at, sheet in @sheets {
     day = @tomorrow + at
     may_make_way = sheet.runs.any(run => not run.is_booked) and not @stuck.has((day, none))
     if sheet.has_free_run() or may_make_way { found.open_days.push(day) }
     for run in sheet.runs {
-      if run.loads.size >= @most_bikes and @stuck.has((day, run.road)) {
+      is_full = run.loads.size >= @most_bikes
+      if run.is_booked and not is_full { found.booked_days.get_or_insert(run.road, []).push(day) }
+      if is_full and @stuck.has((day, run.road)) {
         found.full.add((day, run.road))
       } else {
         found.run_days.get_or_insert(run.road, []).push(day)
@@ -254,6 +309,10 @@ pub fn Openings.last_day_before(self, until: Int, road: Road) -> Int? {
   shared = days_before(@run_days.get(road) else [], until).last()
   fresh = days_before(@open_days, until).last_where(day => not @full.has((day, road)))
   later_of(shared, fresh)
+}
+
+pub fn Openings.last_booked_day_before(self, until: Int, road: Road) -> Int? {
+  days_before(try @booked_days.get(road), until).last()
 }
 
 fn days_before(days: [Int], until: Int) -> [Int] {

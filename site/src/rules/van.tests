@@ -242,3 +242,67 @@ test "what a booked run to come would break is refused, naming the run" {
     expect then(much_booked(), change, day: 9).is_complete()
   }
 }
+
+// Bike 1 is in Gouda and bike 2 in Assen, and the van brings bike 1 to Delft for Ann on the 9th.
+pub fn ann_needs_the_van() -> Register { scattered(1, 1, [ride(["Ann"], delft, gouda, 10, 12)]) }
+
+test "a booked run is used even from further away, but never just to fill it" {
+  expect runs(ann_needs_the_van()) == [(9, gouda, delft, 1)]
+  booked = then(ann_needs_the_van(), :book_run(run_on(5, assen, delft)))
+  expect runs(booked) == [(5, assen, delft, 1)] and bike_of(booked, leader_of(first_party)) == 2
+
+  needless = then(booked, each(:cancel(first_party), :add_bikes(3, 1, city_53, delft)))
+  expect runs(needless) == [(5, assen, delft, 0)] and runs(needless, day: 6).is_empty()
+}
+
+test "a booked run is used unless that costs somebody a bike" {
+  (bob_leaves, expected) = each(
+    (2, [(5, assen, delft, 0), (9, gouda, delft, 1)]),
+    (8, [(5, assen, delft, 1), (7, gouda, assen, 1)]),
+  )
+
+  register = then(ann_needs_the_van(), ride(["Bob"], assen, assen, bob_leaves, 14))
+  booked = then(register, :book_run(run_on(5, assen, delft)))
+  expect runs(booked) == expected and flagged(booked).is_empty()
+  expect then(booked, :correct_date) == booked
+}
+
+test "a run that's moved takes the bikes that can follow, and the rest are planned afresh" {
+  register = with_limits(ann_then_bob(12), Limits { weekdays_off: [:sunday] })
+  (listed, monday) = (run_on(11, gouda, assen), run_on(8, gouda, assen))
+  moved = then(register, :move_run(listed, march(8)))
+  expect runs(moved) == [(8, gouda, assen, 1)] and moved.van.booked == [monday]
+  expect impact.left_behind(register.schedule, moved.schedule, listed, march(8)).is_empty()
+
+  early = then(moved, :move_run(monday, march(5)))
+  expect runs(early) == [(5, gouda, assen, 0), (11, gouda, assen, 1)]
+  expect early.van.booked == [run_on(5, gouda, assen)]
+  expect impact.left_behind(moved.schedule, early.schedule, monday, march(5)) == [1]
+}
+
+test "a run's own bikes follow it, to a day whose run was full or past another booked run" {
+  register = with_limits(party_of_five(), Limits { most_bikes: 2 })
+  other = then(register, each(:correct_date, :book_run(run_on(2, delft, gouda))))
+  (run, day) = (run_on(5, delft, gouda), march(4))
+  moved = then(other, :move_run(run, day))
+  expect outlook.bikes_on(moved.schedule, Run { ..run, day })
+    == outlook.bikes_on(other.schedule, run)
+  expect flagged(moved).is_empty()
+}
+
+pub fn trio_on_thursday() -> Register {
+  planned(3, [
+    ride(["Ann", "Bob", "Cy"], gouda, delft, 8, 11),
+    :move_run(run_on(7, delft, gouda), march(4)),
+  ])
+}
+
+test "new limits leave today's run alone, but hold for its bikes if it didn't go" {
+  limits = Limits { most_bikes: 2, weekdays_off: [:saturday, :sunday] }
+  register = then(trio_on_thursday(), :set_limits(limits), day: 4)
+  expect runs(register, day: 4) == [(4, delft, gouda, 3)] and flagged(register, day: 4).is_empty()
+
+  missed = then(register, :correct_run(march(4), delft, gouda), day: 4)
+  expect runs(missed, day: 4) == [(5, delft, gouda, 2)]
+  expect flagged(missed, day: 4) is [rider] and rider.ends_with("(van)")
+}
