@@ -45,10 +45,11 @@ pub fn unreadable_registers() -> List<Text> {
   (keys + in_use).filter_map(key => Storage.get(:local, key))
 }
 
-// Wrong cleaning times are mended and not refused, since this may be the person's only copy.
+// Wrong cleaning times, and runs that break the van's limits, are mended and not refused, since
+// this may be the person's only copy.
 fn mended(stored: Saved, day: Day) -> Saved {
   found = stored.register
-  Saved { ..stored, register: found.with_depots_cleaning_times(found.planned_on(day)) }
+  Saved { ..stored, register: found.mended(found.planned_on(day)) }
 }
 
 // Tours start by the Dutch calendar, wherever the person is who looks at them.

@@ -14,6 +14,7 @@ import ./service { Hold }
 import ./sizing { Model }
 import ./trips { BookingId, CleaningDays, Day, DepotId, Journey, Seat }
 import ./van { Run, Van }
+import ./workload
 
 const max_days_ahead = 5 * 366
 
@@ -129,16 +130,25 @@ spec fn is_alike(a: read Booking?, b: read Booking?) -> Bool {
   identical(a.map(it => it.with_cleaning(0)), b.map(it => it.with_cleaning(0)))
 }
 
-// The same register, unless a booking has another cleaning time than its depot. Then it's planned
-// again with the depot's.
-pub fn Register.with_depots_cleaning_times(self, today: Day) -> Register {
+// The same register, unless a booking has another cleaning time than its depot, or the plan breaks
+// the van's limits. Then it's planned again.
+pub fn Register.mended(self, today: Day) -> Register {
   claim result.has_depots_cleaning_times(today) and result.leaves_time_to_clean(today)
   claim result.schedule.keeps_started(@schedule, today, none)
-  claim if @has_depots_cleaning_times(today) { identical(result, self) }
+  claim if @has_depots_cleaning_times(today) and @keeps_limits(today) { identical(result, self) }
 
   var next = copy self
-  if not @has_depots_cleaning_times(today) { next.plan(@schedule, today) }
+  if not @has_depots_cleaning_times(today) or not @keeps_limits(today) {
+    next.van.release_misfits(today)
+    next.plan(@schedule, today)
+  }
+
   next
+}
+
+// Whether the van can drive all its runs after today.
+pub fn Register.keeps_limits(self, today: Day) -> Bool {
+  @van.misfits(today).is_empty() and workload.is_within_limits(@schedule, @van, today)
 }
 
 // Whether each booking that isn't over records the time that its drop-off depot takes.
@@ -188,6 +198,9 @@ fn Register.plan(edit self, last_plan: Schedule, today: Day, moved: Moved? = non
 
   @copy_cleaning_times(today)
   planner.replan(edit @schedule, last_plan, @depots, @van, today, moved)
+  if not workload.is_within_limits(@schedule, @van, today) {
+    panic("the proposed runs break the van's limits")
+  }
 }
 
 fn Register.copy_cleaning_times(edit self, today: Day) {
@@ -239,7 +252,7 @@ fn Register.record(edit self, change: Change, today: Day) {
     :correct_place(number, depot) => @correct_place(number, depot, today)
     :correct_run(day, from, to) => corrections.correct_run(edit @schedule, day, from, to, today)
     :correct_return(id, last, to) => @correct_return(id, last, to, today)
-    :correct_date => {}
+    :correct_date => @van.release_misfits(today)
     :set_limits(limits) => @van.set_limits(limits, today)
     :book_run(run) => @book_run(run, today)
     :move_run(run, day) => @move_run(run, day, today)

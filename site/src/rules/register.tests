@@ -107,7 +107,7 @@ test "a register whose depot takes longer than its bookings say is planned again
   hasty.depots[gouda].cleaning_days = 3
   expect not hasty.has_depots_cleaning_times(12)
 
-  mended = hasty.with_depots_cleaning_times(12)
+  mended = hasty.mended(12)
   expect (bike_of(mended, ann), bike_of(mended, bob)) == (1, none)
   expect bike_of(hasty.after(:add_bikes(2, 1, city_53, assen), 12), bob) == 2
 }

@@ -56,13 +56,23 @@ pub fn Van.set_limits(edit self, limits: Limits, today: Day) {
 }
 
 // The booked runs to come that couldn't be booked now, if those before them had been.
-fn Van.misfits(self, today: Day) -> List<Run> {
+pub fn Van.misfits(self, today: Day) -> List<Run> {
   var found = List<Run>()
   for at, run in @booked {
     if run.day > today and obstacle_to(run, @booked[..at], @limits) is not none { found.push(run) }
   }
 
   found
+}
+
+// Only a damaged register has any, or one whose limits were set on a date that was wrong.
+pub fn Van.release_misfits(edit self, today: Day) {
+  var kept = List<Run>()
+  for run in @booked {
+    if run.day <= today or obstacle_to(run, kept, @limits) is none { kept.push(run) }
+  }
+
+  @booked = kept
 }
 
 fn obstacle_to(run: Run, booked: [Run], limits: Limits) -> Refusal? {

@@ -306,3 +306,9 @@ test "new limits leave today's run alone, but hold for its bikes if it didn't go
   expect runs(missed, day: 4) == [(5, delft, gouda, 2)]
   expect flagged(missed, day: 4) is [rider] and rider.ends_with("(van)")
 }
+
+test "when the date was wrong, booked runs come back, but for those that the limits now rule out" {
+  fridays = Change.set_limits(Limits { weekdays_off: [:friday] })
+  register = then(then(much_booked(), fridays, day: 20), :correct_date, day: 4)
+  expect runs(register, day: 4) == [(9, assen, gouda, 0)]
+}

@@ -93,11 +93,16 @@ action restore(file: File) {
     kind: :error,
   )
 
-  if not backup.register.has_depots_cleaning_times(backup.register.planned_on(office.today)) {
+  planned_on = backup.register.planned_on(office.today)
+  if not backup.register.has_depots_cleaning_times(planned_on) {
     return toasts.show(
       "That backup has a tour whose cleaning time isn't its depot's. It's damaged, or this device's date is too early.",
       kind: :error,
     )
+  }
+
+  if not backup.register.keeps_limits(planned_on) {
+    return toasts.show("That backup is damaged: its plan breaks the van's limits.", kind: :error)
   }
 
   if await replace_with(backup) {

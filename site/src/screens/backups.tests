@@ -1,12 +1,14 @@
 import json
 import test_tabs { BrowserTab, css, open_blank_tab, open_tab, role, wait }
 import ../fixtures { column_texts, march, open_with, spring }
+import ../rules/change { Change }
 import ../rules/depot { Depot }
-import ../rules/examples { book, changed, company, delft }
+import ../rules/examples { book, changed, company, delft, gouda }
+import ../rules/van { Limits, party_of_five, run_on }
 
 with test_tabs
 
-fn choose_file(tab: BrowserTab, text: Str) {
+pub fn choose_file(tab: BrowserTab, text: Str) {
   tab.add_file("backup.json", "application/json", text.bytes)
   tab.type(css("input[type=file]"), "backup.json")
 }
@@ -161,6 +163,50 @@ test "whatever the clock says, a saved register has the same plan and a backup t
   tab.store(:local, "register", text)
   tab.visit("/bookings/6")
   expect tab.texts(css(".plate")) == if is_sound { ["#1"] } else { [] }
+}
+
+// Two bikes go on each of 4 and 5 March, and one on the 3rd. An empty run is booked for the 5th.
+fn backup_with_limits() -> Text {
+  limits = Limits { most_bikes: 2, most_runs: 2, weekdays_off: [:sunday], dates_off: [march(20)] }
+  changes: List<Change> = [:set_limits(limits), :book_run(run_on(5, gouda, delft))]
+  json.encode(Saved { register: changed(party_of_five(), changes, march(1)) })
+}
+
+test "a plan that breaks its limits is refused in a backup, and planned again in the browser" {
+  (was, damaged, bikes) = each(
+    (`"most_bikes":2`, `"most_bikes":1`, 4),
+    (`"most_runs":2`, `"most_runs":1`, 5),
+    ("sunday", "thursday", 5),
+    ("[{march(20)}]", "[{march(4)},{march(5)}]", 4),
+  )
+
+  text = backup_with_limits().replace(was, damaged)
+  tab = open_tab("/backups")
+  wait(each(0, 9) * 24h)
+  choose_file(tab, text)
+  expect tab.is_visible("That backup is damaged: its plan breaks the van's limits.")
+  expect tab.is_disabled("Undo")
+
+  tab.store(:local, "register", text)
+  tab.visit("/bookings/5")
+  expect tab.count(css(".plate")) == bikes
+  tab.click("Backups")
+  tab.click("Download")
+  choose_file(tab, tab.downloads()[0].text())
+  tab.click("Replace")
+  expect tab.is_visible("Restored 5 bikes and 1 booking.")
+}
+
+test "a backup is refused if a limit is out of range, or a booked run names no depot" {
+  tab = open_tab("/backups")
+  (was, damaged) = each(
+    (`"most_bikes":2`, `"most_bikes":0`),
+    (`"most_runs":2`, `"most_runs":11`),
+    (`"day":` + "{march(5)}" + `,"from":2`, `"day":` + "{march(5)}" + `,"from":9`),
+  )
+
+  choose_file(tab, backup_with_limits().replace(was, damaged))
+  expect tab.is_visible("That file isn't a backup of this register, or it's damaged.")
 }
 
 test "the sample is left without a question, but someone's own work isn't" {
