@@ -18,10 +18,8 @@ const cost_of_a_van = 10_000
 const cost_per_km = 2
 pub const cost_of_a_change = 1
 
-// What a booked run takes off the cost of a van, which is more than any distance adds. Once it's
-// known that a rider needs the van, it's more than the vans that others might need instead.
-pub const saving_by_booked_run = 2_000
-pub const saving_if_van_is_needed = 50_000
+// A bike costs much less on a run that's booked anyway, but still more than any distance.
+pub const saving_by_booked_run = 8_000
 
 // A shortage further off than this is no more urgent for being sooner.
 const urgent_days = 365

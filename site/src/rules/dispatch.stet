@@ -40,10 +40,6 @@ pub fn propose(
   for edit pool in draft.pools { pool.settle(edit draft.timetable) }
   if draft.pools.any(pool => pool.is_short()) { draft.improve(:those_who_had_one) }
   draft.improve(:everyone)
-  if not van.booked_after(today).is_empty() {
-    draft.timetable.favor_booked_runs()
-    draft.improve(:everyone)
-  }
 
   draft.pools.flat_map(pool => pool.links(draft.timetable)).sorted_by(link => link.journey.first)
 }

@@ -1,6 +1,6 @@
 // The riders who need one model of bike, each with the source that they have so far. Every source
 // that's at another depot has a ticket in the timetable.
-import ./chains { Link, Need, Source }
+import ./chains { Link, Need, Source, saving_by_booked_run }
 import ./depot { Depot }
 import ./exchanges { Bidder, Exchange, Offer, Step }
 import ./timetable { Move, Openings, Road, Timetable, later_of }
@@ -110,13 +110,14 @@ fn Pool.try_exchange(
   turn: Turn,
   edit barred: Barred,
 ) -> Bool {
-  (mark, known, saved) = (timetable.mark(), timetable.stuck_count(), timetable.saved())
+  (mark, known, booked) = (timetable.mark(), timetable.stuck_count(), timetable.booked_loads())
   if @send_vans(steps, edit timetable) is some(move) {
     if timetable.stuck_count() == known { barred.add((move.road, move.last + 1)) }
     return false
   }
 
-  gain = timetable.saved() - saved + steps.sum(step => @gain_by(step, turn))
+  gain = (timetable.booked_loads() - booked) * saving_by_booked_run
+    + steps.sum(step => @gain_by(step, turn))
   if gain <= 0 and steps.all(step => @chosen[step.rider] is not none) {
     timetable.go_back_to(mark)
     for move in steps.filter_map(step => @move_for(step)) { barred.add((move.road, move.last + 1)) }
@@ -164,7 +165,7 @@ fn Pool.exchanges(self, timetable: Timetable, turn: Turn, barred: Barred) -> Lis
   openings = timetable.openings()
   bidders = List.filled_by(@needs.size, rider => {
     (source, load) = (@chosen[rider], @first_load + rider)
-    saving = if timetable.is_on_booked_run(load) { timetable.saving_for(load) } else { 0 }
+    saving = if timetable.is_on_booked_run(load) { saving_by_booked_run } else { 0 }
     Bidder {
       source,
       cost: source.map(it => @cost(Step { rider, source: it }, turn) - saving) else 0,
@@ -193,19 +194,12 @@ fn Pool.offers(
     } else if not barred.has((road, journey.first)) {
       cost = chains.cost_by_van(yard.km_to[road.to])
       own_day = timetable.day_freed_by(load, road)
-      offer(
-        edit offers,
-        at,
-        yard,
-        later_of(openings.last_day_before(journey.first, road), own_day),
-        cost,
-      )
+      any_day = later_of(openings.last_day_before(journey.first, road), own_day)
+      offer(edit offers, at, yard, any_day, cost)
 
-      booked_day = later_of(
-        openings.last_booked_day_before(journey.first, road),
-        if own_day is not none and timetable.is_on_booked_run(load) { own_day } else { none },
-      )
-      offer(edit offers, at, yard, booked_day, cost - timetable.saving_for(load))
+      var booked_day = openings.last_booked_day_before(journey.first, road)
+      if timetable.is_on_booked_run(load) { booked_day = later_of(booked_day, own_day) }
+      offer(edit offers, at, yard, booked_day, cost - saving_by_booked_run)
     }
   }
 

@@ -1,5 +1,4 @@
 // Finds each bike that needs the van a day to go on, within the van's limits. It only proposes.
-import ./chains
 import ./trips { Day, DepotId }
 import ./van { Van }
 
@@ -17,21 +16,21 @@ data Outing { road: Road, is_booked: Bool, loads: List<Size> }
 // One day's runs, and how many it may have.
 data Sheet { most_runs: Int, runs: List<Outing> }
 
-// Of two timetables for the same moves, the one with the lower score is better. So a bike goes by a
-// booked run if it can, then shares a run, and then goes on the last day allowed.
-data Score { less_savings: Int = 0, unbooked_runs: Int = 0, run_lead: Int = 0, load_lead: Int = 0 }
-
+// Of two timetables for the same moves, the one with the higher score is better. So a bike goes by
+// a booked run if it can, then shares a run, and then goes on the last day allowed. `runs_saved` is
+// minus the number of runs that aren't booked, and the rest add up their days and their loads'
+// days.
+data Score { booked_loads: Int = 0, runs_saved: Int = 0, run_days: Int = 0, load_days: Int = 0 }
 Score is Ordered
 
 // `sheets` start on the day `tomorrow`. `journal` has what each ticket was before it was changed.
-// `savings` has what each load saves by going on a booked run. `stuck` are the days, and the full
+// `stuck` are the days, and the full
 // runs, that were found not to be able to make way.
 pub type Timetable {
   tomorrow: Int,
   most_bikes: Int,
   sheets: List<Sheet>,
   tickets: List<Ticket?>,
-  savings: List<Int>,
   score: Score = Score {},
   journal: List<(Size, Ticket?)> = [],
   stuck: Set<(Int, Road?)> = Set(),
@@ -55,13 +54,7 @@ pub fn Timetable.new(van: Van, load_count: Size, today: Day, until: Day) -> Time
   }
 
   most_bikes = limits.most_bikes else Int.max_value()
-  Timetable {
-    tomorrow: today + 1,
-    most_bikes,
-    sheets,
-    tickets: List.filled(load_count, none),
-    savings: List.filled(load_count, chains.saving_by_booked_run),
-  }
+  Timetable { tomorrow: today + 1, most_bikes, sheets, tickets: List.filled(load_count, none) }
 }
 
 pub fn Timetable.ticket(self, load: Size) -> Ticket? { @tickets[load] }
@@ -70,20 +63,7 @@ pub fn Timetable.is_on_booked_run(self, load: Size) -> Bool {
   @tickets[load] is some(it) and @run_on(it.day, it.move.road)?.is_booked == true
 }
 
-pub fn Timetable.saving_for(self, load: Size) -> Int { @savings[load] }
-
-// What all the loads on booked runs save.
-pub fn Timetable.saved(self) -> Int { -@score.less_savings }
-
-// The loads that have a ticket now are taken to need the van.
-pub fn Timetable.favor_booked_runs(edit self) {
-  for load in 0..@tickets.size {
-    ticket = @tickets[load] else continue
-    @write(load, none)
-    @savings[load] = chains.saving_if_van_is_needed
-    @write(load, ticket)
-  }
-}
+pub fn Timetable.booked_loads(self) -> Int { @score.booked_loads }
 
 fn Timetable.sheet(self, day: Int) -> edit Sheet { @sheets[day - @tomorrow] }
 
@@ -123,7 +103,7 @@ fn Timetable.load(edit self, load: Size, day: Int, road: Road) {
   edit runs = @sheets[day - @tomorrow].runs
   at = runs.find_where(run => run.road == road) else runs.size
   if at == runs.size { runs.push(Outing { road, is_booked: false, loads: [] }) }
-  @score.count(1, runs[at], day, @savings[load])
+  @score.count(1, runs[at], day)
   runs[at].loads.push(load)
 }
 
@@ -131,21 +111,21 @@ fn Timetable.unload(edit self, load: Size, day: Int, road: Road) {
   edit runs = @sheets[day - @tomorrow].runs
   at = runs.find_where(run => run.road == road) else panic("each ticket is for a run")
   runs[at].loads.retain(other => other != load)
-  @score.count(-1, runs[at], day, @savings[load])
+  @score.count(-1, runs[at], day)
   if runs[at].loads.is_empty() and not runs[at].is_booked { runs.remove(at) }
 }
 
 // Counts a load that joins the others on this run, or with a `sign` of -1, one that has left them.
-fn Score.count(edit self, sign: Int, run: Outing, day: Int, saving: Int) {
+fn Score.count(edit self, sign: Int, run: Outing, day: Int) {
   if run.is_booked {
-    @less_savings -= sign * saving
+    @booked_loads += sign
     return
   }
 
-  @load_lead -= sign * day
+  @load_days += sign * day
   if run.loads.is_empty() {
-    @unbooked_runs += sign
-    @run_lead -= sign * day
+    @runs_saved -= sign
+    @run_days += sign * day
   }
 }
 
@@ -272,7 +252,7 @@ fn Timetable.unbooked_runs(self) -> List<Outing> {
 fn Timetable.load_afresh(edit self, loads: [Size]) {
   (mark, score) = (@mark(), @score)
   is_done = @take_off(loads).all(((load, move)) => @squeeze_in(load, move, 0))
-  if not (is_done and @score < score) { @go_back_to(mark) }
+  if not (is_done and @score > score) { @go_back_to(mark) }
 }
 
 // The days on which the van may be able to take one more bike, if others make way. `open_days` may

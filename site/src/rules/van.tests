@@ -255,16 +255,21 @@ test "a booked run is used even from further away, but never just to fill it" {
   expect runs(needless) == [(5, assen, delft, 0)] and runs(needless, day: 6).is_empty()
 }
 
-test "a booked run is used unless that costs somebody a bike" {
-  (bob_leaves, expected) = each(
-    (2, [(5, assen, delft, 0), (9, gouda, delft, 1)]),
-    (8, [(5, assen, delft, 1), (7, gouda, assen, 1)]),
+test "a booked run doesn't take the bike of a rider who'd then have none, or need another run" {
+  register = then(ann_needs_the_van(), ride(["Bob"], assen, assen, each(2, 8), 14))
+  booked = then(register, :book_run(run_on(5, assen, delft)))
+  expect runs(booked) == [(5, assen, delft, 0), (9, gouda, delft, 1)] and flagged(booked).is_empty()
+}
+
+test "a booked run takes another rider's bike if a booked run can replace it" {
+  register = then(ann_needs_the_van(), ride(["Bob"], assen, assen, 8, 14))
+  booked = changed(
+    register,
+    [:book_run(run_on(5, assen, delft)), :book_run(run_on(6, gouda, assen))],
+    march(1),
   )
 
-  register = then(ann_needs_the_van(), ride(["Bob"], assen, assen, bob_leaves, 14))
-  booked = then(register, :book_run(run_on(5, assen, delft)))
-  expect runs(booked) == expected and flagged(booked).is_empty()
-  expect then(booked, :correct_date) == booked
+  expect runs(booked) == [(5, assen, delft, 1), (6, gouda, assen, 1)] and flagged(booked).is_empty()
 }
 
 test "a run that's moved takes the bikes that can follow, and the rest are planned afresh" {
