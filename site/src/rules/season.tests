@@ -17,9 +17,9 @@ type Town = Int where 1 <= it <= 3
 type Few = Int where 0 <= it <= 5
 type Number = Int where 1 <= it <= 6
 type Place = Int where 1 <= it <= 3
-data Plans { from: Town, to: Town, wait: Few, nights: Few, is_pair: Bool, is_tall: Bool }
+pub data Plans { from: Town, to: Town, wait: Few, nights: Few, is_pair: Bool, is_tall: Bool }
 
-type Step =
+pub type Step =
   | next_day
   | next_morning
   | book(Plans)
@@ -53,7 +53,7 @@ fn nth_booking(register: Register, n: Few) -> BookingId? {
   if ids.is_empty() { none } else { ids[n % ids.size] }
 }
 
-fn change_for(step: Step, register: Register, today: Day) -> Change? {
+pub fn change_for(step: Step, register: Register, today: Day) -> Change? {
   match step {
     :next_day | :next_morning => none
     :book(plans) => :save_booking(none, booking_for(plans, today))
@@ -135,7 +135,7 @@ fn expect_every_bike_turns_up(register: Register, today: Day) {
   }
 }
 
-fn served(schedule: Schedule) -> List<Seat> {
+pub fn served(schedule: Schedule) -> List<Seat> {
   schedule.bikes.values().flat_map(bike => bike.trips.filter_map(trip => trip.seat))
 }
 
@@ -341,6 +341,24 @@ fn expect_the_past_stays(before: Schedule, after: Schedule, change: Change, toda
   }
 }
 
+// What holds of every change, whatever the van's limits.
+pub fn expect_sound(register: Register, next: Register, change: Change, today: Day) {
+  expect_every_bike_turns_up(next, today)
+  expect_every_van_is_needed(next.schedule, today)
+  expect_held_bikes_stay_in(next.schedule, today)
+  expect_held_days_are_remembered(register.schedule, next.schedule, change, today)
+  expect_spares_can_be_taken(next, today)
+  expect_no_late_bikes(register, next, change, today)
+  if change is :save_booking(none, _) | :add_bikes(_, _, _, _) {
+    expect served(register.schedule).all(seat => served(next.schedule).has(seat))
+  }
+
+  expect_the_past_stays(register.schedule, next.schedule, change, today)
+  if change.is_correction() {
+    expect_correction_does_just_that(register, next, change, today)
+  }
+}
+
 fn play(steps: [Step]) {
   var today: Day = 0
   var register = changed(company(2), [:add_bikes(3, 2, examples.city_53, gouda)], 0)
@@ -350,23 +368,9 @@ fn play(steps: [Step]) {
     change = change_for(step, register, today) else continue
     next = register.after(change, today) catch _ { continue }
 
-    expect_every_bike_turns_up(next, today)
+    expect_sound(register, next, change, today)
     expect_no_idle_bike_would_do(next.schedule, today)
-    expect_every_van_is_needed(next.schedule, today)
-    expect_held_bikes_stay_in(next.schedule, today)
-    expect_held_days_are_remembered(register.schedule, next.schedule, change, today)
-    expect_spares_can_be_taken(next, today)
-    expect_no_late_bikes(register, next, change, today)
     expect_no_queue_jumping(register, next, change, today)
-    if step is :book(_) | :book_later(_) | :buy(_, _) {
-      expect served(register.schedule).all(seat => served(next.schedule).has(seat))
-    }
-
-    expect_the_past_stays(register.schedule, next.schedule, change, today)
-    if change.is_correction() {
-      expect_correction_does_just_that(register, next, change, today)
-    }
-
     register = next
   }
 
@@ -385,7 +389,7 @@ test "over a season, every bike turns up, and nobody loses one to a newer bookin
 }
 
 // Mostly bookings and changes to them, so that the parties compete for the bikes.
-fn busy_step(edit rng: Rng) -> Step {
+pub fn busy_step(edit rng: Rng) -> Step {
   plans = Plans {
     from: 1 + rng.below(2),
     to: 1 + rng.below(3),
@@ -421,7 +425,7 @@ test "the same holds in a busy season, when bikes are short" (seed: u64) {
 }
 
 // The days pass quickly, and much goes wrong, among the steps of a busy season.
-fn troubled_step(edit rng: Rng) -> Step {
+pub fn troubled_step(edit rng: Rng) -> Step {
   (n, town, number) = (rng.below(6), 1 + rng.below(3), 1 + rng.below(4))
   match rng.below(20) {
     0..=4 => :next_morning
