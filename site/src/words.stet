@@ -5,7 +5,7 @@ import ./rules/bike { BikeNumber }
 import ./rules/change { Refusal }
 import ./rules/sizing { Frame, max_height, min_height }
 import ./rules/trips { Day, DepotId, Journey, Seat }
-import ./rules/van { Run }
+import ./rules/van { Run, Weekday }
 
 // What each number field takes. The browser would only say that an entry isn't valid, so the forms
 // have `novalidate`, and say these themselves.
@@ -13,12 +13,16 @@ pub const height_range = "Our frames fit riders from {min_height} to {max_height
 pub const days_range = "A tour takes from 1 to 90 days."
 pub const bike_count_range = "Add from 1 to 200 bikes at a time."
 pub const bike_number_range = "Use a number from 1 to 99999."
+pub const run_size_range = "A run takes from 1 to 60 bikes. Leave it empty for no limit."
+pub const run_count_range = "A day has from 1 to 10 runs. Leave it empty for no limit."
 
-const weekdays = ["Mon", "Tue", "Wed", "Thu", "Fri", "Sat", "Sun"]
+const weekdays = ["Monday", "Tuesday", "Wednesday", "Thursday", "Friday", "Saturday", "Sunday"]
 
 pub fn date_of(day: Day) -> time.Date { time.Date.from_day_number(day) }
 
-pub fn weekday(day: Day) -> Text { weekdays[date_of(day).weekday() - 1] }
+pub fn full_weekday(it: Weekday) -> Text { weekdays[Int(it)] }
+
+pub fn weekday(day: Day) -> Text { full_weekday(van.weekday_of(day))[..3] }
 
 // As in "Mon 11 Jan". It has the year too if that could be in doubt.
 pub fn day(number: Day) -> Text {
@@ -60,6 +64,8 @@ pub fn heights(frame: Frame) -> Text { "{frame.shortest}–{frame.tallest} cm" }
 pub fn bikes(count: Int) -> Text { count.with_noun("bike", "bikes") }
 
 pub fn riders(count: Int) -> Text { count.with_noun("rider", "riders") }
+
+pub fn runs(count: Int) -> Text { count.with_noun("run", "runs") }
 
 pub fn party(seat: Seat) -> Text { office.schedule.bookings.get(seat.booking)?.party else "" }
 

@@ -1,19 +1,22 @@
 .runs, .loads { display: grid; gap: 0.6rem; margin: 0; padding: 0; list-style: none }
 .segmented { justify-self: start; align-self: start }
 
+.van-day { display: grid; grid-template-columns: 8rem minmax(0, 1fr); gap: 0.6rem 1rem; align-items: start }
+.when { margin: 0.75rem 0 0; font: inherit; break-after: avoid }
+
 .runs > li {
   display: grid;
-  grid-template-columns: 8rem 16rem minmax(0, 1fr);
+  grid-template-columns: 14rem minmax(0, 1fr);
   gap: 0.6rem 1rem;
   align-items: start;
   break-inside: avoid;
 }
 
-.runs > .is-today { border-color: var(--primary); background: var(--selected) }
+.is-today .runs > li { border-color: var(--primary); background: var(--selected) }
 .did-not-go { grid-column: 1 / -1; justify-self: start }
 .plate { margin-inline-end: 0.25em }
 
 @media (width < 70rem) {
-  .runs > li { grid-template-columns: auto minmax(0, 1fr) }
-  .loads { grid-column: 1 / -1 }
+  .van-day, .runs > li { grid-template-columns: minmax(0, 1fr) }
+  .when { display: flex; flex-wrap: wrap; gap: 0 0.75rem; align-items: baseline }
 }

@@ -7,7 +7,10 @@ import ../parts/layout { Layout }
 import ../parts/supply { RiderLink }
 import ../rules/corrections
 import ../rules/outlook { Load, VanRun }
+import ../rules/trips { Day }
+import ../rules/van { Limits }
 import ../words
+import ./van_limits { LimitsForm }
 
 pub view Vans(edit past: Bool = false) at "/vans" in Layout {
   live coming = office.van_runs.filter(run => run.day >= office.today)
@@ -19,21 +22,26 @@ pub view Vans(edit past: Bool = false) at "/vans" in Layout {
 
   live handovers = outlook.handovers(office.schedule, office.today)
 
+  var is_setting_limits = false
+
   <title>"Van runs · One-Way Fleet"</title>
   <header>
     <hgroup>
       <h1>"Van runs"</h1>
       <p>"The bikes that no guest rides to where they're needed next."</p>
     </hgroup>
-    <button class="screen-only" on.click={Window.print()}>
-      <Icon name={icons.printer}/>"Print"
-    </button>
+    <div class="row screen-only">
+      <button on.click={@is_setting_limits = true}><Icon name={icons.gauge}/>"Limits…"</button>
+      <button on.click={Window.print()}><Icon name={icons.printer}/>"Print"</button>
+    </div>
   </header>
+  if @is_setting_limits { <LimitsForm on.close={@is_setting_limits = false}/> }
+  <p class="limits">{describe(office.register.van.limits)}</p>
   <dl class="stats">
     <div>
       <dt>"Bikes to move"</dt>
       <dd>"{@coming.sum(run => run.loads.size)}"</dd>
-      <dd>"in {@coming.size.with_noun("run", "runs")}"</dd>
+      <dd>"in {words.runs(@coming.size)}"</dd>
     </div>
     <div>
       <dt>"Distance"</dt>
@@ -57,9 +65,54 @@ pub view Vans(edit past: Bool = false) at "/vans" in Layout {
       }
     </p>
   }
-  <ul class="runs">
-    for run in @runs key (run.day, Int(run.from), Int(run.to)) { <Run run={run}/> }
-  </ul>
+  for day, its_runs in by_day(@runs) key day {
+    <div class="van-day" class.is-today={day == office.today}>
+      <DayHeading day={day} run_count={its_runs.size}/>
+      <ul class="runs">
+        for run in its_runs key (Int(run.from), Int(run.to)) { <RunCard run={run}/> }
+      </ul>
+    </div>
+  }
+}
+
+fn describe(limits: Limits) -> Text {
+  if not limits.apply_after(office.today) { return "The van has no limits." }
+
+  var most = List<Text>(), sentences = List<Text>()
+  if limits.most_bikes is some(bikes) { most.push("{words.bikes(bikes)} on a run") }
+  if limits.most_runs is some(runs) { most.push("{words.runs(runs)} in a day") }
+  if not most.is_empty() { sentences.push("At most {most.join(" and ")}.") }
+
+  days_off = limits.weekdays_off.map(weekday => "{words.full_weekday(weekday)}s")
+    + limits.dates_off.filter(day => day > office.today).map(words.day)
+  if not days_off.is_empty() { sentences.push("Days off: {days_off.join(", ")}.") }
+  sentences.join(" ")
+}
+
+fn by_day(runs: [VanRun]) -> Map<Day, List<VanRun>> {
+  var days = Map<Day, List<VanRun>>()
+  for run in runs { days.get_or_insert(run.day, []).push(run) }
+  days
+}
+
+view DayHeading(day: Day, run_count: Int) {
+  <h2 class="two-lines when">
+    <strong>{words.day(day)}</strong>
+    <small>{words.from_today(day)}</small>
+    if day > office.today and office.register.van.limits.most_runs is some(most) {
+      <small>"{run_count} of {words.runs(most)}"</small>
+    }
+  </h2>
+}
+
+// Today's run may have been loaded before the limit was set, and earlier ones aren't compared.
+fn load_of(run: VanRun) -> Text {
+  count = run.loads.size
+  match office.register.van.limits.most_bikes {
+    some(most) if run.day >= office.today and count <= most => "{count} of {words.bikes(most)}"
+    some(most) if run.day >= office.today => "{words.bikes(count)}, limit now {most}"
+    else => words.bikes(count)
+  }
 }
 
 fn km_of(run: VanRun) -> Int {
@@ -68,15 +121,11 @@ fn km_of(run: VanRun) -> Int {
   from.spot.km_to(to.spot)
 }
 
-view Run(run: VanRun) {
-  <li class="card" class.is-today={run.day == office.today}>
-    <div class="two-lines when">
-      <strong>{words.day(run.day)}</strong>
-      <small>{words.from_today(run.day)}</small>
-    </div>
+view RunCard(run: VanRun) {
+  <li class="card">
     <div class="two-lines road">
       <strong><Route from={run.from} to={run.to}/></strong>
-      <small>"{words.bikes(run.loads.size)} · {km_of(run)} km"</small>
+      <small>"{load_of(run)} · {km_of(run)} km"</small>
     </div>
     <ul class="loads">
       for load in run.loads key load.bike { <li><Cargo load={load}/></li> }
