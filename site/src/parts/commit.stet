@@ -1,5 +1,5 @@
 // Makes a change for the person. It asks first if that would take back a bike that may have left,
-// or leave a rider without one.
+// take one off a run that's being moved, or leave a rider without one.
 import locale
 import widgets/dialog
 import widgets/toasts
@@ -9,7 +9,7 @@ import ../rules/change { Change, Refusal }
 import ../rules/impact
 import ../rules/outlook
 import ../rules/schedule { Schedule }
-import ../rules/trips { Seat }
+import ../rules/trips { Day, Seat }
 import ../words
 
 pub type Verdict = made | called_off | refused(Refusal)
@@ -46,6 +46,11 @@ fn may_go_ahead(change: Change, after: Schedule) -> Bool {
 
   // To choose a swap is already to say which bike the rider has.
   if change is :swap_bike(_, _) { return await may_leave_short(losers) }
+  if change is :move_run(run, day) {
+    left = impact.left_behind(office.schedule, after, run, day)
+    if not await may_leave_behind(left, day) { return false }
+  }
+
   if not change.is_correction() {
     return await may_take_back(taken) and await may_leave_short(losers)
   }
@@ -87,6 +92,16 @@ fn may_take_back(taken: [BikeNumber]) -> Bool {
     accept: "Yes, go ahead",
     decline: "Go back",
     is_destructive: true,
+  )
+}
+
+fn may_leave_behind(left: [BikeNumber], day: Day) -> Bool {
+  if left.is_empty() { return true }
+  await dialog.confirm(
+    "Move the run without {words.bikes(left.size)}?",
+    detail: "{locale.list(left.map(words.bike))} can't follow it to {words.day(day)}, and will be planned afresh.",
+    accept: "Go ahead",
+    decline: "Go back",
   )
 }
 

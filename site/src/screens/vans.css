@@ -6,17 +6,22 @@
 
 .runs > li {
   display: grid;
-  grid-template-columns: 14rem minmax(0, 1fr);
+  grid-template-columns: 14rem minmax(0, 1fr) auto;
   gap: 0.6rem 1rem;
   align-items: start;
   break-inside: avoid;
 }
 
 .is-today .runs > li { border-color: var(--primary); background: var(--selected) }
-.did-not-go { grid-column: 1 / -1; justify-self: start }
+.run-tools { --gap: 0.4rem }
 .plate { margin-inline-end: 0.25em }
 
 @media (width < 70rem) {
   .van-day, .runs > li { grid-template-columns: minmax(0, 1fr) }
   .when { display: flex; flex-wrap: wrap; gap: 0 0.75rem; align-items: baseline }
+}
+
+@media print {
+  .runs > li { grid-template-columns: 14rem minmax(0, 1fr) auto }
+  .run-tools .badge { border: 1px solid; font-weight: 700 }
 }

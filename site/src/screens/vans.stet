@@ -8,21 +8,24 @@ import ../parts/supply { RiderLink }
 import ../rules/corrections
 import ../rules/outlook { Load, VanRun }
 import ../rules/trips { Day }
-import ../rules/van { Limits }
+import ../rules/van { Limits, Run }
 import ../words
+import ./run_forms { BookRun, MoveRun }
 import ./van_limits { LimitsForm }
+
+type VanDialog = closed | limits | booking | moving(Run)
 
 pub view Vans(edit past: Bool = false) at "/vans" in Layout {
   live coming = office.van_runs.filter(run => run.day >= office.today)
   live runs = if @past {
     office.van_runs.filter(run => run.day < office.today).reversed()
   } else {
-    @coming
+    outlook.with_empty_runs(@coming, office.register.van, office.today)
   }
 
   live handovers = outlook.handovers(office.schedule, office.today)
 
-  var is_setting_limits = false
+  var form = VanDialog.closed
 
   <title>"Van runs · One-Way Fleet"</title>
   <header>
@@ -31,11 +34,21 @@ pub view Vans(edit past: Bool = false) at "/vans" in Layout {
       <p>"The bikes that no guest rides to where they're needed next."</p>
     </hgroup>
     <div class="row screen-only">
-      <button on.click={@is_setting_limits = true}><Icon name={icons.gauge}/>"Limits…"</button>
+      <button disabled={office.register.depots.size < 2} on.click={@form = :booking}>
+        <Icon name={icons.calendar_plus}/>"Book a run…"
+      </button>
+      <button on.click={@form = :limits}><Icon name={icons.gauge}/>"Limits…"</button>
       <button on.click={Window.print()}><Icon name={icons.printer}/>"Print"</button>
     </div>
   </header>
-  if @is_setting_limits { <LimitsForm on.close={@is_setting_limits = false}/> }
+  match @form {
+    :limits => <LimitsForm on.close={@form = :closed}/>
+    :booking => if office.register.depots.keys() is [first, second, ..] {
+      <BookRun first_depot={first} second_depot={second} on.close={@form = :closed}/>
+    }
+    :moving(run) => <MoveRun run={run} on.close={@form = :closed}/>
+    :closed => {}
+  }
   <p class="limits">{describe(office.register.van.limits)}</p>
   <dl class="stats">
     <div>
@@ -69,7 +82,9 @@ pub view Vans(edit past: Bool = false) at "/vans" in Layout {
     <div class="van-day" class.is-today={day == office.today}>
       <DayHeading day={day} run_count={its_runs.size}/>
       <ul class="runs">
-        for run in its_runs key (Int(run.from), Int(run.to)) { <RunCard run={run}/> }
+        for run in its_runs key (Int(run.from), Int(run.to)) {
+          <RunCard run={run} on.move={@form = :moving(run.run())}/>
+        }
       </ul>
     </div>
   }
@@ -121,7 +136,9 @@ fn km_of(run: VanRun) -> Int {
   from.spot.km_to(to.spot)
 }
 
-view RunCard(run: VanRun) {
+view RunCard(run: VanRun, on.move) {
+  live is_booked = office.register.van.booked.has(run.run())
+
   <li class="card">
     <div class="two-lines road">
       <strong><Route from={run.from} to={run.to}/></strong>
@@ -129,9 +146,36 @@ view RunCard(run: VanRun) {
     </div>
     <ul class="loads">
       for load in run.loads key load.bike { <li><Cargo load={load}/></li> }
+      if run.loads.is_empty() { <li class="muted">"Nothing to carry"</li> }
     </ul>
-    if corrections.is_recent(run.day, office.today) { <DidNotGo run={run}/> }
+    <div class="row run-tools">
+      if @is_booked {
+        <span class="badge primary"><Icon name={icons.calendar_check}/>"Booked"</span>
+      }
+      if run.day > office.today {
+        <RunButtons run={run.run()} is_booked={@is_booked} on.move={on.move()}/>
+      }
+      if corrections.is_recent(run.day, office.today) { <DidNotGo run={run}/> }
+    </div>
   </li>
+}
+
+view RunButtons(run: Run, is_booked: Bool, on.move) {
+  live name = words.run(run)
+  live verb = if is_booked { "Release" } else { "Book" }
+
+  fn book_or_release() {
+    if is_booked {
+      commit.apply(:release_run(run), "Released the run {@name}.")
+    } else {
+      commit.apply(:book_run(run), "Booked the run {@name}.")
+    }
+  }
+
+  <button class="small screen-only" aria-label="{@verb} {@name}" on.click={book_or_release()}>
+    {@verb}
+  </button>
+  <button class="small screen-only" aria-label="Move {@name}" on.click={on.move()}>"Move…"</button>
 }
 
 view DidNotGo(run: VanRun) {
@@ -140,7 +184,7 @@ view DidNotGo(run: VanRun) {
 
   if @is_marked { return }
   <button
-    class="small screen-only did-not-go"
+    class="small screen-only"
     aria-label="Didn't go: {words.route(run.from, run.to)}"
     on.click={commit.apply(:correct_run(run.day, run.from, run.to), @news)}
   >

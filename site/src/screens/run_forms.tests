@@ -1,0 +1,149 @@
+// Booking, moving and releasing runs, through the whole page. The days are in March.
+import test_tabs { BrowserTab, becomes_true, css, open_tab, role }
+import ../fixtures { march, open_on, open_with, reopen }
+import ../rules/van { Limits, ann_and_tall_cy, ann_needs_the_van, ann_then_bob, trio_on_thursday }
+import ./backups { choose_file }
+import ./van_limits { flags, listed, question }
+
+with test_tabs
+
+// What each run carries, followed by its mark if it's booked.
+fn cargo(tab: BrowserTab) -> List<Text> { tab.texts(css(".loads li, .run-tools .badge")) }
+
+fn book(tab: BrowserTab, date: Str, from: Str, to: Str) {
+  tab.click("Book a run…")
+  tab.type("Day", date)
+  tab.type("From", from)
+  tab.type("To", to)
+  tab.click("Book the driver")
+}
+
+fn move_to(tab: BrowserTab, date: Str) {
+  tab.type("New day", date)
+  tab.click("Move the run")
+}
+
+// Downloads a backup, and restores it in another browser.
+fn restored(tab: BrowserTab) -> BrowserTab {
+  tab.click("Backups")
+  tab.click("Download")
+  laptop = open_tab("/backups", browser: "laptop")
+  choose_file(laptop, tab.downloads()[0].text())
+  laptop.click("Van")
+  tab.click("Van")
+  laptop
+}
+
+test "a booked run stays, the form shows whom that costs a bike, and releasing it mends that" {
+  tab = open_with(ann_and_tall_cy(), "/vans")
+  tab.click("Book Delft → Assen on Sun 7 Mar")
+  expect cargo(tab) == ["#2 City 57 cm for Cy (Cy's party), Mon 8 Mar", "Booked"]
+
+  tab.visit("/bookings/new")
+  tab.type("Party", "Bob")
+  tab.type("Height of rider 1", "170")
+  tab.type("Bike for rider 1", "City")
+  expect tab.texts(css(".gets"))
+    == ["The van's limits keep an idle City 53 cm from being in Delft on Mon 8 Mar."]
+  tab.click("Compare nearby days")
+  expect becomes_true(5s, () => tab.count(css(".trials button")) == 7)
+  expect tab.texts(css(".trials small"))[3..5] == ["1 bike short", "1 more by van"]
+  tab.click("Save booking")
+
+  tab.click("Van")
+  tab.click("Release Delft → Assen on Sun 7 Mar")
+  expect tab.texts(css(".when strong, .loads .plate")) == ["Sat 6 Mar", "#2", "Sun 7 Mar", "#1"]
+  expect flags(tab).is_empty() and not tab.is_visible("Booked")
+  tab.click("Undo")
+  expect flags(tab).size == 1 and tab.is_visible("Booked")
+}
+
+test "the page asks before a booked run leaves a rider without a bike" {
+  limits = Limits { most_runs: 1, dates_off: [march(6)] }
+  tab = open_with(ann_then_bob(8).after(:set_limits(limits), march(1)), "/vans")
+  book(tab, "2027-03-07", "Delft", "Gouda")
+  expect question(tab).ends_with("spared for Bob (Bob's party).")
+  tab.click("Go ahead")
+  expect cargo(tab) == ["Nothing to carry", "Booked"]
+  tab.click("Undo")
+  expect listed(tab) == "Sun 7 Mar, Gouda → Assen, 1 bike · 170 km"
+}
+
+test "a booked run is used, stays when it's empty, and is dropped on its day" {
+  set_time_limit(120s)
+
+  tab = open_with(ann_needs_the_van(), "/vans")
+  book(tab, "2027-03-05", "Assen", "Delft")
+  expect listed(tab) == "Fri 5 Mar, Assen → Delft, 1 bike · 186 km"
+  expect cargo(tab) == ["#2 City 53 cm for Ann (Ann's party), Wed 10 Mar", "Booked"]
+  book(tab, "2027-03-05", "Assen", "Delft")
+  expect tab.texts(role(:alert)) == ["The run Assen → Delft on Fri 5 Mar is booked already."]
+
+  tab.visit("/bookings/5")
+  tab.click("Cancel booking…")
+  tab.click("Cancel booking")
+  tab.click("Van")
+  expect cargo(tab) == ["Nothing to carry", "Booked"]
+  expect tab.texts(css(".stats dd:first-of-type")) == ["0", "0 km", "0"]
+
+  in_the_way = "The run Assen → Delft on Fri 5 Mar is booked. Move or release it first."
+  tab.click("Limits…")
+  tab.click("Friday")
+  tab.click("Save limits")
+  expect tab.texts(role(:alert)) == [in_the_way]
+  tab.visit("/tours")
+  tab.click("Remove Assen")
+  expect tab.is_visible(in_the_way)
+
+  later = reopen(tab, each(4, 5), "/vans")
+  expect listed(later) == ""
+  later.click("Past")
+  expect later.is_visible("The van hasn't been out yet.")
+}
+
+test "moving a run books it, and the page asks if a bike can't follow" {
+  sundays = Limits { weekdays_off: [:sunday] }
+  tab = open_with(ann_then_bob(12).after(:set_limits(sundays), march(1)), "/vans")
+  tab.click("Move Gouda → Assen on Thu 11 Mar")
+  move_to(tab, "2027-03-07")
+  expect tab.texts(role(:alert)) == ["Sun 7 Mar is a day off."]
+  move_to(tab, "2027-03-01")
+  expect tab.texts(role(:alert)) == ["Choose a day after today."]
+  move_to(tab, "2027-03-08")
+  for_bob = "#1 City 53 cm for Bob (Bob's party), Fri 12 Mar"
+  expect tab.texts(css(".when strong")) == ["Mon 8 Mar"] and cargo(tab) == [for_bob, "Booked"]
+
+  tab.click("Move Gouda → Assen on Mon 8 Mar")
+  move_to(tab, "2027-03-05")
+  expect question(tab)
+    == "Move the run without 1 bike? #1 can't follow it to Fri 5 Mar, and will be planned afresh."
+  tab.click("Go back")
+  expect tab.texts(css(".when strong")) == ["Mon 8 Mar"]
+  tab.click("Move the run")
+  tab.click("Go ahead")
+
+  tab.reload()
+  for it in [restored(tab), tab] {
+    expect it.texts(css(".when strong")) == ["Fri 5 Mar", "Thu 11 Mar"]
+    expect cargo(it) == ["Nothing to carry", "Booked", for_bob]
+      and it.is_visible("Days off: Sundays.")
+  }
+}
+
+test "new limits leave today's run alone, and hold for its bikes if it didn't go" {
+  tab = open_on(4, trio_on_thursday(), "/vans")
+  tab.click("Limits…")
+  tab.type("Most bikes on a run", "2")
+  tab.click("Saturday")
+  tab.click("Sunday")
+  tab.click("Save limits")
+  expect listed(tab) == "Thu 4 Mar, Delft → Gouda, 3 bikes, limit now 2 · 20 km"
+  expect tab.texts(css(".run-tools > *")) == ["Booked", "Didn't go"]
+  expect listed(restored(tab)) == listed(tab)
+
+  tab.click("Didn't go: Delft → Gouda")
+  expect question(tab).starts_with("Leave 1 rider without a bike?")
+  tab.click("Go ahead")
+  expect listed(tab) == "Fri 5 Mar, Delft → Gouda, 2 of 2 bikes · 20 km"
+  expect flags(tab) is [flag] and flag.contains("The van's limits keep")
+}
