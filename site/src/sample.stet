@@ -2,9 +2,11 @@
 import ./rules/booking { Booking, Rider, Tour, TourDays }
 import ./rules/change { BikeCount, Change }
 import ./rules/depot { Depot }
+import ./rules/outlook
 import ./rules/register { Register }
 import ./rules/sizing { Frame, Height, Kind, Model }
 import ./rules/trips { CleaningDays, Day, DepotId, RiderId }
+import ./rules/van { Limits }
 import ./towns
 
 table Base   | town: Str    | cleaning_days: CleaningDays {
@@ -79,6 +81,8 @@ const parties: List<(Text, Route, Int, Kind, List<(Text, Height)>)> = [
   ("Nguyen", :lakes, 21, :electric, [("Linh", 165), ("Minh", 175), ("Thao", 167)]),
 ]
 
+const limits = Limits { most_bikes: 4, most_runs: 2, weekdays_off: [:sunday] }
+
 const season_opened_days_ago = 14
 
 pub fn company(today: Day) -> Register {
@@ -109,7 +113,10 @@ pub fn company(today: Day) -> Register {
     register = with_change(register, :save_booking(none, booking), opening)
   }
 
-  register
+  register = with_change(register, :set_limits(limits), opening)
+  runs = outlook.van_runs(register.schedule).map(it => it.run())
+  next_run = runs.first_where(run => run.day > today) else panic("the sample needs the van")
+  with_change(register, :book_run(next_run), opening)
 }
 
 fn with_change(register: Register, change: Change, day: Day) -> Register {

@@ -79,7 +79,7 @@ pub view LimitsForm(on.close) {
     </div>
     <fieldset>
       <legend>"Days off each week"</legend>
-      <div class="row">
+      <div class="weekdays">
         for weekday in Weekday.all {
           <label>
             <input type="checkbox" checked={edit @entry.weekdays_off[Int(weekday)]}/>
