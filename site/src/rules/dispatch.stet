@@ -69,6 +69,8 @@ fn Draft.keep(edit self, last_plan: Schedule, moved: Moved?) {
   for it in displaced.sorted_by(it => it.move.last) {
     if not @timetable.add(@load_of(it), it.move) { @pools[it.pool].choose(it.rider, none) }
   }
+
+  @timetable.find_what_is_stuck()
 }
 
 fn Draft.load_of(self, delivery: Delivery) -> Size {
@@ -110,12 +112,13 @@ fn Draft.improve(edit self, turn: Turn) {
   while is_better {
     is_better = false
     @timetable.tidy()
+    @timetable.find_what_is_stuck()
     for edit pool in @pools {
       if pool.improve(edit @timetable, turn) { is_better = true }
     }
 
     if is_better { continue }
-    @timetable.forget_what_is_stuck()
+    @timetable.find_what_is_stuck()
     for edit pool in @pools {
       if pool.use_idle_bikes(edit @timetable, turn) { is_better = true }
     }

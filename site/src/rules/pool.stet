@@ -77,24 +77,41 @@ pub fn Pool.is_short(self) -> Bool {
 
 // Gives each rider who has chosen nothing the best source there is, which may be no bike.
 pub fn Pool.settle(edit self, edit timetable: Timetable) {
-  var barred = Barred()
-  while @chosen.has(none) {
-    for exchange in @exchanges(timetable, :those_who_had_one, barred) {
-      _ = @try_exchange(exchange, edit timetable, :those_who_had_one, edit barred)
-    }
-  }
+  _ = @trade(edit timetable, :those_who_had_one, only_to_settle: true)
 }
 
 // Makes exchanges until no more pay. Returns whether it made any.
 pub fn Pool.improve(edit self, edit timetable: Timetable, turn: Turn) -> Bool {
-  var barred = Barred(), is_better = false
-  loop {
-    found = @exchanges(timetable, turn, barred)
-    if found.is_empty() { return is_better }
-    for exchange in found {
-      if @try_exchange(exchange, edit timetable, turn, edit barred) { is_better = true }
+  @trade(edit timetable, turn)
+}
+
+// Working out the offers takes most of the time, so they stand until one has proved wrong.
+fn Pool.trade(
+  edit self,
+  edit timetable: Timetable,
+  turn: Turn,
+  only_to_settle: Bool = false,
+) -> Bool {
+  var barred = Barred(), bidders = List<Bidder>(), traded = List<Step>(), is_better = false
+  while not only_to_settle or @chosen.has(none) {
+    openings = timetable.openings()
+    if traded.is_empty() {
+      bidders =
+        List.filled_by(@needs.size, rider => @bidder(rider, timetable, openings, turn, barred))
     }
+
+    for step in traded {
+      bidders[step.rider] = @bidder(step.rider, timetable, openings, turn, barred)
+    }
+
+    found = exchanges.find(bidders, @in_yards, @sources.size)
+    if found.is_empty() { break }
+    made = found.filter(steps => @try_exchange(steps, edit timetable, turn, edit barred))
+    if not made.is_empty() { is_better = true }
+    traded = if made.size == found.size { made.flat_map(steps => steps) } else { [] }
   }
+
+  is_better
 }
 
 // The roads that are no longer offered to the riders who leave on a day, since the van turned out
@@ -161,20 +178,22 @@ fn Pool.send_vans(self, steps: [Step], edit timetable: Timetable) -> Move? {
   none
 }
 
-fn Pool.exchanges(self, timetable: Timetable, turn: Turn, barred: Barred) -> List<Exchange> {
-  openings = timetable.openings()
-  bidders = List.filled_by(@needs.size, rider => {
-    (source, load) = (@chosen[rider], @first_load + rider)
-    saving = if timetable.is_on_booked_run(load) { saving_by_booked_run } else { 0 }
-    Bidder {
-      source,
-      cost: source.map(it => @cost(Step { rider, source: it }, turn) - saving) else 0,
-      cost_without_bike: @cost(Step { rider, source: rider }, turn),
-      offers: @offers(rider, timetable, openings, barred),
-    }
-  })
-
-  exchanges.find(bidders, @in_yards, @sources.size)
+fn Pool.bidder(
+  self,
+  rider: Size,
+  timetable: Timetable,
+  openings: Openings,
+  turn: Turn,
+  barred: Barred,
+) -> Bidder {
+  source = @chosen[rider]
+  saving = if timetable.is_on_booked_run(@first_load + rider) { saving_by_booked_run } else { 0 }
+  Bidder {
+    source,
+    cost: source.map(it => @cost(Step { rider, source: it }, turn) - saving) else 0,
+    cost_without_bike: @cost(Step { rider, source: rider }, turn),
+    offers: @offers(rider, timetable, openings, barred),
+  }
 }
 
 fn Pool.offers(
@@ -185,6 +204,7 @@ fn Pool.offers(
   barred: Barred,
 ) -> List<Offer> {
   (journey, load) = (@needs[rider].journey, @first_load + rider)
+  is_booked = timetable.is_on_booked_run(load)
 
   var offers = List<Offer>()
   for at, yard in @yards {
@@ -198,7 +218,7 @@ fn Pool.offers(
       offer(edit offers, at, yard, any_day, cost)
 
       var booked_day = openings.last_booked_day_before(journey.first, road)
-      if timetable.is_on_booked_run(load) { booked_day = later_of(booked_day, own_day) }
+      if is_booked { booked_day = later_of(booked_day, own_day) }
       offer(edit offers, at, yard, booked_day, cost - saving_by_booked_run)
     }
   }

@@ -23,8 +23,8 @@ data Sheet { most_runs: Int, runs: List<Outing> }
 data Score { booked_loads: Int = 0, runs_saved: Int = 0, run_days: Int = 0, load_days: Int = 0 }
 Score is Ordered
 
-// `sheets` start on the day `tomorrow`. `journal` has what each ticket was before it was changed.
-// `stuck` are the days, and the full
+// `sheets` start on the day `tomorrow`. The last of the `tickets` is a spare, for trying things
+// out. `journal` has what each ticket was before it was changed. `stuck` are the days, and the full
 // runs, that were found not to be able to make way.
 pub type Timetable {
   tomorrow: Int,
@@ -54,7 +54,7 @@ pub fn Timetable.new(van: Van, load_count: Size, today: Day, until: Day) -> Time
   }
 
   most_bikes = limits.most_bikes else Int.max_value()
-  Timetable { tomorrow: today + 1, most_bikes, sheets, tickets: List.filled(load_count, none) }
+  Timetable { tomorrow: today + 1, most_bikes, sheets, tickets: List.filled(load_count + 1, none) }
 }
 
 pub fn Timetable.ticket(self, load: Size) -> Ticket? { @tickets[load] }
@@ -181,22 +181,42 @@ pub fn Timetable.shift(edit self, loads: [Size], day: Int) {
   }
 
   for (load, move) in shifted { @set(load, Ticket { move, day }) }
-  @forget_what_is_stuck()
+  @stuck.clear()
 }
 
-// What was stuck may not be once other loads have gone.
-pub fn Timetable.forget_what_is_stuck(edit self) { @stuck.clear() }
+// What was stuck may not be once other loads have gone. So this tries one more bike on each run,
+// and on a road of its own on each day. That's far quicker than finding out by one exchange at a
+// time.
+pub fn Timetable.find_what_is_stuck(edit self) {
+  @stuck.clear()
+  for at, sheet in copy @sheets {
+    roads = sheet.runs.map(run => run.road)
+    depot = roads.first()?.from else continue
+    for road in roads + [Road { from: depot, to: depot }] {
+      mark = @mark()
+      _ = @add(@tickets.size - 1, Move { road, first: @tomorrow + at, last: @tomorrow + at })
+      @go_back_to(mark)
+    }
+  }
+}
 
 fn Timetable.squeeze_in(edit self, load: Size, move: Move, depth: Int) -> Bool {
   if @best_day(move) is some(day) { return @add_on(load, move, day) }
   if depth == 0 { return false }
 
   for day in reverse move.first..=move.last {
+    // It counts as stuck until it has made way, so that the search doesn't come back to it.
+    place: (Int, Road?) = (day, @run_on(day, move.road)?.road)
+    if not @stuck.add(place) { continue }
     for others in @ways_to_make_room(day, move) {
       mark = @mark()
       moves = @take_off(others)
       @set(load, Ticket { move, day })
-      if moves.all(((other, its_move)) => @squeeze_in(other, its_move, depth - 1)) { return true }
+      if moves.all(((other, its_move)) => @squeeze_in(other, its_move, depth - 1)) {
+        @stuck.swap_remove(place)
+        return true
+      }
+
       @go_back_to(mark)
     }
   }
@@ -205,22 +225,18 @@ fn Timetable.squeeze_in(edit self, load: Size, move: Move, depth: Int) -> Bool {
 }
 
 // Each way is the loads that would have to go on other days: one from the road's run if that's
-// full, or else all of another run that isn't booked. No day or run is tried twice.
-fn Timetable.ways_to_make_room(edit self, day: Int, move: Move) -> List<List<Size>> {
+// full, or else all of another run that isn't booked.
+fn Timetable.ways_to_make_room(self, day: Int, move: Move) -> List<List<Size>> {
   if @run_on(day, move.road) is not some(full) {
-    if not @stuck.add((day, none)) { return [] }
     others = @sheet(day).runs.filter(run => not run.is_booked).map(run => run.loads)
     return others.sorted_by(loads => loads.size)
   }
-
-  if @stuck.has((day, move.road)) { return [] }
 
   // A load that can go on no other days than the new one can would be no better off.
   loads = full.loads.filter(other => {
     @tickets[other] is some(it) and (it.move.first < move.first or it.move.last > move.last)
   })
 
-  @stuck.add((day, move.road))
   loads.map(other => [other])
 }
 
@@ -233,7 +249,6 @@ fn Timetable.take_off(edit self, loads: [Size]) -> List<(Size, Move)> {
 
 // Has the loads share runs, on the last days allowed.
 pub fn Timetable.tidy(edit self) {
-  @forget_what_is_stuck()
   loop {
     score = @score
     var by_road = Map<Road, List<Size>>()

@@ -67,3 +67,12 @@ test "a day is an opening until it's found that nothing can make way on it" {
   expect it.openings().last_day_before(7, west) == 4
   expect it.day_freed_by(0, west) == 5
 }
+
+test "trying every day finds just those on which nothing can make way" {
+  var it = timetable(Limits { most_runs: 1, dates_off: [3] })
+  expect days_of(edit it, [(east, 1, 2), (west, 3, 4), (east, 5, 5)]) == [2, 4, 5]
+  it.find_what_is_stuck()
+  expect it.openings().last_day_before(6, Road { from: DepotId(1), to: DepotId(3) }) == 2
+  expect it.openings().last_day_before(6, west) == 4
+  expect List.filled_by(3, load => it.ticket(load)?.day) == [2, 4, 5]
+}
