@@ -208,7 +208,7 @@ fn expect_no_late_bikes(before: Register, after: Register, change: Change, today
 }
 
 // A party that moves its first day costs the others no more bikes than if it had canceled.
-fn expect_no_queue_jumping(before: Register, after: Register, change: Change, today: Day) {
+pub fn expect_no_queue_jumping(before: Register, after: Register, change: Change, today: Day) {
   :save_booking(some(id), edited) = change else return
   if edited.journey.first == before.schedule.bookings[id].journey.first { return }
 

@@ -99,25 +99,27 @@ fn expect_flags_are_needed(register: Register, today: Day) {
 }
 
 // Whether each ride that's still booked can be made by the same bike, after the same van trips.
-fn old_plan_would_do(before: Register, next: Register, change: Change, today: Day) -> Bool {
-  if change is :save_booking(some(_), _) | :swap_bike(_, _) or change.is_correction() {
-    return false
-  }
-
+fn old_plan_would_do(before: Register, next: Register, today: Day) -> Bool {
   var bikes = List<Bike>()
   for number, was in before.schedule.bikes {
-    var bike = next.schedule.bikes.get(number) else return was.trips.is_empty()
+    var bike = next.schedule.bikes.get(number) else Bike(was.model, was.home, 1000)
     bike.release(today)
     var is_in_van = false
-    for trip in was.trips.filter(it => it.journey.first > today) {
-      booking = if trip.seat is some(seat) {
-        next.schedule.bookings.get(seat.booking) else continue
-      } else {
-        none
+    for trip in was.trips.filter(it => it.journey.first >= today) {
+      var journey = trip.journey
+      if trip.seat is some(seat) {
+        rider = next.schedule.rider(seat) else continue
+        journey = next.schedule.bookings[seat.booking].journey
+        if not rider.fits(bike.model) { return false }
       }
 
-      if is_in_van and trip.seat is none { return false }
-      if not bike.add_trip(Trip { ..trip, journey: booking?.journey else trip.journey }) {
+      // Today's trips can't be planned again, and a bike takes one run between two riders.
+      if trip.journey.first == today {
+        if bike.trips.has(Trip { ..trip, journey }) { continue }
+        return false
+      }
+
+      if (is_in_van and trip.seat is none) or not bike.add_trip(Trip { ..trip, journey }) {
         return false
       }
 
@@ -140,7 +142,7 @@ fn expect_those_who_had_a_bike_come_first(
   edited = if change is :save_booking(id, _) { id } else { none }
   losers = waiting(next, today).filter(seat => had.has(seat) and seat.booking != edited)
   if losers.is_empty() { return }
-  expect not old_plan_would_do(before, next, change, today)
+  expect not old_plan_would_do(before, next, today)
 
   // They'd have none even if the newcomers hadn't been served, as far as nobody counts on those.
   var bikes = next.schedule.bikes.values()
@@ -267,6 +269,7 @@ test "over a season, the van can drive every plan, and no rider goes without for
   play(seed, none, (before, next, change, today) => {
     expect_sound(before, next, change, today)
     expect can_drive(next.van, cargo(next.schedule.bikes.values(), today), today)
+    season.expect_no_queue_jumping(before, next, change, today)
     expect_booked_runs_stay(before.van, next.van, change)
     expect_flags_are_needed(next, today)
     expect_those_who_had_a_bike_come_first(before, next, change, today)
