@@ -141,11 +141,13 @@ pub fn standing_bikes(schedule: Schedule, model: Model) -> List<Source> {
   sources
 }
 
-// The riders who have no bike and haven't left without one, by the model that they need.
+// The riders who have no bike and haven't left without one, by the model that they need. If it
+// `is_lenient`, a rider who has changed their dates or depots still counts as having had a bike.
 pub fn waiting_riders(
   schedule: Schedule,
   last_plan: Schedule,
   today: Day,
+  is_lenient: Bool = false,
 ) -> Map<Model, List<Need>> {
   on_bikes = promises(schedule)
   promised = promises(last_plan)
@@ -157,7 +159,8 @@ pub fn waiting_riders(
     for rider_id, rider in booking.riders {
       seat = Seat { booking: id, rider: rider_id }
       if on_bikes.has(seat) { continue }
-      promise = if promised.get(seat) is some(it) and it.holds_for(journey, rider.model()) {
+      promise = if promised.get(seat) is some(it)
+          and it.holds_for(if is_lenient { it.journey } else { journey }, rider.model()) {
         some(it)
       } else {
         none

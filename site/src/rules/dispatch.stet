@@ -5,11 +5,12 @@
 // carried out, and then makes only changes that pay. That's why a rider never loses a bike while
 // the last plan would do.
 import ./bike { BikeNumber }
-import ./chains { Link }
+import ./chains { Link, Need }
 import ./depot { Depot }
 import ./exchanges { Step }
 import ./pool { Pool, Turn }
 import ./schedule { Schedule }
+import ./sizing { Model }
 import ./timetable { Move, Road, Timetable }
 import ./trips { Day, DepotId, Journey }
 import ./van { Run, Van }
@@ -28,15 +29,15 @@ pub fn propose(
   moved: Moved?,
   today: Day,
 ) -> List<Link> {
-  var pools = List<Pool>(), loads = 0, until = today
-  for model, needs in chains.waiting_riders(schedule, last_plan, today) {
-    pools.push(Pool(needs, chains.standing_bikes(schedule, model), loads, depots, today))
-    loads += needs.size
-    for need in needs { until = max(until, need.journey.first) }
+  // A party that has changed its dates or depots keeps its place only if the whole last plan holds.
+  leniently = chains.waiting_riders(schedule, last_plan, today, is_lenient: true)
+  strictly = chains.waiting_riders(schedule, last_plan, today)
+  var draft = Draft(leniently, schedule, depots, van, today)
+  if not draft.keep(last_plan, moved) and strictly != leniently {
+    draft = Draft(strictly, schedule, depots, van, today)
+    _ = draft.keep(last_plan, moved)
   }
 
-  var draft = Draft { pools, timetable: Timetable(van, loads, today, until) }
-  draft.keep(last_plan, moved)
   for edit pool in draft.pools { pool.settle(edit draft.timetable) }
   if draft.pools.any(pool => pool.is_short()) { draft.improve(:those_who_had_one) }
   draft.improve(:everyone)
@@ -44,12 +45,31 @@ pub fn propose(
   draft.pools.flat_map(pool => pool.links(draft.timetable)).sorted_by(link => link.journey.first)
 }
 
+// Nobody has a bike yet.
+fn Draft.new(
+  waiting: Map<Model, List<Need>>,
+  schedule: Schedule,
+  depots: Map<DepotId, Depot>,
+  van: Van,
+  today: Day,
+) -> Draft {
+  var pools = List<Pool>(), loads = 0, until = today
+  for model, needs in waiting {
+    pools.push(Pool(needs, chains.standing_bikes(schedule, model), loads, depots, today))
+    loads += needs.size
+    for need in needs { until = max(until, need.journey.first) }
+  }
+
+  Draft { pools, timetable: Timetable(van, loads, today, until) }
+}
+
 // A rider of the pool at this position, whose bike the van was to bring on `day`.
 data Delivery { pool: Size, rider: Size, move: Move, day: Day }
 
 // Gives each rider who had a bike the source that they had, and its day in the van if that still
-// has room. One whose source can't reach them any more is left to be settled.
-fn Draft.keep(edit self, last_plan: Schedule, moved: Moved?) {
+// has room. One whose source can't reach them any more is left to be settled. Returns whether
+// it could all be kept as it was.
+fn Draft.keep(edit self, last_plan: Schedule, moved: Moved?) -> Bool {
   var deliveries = List<Delivery>()
   for at, edit pool in @pools { deliveries.append(keep_chains(edit pool, at, last_plan)) }
 
@@ -71,6 +91,7 @@ fn Draft.keep(edit self, last_plan: Schedule, moved: Moved?) {
   }
 
   @timetable.find_what_is_stuck()
+  displaced.is_empty() and @pools.all(pool => pool.is_settled())
 }
 
 fn Draft.load_of(self, delivery: Delivery) -> Size {

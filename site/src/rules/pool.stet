@@ -70,6 +70,8 @@ pub fn Pool.move_for(self, step: Step) -> Move? {
   }
 }
 
+pub fn Pool.is_settled(self) -> Bool { not @chosen.has(none) }
+
 // Whether somebody who had a bike has none.
 pub fn Pool.is_short(self) -> Bool {
   any rider, need in @needs { need.promise is not none and @chosen[rider] == rider }
@@ -93,7 +95,7 @@ fn Pool.trade(
   only_to_settle: Bool = false,
 ) -> Bool {
   var barred = Barred(), bidders = List<Bidder>(), traded = List<Step>(), is_better = false
-  while not only_to_settle or @chosen.has(none) {
+  while not (only_to_settle and @is_settled()) {
     openings = timetable.openings()
     if traded.is_empty() {
       bidders =

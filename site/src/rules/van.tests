@@ -317,3 +317,15 @@ test "when the date was wrong, booked runs come back, but for those that the lim
   register = then(then(much_booked(), fridays, day: 20), :correct_date, day: 4)
   expect runs(register, day: 4) == [(9, assen, gouda, 0)]
 }
+
+test "a party that changes its return keeps the van if the old plan still does" {
+  register = planned(2, [
+    :set_limits(Limits { most_runs: 1, dates_off: [march(3)] }),
+    ride(["Ann"], gouda, delft, 4, 8),
+    ride(["Bob"], assen, delft, 3, 8),
+  ])
+
+  expect flagged(register) == ["Bob (van)"]
+  shorter = party(["Ann"], gouda, delft, march(4), march(7))
+  expect flagged(then(register, :save_booking(first_party, shorter))) == ["Bob (van)"]
+}

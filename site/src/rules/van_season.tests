@@ -99,11 +99,19 @@ fn expect_flags_are_needed(register: Register, today: Day) {
 }
 
 // Whether each ride that's still booked can be made by the same bike, after the same van trips.
-fn old_plan_would_do(before: Register, next: Register, today: Day) -> Bool {
+fn old_plan_would_do(before: Register, next: Register, change: Change, today: Day) -> Bool {
   var bikes = List<Bike>()
   for number, was in before.schedule.bikes {
     var bike = next.schedule.bikes.get(number) else Bike(was.model, was.home, 1000)
     bike.release(today)
+
+    // Unless it's by a swap, a new rider who leaves today was given the bike only by the new plan.
+    if bike.trips.last()?.seat is some(seat)
+        and not was.carries(seat)
+        and change != :swap_bike(seat, number) {
+      bike.keep_trips(bike.trips.size - 1)
+    }
+
     var is_in_van = false
     for trip in was.trips.filter(it => it.journey.first >= today) {
       var journey = trip.journey
@@ -140,9 +148,9 @@ fn expect_those_who_had_a_bike_come_first(
 ) {
   had = served(before.schedule)
   edited = if change is :save_booking(id, _) { id } else { none }
-  losers = waiting(next, today).filter(seat => had.has(seat) and seat.booking != edited)
-  if losers.is_empty() { return }
-  expect not old_plan_would_do(before, next, today)
+  losers = waiting(next, today).filter(seat => had.has(seat))
+  if losers.is_empty() or not next.van.has_a_say(today) { return }
+  expect not old_plan_would_do(before, next, change, today)
 
   // They'd have none even if the newcomers hadn't been served, as far as nobody counts on those.
   var bikes = next.schedule.bikes.values()
@@ -154,7 +162,9 @@ fn expect_those_who_had_a_bike_come_first(
     bike.keep_trips(needed.map(at => at + 1) else 0)
   }
 
-  expect not losers.any(seat => could_serve(seat, next, bikes, next.van, today))
+  expect not losers.any(
+    seat => seat.booking != edited and could_serve(seat, next, bikes, next.van, today)
+  )
 }
 
 // Each bike that the van is to bring is compared with every other that has no more riders.
