@@ -1,6 +1,6 @@
 // Who is touched by a change, found by comparing the plans from before and after it.
 import ./bike { Bike, BikeNumber }
-import ./outlook { Ride, Rides }
+import ./outlook { Ride, Rides, is_on }
 import ./schedule { Schedule }
 import ./trips { BookingId, Day, Seat }
 import ./van { Run }
@@ -112,6 +112,11 @@ pub fn rider_of(schedule: Schedule, number: BikeNumber, day: Day) -> Seat? {
 
 // The bikes of a run that wouldn't be on it once it's moved to that day.
 pub fn left_behind(before: Schedule, after: Schedule, run: Run, day: Day) -> List<BikeNumber> {
+  claim every number: BikeNumber {
+    result.has(number)
+      == (is_on(before, number, run) and not is_on(after, number, Run { ..run, day }))
+  }
+
   following = outlook.bikes_on(after, Run { ..run, day })
   outlook.bikes_on(before, run).filter(number => not following.has(number))
 }

@@ -160,8 +160,14 @@ spec fn is_loaded(loads: Map<Leg, List<Load>>, number: BikeNumber, trip: Trip) -
 
 // The bikes that a run carries, in order.
 pub fn bikes_on(schedule: Schedule, run: Run) -> List<BikeNumber> {
+  claim every number: BikeNumber { result.has(number) == is_on(schedule, number, run) }
+
   trip = van_trip(run.from, run.to, run.day)
   schedule.bikes.keys().filter(number => schedule.bikes[number].trips.has(trip)).sorted()
+}
+
+pub spec fn is_on(schedule: Schedule, number: BikeNumber, run: Run) -> Bool {
+  schedule.bikes.get(number) is some(bike) and bike.trips.has(van_trip(run.from, run.to, run.day))
 }
 
 pub fn VanRun.run(self) -> Run { Run { day: @day, from: @from, to: @to } }

@@ -67,6 +67,12 @@ pub fn Register.after(self, change: Change, today: Day) -> Register fails Refusa
 
   claim if succeeds and change is :correct_return(id, _, _) { result.has_present_cleaning_time(id) }
 
+  // From tomorrow on, no run is overloaded or on a day off, and no day has too many runs.
+  claim if succeeds { workload.can_be_driven(result.schedule, result.van, today) }
+
+  // The limits and the booked runs change only as the office says.
+  claim if succeeds { result.van.follows(@van, change, today) }
+
   // A change does what it says to the booking that it names, and leaves the others alone.
   claim if succeeds { result.has_recorded(change, self) }
   claim if succeeds and change is :swap_bike(seat, number) {
@@ -135,6 +141,8 @@ spec fn is_alike(a: read Booking?, b: read Booking?) -> Bool {
 pub fn Register.mended(self, today: Day) -> Register {
   claim result.has_depots_cleaning_times(today) and result.leaves_time_to_clean(today)
   claim result.schedule.keeps_started(@schedule, today, none)
+  claim workload.can_be_driven(result.schedule, result.van, today)
+  claim result.van.limits == @van.limits
   claim if @has_depots_cleaning_times(today) and @keeps_limits(today) { identical(result, self) }
 
   var next = copy self
@@ -148,6 +156,8 @@ pub fn Register.mended(self, today: Day) -> Register {
 
 // Whether the van can drive all its runs after today.
 pub fn Register.keeps_limits(self, today: Day) -> Bool {
+  claim if result { workload.can_be_driven(@schedule, @van, today) }
+
   @van.misfits(today).is_empty() and workload.is_within_limits(@schedule, @van, today)
 }
 
@@ -185,6 +195,7 @@ fn Register.new_cleaning_time(self, journey: Journey, today: Day) -> CleaningDay
 }
 
 fn Register.plan(edit self, last_plan: Schedule, today: Day, moved: Moved? = none) {
+  claim workload.can_be_driven(@schedule, @van, today) and @van == old @van
   claim @schedule.keeps_started(old @schedule, today, none)
   claim @schedule.keeps_service(old @schedule, today, none)
   claim @has_depots_cleaning_times(today)
@@ -233,6 +244,7 @@ fn Register.record(edit self, change: Change, today: Day) {
   claim if succeeds { @schedule.keeps_started(old @schedule, today, change) }
   claim if succeeds { @schedule.keeps_service(old @schedule, today, change) }
   claim if succeeds { @has_recorded(change, old self) }
+  claim if succeeds { @van.follows(old @van, change, today) }
   claim if succeeds and change is :correct_return(id, _, _) { @has_present_cleaning_time(id) }
   claim if succeeds and change is :swap_bike(seat, number) { @has_left_with(seat, number, today) }
 

@@ -1,7 +1,7 @@
 // What the van can drive, and the runs that its driver is booked for.
 import json { Json }
 import time
-import ./change { Refusal }
+import ./change { Change, Refusal }
 import ./trips { Day, DepotId }
 
 pub type RunSize = Int where 1 <= it <= 60, "A run takes from 1 to 60 bikes."
@@ -40,6 +40,23 @@ pub fn Van.booked_after(self, today: Day) -> List<Run> { @booked.filter(run => r
 // Whether the plan has anything to keep to.
 pub fn Van.has_a_say(self, today: Day) -> Bool {
   @limits.apply_after(today) or @booked.any(run => run.day > today)
+}
+
+// Whether these are the limits and the booked runs to come of `before`, with just this change. To
+// say that the date was wrong books no run, but may release some.
+pub spec fn Van.follows(self, before: Van, change: Change, today: Day) -> Bool {
+  @limits == (if change is :set_limits(limits) { limits } else { before.limits })
+    and every run: Run {
+      was_booked = before.booked.has(run)
+      run.day <= today
+        or @booked.has(run) == match change {
+          :book_run(named) => was_booked or run == named
+          :move_run(named, day) => (was_booked and run != named) or run == Run { ..named, day }
+          :release_run(named) => was_booked and run != named
+          :correct_date => was_booked and @booked.has(run)
+          else => was_booked
+        }
+    }
 }
 
 // A date that's off already may have passed, but a new one has to be after today.
