@@ -35,6 +35,7 @@ spec fn has_at_most(most: Int, day: Day, schedule: Schedule, van: Van) -> Bool {
   }
 }
 
+// Any list that has all the day's runs will do for `has_at_most`.
 proof fn lists_every_run(runs: List<Run>, day: Day, schedule: Schedule, van: Van) {
   claim if every run: Run {
     runs.has(run) or run.day != day or not is_driven(run, schedule, van)
