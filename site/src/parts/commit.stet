@@ -99,7 +99,7 @@ fn may_leave_behind(left: [BikeNumber], day: Day) -> Bool {
   if left.is_empty() { return true }
   await dialog.confirm(
     "Move the run without {words.bikes(left.size)}?",
-    detail: "{locale.list(left.map(words.bike))} can't follow it to {words.day(day)}, and will be planned afresh.",
+    detail: "{locale.list(left.map(words.bike))} won't follow it to {words.day(day)}, and will be planned afresh.",
     accept: "Go ahead",
     decline: "Go back",
   )

@@ -116,7 +116,7 @@ test "moving a run books it, and the page asks if a bike can't follow" {
   tab.click("Move Gouda → Assen on Mon 8 Mar")
   move_to(tab, "2027-03-05")
   expect question(tab)
-    == "Move the run without 1 bike? #1 can't follow it to Fri 5 Mar, and will be planned afresh."
+    == "Move the run without 1 bike? #1 won't follow it to Fri 5 Mar, and will be planned afresh."
   tab.click("Go back")
   expect tab.texts(css(".when strong")) == ["Mon 8 Mar"]
   tab.click("Move the run")
