@@ -21,7 +21,8 @@ A first visit opens on a sample company. To begin your own, go to Backups and st
 - **Bookings** shows, as you type, which bike each rider would get and how it would reach them. It
   can compare nearby days. **Canceling** first lists the later riders who were counting on those
   bikes, and what each would get instead. A tour that's over has **Correct the return**.
-- **Van** lists the runs, with what to load and for whom, and can be printed. Today's run, and
+- **Van** lists the runs by day, with what to load and for whom, and can be printed. Set the van's
+  **Limits** there, and **Book**, **Move** or **Release** a run after today. Today's run, and
   yesterday's under Past, have **Didn't go**.
 - **Bikes** says where each is today and where it ends up. Add, repair and retire them there, or say
   that one is **somewhere else**.
@@ -71,13 +72,16 @@ These are **proved** for the code in site/src/rules, through which every change 
    who are flagged are exactly those with no bike whose tour isn't over, every van trip is in a
    run for its day and road, and the map's counts add up to the fleet.
 9. The lists for the page's questions are exact: the riders who would lose their bike and get no
-   other, and the bikes that would be taken back from a rider who has them today. That the page
-   asks is only tested.
+   other, the bikes that would be taken back from a rider who has them today, and the bikes that
+   wouldn't be on a run once it's moved. That the page asks is only tested.
+10. The van's limits change only when the office sets them. A booked run to come keeps its day and
+    road until the office moves or releases it, or says that the last change's date was wrong, and
+    no run is booked but by the office.
 
 For the page, it's proved that a change is made for a day that the clock gave while that click was
 being handled. That relies on Stet's experimental model of pages. The compiler checks that nothing
 else saves the register but Undo, Redo and the Backups screen. Those put back a whole register, so
-rules 4 to 6 don't cover them.
+rules 4 to 6 and 10 don't cover them.
 
 These are **checked as the page runs**:
 
@@ -88,6 +92,12 @@ These are **checked as the page runs**:
   again instead, as of that day and with no notice. A tour that was already over is taken at its
   word, because the depot's time may have changed since. A register from before the page saved the
   day of its last change is judged by today's date.
+- From tomorrow on, no run is overloaded or on a day off, and no day has too many runs, counting
+  the booked ones that are empty. That's checked on each change, and it's proved that no plan that
+  breaks it passes the check. Which weekday a date falls on is only tested.
+- A backup is refused if its plan breaks its limits after the day of its last change. The register
+  that's saved in the browser is planned again instead, as of that day, and a booked run that its
+  limits rule out is released.
 - A change is saved only if it comes to just what its preview did. If midnight or another tab has
   come in between, the page says so and saves nothing.
 - The register has every depot and tour that it names. That's checked on reading and on each change.
@@ -96,8 +106,14 @@ These are **checked as the page runs**:
 The proofs would also hold for a planner that gave nobody a bike, or a page that refused every
 change. So these are **only tested**:
 
-- The plan serves as many riders as it can and, if that's everyone, moves the fewest bikes by van.
-  That's compared with trying every plan, for three bikes and six riders.
+- With no limits and no booked runs, the plan serves as many riders as it can and, if that's
+  everyone, moves the fewest bikes by van. That's compared with trying every plan, for three bikes
+  and six riders. Limits that are never reached serve the same riders with as few moves.
+- On random seasons with limits and booked runs, by trying every idle bike on every day: nobody is
+  flagged whom one could reach, and the flag blames the van just when it should. Nobody loses a bike
+  while the old plan would do, or to a newcomer whom nobody counts on. A spare bike comes by a
+  booked run where it can, none goes by van while a spare stands at the pick-up, and no unbooked run
+  could go later or be joined to another.
 - On random seasons: a new booking never leaves an earlier one's rider without a bike, a party that
   moves its first day doesn't jump the queue, nobody is short while a bike that would do stands
   idle, no van is planned for nobody or for a day that has begun, no bike is on the road while it's
@@ -165,6 +181,23 @@ limits leave today's and earlier runs alone. With no limits and no booked runs, 
 - A plan that breaks its limits after the day of its last change is refused in a backup, and planned
   again in the browser.
 
+These were left to the page, or are how it reads the ticket:
+
+- **A booked run doesn't take another rider's bike** if that rider would then have none, or would
+  need a run that isn't booked. That would move one more bike and save no unbooked run, which counts
+  as moving it just to fill the run. It does take it if a booked run can bring the replacement.
+- A bike takes one run between two riders, and is never relayed over a third depot.
+- The plan starts from the last one and makes only changes that pay, so it can miss a better one.
+  For instance, it may give a day's only run to a near depot with one spare bike, and not to a far
+  one with three. Booking the run from the far depot settles that.
+- When a day has too many runs, the fullest keep it, and on a full run the soonest riders do.
+- The question about a moved run names every bike that wouldn't be on it, even one that's simply no
+  longer needed there.
+- Today's run can't be moved or released. If it was booked, it stays marked, also among past runs.
+- An empty booked run is listed on the Van screen, but isn't on the map or in the screen's totals.
+- If the office says that the last change's date was wrong, booked runs that are to come again are
+  back, but for those that the limits now rule out.
+
 ## Limits
 
 - The register stays in the browser's storage, with its finished tours. At the size given below,
@@ -176,7 +209,8 @@ limits leave today's and earlier runs alone. With no limits and no booked runs, 
 - Each height has one frame size, and a booking is taken even when bikes are short.
 - Wrong cleaning times are refused in a backup, but mended in the browser.
 - Older registers and backups open with the same plan, but the workshop stays that they had already
-  forgotten can't be brought back. An older version of the page may not read what this one saves.
+  forgotten can't be brought back. They have no limits. An older version of the page may not read
+  what this one saves, and if it does, it drops the limits and the booked runs.
 
 ## What the brief left open
 
@@ -195,15 +229,18 @@ limits leave today's and earlier runs alone. With no limits and no booked runs, 
   counts bikes moved and then distance, and not runs.
 - **When bikes are short,** the booking is still taken, and its rider is flagged. Those who had a
   bike come first, even if two newcomers could have shared it. A party that changes its dates or
-  depots before it leaves gives up that place. The page asks before a change takes away someone's
-  bike and has no other for them.
+  depots before it leaves gives up that place, unless the van has limits or booked runs and the
+  whole old plan still holds. The page asks before a change takes away someone's bike and has no
+  other for them.
 - **Bike numbers can change** until the tour starts, when that makes a better plan.
 - **A party on the road** can change its names, its last day and its drop-off, and keeps its bikes.
   On its first day it can change anything, and the page asks before that takes back a bike.
   A swap records which bike a rider left with. There's no record of a change of bike in mid-tour.
 - **Size.** Every change plans the whole future again. With about 360 bikes and 3,000 riders still
-  to come, that took about a second in Chromium, and the register took 0.7 of the browser's 5 MB. If
-  a change can't be saved, the page says so, and the browser asks before the tab is closed.
+  to come, that took about a second in Chromium, and the register took 0.7 of the browser's 5 MB.
+  With limits, most changes took under half a second, and the largest change of the limits about
+  two. It's up to three seconds or so with no limits if every bike is of one model. If a change
+  can't be saved, the page says so, and the browser asks before the tab is closed.
 
 ## The code
 
@@ -211,6 +248,9 @@ limits leave today's and earlier runs alone. With no limits and no booked runs, 
   proposes a plan, as a cheapest matching of riders with bikes, planner carries it out, and
   register is the one way to change anything. service has a bike's days out of service, corrections
   decides which corrections are refused, and started has what rules 3 to 5 allow.
+- van has the limits and the booked runs. When there are any, dispatch proposes the plan in place of
+  chains: each pool of riders makes the exchanges that pay, and timetable finds the van's days.
+  workload checks the result.
 - site/src/office.stet has the saved state. screens, parts and map have the views.
 
 It uses Stet's look, data_table, dialog, toasts, menus, tooltips, shortcuts, combobox, uploads, undo
