@@ -162,7 +162,8 @@ These were left to the page:
 
 The office can set the most bikes on a run (1 to 60), the most runs in a day (1 to 10), and days
 off, as weekdays and as single dates after today. A run is one road, one way, once that day. New
-limits leave today's and earlier runs alone. With no limits and no booked runs, nothing here applies.
+limits leave today's and earlier runs alone. With no limits and no booked runs, nothing below
+applies.
 
 - From tomorrow on, no run is overloaded or on a day off, and no day has too many runs.
 - Before a rider is flagged, a bike goes earlier, a load is split over days, other runs make way, or
