@@ -24,8 +24,8 @@ A first visit opens on a sample company. To begin your own, go to Backups and st
 - **Van** lists the runs by day, with what to load and for whom, and can be printed. Set the van's
   **Limits** there, and **Book**, **Move** or **Release** a run after today. Today's run, and
   yesterday's under Past, have **Didn't go**.
-- **Bikes** says where each is today and where it ends up. Add, repair and retire them there, or say
-  that one is **somewhere else**.
+- **Bikes** says where each is today and where it ends up. Add, repair and retire them there,
+  **change** one's type or frame, or say that it's **somewhere else**.
 - **Tours** has the tours and depots, and each depot's cleaning time.
 
 Ctrl+Z undoes a change, back to the start of the day or the last reload. In the booking form, only
@@ -157,6 +157,36 @@ These were left to the page:
 - A late tour still takes 90 days at most.
 - If the office says that the last change's date was wrong, corrections of a bike's place that are
   dated after today are dropped.
+
+## Changing a bike's type or frame
+
+The office can give a bike another type, another frame or both. Saving with no difference is
+refused.
+
+- The bike has its new type and frame from today. Tours that are over still show what was ridden,
+  and everywhere else the page shows what the bike is now.
+- It keeps its number, and its cleaning, workshop days or retirement run on. It's where it was,
+  today and on every earlier day. No booking changes, and no other bike's type or frame.
+- The plan is made again. Each rider who was to have the bike gives it up, and gets another if there
+  is one. A rider who was flagged can get it. The page asks before anyone is left without a bike,
+  and one Undo takes the change back.
+
+**It's refused while the bike is out with a party that left before today,** up to and including
+their last day. The ticket has every rider give up a bike that no longer suits them, but rule 4 says
+that this one keeps it, and rule 1 that it fits them. Change it once the tour is over, or swap the
+rider's bike first if they really left with another.
+
+These were left to the page:
+
+- A rider whose tour starts today gives the bike up, as rule 4 allows for one that no longer fits.
+  The page first asks whether it's still at the depot, and the rider is first in line for another.
+  If the bike was to go out of service after that tour, it goes at once.
+- A bike in today's van stays in it, and a retired bike can be changed too.
+- A swap takes only a bike that fitted the rider on their first day, and still does.
+- A late return that reaches today is refused if one of the party's bikes has since been changed and
+  no longer fits. One that ended earlier is taken, and still shows what was ridden.
+- If the office says that the last change's date was wrong, changes that are dated after today count
+  from today. But a bike that then turns out to be with a rider is again what they left with.
 
 ## The van's limits and booked runs
 
