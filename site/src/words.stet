@@ -87,6 +87,8 @@ pub fn refusal(why: Refusal) -> Text {
     :tour_in_use => "That tour has bookings, so it has to stay."
     :number_taken => "Some of those numbers are taken or too high. Start from another."
     :bike_has_history => "That bike has been out already, so retire it instead."
+    :same_model(number, model) => "Bike {bike(number)} is already {model.label()}, so there's nothing to change. Choose another type or frame."
+    :on_tour(number, seat, last) => "Bike {bike(number)} is out with {rider(seat)} until {day(last)}, and has to fit them. Change it once that tour is over."
     :back_too_soon => "Choose a day after the bike reaches the workshop."
     :no_riders => "Add at least one rider."
     :in_the_past => "That day has passed."

@@ -10,7 +10,11 @@ pub type BikeNumber = Int where 1 <= it <= 99_999, "Use a number from 1 to 99999
 // The office has said that the bike stands at `depot` from the morning of `day`.
 pub data Correction { day: Day, depot: DepotId }
 
-// The bike joined the fleet at `home`, on the day `added_on`.
+// The bike was a `model` before the day `until`, on which the office changed its type or frame.
+pub data Former { model: Model, until: Day }
+
+// The bike joined the fleet at `home`, on the day `added_on`. `model` is what it is now, and
+// `formerly` is what it has been, oldest first.
 pub type Bike {
   pub readonly model: Model,
   pub readonly home: DepotId,
@@ -18,6 +22,7 @@ pub type Bike {
   pub readonly service: Service,
   pub readonly trips: List<Trip>,
   pub readonly corrections: List<Correction> = [],
+  pub readonly formerly: List<Former> = [],
 }
   // Each trip leaves from the depot where the one before it ended, or where the bike was found
   // since.
@@ -60,6 +65,13 @@ fn depot_after(previous: Journey?, day: Int, home: DepotId, corrections: [Correc
 pub fn Bike.new(model: Model, home: DepotId, added_on: Day) -> Bike {
   Bike { model, home, added_on, service: Service(), trips: [] }
 }
+
+pub fn Bike.model_on(self, day: Day) -> Model {
+  @formerly.first_where(it => day < it.until)?.model else @model
+}
+
+// What the bike is as it sets out on this trip.
+pub fn Bike.model_for(self, trip: Trip) -> Model { @model_on(trip.journey.first) }
 
 // Where the bike will be once all its trips are made.
 pub fn Bike.ends_at(self) -> DepotId {
@@ -136,6 +148,20 @@ pub fn Bike.correct_place(edit self, depot: DepotId, today: Day) -> Bool {
   @keep_trips(@trips.find_where(trip => trip.journey.first >= today) else @trips.size)
   @corrections.truncate(count_until(@corrections, today - 1))
   @corrections.push(Correction { day: today, depot })
+  true
+}
+
+// Makes the bike another model from today, and drops its rides from today on and the van trips that
+// haven't started. Returns false if it's on a ride that began earlier.
+pub fn Bike.change_model(edit self, model: Model, today: Day) -> Bool {
+  if @trips.any(trip => trip.journey.first < today <= trip.journey.last) { return false }
+  @release(today)
+  if @trips.last() is some(trip) and trip.seat is not none and trip.journey.first == today {
+    @keep_trips(@trips.size - 1)
+  }
+
+  @formerly.push(Former { model: @model, until: today })
+  @model = model
   true
 }
 

@@ -185,7 +185,8 @@ fn promises(plan: Schedule) -> Map<Seat, Promise> {
     var after: Seat? = none
     for trip in bike.trips {
       seat = trip.seat else continue
-      found[seat] = Promise { bike: number, after, journey: trip.journey, model: bike.model }
+      model = bike.model_for(trip)
+      found[seat] = Promise { bike: number, after, journey: trip.journey, model }
       after = seat
     }
   }

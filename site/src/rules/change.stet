@@ -17,6 +17,7 @@ pub type Change =
   | remove_tour(TourId)
   | add_bikes(first: BikeNumber, count: BikeCount, model: Model, depot: DepotId)
   | remove_bike(BikeNumber)
+  | change_model(BikeNumber, Model)
   | send_to_workshop(BikeNumber, back_on: Day)
   | retire(BikeNumber)
   | return_to_service(BikeNumber)
@@ -43,6 +44,8 @@ pub type Refusal =
   | tour_in_use
   | number_taken
   | bike_has_history
+  | same_model(BikeNumber, Model)
+  | on_tour(BikeNumber, Seat, last: Day)
   | back_too_soon
   | no_riders
   | in_the_past

@@ -259,7 +259,8 @@ pub fn spare_bikes(schedule: Schedule, seat: Seat, today: Day) -> List<BikeNumbe
 
   var spare = List<BikeNumber>()
   for number, bike in schedule.bikes {
-    if not rider.fits(bike.model) or not bike.service.allows_all_of(booking.journey) { continue }
+    if not rider.fits(bike.model) or not rider.fits(bike.model_for(ride)) { continue }
+    if not bike.service.allows_all_of(booking.journey) { continue }
     var idle = bike
     idle.release(today)
     if idle.can_make(ride) { spare.push(number) }

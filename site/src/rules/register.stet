@@ -255,6 +255,7 @@ fn Register.record(edit self, change: Change, today: Day) {
     :remove_tour(id) => @remove_tour(id)
     :add_bikes(first, count, model, depot) => @add_bikes(first, count, model, depot, today)
     :remove_bike(number) => @remove_bike(number, today)
+    :change_model(number, model) => @change_model(number, model, today)
     :send_to_workshop(number, back_on) => @send_to_workshop(number, back_on, today)
     :retire(number) => @retire(number, today)
     :return_to_service(number) => @set_service(number, none, today)
@@ -339,6 +340,17 @@ fn Register.add_bikes(
 fn Register.remove_bike(edit self, number: BikeNumber, today: Day) {
   if not @schedule.bikes.has(number) { fail Refusal.gone }
   if not @schedule.remove_bike(number, today) { fail Refusal.bike_has_history }
+}
+
+// A rider who left before today keeps their bike, and it has to fit them, so it can't be changed.
+fn Register.change_model(edit self, number: BikeNumber, model: Model, today: Day) {
+  bike = @schedule.bikes.get(number) else fail Refusal.gone
+  if bike.model == model { fail Refusal.same_model(number, model) }
+  if bike.place_on(today) is :away(trip) and trip.journey.first < today and trip.seat is some(seat) {
+    fail Refusal.on_tour(number, seat, trip.journey.last)
+  }
+
+  if not @schedule.change_model(number, model, today) { fail Refusal.bike_not_free }
 }
 
 pub fn Register.hands_in_on(self, number: BikeNumber, today: Day) -> Day {

@@ -12,9 +12,10 @@ pub type Schedule {
   pub readonly bikes: Map<BikeNumber, Bike>,
   pub readonly bookings: Map<BookingId, Booking>,
 }
-  // Every ride is for a rider who is booked on just that journey, and the bike fits them.
+  // Every ride is for a rider who is booked on just that journey, and the bike that they leave with
+  // fits them.
   claim every _, bike in @bikes {
-    every trip in bike.trips { is_as_booked(trip, bike.model, @bookings) }
+    every trip in bike.trips { is_as_booked(trip, bike.model_for(trip), @bookings) }
   }
   // No rider has two bikes.
   claim every number, bike in @bikes {
@@ -92,6 +93,12 @@ pub fn Schedule.remove_bike(edit self, number: BikeNumber, today: Day) -> Bool {
   if bike.trips.any(trip => trip.journey.has_started(today)) { return false }
   _ = @bikes.swap_remove(number)
   true
+}
+
+// Makes a bike another model from today. Returns false if it's on a ride that began earlier.
+pub fn Schedule.change_model(edit self, number: BikeNumber, model: Model, today: Day) -> Bool {
+  edit bike = @bikes.get(number) else return false
+  bike.change_model(model, today)
 }
 
 // Takes a bike out of service, or puts it back if `hold` is none, and drops its trips that haven't
@@ -197,7 +204,7 @@ pub fn Schedule.assign(edit self, number: BikeNumber, seat: Seat) -> Bool {
 
   trip = Trip { journey: booking.journey, seat }
   edit bike = @bikes.get(number) else return false
-  rider.fits(bike.model) and bike.add_trip(trip)
+  rider.fits(bike.model) and rider.fits(bike.model_for(trip)) and bike.add_trip(trip)
 }
 
 // Moves a bike by van after its last trip. Returns false if it isn't free by then.
@@ -289,7 +296,7 @@ fn follow(edit bike: Bike, id: BookingId, booking: Booking?) {
   changed = booking else return
   if changed.journey.first != journey.first { return }
   ride = Trip { journey: changed.journey, seat }
-  if is_ride_of(changed, ride, bike.model) { _ = bike.add_trip(ride) }
+  if is_ride_of(changed, ride, bike.model_for(ride)) { _ = bike.add_trip(ride) }
 }
 
 pub data Saved { bikes: Map<BikeNumber, Bike>, bookings: Map<BookingId, Booking> }
@@ -309,7 +316,7 @@ pub Schedule is StandIn {
     }
 
     is_sound = saved.bikes.all((number, bike) => bike.trips.all(trip => {
-      is_as_booked(trip, bike.model, saved.bookings)
+      is_as_booked(trip, bike.model_for(trip), saved.bookings)
         and (trip.seat is not some(seat) or bike_of.get(seat) == number)
     }))
 
