@@ -9,7 +9,8 @@ import ./rules/register { Register }
 import ./rules/trips { Day }
 import ./sample
 
-pub data Saved { register: Register, is_sample: Bool = false } where register.is_complete()
+pub data Saved { register: Register, is_sample: Bool = false }
+  where register.is_complete() and register.has_sound_models()
 pub Saved is Json
 
 pub var today = dutch_today()

@@ -113,6 +113,7 @@ pub fn refusal(why: Refusal) -> Text {
     :left_since(number, seat) =>
       "Bike {bike(number)} has since left with {rider(seat)}, so this return has to stay."
     :corrected_since(number, on) => "Bike {bike(number)} has since had its place corrected, on {day(on)}, so this return has to stay."
+    :changed_since(number, seat) => "Bike {bike(number)} has since had its type or frame changed, so {rider(seat)} can't still be out on it. Change it back first."
     :not_after_today => "Choose a day after today."
     :no_road => "Choose two different depots."
     :day_off(on) => "{day(on)} is a day off."

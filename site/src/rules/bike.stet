@@ -73,6 +73,13 @@ pub fn Bike.model_on(self, day: Day) -> Model {
 // What the bike is as it sets out on this trip.
 pub fn Bike.model_for(self, trip: Trip) -> Model { @model_on(trip.journey.first) }
 
+// A rider whose tour isn't over, and who left with this bike when it was another model.
+pub fn Bike.misfit(self, today: Day) -> Seat? {
+  @trips.first_where(trip => {
+    trip.seat is not none and trip.journey.last >= today and @model_for(trip) != @model
+  })?.seat
+}
+
 // Where the bike will be once all its trips are made.
 pub fn Bike.ends_at(self) -> DepotId {
   depot_after(@trips.last()?.journey, @ready_on(), @home, @corrections)
@@ -163,6 +170,14 @@ pub fn Bike.change_model(edit self, model: Model, today: Day) -> Bool {
   @formerly.push(Former { model: @model, until: today })
   @model = model
   true
+}
+
+// For when the clock was wrong. Changes of model that are dated later count from today, but a bike
+// that's with a rider is what they left with. Drops the trips that haven't started.
+pub fn Bike.correct_date(edit self, today: Day) {
+  @release(today)
+  if @place_on(today) is :away(trip) and trip.seat is not none { @model = @model_for(trip) }
+  @formerly = @formerly.map(it => Former { ..it, until: min(it.until, today) })
 }
 
 // Gives the trip at this position another return. Its holds make way for it, and each of its later

@@ -65,6 +65,7 @@ pub type Refusal =
   | too_long
   | left_since(BikeNumber, Seat)
   | corrected_since(BikeNumber, Day)
+  | changed_since(BikeNumber, Seat)
   | not_after_today
   | no_road
   | day_off(Day)

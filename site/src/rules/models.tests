@@ -107,3 +107,49 @@ test "a swap takes only a bike that fitted on the first day, and still does" {
   expect outlook.spare_bikes(too_late.schedule, ann, 3).is_empty()
   expect too_late.after(:swap_bike(ann, each(2, 3)), 3) fails :bike_not_free
 }
+
+test "a late return shows what was ridden, but can't put a rider on a bike that no longer fits" {
+  rebuilt = short_tour().after(:change_model(1, city_57), 5)
+  late = rebuilt.after(:correct_return(first_party, 6, assen), 7)
+  expect diary(late, 1, 1, 8) == ".RRRRRC." and late.schedule.bikes[1].model == city_57
+  expect late.schedule.bikes[1].model_for(late.schedule.bikes[1].trips[0]) == city_53
+
+  still_out = Change.correct_return(first_party, each(7, 9), assen)
+  expect rebuilt.after(still_out, 7) fails Refusal.changed_since(1, ann)
+  expect changed(rebuilt, [:change_model(1, city_53), still_out], 7) succeeds
+}
+
+test "a change under a wrong date counts from today, unless the bike turns out to be with a rider" {
+  (today, model) = each((1, city_57), (2, city_53), (4, city_53), (5, city_57))
+  righted = short_tour(2).after(:change_model(1, city_57), 20).after(:correct_date, today)
+  expect models(righted, today - 1, today) == [city_53, model]
+  expect righted.schedule.bikes[1].model == model and righted.has_sound_models()
+  expect bike_of(righted, ann) == if today == 1 { 2 } else { 1 }
+
+  with_bob = righted.after(book_tall("Bob", gouda, delft, 8, 9), today)
+  expect (bike_of(with_bob, bob) == 1) == (model == city_57)
+}
+
+test "a rider whose tour was over only by a wrong date still counts as having had a bike" {
+  planned = booked(1, [
+    :add_bikes(2, 1, city_57, delft),
+    book(["Ann"], delft, gouda, 5, 8),
+    book(["Bob"], delft, gouda, 4, 8),
+  ])
+
+  exchanged = changed(planned, [:change_model(1, city_57), :change_model(2, city_53)], 20)
+  expect [ann, bob].map(seat => bike_of(exchanged.after(:correct_date, 1), seat)) == [2, none]
+}
+
+test "a saved register isn't sound if a change is dated too late, or a rider no longer fits" {
+  rebuilt = short_tour().after(:change_model(1, city_57), 5)
+  expect rebuilt.has_sound_models()
+
+  saved = json.encode(rebuilt)
+  too_late = saved.replace(`"until":5`, `"until":6`)
+  mid_tour = saved.replace(`"until":5`, `"until":3`).replace(`"changed_on":5`, `"changed_on":3`)
+  expect not json.decode<Register>(each(too_late, mid_tour)).has_sound_models()
+
+  // Ann would have left with the 57 cm.
+  expect json.try_decode<Register>(saved.replace(`"until":5`, `"until":2`)) is none
+}

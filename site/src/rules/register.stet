@@ -85,6 +85,9 @@ pub fn Register.after(self, change: Change, today: Day) -> Register fails Refusa
   next.record(change, today)
   moved: Moved? = if change is :move_run(run, day) { Moved { run, day } } else { none }
   next.plan(@schedule, today, moved)
+
+  // A late return can put a rider back on the road, on a bike that has been changed since.
+  next.schedule.check_fit(today)
   next.changed_on = today
   next
 }
@@ -265,7 +268,7 @@ fn Register.record(edit self, change: Change, today: Day) {
     :correct_place(number, depot) => @correct_place(number, depot, today)
     :correct_run(day, from, to) => corrections.correct_run(edit @schedule, day, from, to, today)
     :correct_return(id, last, to) => @correct_return(id, last, to, today)
-    :correct_date => @van.release_misfits(today)
+    :correct_date => @correct_date(today)
     :set_limits(limits) => @van.set_limits(limits, today)
     :book_run(run) => @book_run(run, today)
     :move_run(run, day) => @move_run(run, day, today)
@@ -346,7 +349,9 @@ fn Register.remove_bike(edit self, number: BikeNumber, today: Day) {
 fn Register.change_model(edit self, number: BikeNumber, model: Model, today: Day) {
   bike = @schedule.bikes.get(number) else fail Refusal.gone
   if bike.model == model { fail Refusal.same_model(number, model) }
-  if bike.place_on(today) is :away(trip) and trip.journey.first < today and trip.seat is some(seat) {
+  if bike.place_on(today) is :away(trip)
+      and trip.journey.first < today
+      and trip.seat is some(seat) {
     fail Refusal.on_tour(number, seat, trip.journey.last)
   }
 
@@ -452,6 +457,11 @@ fn Register.correct_return(edit self, id: BookingId, last: Day, to: DepotId, tod
   @schedule.correct_return(id, Journey { ..was, to, last, cleaning_days: depot.cleaning_days })
 }
 
+fn Register.correct_date(edit self, today: Day) {
+  @schedule.correct_date(today)
+  @van.release_misfits(today)
+}
+
 fn Register.book_run(edit self, run: Run, today: Day) {
   if not @depots.has(run.from) or not @depots.has(run.to) { fail Refusal.gone }
   @van.book(run, today)
@@ -460,6 +470,17 @@ fn Register.book_run(edit self, run: Run, today: Day) {
 fn Register.move_run(edit self, run: Run, day: Day, today: Day) {
   if not @van.booked.has(run) and outlook.bikes_on(@schedule, run).is_empty() { fail Refusal.gone }
   @van.move(run, day, today)
+}
+
+// Whether each bike that was given another type or frame had it by the last change, and then fitted
+// its riders whose tours weren't over. In one that's read from a file, it may not.
+pub fn Register.has_sound_models(self) -> Bool {
+  @schedule.bikes.all(
+    (_, bike) => bike.formerly.is_empty()
+      or (@changed_on is some(day)
+        and bike.formerly.all(it => it.until <= day)
+        and bike.misfit(day) is none)
+  )
 }
 
 // Whether it has everything that it names. One that's read from a file may not.

@@ -2,7 +2,7 @@
 import json { Json }
 import ./bike { Bike, BikeNumber }
 import ./booking { Booking, Rider }
-import ./change { Change }
+import ./change { Change, Refusal }
 import ./service { Hold }
 import ./sizing { Model }
 import ./started
@@ -120,6 +120,18 @@ pub fn Schedule.correct_place(edit self, number: BikeNumber, depot: DepotId, tod
 
   edit bike = @bikes.get(number) else return false
   bike.correct_place(depot, today)
+}
+
+// Brings each bike's changes of model into line with a clock that has been put right.
+pub fn Schedule.correct_date(edit self, today: Day) {
+  for _, edit bike in @bikes { bike.correct_date(today) }
+}
+
+// Refuses a schedule in which a rider whose tour isn't over doesn't fit their bike as it is now.
+pub fn Schedule.check_fit(self, today: Day) {
+  for number, bike in @bikes {
+    if bike.misfit(today) is some(seat) { fail Refusal.changed_since(number, seat) }
+  }
 }
 
 // Gives a booking another return. Its riders keep their bikes, and the later trips of those bikes
