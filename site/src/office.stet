@@ -11,6 +11,7 @@ import ./sample
 
 pub data Saved { register: Register, is_sample: Bool = false }
   where register.is_complete() and register.has_sound_models()
+
 pub Saved is Json
 
 pub var today = dutch_today()

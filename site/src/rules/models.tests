@@ -15,11 +15,11 @@ import ./van { Limits }
 const ann = leader_of(first_party)
 const bob = leader_of(second_party)
 const cy = leader_of(third_party)
-const city_57 = Model { kind: :city, frame: :l }
+pub const city_57 = Model { kind: :city, frame: :l }
 const trekking_53 = Model { kind: :trekking, frame: :m }
 
 // A party of one, who needs a City 57 cm.
-fn book_tall(name: Str, from: DepotId, to: DepotId, first: Day, last: Day) -> Change {
+pub fn book_tall(name: Str, from: DepotId, to: DepotId, first: Day, last: Day) -> Change {
   var booking = party([name], from, to, first, last)
   booking.riders[RiderId(1)].height = 180
   :save_booking(none, booking)

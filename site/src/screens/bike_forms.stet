@@ -1,4 +1,5 @@
-// The forms for adding bikes, for sending one to the workshop, and for saying where one really is.
+// The forms for adding bikes, for changing one's type or frame, for sending one to the workshop,
+// and for saying where one really is.
 import time
 import ../office
 import ../parts/form_dialog { FormDialog, Request }
@@ -23,20 +24,7 @@ pub view AddBikes(first_depot: DepotId, on.close) {
   }
 
   <FormDialog title="Add bikes" accept="Add to the fleet" request={@request} on.close={on.close()}>
-    <label>
-      "Type"
-      <select value={edit @model.kind}>
-        for kind in Kind.all { <option value={kind.name}>{kind.label}</option> }
-      </select>
-    </label>
-    <label>
-      "Frame"
-      <select value={edit @model.frame}>
-        for frame in Frame.all {
-          <option value={frame.name}>"{frame.cm} cm, for riders of {words.heights(frame)}"</option>
-        }
-      </select>
-    </label>
+    <ModelFields model={edit @model}/>
     <label>"Depot" <select value={edit @depot}><DepotOptions/></select></label>
     <div class="pair">
       <label>
@@ -48,6 +36,44 @@ pub view AddBikes(first_depot: DepotId, on.close) {
         <small>{words.bike_number_range}</small>
       </label>
     </div>
+  </FormDialog>
+}
+
+view ModelFields(edit model: Model) {
+  <label>
+    "Type"
+    <select value={edit @model.kind}>
+      for kind in Kind.all { <option value={kind.name}>{kind.label}</option> }
+    </select>
+  </label>
+  <label>
+    "Frame"
+    <select value={edit @model.frame}>
+      for frame in Frame.all {
+        <option value={frame.name}>"{frame.cm} cm, for riders of {words.heights(frame)}"</option>
+      }
+    </select>
+  </label>
+}
+
+// `current` is what the bike is as the form opens.
+pub view ChangeModel(number: BikeNumber, current: Model, on.close) {
+  var model = current
+
+  live request: Request =
+    :change(:change_model(number, @model), "{words.bike(number)} is now {@model.label()}.")
+
+  <FormDialog
+    title="Change the type or frame of {words.bike(number)}"
+    accept="Change the bike"
+    request={@request}
+    on.close={on.close()}
+  >
+    <p>
+      "This counts from today, and the bike keeps its number. "
+      "Riders whom it no longer suits get another if there is one."
+    </p>
+    <ModelFields model={edit @model}/>
   </FormDialog>
 }
 

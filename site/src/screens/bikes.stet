@@ -9,9 +9,10 @@ import ../parts/labels { DepotName }
 import ../parts/layout { Layout }
 import ../parts/supply { RiderLink }
 import ../rules/bike { Bike, BikeNumber }
+import ../rules/sizing { Model }
 import ../rules/trips { Trip }
 import ../words
-import ./bike_forms { AddBikes, CorrectPlace, SendToWorkshop }
+import ./bike_forms { AddBikes, ChangeModel, CorrectPlace, SendToWorkshop }
 
 data Row { number: BikeNumber, kind: Text, frame: Text, today: Text, next: Text, ends_at: Text }
 pub Row is fields.Fields
@@ -44,6 +45,7 @@ fn next_ride(bike: Bike) -> Trip? {
 
 pub view Bikes() at "/bikes" in Layout {
   var is_adding = false
+  var changing: (BikeNumber, Model)? = none
   var repairing: BikeNumber? = none
   var correcting: BikeNumber? = none
 
@@ -87,6 +89,7 @@ pub view Bikes() at "/bikes" in Layout {
         "actions" => <Actions
           number={row.number}
           bike={bike}
+          on.change={@changing = (row.number, bike.model)}
           on.repair={@repairing = row.number}
           on.correct={@correcting = row.number}
         />
@@ -96,6 +99,9 @@ pub view Bikes() at "/bikes" in Layout {
   </DataTable>
   if @is_adding and @first_depot is some(depot) {
     <AddBikes first_depot={depot} on.close={@is_adding = false}/>
+  }
+  if @changing is some((number, model)) {
+    <ChangeModel number={number} current={model} on.close={@changing = none}/>
   }
   if @repairing is some(number) {
     <SendToWorkshop number={number} on.close={@repairing = none}/>
@@ -132,7 +138,7 @@ view End(bike: Bike) {
   </div>
 }
 
-view Actions(number: BikeNumber, bike: Bike, on.repair, on.correct) {
+view Actions(number: BikeNumber, bike: Bike, on.change, on.repair, on.correct) {
   live name = words.bike(number)
   live is_retired = bike.service.retires_on() is not none
   live is_held = bike.service.free_from(office.today) != office.today
@@ -148,6 +154,7 @@ view Actions(number: BikeNumber, bike: Bike, on.repair, on.correct) {
     if not @is_retired {
       <MenuItem on.click={on.repair()}>"Send to the workshop…"</MenuItem>
     }
+    <MenuItem on.click={on.change()}>"Change type or frame…"</MenuItem>
     <MenuItem on.click={on.correct()}>"It's somewhere else…"</MenuItem>
     if not @has_been_out {
       <MenuItem on.click={commit.apply(:remove_bike(number), "Removed {@name}.")}>

@@ -5,7 +5,7 @@ import ../rules/register { Register }
 
 with test_tabs
 
-fn choose(tab: BrowserTab, bike: Int, item: Str) {
+pub fn choose(tab: BrowserTab, bike: Int, item: Str) {
   tab.click("Actions for #{bike}")
   tab.click(item)
 }
@@ -55,7 +55,7 @@ test "a bike in the workshop is replaced by the spare, and can be put back" {
   expect column_texts(tab, 4) == ["Ready in Delft", "Ready in Delft", "Ready in Delft"]
 }
 
-fn send_to_workshop(tab: BrowserTab, bike: Int, back_on: Str) {
+pub fn send_to_workshop(tab: BrowserTab, bike: Int, back_on: Str) {
   choose(tab, bike, "Send to the workshop…")
   tab.type("Ready again on", back_on)
   tab.click("Send")

@@ -9,7 +9,7 @@ import ../rules/trips { DepotId }
 with test_tabs
 
 // Each rider is a party of one, with the depots and the days that they ride from and to.
-fn booked(bikes: BikeCount, riders: [(Str, DepotId, DepotId, Int, Int)]) -> Register {
+pub fn booked(bikes: BikeCount, riders: [(Str, DepotId, DepotId, Int, Int)]) -> Register {
   parties: List<Change> =
     riders.map(((name, from, to, first, last)) => book([name], from, to, march(first), march(last)))
   changed(company(bikes, march(1)), parties, march(1))
@@ -26,13 +26,13 @@ fn put(tab: BrowserTab, bike: Int, depot: Str) {
 fn question(tab: BrowserTab) -> Text { tab.texts(css("dialog.confirm :is(h2, p)")).join(" ") }
 
 // What a party's screen shows for its rider: their bike, or that they have none.
-fn bike_of(tab: BrowserTab, party: Str) -> Text {
+pub fn bike_of(tab: BrowserTab, party: Str) -> Text {
   tab.click("Bookings")
   tab.click("{party}'s party")
   tab.texts(css(".rider :is(.plate, .badge)")).join(" ")
 }
 
-fn runs_to_come(tab: BrowserTab) -> List<Text> {
+pub fn runs_to_come(tab: BrowserTab) -> List<Text> {
   tab.click("Van")
   tab.texts(css(".when strong, .road strong, .loads li"))
 }

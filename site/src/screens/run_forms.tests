@@ -8,7 +8,7 @@ import ./van_limits { flags, listed, question }
 with test_tabs
 
 // What each run carries, followed by its mark if it's booked.
-fn cargo(tab: BrowserTab) -> List<Text> { tab.texts(css(".loads li, .run-tools .badge")) }
+pub fn cargo(tab: BrowserTab) -> List<Text> { tab.texts(css(".loads li, .run-tools .badge")) }
 
 fn book(tab: BrowserTab, date: Str, from: Str, to: Str) {
   tab.click("Book a run…")
@@ -24,7 +24,7 @@ fn move_to(tab: BrowserTab, date: Str) {
 }
 
 // Downloads a backup, and restores it in another browser.
-fn restored(tab: BrowserTab) -> BrowserTab {
+pub fn restored(tab: BrowserTab) -> BrowserTab {
   tab.click("Backups")
   tab.click("Download")
   laptop = open_tab("/backups", browser: "laptop")

@@ -3,7 +3,7 @@ import icons { Icon }
 import ../office
 import ../parts/labels { DepotName, hue }
 import ../parts/layout { Layout }
-import ../rules/bike { BikeNumber }
+import ../rules/bike { Bike, BikeNumber }
 import ../rules/impact
 import ../rules/outlook { Stretch }
 import ../rules/sizing { Model }
@@ -123,7 +123,7 @@ view Lane(number: BikeNumber, first: Day, last: Day) {
         style.--start={stretch.first - first}
         style.--length={stretch.last - stretch.first + 1}
       >
-        <Bar stretch={stretch}/>
+        <Bar stretch={stretch} bike={bike}/>
       </div>
     }
     for correction in bike.corrections.filter(it => first <= it.day <= last) key correction.day {
@@ -141,11 +141,13 @@ view Lane(number: BikeNumber, first: Day, last: Day) {
   </div>
 }
 
-view Bar(stretch: Stretch) {
+view Bar(stretch: Stretch, bike: Bike) {
   match stretch.place {
     :away(trip) => {
       if trip.seat is some(seat) {
-        <RideBar seat={seat} journey={trip.journey}/>
+        ridden = bike.model_for(trip)
+        former: Model? = if ridden == bike.model { none } else { ridden }
+        <RideBar seat={seat} journey={trip.journey} former={former}/>
       } else {
         tip = "Van, {words.route(trip.journey.from, trip.journey.to)}, {words.day(stretch.first)}"
         <a
@@ -187,8 +189,10 @@ view Stay(look: HtmlName, depot: DepotId, tip: Str, children: view()) {
   </span>
 }
 
-view RideBar(seat: Seat, journey: Journey) {
-  tip = "{words.rider(seat)}, {words.route(journey.from, journey.to)}, {words.dates(journey)}"
+// `former` is what was ridden, if the bike has been changed since.
+view RideBar(seat: Seat, journey: Journey, former: Model?) {
+  tour = "{words.rider(seat)}, {words.route(journey.from, journey.to)}, {words.dates(journey)}"
+  tip = if former is some(model) { "{tour}, ridden as {model.label()}" } else { tour }
 
   <a
     class="bar ride"
