@@ -35,6 +35,7 @@ pub type Step =
   | bring_back(Number)
   | remove(Number)
   | buy(Number, Town)
+  | rebuild(Number, is_tall: Bool)
   | clean_for(Town, CleaningDays)
   | find(Number, Town)
   | miss_run(Few)
@@ -88,6 +89,8 @@ pub fn change_for(step: Step, register: Register, today: Day) -> Change? {
     :bring_back(number) => :return_to_service(number)
     :remove(number) => :remove_bike(number)
     :buy(number, town) => :add_bikes(number, 1, Model { kind: :city, frame: :l }, DepotId(town))
+    :rebuild(number, is_tall) =>
+      :change_model(number, Model { kind: :city, frame: if is_tall { :l } else { :m } })
     :clean_for(town, cleaning_days) => {
       :save_depot(DepotId(town), Depot { ..register.depots[DepotId(town)], cleaning_days })
     }
@@ -126,8 +129,9 @@ fn expect_every_bike_turns_up(register: Register, today: Day) {
 
         seat = trip.seat else continue
         height = register.schedule.bookings[seat.booking].riders[seat.rider].height
-        expect bike.model.frame.cm == if height == 175 { 57 } else { 53 }
+        expect bike.model_on(day).frame.cm == if height == 175 { 57 } else { 53 }
         if trip.journey.last >= today {
+          expect bike.model == bike.model_on(day)
           expect trip.journey.cleaning_days == register.depots[depot].cleaning_days
         }
       }
@@ -341,6 +345,57 @@ fn expect_the_past_stays(before: Schedule, after: Schedule, change: Change, toda
   }
 }
 
+// Each bike is what it was on every earlier day, and from today too unless it's the one that's
+// named.
+fn expect_only_the_named_bike_changes(
+  before: Schedule,
+  after: Schedule,
+  change: Change,
+  today: Day,
+) {
+  for number, was in before.bikes {
+    now = after.bikes.get(number) else continue
+    model = if change is :change_model(named, chosen) and named == number {
+      chosen
+    } else {
+      was.model
+    }
+
+    expect now.model == model and now.model_on(today) == model
+    expect every day in 0..today { now.model_on(day) == was.model_on(day) }
+  }
+}
+
+// A change of type or frame moves no bike, and leaves its days out of service alone. Today, a bike
+// may gain or lose a rider who picks it up where it stands.
+fn expect_bikes_stay_put(before: Schedule, after: Schedule, today: Day) {
+  expect after.bookings == before.bookings and after.bikes.keys() == before.bikes.keys()
+  for number, was in before.bikes {
+    now = after.bikes[number]
+    expect every day in 0..today { now.place_on(day) == was.place_on(day) }
+    if was.place_on(today) is :away(trip) and trip.seat is some(seat) and not now.carries(seat) {
+      // One that was to retire after this tour does so at once.
+      expect trip.journey.first == today
+      if was.service.retires_on() is none {
+        expect now.depot_on(today) == trip.journey.from
+      } else {
+        expect now.ends_at() == trip.journey.from and now.service.retires_on() == today
+      }
+    } else {
+      expect now.service == was.service and now.depot_on(today) == was.depot_on(today)
+      expect was.place_on(today) is :ready(_) or now.place_on(today) == was.place_on(today)
+    }
+  }
+}
+
+// A real change to a bike is refused only if a rider left with it before today and still has it.
+fn expect_a_reason_to_refuse(schedule: Schedule, change: Change, today: Day) {
+  :change_model(number, model) = change else return
+  bike = schedule.bikes.get(number) else return
+  expect bike.model == model
+    or bike.trips.any(trip => trip.journey.first < today and trip.journey.last >= today)
+}
+
 // What holds of every change, whatever the van's limits.
 pub fn expect_sound(register: Register, next: Register, change: Change, today: Day) {
   expect_every_bike_turns_up(next, today)
@@ -354,6 +409,12 @@ pub fn expect_sound(register: Register, next: Register, change: Change, today: D
   }
 
   expect_the_past_stays(register.schedule, next.schedule, change, today)
+  expect_only_the_named_bike_changes(register.schedule, next.schedule, change, today)
+  expect next.has_sound_models()
+  if change is :change_model(_, _) {
+    expect_bikes_stay_put(register.schedule, next.schedule, today)
+  }
+
   if change.is_correction() {
     expect_correction_does_just_that(register, next, change, today)
   }
@@ -366,7 +427,10 @@ fn play(steps: [Step]) {
     if step is :next_day { today += 2 }
     if step is :next_morning { today += 1 }
     change = change_for(step, register, today) else continue
-    next = register.after(change, today) catch _ { continue }
+    next = register.after(change, today) catch _ {
+      expect_a_reason_to_refuse(register.schedule, change, today)
+      continue
+    }
 
     expect_sound(register, next, change, today)
     expect_no_idle_bike_would_do(next.schedule, today)
@@ -400,7 +464,7 @@ pub fn busy_step(edit rng: Rng) -> Step {
   }
 
   (n, place, number) = (rng.below(6), 1 + rng.below(3), 1 + rng.below(6))
-  match rng.below(20) {
+  match rng.below(22) {
     0..=2 => :next_morning
     3..=5 => :book(plans)
     6..=7 => :book_later(plans)
@@ -413,6 +477,7 @@ pub fn busy_step(edit rng: Rng) -> Step {
     16 => :workshop(number, plans.wait)
     17 => if plans.is_pair { :retire(number) } else { :bring_back(number) }
     18 => if plans.is_pair { :buy(number, plans.to) } else { :remove(number) }
+    19..=20 => :rebuild(number, is_tall: plans.is_pair)
     else => :clean_for(plans.to, rng.below(4))
   }
 }
@@ -427,7 +492,7 @@ test "the same holds in a busy season, when bikes are short" (seed: u64) {
 // The days pass quickly, and much goes wrong, among the steps of a busy season.
 pub fn troubled_step(edit rng: Rng) -> Step {
   (n, town, number) = (rng.below(6), 1 + rng.below(3), 1 + rng.below(4))
-  match rng.below(20) {
+  match rng.below(21) {
     0..=4 => :next_morning
     5..=8 => :book(Plans {
       from: 1 + rng.below(3),
@@ -441,6 +506,7 @@ pub fn troubled_step(edit rng: Rng) -> Step {
     10 => :miss_run(n)
     11..=14 => :come_late(n, town, rng.below(4))
     15 => :workshop(number, n)
+    16 => :rebuild(number, is_tall: rng.below(2) == 0)
     else => busy_step(edit rng)
   }
 }
@@ -450,4 +516,30 @@ test "the same holds in a season that needs many corrections" (seed: u64) {
 
   var rng = random.new(seed)
   play(List.filled_by(60, _ => troubled_step(edit rng)))
+}
+
+test "after any season, the date can be put back, and every rider still fits their bike" (
+  seed: u64,
+) {
+  set_time_limit(120s)
+
+  var rng = random.new(seed), today: Day = 0, register = company(4)
+  for _ in 0..40 {
+    step = troubled_step(edit rng)
+    if step is :next_morning { today += 1 }
+    change = change_for(step, register, today) else continue
+    register = register.after(change, today) catch _ { continue }
+  }
+
+  right_day: Day = rng.below(today + 1)
+  righted = register.after(:correct_date, right_day)
+  expect righted.has_sound_models()
+  for number, bike in righted.schedule.bikes {
+    was = register.schedule.bikes[number]
+    is_ridden = was.trips.any(trip => trip.seat is not none and trip.journey.covers(right_day))
+    expect is_ridden or bike.model == was.model
+    for trip in bike.trips.filter(it => it.journey.last >= right_day) {
+      if trip.seat is some(seat) { expect righted.schedule.rider(seat)?.model() == bike.model }
+    }
+  }
 }
