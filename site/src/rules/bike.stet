@@ -67,11 +67,18 @@ pub fn Bike.new(model: Model, home: DepotId, added_on: Day) -> Bike {
 }
 
 pub fn Bike.model_on(self, day: Day) -> Model {
+  claim if @formerly.all(it => it.until <= day) { result == @model }
+
   @formerly.first_where(it => day < it.until)?.model else @model
 }
 
 // What the bike is as it sets out on this trip.
 pub fn Bike.model_for(self, trip: Trip) -> Model { @model_on(trip.journey.first) }
+
+// Whether it's the same type and frame as `other`, and always has been.
+pub spec fn Bike.has_models_of(self, other: Bike) -> Bool {
+  @model == other.model and identical(@formerly, other.formerly)
+}
 
 // A rider whose tour isn't over, and who left with this bike when it was another model.
 pub fn Bike.misfit(self, today: Day) -> Seat? {
@@ -161,6 +168,29 @@ pub fn Bike.correct_place(edit self, depot: DepotId, today: Day) -> Bool {
 // Makes the bike another model from today, and drops its rides from today on and the van trips that
 // haven't started. Returns false if it's on a ride that began earlier.
 pub fn Bike.change_model(edit self, model: Model, today: Day) -> Bool {
+  claim result == not any trip in old @trips { trip.journey.first < today <= trip.journey.last }
+  claim if result { @model == model } else { identical(self, old self) }
+
+  // Earlier days stay as they were, and so do its cleaning and its holds.
+  claim every day: Day { day >= today or @model_on(day) == (old self).model_on(day) }
+  claim every day: Day { day >= today or @place_on(day) == (old self).place_on(day) }
+  claim identical(@service, old @service)
+
+  // So does today, but that a rider who was to pick it up leaves it at the depot.
+  claim if (old self).place_on(today) is :away(trip) and trip.seat is not none and result {
+    @place_on(today) == :ready(trip.journey.from)
+  } else {
+    @place_on(today) == (old self).place_on(today)
+  }
+
+  claim @trips.size <= (old @trips).size and @trips == (old @trips)[..@trips.size]
+  claim if result {
+    every at, trip in old @trips {
+      (at < @trips.size)
+        == (trip.journey.first < today or (trip.journey.first == today and trip.seat is none))
+    }
+  }
+
   if @trips.any(trip => trip.journey.first < today <= trip.journey.last) { return false }
   @release(today)
   if @trips.last() is some(trip) and trip.seat is not none and trip.journey.first == today {
@@ -175,6 +205,14 @@ pub fn Bike.change_model(edit self, model: Model, today: Day) -> Bool {
 // For when the clock was wrong. Changes of model that are dated later count from today, but a bike
 // that's with a rider is what they left with. Drops the trips that haven't started.
 pub fn Bike.correct_date(edit self, today: Day) {
+  claim @trips.size <= (old @trips).size and @trips == (old @trips)[..@trips.size]
+  claim every at, trip in old @trips { (at < @trips.size) == trip.journey.has_started(today) }
+  claim every trip in @trips {
+    trip.seat is none or @model_for(trip) == (old self).model_for(trip)
+  }
+
+  claim identical(@service, old @service)
+
   @release(today)
   if @place_on(today) is :away(trip) and trip.seat is not none { @model = @model_for(trip) }
   @formerly = @formerly.map(it => Former { ..it, until: min(it.until, today) })
@@ -186,7 +224,7 @@ pub fn Bike.correct_return(edit self, at: Size, journey: Journey) {
   require @trips.get(at) is some(was)
     and (journey.from, journey.first) == (was.journey.from, was.journey.first)
   spec before = old @trips
-  claim @model == old @model and at < @trips.size
+  claim @has_models_of(old self) and at < @trips.size
   claim every earlier in 0..at { @trips[earlier] == before[earlier] }
   claim @trips[at] == Trip { journey, seat: before[at].seat }
   claim every position, trip in @trips {

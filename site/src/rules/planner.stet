@@ -21,6 +21,7 @@ pub fn replan(
   // Whatever is proposed, a tour that has started keeps its bikes.
   claim schedule.keeps_started(old schedule, today, none)
   claim schedule.keeps_service(old schedule, today, none)
+  claim schedule.keeps_models(old schedule, today, none)
   claim identical(schedule.bookings, old schedule.bookings)
 
   schedule.release(today)

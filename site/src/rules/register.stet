@@ -47,8 +47,9 @@ pub fn Register.after(self, change: Change, today: Day) -> Register fails Refusa
     result.schedule.keeps_started(@schedule, day, change)
   }
 
-  // A correction never takes a bike from a rider who left before today.
-  claim if succeeds and change.is_correction() {
+  // A correction never takes a bike from a rider who left before today. Nor does a change of type
+  // or frame.
+  claim if succeeds and (change.is_correction() or change is :change_model(_, _)) {
     every number, bike in @schedule.bikes {
       every trip in bike.trips {
         if trip.seat is some(seat) and trip.journey.first < today {
@@ -56,6 +57,14 @@ pub fn Register.after(self, change: Change, today: Day) -> Register fails Refusa
         }
       }
     }
+  }
+
+  // No rider whose tour isn't over is left on a bike that doesn't fit them as it is now.
+  claim if succeeds { result.schedule.fits_from(today) }
+
+  // A bike's type and frame change only when the office says so, or says that the date was wrong.
+  claim if succeeds and change is not :correct_date {
+    result.schedule.keeps_models(@schedule, today, change)
   }
 
   // No change forgets a day that a bike has spent in the workshop or retired.
@@ -199,6 +208,7 @@ fn Register.new_cleaning_time(self, journey: Journey, today: Day) -> CleaningDay
 
 fn Register.plan(edit self, last_plan: Schedule, today: Day, moved: Moved? = none) {
   claim workload.can_be_driven(@schedule, @van, today) and @van == old @van
+  claim @schedule.keeps_models(old @schedule, today, none)
   claim @schedule.keeps_started(old @schedule, today, none)
   claim @schedule.keeps_service(old @schedule, today, none)
   claim @has_depots_cleaning_times(today)
@@ -246,6 +256,10 @@ fn Register.copy_cleaning_times(edit self, today: Day) {
 fn Register.record(edit self, change: Change, today: Day) {
   claim if succeeds { @schedule.keeps_started(old @schedule, today, change) }
   claim if succeeds { @schedule.keeps_service(old @schedule, today, change) }
+  claim if succeeds and change is not :correct_date {
+    @schedule.keeps_models(old @schedule, today, change)
+  }
+
   claim if succeeds { @has_recorded(change, old self) }
   claim if succeeds { @van.follows(old @van, change, today) }
   claim if succeeds and change is :correct_return(id, _, _) { @has_present_cleaning_time(id) }
@@ -274,6 +288,14 @@ fn Register.record(edit self, change: Change, today: Day) {
     :move_run(run, day) => @move_run(run, day, today)
     :release_run(run) => @van.release(run, today)
   }
+
+  prove @schedule.keeps_started(old @schedule, today, change) by { cases change }
+  prove @schedule.keeps_service(old @schedule, today, change) by { cases change }
+  prove change is :correct_date or @schedule.keeps_models(old @schedule, today, change) by {
+    cases change
+  }
+
+  prove @van.follows(old @van, change, today) by { cases change }
 }
 
 fn Register.take_id(edit self) -> Int {
@@ -332,6 +354,7 @@ fn Register.add_bikes(
 ) {
   claim @schedule.keeps_started(old @schedule, today, none)
   claim @schedule.keeps_service(old @schedule, today, none)
+  claim @schedule.keeps_models(old @schedule, today, none)
 
   if not @depots.has(depot) { fail Refusal.gone }
   for offset in 0..count {
@@ -347,6 +370,11 @@ fn Register.remove_bike(edit self, number: BikeNumber, today: Day) {
 
 // A rider who left before today keeps their bike, and it has to fit them, so it can't be changed.
 fn Register.change_model(edit self, number: BikeNumber, model: Model, today: Day) {
+  spec change = Change.change_model(number, model)
+  claim if succeeds { @schedule.keeps_started(old @schedule, today, change) }
+  claim if succeeds { @schedule.keeps_service(old @schedule, today, none) }
+  claim if succeeds { @schedule.keeps_models(old @schedule, today, change) }
+
   bike = @schedule.bikes.get(number) else fail Refusal.gone
   if bike.model == model { fail Refusal.same_model(number, model) }
   if bike.place_on(today) is :away(trip)
@@ -458,6 +486,10 @@ fn Register.correct_return(edit self, id: BookingId, last: Day, to: DepotId, tod
 }
 
 fn Register.correct_date(edit self, today: Day) {
+  claim @schedule.keeps_started(old @schedule, today, none)
+  claim @schedule.keeps_service(old @schedule, today, none)
+  claim @van.follows(old @van, :correct_date, today)
+
   @schedule.correct_date(today)
   @van.release_misfits(today)
 }

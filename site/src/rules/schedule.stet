@@ -49,10 +49,11 @@ pub spec fn Schedule.keeps_started(self, before: Schedule, today: Day, change: C
   every number, bike in before.bikes {
     every at, trip in bike.trips {
       if trip.journey.first <= today
-          and not started.is_taken_back(trip, bike.model, today, change)
+          and not started.is_taken_back(trip, bike.model_for(trip), today, change)
+          and not started.is_changed_at_pick_up(trip, number, bike, today, change)
           and not started.may_be_struck_out(trip, number, bike, today, change) {
         @bikes.get(number) is some(now)
-          and now.model == bike.model
+          and (trip.seat is none or now.model_for(trip) == bike.model_for(trip))
           and at < now.trips.size
           and started.is_kept(now.trips[at], trip, today, change)
       }
@@ -67,6 +68,15 @@ pub spec fn Schedule.keeps_service(self, before: Schedule, today: Day, change: C
   every number, bike in before.bikes {
     change == :remove_bike(number)
       or (@bikes.get(number) is some(now) and started.keeps_holds(now, bike, today, change))
+  }
+}
+
+// Whether each bike of `before` is the type and frame that it was, now and on every earlier day,
+// unless `change` removes it, or makes it another from today.
+pub spec fn Schedule.keeps_models(self, before: Schedule, today: Day, change: Change?) -> Bool {
+  every number, bike in before.bikes {
+    change == :remove_bike(number)
+      or (@bikes.get(number) is some(now) and started.keeps_model(now, bike, number, today, change))
   }
 }
 
@@ -97,6 +107,12 @@ pub fn Schedule.remove_bike(edit self, number: BikeNumber, today: Day) -> Bool {
 
 // Makes a bike another model from today. Returns false if it's on a ride that began earlier.
 pub fn Schedule.change_model(edit self, number: BikeNumber, model: Model, today: Day) -> Bool {
+  proved require @bikes.get(number)?.model != model
+  spec change = Change.change_model(number, model)
+  claim @keeps_started(old self, today, change) and @keeps_service(old self, today, none)
+  claim if result { @keeps_models(old self, today, change) }
+  claim identical(@bookings, old @bookings)
+
   edit bike = @bikes.get(number) else return false
   bike.change_model(model, today)
 }
@@ -124,11 +140,27 @@ pub fn Schedule.correct_place(edit self, number: BikeNumber, depot: DepotId, tod
 
 // Brings each bike's changes of model into line with a clock that has been put right.
 pub fn Schedule.correct_date(edit self, today: Day) {
+  claim @keeps_started(old self, today, none) and @keeps_service(old self, today, none)
+  claim identical(@bookings, old @bookings)
+
   for _, edit bike in @bikes { bike.correct_date(today) }
+}
+
+// Whether each rider whose tour isn't over fits their bike as it is now.
+pub spec fn Schedule.fits_from(self, today: Day) -> Bool {
+  every _, bike in @bikes {
+    every trip in bike.trips {
+      if trip.seat is some(seat) and trip.journey.last >= today {
+        @rider(seat) is some(rider) and rider.fits(bike.model)
+      }
+    }
+  }
 }
 
 // Refuses a schedule in which a rider whose tour isn't over doesn't fit their bike as it is now.
 pub fn Schedule.check_fit(self, today: Day) {
+  claim succeeds == @fits_from(today)
+
   for number, bike in @bikes {
     if bike.misfit(today) is some(seat) { fail Refusal.changed_since(number, seat) }
   }
@@ -162,7 +194,7 @@ fn follow_return(edit bike: Bike, id: BookingId, journey: Journey) {
   }
 
   spec was = old bike
-  claim bike.model == was.model
+  claim bike.has_models_of(was)
   claim every trip in bike.trips {
     if trip.seat is some(seat) and seat.booking == id {
       trip.journey == journey and was.carries(seat)
@@ -281,13 +313,13 @@ spec fn Schedule.may_become(self, id: BookingId, booking: Booking?, today: Day) 
 // Brings one bike's trips into line with a booking that has changed.
 fn follow(edit bike: Bike, id: BookingId, booking: Booking?) {
   spec was = old bike.trips
-  claim bike.model == old bike.model and bike.trips.size <= was.size
+  claim bike.has_models_of(old bike) and bike.trips.size <= was.size
   claim identical(bike.service, old bike.service)
   claim every at, trip in bike.trips {
     trip.seat == was[at].seat
       and trip.journey.first == was[at].journey.first
       and if trip.seat?.booking == id {
-        booking is some(changed) and is_ride_of(changed, trip, bike.model)
+        booking is some(changed) and is_ride_of(changed, trip, bike.model_for(trip))
       } else {
         trip == was[at]
       }
@@ -295,7 +327,8 @@ fn follow(edit bike: Bike, id: BookingId, booking: Booking?) {
 
   claim every at, trip in was {
     if was[..at].all(earlier => earlier.seat?.booking != id) {
-      is_suited = booking is some(changed) and started.still_suits(changed, trip, bike.model)
+      is_suited =
+        booking is some(changed) and started.still_suits(changed, trip, bike.model_for(trip))
       if trip.seat?.booking != id or is_suited { at < bike.trips.size }
     }
   }

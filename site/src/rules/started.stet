@@ -21,6 +21,22 @@ pub spec fn is_taken_back(trip: Trip, model: Model, today: Day, change: Change?)
   }
 }
 
+// Whether the office is changing the type or frame of the bike `number` on this ride's first day,
+// so that it's no longer what the rider was given.
+pub spec fn is_changed_at_pick_up(
+  trip: Trip,
+  number: BikeNumber,
+  bike: Bike,
+  today: Day,
+  change: Change?,
+) -> Bool {
+  change is some(:change_model(named, model))
+    and named == number
+    and model != bike.model
+    and trip.seat is not none
+    and trip.journey.first == today
+}
+
 // Whether the office is making a correction that can cost the bike `number` this trip.
 pub spec fn may_be_struck_out(
   trip: Trip,
@@ -87,6 +103,21 @@ pub spec fn keeps_holds(now: Bike, was: Bike, today: Day, change: Change?) -> Bo
     now.service.keeps_all_but(was.service, ride.journey.first, last, today)
   } else {
     now.service.has_past_of(was.service, today)
+  }
+}
+
+// Whether the bike `number` has the type and frame that it had, or that the office is giving it.
+pub spec fn keeps_model(
+  now: Bike,
+  was: Bike,
+  number: BikeNumber,
+  today: Day,
+  change: Change?,
+) -> Bool {
+  if change is some(:change_model(named, model)) and named == number {
+    now.model == model and every day: Day { day >= today or now.model_on(day) == was.model_on(day) }
+  } else {
+    now.has_models_of(was)
   }
 }
 
