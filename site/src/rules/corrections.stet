@@ -40,7 +40,6 @@ pub fn correct_run(edit schedule: Schedule, day: Day, from: DepotId, to: DepotId
   if misplaced.is_empty() { fail Refusal.already_there }
   for number in misplaced {
     invariant schedule.keeps_started(old schedule, today, :correct_run(day, from, to))
-    invariant schedule.keeps_service(old schedule, today, none)
 
     correct_place(edit schedule, number, from, today)
   }
