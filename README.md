@@ -36,7 +36,7 @@ the Undo button does.
 These are **proved** for the code in site/src/rules, through which every change goes:
 
 1. Every assigned bike is of the type that its rider asked for, and their height is in its frame's
-   range. No rider has two bikes.
+   range. That's of the bike as it was, or will be, on their first day. No rider has two bikes.
 2. A bike's ride has just the dates and depots of its booking. Every trip, by rider or by van,
    leaves from where the one before it ended, or where the office has since said that the bike
    stands, and only after that one's cleaning time. For a bike that's handed in today or later,
@@ -52,7 +52,8 @@ These are **proved** for the code in site/src/rules, through which every change 
    leave everyone else alone:
    - A swap changes the bike of the one rider that it names, while their tour isn't over.
    - On the first day, a rider gives up their bike if they're canceled or removed, if they now leave
-     on another day or from another depot, or if it no longer fits them.
+     on another day or from another depot, or if it no longer fits them, whether it's their booking
+     that was changed or the bike's type or frame.
    - On the first day, a rider can give up a bike whose record is being corrected. A correction
      never takes a bike from a rider who left before today.
 
@@ -77,16 +78,24 @@ These are **proved** for the code in site/src/rules, through which every change 
 10. The van's limits change only when the office sets them. A booked run to come keeps its day and
     road until the office moves or releases it, or says that the last change's date was wrong, and
     no run is booked but by the office.
+11. A bike's type and frame change only when the office changes that bike's, and then to just what
+    was chosen, or when it says that the last change's date was wrong. A change of type or frame
+    leaves what the bike was on earlier days alone, and takes no bike from a rider who left before
+    today. The step that makes it leaves the bike where it was, today and on every earlier day. That
+    the new plan then does so too is only tested.
 
 For the page, it's proved that a change is made for a day that the clock gave while that click was
 being handled. That relies on Stet's experimental model of pages. The compiler checks that nothing
 else saves the register but Undo, Redo and the Backups screen. Those put back a whole register, so
-rules 4 to 6 and 10 don't cover them.
+rules 4 to 6, 10 and 11 don't cover them.
 
 These are **checked as the page runs**:
 
 - A saved register or a backup is refused as it's read if a bike doesn't fit, a rider has two, a
   ride differs from its booking, or a bike's trips and corrections don't follow on from each other.
+- A rider whose tour isn't over also fits their bike as it is now. That's checked on each change,
+  and it's proved that no plan that breaks it passes the check. A saved register or a backup is
+  refused if it broke that at its last change, or has a change of type or frame that's dated later.
 - A backup is also refused if a tour that wasn't over at its last change has another cleaning time
   than its depot. The register that's saved in the browser may be the only copy, so it's planned
   again instead, as of that day and with no notice. A tour that was already over is taken at its
@@ -121,6 +130,8 @@ change. So these are **only tested**:
 - On those seasons too, a correction puts the bike where the office said, leaves earlier days alone
   unless it's a late return, and strikes out just the trips that couldn't have been made. That's
   compared with a slow model. No other change forgets a correction, but for one of the date.
+- On those seasons too, a change of type or frame moves no bike today or earlier, and is refused
+  only for the reasons below. After a wrong date, only a bike that's with a rider loses its change.
 - The day turns at Dutch midnight. It's read again after any question that the page asks, and Undo
   and Redo stop at it, even in a tab that hasn't noticed midnight yet.
 - Which changes are accepted, the days of van runs, saving, two tabs at once, and everything that
@@ -140,7 +151,7 @@ a bike from a rider who left before today, and rules 1 to 3 hold for the record 
   their bikes, which need the drop-off's present cleaning time. A workshop stay or retirement that
   would overlap the ride moves to the hand-in, and van trips that couldn't have been made are struck
   out. That's refused if one of the bikes has since left with another party before today, or has
-  since been corrected.
+  since been corrected. The next section has one more refusal.
 
 A rider whose tour starts today gives up a bike that can't be there and clean, and gets another if
 there is one. The page names them and asks first. One Undo takes a correction back.
@@ -181,6 +192,8 @@ These were left to the page:
 - A rider whose tour starts today gives the bike up, as rule 4 allows for one that no longer fits.
   The page first asks whether it's still at the depot, and the rider is first in line for another.
   If the bike was to go out of service after that tour, it goes at once.
+- The timeline lists a bike under what it is now. Pointing at a ride from before the change says
+  what was ridden. Past van runs show what the bike is now.
 - A bike in today's van stays in it, and a retired bike can be changed too.
 - A swap takes only a bike that fitted the rider on their first day, and still does.
 - A late return that reaches today is refused if one of the party's bikes has since been changed and
@@ -241,7 +254,8 @@ These were left to the page, or are how it reads the ticket:
 - Wrong cleaning times are refused in a backup, but mended in the browser.
 - Older registers and backups open with the same plan, but the workshop stays that they had already
   forgotten can't be brought back. They have no limits. An older version of the page may not read
-  what this one saves, and if it does, it drops the limits and the booked runs.
+  what this one saves, and if it does, it may drop the limits, the booked runs and what each bike
+  used to be.
 
 ## What the brief left open
 
