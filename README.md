@@ -36,32 +36,30 @@ the Undo button does.
 These are **proved** for the code in site/src/rules, through which every change goes:
 
 1. Every assigned bike is of the type that its rider asked for, and their height is in its frame's
-   range. That's of the bike as it was, or will be, on their first day. No rider has two bikes.
+   range. That goes by the type and frame that it has on their first day. No rider has two bikes.
 2. A bike's ride has just the dates and depots of its booking. Every trip, by rider or by van,
-   leaves from where the one before it ended, or where the office has since said that the bike
-   stands, and only after that one's cleaning time. For a bike that's handed in today or later,
-   that's the time that its drop-off depot takes. For one that was handed in earlier, it's the time
-   that was recorded with the ride. Correcting a return records the depot's present time.
+   leaves from where the one before it ended, or from where a correction has since put the bike. It
+   leaves only once the bike has been cleaned. A bike that's handed in today or later gets its
+   drop-off depot's cleaning time, and one that was handed in earlier gets the time that was
+   recorded with the ride. Correcting a return records the depot's present time.
 3. A bike is in one place each day, from when it joins the fleet, unless it's retired. Its trips
-   never share a day, and between two trips its place is never any depot but the one where it was
-   left, or where the office has since said that it stands. It's never called ready while it's being
-   cleaned or is out of service. For as long as it's in the register, every day that it has spent in
-   the workshop or retired stays so, however often it's sent again or put back, unless a late party
-   turns out to have had it then. That a stay begins when the bike is handed in is only tested.
+   never share a day. Between two trips it's at the depot where it was left, or where a correction
+   has since put it. It's never called ready while it's being cleaned or is out of service. Its past
+   days in the workshop or retired are never forgotten, unless the bike is removed or a late party
+   turns out to have had it then. On which days a stay begins and ends is only tested.
 4. Once a tour has started, each of its riders keeps their bike. The exceptions are by hand, and
-   leave everyone else alone:
+   touch no other rider whose tour has started, though later riders are planned again:
    - A swap changes the bike of the one rider that it names, while their tour isn't over.
    - On the first day, a rider gives up their bike if they're canceled or removed, if they now leave
-     on another day or from another depot, or if it no longer fits them, whether it's their booking
-     that was changed or the bike's type or frame.
+     on another day or from another depot, or if a change to their booking or to the bike means that
+     it no longer fits.
    - On the first day, a rider can give up a bike whose record is being corrected. A correction
      never takes a bike from a rider who left before today.
 
-   A tour that had started by the last change stays started if the clock is set back, unless the
-   office says that it was that change's date that was wrong.
-5. Where and when a started ride ends changes only when the office edits that booking's return,
-   and then never to a day that has passed, or corrects it, and then never to an earlier day. A trip
-   that's over, or is in today's van, changes only by a correction:
+   A tour that had started by the last change stays started if the clock is set back.
+5. Where and when a started ride ends changes only when the office edits or corrects that booking's
+   return. An edit can't move it to a day that has passed, and a correction can't make it earlier. A
+   trip that's over, or is in today's van, changes only by a correction:
    - A bike that's put at another depot can lose today's trip, and no earlier one.
    - A late party's bikes can lose the van trips that came after its ride.
 6. A change alters no booking but the one that it names, apart from cleaning times. A swap that's
@@ -69,25 +67,33 @@ These are **proved** for the code in site/src/rules, through which every change 
 7. The riders who count on a booking are exactly those who ride its bikes later. Each of them whose
    tour isn't over is in one of the cancel dialog's lists. Which list, and what they'd get instead,
    are only tested.
-8. In what the screens are drawn from, each rider has the bike that's assigned to them, the riders
-   who are flagged are exactly those with no bike whose tour isn't over, every van trip is in a
-   run for its day and road, and the map's counts add up to the fleet.
+8. In what the screens are drawn from, each rider has the bike that's assigned to them, and the
+   riders who are flagged are exactly those with no bike whose tour isn't over. Every van trip is in
+   a run for its day and road, and the map's counts add up to the fleet. That a run lists no other
+   bike, whom each is for, and each depot's own count are only tested.
 9. The lists for the page's questions are exact: the riders who would lose their bike and get no
    other, the bikes that would be taken back from a rider who has them today, and the bikes that
    wouldn't be on a run once it's moved. That the page asks is only tested.
 10. The van's limits change only when the office sets them. A booked run to come keeps its day and
-    road until the office moves or releases it, or says that the last change's date was wrong, and
-    no run is booked but by the office.
-11. A bike's type and frame change only when the office changes that bike's, and then to just what
-    was chosen, or when it says that the last change's date was wrong. A change of type or frame
-    leaves what the bike was on earlier days alone, and takes no bike from a rider who left before
-    today. The step that makes it leaves the bike where it was, today and on every earlier day. That
-    the new plan then does so too is only tested.
+    road until the office moves or releases it, and only the office books one.
+11. A bike's type and frame change only when the office changes them, and then to just what was
+    chosen. That leaves what the bike was on earlier days alone, and takes no bike from a rider who
+    left before today. The change doesn't move the bike, today or on any earlier day. That the new
+    plan which follows doesn't either is only tested.
 
-For the page, it's proved that a change is made for a day that the clock gave while that click was
-being handled. That relies on Stet's experimental model of pages. The compiler checks that nothing
-else saves the register but Undo, Redo and the Backups screen. Those put back a whole register, so
-rules 4 to 6, 10 and 11 don't cover them.
+The proofs have three gaps that several rules share:
+
+- **They take the record at its word.** It's only tested that a depot's cleaning time, a new bike's
+  type, frame, depot and first day, and the corrections of its place are what the office entered.
+- **They don't cover a wrong date.** If the office says that the last change's date was wrong, what
+  was dated after today counts as not having happened yet. So those tours can get other bikes, and
+  days out of service, booked runs and a bike's type and frame can change.
+- **Undo, Redo and the Backups screen put back a whole register.** So what rules 3 to 6, 10 and 11
+  say is kept through a change needn't be kept through those. The compiler checks that nothing else
+  saves the register without going through the rules.
+
+It's also proved that the page reads the clock afresh for each change. That relies on Stet's
+experimental model of pages.
 
 These are **checked as the page runs**:
 
