@@ -83,3 +83,83 @@ These look deliberate, or README.md allows them. I tried each, and each could hu
   one bike from nearby Gouda, while three stand idle in Assen.
 - **A form overwrites another tab's change.** "Change type or frame…" is open on #1, and another tab
   makes it an E-bike. Choosing only a new frame then makes it a City bike again, with no warning.
+
+## 9 January 2027, second review, of commit 555611d
+
+The code is the same as in the review above, so I looked where that didn't. I drove the released
+page in Chromium, and tried double clicks, dates typed a key at a time, odd heights and addresses,
+the searches, the depot form, the print styles, a long Undo, and backups that were cut short,
+doubled, empty or restored over other work. I also took back 40 bikes on a tour's first day.
+
+With 360 bikes and 3,000 riders, a change took under two seconds, also with tight limits, a booking
+nearly five years ahead or six earlier seasons. With every bike of one model it took up to 12. On
+four registers of 3,000 riders and no limits, a separate solver served no more riders than the
+page's first plan did, and moved no fewer bikes where everyone was served. Nothing panicked, and no
+proved rule broke.
+
+There are four bugs, each seen on the page, and the last two are small. Dates, depots, bikes and
+riders are as in the review above, and bookings are made on the 1st unless it says otherwise.
+
+### Bugs
+
+**1. A late return cuts a workshop stay short if it had been extended, and the bike is promised too
+soon.**
+
+There's one bike, in Delft. Ann rides it to Gouda on 2 to 4, and Bob is to ride it back on 14 to 16.
+On the 5th, send it to the workshop, ready again on the 8th. On the 8th, send it again, ready on the
+11th. On the 9th, correct Ann's return to the 9th.
+
+- *Right:* the six days from 5 to 10 move to 10 to 15. The bike is ready on the 16th, and the page
+  asks before Bob is flagged. README.md says that "a stay that moves keeps its number of days". If
+  the 11th is chosen at once, the page does just that.
+- *Seen:* the stay has three days, and the Bikes screen says "Out of the workshop on Sat 13 Mar".
+  Nothing is asked, and Bob is still promised the bike for the 14th.
+
+**2. The cancel dialog says that a rider needs a van, when the bike is at their depot already.**
+
+There's one bike, in Delft. Ann is to ride from Gouda to Delft on 3 to 4, so the van takes it to
+Gouda on the 2nd. Cancel her on the 2nd. On the 8th, book Cy on 10 to 16 and Dee on 20 to 26, both
+from Gouda to Gouda. Then choose "Cancel booking…" for Cy.
+
+- *Right:* Dee keeps #1 and needs no van, since it has been in Gouda since the 2nd.
+- *Seen:* Dee has the warning "Needs a van for #1", with "By van from Delft, Tue 2 Mar". After the
+  cancellation, Bookings warns "1 by van" for her, while the Van screen says "No bike needs moving".
+
+**3. Undo stops after 50 changes.**
+
+On the Bikes screen, add one bike 53 times, on one day and with no reload. Press Ctrl+Z 60 times.
+
+- *Right:* no bike is left. README.md says that Undo goes "back to the start of the day or the last
+  reload".
+- *Seen:* three bikes are left, and Undo is disabled. It's also disabled by any change in another
+  tab. Neither README.md nor the page gives these limits.
+
+**4. The Bikes screen's search doesn't find a number as the page writes it.**
+
+In the sample, search the bikes for `#101`.
+
+- *Right:* it finds the row that reads "#101", which is how every screen names that bike.
+- *Seen:* it finds nothing. `101` does find it.
+
+### For the owner to decide
+
+I tried each of these. README.md allows the first five.
+
+- **A bike that breaks on its first morning can't be sent in.** Ann is to leave today on #1, until
+  the 8th, and there's no spare to swap her to. The workshop form says "It finishes its trip first",
+  and refuses any day before the 10th. So #1 stays "On tour with Ann", and the next rider in Gouda
+  counts on it.
+- **A mix-up that the van's driver finds can't be recorded.** Ann left Delft on the 2nd with #2, but
+  the record says #1. On the 5th the driver comes for #2, and finds #1. The swap doesn't offer #2,
+  before or after "Didn't go", and #1 can't be put in Delft. The page then calls #2 ready in Delft
+  while Ann is riding it. This is one more of the swaps in the review above.
+- **Shortening a tour can cost a party its bike.** With no limits, Ann has the only bike on 5 to 11.
+  Bob books later, for 4 to 10, and is flagged. Cutting Ann's tour to six days would leave her with
+  no bike. The page asks first, but has no way to save the shorter tour and let her keep it.
+- **A clock that's a few days slow can change a started tour's bike, with no warning.** The last
+  change was on the 1st, and Ann left on #1 on the 5th. On the 6th, with the clock on the 2nd, add
+  #2 and send #1 to the workshop until the 20th. Once the clock is right, the record has Ann on #2.
+- **A full register has no way out.** At README.md's size, the eighth season couldn't be saved. The
+  page says so, but finished tours can't be removed, so all that's left is to start empty.
+- **A double click on a run's "Book" books it and releases it again.** On "Release", it leaves the
+  run booked. Both messages show. The other buttons that I tried acted once.
