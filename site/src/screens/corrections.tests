@@ -169,7 +169,7 @@ test "a bike that's out or retired can't be put elsewhere, and the page says why
   expect bike_of(tab, "Bob") == "#1" and tab.is_disabled("Undo")
 }
 
-fn correct_return(tab: BrowserTab, last: Int, depot: Str = "Gouda") {
+pub fn correct_return(tab: BrowserTab, last: Int, depot: Str = "Gouda") {
   tab.click("Bookings")
   tab.click("Ann's party")
   tab.click("Correct the return…")

@@ -1,0 +1,54 @@
+// A bike's workshop days follow its party's return. These go through the whole page, and their days
+// are in March.
+import test_tabs { BrowserTab, role }
+import ../fixtures { column_texts, lane, march, open_on }
+import ../rules/examples { delft, gouda }
+import ../rules/register { Register }
+import ./corrections { bike_of, booked, correct_return }
+import ./van_limits { question }
+
+with test_tabs
+
+const about_bob =
+  "Leave 1 rider without a bike? No other bike that fits can be spared for Bob (Bob's party)."
+
+// Ann rides bike 1 to Gouda on 2 to 4, and Bob is to ride it back on 14 to 16. Each stay has the
+// day that the bike is sent in, and the day that it's to be ready.
+fn repaired(stays: [(Int, Int)]) -> Register {
+  var register = booked(1, [("Ann", delft, gouda, 2, 4), ("Bob", gouda, delft, 14, 16)])
+  for (sent, ready) in stays {
+    register = register.after(:send_to_workshop(1, march(ready)), march(sent))
+  }
+
+  register
+}
+
+fn whereabouts(tab: BrowserTab) -> Text {
+  tab.click(role(:link, "Bikes"))
+  column_texts(tab, 4)[0]
+}
+
+// How many days each of bike 1's stays spans on the timeline.
+fn stays_shown(tab: BrowserTab) -> List<Int> {
+  tab.click("Timeline")
+  lane(tab, 1).filter(bar => bar.0.starts_with("In the workshop")).map(bar => bar.1)
+}
+
+test "a late return moves all of a stay that was extended, and asks about the next rider" {
+  tab = open_on(9, repaired([(5, 8), (8, 11)]), "/bookings")
+  correct_return(tab, 9)
+  expect question(tab) == about_bob
+  tab.click("Go ahead")
+  expect whereabouts(tab) == "On tour with Ann (Ann's party) Out of the workshop on Tue 16 Mar"
+  expect stays_shown(tab) == [6] and bike_of(tab, "Bob") == "No bike"
+}
+
+test "after a late return, a second stay follows on from the first" {
+  (register, today, last, days) =
+    each((repaired([(5, 7), (8, 10)]), 9, 9, 4), (repaired([(5, 8), (10, 12)]), 11, 8, 5))
+
+  tab = open_on(today, register, "/bookings")
+  correct_return(tab, last)
+  expect question(tab) == "" and whereabouts(tab).ends_with("Out of the workshop on Sun 14 Mar")
+  expect stays_shown(tab) == [days] and bike_of(tab, "Bob") == "#1"
+}
