@@ -239,6 +239,39 @@ fn expect_held_days_are_remembered(before: Schedule, after: Schedule, change: Ch
   }
 }
 
+// No stay in these seasons lasts until `today + 100`.
+fn workshop_days(bike: Bike, today: Day) -> List<Int> {
+  List.filled_by(today + 100, day => day).filter(day => bike.place_on(day) is :workshop(_))
+}
+
+// Each workshop day that a late ride covers moves to the first day after it that's free.
+fn expect_workshop_days_move(before: Schedule, after: Schedule, change: Change, today: Day) {
+  :correct_return(id, last, _) = change else return
+  for number, was in before.bikes {
+    (now, had) = (after.bikes[number], workshop_days(was, today))
+
+    // A bike that's retired for good shows as that, whatever else is recorded for those days.
+    if was.service.retires_on() is not none {
+      recorded = List.filled_by(today + 100, day => now.service.is_held(:workshop, day))
+      expect recorded.count(it => it) >= had.size
+      continue
+    }
+
+    expect workshop_days(now, today).size >= had.size
+
+    // One that's yet to go in gets more days if it's handed in sooner.
+    if not rides_with(was, id) or was.service.holds.any(hold => hold.since > today) { continue }
+    first = before.bookings[id].journey.first
+    var expected = had.filter(day => not (first <= day <= last)), day = last + 1
+    while expected.size < had.size {
+      if not expected.has(day) and was.place_on(day) is not :not_in_fleet { expected.push(day) }
+      day += 1
+    }
+
+    expect workshop_days(now, today) == expected.sorted()
+  }
+}
+
 fn rides_with(bike: Bike, id: BookingId) -> Bool {
   bike.trips.any(trip => trip.seat?.booking == id)
 }
@@ -402,6 +435,7 @@ pub fn expect_sound(register: Register, next: Register, change: Change, today: D
   expect_every_van_is_needed(next.schedule, today)
   expect_held_bikes_stay_in(next.schedule, today)
   expect_held_days_are_remembered(register.schedule, next.schedule, change, today)
+  expect_workshop_days_move(register.schedule, next.schedule, change, today)
   expect_spares_can_be_taken(next, today)
   expect_no_late_bikes(register, next, change, today)
   if change is :save_booking(none, _) | :add_bikes(_, _, _, _) {
@@ -516,6 +550,27 @@ test "the same holds in a season that needs many corrections" (seed: u64) {
 
   var rng = random.new(seed)
   play(List.filled_by(60, _ => troubled_step(edit rng)))
+}
+
+// Bikes 1 and 2 are in and out of the workshop, while their parties come back late.
+fn repair_step(edit rng: Rng) -> Step {
+  (n, number) = (rng.below(6), 1 + rng.below(2))
+  match rng.below(20) {
+    0..=5 => :next_morning
+    6..=7 => :book(Plans { from: 1, to: 1, wait: 0, nights: n, is_pair: true, is_tall: false })
+    8..=12 => :workshop(number, n)
+    13..=15 => :come_late(n, 1, rng.below(6))
+    16 => :return_elsewhere(n, 1, rng.below(6))
+    17 => :retire(number)
+    else => :bring_back(number)
+  }
+}
+
+test "the same holds in a season of repairs and late returns" (seed: u64) {
+  set_time_limit(120s)
+
+  var rng = random.new(seed)
+  play(List.filled_by(60, _ => repair_step(edit rng)))
 }
 
 test "after any season, the date can be put back, and every rider still fits their bike" (
