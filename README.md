@@ -158,6 +158,8 @@ a bike from a rider who left before today, and rules 1 to 3 hold for the record 
   would overlap the ride moves to the hand-in, and van trips that couldn't have been made are struck
   out. That's refused if one of the bikes has since left with another party before today, or has
   since been corrected. The next section has one more refusal.
+- **A late return loses no workshop day.** Where the days that it moves would fall on other workshop
+  days, those follow on after them.
 
 A rider whose tour starts today gives up a bike that can't be there and clean, and gets another if
 there is one. The page names them and asks first. One Undo takes a correction back.
@@ -169,8 +171,10 @@ These were left to the page:
 - "Didn't go" counts as a correction of each bike, so **correct a late party first** if that's why
   the van didn't go. It's refused as a whole if one of its bikes has since been retired.
 - The rider who gives up a bike today is first in line for another, ahead of later riders.
-- A stay that moves keeps its number of days. A retirement that the office has ended still ends on
-  that day. A bike that was to go out of service after today's trip goes at once if it loses that.
+- A retirement that the office has ended still ends on that day, and workshop days that would fall
+  in it come after it. One that hasn't been ended doesn't wait for them: they stay in the record,
+  but the bike shows as retired.
+- A bike that was to go out of service after today's trip goes at once if it loses that.
 - A late tour still takes 90 days at most.
 - If the office says that the last change's date was wrong, corrections of a bike's place that are
   dated after today are dropped.

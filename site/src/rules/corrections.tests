@@ -205,16 +205,29 @@ test "a stay or a retirement that would overlap the ride moves with the hand-in"
     ([(:send_to_workshop(1, 9), 3)], "RRWWW......", "RRRRRRRRWWW"),
     ([(:send_to_workshop(1, 9), 7)], "RRWW.......", "RRRRRRRRWW."),
     ([(:send_to_workshop(1, 11), 9)], "RRCWW......", "RRRRRRRRWW."),
-    ([(:send_to_workshop(1, 7), 6), (:send_to_workshop(1, 12), 10)], "RRW.WW.....", "RRRRRRRRWW."),
+    ([(:send_to_workshop(1, 7), 6), (:send_to_workshop(1, 12), 10)], "RRW.WW.....", "RRRRRRRRWWW"),
     ([(:retire(1), 6)], "RR---------", "RRRRRRRR---"),
     ([(:retire(1), 6), (:return_to_service(1), 10)], "RR--.......", "RRRRRRRRC.."),
     ([(:send_to_workshop(1, 9), 6), (:retire(1), 9)], "RRW--------", "RRRRRRRR---"),
+    (
+      [(:send_to_workshop(1, 9), 6), (:retire(1), 9), (:return_to_service(1), 11)],
+      "RRW--WW....",
+      "RRRRRRRRWWW",
+    ),
   )
 
   var register = booked(1, [book(["Ann"], delft, gouda, 2, 5)])
   for (order, day) in orders { register = register.after(order, day) }
   expect diary(late(register, 7, gouda, 12), 1, 6, 16) == until_7th
   expect diary(late(register, 13, gouda, 12), 1, 6, 16) == until_13th
+}
+
+test "a stay that was to follow today's tour follows on from the one that a late return moves" {
+  (last, expected) = each((7, "RRRWWWWWWWWWWWW...."), (12, "RRRRRRRRWWWWWWW...."))
+  parties = [book(["Ann"], delft, gouda, 2, 4), book(["Bob"], gouda, delft, 9, 16)]
+  register = booked(1, parties).after(:send_to_workshop(1, 9), 5).after(:send_to_workshop(1, 20), 9)
+  expect diary(register, 1, 5, 23) == "WWWWRRRRRRRRWWW...."
+  expect diary(late(register, last, gouda, 9), 1, 5, 23) == expected
 }
 
 test "a van trip is struck out if the bike was then still in the workshop" {

@@ -181,14 +181,17 @@ fn expect_every_van_is_needed(schedule: Schedule, today: Day) {
   }
 }
 
-// A bike is on no trip while it's out of service, and goes out as soon as it has been handed in.
+// A bike is on no trip while it's out of service. It goes out as soon as it has been handed in, or
+// one stay follows on from another.
 fn expect_held_bikes_stay_in(schedule: Schedule, today: Day) {
   for _, bike in schedule.bikes {
     journeys = bike.trips.map(trip => trip.journey)
     for hold in bike.service.holds {
       (since, until) = (hold.since, hold.back_on.map(day => Int(day)) else Int.max_value())
       expect since < until and journeys.all(it => it.last < since or it.first >= until)
-      expect since <= today or journeys.any(it => it.first <= today and it.last == since - 1)
+      expect since <= today
+        or journeys.any(it => it.first <= today and it.last == since - 1)
+        or (hold.reason is :workshop and bike.service.is_held(:workshop, since - 1))
     }
   }
 }

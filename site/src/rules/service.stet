@@ -87,29 +87,58 @@ pub fn Service.ordered(self, next: Hold?, today: Day) -> Service {
   Service { holds }
 }
 
-// The holds that haven't begun start on the day `since`.
+// The holds that haven't begun start on the day `since`, but a stay waits for the one before it.
 pub fn Service.handed_in_on(self, since: Day, today: Day) -> Service {
   claim if since >= today { result.has_past_of(self, today) }
 
-  Service {
-    holds: @holds.map(hold => if hold.since > today { hold.moved_to(since) } else { hold }),
+  var holds = List<Hold>(), next_stay = since
+  for hold in @holds {
+    start = if hold.reason is :workshop { next_stay } else { since }
+    moved = if hold.since > today { hold.moved_to(start) } else { hold }
+    if moved.reason is :workshop { next_stay = max(next_stay, moved.back_on else since) }
+    holds.push(moved)
   }
+
+  Service { holds }
 }
 
-// The holds that would begin during this ride start on the day after it. A retirement that had been
-// ended by then is dropped.
+// The workshop days that would fall in this ride are made up after it, in one stay with those that
+// they reach. A retirement that would begin during the ride starts on the day after it, or is
+// dropped if it had been ended by then.
 pub fn Service.after_ride(self, ride: Journey) -> Service {
   claim every today: Day { result.keeps_all_but(self, ride.first, ride.last, today) }
 
-  holds = @holds
-    .map(hold => if ride.first < hold.since <= ride.last {
-      hold.moved_to(ride.last + 1)
-    } else {
-      hold
-    })
-    .filter(hold => hold.covers(hold.since))
+  stay = Hold { reason: :workshop, since: ride.last + 1, back_on: @made_up_by(ride) }
+  others = @holds
+    .filter(hold => hold.reason is :retired or not (ride.covers(hold.since) or stay.covers(hold.since)))
+    .map(hold => if ride.covers(hold.since) { Hold { ..hold, since: stay.since } } else { hold })
 
-  Service { holds }
+  Service {
+    holds: (others + [stay]).filter(hold => hold.covers(hold.since)).sorted_by(hold => hold.since),
+  }
+}
+
+// The first day out of the workshop, once each of its days during the ride has had a free one after.
+fn Service.made_up_by(self, ride: Journey) -> Day {
+  claim result > ride.last and not @is_held(:workshop, result)
+
+  var owed = 0
+  for day in ride.first..=ride.last {
+    if @is_held(:workshop, day) and not @is_retired_for_a_while(day) { owed += 1 }
+  }
+
+  var day = ride.last + 1
+  while owed > 0 or @is_held(:workshop, day) {
+    if not @is_held(:workshop, day) and not @is_retired_for_a_while(day) { owed -= 1 }
+    day += 1
+  }
+
+  day
+}
+
+// Whether the day is part of a retirement that the office has ended.
+fn Service.is_retired_for_a_while(self, day: Int) -> Bool {
+  @holds.any(hold => hold.reason is :retired and hold.back_on is not none and hold.covers(day))
 }
 
 // Earlier versions of the page saved only a bike's latest hold, as one of the first three cases.
