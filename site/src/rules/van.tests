@@ -6,7 +6,9 @@ import ./examples {
   assen, bike_of, book, changed, city_53, company, delft, first_party, gouda, leader_of, party,
   second_party, third_party,
 }
+import ./depot { Depot, Spot }
 import ./impact
+import ./models { book_tall, city_57 }
 import ./outlook
 import ./register { Register }
 import ./sizing { Model }
@@ -142,6 +144,35 @@ test "the earlier rider keeps the van, though two could have shared it" {
 
   canceled = then(register, :cancel(first_party))
   expect runs(canceled) == [(2, delft, assen, 2)] and flagged(canceled).is_empty()
+}
+
+pub const breda = DepotId(5)
+pub const zwolle = DepotId(6)
+
+// The only run of the 2nd takes Ann and Al their bikes from Gouda. Bob and Dee are flagged.
+pub fn full_van() -> Register {
+  planned(2, [
+    :save_depot(none, Depot { name: "Breda", spot: Spot { x: 100, y: 230 }, cleaning_days: 1 }),
+    :save_depot(none, Depot { name: "Zwolle", spot: Spot { x: 190, y: 125 }, cleaning_days: 1 }),
+    :add_bikes(3, 2, city_53, gouda),
+    :add_bikes(5, 2, city_53, breda),
+    :add_bikes(7, 1, city_57, breda),
+    :set_limits(Limits { most_bikes: 2, most_runs: 1 }),
+    ride(["Ann", "Al"], zwolle, breda, 3, 4),
+    book_tall("Bob", zwolle, gouda, march(3), march(8)),
+    ride(["Cy", "Cas"], gouda, gouda, 4, 7),
+    ride(["Dee"], delft, breda, 2, 2),
+  ])
+}
+
+test "a rider who loses a bike gets the place in the van before one who had none" {
+  expect flagged(full_van()) == ["Dee", "Bob (van)"]
+  expect outlook.bikes_on(full_van().schedule, run_on(2, gouda, zwolle)) == [3, 4]
+
+  register = then(full_van(), :change_model(3, Model { ..city_53, kind: :electric }))
+  expect impact.left_short(full_van().schedule, register.schedule, march(1)).is_empty()
+  expect outlook.bikes_on(register.schedule, run_on(2, breda, zwolle)) == [5, 6]
+  expect flagged(register).has("Bob (van)")
 }
 
 test "under limits too, a new booking does the van's job, and gives it back when it's canceled" {
