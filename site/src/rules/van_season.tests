@@ -4,7 +4,9 @@ import json
 import random { Rng }
 import ./bike { Bike }
 import ./change { Change }
-import ./examples { assen, changed, city_53, company, gouda }
+import ./depot { Depot, Spot }
+import ./examples { assen, changed, city_53, company, gouda, party }
+import ./models { city_57 }
 import ./outlook
 import ./register { Register }
 import ./season { busy_step, change_for, expect_sound, served, troubled_step }
@@ -162,9 +164,17 @@ fn expect_those_who_had_a_bike_come_first(
     bike.keep_trips(needed.map(at => at + 1) else 0)
   }
 
-  expect not losers.any(
-    seat => seat.booking != edited and could_serve(seat, next, bikes, next.van, today)
-  )
+  // Nor would they if any one bike went on with its newcomers, and was fetched from one of them.
+  for at, whole in next.schedule.bikes.values() {
+    for count in bikes[at].trips.size..=whole.trips.size {
+      var longer = copy bikes
+      longer[at] = whole
+      longer[at].keep_trips(count)
+      expect not losers.any(
+        seat => seat.booking != edited and could_serve(seat, next, longer, next.van, today)
+      )
+    }
+  }
 }
 
 // Each bike that the van is to bring is compared with every other that has no more riders.
@@ -302,4 +312,56 @@ test "limits that are never reached cost no rider a bike, and the van no more wo
     expect waiting(unlimited, today) == waiting(next, today)
     expect outlook.van_moves(unlimited.schedule, today) == outlook.van_moves(next.schedule, today)
   })
+}
+
+// The bikes are at three of eight depots, and far more riders need the van in the next few days
+// than it has room for.
+fn crowded(edit rng: Rng) -> Register {
+  var register = company(1)
+  for name in ["Edam", "Ede", "Epe", "Goes", "Urk"] {
+    spot = Spot { x: rng.below(300), y: rng.below(300) }
+    register = register.after(:save_depot(none, Depot { name, spot, cleaning_days: 0 }), 0)
+  }
+
+  depots = register.depots.keys()
+  var changes: List<Change> = [:set_limits(Limits { most_bikes: 2, most_runs: 1 })]
+  for number in 2..=32 {
+    model = if rng.below(3) == 0 { city_57 } else { city_53 }
+    changes.push(:add_bikes(number, 1, model, depots[rng.below(3)]))
+  }
+
+  for _ in 0..32 {
+    (from, to, first) = (depots[rng.below(8)], depots[rng.below(8)], 2 + rng.below(4))
+    names: List<Str> = if rng.below(2) == 0 { ["Ann", "Al"] } else { ["Bob"] }
+    var booking = party(names, from, to, first, first + rng.below(3))
+    for _, edit rider in booking.riders {
+      rider.height = if rng.below(3) == 0 { 175 } else { 170 }
+    }
+
+    changes.push(:save_booking(none, booking))
+  }
+
+  changed(register, changes, 0)
+}
+
+test "when the van is full, whatever is taken away, its room goes first to those who had a bike" (
+  seed: u64,
+) {
+  set_time_limit(120s)
+
+  var rng = random.new(seed)
+  before = crowded(edit rng)
+  var changes = before.schedule.bookings.keys().map(id => Change.cancel(id))
+  for number, bike in before.schedule.bikes {
+    changes.push(:change_model(number, if bike.model == city_53 { city_57 } else { city_53 }))
+  }
+
+  for day in 1..=4 {
+    changes.push(:set_limits(Limits { ..before.van.limits, dates_off: [day] }))
+  }
+
+  changes.push(:set_limits(Limits { most_bikes: 1, most_runs: 1 }))
+  for change in changes {
+    expect_those_who_had_a_bike_come_first(before, before.after(change, 0), change, 0)
+  }
 }
