@@ -222,8 +222,11 @@ applies.
 - Before a rider is flagged, a bike goes earlier, a load is split over days, other runs make way, or
   a bike comes from another depot. Nobody is flagged while a bike that fits stands idle and could
   reach them with everything else left alone. If only the limits keep it away, the flag says so.
-- Nobody loses a bike by a change after which the old plan could still be carried out, and those who
-  had a bike come first. Where nothing else decides, bikes share a run, on the last day allowed.
+- Nobody loses a bike by a change after which the old plan could still be carried out. Those who had
+  a bike come first, also for places in the van and for the day's runs. So none of them goes without
+  while an idle bike could reach them, but for room that went to a rider who had none and whom
+  nobody counts on.
+- Where nothing else decides, bikes share a run, on the last day allowed.
 - **A booked run** keeps its day and road until the office moves or releases it. It counts among its
   day's runs even when it's empty, and is dropped if it's still empty on its day. A rider who needs
   the van gets a bike by a booked run if one can bring it, unless that costs somebody a bike. No

@@ -18,7 +18,7 @@ import ./van { Run, Van }
 // The office has just moved this run to another day.
 pub data Moved { run: Run, day: Day }
 
-type Draft { pools: List<Pool>, timetable: Timetable }
+type Draft { pools: List<Pool>, timetable: Timetable, today: Day }
 
 // As `chains.propose` does, but each link that needs the van has its day.
 pub fn propose(
@@ -39,8 +39,9 @@ pub fn propose(
   }
 
   for edit pool in draft.pools { pool.settle(edit draft.timetable) }
-  if draft.pools.any(pool => pool.is_short()) { draft.improve(:those_who_had_one) }
+  if draft.is_short() { draft.improve(:those_who_had_one) }
   draft.improve(:everyone)
+  while draft.take_back_from_newcomers() { draft.improve(:everyone) }
 
   draft.pools.flat_map(pool => pool.links(draft.timetable)).sorted_by(link => link.journey.first)
 }
@@ -60,7 +61,7 @@ fn Draft.new(
     for need in needs { until = max(until, need.journey.first) }
   }
 
-  Draft { pools, timetable: Timetable(van, loads, today, until) }
+  Draft { pools, timetable: Timetable(van, loads, today, until), today }
 }
 
 // A rider of the pool at this position, whose bike the van was to bring on `day`.
@@ -138,10 +139,42 @@ fn Draft.improve(edit self, turn: Turn) {
       if pool.improve(edit @timetable, turn) { is_better = true }
     }
 
-    if is_better { continue }
-    @timetable.find_what_is_stuck()
-    for edit pool in @pools {
-      if pool.use_idle_bikes(edit @timetable, turn) { is_better = true }
-    }
+    if not is_better { is_better = @use_idle_bikes(turn) }
   }
+}
+
+// Returns whether anyone got one.
+fn Draft.use_idle_bikes(edit self, turn: Turn) -> Bool {
+  var is_better = false
+  @timetable.find_what_is_stuck()
+  for edit pool in @pools {
+    if pool.use_idle_bikes(edit @timetable, turn) { is_better = true }
+  }
+
+  is_better
+}
+
+// Those who had a bike and have none: how many of them leave today, and how many there are in all.
+fn Draft.losses(self) -> (Int, Int) {
+  losers = @pools.flat_map(pool => pool.losers())
+  (losers.count(need => need.journey.first == @today), losers.size)
+}
+
+fn Draft.is_short(self) -> Bool { @losses() != (0, 0) }
+
+// An exchange can leave room in the van that a newcomer takes, though one who had a bike could have
+// used it. So this tries the plan without the newcomers, and keeps that if fewer then lose a bike.
+fn Draft.take_back_from_newcomers(edit self) -> Bool {
+  if not @is_short() { return false }
+
+  var trial = copy self, withdrawn = 0
+  for edit pool in trial.pools { withdrawn += pool.withdraw_newcomers(edit trial.timetable) }
+  if withdrawn == 0 { return false }
+
+  // The idle bikes go first, before an exchange can use the room for anything else.
+  _ = trial.use_idle_bikes(:those_who_had_one)
+  trial.improve(:those_who_had_one)
+  if trial.losses() >= @losses() { return false }
+  self = trial
+  true
 }

@@ -11,11 +11,13 @@ data Yard { depot: DepotId, ready_on: List<Int>, km_to: Map<DepotId, Int> }
 
 // `sources` begin with the riders' own returns, and a rider who has chosen theirs has no bike. One
 // who has chosen nothing has yet to be settled. Rider `n` is the load `first_load + n`.
+// `withdrawn` has the sources that newcomers were made to give up.
 pub type Pool {
   pub readonly needs: List<Need>,
   pub readonly sources: List<Source>,
   pub readonly first_load: Size,
   chosen: List<Size?>,
+  withdrawn: Map<Size, Size> = Map(),
   yards: List<Yard>,
   in_yards: List<List<Size>>,
   today: Day,
@@ -72,9 +74,32 @@ pub fn Pool.move_for(self, step: Step) -> Move? {
 
 pub fn Pool.is_settled(self) -> Bool { not @chosen.has(none) }
 
-// Whether somebody who had a bike has none.
-pub fn Pool.is_short(self) -> Bool {
-  any rider, need in @needs { need.promise is not none and @chosen[rider] == rider }
+// The riders who had a bike and have none.
+pub fn Pool.losers(self) -> List<Need> {
+  var found = List<Need>()
+  for rider, need in @needs {
+    if need.promise is not none and @chosen[rider] == rider { found.push(need) }
+  }
+
+  found
+}
+
+// Takes the bike and the ticket of each rider who had no bike, unless one who had rides it later.
+// Returns how many there were.
+pub fn Pool.withdraw_newcomers(edit self, edit timetable: Timetable) -> Size {
+  takers = exchanges.takers_of(@chosen, @sources.size)
+  @withdrawn.clear()
+  for rider in reverse 0..@needs.size {
+    source = @chosen[rider] else panic("every rider has been settled")
+    if source == rider or @needs[rider].promise is not none { continue }
+    if takers[rider] is some(next) and not @withdrawn.has(next) { continue }
+
+    @withdrawn[rider] = source
+    @choose(rider, rider)
+    timetable.remove(@first_load + rider)
+  }
+
+  @withdrawn.size
 }
 
 // Gives each rider who has chosen nothing the best source there is, which may be no bike.
@@ -253,10 +278,12 @@ fn Pool.lend_to(edit self, rider: Size, edit timetable: Timetable) -> Bool {
   takers = exchanges.takers_of(@chosen, @sources.size)
   for source, next in takers {
     loan = Step { rider, source }
-    if next == source or not @is_in_time(loan) { continue }
+    if (next == source and not @withdrawn.has(source)) or not @is_in_time(loan) { continue }
 
     var steps: Exchange = [loan]
-    if next is some(later) {
+    if next == source {
+      steps.append(@steps_to_restore(source, takers) else continue)
+    } else if next is some(later) {
       onward = Step { rider: later, source: rider }
       if not @is_in_time(onward) { continue }
       steps.push(onward)
@@ -268,6 +295,19 @@ fn Pool.lend_to(edit self, rider: Size, edit timetable: Timetable) -> Bool {
   }
 
   false
+}
+
+// Gives a newcomer back their bike, along with those who were to ride it before them, so that it
+// ends up where they leave it. It's none if that bike has gone to somebody else.
+fn Pool.steps_to_restore(self, newcomer: Size, takers: [Size?]) -> Exchange? {
+  var steps = List<Step>(), rider = newcomer
+  while takers[rider] == rider {
+    source = try @withdrawn.get(rider)
+    steps.push(Step { rider, source })
+    rider = source
+  }
+
+  if takers[rider] is none { steps } else { none }
 }
 
 pub fn Pool.links(self, timetable: Timetable) -> List<Link> {
