@@ -302,6 +302,11 @@ test "over a season, the van can drive every plan, and no rider goes without for
   })
 }
 
+// A random season found this one.
+test "a booked run is used, though its road is full on a later day" {
+  play(12247123191786561128, none, (_, next, _, today) => expect_vans_are_well_used(next, today))
+}
+
 test "limits that are never reached cost no rider a bike, and the van no more work" (seed: u64) {
   set_time_limit(120s)
 
