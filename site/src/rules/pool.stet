@@ -142,8 +142,14 @@ fn Pool.trade(
 }
 
 // The roads that are no longer offered to the riders who leave on a day, since the van turned out
-// to have no room for them along with the rest of an exchange.
-type Barred = Set<(Road, Int)>
+// to have no room for them along with the rest of an exchange. Each has the first day that was
+// tried, and a booked run before that is still offered.
+type Barred = Map<(Road, Int), Int>
+
+fn bar(edit barred: Barred, move: Move) {
+  edit tried_from = barred.get_or_insert((move.road, move.last + 1), move.first)
+  tried_from = min(tried_from, move.first)
+}
 
 // Makes the exchange if the van has room, and it pays as the van then carries it. That may not be
 // as it was offered, since two riders can be offered the last place on a booked run.
@@ -156,7 +162,7 @@ fn Pool.try_exchange(
 ) -> Bool {
   (mark, known, booked) = (timetable.mark(), timetable.stuck_count(), timetable.booked_loads())
   if @send_vans(steps, edit timetable) is some(move) {
-    if timetable.stuck_count() == known { barred.add((move.road, move.last + 1)) }
+    if timetable.stuck_count() == known { bar(edit barred, move) }
     return false
   }
 
@@ -164,7 +170,7 @@ fn Pool.try_exchange(
     + steps.sum(step => @gain_by(step, turn))
   if gain <= 0 and steps.all(step => @chosen[step.rider] is not none) {
     timetable.go_back_to(mark)
-    for move in steps.filter_map(step => @move_for(step)) { barred.add((move.road, move.last + 1)) }
+    for move in steps.filter_map(step => @move_for(step)) { bar(edit barred, move) }
     return false
   }
 
@@ -238,16 +244,20 @@ fn Pool.offers(
     road = Road { from: yard.depot, to: journey.from }
     if road.from == road.to {
       offer(edit offers, at, yard, journey.first, 0)
-    } else if not barred.has((road, journey.first)) {
-      cost = chains.cost_by_van(yard.km_to[road.to])
-      own_day = timetable.day_freed_by(load, road)
+      continue
+    }
+
+    tried_from = barred.get((road, journey.first))
+    cost = chains.cost_by_van(yard.km_to[road.to])
+    own_day = timetable.day_freed_by(load, road)
+    if tried_from is none {
       any_day = later_of(openings.last_day_before(journey.first, road), own_day)
       offer(edit offers, at, yard, any_day, cost)
-
-      var booked_day = openings.last_booked_day_before(journey.first, road)
-      if is_booked { booked_day = later_of(booked_day, own_day) }
-      offer(edit offers, at, yard, booked_day, cost - saving_by_booked_run)
     }
+
+    var booked_day = openings.last_booked_day_before(tried_from else journey.first, road)
+    if is_booked and tried_from is none { booked_day = later_of(booked_day, own_day) }
+    offer(edit offers, at, yard, booked_day, cost - saving_by_booked_run)
   }
 
   offers
