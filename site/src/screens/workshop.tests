@@ -4,6 +4,7 @@ import test_tabs { BrowserTab, role }
 import ../fixtures { column_texts, lane, march, open_on }
 import ../rules/examples { delft, gouda }
 import ../rules/register { Register }
+import ./bikes { send_to_workshop }
 import ./corrections { bike_of, booked, correct_return }
 import ./van_limits { question }
 
@@ -51,4 +52,38 @@ test "after a late return, a second stay follows on from the first" {
   correct_return(tab, last)
   expect question(tab) == "" and whereabouts(tab).ends_with("Out of the workshop on Sun 14 Mar")
   expect stays_shown(tab) == [days] and bike_of(tab, "Bob") == "#1"
+}
+
+// Edits the days of Ann's tour, agrees to any question, and returns that.
+fn set_days(tab: BrowserTab, days: Int) -> Text {
+  tab.visit("/bookings/5/edit")
+  tab.type("Days", "{days}")
+  tab.click("Save booking")
+  asked = question(tab)
+  if not asked.is_empty() { tab.click("Go ahead") }
+  asked
+}
+
+test "until a bike is handed in, its stay goes by the order and its party's present last day" {
+  set_time_limit(120s)
+
+  tab = open_on(
+    4,
+    booked(1, [("Ann", delft, gouda, 2, 8), ("Bob", gouda, delft, 13, 16)]),
+    "/bikes",
+  )
+  send_to_workshop(tab, 1, "2027-03-12")
+  for (days, asked, ready, stay, bobs) in [
+    (14, about_bob, "Fri 19 Mar", 3, "No bike"),
+    (7, "", "Fri 12 Mar", 3, "#1"),
+    (4, "", "Fri 12 Mar", 6, "#1"),
+    (7, "", "Fri 12 Mar", 3, "#1"),
+    (4, "", "Fri 12 Mar", 6, "#1"),
+    (9, about_bob, "Sun 14 Mar", 3, "No bike"),
+  ] {
+    expect set_days(tab, days) == asked
+    tab.reload()
+    expect whereabouts(tab) == "On tour with Ann (Ann's party) Out of the workshop on {ready}"
+    expect stays_shown(tab) == [stay] and bike_of(tab, "Bob") == bobs
+  }
 }
