@@ -110,7 +110,9 @@ pub fn Service.after_ride(self, ride: Journey) -> Service {
 
   stay = Hold { reason: :workshop, since: ride.last + 1, back_on: @made_up_by(ride) }
   others = @holds
-    .filter(hold => hold.reason is :retired or not (ride.covers(hold.since) or stay.covers(hold.since)))
+    .filter(
+      hold => hold.reason is :retired or not (ride.covers(hold.since) or stay.covers(hold.since))
+    )
     .map(hold => if ride.covers(hold.since) { Hold { ..hold, since: stay.since } } else { hold })
 
   Service {
@@ -118,7 +120,8 @@ pub fn Service.after_ride(self, ride: Journey) -> Service {
   }
 }
 
-// The first day out of the workshop, once each of its days during the ride has had a free one after.
+// The first day out of the workshop, once each of its days during the ride has had a free one
+// after.
 fn Service.made_up_by(self, ride: Journey) -> Day {
   claim result > ride.last and not @is_held(:workshop, result)
 
