@@ -266,9 +266,9 @@ These were left to the page, or are how it reads the ticket:
 - Each height has one frame size, and a booking is taken even when bikes are short.
 - Wrong cleaning times are refused in a backup, but mended in the browser.
 - Older registers and backups open with the same plan, but the workshop stays that they had already
-  forgotten can't be brought back. They have no limits. An older version of the page may not read
-  what this one saves, and if it does, it may drop the limits, the booked runs and what each bike
-  used to be.
+  forgotten can't be brought back, and a stay to come counts as ordered just as it stands. They have
+  no limits. An older version of the page may not read what this one saves, and if it does, it may
+  drop the limits, the booked runs, what each bike used to be and how each stay was ordered.
 
 ## What the brief left open
 
@@ -278,10 +278,11 @@ These were left to the page, or are how it reads the ticket:
   While that's before the last change, the page warns and refuses changes. The screens can take a
   minute to notice midnight. A depot cleans a bike for 0 to 3 whole days after the day it's left. A
   new cleaning time applies to the bikes that are handed in from that day on.
-- **The workshop.** A bike that's out finishes its trip before it's repaired or retired. If it comes
-  back later than planned, its workshop days move with it. If it's back sooner, it goes in at once,
-  and is still ready on the day that the office chose. A bike that has never been out can be
-  removed, and its workshop days go with it.
+- **The workshop.** A bike that's out finishes its trip before it's repaired or retired, and then
+  goes in at once. It's ready on the day that the office chose, or after as many days as were ordered
+  from its present hand-in, whichever is later. Until it's handed in, earlier edits to its tour don't
+  matter. After a late return, all the days that it had count as ordered. A bike that has never been
+  out can be removed, and its workshop days go with it.
 - **The van** takes a day, and carries only clean bikes. A run is on the last day that suits its
   first bike. The planner leaves today's runs alone, so a new one is tomorrow at the soonest. It
   counts bikes moved and then distance, and not runs.

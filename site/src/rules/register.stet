@@ -394,7 +394,7 @@ fn Register.send_to_workshop(edit self, number: BikeNumber, back_on: Day, today:
   since = @hands_in_on(number, today)
   if back_on <= since { fail Refusal.back_too_soon }
   if back_on > today + max_days_ahead { fail Refusal.too_far_ahead }
-  @set_service(number, Hold { reason: :workshop, since, back_on }, today)
+  @set_service(number, Hold.stay(since, back_on), today)
 }
 
 fn Register.retire(edit self, number: BikeNumber, today: Day) {

@@ -2,6 +2,7 @@ import ./examples {
   assen, bike_of, book, changed, city_53, company, delft, first_party, gouda, leader_of, party,
   second_party,
 }
+import ./service
 import ./trips { RiderId }
 
 const ann = leader_of(first_party)
@@ -17,7 +18,9 @@ fn handover(bikes: BikeCount) -> Register {
   )
 }
 
-fn stay(since: Day, back_on: Day) -> Hold { Hold { reason: :workshop, since, back_on } }
+fn holds_of_bike_1(register: Register) -> List<(service.Reason, Day, Day?)> {
+  register.schedule.bikes[1].service.holds.map(hold => (hold.reason, hold.since, hold.back_on))
+}
 
 test "a bike that's due in the workshop is replaced before the tour, but finishes one it's on" {
   before = handover(2).after(:send_to_workshop(1, 40), 9)
@@ -25,7 +28,7 @@ test "a bike that's due in the workshop is replaced before the tour, but finishe
 
   during = handover(2).after(:send_to_workshop(1, 40), 10)
   expect (bike_of(during, ann), bike_of(during, bob)) == (1, 2)
-  expect during.schedule.bikes[1].service.holds == [stay(17, 40)]
+  expect holds_of_bike_1(during) == [(:workshop, 17, 40)]
   expect handover(2).after(:send_to_workshop(1, 17), 10) fails :back_too_soon
 }
 
@@ -33,7 +36,7 @@ test "a bike that's due in the workshop gets its days there, though its party st
   parties = [book(["Ann"], delft, gouda, 10, 16), book(["Bob"], gouda, assen, 23, 29)]
   broken = changed(company(1), parties, 0).after(:send_to_workshop(1, 21), 11)
   longer = broken.after(:save_booking(first_party, party(["Ann"], delft, gouda, 10, 21)), 12)
-  expect longer.schedule.bikes[1].service.holds == [stay(22, 26)] and bike_of(longer, bob) is none
+  expect holds_of_bike_1(longer) == [(:workshop, 22, 26)] and bike_of(longer, bob) is none
 }
 
 test "a bike that's found broken at the pick-up is out of service as soon as it's swapped" {

@@ -4,9 +4,19 @@ import ./trips { Day, Journey }
 
 pub type Reason = workshop | retired
 
+// A stay in the workshop as it was asked for, before any change to the day that it begins.
+pub data Order { since: Day, back_on: Day }
+
+// The day that was chosen, or else as many days after the hand-in as were ordered, if that's later.
+fn Order.ready_after(self, hand_in: Day) -> Day { max(@back_on, hand_in + @back_on - @since) }
+
 // A bike is held from the day `since`, and is in service again on `back_on`. A retirement has no
-// such day until the bike is put back.
-pub data Hold { reason: Reason, since: Day, back_on: Day? }
+// such day until the bike is put back. Earlier versions of the page didn't save a stay's `order`.
+pub data Hold { reason: Reason, since: Day, back_on: Day?, order: Order? = none }
+
+pub fn Hold.stay(since: Day, back_on: Day) -> Hold {
+  Hold { reason: :workshop, since, back_on, order: Order { since, back_on } }
+}
 
 pub fn Hold.covers(self, day: Int) -> Bool {
   claim result == not (day < @since or (@back_on is some(back_on) and day >= back_on))
@@ -14,12 +24,15 @@ pub fn Hold.covers(self, day: Int) -> Bool {
   @since <= day and (@back_on is not some(back_on) or day < back_on)
 }
 
-// The same hold, for a bike that's handed in on another day. If that's later than was thought, the
-// workshop still gets as many days.
+// The same hold, for a bike that's handed in on another day.
 fn Hold.moved_to(self, since: Day) -> Hold {
-  delay = if @reason is :workshop { max(0, since - @since) } else { 0 }
-  Hold { ..self, since, back_on: @back_on.map(day => Day(day + delay)) }
+  (:workshop, some(back_on)) = (@reason, @back_on) else return Hold { ..self, since }
+  order = @order else Order { since: @since, back_on }
+  Hold { ..self, since, back_on: order.ready_after(since), order }
 }
+
+// The day for which the office asked to have the bike back, or on which it ended the stay sooner.
+fn Hold.chosen_day(self) -> Day? { @back_on.map(day => min(day, @order?.back_on else day)) }
 
 pub type Service { pub readonly holds: List<Hold> }
 
@@ -108,12 +121,16 @@ pub fn Service.handed_in_on(self, since: Day, today: Day) -> Service {
 pub fn Service.after_ride(self, ride: Journey) -> Service {
   claim every today: Day { result.keeps_all_but(self, ride.first, ride.last, today) }
 
-  stay = Hold { reason: :workshop, since: ride.last + 1, back_on: @made_up_by(ride) }
+  (since, back_on) = (ride.last + 1, @made_up_by(ride))
+  joined = @holds.filter(hold => hold.reason is :workshop and ride.first <= hold.since < back_on)
+
+  // The party may still be out, so all these days count as ordered, for the latest day chosen.
+  chosen = joined.filter_map(hold => hold.chosen_day()).max() else back_on
+  order = Order { since: chosen - (back_on - since), back_on: chosen }
+  stay = Hold { reason: :workshop, since, back_on, order }
   others = @holds
-    .filter(
-      hold => hold.reason is :retired or not (ride.covers(hold.since) or stay.covers(hold.since))
-    )
-    .map(hold => if ride.covers(hold.since) { Hold { ..hold, since: stay.since } } else { hold })
+    .filter(hold => not joined.has(hold))
+    .map(hold => if ride.covers(hold.since) { Hold { ..hold, since } } else { hold })
 
   Service {
     holds: (others + [stay]).filter(hold => hold.covers(hold.since)).sorted_by(hold => hold.since),

@@ -58,3 +58,22 @@ test "nor does one that a late return has put after the tour" (
     .after(:correct_return(first_party, 6 + days_left, gouda), 6)
   expect_edits_leave_no_trace(register, 6, edits, chosen, chosen - 5)
 }
+
+test "nor does one that an earlier version saved, which is taken to be as it was ordered" (
+  edits: [Edit; 6],
+) {
+  register =
+    company(1).after(book(["Ann"], delft, gouda, 2, 8), 0).after(:send_to_workshop(1, 12), 4)
+  older = json.encode(register).replace(`,"order":{"since":9,"back_on":12}`, "")
+  expect not older.contains("order")
+  expect_edits_leave_no_trace(json.decode<Register>(older), 4, edits, 12, 3)
+}
+
+test "a stay that grew by an early return keeps all its days if the party turns out to be late" {
+  early = company(1)
+    .after(book(["Ann"], delft, gouda, 2, 8), 0)
+    .after(:send_to_workshop(1, 12), 4)
+    .after(:save_booking(first_party, party(["Ann"], delft, gouda, 2, 5)), 4)
+  expect diary(early, 1, 5, 15) == "RWWWWWW...."
+  expect diary(early.after(:correct_return(first_party, 8, gouda), 7), 1, 5, 15) == "RRRRWWWWWW."
+}
