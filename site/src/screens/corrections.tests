@@ -15,7 +15,7 @@ pub fn booked(bikes: BikeCount, riders: [(Str, DepotId, DepotId, Int, Int)]) -> 
   changed(company(bikes, march(1)), parties, march(1))
 }
 
-fn put(tab: BrowserTab, bike: Int, depot: Str) {
+pub fn put(tab: BrowserTab, bike: Int, depot: Str) {
   tab.click(role(:link, "Bikes"))
   tab.click("Actions for #{bike}")
   tab.click("It's somewhere else…")
