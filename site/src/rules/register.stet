@@ -70,6 +70,14 @@ pub fn Register.after(self, change: Change, today: Day) -> Register fails Refusa
   // No change forgets a day that a bike has spent in the workshop or retired.
   claim if succeeds { result.schedule.keeps_service(@schedule, today, change) }
 
+  // Whatever the clock has said before, each bike is in the fleet today, unless it has been retired
+  // and not put back.
+  claim if succeeds {
+    every _, bike in result.schedule.bikes {
+      bike.place_on(today) is not :not_in_fleet or bike.service.retires_on() is not none
+    }
+  }
+
   claim if succeeds {
     result.has_depots_cleaning_times(today) and result.leaves_time_to_clean(today)
   }

@@ -601,3 +601,50 @@ test "after any season, the date can be put back, and every rider still fits the
     }
   }
 }
+
+test "however often the clock is wrong, a bike is out of service only by the office's last word" (
+  seed: u64,
+) {
+  set_time_limit(120s)
+
+  var rng = random.new(seed), today: Day = 0, register = company(2)
+  var last_word = Map<BikeNumber, Change>()
+  for _ in 0..60 {
+    step = match rng.below(8) {
+      0 => Step.buy(1 + rng.below(6), 1)
+      1..=2 => troubled_step(edit rng)
+      else => repair_step(edit rng)
+    }
+
+    if step is :next_morning {
+      today += if rng.below(4) == 0 { 20 } else { 1 }
+    }
+
+    is_put_right = rng.below(8) == 0
+    if is_put_right { today = rng.below(today + 1) }
+    change = if is_put_right {
+      :correct_date
+    } else {
+      change_for(step, register, today) else continue
+    }
+
+    register = register.after(change, today) catch _ { continue }
+
+    match change {
+      :send_to_workshop(number, _) | :retire(number) | :return_to_service(number) => {
+        last_word[number] = change
+      }
+      // A late return can bring back a stay that had been ended.
+      :correct_return(_, _, _) => last_word.retain((_, word) => word is :retire(_))
+      :add_bikes(number, _, _, _) => last_word[number] = :return_to_service(number)
+      else => {}
+    }
+
+    for number, bike in register.schedule.bikes {
+      (word, place) = (last_word.get(number), bike.place_on(today))
+      expect (bike.service.retires_on() is not none) == (word is some(:retire(_)))
+      expect place is :away(_) or (place is :not_in_fleet) == (word is some(:retire(_)))
+      if word is some(:return_to_service(_)) { expect bike.service.free_from(today) == today }
+    }
+  }
+}
