@@ -262,6 +262,10 @@ These were left to the page, or are how it reads the ticket:
   minute of saves. A register that can't be read is set aside, and Backups offers it as a file.
 - The device's clock decides the day. The page catches a date that's before the last change. It
   can't tell one that's too early but not before that, or one that's too late.
+- Once a wrong date is corrected, a bike that was added or put back in service under it is in the
+  fleet from today, and one that was retired and not put back stays retired. Until then, a bike that
+  joins later is "Not in the fleet yet". If an older version of the page corrected the date, such a
+  bike joins at the next change, such as putting it back in service.
 - A party that's already on the road is entered as leaving today.
 - Each height has one frame size, and a booking is taken even when bikes are short.
 - Wrong cleaning times are refused in a backup, but mended in the browser.

@@ -218,6 +218,16 @@ pub fn Bike.correct_date(edit self, today: Day) {
   @formerly = @formerly.map(it => Former { ..it, until: min(it.until, today) })
 }
 
+// A bike is added, or put back in service, on a later day than today only if the clock was wrong.
+// That then counts from today.
+pub fn Bike.join_by(edit self, today: Day) {
+  claim identical(self, Bike { ..old self, added_on: @added_on, service: @service })
+  claim @service.has_past_of(old @service, today)
+
+  @added_on = min(@added_on, today)
+  @service = @service.ended_by(today)
+}
+
 // Gives the trip at this position another return. Its holds make way for it, and each of its later
 // trips is kept if it can still be made.
 pub fn Bike.correct_return(edit self, at: Size, journey: Journey) {

@@ -225,7 +225,7 @@ spec fn Schedule.may_return_late(self, id: BookingId, journey: Journey, today: D
 }
 
 // Drops every trip that hasn't started, so that they can be planned afresh. A bike that's due out
-// of service goes when the trip that it's on now ends.
+// of service goes when the trip that it's on now ends, and none is still to join the fleet.
 pub fn Schedule.release(edit self, today: Day) {
   claim @keeps_started(old self, today, none)
   claim @keeps_service(old self, today, none)
@@ -233,6 +233,7 @@ pub fn Schedule.release(edit self, today: Day) {
 
   for _, edit bike in @bikes {
     bike.release(today)
+    bike.join_by(today)
     bike.follow_hand_in(today)
   }
 }

@@ -609,6 +609,9 @@ test "however often the clock is wrong, a bike is out of service only by the off
 
   var rng = random.new(seed), today: Day = 0, register = company(2)
   var last_word = Map<BikeNumber, Change>()
+
+  // A stay that ran its course, or that a late return moved, is back if the date goes back.
+  var may_be_in_again = Set<BikeNumber>()
   for _ in 0..60 {
     step = match rng.below(8) {
       0 => Step.buy(1 + rng.below(6), 1)
@@ -628,14 +631,19 @@ test "however often the clock is wrong, a bike is out of service only by the off
       change_for(step, register, today) else continue
     }
 
+    for number, bike in register.schedule.bikes {
+      is_over = last_word.get(number) is some(:send_to_workshop(_, _))
+        and bike.service.free_from(today) == today
+      is_late = change is :correct_return(id, _, _) and rides_with(bike, id)
+      if is_over or is_late { may_be_in_again.add(number) }
+    }
+
     register = register.after(change, today) catch _ { continue }
 
     match change {
       :send_to_workshop(number, _) | :retire(number) | :return_to_service(number) => {
         last_word[number] = change
       }
-      // A late return can bring back a stay that had been ended.
-      :correct_return(_, _, _) => last_word.retain((_, word) => word is :retire(_))
       :add_bikes(number, _, _, _) => last_word[number] = :return_to_service(number)
       else => {}
     }
@@ -644,7 +652,9 @@ test "however often the clock is wrong, a bike is out of service only by the off
       (word, place) = (last_word.get(number), bike.place_on(today))
       expect (bike.service.retires_on() is not none) == (word is some(:retire(_)))
       expect place is :away(_) or (place is :not_in_fleet) == (word is some(:retire(_)))
-      if word is some(:return_to_service(_)) { expect bike.service.free_from(today) == today }
+      if word is some(:return_to_service(_)) and not may_be_in_again.has(number) {
+        expect bike.service.free_from(today) == today
+      }
     }
   }
 }

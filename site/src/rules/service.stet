@@ -34,6 +34,12 @@ fn Hold.moved_to(self, since: Day) -> Hold {
 // The day for which the office asked to have the bike back, or on which it ended the stay sooner.
 fn Hold.chosen_day(self) -> Day? { @back_on.map(day => min(day, @order?.back_on else day)) }
 
+// Whether it's a retirement that the office has ended, or a stay that it has cut short.
+fn Hold.was_ended(self) -> Bool {
+  back_on = @back_on else return false
+  @reason is :retired or (@order is some(order) and back_on < order.ready_after(@since))
+}
+
 pub type Service { pub readonly holds: List<Hold> }
 
 pub fn Service.new() -> Service { Service { holds: [] } }
@@ -100,6 +106,17 @@ pub fn Service.ordered(self, next: Hold?, today: Day) -> Service {
   Service { holds }
 }
 
+// The holds that the office has ended are over by today.
+pub fn Service.ended_by(self, today: Day) -> Service {
+  claim result.has_past_of(self, today)
+
+  holds = @holds
+    .map(hold => if hold.was_ended() { Hold { ..hold, back_on: min(hold.back_on else today, today) } } else { hold })
+    .filter(hold => hold.covers(hold.since))
+
+  Service { holds }
+}
+
 // The holds that haven't begun start on the day `since`, but a stay waits for the one before it.
 pub fn Service.handed_in_on(self, since: Day, today: Day) -> Service {
   claim if since >= today { result.has_past_of(self, today) }
@@ -158,7 +175,7 @@ fn Service.made_up_by(self, ride: Journey) -> Day {
 
 // Whether the day is part of a retirement that the office has ended.
 fn Service.is_retired_for_a_while(self, day: Int) -> Bool {
-  @holds.any(hold => hold.reason is :retired and hold.back_on is not none and hold.covers(day))
+  @holds.any(hold => hold.reason is :retired and hold.was_ended() and hold.covers(day))
 }
 
 // Earlier versions of the page saved only a bike's latest hold, as one of the first three cases.

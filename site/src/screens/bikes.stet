@@ -35,7 +35,8 @@ fn whereabouts(bike: Bike) -> Text {
     :cleaning(depot) => "Being cleaned in {words.depot(depot)}"
     :workshop(depot) => "In the workshop in {words.depot(depot)}"
     :ready(depot) => "Ready in {words.depot(depot)}"
-    :not_in_fleet => "Retired"
+    :not_in_fleet if bike.service.retires_on() is not none => "Retired"
+    :not_in_fleet => "Not in the fleet yet"
   }
 }
 
@@ -112,7 +113,9 @@ pub view Bikes() at "/bikes" in Layout {
 }
 
 view ServiceNote(bike: Bike) {
-  if bike.service.free_from(office.today) is some(day) and day > office.today {
+  if bike.service.free_from(office.today) is some(day)
+      and day > office.today
+      and bike.service.is_held(:workshop, day - 1) {
     <small>"Out of the workshop on {words.day(day)}"</small>
   } else if bike.service.retires_on() is some(day) and day > office.today {
     <small>"Retires on {words.day(day)}"</small>
@@ -141,7 +144,8 @@ view End(bike: Bike) {
 view Actions(number: BikeNumber, bike: Bike, on.change, on.repair, on.correct) {
   live name = words.bike(number)
   live is_retired = bike.service.retires_on() is not none
-  live is_held = bike.service.free_from(office.today) != office.today
+  live is_held =
+    bike.service.free_from(office.today) != office.today or bike.added_on > office.today
   live has_been_out = bike.trips.any(trip => trip.journey.has_started(office.today))
 
   <Menu class="ghost icon" aria-label="Actions for {@name}">
