@@ -1,6 +1,7 @@
 import test_tabs { css, open_tab, wait }
-import ../fixtures { column_texts, march, open_with, spring }
-import ../rules/examples { assen, book, changed, company, delft, gouda }
+import ../fixtures { column_texts, march, open_on, open_with, spring }
+import ../rules/examples { assen, book, changed, company, delft, first_party, gouda }
+import ../rules/register { Register }
 
 with test_tabs
 
@@ -50,6 +51,35 @@ test "the riders further down the chain are shown too" {
   tab.visit("/bookings/7")
   tab.click("Cancel booking…")
   expect tab.is_visible("No later rider is counting on these bikes.")
+}
+
+// Ann was canceled on the 2nd, with bike 1 in that day's van to Gouda. Cy and Dee then booked from
+// there on that day of March.
+fn after_a_needless_van(day: Int) -> Register {
+  canceled = company(1, march(1))
+    .after(book(["Ann"], gouda, delft, march(3), march(4)), march(1))
+    .after(:cancel(first_party), march(2))
+  parties = [
+    book(["Cy"], gouda, gouda, march(10), march(16)),
+    book(["Dee"], gouda, gouda, march(20), march(26)),
+  ]
+
+  changed(canceled, parties, march(day))
+}
+
+test "a rider needs a van for a run of today, but not for one that has been" {
+  (day, by_van, outcome, warnings) =
+    each((8, "No van needed", "Keeps #1", 0), (2, "1 by van", "Needs a van for #1", 2))
+  tab = open_on(day, after_a_needless_van(day), "/bookings")
+  expect column_texts(tab, 6) == [by_van, "No van needed"]
+
+  tab.click("Cy's party")
+  tab.click("Cancel booking…")
+  expect tab.texts(css(".effects .badge")) == [outcome]
+  expect tab.texts(css(".effects .supply")) == ["By van from Delft, Tue 2 Mar"]
+  expect tab.count(css("dialog .warning")) == warnings
+  tab.click("Cancel booking")
+  expect column_texts(tab, 6) == [by_van]
 }
 
 test "a dialog that's left open until the party has gone can't cancel it" {
