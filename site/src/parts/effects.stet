@@ -1,4 +1,5 @@
 // A list of riders, with what a change would mean for each.
+import ../office
 import ../rules/impact { Effect, Outcome }
 import ../rules/schedule { Schedule }
 import ../words
@@ -26,7 +27,7 @@ pub view Effects(effects: [Effect], plan: Schedule, ...ul) {
 
 fn describe(effect: Effect) -> (Text, Literal) {
   bike = effect.now.map(ride => words.bike(ride.bike)) else ""
-  match effect.outcome() {
+  match effect.outcome(office.today) {
     :loses_bike => ("Loses their bike", "danger")
     :still_waiting => ("Has no bike", "danger")
     :gains_bike => ("Now gets {bike}", "success")

@@ -33,7 +33,15 @@ pub data Effect { seat: Seat, was: Ride?, now: Ride? }
 
 pub type Outcome = loses_bike | gains_bike | needs_van | other_bike | same_bike | still_waiting
 
-pub fn Effect.outcome(self) -> Outcome {
+pub fn Effect.outcome(self, today: Day) -> Outcome {
+  // A rider is said to need a van just when their bike has a run ahead of it, and didn't before.
+  claim (result is :needs_van)
+    == (@was is some(was)
+      and @now is some(now)
+      and (was.van is not some(earlier) or earlier.first < today)
+      and now.van is some(run)
+      and run.first >= today)
+
   match (@was, @now) {
     (none, none) => :still_waiting
     (some(_), none) => :loses_bike
@@ -148,7 +156,7 @@ pub fn fallout(before: Schedule, after: Schedule, canceled: BookingId, today: Da
       found.next.push(effect)
     } else if counting.has(effect.seat) {
       found.later.push(effect)
-    } else if effect.outcome() is :loses_bike | :gains_bike | :needs_van {
+    } else if effect.outcome(today) is :loses_bike | :gains_bike | :needs_van {
       found.others.push(effect)
     }
   }

@@ -3,7 +3,7 @@ import ./examples {
 }
 import ./depot
 
-fn summary(found: [Effect]) -> List<(Seat, Outcome)> { found.map(it => (it.seat, it.outcome())) }
+fn summary(found: [Effect]) -> List<(Seat, Outcome)> { found.map(it => (it.seat, it.outcome(0))) }
 
 test "canceling reveals the next rider, and those further down the chain" {
   before = changed(

@@ -1,6 +1,9 @@
 import test_tabs { css, open_tab, wait }
-import ../fixtures { column_texts, open_with, spring }
+import ../fixtures { column_texts, march, open_on, open_with, spring }
+import ../rules/examples { delft, gouda }
 import ../rules/register { Register }
+import ../rules/van { Run }
+import ./corrections { booked }
 
 with test_tabs
 
@@ -27,4 +30,21 @@ test "a tour starts at midnight in the Netherlands, while the page is open" {
 test "a first visit shows the sample, and an empty register says so" {
   expect open_tab("/bookings").is_visible("Lindqvist")
   expect open_with(Register(), "/bookings").is_visible("Nobody has booked yet.")
+}
+
+test "until a party has left, each screen warns of a van just while the Van screen has its run" {
+  set_time_limit(120s)
+
+  // The van takes Ann's bike to Gouda on the 3rd, and she leaves on the 6th.
+  moved = Run { day: march(5), from: delft, to: gouda }
+  register = booked(1, [("Ann", gouda, delft, 6, 8)]).after(:move_run(moved, march(3)), march(1))
+  day = each(2, 3, 4, 6)
+  tab = open_on(day, register, "/vans")
+  runs = tab.count(css(".loads li"))
+  expect runs == if day <= 3 { 1 } else { 0 }
+
+  for address in ["/bookings", "/bookings/5", "/bookings/5/edit"] {
+    tab.visit(address)
+    expect tab.count(css("main .warning")) == runs
+  }
 }
