@@ -289,7 +289,9 @@ These were left to the page, or are how it reads the ticket:
   out can be removed, and its workshop days go with it.
 - **The van** takes a day, and carries only clean bikes. A run is on the last day that suits its
   first bike. The planner leaves today's runs alone, so a new one is tomorrow at the soonest. It
-  counts bikes moved and then distance, and not runs.
+  counts bikes moved and then distance, and not runs. Up to and including a party's first day, the
+  page warns of a van only for a run of today or later, though it still tells how each bike came.
+  After that, Bookings shows how many came by van.
 - **When bikes are short,** the booking is still taken, and its rider is flagged. Those who had a
   bike come first, even if two newcomers could have shared it. A party that changes its dates or
   depots before it leaves gives up that place, unless the van has limits or booked runs and the

@@ -47,7 +47,7 @@ pub fn Effect.outcome(self, today: Day) -> Outcome {
     (some(_), none) => :loses_bike
     (none, some(_)) => :gains_bike
     (some(was), some(now)) => {
-      if was.van is none and now.van is not none { return :needs_van }
+      if not was.needs_van(today) and now.needs_van(today) { return :needs_van }
       if was.bike == now.bike { :same_bike } else { :other_bike }
     }
   }

@@ -10,6 +10,9 @@ import ./van { Run, Van }
 // `van` is the move that brings it. It comes from neither if its place has been corrected since.
 pub data Ride { bike: BikeNumber, before: Seat?, van: Journey?, next: Seat? }
 
+// Whether the run that brings the bike is today's, or is still to come.
+pub fn Ride.needs_van(self, today: Day) -> Bool { @van is some(run) and run.first >= today }
+
 pub type Rides = Map<Seat, Ride>
 
 pub fn rides(schedule: Schedule) -> Rides {

@@ -35,7 +35,11 @@ pub Row is fields.Fields
 fn row_for(id: BookingId, booking: Booking) -> Row {
   journey = booking.journey
   rides = booking.riders.keys().filter_map(rider => office.rides.get(Seat { booking: id, rider }))
-  by_van = rides.count(ride => ride.van is not none)
+
+  // Once a party has left, this tells how its bikes came.
+  has_left = journey.first < office.today
+  by_van =
+    rides.count(ride => if has_left { ride.van is not none } else { ride.needs_van(office.today) })
   (bikes, need) = what_is_needed(booking.riders.size - rides.size, by_van)
   Row {
     id: Int(id),

@@ -32,6 +32,11 @@ test "a first visit shows the sample, and an empty register says so" {
   expect open_with(Register(), "/bookings").is_visible("Nobody has booked yet.")
 }
 
+test "a party that has left still shows that its bike came by van" {
+  expect column_texts(open_on(7, booked(1, [("Ann", gouda, delft, 6, 8)]), "/bookings"), 6)
+    == ["1 by van"]
+}
+
 test "until a party has left, each screen warns of a van just while the Van screen has its run" {
   set_time_limit(120s)
 
