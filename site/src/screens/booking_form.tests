@@ -95,6 +95,26 @@ test "a height or a number of days that's out of range is told what the range is
   expect tab.value(field) == typed and tab.is_disabled("Undo")
 }
 
+test "adding a rider keeps numbers that are out of range, and they have to be put right" {
+  tab = open_with(spring(), "/bookings/new")
+  tab.type("Party", "Visser")
+  tab.type("Height of rider 1", "17")
+  tab.type("Days", "95")
+  tab.click("Add rider")
+  expect tab.value("Height of rider 1") == "17" and tab.value("Days") == "95"
+  expect tab.count(css(".riders li")) == 2 and not tab.screen().contains("may not have been saved")
+
+  tab.type("Height of rider 2", "170")
+  tab.click("Save booking")
+  expect tab.texts(role(:alert)) == ["Enter the number of days. A tour takes from 1 to 90 days."]
+  tab.type("Days", "9")
+  tab.click("Save booking")
+  expect tab.has_text(role(:alert), "Enter the height of rider 1") and tab.is_disabled("Undo")
+  tab.type("Height of rider 1", "170")
+  tab.click("Save booking")
+  expect tab.texts(css("h1")) == ["Visser"]
+}
+
 test "leaving a form that has been typed in asks first" {
   tab = open_with(spring(), "/bookings/new")
   tab.type("Party", "Visser")
