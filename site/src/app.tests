@@ -69,6 +69,41 @@ test "every number field answers a wrong entry with just the range that it takes
   }
 }
 
+// These are the forms that have buttons besides those that save and close them.
+test "no button of a form wipes a wrong number or date in any of its fields" {
+  set_time_limit(120s)
+
+  (address, openers, numbers, dates): (Str, List<Str>, List<Str>, List<Str>) = each(
+    ("/bookings/5/edit", [], ["Days", "Height of rider 1"], ["First day"]),
+    ("/bookings/5/edit", [], ["Height of rider 1"], []),
+    (
+      "/vans",
+      ["Limits…", "Add a day off"],
+      ["Most bikes on a run", "Most runs in a day"],
+      ["Day off 1"],
+    ),
+  )
+
+  tab = open_with(spring(), address)
+  for opener in openers { tab.click(opener) }
+  slips = numbers.map(field => (field, "999")) + dates.map(field => (field, "20270-03-01"))
+  for (field, slip) in slips { tab.type(field, slip) }
+
+  buttons = [
+    "Add rider",
+    "Compare nearby days",
+    "Remove rider 2",
+    "Add a day off",
+    "Remove day off 2",
+  ]
+  for button in buttons {
+    if not tab.is_visible(button) { continue }
+    tab.click(button)
+    expect slips.map(it => tab.value(it.0)) == slips.map(it => Text(it.1))
+    expect not tab.screen().contains("may not have been saved")
+  }
+}
+
 test "clicking and typing at random never breaks the page" {
   set_time_limit(240s)
 
