@@ -43,7 +43,7 @@
 
 .pair { display: grid; grid-template-columns: repeat(2, minmax(0, 1fr)); gap: 1rem; align-items: start }
 
-input:invalid, .input:has(:invalid) { border-color: var(--destructive) }
+input:is(:invalid, [aria-invalid="true"]), .input:has(:invalid, [aria-invalid="true"]) { border-color: var(--destructive) }
 
 dialog.wide { width: min(46rem, 100% - 2rem); max-width: none }
 h2[tabindex="-1"] { outline: none }

@@ -55,9 +55,11 @@ test "every number field answers a wrong entry with just the range that it takes
 
   (field, least, most) = fields[each(0..fields.size)]
   range = "from {least} to {most}"
+  marked = "input:invalid, input[aria-invalid=true]"
   for wrong in ["{least - 1}", "{most + 1}", "-{least}", "{least}.5", "many", ""] {
     tab.type(field, wrong)
     expect tab.has_text(css("form"), range)
+    expect tab.count(css(marked)) == if wrong.is_empty() { 0 } else { 1 }
     tab.click(button)
     expect tab.has_text(role(:alert), range) and tab.value(field) == wrong
     expect tab.stored(:local, "register") == json.encode(Saved { register: spring() })
@@ -65,7 +67,7 @@ test "every number field answers a wrong entry with just the range that it takes
 
   for right in [least, most] {
     tab.type(field, "{right}")
-    expect tab.count(css("input:invalid")) == 0
+    expect tab.count(css(marked)) == 0
   }
 }
 

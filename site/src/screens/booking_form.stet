@@ -98,7 +98,7 @@ view Form(known: BookingId?, start: Entry) {
         <li>
           <RiderFields rider={edit @entry.riders[at]} number={at + 1} has_left={@has_left}/>
           <div class="gets">
-            if rider.height is none {
+            if rider.height() is none {
               <small class="muted">{words.height_range}</small>
             } else if @preview is some(:made(after)) {
               <Gets
@@ -135,7 +135,11 @@ view Form(known: BookingId?, start: Entry) {
       else => {}
     }
     if @booking is some(asked) and not asked.riders.is_empty() and not @has_left {
-      <NearbyDays known={known} booking={asked} on.choose={@entry.first = words.date_of(value)}/>
+      <NearbyDays
+        known={known}
+        booking={asked}
+        on.choose={@entry.typed_first = "{words.date_of(value)}"}
+      />
     }
     if @problem is some(message) { <p class="alert danger" role="alert">{message}</p> }
     <footer>
@@ -146,6 +150,8 @@ view Form(known: BookingId?, start: Entry) {
     </footer>
   </form>
 }
+
+fn is_wrong<T>(typed: Str, read_as: T?) -> Bool { read_as is none and not typed.is_blank() }
 
 view JourneyFields(edit entry: Entry, has_left: Bool) {
   fn choose_tour(id: TourId) {
@@ -164,10 +170,24 @@ view JourneyFields(edit entry: Entry, has_left: Bool) {
         }
       </select>
     </label>
-    <label>"First day" <input type="date" value={edit @entry.first} disabled={has_left}/></label>
     <label>
-      "Days" <input aria-label="Days" inputmode="numeric" value={edit @entry.days}/>
-      if @entry.days is none {
+      "First day"
+      <input
+        type="date"
+        aria-invalid={is_wrong(@entry.typed_first, @entry.first())}
+        disabled={has_left}
+        value={edit @entry.typed_first}
+      />
+    </label>
+    <label>
+      "Days"
+      <input
+        aria-label="Days"
+        aria-invalid={is_wrong(@entry.typed_days, @entry.days())}
+        inputmode="numeric"
+        value={edit @entry.typed_days}
+      />
+      if @entry.days() is none {
         <small>{words.days_range}</small>
       } else if @entry.journey() is some(journey) {
         <small>"Until {words.day(journey.last)}"</small>
@@ -191,10 +211,11 @@ view RiderFields(edit rider: RiderEntry, number: Int, has_left: Bool) {
   <span class="input">
     <input
       aria-label="Height of rider {number}"
+      aria-invalid={is_wrong(@rider.typed_height, @rider.height())}
       placeholder="Height"
       inputmode="numeric"
       disabled={has_left}
-      value={edit @rider.height}
+      value={edit @rider.typed_height}
     />
     <span>"cm"</span>
   </span>

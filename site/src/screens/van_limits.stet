@@ -8,10 +8,11 @@ import ../rules/trips { Day }
 import ../rules/van { Limits, RunCount, RunSize, Weekday }
 import ../words
 
-data DateEntry { key id: Int, date: time.Date? = none }
+data DateEntry { key id: Int, typed: Text = "" }
 
 // The numbers are kept as they're typed, since an empty field means no limit and a wrong one
-// doesn't. The form doesn't show the days off that have `passed`.
+// doesn't. So are the dates, so that a wrong one outlasts a click. The form doesn't show the days
+// off that have `passed`.
 data Entry {
   most_bikes: Text,
   most_runs: Text,
@@ -26,7 +27,10 @@ fn Entry.of(limits: Limits, today: Day) -> Entry {
     most_bikes: limits.most_bikes.map(most => "{most}") else "",
     most_runs: limits.most_runs.map(most => "{most}") else "",
     weekdays_off: Weekday.all.map(weekday => limits.weekdays_off.has(weekday)),
-    dates_off: List.filled_by(coming.size, id => DateEntry { id, date: words.date_of(coming[id]) }),
+    dates_off: List.filled_by(coming.size, id => DateEntry {
+      id,
+      typed: "{words.date_of(coming[id])}",
+    }),
     passed: limits.dates_off.filter(day => day <= today),
   }
 }
@@ -40,7 +44,8 @@ fn Entry.request(self) -> Request {
 
   var dates_off = @passed
   for entry in @dates_off {
-    date = entry.date else return :missing("Choose a date for each day off, or remove it.")
+    date = time.Date.parse(entry.typed)
+      else return :missing("Choose a date for each day off, or remove it.")
     dates_off.push_unique(date.day_number())
   }
 
@@ -96,7 +101,8 @@ pub view LimitsForm(on.close) {
             type="date"
             id="day-off-{off.id}"
             aria-label="Day off {at + 1}"
-            value={edit @entry.dates_off[at].date}
+            aria-invalid={not off.typed.is_empty() and time.Date.parse(off.typed) is none}
+            value={edit @entry.dates_off[at].typed}
           />
           <button
             type="button"
