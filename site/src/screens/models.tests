@@ -1,6 +1,6 @@
 // The office changes a bike's type or frame. These go through the whole page, and their days are in
 // March. The first six are the ticket's cases, with Delft for Amsterdam and Gouda for Arnhem.
-import test_tabs { BrowserTab, css, role }
+import test_tabs { BrowserTab, css, open_tab, role }
 import ../fixtures { column_texts, lane, march, open_on, open_with }
 import ../rules/examples { book, changed, city_53, delft, gouda }
 import ../rules/models { book_tall, city_57 }
@@ -193,6 +193,15 @@ test "on a tour's first day, the page asks whether the bike is still at the depo
   tab.click("Change the bike")
   tab.click("Yes, go ahead")
   expect column_texts(tab, 4) == ["Ready in Delft", "On tour with Ann (Ann's party)"]
+}
+
+test "the question about a bike that leaves today names its rider and their party" {
+  tab = open_tab("/bikes")
+  choose(tab, 103, "Change type or frame…")
+  tab.type(css(type_field), "City")
+  tab.click("Change the bike")
+  expect question(tab)
+    == "Is #103 still at the depot? Giulia (Rossi) is to leave on it today. The change takes back 1 bike, which other riders may then get."
 }
 
 test "a late return that would put a rider back on a changed bike says why it's refused" {
