@@ -1,6 +1,6 @@
 import test_tabs { BrowserTab, css, open_blank_tab, wait }
 import time
-import ./fixtures { march, open_with }
+import ./fixtures { march, open_on, open_with }
 import ./rules/depot { Depot }
 import ./rules/examples { bike_of, book, changed, company, delft, gouda, leader_of }
 
@@ -158,6 +158,49 @@ test "whatever happens while a question is open, nobody loses a bike whom it did
     if bike_of(before, leader_of(id)) is not none and bike_of(after, leader_of(id)) is none {
       expect warning.contains(booking.party)
     }
+  }
+}
+
+test "whatever takes back a bike on a tour's first day, the question names just those who lose one" {
+  set_time_limit(120s)
+
+  pair = company(4, march(1)).after(book(["Ann", "Al"], gouda, delft, march(3), march(8)), march(1))
+  (address, steps): (Str, List<(Str, Str)>) = each(
+    (
+      "/bikes",
+      [
+        ("Actions for #2", ""),
+        ("Change type or frame…", ""),
+        (css("dialog label:nth-of-type(1) select"), "E-bike"),
+      ],
+    ),
+    (
+      "/bikes",
+      [("Actions for #1", ""), ("It's somewhere else…", ""), (css("dialog select"), "Assen")],
+    ),
+    ("/vans?past=true", [("Didn't go: Delft → Gouda", "")]),
+    ("/bookings/5/edit", [("Remove rider 1", "")]),
+    ("/bookings/5/edit", [("Height of rider 2", "190")]),
+    ("/bookings/5/edit", [("First day", "2027-03-09")]),
+  )
+
+  tab = open_on(3, pair, address)
+  for (target, typed) in steps {
+    if typed.is_empty() { tab.click(target) } else { tab.type(target, typed) }
+  }
+
+  if tab.count(css("form .primary")) > 0 { tab.click(css("form .primary")) }
+  asked = tab.texts(css("dialog.confirm p")).join(" ")
+  expect not asked.is_empty()
+
+  while tab.count(css("dialog.confirm")) > 0 {
+    tab.click(if tab.is_visible("Go ahead") { "Go ahead" } else { "Yes, go ahead" })
+  }
+
+  after = stored_register(tab).schedule
+  for (number, name) in [(1, "Ann"), (2, "Al")] {
+    is_taken = after.bikes[number].place_on(march(3)) is not :away(_)
+    expect asked.contains("{name} (Ann's party)") == is_taken
   }
 }
 
