@@ -200,8 +200,8 @@ rider's bike first if they really left with another.
 These were left to the page:
 
 - A rider whose tour starts today gives the bike up, as rule 4 allows for one that no longer fits.
-  The page first asks whether it's still at the depot, and the rider is first in line for another.
-  If the bike was to go out of service after that tour, it goes at once.
+  The page first names them and asks whether it's still at the depot, and they're first in line for
+  another. If the bike was to go out of service after that tour, it goes at once.
 - The timeline lists a bike under what it is now. Pointing at a ride from before the change says
   what was ridden. Past van runs show what the bike is now.
 - A bike in today's van stays in it, and a retired bike can be changed too.

@@ -51,12 +51,12 @@ fn may_go_ahead(change: Change, after: Schedule) -> Bool {
     if not await may_leave_behind(left, day) { return false }
   }
 
+  riders = taken.filter_map(number => impact.rider_of(office.schedule, number, office.today))
   if not change.is_correction() {
-    return await may_take_back(taken) and await may_leave_short(losers)
+    return await may_take_back(taken, riders) and await may_leave_short(losers)
   }
 
   // The first question says which of these would have no bike, so the second leaves them out.
-  riders = taken.filter_map(number => impact.rider_of(office.schedule, number, office.today))
   await may_give_up(riders, after)
     and await may_leave_short(losers.filter(it => not riders.has(it)))
 }
@@ -83,12 +83,14 @@ fn may_give_up(riders: [Seat], after: Schedule) -> Bool {
   )
 }
 
-fn may_take_back(taken: [BikeNumber]) -> Bool {
+fn may_take_back(taken: [BikeNumber], riders: [Seat]) -> Bool {
   bikes = taken.map(words.bike)
   if bikes.is_empty() { return true }
+  (question, leaving) =
+    if bikes.size == 1 { ("Is", "is to leave on it") } else { ("Are", "are to leave on them") }
   await dialog.confirm(
-    "{if bikes.size == 1 { "Is" } else { "Are" }} {locale.list(bikes)} still at the depot?",
-    detail: "This tour starts today. The change takes back {words.bikes(bikes.size)}, which other riders may then get.",
+    "{question} {locale.list(bikes)} still at the depot?",
+    detail: "{locale.list(riders.map(words.rider))} {leaving} today. The change takes back {words.bikes(bikes.size)}, which other riders may then get.",
     accept: "Yes, go ahead",
     decline: "Go back",
     is_destructive: true,
