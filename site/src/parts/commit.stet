@@ -86,8 +86,12 @@ fn may_give_up(riders: [Seat], after: Schedule) -> Bool {
 fn may_take_back(taken: [BikeNumber], riders: [Seat]) -> Bool {
   bikes = taken.map(words.bike)
   if bikes.is_empty() { return true }
-  (question, leaving) =
-    if bikes.size == 1 { ("Is", "is to leave on it") } else { ("Are", "are to leave on them") }
+  (question, leaving) = if bikes.size == 1 {
+    ("Is", "is to leave on it")
+  } else {
+    ("Are", "are to leave on them")
+  }
+
   await dialog.confirm(
     "{question} {locale.list(bikes)} still at the depot?",
     detail: "{locale.list(riders.map(words.rider))} {leaving} today. The change takes back {words.bikes(bikes.size)}, which other riders may then get.",

@@ -12,7 +12,10 @@ import ../words
 pub view Supply(ride: Ride, plan: Schedule) {
   <span class="supply">
     if ride.van is some(van) {
-      <Icon name={icons.truck} class={if ride.needs_van(office.today) { "warning" } else { "muted" }}/>
+      <Icon
+        name={icons.truck}
+        class={if ride.needs_van(office.today) { "warning" } else { "muted" }}
+      />
       "By van from {words.depot(van.from)}, {words.day(van.first)}"
     } else if ride.before is some(seat) and plan.bookings.get(seat.booking) is some(earlier) {
       <Icon name={icons.link} class="success"/>

@@ -218,11 +218,15 @@ pub fn Bike.correct_date(edit self, today: Day) {
   @formerly = @formerly.map(it => Former { ..it, until: min(it.until, today) })
 }
 
+pub spec fn Bike.has_joined_by(self, day: Day) -> Bool {
+  @added_on <= day and @service.is_put_back_by(day)
+}
+
 // A bike is added, or put back in service, on a later day than today only if the clock was wrong.
 // That then counts from today.
 pub fn Bike.join_by(edit self, today: Day) {
   claim identical(self, Bike { ..old self, added_on: @added_on, service: @service })
-  claim @service.has_past_of(old @service, today)
+  claim @service.has_past_of(old @service, today) and @has_joined_by(today)
 
   @added_on = min(@added_on, today)
   @service = @service.ended_by(today)
@@ -278,6 +282,7 @@ pub fn Bike.hands_in_on(self, today: Day) -> Day {
 pub fn Bike.follow_hand_in(edit self, today: Day) {
   claim identical(self, Bike { ..old self, service: @service })
   claim @service.has_past_of(old @service, today)
+  claim if (old self).has_joined_by(today) { @has_joined_by(today) }
 
   if @service.holds.all(hold => hold.since <= today) { return }
   moved = @service.handed_in_on(@hands_in_on(today), today)

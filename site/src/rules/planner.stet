@@ -23,6 +23,7 @@ pub fn replan(
   claim schedule.keeps_service(old schedule, today, none)
   claim schedule.keeps_models(old schedule, today, none)
   claim identical(schedule.bookings, old schedule.bookings)
+  claim schedule.have_all_joined_by(today)
 
   schedule.release(today)
 

@@ -216,6 +216,7 @@ fn Register.new_cleaning_time(self, journey: Journey, today: Day) -> CleaningDay
 
 fn Register.plan(edit self, last_plan: Schedule, today: Day, moved: Moved? = none) {
   claim workload.can_be_driven(@schedule, @van, today) and @van == old @van
+  claim @schedule.have_all_joined_by(today)
   claim @schedule.keeps_models(old @schedule, today, none)
   claim @schedule.keeps_started(old @schedule, today, none)
   claim @schedule.keeps_service(old @schedule, today, none)

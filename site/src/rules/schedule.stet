@@ -224,12 +224,17 @@ spec fn Schedule.may_return_late(self, id: BookingId, journey: Journey, today: D
     and every _, bike in @bikes { not started.has_left_since(bike, id, today) }
 }
 
+pub spec fn Schedule.have_all_joined_by(self, day: Day) -> Bool {
+  every _, bike in @bikes { bike.has_joined_by(day) }
+}
+
 // Drops every trip that hasn't started, so that they can be planned afresh. A bike that's due out
 // of service goes when the trip that it's on now ends, and none is still to join the fleet.
 pub fn Schedule.release(edit self, today: Day) {
   claim @keeps_started(old self, today, none)
   claim @keeps_service(old self, today, none)
   claim identical(@bookings, old @bookings)
+  claim @have_all_joined_by(today)
 
   for _, edit bike in @bikes {
     bike.release(today)

@@ -34,6 +34,8 @@ fn Hold.moved_to(self, since: Day) -> Hold {
 // The day for which the office asked to have the bike back, or on which it ended the stay sooner.
 fn Hold.chosen_day(self) -> Day? { @back_on.map(day => min(day, @order?.back_on else day)) }
 
+fn Hold.ended_by(self, day: Day) -> Hold { Hold { ..self, back_on: min(@back_on else day, day) } }
+
 // Whether it's a retirement that the office has ended, or a stay that it has cut short.
 fn Hold.was_ended(self) -> Bool {
   back_on = @back_on else return false
@@ -83,6 +85,13 @@ pub spec fn Service.keeps_all_but(
   }
 }
 
+// Whether each retirement that has an end is over by that day.
+pub spec fn Service.is_put_back_by(self, day: Day) -> Bool {
+  every hold in @holds {
+    if hold.reason is :retired and hold.back_on is some(back_on) { back_on <= day }
+  }
+}
+
 // The day on which it leaves the fleet for good, if it's to.
 pub fn Service.retires_on(self) -> Day? { @holds.first_where(hold => hold.back_on is none)?.since }
 
@@ -98,9 +107,7 @@ pub fn Service.free_from(self, day: Int) -> Int? {
 pub fn Service.ordered(self, next: Hold?, today: Day) -> Service {
   claim if next is not some(hold) or hold.since >= today { result.has_past_of(self, today) }
 
-  var holds = @holds
-    .filter(hold => hold.since < today)
-    .map(hold => Hold { ..hold, back_on: min(hold.back_on else today, today) })
+  var holds = @holds.filter(hold => hold.since < today).map(hold => hold.ended_by(today))
 
   if next is some(hold) { holds.push(hold) }
   Service { holds }
@@ -108,10 +115,10 @@ pub fn Service.ordered(self, next: Hold?, today: Day) -> Service {
 
 // The holds that the office has ended are over by today.
 pub fn Service.ended_by(self, today: Day) -> Service {
-  claim result.has_past_of(self, today)
+  claim result.has_past_of(self, today) and result.is_put_back_by(today)
 
   holds = @holds
-    .map(hold => if hold.was_ended() { Hold { ..hold, back_on: min(hold.back_on else today, today) } } else { hold })
+    .map(hold => if hold.was_ended() { hold.ended_by(today) } else { hold })
     .filter(hold => hold.covers(hold.since))
 
   Service { holds }
@@ -120,9 +127,18 @@ pub fn Service.ended_by(self, today: Day) -> Service {
 // The holds that haven't begun start on the day `since`, but a stay waits for the one before it.
 pub fn Service.handed_in_on(self, since: Day, today: Day) -> Service {
   claim if since >= today { result.has_past_of(self, today) }
+  claim if @is_put_back_by(today) { result.is_put_back_by(today) }
 
   var holds = List<Hold>(), next_stay = since
-  for hold in @holds {
+  for at, hold in @holds {
+    invariant next_stay >= since and holds.size == at
+    invariant every position, done in holds {
+      was = @holds[position]
+      done.reason == was.reason
+        and (was.reason is :workshop or done.back_on == was.back_on)
+        and if was.since > today { done.since >= since } else { done == was }
+    }
+
     start = if hold.reason is :workshop { next_stay } else { since }
     moved = if hold.since > today { hold.moved_to(start) } else { hold }
     if moved.reason is :workshop { next_stay = max(next_stay, moved.back_on else since) }

@@ -8,8 +8,10 @@ import ../rules/trips { BookingId }
 import ../words
 
 pub view Outlook(id: BookingId, after: Schedule) {
-  live others = impact.effects(office.schedule, after, office.today)
-    .filter(it => it.seat.booking != id and it.outcome(office.today) is :loses_bike | :gains_bike | :needs_van)
+  live others = impact.effects(office.schedule, after, office.today).filter(
+    it => it.seat.booking != id
+      and it.outcome(office.today) is :loses_bike | :gains_bike | :needs_van
+  )
 
   <div class="card stack outlook" role="status">
     <p>{describe_vans(extra_van_moves(after))}</p>
