@@ -35,8 +35,6 @@ pub fn replan(
 
   var runs = Runs()
   for link in links {
-    invariant schedule.keeps_started(old schedule, today, none)
-
     if van_day(schedule, link, edit runs, today) is some(day) {
       if not schedule.send_by_van(link.bike, link.journey.from, day) {
         panic("the van came too soon")

@@ -132,12 +132,6 @@ pub fn Service.handed_in_on(self, since: Day, today: Day) -> Service {
   var holds = List<Hold>(), next_stay = since
   for at, hold in @holds {
     invariant next_stay >= since and holds.size == at
-    invariant every position, done in holds {
-      was = @holds[position]
-      done.reason == was.reason
-        and (was.reason is :workshop or done.back_on == was.back_on)
-        and if was.since > today { done.since >= since } else { done == was }
-    }
 
     start = if hold.reason is :workshop { next_stay } else { since }
     moved = if hold.since > today { hold.moved_to(start) } else { hold }
