@@ -146,11 +146,11 @@ test "the earlier rider keeps the van, though two could have shared it" {
   expect runs(canceled) == [(2, delft, assen, 2)] and flagged(canceled).is_empty()
 }
 
-pub const breda = DepotId(5)
-pub const zwolle = DepotId(6)
+const breda = DepotId(5)
+const zwolle = DepotId(6)
 
 // The only run of the 2nd takes Ann and Al their bikes from Gouda. Bob and Dee are flagged.
-pub fn full_van() -> Register {
+fn full_van() -> Register {
   planned(2, [
     :save_depot(none, Depot { name: "Breda", spot: Spot { x: 100, y: 230 }, cleaning_days: 1 }),
     :save_depot(none, Depot { name: "Zwolle", spot: Spot { x: 190, y: 125 }, cleaning_days: 1 }),
