@@ -80,14 +80,20 @@ These are **proved** for the code in site/src/rules, through which every change 
     chosen. That leaves what the bike was on earlier days alone, and takes no bike from a rider who
     left before today. The change doesn't move the bike, today or on any earlier day. That the new
     plan which follows doesn't either is only tested.
+12. After each change, every bike is in the fleet that day, unless it has a retirement that hasn't
+    been ended. That holds after a wrong date too. That only the office begins and ends a
+    retirement, and what the Bikes screen calls each bike, are only tested.
+13. In a preview, a rider who keeps a bike or gets another is marked "Needs a van" just when it has
+    a run ahead of it, today or later, and theirs didn't before. Which run brings a bike, and the
+    warnings on the other screens, are only tested.
 
 The proofs have three gaps that several rules share:
 
 - **They take the record at its word.** It's only tested that a depot's cleaning time, a new bike's
   type, frame, depot and first day, and the corrections of its place are what the office entered.
-- **They don't cover a wrong date.** If the office says that the last change's date was wrong, what
-  was dated after today counts as not having happened yet. So those tours can get other bikes, and
-  days out of service, booked runs and a bike's type and frame can change.
+- **They don't cover a wrong date,** but for rule 12. If the office says that the last change's date
+  was wrong, what was dated after today counts as not having happened yet. So those tours can get
+  other bikes, and days out of service, booked runs and a bike's type and frame can change.
 - **Undo, Redo and the Backups screen put back a whole register.** So what rules 3 to 6, 10 and 11
   say is kept through a change needn't be kept through those. The compiler checks that nothing else
   saves the register without going through the rules.
@@ -126,9 +132,9 @@ change. So these are **only tested**:
   and six riders. Limits that are never reached serve the same riders with as few moves.
 - On random seasons with limits and booked runs, by trying every idle bike on every day: nobody is
   flagged whom one could reach, and the flag blames the van just when it should. Nobody loses a bike
-  while the old plan would do, or to a newcomer whom nobody counts on. A spare bike comes by a
-  booked run where it can, none goes by van while a spare stands at the pick-up, and no unbooked run
-  could go later or be joined to another.
+  while the old plan would do, or to a newcomer whom nobody counts on, even when the van is full. A
+  spare bike comes by a booked run where it can, none goes by van while a spare stands at the
+  pick-up, and no unbooked run could go later or be joined to another.
 - On random seasons: a new booking never leaves an earlier one's rider without a bike, a party that
   moves its first day doesn't jump the queue, nobody is short while a bike that would do stands
   idle, no van is planned for nobody or for a day that has begun, no bike is on the road while it's
@@ -138,6 +144,8 @@ change. So these are **only tested**:
   compared with a slow model. No other change forgets a correction, but for one of the date.
 - On those seasons too, a change of type or frame moves no bike today or earlier, and is refused
   only for the reasons below. After a wrong date, only a bike that's with a rider loses its change.
+- On those seasons too, a late return leaves no bike with fewer workshop days, and a slow model says
+  where each goes. Under random edits to its tour, a stay goes by its order and its present hand-in.
 - The day turns at Dutch midnight. It's read again after any question that the page asks, and Undo
   and Redo stop at it, even in a tab that hasn't noticed midnight yet.
 - Which changes are accepted, the days of van runs, saving, two tabs at once, and everything that
@@ -224,8 +232,8 @@ applies.
   reach them with everything else left alone. If only the limits keep it away, the flag says so.
 - Nobody loses a bike by a change after which the old plan could still be carried out. Those who had
   a bike come first, also for places in the van and for the day's runs. So none of them goes without
-  while an idle bike could reach them, but for room that went to a rider who had none and whom
-  nobody counts on.
+  because the room that an idle bike needed went to a rider who had none, and whom nobody counts on.
+  A party that has given up its place, by changing its dates or depots, counts as having had none.
 - Where nothing else decides, bikes share a run, on the last day allowed.
 - **A booked run** keeps its day and road until the office moves or releases it. It counts among its
   day's runs even when it's empty, and is dropped if it's still empty on its day. A rider who needs
@@ -268,6 +276,8 @@ These were left to the page, or are how it reads the ticket:
   bike joins at the next change, such as putting it back in service.
 - A party that's already on the road is entered as leaving today.
 - Each height has one frame size, and a booking is taken even when bikes are short.
+- A form keeps a number or a date that's out of range, and marks it. A date that's only half typed
+  is still emptied by a button such as "Add rider".
 - Wrong cleaning times are refused in a backup, but mended in the browser.
 - Older registers and backups open with the same plan, but the workshop stays that they had already
   forgotten can't be brought back, and a stay to come counts as ordered just as it stands. They have
@@ -283,10 +293,10 @@ These were left to the page, or are how it reads the ticket:
   minute to notice midnight. A depot cleans a bike for 0 to 3 whole days after the day it's left. A
   new cleaning time applies to the bikes that are handed in from that day on.
 - **The workshop.** A bike that's out finishes its trip before it's repaired or retired, and then
-  goes in at once. It's ready on the day that the office chose, or after as many days as were ordered
-  from its present hand-in, whichever is later. Until it's handed in, earlier edits to its tour don't
-  matter. After a late return, all the days that it had count as ordered. A bike that has never been
-  out can be removed, and its workshop days go with it.
+  goes in at once. It's ready on the day that the office chose, or after as many days as were
+  ordered from its present hand-in, whichever is later. Until it's handed in, earlier edits to its
+  tour don't matter. After a late return, all the days that it had count as ordered. A bike that has
+  never been out can be removed, and its workshop days go with it.
 - **The van** takes a day, and carries only clean bikes. A run is on the last day that suits its
   first bike. The planner leaves today's runs alone, so a new one is tomorrow at the soonest. It
   counts bikes moved and then distance, and not runs. Up to and including a party's first day, the
