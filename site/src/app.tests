@@ -1,8 +1,9 @@
 import json
 import test_tabs { BrowserTab, css, open_blank_tab, role }
-import ./fixtures { open_with, spring }
 import ./office { Saved }
 import ./rules/register { Register }
+import ./testing/march { spring }
+import ./testing/page { open_with }
 
 with test_tabs
 

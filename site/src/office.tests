@@ -1,8 +1,9 @@
 import test_tabs { BrowserTab, css, open_blank_tab, wait }
 import time
-import ./fixtures { march, open_on, open_with }
 import ./rules/depot { Depot }
-import ./rules/examples { bike_of, book, changed, company, delft, gouda, leader_of }
+import ./testing/examples { bike_of, book, changed, company, delft, gouda, leader_of }
+import ./testing/march { march }
+import ./testing/page { open_on, open_with }
 
 with test_tabs
 

@@ -1,4 +1,4 @@
-import ./fixtures { march }
+import ./testing/march { march }
 
 test "on any weekday, the sample has a booked run with a load, and its limits cost nobody a bike" {
   today = march(each(1..=7))

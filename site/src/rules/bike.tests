@@ -1,8 +1,6 @@
+import ../testing/examples { city_53, delft, gouda }
 import ./service { Hold }
 import ./trips { BookingId, Journey, RiderId, Seat, van_trip }
-
-const delft = DepotId(1)
-const gouda = DepotId(2)
 
 fn ride(from: DepotId, to: DepotId, first: Day, last: Day) -> Trip {
   seat = Seat { booking: BookingId(first), rider: RiderId(1) }
@@ -11,7 +9,7 @@ fn ride(from: DepotId, to: DepotId, first: Day, last: Day) -> Trip {
 
 // The bike is ridden to Gouda on days 10 to 16, and is cleaned there on days 17 and 18.
 fn ridden_bike() -> Bike {
-  var bike = Bike(Model { kind: :city, frame: :m }, delft, 5)
+  var bike = Bike(city_53, delft, 5)
   expect bike.add_trip(ride(delft, gouda, 10, 16))
   bike
 }

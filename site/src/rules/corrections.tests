@@ -1,21 +1,13 @@
 // The days are those of March, and everything is entered on the 1st.
 import json
+import ../testing/examples {
+  ann, assen, bike_of, bob, book, booked, changed, city_53, company, cy, delft, diary, first_party,
+  gouda,
+}
 import ./change { BikeCount, Change }
 import ./depot { Depot }
-import ./examples {
-  assen, bike_of, book, changed, company, delft, diary, first_party, gouda, leader_of, second_party,
-  third_party,
-}
 import ./outlook
 import ./register { Register }
-
-const ann = leader_of(first_party)
-const bob = leader_of(second_party)
-const cy = leader_of(third_party)
-
-fn booked(bikes: BikeCount, parties: [Change]) -> Register {
-  changed(company(bikes, 1), parties, 1)
-}
 
 fn runs(register: Register) -> List<(Day, DepotId, DepotId)> {
   outlook.van_runs(register.schedule).map(run => (run.day, run.from, run.to))
@@ -187,7 +179,7 @@ test "a van trip stays if the bike was back in time for it, though it's today's 
 }
 
 test "a rider who leaves today gets another bike when the late party still has theirs" {
-  register = late(handover(8).after(:add_bikes(2, 1, examples.city_53, gouda), 7), 8, gouda, 8)
+  register = late(handover(8).after(:add_bikes(2, 1, city_53, gouda), 7), 8, gouda, 8)
   expect (bike_of(register, ann), bike_of(register, bob)) == (1, 2)
 }
 

@@ -1,4 +1,4 @@
-import ./examples {
+import ../testing/examples {
   assen, book, changed, company, delft, first_party, gouda, leader_of, second_party, third_party,
 }
 import ./depot

@@ -1,33 +1,18 @@
 // The office changes a bike's type or frame. The days are those of March, and the bookings are
 // entered on the 1st.
 import json
-import ./change { BikeCount, Change, Refusal }
-import ./examples {
-  assen, bike_of, book, changed, city_53, company, delft, diary, first_party, gouda, leader_of,
-  party, second_party, third_party,
+import ../testing/examples {
+  ann, assen, bike_of, bob, book, book_tall, booked, changed, city_53, city_57, cy, delft, diary,
+  first_party, gouda,
 }
+import ./change { BikeCount, Change, Refusal }
 import ./outlook
 import ./register { Register }
 import ./sizing { Model }
 import ./trips { Day, DepotId, RiderId }
 import ./van { Limits }
 
-const ann = leader_of(first_party)
-const bob = leader_of(second_party)
-const cy = leader_of(third_party)
-pub const city_57 = Model { kind: :city, frame: :l }
 const trekking_53 = Model { kind: :trekking, frame: :m }
-
-// A party of one, who needs a City 57 cm.
-pub fn book_tall(name: Str, from: DepotId, to: DepotId, first: Day, last: Day) -> Change {
-  var booking = party([name], from, to, first, last)
-  booking.riders[RiderId(1)].height = 180
-  :save_booking(none, booking)
-}
-
-fn booked(bikes: BikeCount, changes: [Change]) -> Register {
-  changed(company(bikes, 1), changes, 1)
-}
 
 // Ann rides bike 1 from Delft to Gouda on 2 to 4.
 fn short_tour(bikes: BikeCount = 1) -> Register {

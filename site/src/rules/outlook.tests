@@ -1,5 +1,5 @@
-import ./examples {
-  assen, book, changed, company, delft, first_party, gouda, leader_of, second_party,
+import ../testing/examples {
+  assen, book, changed, company, delft, first_party, gouda, leader_of, second_party, third_party,
 }
 import ./service { Hold }
 
@@ -26,7 +26,7 @@ test "a ride says who has the bike before and after" {
 test "a van run lists its bikes and who they're for" {
   [run] = van_runs(plan()) else panic("there should be one run")
   expect (run.day, run.from, run.to) == (19, gouda, assen)
-  expect run.loads.map(load => load.seat) == [leader_of(examples.third_party)]
+  expect run.loads.map(load => load.seat) == [leader_of(third_party)]
 }
 
 test "every bike is counted once a day" {

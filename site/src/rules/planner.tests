@@ -37,7 +37,7 @@ fn book(edit schedule: Schedule, id: Int, journey: Journey, today: Day = 0) {
 }
 
 // Each ride is written as its booking's id, and each van trip as "van" and its day.
-fn diary(schedule: Schedule, number: BikeNumber) -> Text {
+fn trips_of(schedule: Schedule, number: BikeNumber) -> Text {
   schedule.bikes[number].trips
     .map(trip => if trip.seat is some(seat) {
       "{Int(seat.booking)}"
@@ -51,29 +51,30 @@ test "a bike that one party leaves serves the next, once it's clean" {
   var schedule = fleet([delft, delft])
   book(edit schedule, 1, journey(delft, gouda, 10, 16))
   book(edit schedule, 2, journey(gouda, assen, 18, 24))
-  expect (diary(schedule, 1), diary(schedule, 2)) == ("1 2", "")
+  expect (trips_of(schedule, 1), trips_of(schedule, 2)) == ("1 2", "")
 }
 
 test "a party that leaves during the cleaning gets another bike, by van" {
   var schedule = fleet([delft, delft])
   book(edit schedule, 1, journey(delft, gouda, 10, 16))
   book(edit schedule, 2, journey(gouda, assen, 17, 23))
-  expect (diary(schedule, 1), diary(schedule, 2)) == ("1", "van16 2")
+  expect (trips_of(schedule, 1), trips_of(schedule, 2)) == ("1", "van16 2")
 }
 
 test "a new booking can do the van's job" {
   var schedule = fleet([delft])
   book(edit schedule, 1, journey(gouda, assen, 18, 24))
-  expect diary(schedule, 1) == "van17 1"
+  expect trips_of(schedule, 1) == "van17 1"
   book(edit schedule, 2, journey(delft, gouda, 10, 16))
-  expect diary(schedule, 1) == "2 1"
+  expect trips_of(schedule, 1) == "2 1"
 }
 
 test "the van fetches the nearer bike, and bikes share a run where they can" {
   var schedule = fleet([assen, delft, delft])
   book(edit schedule, 1, journey(gouda, assen, 10, 16))
   book(edit schedule, 2, journey(gouda, assen, 14, 20))
-  expect [diary(schedule, 1), diary(schedule, 2), diary(schedule, 3)] == ["", "van9 1", "van9 2"]
+  expect [trips_of(schedule, 1), trips_of(schedule, 2), trips_of(schedule, 3)]
+    == ["", "van9 1", "van9 2"]
 }
 
 test "a bike joins a run on the day it's clean, and not the day before" {
@@ -83,7 +84,7 @@ test "a bike joins a run on the day it's clean, and not the day before" {
     expect schedule.add_bike(2, model, delft, 0)
     book(edit schedule, 2, journey(delft, delft, 4, last))
     book(edit schedule, 3, journey(gouda, assen, 14, 20))
-    expect (diary(schedule, 1), diary(schedule, 2)) == ("van9 1", expected)
+    expect (trips_of(schedule, 1), trips_of(schedule, 2)) == ("van9 1", expected)
   }
 }
 
@@ -92,15 +93,15 @@ test "a party that moves its dates can't take the bike of one that didn't" {
   book(edit schedule, 1, journey(delft, delft, 20, 26))
   book(edit schedule, 2, journey(delft, delft, 10, 16))
   book(edit schedule, 2, journey(delft, delft, 15, 21))
-  expect diary(schedule, 1) == "1"
+  expect trips_of(schedule, 1) == "1"
 }
 
 test "a new van run is tomorrow at the soonest" {
   var schedule = fleet([delft])
   book(edit schedule, 1, journey(gouda, assen, 11, 11), today: 10)
-  expect diary(schedule, 1) == ""
+  expect trips_of(schedule, 1) == ""
   book(edit schedule, 2, journey(gouda, assen, 12, 12), today: 10)
-  expect diary(schedule, 1) == "van11 2"
+  expect trips_of(schedule, 1) == "van11 2"
 }
 
 test "a rider keeps their bike, though two new parties could have used it" {
@@ -108,7 +109,7 @@ test "a rider keeps their bike, though two new parties could have used it" {
   book(edit schedule, 1, journey(delft, delft, 10, 30))
   book(edit schedule, 2, journey(delft, delft, 5, 11))
   book(edit schedule, 3, journey(delft, delft, 20, 26))
-  expect diary(schedule, 1) == "1"
+  expect trips_of(schedule, 1) == "1"
 }
 
 test "of two riders who are waiting, the one who leaves sooner gets a new bike" {
@@ -117,7 +118,7 @@ test "of two riders who are waiting, the one who leaves sooner gets a new bike" 
   book(edit schedule, 2, journey(assen, gouda, 11, 17))
   expect schedule.add_bike(1, model, delft, 0)
   replan(edit schedule, copy schedule, depots(), Van {}, 0)
-  expect diary(schedule, 1) == "van10 2"
+  expect trips_of(schedule, 1) == "van10 2"
 }
 
 type Town = Int where 0 <= it <= 2

@@ -1,5 +1,5 @@
+import ../testing/examples { assen, city_53, company, delft, gouda, leader_of }
 import ./chains { Promise }
-import ./examples { assen, city_53, company, delft, gouda, leader_of }
 import ./trips { BookingId }
 import ./van { Limits, Van }
 

@@ -1,13 +1,11 @@
-import ./examples {
-  assen, bike_of, book, changed, city_53, company, delft, first_party, gouda, leader_of, party,
-  second_party,
+import ../testing/examples {
+  ann, assen, bike_of, bob, book, changed, city_53, company, delft, diary, first_party, gouda,
+  leader_of, party, second_party,
 }
 import ./service
 import ./trips { RiderId }
 
-const ann = leader_of(first_party)
 const al = Seat { booking: first_party, rider: RiderId(2) }
-const bob = leader_of(second_party)
 
 // Ann rides bike 1 to Gouda on days 10 to 16, and Bob rides it on from there on day 18.
 fn handover(bikes: BikeCount) -> Register {
@@ -74,7 +72,7 @@ test "every stay and retirement is remembered, and one that's called off on its 
 
   var register = company(2)
   for (order, day) in orders { register = register.after(order, day) }
-  expect examples.diary(register, 2, 0, 11) == ".WWW.--..W--"
+  expect diary(register, 2, 0, 11) == ".WWW.--..W--"
 }
 
 test "a retired bike serves nobody until it's brought back" {

@@ -1,8 +1,7 @@
+import ../testing/examples { delft, gouda }
 import ./booking { TourId }
 import ./trips { Journey, RiderId }
 
-const delft = DepotId(1)
-const gouda = DepotId(2)
 const ann = Seat { booking: BookingId(1), rider: RiderId(1) }
 const bob = Seat { booking: BookingId(2), rider: RiderId(1) }
 

@@ -2,11 +2,11 @@
 // helpers.
 import json
 import random { Rng }
+import ../testing/examples { book, changed, city_53, company, gouda, party }
 import ./bike { Bike, BikeNumber }
 import ./booking { Booking, Rider }
 import ./change { Change }
 import ./depot { Depot }
-import ./examples { changed, company, gouda, party }
 import ./outlook
 import ./register { Register }
 import ./schedule { Schedule }
@@ -459,7 +459,7 @@ pub fn expect_sound(register: Register, next: Register, change: Change, today: D
 
 fn play(steps: [Step]) {
   var today: Day = 0
-  var register = changed(company(2), [:add_bikes(3, 2, examples.city_53, gouda)], 0)
+  var register = changed(company(2), [:add_bikes(3, 2, city_53, gouda)], 0)
   for step in steps {
     if step is :next_day { today += 2 }
     if step is :next_morning { today += 1 }

@@ -1,6 +1,6 @@
 // Ann rides bike 1 from day 2, and its days in the workshop follow her return.
 import json
-import ./examples { book, company, delft, diary, first_party, gouda, party }
+import ../testing/examples { book, company, delft, diary, first_party, gouda, party }
 import ./register { Register }
 
 type Few = Int where 0 <= it <= 9

@@ -1,26 +1,19 @@
-// The van's limits and booked runs. The days are in March 2027, which begins on a Monday. Gouda is
-// nearer to Delft than Assen is.
-import ../fixtures { march }
-import ./change { BikeCount, Change }
-import ./examples {
-  assen, bike_of, book, changed, city_53, company, delft, first_party, gouda, leader_of, party,
+// The van's limits and booked runs. The days are in March 2027, which begins on a Monday.
+import ../testing/examples {
+  assen, bike_of, book_tall, changed, city_53, city_57, delft, first_party, gouda, leader_of, party,
   second_party, third_party,
 }
+import ../testing/march {
+  ann_and_tall_cy, ann_has_the_van, ann_needs_the_van, ann_then_bob, booked_in_march, march,
+  party_of_five, ride, run_on, scattered, trio_on_thursday,
+}
+import ./change { BikeCount, Change }
 import ./depot { Depot, Spot }
 import ./impact
-import ./models { book_tall, city_57 }
 import ./outlook
 import ./register { Register }
 import ./sizing { Model }
 import ./trips { RiderId }
-
-pub fn ride(names: [Str], from: DepotId, to: DepotId, first: Int, last: Int) -> Change {
-  book(names, from, to, march(first), march(last))
-}
-
-pub fn planned(bikes: BikeCount, changes: [Change]) -> Register {
-  changed(company(bikes, march(1)), changes, march(1))
-}
 
 fn then(register: Register, change: Change, day: Int = 1) -> Register {
   register.after(change, march(day))
@@ -46,10 +39,6 @@ fn flagged(register: Register, day: Int = 1) -> List<Text> {
   })
 }
 
-pub fn party_of_five() -> Register {
-  planned(5, [ride(["Ann", "Bob", "Cy", "Dee", "Eve"], gouda, delft, 6, 9)])
-}
-
 test "a load is split over the last days, and a rider is flagged only when those run out" {
   expect runs(party_of_five()) == [(5, delft, gouda, 5)]
 
@@ -60,14 +49,6 @@ test "a load is split over the last days, and a rider is flagged only when those
   expect runs(by_ones) == [2, 3, 4, 5].map(day => (day, delft, gouda, 1))
   expect flagged(by_ones) is [rider] and rider.ends_with("(van)")
   expect runs(with_limits(by_ones, Limits { most_bikes: 60 })) == runs(party_of_five())
-}
-
-// Bike 1 is clean in Gouda from the 6th, and Bob needs it in Assen on that day.
-pub fn ann_then_bob(bob_leaves: Int) -> Register {
-  planned(1, [
-    ride(["Ann"], delft, gouda, 2, 4),
-    ride(["Bob"], assen, delft, bob_leaves, bob_leaves + 3),
-  ])
 }
 
 test "a run keeps off the days off, and comes back with a working day" {
@@ -89,34 +70,11 @@ test "a new day off has to be after today, but one that has passed can stay" {
   expect then(rested, :set_limits(Limits { ..limits, most_runs: 1 }), day: 3) succeeds
 }
 
-// There's one run a day. Ann leaves bike 1 in Gouda, and the van brings Cy bike 2 on the 7th.
-pub fn ann_and_tall_cy() -> Register {
-  var cy = party(["Cy"], assen, delft, march(8), march(11))
-  cy.riders[RiderId(1)].height = 180
-  planned(1, [
-    :set_limits(Limits { most_runs: 1 }),
-    :add_bikes(2, 1, Model { kind: :city, frame: :l }, delft),
-    ride(["Ann"], delft, gouda, 2, 5),
-    :save_booking(none, cy),
-  ])
-}
-
 test "another run makes way" {
   expect runs(ann_and_tall_cy()) == [(7, delft, assen, 1)]
   register = then(ann_and_tall_cy(), ride(["Bob"], delft, gouda, 8, 11))
   expect runs(register) == [(6, delft, assen, 1), (7, gouda, delft, 1)]
   expect bike_of(register, leader_of(third_party)) == 1 and flagged(register).is_empty()
-}
-
-// All the bikes are away from Delft.
-pub fn scattered(in_gouda: BikeCount, in_assen: BikeCount, changes: [Change]) -> Register {
-  fleet: List<Change> = [
-    :remove_bike(1),
-    :add_bikes(1, in_gouda, city_53, gouda),
-    :add_bikes(in_gouda + 1, in_assen, city_53, assen),
-  ]
-
-  planned(1, fleet + changes)
 }
 
 test "a bike comes from another depot, whether the party or the limits came first" {
@@ -128,14 +86,6 @@ test "a bike comes from another depot, whether the party or the limits came firs
   tighter = with_limits(register, Limits { most_bikes: 2, most_runs: 1 })
   expect runs(tighter) == [(2, gouda, delft, 2)]
   expect impact.left_short(register.schedule, tighter.schedule, march(1)).size == 1
-}
-
-pub fn ann_has_the_van() -> Register {
-  planned(3, [
-    :set_limits(Limits { most_runs: 1 }),
-    ride(["Ann"], gouda, delft, 3, 6),
-    ride(["Bob", "Cy"], assen, delft, 3, 6),
-  ])
 }
 
 test "the earlier rider keeps the van, though two could have shared it" {
@@ -151,7 +101,7 @@ const zwolle = DepotId(6)
 
 // The only run of the 2nd takes Ann and Al their bikes from Gouda. Bob and Dee are flagged.
 fn full_van() -> Register {
-  planned(2, [
+  booked_in_march(2, [
     :save_depot(none, Depot { name: "Breda", spot: Spot { x: 100, y: 230 }, cleaning_days: 1 }),
     :save_depot(none, Depot { name: "Zwolle", spot: Spot { x: 190, y: 125 }, cleaning_days: 1 }),
     :add_bikes(3, 2, city_53, gouda),
@@ -176,7 +126,8 @@ test "a rider who loses a bike gets the place in the van before one who had none
 }
 
 test "under limits too, a new booking does the van's job, and gives it back when it's canceled" {
-  register = planned(1, [:set_limits(Limits { most_runs: 1 }), ride(["Ann"], gouda, assen, 18, 24)])
+  register =
+    booked_in_march(1, [:set_limits(Limits { most_runs: 1 }), ride(["Ann"], gouda, assen, 18, 24)])
   chained = then(register, ride(["Bob"], delft, gouda, 10, 16))
   expect runs(chained).is_empty() and flagged(chained).is_empty()
   expect runs(then(chained, :cancel(second_party))) == [(17, delft, gouda, 1)]
@@ -184,7 +135,7 @@ test "under limits too, a new booking does the van's job, and gives it back when
 
 test "the van isn't blamed for a bike that's in use, or that no van could bring in time" {
   (first, last) = each((2, 3), (4, 5), (6, 7))
-  register = planned(1, [
+  register = booked_in_march(1, [
     :set_limits(Limits { most_runs: 1 }),
     ride(["Ann"], delft, delft, 3, 4),
     ride(["Bob"], gouda, gouda, first, last),
@@ -195,13 +146,11 @@ test "the van isn't blamed for a bike that's in use, or that no van could bring 
 
 test "the van is blamed when it can't bring an idle bike back for its next rider" {
   parties = [ride(["Ann"], delft, delft, 9, 10), ride(["Bob"], delft, gouda, 2, 4)]
-  expect flagged(planned(1, parties)).is_empty()
+  expect flagged(booked_in_march(1, parties)).is_empty()
 
   limits = Change.set_limits(Limits { weekdays_off: [:saturday, :sunday, :monday] })
-  expect flagged(planned(1, [limits] + parties)) == ["Bob (van)"]
+  expect flagged(booked_in_march(1, [limits] + parties)) == ["Bob (van)"]
 }
-
-pub fn run_on(day: Int, from: DepotId, to: DepotId) -> Run { Run { day: march(day), from, to } }
 
 test "a booked run doesn't make way, even for a rider, until it's released" {
   cys_run = run_on(7, delft, assen)
@@ -222,7 +171,7 @@ test "a run that isn't booked makes way for one that is, though that has nothing
 // There are two runs a day and Sundays are off. Both runs are booked on the 4th, and one on the
 // 5th.
 fn much_booked() -> Register {
-  planned(1, [
+  booked_in_march(1, [
     :set_limits(Limits { most_runs: 2, weekdays_off: [:sunday] }),
     :book_run(run_on(4, delft, gouda)),
     :book_run(run_on(4, gouda, assen)),
@@ -274,9 +223,6 @@ test "what a booked run to come would break is refused, naming the run" {
   }
 }
 
-// Bike 1 is in Gouda and bike 2 in Assen, and the van brings bike 1 to Delft for Ann on the 9th.
-pub fn ann_needs_the_van() -> Register { scattered(1, 1, [ride(["Ann"], delft, gouda, 10, 12)]) }
-
 test "a booked run is used even from further away, but never just to fill it" {
   expect runs(ann_needs_the_van()) == [(9, gouda, delft, 1)]
   booked = then(ann_needs_the_van(), :book_run(run_on(5, assen, delft)))
@@ -326,13 +272,6 @@ test "a run's own bikes follow it, to a day whose run was full or past another b
   expect flagged(moved).is_empty()
 }
 
-pub fn trio_on_thursday() -> Register {
-  planned(3, [
-    ride(["Ann", "Bob", "Cy"], gouda, delft, 8, 11),
-    :move_run(run_on(7, delft, gouda), march(4)),
-  ])
-}
-
 test "new limits leave today's run alone, but hold for its bikes if it didn't go" {
   limits = Limits { most_bikes: 2, weekdays_off: [:saturday, :sunday] }
   register = then(trio_on_thursday(), :set_limits(limits), day: 4)
@@ -350,7 +289,7 @@ test "when the date was wrong, booked runs come back, but for those that the lim
 }
 
 test "a party that changes its return keeps the van if the old plan still does" {
-  register = planned(2, [
+  register = booked_in_march(2, [
     :set_limits(Limits { most_runs: 1, dates_off: [march(3)] }),
     ride(["Ann"], gouda, delft, 4, 8),
     ride(["Bob"], assen, delft, 3, 8),

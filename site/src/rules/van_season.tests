@@ -2,11 +2,10 @@
 // the ticket's words by trying every bike on every day.
 import json
 import random { Rng }
+import ../testing/examples { assen, changed, city_53, city_57, company, gouda, party }
 import ./bike { Bike }
 import ./change { Change }
 import ./depot { Depot, Spot }
-import ./examples { assen, changed, city_53, company, gouda, party }
-import ./models { city_57 }
 import ./outlook
 import ./register { Register }
 import ./season { busy_step, change_for, expect_sound, served, troubled_step }

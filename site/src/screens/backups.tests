@@ -1,10 +1,11 @@
 import json
 import test_tabs { BrowserTab, css, open_blank_tab, open_tab, role, wait }
-import ../fixtures { column_texts, march, open_with, spring }
 import ../rules/change { Change }
 import ../rules/depot { Depot }
-import ../rules/examples { book, changed, company, delft, gouda }
-import ../rules/van { Limits, party_of_five, run_on }
+import ../rules/van { Limits }
+import ../testing/examples { book, changed, company, delft, gouda }
+import ../testing/march { march, party_of_five, run_on, spring }
+import ../testing/page { column_texts, open_with }
 
 with test_tabs
 

@@ -1,7 +1,8 @@
 import test_tabs { BrowserTab, css, role, wait }
-import ../fixtures { column_texts, march, open_with, reopen, spring }
-import ../rules/examples { book, company, delft, gouda }
 import ../rules/register { Register }
+import ../testing/examples { book, company, delft, gouda }
+import ../testing/march { march, spring }
+import ../testing/page { column_texts, lane, open_with, reopen }
 
 with test_tabs
 
@@ -87,7 +88,7 @@ test "a bike's days in the workshop stay so for swaps, on the map and on the tim
   // A week earlier, the timeline runs from 28 February to 27 March.
   tab.click("Timeline")
   tab.click("A week earlier")
-  expect fixtures.lane(tab, 2) == [
+  expect lane(tab, 2) == [
     ("In the workshop in Delft", 3),
     ("Ready in Delft", 6),
     ("In the workshop in Delft", 2),

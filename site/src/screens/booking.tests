@@ -1,5 +1,6 @@
 import test_tabs { css, wait }
-import ../fixtures { march, open_with, spring }
+import ../testing/march { march, spring }
+import ../testing/page { open_with }
 
 with test_tabs
 

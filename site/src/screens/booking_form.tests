@@ -1,10 +1,11 @@
 import test_tabs { BrowserTab, css, open_tab, role, wait }
-import ../fixtures { column_texts, march, open_with, spring }
 import ../rules/booking { Tour }
 import ../rules/change { Change }
-import ../rules/examples { assen, book, delft, gouda }
 import ../rules/register { Register }
 import ../rules/sizing { Model }
+import ../testing/examples { assen, book, delft, gouda }
+import ../testing/march { march, spring }
+import ../testing/page { column_texts, open_with }
 
 with test_tabs
 

@@ -1,9 +1,8 @@
 import test_tabs { css, open_tab, wait }
-import ../fixtures { column_texts, march, open_on, open_with, spring }
-import ../rules/examples { delft, gouda }
 import ../rules/register { Register }
-import ../rules/van { Run }
-import ./corrections { booked }
+import ../testing/examples { delft, gouda }
+import ../testing/march { booked_in_march, march, ride, run_on, spring }
+import ../testing/page { column_texts, open_on, open_with }
 
 with test_tabs
 
@@ -33,16 +32,19 @@ test "a first visit shows the sample, and an empty register says so" {
 }
 
 test "a party that has left still shows that its bike came by van" {
-  expect column_texts(open_on(7, booked(1, [("Ann", gouda, delft, 6, 8)]), "/bookings"), 6)
-    == ["1 by van"]
+  expect column_texts(
+    open_on(7, booked_in_march(1, [ride(["Ann"], gouda, delft, 6, 8)]), "/bookings"),
+    6,
+  ) == ["1 by van"]
 }
 
 test "until a party has left, each screen warns of a van just while the Van screen has its run" {
   set_time_limit(120s)
 
   // The van takes Ann's bike to Gouda on the 3rd, and she leaves on the 6th.
-  moved = Run { day: march(5), from: delft, to: gouda }
-  register = booked(1, [("Ann", gouda, delft, 6, 8)]).after(:move_run(moved, march(3)), march(1))
+  moved = run_on(5, delft, gouda)
+  register = booked_in_march(1, [ride(["Ann"], gouda, delft, 6, 8)])
+    .after(:move_run(moved, march(3)), march(1))
   day = each(2, 3, 4, 6)
   tab = open_on(day, register, "/vans")
   runs = tab.count(css(".loads li"))

@@ -1,7 +1,8 @@
 import test_tabs { css, open_tab, wait }
-import ../fixtures { column_texts, march, open_on, open_with, spring }
-import ../rules/examples { assen, book, changed, company, delft, first_party, gouda }
 import ../rules/register { Register }
+import ../testing/examples { assen, book, changed, company, delft, first_party, gouda }
+import ../testing/march { march, spring }
+import ../testing/page { column_texts, open_on, open_with }
 
 with test_tabs
 

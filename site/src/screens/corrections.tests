@@ -1,19 +1,11 @@
 // The office puts the record right. These go through the whole page, and their days are in March.
 import test_tabs { BrowserTab, css, open_tab, role }
-import ../fixtures { column_texts, march, open_on }
-import ../rules/change { BikeCount, Change }
-import ../rules/examples { assen, book, changed, company, delft, gouda }
 import ../rules/register { Register }
-import ../rules/trips { DepotId }
+import ../testing/examples { assen, delft, gouda }
+import ../testing/march { booked_in_march, march, ride }
+import ../testing/page { column_texts, lane, open_on }
 
 with test_tabs
-
-// Each rider is a party of one, with the depots and the days that they ride from and to.
-pub fn booked(bikes: BikeCount, riders: [(Str, DepotId, DepotId, Int, Int)]) -> Register {
-  parties: List<Change> =
-    riders.map(((name, from, to, first, last)) => book([name], from, to, march(first), march(last)))
-  changed(company(bikes, march(1)), parties, march(1))
-}
 
 pub fn put(tab: BrowserTab, bike: Int, depot: Str) {
   tab.click(role(:link, "Bikes"))
@@ -26,7 +18,7 @@ pub fn put(tab: BrowserTab, bike: Int, depot: Str) {
 fn question(tab: BrowserTab) -> Text { tab.texts(css("dialog.confirm :is(h2, p)")).join(" ") }
 
 // What a party's screen shows for its rider: their bike, or that they have none.
-pub fn bike_of(tab: BrowserTab, party: Str) -> Text {
+pub fn bike_shown(tab: BrowserTab, party: Str) -> Text {
   tab.click("Bookings")
   tab.click("{party}'s party")
   tab.texts(css(".rider :is(.plate, .badge)")).join(" ")
@@ -38,7 +30,8 @@ pub fn runs_to_come(tab: BrowserTab) -> List<Text> {
 }
 
 test "when yesterday's van didn't go, the page asks about today's rider, and Undo takes it back" {
-  register = booked(1, [("Ann", gouda, delft, 5, 8), ("Bob", delft, assen, 10, 12)])
+  register =
+    booked_in_march(1, [ride(["Ann"], gouda, delft, 5, 8), ride(["Bob"], delft, assen, 10, 12)])
   tab = open_on(5, register, "/vans?past=true")
   stored = tab.stored(:local, "register")
   tab.click("Didn't go: Delft → Gouda")
@@ -50,7 +43,7 @@ test "when yesterday's van didn't go, the page asks about today's rider, and Und
   tab.click("Go ahead")
   expect tab.texts(css(".loads li")) == ["#1 City 53 cm but it was in Delft on Fri 5 Mar"]
   expect not tab.is_visible("Didn't go: Delft → Gouda")
-  expect bike_of(tab, "Ann") == "No bike" and bike_of(tab, "Bob") == "#1"
+  expect bike_shown(tab, "Ann") == "No bike" and bike_shown(tab, "Bob") == "#1"
   expect tab.texts(css(".supply")) == ["In stock at the depot"] and runs_to_come(tab).is_empty()
   tab.click("Bikes")
   expect column_texts(tab, 4) == ["Ready in Delft"]
@@ -61,8 +54,8 @@ test "when yesterday's van didn't go, the page asks about today's rider, and Und
 
 test "a run can be marked on its own day and the next, and today's is then planned again" {
   (day, can_be_marked) = each((3, false), (4, true), (5, true), (6, false))
-  parties = [("Ann", gouda, delft, 5, 8), ("Bob", gouda, delft, 7, 8)]
-  tab = open_on(day, booked(2, parties), "/vans?past={day > 4}")
+  parties = [ride(["Ann"], gouda, delft, 5, 8), ride(["Bob"], gouda, delft, 7, 8)]
+  tab = open_on(day, booked_in_march(2, parties), "/vans?past={day > 4}")
   expect tab.count(css(".runs > li")) == 1
   expect tab.is_visible("Didn't go: Delft → Gouda") == can_be_marked
   if day != 4 { return }
@@ -75,16 +68,16 @@ test "a run can be marked on its own day and the next, and today's is then plann
 }
 
 test "when the wrong bike was loaded, the page asks, and the rider gets the one that came" {
-  tab = open_on(5, booked(2, [("Ann", gouda, delft, 5, 8)]), "/bikes")
+  tab = open_on(5, booked_in_march(2, [ride(["Ann"], gouda, delft, 5, 8)]), "/bikes")
   put(tab, 2, "Gouda")
-  expect question(tab) == "" and bike_of(tab, "Ann") == "#1"
+  expect question(tab) == "" and bike_shown(tab, "Ann") == "#1"
 
   put(tab, 1, "Delft")
   expect question(tab)
     == "Take back 1 bike from a tour that starts today? A bike has to be at the pick-up, and clean. Ann (Ann's party) gives up #1, and gets #2."
   tab.click("Go ahead")
   expect column_texts(tab, 4) == ["Ready in Delft", "On tour with Ann (Ann's party)"]
-  expect bike_of(tab, "Ann") == "#2" and tab.texts(css(".supply")) == ["In stock at the depot"]
+  expect bike_shown(tab, "Ann") == "#2" and tab.texts(css(".supply")) == ["In stock at the depot"]
 
   tab.click("Van")
   tab.click("Past")
@@ -92,7 +85,10 @@ test "when the wrong bike was loaded, the page asks, and the rider gets the one 
 }
 
 fn handover(bob_leaves: Int) -> Register {
-  booked(1, [("Ann", delft, gouda, 2, 5), ("Bob", gouda, delft, bob_leaves, bob_leaves + 3)])
+  booked_in_march(1, [
+    ride(["Ann"], delft, gouda, 2, 5),
+    ride(["Bob"], gouda, delft, bob_leaves, bob_leaves + 3),
+  ])
 }
 
 test "a bike that's found in another town is marked on the timeline, and fetched by the van" {
@@ -105,7 +101,7 @@ test "a bike that's found in another town is marked on the timeline, and fetched
     == ["Mon 8 Mar", "Assen → Gouda", "#1 City 53 cm for Bob (Bob's party), Tue 9 Mar"]
 
   tab.visit("/timeline")
-  expect fixtures.lane(tab, 1)[..4] == [
+  expect lane(tab, 1)[..4] == [
     ("Ann (Ann's party), Delft → Gouda, Tue 2 Mar – Fri 5 Mar", 3),
     ("Being cleaned in Assen", 1),
     ("Ready in Assen", 1),
@@ -122,16 +118,18 @@ test "a bike that's found in another town is marked on the timeline, and fetched
 }
 
 test "a bike that was found elsewhere isn't said to be left by the party before" {
-  register = booked(1, [("Ann", delft, gouda, 2, 5), ("Bob", delft, gouda, 9, 12)])
+  register =
+    booked_in_march(1, [ride(["Ann"], delft, gouda, 2, 5), ride(["Bob"], delft, gouda, 9, 12)])
   tab = open_on(6, register, "/bikes")
   put(tab, 1, "Delft")
-  expect bike_of(tab, "Bob") == "#1" and tab.texts(css(".supply")) == ["In stock at the depot"]
-  expect bike_of(tab, "Ann") == "#1"
+  expect bike_shown(tab, "Bob") == "#1" and tab.texts(css(".supply")) == ["In stock at the depot"]
+  expect bike_shown(tab, "Ann") == "#1"
   expect tab.texts(css(".after > span")) == ["Bob (Bob's party), Tue 9 Mar"]
 }
 
 test "a correction that costs today's rider and a later one their bike asks about each, once" {
-  register = booked(1, [("Ann", delft, gouda, 5, 5), ("Bob", gouda, delft, 7, 9)])
+  register =
+    booked_in_march(1, [ride(["Ann"], delft, gouda, 5, 5), ride(["Bob"], gouda, delft, 7, 9)])
   tab = open_on(5, register.after(:send_to_workshop(1, march(7)), march(5)), "/bikes")
   put(tab, 1, "Assen")
   expect question(tab).ends_with("Ann (Ann's party) gives up #1, and has no bike.")
@@ -143,7 +141,7 @@ test "a correction that costs today's rider and a later one their bike asks abou
 }
 
 test "a correction isn't saved if another tab has changed the plan since its question" {
-  tab = open_on(5, booked(2, [("Ann", delft, gouda, 5, 8)]), "/bikes")
+  tab = open_on(5, booked_in_march(2, [ride(["Ann"], delft, gouda, 5, 8)]), "/bikes")
   put(tab, 1, "Gouda")
   expect question(tab).ends_with("gives up #1, and gets #2.")
   put(open_tab("/bikes"), 2, "Assen")
@@ -153,7 +151,7 @@ test "a correction isn't saved if another tab has changed the plan since its que
 }
 
 fn by_van() -> Register {
-  booked(1, [("Ann", delft, gouda, 2, 5), ("Bob", delft, gouda, 8, 11)])
+  booked_in_march(1, [ride(["Ann"], delft, gouda, 2, 5), ride(["Bob"], delft, gouda, 8, 11)])
 }
 
 test "a bike that's out or retired can't be put elsewhere, and the page says why" {
@@ -166,7 +164,7 @@ test "a bike that's out or retired can't be put elsewhere, and the page says why
   put(tab, 1, "Assen")
   expect tab.texts(role(:alert)) == [message]
   tab.click("Close")
-  expect bike_of(tab, "Bob") == "#1" and tab.is_disabled("Undo")
+  expect bike_shown(tab, "Bob") == "#1" and tab.is_disabled("Undo")
 }
 
 pub fn correct_return(tab: BrowserTab, last: Int, depot: Str = "Gouda") {
@@ -185,10 +183,10 @@ test "a party that's still on the road keeps its bike, and the page asks about t
     == "Leave 1 rider without a bike? No other bike that fits can be spared for Bob (Bob's party)."
   tab.click("Go ahead")
   expect tab.is_visible("On the road") and tab.count(css("dialog")) == 0
-  expect bike_of(tab, "Ann") == "#1" and bike_of(tab, "Bob") == "No bike"
+  expect bike_shown(tab, "Ann") == "#1" and bike_shown(tab, "Bob") == "No bike"
 
   tab.click("Timeline")
-  expect fixtures.lane(tab, 1)[..2] == [
+  expect lane(tab, 1)[..2] == [
     ("Ann (Ann's party), Delft → Gouda, Tue 2 Mar – Sun 7 Mar", 5),
     ("Being cleaned in Gouda", 1),
   ]
@@ -202,7 +200,7 @@ test "nothing is asked about a late party that costs nobody a bike" {
 
   tab = open_on(6, handover(8), "/bookings")
   correct_return(tab, last, depot: depot)
-  expect question(tab) == "" and bike_of(tab, "Bob") == "#1"
+  expect question(tab) == "" and bike_shown(tab, "Bob") == "#1"
   expect tab.texts(css(".supply")) == [supply]
 }
 
@@ -213,7 +211,7 @@ test "a late party strikes out the van's run, and the page asks about the rider 
   correct_return(tab, 7)
   expect question(tab).ends_with("Bob (Bob's party) gives up #1, and has no bike.")
   tab.click("Go ahead")
-  expect bike_of(tab, "Bob") == "No bike"
+  expect bike_shown(tab, "Bob") == "No bike"
   tab.click("Bikes")
   expect column_texts(tab, 4) == ["Being cleaned in Gouda"]
   tab.click("Van")
@@ -237,5 +235,5 @@ test "a return that's too late to correct is refused, with the bike and the reas
   correct_return(tab, 7)
   expect tab.texts(role(:alert)) == [message]
   tab.click("Close")
-  expect bike_of(tab, "Bob") == "#1" and tab.is_disabled("Undo")
+  expect bike_shown(tab, "Bob") == "#1" and tab.is_disabled("Undo")
 }

@@ -1,11 +1,11 @@
 // The office changes a bike's type or frame. These go through the whole page, and their days are in
-// March. The first six are the ticket's cases, with Delft for Amsterdam and Gouda for Arnhem.
+// March.
 import test_tabs { BrowserTab, css, open_tab, role }
-import ../fixtures { column_texts, lane, march, open_on, open_with }
-import ../rules/examples { book, changed, city_53, delft, gouda }
-import ../rules/models { book_tall, city_57 }
+import ../testing/examples { book, book_tall, changed, city_53, city_57, delft, gouda }
+import ../testing/march { booked_in_march, march, ride }
+import ../testing/page { column_texts, lane, open_on, open_with }
 import ./bikes { choose, send_to_workshop }
-import ./corrections { bike_of, booked, runs_to_come }
+import ./corrections { bike_shown, runs_to_come }
 import ./run_forms { cargo, restored }
 import ./van_limits { question }
 
@@ -55,9 +55,10 @@ fn enter(tab: BrowserTab, name: Str, kind: Str, from: Str, to: Str, first: Int) 
 }
 
 test "a flagged rider gets a bike that's changed, and one Undo takes that back" {
-  register = booked(1, []).after(book_tall("Cy", delft, gouda, march(5), march(8)), march(1))
+  register =
+    booked_in_march(1, []).after(book_tall("Cy", delft, gouda, march(5), march(8)), march(1))
   tab = open_with(register, "/")
-  expect bike_of(tab, "Cy") == "No bike"
+  expect bike_shown(tab, "Cy") == "No bike"
 
   open_form(tab)
   expect tab.value(css(type_field)) == "city" and tab.value(css(frame_field)) == "m"
@@ -68,31 +69,34 @@ test "a flagged rider gets a bike that's changed, and one Undo takes that back" 
 
   tab.type(css(frame_field), cm_57)
   tab.click("Change the bike")
-  expect question(tab) == "" and bike_of(tab, "Cy") == "#1"
+  expect question(tab) == "" and bike_shown(tab, "Cy") == "#1"
   expect fleet(tab) == ["#1", "City", "57 cm 175–184 cm", "Ready in Delft"]
   expect headings(tab) == ["City 57 cm"]
 
   tab.click("Undo")
-  expect headings(tab) == ["City 53 cm"] and bike_of(tab, "Cy") == "No bike"
+  expect headings(tab) == ["City 53 cm"] and bike_shown(tab, "Cy") == "No bike"
   expect tab.is_disabled("Undo")
 }
 
 test "another bike takes over from one that's changed" {
-  register =
-    booked(1, [("Ann", delft, gouda, 5, 8)]).after(:add_bikes(2, 1, city_53, gouda), march(1))
+  register = booked_in_march(1, [ride(["Ann"], delft, gouda, 5, 8)])
+    .after(:add_bikes(2, 1, city_53, gouda), march(1))
   tab = open_with(register, "/")
-  expect bike_of(tab, "Ann") == "#1"
+  expect bike_shown(tab, "Ann") == "#1"
 
   change_to(tab, "Trekking", cm_53)
   expect question(tab) == "" and column_texts(tab, 2) == ["Trekking", "City"]
   expect column_texts(tab, 4)[0] == "Ready in Delft" and column_texts(tab, 6)[0] == "Delft"
-  expect bike_of(tab, "Ann") == "#2"
+  expect bike_shown(tab, "Ann") == "#2"
   expect runs_to_come(tab)
     == ["Thu 4 Mar", "Gouda → Delft", "#2 City 53 cm for Ann (Ann's party), Fri 5 Mar"]
 }
 
 test "the page asks before a change leaves riders without a bike, and changing back mends that" {
-  tab = open_with(booked(1, [("Ann", delft, gouda, 5, 8), ("Bob", gouda, delft, 10, 13)]), "/")
+  tab = open_with(
+    booked_in_march(1, [ride(["Ann"], delft, gouda, 5, 8), ride(["Bob"], gouda, delft, 10, 13)]),
+    "/",
+  )
   stored = tab.stored(:local, "register")
   change_to(tab, "E-bike", cm_53)
   expect question(tab)
@@ -102,19 +106,19 @@ test "the page asks before a change leaves riders without a bike, and changing b
 
   tab.click("Change the bike")
   tab.click("Go ahead")
-  expect bike_of(tab, "Ann") == "No bike" and bike_of(tab, "Bob") == "No bike"
+  expect bike_shown(tab, "Ann") == "No bike" and bike_shown(tab, "Bob") == "No bike"
 
   open_form(tab)
   expect tab.value(css(type_field)) == "electric"
   tab.type(css(type_field), "City")
   tab.click("Change the bike")
-  expect bike_of(tab, "Ann") == "#1" and bike_of(tab, "Bob") == "#1"
+  expect bike_shown(tab, "Ann") == "#1" and bike_shown(tab, "Bob") == "#1"
 }
 
 test "a tour that's over still shows what was ridden, also after a reload and from a backup" {
   set_time_limit(120s)
 
-  var tab = open_on(5, booked(1, [("Ann", delft, gouda, 2, 4)]), "/bikes")
+  var tab = open_on(5, booked_in_march(1, [ride(["Ann"], delft, gouda, 2, 4)]), "/bikes")
   change_to(tab, "City", cm_57)
   enter(tab, "Cy", "City", "Gouda", "Delft", 6)
   match each("as it is", "reloaded", "restored") {
@@ -124,7 +128,7 @@ test "a tour that's over still shows what was ridden, also after a reload and fr
   }
 
   expect fleet(tab) == ["#1", "City", "57 cm 175–184 cm", "Being cleaned in Gouda"]
-  expect bike_of(tab, "Cy") == "#1"
+  expect bike_shown(tab, "Cy") == "#1"
   tab.visit("/bookings/5")
   expect tab.texts(css(".rider :is(small, .plate)")) == ["170 cm tall · City 53 cm", "#1"]
   expect headings(tab) == ["City 57 cm"]
@@ -136,7 +140,7 @@ test "a tour that's over still shows what was ridden, also after a reload and fr
 }
 
 test "a bike that's changed in the workshop stays there for as long as it was to" {
-  tab = open_with(booked(1, []), "/bikes")
+  tab = open_with(booked_in_march(1, []), "/bikes")
   send_to_workshop(tab, 1, "2027-03-06")
   change_to(tab, "E-bike", cm_57)
   expect fleet(tab)[1..]
@@ -144,12 +148,12 @@ test "a bike that's changed in the workshop stays there for as long as it was to
 
   enter(tab, "Cy", "E-bike", "Delft", "Gouda", 5)
   enter(tab, "Dee", "E-bike", "Delft", "Gouda", 6)
-  expect bike_of(tab, "Cy") == "No bike" and bike_of(tab, "Dee") == "#1"
+  expect bike_shown(tab, "Cy") == "No bike" and bike_shown(tab, "Dee") == "#1"
 }
 
 test "a booked run stays when its bike is changed, and brings it to a rider whom it now suits" {
   in_gouda = changed(
-    booked(1, []),
+    booked_in_march(1, []),
     [
       :remove_bike(1),
       :add_bikes(1, 1, city_53, gouda),
@@ -173,7 +177,7 @@ test "a booked run stays when its bike is changed, and brings it to a rider whom
 }
 
 test "a bike that's out with a rider who left before today isn't changed, and the page says why" {
-  tab = open_on(each(3, 4), booked(2, [("Ann", delft, gouda, 2, 4)]), "/bikes")
+  tab = open_on(each(3, 4), booked_in_march(2, [ride(["Ann"], delft, gouda, 2, 4)]), "/bikes")
   stored = tab.stored(:local, "register")
   change_to(tab, "City", cm_57)
   expect tab.texts(role(:alert)) == [
@@ -183,7 +187,7 @@ test "a bike that's out with a rider who left before today isn't changed, and th
 }
 
 test "on a tour's first day, the page asks whether the bike is still at the depot" {
-  tab = open_on(2, booked(2, [("Ann", delft, gouda, 2, 4)]), "/bikes")
+  tab = open_on(2, booked_in_march(2, [ride(["Ann"], delft, gouda, 2, 4)]), "/bikes")
   stored = tab.stored(:local, "register")
   change_to(tab, "City", cm_57)
   expect question(tab).starts_with("Is #1 still at the depot?")
@@ -205,7 +209,8 @@ test "the question about a bike that leaves today names its rider and their part
 }
 
 test "a late return that would put a rider back on a changed bike says why it's refused" {
-  register = booked(1, [("Ann", delft, gouda, 2, 4)]).after(:change_model(1, city_57), march(5))
+  register = booked_in_march(1, [ride(["Ann"], delft, gouda, 2, 4)])
+    .after(:change_model(1, city_57), march(5))
   tab = open_on(5, register, "/bookings/5")
   tab.click("Correct the return…")
   tab.type(css("dialog input"), "2027-03-06")

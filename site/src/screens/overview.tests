@@ -1,6 +1,7 @@
 import test_tabs { BrowserTab, css, wait }
-import ../fixtures { open_with, spring }
 import ../rules/register { Register }
+import ../testing/march { spring }
+import ../testing/page { open_with }
 
 with test_tabs
 

@@ -1,7 +1,10 @@
 // Booking, moving and releasing runs, through the whole page. The days are in March.
 import test_tabs { BrowserTab, becomes_true, css, open_tab, role }
-import ../fixtures { march, open_on, open_with, reopen }
-import ../rules/van { Limits, ann_and_tall_cy, ann_needs_the_van, ann_then_bob, trio_on_thursday }
+import ../rules/van { Limits }
+import ../testing/march {
+  ann_and_tall_cy, ann_needs_the_van, ann_then_bob, march, trio_on_thursday,
+}
+import ../testing/page { open_on, open_with, reopen }
 import ./backups { choose_file }
 import ./van_limits { flags, listed, question }
 

@@ -1,9 +1,9 @@
 // The van's limits, through the whole page. The days are in March.
 import test_tabs { BrowserTab, css, role }
-import ../fixtures { march, open_with }
-import ../rules/examples { delft, gouda, party }
 import ../rules/trips { RiderId }
-import ../rules/van { ann_has_the_van, ann_then_bob, party_of_five, ride, scattered }
+import ../testing/examples { delft, gouda, party }
+import ../testing/march { ann_has_the_van, ann_then_bob, march, party_of_five, ride, scattered }
+import ../testing/page { open_with }
 
 with test_tabs
 

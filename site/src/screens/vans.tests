@@ -1,6 +1,7 @@
 import test_tabs { css, wait }
-import ../fixtures { march, open_with, spring }
-import ../rules/examples { book, company, delft, gouda, third_party }
+import ../testing/examples { book, company, delft, gouda, third_party }
+import ../testing/march { march, spring }
+import ../testing/page { open_with }
 
 with test_tabs
 

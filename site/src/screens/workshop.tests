@@ -1,11 +1,12 @@
 // A bike's workshop days follow its party's return. These go through the whole page, and their days
 // are in March.
 import test_tabs { BrowserTab, role }
-import ../fixtures { column_texts, lane, march, open_on }
-import ../rules/examples { delft, gouda }
 import ../rules/register { Register }
+import ../testing/examples { delft, gouda }
+import ../testing/march { booked_in_march, march, ride }
+import ../testing/page { column_texts, lane, open_on }
 import ./bikes { send_to_workshop }
-import ./corrections { bike_of, booked, correct_return }
+import ./corrections { bike_shown, correct_return }
 import ./van_limits { question }
 
 with test_tabs
@@ -16,7 +17,8 @@ const about_bob =
 // Ann rides bike 1 to Gouda on 2 to 4, and Bob is to ride it back on 14 to 16. Each stay has the
 // day that the bike is sent in, and the day that it's to be ready.
 fn repaired(stays: [(Int, Int)]) -> Register {
-  var register = booked(1, [("Ann", delft, gouda, 2, 4), ("Bob", gouda, delft, 14, 16)])
+  var register =
+    booked_in_march(1, [ride(["Ann"], delft, gouda, 2, 4), ride(["Bob"], gouda, delft, 14, 16)])
   for (sent, ready) in stays {
     register = register.after(:send_to_workshop(1, march(ready)), march(sent))
   }
@@ -41,7 +43,7 @@ test "a late return moves all of a stay that was extended, and asks about the ne
   expect question(tab) == about_bob
   tab.click("Go ahead")
   expect whereabouts(tab) == "On tour with Ann (Ann's party) Out of the workshop on Tue 16 Mar"
-  expect stays_shown(tab) == [6] and bike_of(tab, "Bob") == "No bike"
+  expect stays_shown(tab) == [6] and bike_shown(tab, "Bob") == "No bike"
 }
 
 test "after a late return, a second stay follows on from the first" {
@@ -51,7 +53,7 @@ test "after a late return, a second stay follows on from the first" {
   tab = open_on(today, register, "/bookings")
   correct_return(tab, last)
   expect question(tab) == "" and whereabouts(tab).ends_with("Out of the workshop on Sun 14 Mar")
-  expect stays_shown(tab) == [days] and bike_of(tab, "Bob") == "#1"
+  expect stays_shown(tab) == [days] and bike_shown(tab, "Bob") == "#1"
 }
 
 // Edits the days of Ann's tour, agrees to any question, and returns that.
@@ -69,7 +71,7 @@ test "until a bike is handed in, its stay goes by the order and its party's pres
 
   tab = open_on(
     4,
-    booked(1, [("Ann", delft, gouda, 2, 8), ("Bob", gouda, delft, 13, 16)]),
+    booked_in_march(1, [ride(["Ann"], delft, gouda, 2, 8), ride(["Bob"], gouda, delft, 13, 16)]),
     "/bikes",
   )
   send_to_workshop(tab, 1, "2027-03-12")
@@ -84,6 +86,6 @@ test "until a bike is handed in, its stay goes by the order and its party's pres
     expect set_days(tab, days) == asked
     tab.reload()
     expect whereabouts(tab) == "On tour with Ann (Ann's party) Out of the workshop on {ready}"
-    expect stays_shown(tab) == [stay] and bike_of(tab, "Bob") == bobs
+    expect stays_shown(tab) == [stay] and bike_shown(tab, "Bob") == bobs
   }
 }

@@ -1,10 +1,11 @@
 // The office has made changes while the device's clock said April, and it's really 1 March.
 import test_tabs { BrowserTab, open_blank_tab }
-import ../fixtures { column_texts, march, open_with }
-import ../rules/examples { changed, city_53, delft, gouda }
 import ../rules/register { Register }
+import ../testing/examples { changed, city_53, delft, gouda }
+import ../testing/march { booked_in_march, march, ride }
+import ../testing/page { column_texts, open_with }
 import ./bikes { choose }
-import ./corrections { bike_of, booked, put }
+import ./corrections { bike_shown, put }
 import ./van_limits { question }
 
 with test_tabs
@@ -14,7 +15,8 @@ const april_1 = march(31) + 1
 // Ann and Bob are both to ride from Delft on the 5th, and Ann has bike 1. Then bike 2 is added and
 // bike 1 is retired.
 fn changed_in_april() -> Register {
-  register = booked(1, [("Ann", delft, gouda, 5, 8), ("Bob", delft, gouda, 5, 8)])
+  register =
+    booked_in_march(1, [ride(["Ann"], delft, gouda, 5, 8), ride(["Bob"], delft, gouda, 5, 8)])
   changed(register, [:add_bikes(2, 1, city_53, delft), :retire(1)], april_1)
 }
 
@@ -29,14 +31,14 @@ test "a bike that was added or put back under a wrong date is in the fleet once 
   tab = open_with(with_bike_1_back(), "/bikes")
   correct_date(tab)
   expect question(tab) == "" and column_texts(tab, 4) == ["Ready in Delft", "Ready in Delft"]
-  expect bike_of(tab, "Ann") == "#1" and bike_of(tab, "Bob") == "#2"
+  expect bike_shown(tab, "Ann") == "#1" and bike_shown(tab, "Bob") == "#2"
 }
 
 test "a bike that was retired under a wrong date, and not put back, stays retired" {
   tab = open_with(changed_in_april(), "/bikes")
   correct_date(tab)
   expect question(tab) == "" and column_texts(tab, 4) == ["Retired", "Ready in Delft"]
-  expect bike_of(tab, "Ann") == "#2" and bike_of(tab, "Bob") == "No bike"
+  expect bike_shown(tab, "Ann") == "#2" and bike_shown(tab, "Bob") == "No bike"
 }
 
 test "before the date is corrected, a bike that joins later isn't called retired" {
@@ -61,5 +63,5 @@ test "where an earlier version corrected the date, the plan is the same until th
   }
 
   expect column_texts(tab, 4).all(place => place.starts_with("Ready in"))
-  expect [bike_of(tab, "Ann"), bike_of(tab, "Bob")].sorted() == ["#1", "#2"]
+  expect [bike_shown(tab, "Ann"), bike_shown(tab, "Bob")].sorted() == ["#1", "#2"]
 }

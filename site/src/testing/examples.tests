@@ -1,21 +1,28 @@
-// A small company for tests, with depots in Delft, Gouda and Assen.
-import ./bike { BikeNumber }
-import ./booking { Booking, Rider, Tour, TourId }
-import ./change { Change }
-import ./depot { Depot, Spot }
-import ./register { Register }
-import ./sizing { Model }
-import ./trips { BookingId, Day, DepotId, Journey, RiderId, Seat }
+// A small company for tests, with depots in Delft, Gouda and Assen. Gouda is nearer to Delft than
+// Assen is.
+import ../rules/bike { BikeNumber }
+import ../rules/booking { Booking, Rider, Tour, TourId }
+import ../rules/change { BikeCount, Change }
+import ../rules/depot { Depot, Spot }
+import ../rules/register { Register }
+import ../rules/sizing { Model }
+import ../rules/trips { BookingId, Day, DepotId, Journey, RiderId, Seat }
 
 pub const delft = DepotId(1)
 pub const gouda = DepotId(2)
 pub const assen = DepotId(3)
 pub const city_53 = Model { kind: :city, frame: :m }
+pub const city_57 = Model { kind: :city, frame: :l }
 
 // The ids that the first three bookings get.
 pub const first_party = BookingId(5)
 pub const second_party = BookingId(6)
 pub const third_party = BookingId(7)
+
+// Their leaders, for a test that books Ann, Bob and Cy in that order.
+pub const ann = leader_of(first_party)
+pub const bob = leader_of(second_party)
+pub const cy = leader_of(third_party)
 
 pub fn changed(register: Register, changes: [Change], today: Day) -> Register {
   var next = register
@@ -24,7 +31,7 @@ pub fn changed(register: Register, changes: [Change], today: Day) -> Register {
 }
 
 // Its bikes are all 53 cm city bikes in Delft, numbered from 1. Cleaning takes a day.
-pub fn company(bikes: change.BikeCount, today: Day = 0) -> Register {
+pub fn company(bikes: BikeCount, today: Day = 0) -> Register {
   changed(
     Register(),
     [
@@ -36,6 +43,11 @@ pub fn company(bikes: change.BikeCount, today: Day = 0) -> Register {
     ],
     today,
   )
+}
+
+// The company with these bookings, and any other changes, all entered on its first day.
+pub fn booked(bikes: BikeCount, changes: [Change], today: Day = 1) -> Register {
+  changed(company(bikes, today), changes, today)
 }
 
 // Its riders are numbered from 1, and all fit the company's bikes. It's named after the first.
@@ -51,6 +63,13 @@ pub fn party(names: [Str], from: DepotId, to: DepotId, first: Day, last: Day) ->
 
 pub fn book(names: [Str], from: DepotId, to: DepotId, first: Day, last: Day) -> Change {
   :save_booking(none, party(names, from, to, first, last))
+}
+
+// A party of one, who needs a City 57 cm.
+pub fn book_tall(name: Str, from: DepotId, to: DepotId, first: Day, last: Day) -> Change {
+  var booking = party([name], from, to, first, last)
+  booking.riders[RiderId(1)].height = 180
+  :save_booking(none, booking)
 }
 
 pub fn leader_of(booking: BookingId) -> Seat { Seat { booking, rider: RiderId(1) } }

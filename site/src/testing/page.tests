@@ -1,33 +1,8 @@
-// A small register for the page's tests, whose clock starts on Monday 1 March 2027.
+// Opens the page, whose clock starts on Monday 1 March 2027 in a test, and reads what it shows.
 import json
 import test_tabs { BrowserTab, css, open_blank_tab, open_tab, wait }
-import time
-import ./office { Saved }
-import ./rules/examples { assen, book, changed, company, delft, gouda, party }
-import ./rules/register { Register }
-import ./rules/trips { Day, RiderId }
-
-pub fn march(day: Int) -> Day {
-  (time.Date.of(2027, 3, day) else panic("not a date")).day_number()
-}
-
-// Three bikes start in Delft.
-// - Ann and Al ride two of them to Gouda, from 3 to 9 March.
-// - Bob takes one of those back to Delft, from 11 to 17 March.
-// - The van takes the other to Assen on 12 March, for Cy, who rides to Delft from 13 to 19 March.
-// - Dee is with Cy, but is too tall for any of the bikes.
-pub fn spring() -> Register {
-  var from_assen = party(["Cy", "Dee"], assen, delft, march(13), march(19))
-  from_assen.riders[RiderId(2)].height = 190
-
-  parties = [
-    book(["Ann", "Al"], delft, gouda, march(3), march(9)),
-    book(["Bob"], gouda, delft, march(11), march(17)),
-    :save_booking(none, from_assen),
-  ]
-
-  changed(company(3, march(1)), parties, march(1))
-}
+import ../office { Saved }
+import ../rules/register { Register }
 
 pub fn open_with(register: Register, address: Str) -> BrowserTab { open_on(1, register, address) }
 
