@@ -2,8 +2,8 @@ import test_tabs { BrowserTab, css, open_blank_tab, wait }
 import time
 import ./rules/depot { Depot }
 import ./testing/examples { bike_of, book, changed, company, delft, gouda, leader_of }
-import ./testing/march { march }
-import ./testing/page { open_on, open_with }
+import ./testing/march { booked_in_march, march, ride }
+import ./testing/page { choose, open_on, open_with, send_to_workshop }
 
 with test_tabs
 
@@ -17,9 +17,7 @@ fn wait_until(moment: Str, seconds_off: Int) {
 }
 
 // Ann is to leave on bike 1 on 2 March, and bike 2 is spare.
-fn ann_leaves_tomorrow() -> Register {
-  changed(company(2, march(1)), [book(["Ann"], delft, gouda, march(2), march(8))], march(1))
-}
+fn ann_leaves_tomorrow() -> Register { booked_in_march(2, [ride(["Ann"], delft, gouda, 2, 8)]) }
 
 // The page looks at the calendar once a minute, so it won't notice midnight for another 50 seconds.
 fn open_just_before_midnight(booked: Register) -> BrowserTab {
@@ -29,10 +27,7 @@ fn open_just_before_midnight(booked: Register) -> BrowserTab {
   tab
 }
 
-fn remove_bike_1(tab: BrowserTab) {
-  tab.click("Actions for #1")
-  tab.click("Remove")
-}
+fn remove_bike_1(tab: BrowserTab) { choose(tab, 1, "Remove") }
 
 fn bike_of_ann(tab: BrowserTab) -> List<Text> {
   tab.visit("/bookings/5")
@@ -118,12 +113,7 @@ fn stored_register(tab: BrowserTab) -> Register {
 fn begin(tab: BrowserTab, change: Str) -> (Text, Text) {
   match change {
     "remove" => remove_bike_1(tab)
-    "repair" => {
-      tab.click("Actions for #1")
-      tab.click("Send to the workshop…")
-      tab.type("Ready again on", "2027-03-20")
-      tab.click("Send")
-    }
+    "repair" => send_to_workshop(tab, 1, "2027-03-20")
     "edit" => {
       tab.visit("/bookings/5/edit")
       tab.type("Days", "20")
@@ -165,7 +155,7 @@ test "whatever happens while a question is open, nobody loses a bike whom it did
 test "whatever takes back a bike on a tour's first day, the question names just those who lose one" {
   set_time_limit(120s)
 
-  pair = company(4, march(1)).after(book(["Ann", "Al"], gouda, delft, march(3), march(8)), march(1))
+  pair = booked_in_march(4, [ride(["Ann", "Al"], gouda, delft, 3, 8)])
   (address, steps): (Str, List<(Str, Str)>) = each(
     (
       "/bikes",
@@ -221,7 +211,7 @@ test "a tour starts at Dutch midnight, in any season and on a device in any time
 
 // Ann left on bike 1 on 3 March, and on the 5th the office retired it. The clock now says 1 March.
 fn changed_after_ann_left() -> Register {
-  booked = company(2, march(1)).after(book(["Ann"], delft, gouda, march(3), march(9)), march(1))
+  booked = booked_in_march(2, [ride(["Ann"], delft, gouda, 3, 9)])
   booked.after(:retire(1), march(5))
 }
 

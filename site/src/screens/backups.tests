@@ -5,14 +5,10 @@ import ../rules/depot { Depot }
 import ../rules/van { Limits }
 import ../testing/examples { book, changed, company, delft, gouda }
 import ../testing/march { march, party_of_five, run_on, spring }
-import ../testing/page { column_texts, open_with }
+import ../testing/page { choose_file, open_with }
+import ../testing/readings { column_texts }
 
 with test_tabs
-
-pub fn choose_file(tab: BrowserTab, text: Str) {
-  tab.add_file("backup.json", "application/json", text.bytes)
-  tab.type(css("input[type=file]"), "backup.json")
-}
 
 fn backup_of_spring() -> Text {
   tab = open_with(spring(), "/backups")

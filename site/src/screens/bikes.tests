@@ -1,15 +1,11 @@
 import test_tabs { BrowserTab, css, role, wait }
 import ../rules/register { Register }
-import ../testing/examples { book, company, delft, gouda }
-import ../testing/march { march, spring }
-import ../testing/page { column_texts, lane, open_with, reopen }
+import ../testing/examples { delft, gouda }
+import ../testing/march { booked_in_march, ride, spring }
+import ../testing/page { choose, open_with, reopen, send_to_workshop }
+import ../testing/readings { column_texts, lane }
 
 with test_tabs
-
-pub fn choose(tab: BrowserTab, bike: Int, item: Str) {
-  tab.click("Actions for #{bike}")
-  tab.click(item)
-}
 
 test "each bike says where it is, who has it next and where it ends up" {
   tab = open_with(spring(), "/bikes")
@@ -56,16 +52,10 @@ test "a bike in the workshop is replaced by the spare, and can be put back" {
   expect column_texts(tab, 4) == ["Ready in Delft", "Ready in Delft", "Ready in Delft"]
 }
 
-pub fn send_to_workshop(tab: BrowserTab, bike: Int, back_on: Str) {
-  choose(tab, bike, "Send to the workshop…")
-  tab.type("Ready again on", back_on)
-  tab.click("Send")
-}
-
 test "a bike's days in the workshop stay so for swaps, on the map and on the timeline" {
   set_time_limit(120s)
 
-  booked = company(2, march(1)).after(book(["Ann"], delft, gouda, march(2), march(8)), march(1))
+  booked = booked_in_march(2, [ride(["Ann"], delft, gouda, 2, 8)])
   var tab = open_with(booked, "/bikes")
   send_to_workshop(tab, 2, "2027-03-06")
   tab = reopen(tab, 3, "/bikes")

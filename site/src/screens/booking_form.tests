@@ -5,7 +5,8 @@ import ../rules/register { Register }
 import ../rules/sizing { Model }
 import ../testing/examples { assen, book, delft, gouda }
 import ../testing/march { march, spring }
-import ../testing/page { column_texts, open_with }
+import ../testing/page { open_with }
+import ../testing/readings { column_texts }
 
 with test_tabs
 

@@ -2,7 +2,8 @@ import test_tabs { css, open_tab, wait }
 import ../rules/register { Register }
 import ../testing/examples { delft, gouda }
 import ../testing/march { booked_in_march, march, ride, run_on, spring }
-import ../testing/page { column_texts, open_on, open_with }
+import ../testing/page { open_on, open_with }
+import ../testing/readings { column_texts }
 
 with test_tabs
 

@@ -1,8 +1,9 @@
 import test_tabs { css, open_tab, wait }
 import ../rules/register { Register }
 import ../testing/examples { assen, book, changed, company, delft, first_party, gouda }
-import ../testing/march { march, spring }
-import ../testing/page { column_texts, open_on, open_with }
+import ../testing/march { booked_in_march, march, ride, spring }
+import ../testing/page { open_on, open_with }
+import ../testing/readings { column_texts }
 
 with test_tabs
 
@@ -57,9 +58,8 @@ test "the riders further down the chain are shown too" {
 // Ann was canceled on the 2nd, with bike 1 in that day's van to Gouda. Cy and Dee then booked from
 // there on that day of March.
 fn after_a_needless_van(day: Int) -> Register {
-  canceled = company(1, march(1))
-    .after(book(["Ann"], gouda, delft, march(3), march(4)), march(1))
-    .after(:cancel(first_party), march(2))
+  canceled =
+    booked_in_march(1, [ride(["Ann"], gouda, delft, 3, 4)]).after(:cancel(first_party), march(2))
   parties = [
     book(["Cy"], gouda, gouda, march(10), march(16)),
     book(["Dee"], gouda, gouda, march(20), march(26)),

@@ -3,31 +3,10 @@ import test_tabs { BrowserTab, css, open_tab, role }
 import ../rules/register { Register }
 import ../testing/examples { assen, delft, gouda }
 import ../testing/march { booked_in_march, march, ride }
-import ../testing/page { column_texts, lane, open_on }
+import ../testing/page { correct_return, open_on, put }
+import ../testing/readings { bike_shown, column_texts, lane, question, runs_to_come }
 
 with test_tabs
-
-pub fn put(tab: BrowserTab, bike: Int, depot: Str) {
-  tab.click(role(:link, "Bikes"))
-  tab.click("Actions for #{bike}")
-  tab.click("It's somewhere else…")
-  tab.type(css("dialog select"), depot)
-  tab.click("Correct the record")
-}
-
-fn question(tab: BrowserTab) -> Text { tab.texts(css("dialog.confirm :is(h2, p)")).join(" ") }
-
-// What a party's screen shows for its rider: their bike, or that they have none.
-pub fn bike_shown(tab: BrowserTab, party: Str) -> Text {
-  tab.click("Bookings")
-  tab.click("{party}'s party")
-  tab.texts(css(".rider :is(.plate, .badge)")).join(" ")
-}
-
-pub fn runs_to_come(tab: BrowserTab) -> List<Text> {
-  tab.click("Van")
-  tab.texts(css(".when strong, .road strong, .loads li"))
-}
 
 test "when yesterday's van didn't go, the page asks about today's rider, and Undo takes it back" {
   register =
@@ -165,15 +144,6 @@ test "a bike that's out or retired can't be put elsewhere, and the page says why
   expect tab.texts(role(:alert)) == [message]
   tab.click("Close")
   expect bike_shown(tab, "Bob") == "#1" and tab.is_disabled("Undo")
-}
-
-pub fn correct_return(tab: BrowserTab, last: Int, depot: Str = "Gouda") {
-  tab.click("Bookings")
-  tab.click("Ann's party")
-  tab.click("Correct the return…")
-  tab.type("Last day", "2027-03-{last.zero_pad(2)}")
-  tab.type(css("dialog select"), depot)
-  tab.click("Correct the record")
 }
 
 test "a party that's still on the road keeps its bike, and the page asks about the next rider" {

@@ -3,11 +3,8 @@
 import test_tabs { BrowserTab, css, open_tab, role }
 import ../testing/examples { book, book_tall, changed, city_53, city_57, delft, gouda }
 import ../testing/march { booked_in_march, march, ride }
-import ../testing/page { column_texts, lane, open_on, open_with }
-import ./bikes { choose, send_to_workshop }
-import ./corrections { bike_shown, runs_to_come }
-import ./run_forms { cargo, restored }
-import ./van_limits { question }
+import ../testing/page { choose, open_on, open_with, restored, send_to_workshop }
+import ../testing/readings { bike_shown, cargo, column_texts, lane, question, runs_to_come }
 
 with test_tabs
 

@@ -4,16 +4,12 @@ import ../rules/van { Limits }
 import ../testing/march {
   ann_and_tall_cy, ann_needs_the_van, ann_then_bob, march, trio_on_thursday,
 }
-import ../testing/page { open_on, open_with, reopen }
-import ./backups { choose_file }
-import ./van_limits { flags, listed, question }
+import ../testing/page { open_on, open_with, reopen, restored }
+import ../testing/readings { cargo, flags, listed, question }
 
 with test_tabs
 
-// What each run carries, followed by its mark if it's booked.
-pub fn cargo(tab: BrowserTab) -> List<Text> { tab.texts(css(".loads li, .run-tools .badge")) }
-
-fn book(tab: BrowserTab, date: Str, from: Str, to: Str) {
+fn book_run(tab: BrowserTab, date: Str, from: Str, to: Str) {
   tab.click("Book a run…")
   tab.type("Day", date)
   tab.type("From", from)
@@ -24,17 +20,6 @@ fn book(tab: BrowserTab, date: Str, from: Str, to: Str) {
 fn move_to(tab: BrowserTab, date: Str) {
   tab.type("New day", date)
   tab.click("Move the run")
-}
-
-// Downloads a backup, and restores it in another browser.
-pub fn restored(tab: BrowserTab) -> BrowserTab {
-  tab.click("Backups")
-  tab.click("Download")
-  laptop = open_tab("/backups", browser: "laptop")
-  choose_file(laptop, tab.downloads()[0].text())
-  laptop.click("Van")
-  tab.click("Van")
-  laptop
 }
 
 test "a booked run stays, the form shows whom that costs a bike, and releasing it mends that" {
@@ -64,7 +49,7 @@ test "a booked run stays, the form shows whom that costs a bike, and releasing i
 test "the page asks before a booked run leaves a rider without a bike" {
   limits = Limits { most_runs: 1, dates_off: [march(6)] }
   tab = open_with(ann_then_bob(8).after(:set_limits(limits), march(1)), "/vans")
-  book(tab, "2027-03-07", "Delft", "Gouda")
+  book_run(tab, "2027-03-07", "Delft", "Gouda")
   expect question(tab).ends_with("spared for Bob (Bob's party).")
   tab.click("Go ahead")
   expect cargo(tab) == ["Nothing to carry", "Booked"]
@@ -76,10 +61,10 @@ test "a booked run is used, stays when it's empty, and is dropped on its day" {
   set_time_limit(120s)
 
   tab = open_with(ann_needs_the_van(), "/vans")
-  book(tab, "2027-03-05", "Assen", "Delft")
+  book_run(tab, "2027-03-05", "Assen", "Delft")
   expect listed(tab) == "Fri 5 Mar, Assen → Delft, 1 bike · 186 km"
   expect cargo(tab) == ["#2 City 53 cm for Ann (Ann's party), Wed 10 Mar", "Booked"]
-  book(tab, "2027-03-05", "Assen", "Delft")
+  book_run(tab, "2027-03-05", "Assen", "Delft")
   expect tab.texts(role(:alert)) == ["The run Assen → Delft on Fri 5 Mar is booked already."]
 
   tab.visit("/bookings/5")

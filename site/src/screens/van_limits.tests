@@ -4,21 +4,9 @@ import ../rules/trips { RiderId }
 import ../testing/examples { delft, gouda, party }
 import ../testing/march { ann_has_the_van, ann_then_bob, march, party_of_five, ride, scattered }
 import ../testing/page { open_with }
+import ../testing/readings { flags, listed, question }
 
 with test_tabs
-
-pub fn question(tab: BrowserTab) -> Text { tab.texts(css("dialog.confirm :is(h2, p)")).join(" ") }
-
-// Each day, followed by the road and the load of each of its runs.
-pub fn listed(tab: BrowserTab) -> Text { tab.texts(css(".when strong, .road > *")).join(", ") }
-
-// The first screen's words on each rider who has no bike.
-pub fn flags(tab: BrowserTab) -> List<Text> {
-  tab.click("Map")
-  found = tab.texts(css(".shortages p"))
-  tab.click(css("nav a", text: "Van"))
-  found
-}
 
 fn set_limit(tab: BrowserTab, field: Str, most: Str) {
   tab.click("Limits…")

@@ -4,10 +4,8 @@ import test_tabs { BrowserTab, role }
 import ../rules/register { Register }
 import ../testing/examples { delft, gouda }
 import ../testing/march { booked_in_march, march, ride }
-import ../testing/page { column_texts, lane, open_on }
-import ./bikes { send_to_workshop }
-import ./corrections { bike_shown, correct_return }
-import ./van_limits { question }
+import ../testing/page { correct_return, open_on, send_to_workshop }
+import ../testing/readings { bike_shown, lane, question, whereabouts }
 
 with test_tabs
 
@@ -24,11 +22,6 @@ fn repaired(stays: [(Int, Int)]) -> Register {
   }
 
   register
-}
-
-fn whereabouts(tab: BrowserTab) -> Text {
-  tab.click(role(:link, "Bikes"))
-  column_texts(tab, 4)[0]
 }
 
 // How many days each of bike 1's stays spans on the timeline.

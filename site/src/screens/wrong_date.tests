@@ -3,10 +3,8 @@ import test_tabs { BrowserTab, open_blank_tab }
 import ../rules/register { Register }
 import ../testing/examples { changed, city_53, delft, gouda }
 import ../testing/march { booked_in_march, march, ride }
-import ../testing/page { column_texts, open_with }
-import ./bikes { choose }
-import ./corrections { bike_shown, put }
-import ./van_limits { question }
+import ../testing/page { choose, open_with, put }
+import ../testing/readings { bike_shown, column_texts, question }
 
 with test_tabs
 

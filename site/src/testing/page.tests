@@ -1,6 +1,6 @@
-// Opens the page, whose clock starts on Monday 1 March 2027 in a test, and reads what it shows.
+// Opens the page, whose clock starts on Monday 1 March 2027 in a test, and uses its forms.
 import json
-import test_tabs { BrowserTab, css, open_blank_tab, open_tab, wait }
+import test_tabs { BrowserTab, css, open_blank_tab, open_tab, role, wait }
 import ../office { Saved }
 import ../rules/register { Register }
 
@@ -22,22 +22,48 @@ pub fn reopen(tab: BrowserTab, days_later: Int, address: Str) -> BrowserTab {
   open_tab(address)
 }
 
-// The text of each cell in one column of a table, which is counted from 1.
-pub fn column_texts(tab: BrowserTab, column: Int) -> List<Text> {
-  tab.texts(css("tbody td:nth-child({column})"))
+// Picks an item from a bike's menu, on the Bikes screen.
+pub fn choose(tab: BrowserTab, bike: Int, item: Str) {
+  tab.click("Actions for #{bike}")
+  tab.click(item)
 }
 
-// Each bar in a bike's row of the timeline, with how many days it spans.
-pub fn lane(tab: BrowserTab, bike: Int) -> List<(Text, Int)> {
-  var bars = List<(Text, Int)>()
-  for position in 1..=tab.count(css("[data-bike='{bike}'] .stretch")) {
-    stretch = "[data-bike='{bike}'] .stretch:nth-of-type({position})"
-    if tab.count(css("{stretch} .bar")) == 0 { continue }
-    label = tab.attribute(css("{stretch} .bar"), "aria-label") else panic("a bar has no label")
-    style = tab.attribute(css(stretch), "style") else panic("a stretch has no style")
-    length = style.cut_text("--length:").1?.cut(';').0.trim().to_int()
-    bars.push((label, length else panic("a stretch has no length")))
-  }
+pub fn send_to_workshop(tab: BrowserTab, bike: Int, back_on: Str) {
+  choose(tab, bike, "Send to the workshop…")
+  tab.type("Ready again on", back_on)
+  tab.click("Send")
+}
 
-  bars
+// Says that a bike is somewhere else.
+pub fn put(tab: BrowserTab, bike: Int, depot: Str) {
+  tab.click(role(:link, "Bikes"))
+  choose(tab, bike, "It's somewhere else…")
+  tab.type(css("dialog select"), depot)
+  tab.click("Correct the record")
+}
+
+// Says that Ann's party came back on that day of March.
+pub fn correct_return(tab: BrowserTab, last: Int, depot: Str = "Gouda") {
+  tab.click("Bookings")
+  tab.click("Ann's party")
+  tab.click("Correct the return…")
+  tab.type("Last day", "2027-03-{last.zero_pad(2)}")
+  tab.type(css("dialog select"), depot)
+  tab.click("Correct the record")
+}
+
+pub fn choose_file(tab: BrowserTab, text: Str) {
+  tab.add_file("backup.json", "application/json", text.bytes)
+  tab.type(css("input[type=file]"), "backup.json")
+}
+
+// Downloads a backup, and restores it in another browser.
+pub fn restored(tab: BrowserTab) -> BrowserTab {
+  tab.click("Backups")
+  tab.click("Download")
+  laptop = open_tab("/backups", browser: "laptop")
+  choose_file(laptop, tab.downloads()[0].text())
+  laptop.click("Van")
+  tab.click("Van")
+  laptop
 }
