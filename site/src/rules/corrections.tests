@@ -4,7 +4,7 @@ import ../testing/examples {
   ann, assen, bike_of, bob, book, booked, changed, city_53, company, cy, delft, diary, first_party,
   gouda,
 }
-import ./change { BikeCount, Change }
+import ./change { Change }
 import ./depot { Depot }
 import ./outlook
 import ./register { Register }

@@ -9,7 +9,7 @@ import ./change { BikeCount, Change, Refusal }
 import ./outlook
 import ./register { Register }
 import ./sizing { Model }
-import ./trips { Day, DepotId, RiderId }
+import ./trips { Day }
 import ./van { Limits }
 
 const trekking_53 = Model { kind: :trekking, frame: :m }

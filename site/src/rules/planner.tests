@@ -1,8 +1,8 @@
-import ./bike { Bike, BikeNumber }
+import ./bike { BikeNumber }
 import ./booking { Booking, Rider, TourId }
 import ./depot { Spot }
 import ./sizing { Model }
-import ./trips { BookingId, Journey, RiderId, Seat }
+import ./trips { BookingId, Journey, RiderId }
 
 const delft = DepotId(0)
 const gouda = DepotId(1)

@@ -7,13 +7,12 @@ import ../testing/march {
   ann_and_tall_cy, ann_has_the_van, ann_needs_the_van, ann_then_bob, booked_in_march, march,
   party_of_five, ride, run_on, scattered, trio_on_thursday,
 }
-import ./change { BikeCount, Change }
+import ./change { Change }
 import ./depot { Depot, Spot }
 import ./impact
 import ./outlook
 import ./register { Register }
 import ./sizing { Model }
-import ./trips { RiderId }
 
 fn then(register: Register, change: Change, day: Int = 1) -> Register {
   register.after(change, march(day))

@@ -1,4 +1,4 @@
-import test_tabs { BrowserTab, css, role, wait }
+import test_tabs { css, role, wait }
 import ../rules/register { Register }
 import ../testing/examples { delft, gouda }
 import ../testing/march { booked_in_march, ride, spring }

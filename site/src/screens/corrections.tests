@@ -1,5 +1,5 @@
 // The office puts the record right. These go through the whole page, and their days are in March.
-import test_tabs { BrowserTab, css, open_tab, role }
+import test_tabs { css, open_tab, role }
 import ../rules/register { Register }
 import ../testing/examples { assen, delft, gouda }
 import ../testing/march { booked_in_march, march, ride }

@@ -1,5 +1,5 @@
 // Booking, moving and releasing runs, through the whole page. The days are in March.
-import test_tabs { BrowserTab, becomes_true, css, open_tab, role }
+import test_tabs { BrowserTab, becomes_true, css, role }
 import ../rules/van { Limits }
 import ../testing/march {
   ann_and_tall_cy, ann_needs_the_van, ann_then_bob, march, trio_on_thursday,

@@ -1,6 +1,6 @@
 // A bike's workshop days follow its party's return. These go through the whole page, and their days
 // are in March.
-import test_tabs { BrowserTab, role }
+import test_tabs { BrowserTab }
 import ../rules/register { Register }
 import ../testing/examples { delft, gouda }
 import ../testing/march { booked_in_march, march, ride }
