@@ -1,9 +1,7 @@
 // Booking, moving and releasing runs, through the whole page. The days are in March.
 import test_tabs { BrowserTab, becomes_true, css, role }
 import ../rules/van { Limits }
-import ../testing/march {
-  ann_and_tall_cy, ann_needs_the_van, ann_then_bob, march, trio_on_thursday,
-}
+import ../testing/march { ann_and_tall_cy, ann_needs_the_van, ann_then_bob, march, trio_on_thursday }
 import ../testing/page { open_on, open_with, reopen, restored }
 import ../testing/readings { cargo, flags, listed, question }
 

@@ -18,7 +18,7 @@ type Place = Int where 1 <= it <= 3
 pub data Plans { from: Town, to: Town, wait: Few, nights: Few, is_pair: Bool, is_tall: Bool }
 
 pub type Step =
-  | next_day
+  | two_days_later
   | next_morning
   | book(Plans)
   | book_later(Plans)
@@ -39,6 +39,14 @@ pub type Step =
   | miss_run(Few)
   | come_late(Few, Town, Few)
 
+pub fn days_passed(step: Step) -> Int {
+  match step {
+    :two_days_later => 2
+    :next_morning => 1
+    else => 0
+  }
+}
+
 fn booking_for(plans: Plans, today: Day) -> Booking {
   first = today + plans.wait
   names: List<Str> = if plans.is_pair { ["Ann", "Bob"] } else { ["Ann"] }
@@ -54,7 +62,7 @@ fn nth_booking(register: Register, n: Few) -> BookingId? {
 
 pub fn change_for(step: Step, register: Register, today: Day) -> Change? {
   match step {
-    :next_day | :next_morning => none
+    :two_days_later | :next_morning => none
     :book(plans) => :save_booking(none, booking_for(plans, today))
     :book_later(plans) => :save_booking(none, booking_for(plans, today + 6))
     :rebook(n, plans) => :save_booking(try nth_booking(register, n), booking_for(plans, today))

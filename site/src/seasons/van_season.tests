@@ -1,48 +1,39 @@
 // Random seasons in which the van has limits and booked runs.
-import json
 import random { Rng }
 import ../rules/change { Change }
 import ../rules/depot { Depot, Spot }
 import ../rules/outlook
 import ../rules/register { Register }
-import ../rules/sizing { Model }
-import ../rules/trips { Day }
 import ../rules/van { Limits }
 import ../testing/examples { assen, changed, city_53, city_57, company, gouda, party }
 import ./checks { expect_sound }
 import ./plan_checks { expect_no_queue_jumping }
-import ./steps { busy_step, change_for, random_limits, troubled_step, van_change }
+import ./play { Season, Turn, play }
+import ./steps { busy_step, change_for, days_passed, random_limits, troubled_step, van_change }
 import ./van_checks {
   can_drive, expect_booked_runs_stay, expect_flags_are_needed,
   expect_those_who_had_a_bike_come_first, expect_vans_are_well_used, loads_to_come, waiting,
   work_of,
 }
 
-// Calls `check` with the register before and after each change.
-fn play(seed: u64, limits: Limits?, check: fn(Register, Register, Change, Day)) {
-  var rng = random.new(seed), today: Day = 0
+// With no `limits`, the office keeps changing them, and books, moves and releases runs.
+fn play_with_van(seed: u64, limits: Limits?) -> Season {
+  var rng = random.new(seed)
   opening: List<Change> = [
     :add_bikes(3, 1 + rng.below(3), city_53, gouda),
-    :add_bikes(6, 2, Model { kind: :city, frame: :l }, assen),
+    :add_bikes(6, 2, city_57, assen),
     :set_limits(limits else random_limits(edit rng, 0)),
   ]
 
-  var register = changed(company(2), opening, 0)
-  for _ in 0..50 {
+  play(changed(company(2), opening, 0), 50, (register, edit today) => {
     step = if rng.below(4) == 0 { troubled_step(edit rng) } else { busy_step(edit rng) }
-    if step is :next_morning { today += 1 }
-    change = if limits is none and rng.below(4) == 0 {
-      van_change(edit rng, register, today) else continue
+    today += days_passed(step)
+    if limits is none and rng.below(4) == 0 {
+      van_change(edit rng, register, today)
     } else {
-      change_for(step, register, today) else continue
+      change_for(step, register, today)
     }
-
-    next = register.after(change, today) catch _ { continue }
-    check(register, next, change, today)
-    register = next
-  }
-
-  expect json.try_decode<Register>(json.encode(register)) == register and register.is_complete()
+  })
 }
 
 test "over a season, the van can drive every plan, and no rider goes without for nothing" (
@@ -50,37 +41,39 @@ test "over a season, the van can drive every plan, and no rider goes without for
 ) {
   set_time_limit(120s)
 
-  play(seed, none, (before, next, change, today) => {
-    expect_sound(before, next, change, today)
-    expect can_drive(next.van, loads_to_come(next.schedule.bikes.values(), today), today)
-    expect_no_queue_jumping(before, next, change, today)
-    expect_booked_runs_stay(before.van, next.van, change)
-    expect_flags_are_needed(next, today)
-    expect_those_who_had_a_bike_come_first(before, next, change, today)
-    expect_vans_are_well_used(next, today)
+  for Turn { before, after, change, today } in play_with_van(seed, none).turns {
+    expect_sound(before, after, change, today)
+    expect can_drive(after.van, loads_to_come(after.schedule.bikes.values(), today), today)
+    expect_no_queue_jumping(before, after, change, today)
+    expect_booked_runs_stay(before.van, after.van, change)
+    expect_flags_are_needed(after, today)
+    expect_those_who_had_a_bike_come_first(before, after, change, today)
+    expect_vans_are_well_used(after, today)
 
     // The plan needn't be the best, so planning again may improve it. Otherwise nothing is
     // shuffled.
-    again = next.after(:correct_date, today)
-    expect again == next or work_of(again, today) < work_of(next, today)
-  })
+    again = after.after(:correct_date, today)
+    expect again == after or work_of(again, today) < work_of(after, today)
+  }
 }
 
 // A random season found this one.
 test "a booked run is used, though its road is full on a later day" {
-  play(12247123191786561128, none, (_, next, _, today) => expect_vans_are_well_used(next, today))
+  for turn in play_with_van(12247123191786561128, none).turns {
+    expect_vans_are_well_used(turn.after, turn.today)
+  }
 }
 
 test "limits that are never reached cost no rider a bike, and the van no more work" (seed: u64) {
   set_time_limit(120s)
 
-  play(seed, Limits { most_bikes: 60 }, (before, next, change, today) => {
+  for Turn { after, today, .. } in play_with_van(seed, Limits { most_bikes: 60 }).turns {
     // Planning again without limits starts from this plan, and keeps it unless there's a better
     // one.
-    unlimited = next.after(:set_limits(Limits {}), today)
-    expect waiting(unlimited, today) == waiting(next, today)
-    expect outlook.van_moves(unlimited.schedule, today) == outlook.van_moves(next.schedule, today)
-  })
+    unlimited = after.after(:set_limits(Limits {}), today)
+    expect waiting(unlimited, today) == waiting(after, today)
+    expect outlook.van_moves(unlimited.schedule, today) == outlook.van_moves(after.schedule, today)
+  }
 }
 
 // The bikes are at three of eight depots, and far more riders need the van in the next few days
