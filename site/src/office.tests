@@ -4,6 +4,7 @@ import ./rules/depot { Depot }
 import ./testing/examples { bike_of, book, changed, company, delft, gouda, leader_of }
 import ./testing/march { booked_in_march, march, ride }
 import ./testing/page { choose, open_on, open_with, send_to_workshop }
+import ./testing/readings { column_texts }
 
 with test_tabs
 
@@ -245,4 +246,17 @@ test "the office can say that it was the last change's date that was wrong" {
   tab.click("The clock is right…")
   tab.click("Yes, go by this date")
   expect tab.count(css(".alert")) == 0 and bike_of_ann(tab) == ["#2"]
+}
+
+test "Undo takes back the last 50 changes, and no more" {
+  set_time_limit(240s)
+
+  tab = open_with(booked_in_march(1, []), "/bikes")
+  for _ in 0..53 {
+    tab.click("Add bikes")
+    tab.click("Add to the fleet")
+  }
+
+  for _ in 0..50 { tab.click("Undo") }
+  expect tab.is_disabled("Undo") and column_texts(tab, 1) == ["#1", "#2", "#3", "#4"]
 }

@@ -4,7 +4,7 @@ import ../rules/change { Change }
 import ../rules/register { Register }
 import ../rules/sizing { Model }
 import ../testing/examples { assen, book, delft, gouda }
-import ../testing/march { march, spring }
+import ../testing/march { booked_in_march, march, spring }
 import ../testing/page { open_with }
 import ../testing/readings { column_texts }
 
@@ -294,4 +294,15 @@ test "the form warns when another tab has changed the same booking" {
   second.click("Remove rider 2")
   second.click("Save booking")
   expect first.is_visible(warning) and first.value("Party") == "Visser"
+}
+
+test "a number may have spaces round it, and digits of any script" {
+  tab = open_with(booked_in_march(1, []), "/bookings/new")
+  tab.type("Party", "Visser")
+  tab.type("First day", "2027-03-08")
+  tab.type("Days", " 4 ")
+  enter_rider(tab, 1, "Eva", "１７０")
+  tab.click("Save booking")
+  expect tab.texts(css(".rider small")) == ["170 cm tall · City 53 cm"]
+  expect tab.texts(css(".stats dd:first-of-type"))[..2] == ["Mon 8 Mar", "Thu 11 Mar"]
 }

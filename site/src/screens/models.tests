@@ -4,7 +4,9 @@ import test_tabs { BrowserTab, css, open_tab, role }
 import ../testing/examples { book, book_tall, changed, city_53, city_57, delft, gouda }
 import ../testing/march { booked_in_march, march, ride }
 import ../testing/page { choose, open_on, open_with, restored, send_to_workshop }
-import ../testing/readings { bike_shown, cargo, column_texts, lane, question, runs_to_come }
+import ../testing/readings {
+  bike_shown, cargo, column_texts, lane, question, runs_to_come, whereabouts,
+}
 
 with test_tabs
 
@@ -215,4 +217,16 @@ test "a late return that would put a rider back on a changed bike says why it's 
   expect tab.texts(role(:alert)) == [
     "Bike #1 has since had its type or frame changed, so Ann (Ann's party) can't still be out on it. Change it back first.",
   ]
+}
+
+test "a bike that was to go to the workshop after today's tour goes at once if it's changed" {
+  tab = open_on(5, booked_in_march(1, [ride(["Ann"], delft, gouda, 5, 8)]), "/bikes")
+  send_to_workshop(tab, 1, "2027-03-12")
+  change_to(tab, "E-bike", cm_53)
+  expect question(tab).starts_with("Is #1 still at the depot?")
+  tab.click("Yes, go ahead")
+  expect question(tab)
+    == "Leave 1 rider without a bike? No other bike that fits can be spared for Ann (Ann's party)."
+  tab.click("Go ahead")
+  expect whereabouts(tab) == "In the workshop in Delft Out of the workshop on Fri 12 Mar"
 }

@@ -1,9 +1,13 @@
 // Booking, moving and releasing runs, through the whole page. The days are in March.
 import test_tabs { BrowserTab, becomes_true, css, role }
 import ../rules/van { Limits }
-import ../testing/march { ann_and_tall_cy, ann_needs_the_van, ann_then_bob, march, trio_on_thursday }
+import ../testing/examples { assen, delft, gouda }
+import ../testing/march {
+  ann_and_tall_cy, ann_needs_the_van, ann_then_bob, booked_in_march, march, ride, scattered,
+  trio_on_thursday,
+}
 import ../testing/page { open_on, open_with, reopen, restored }
-import ../testing/readings { cargo, flags, listed, question }
+import ../testing/readings { cargo, flags, listed, question, runs_to_come }
 
 with test_tabs
 
@@ -132,4 +136,65 @@ test "new limits leave today's run alone, and hold for its bikes if it didn't go
   tab.click("Go ahead")
   expect listed(tab) == "Fri 5 Mar, Delft → Gouda, 2 of 2 bikes · 20 km"
   expect flags(tab) is [flag] and flag.contains("The van's limits keep")
+}
+
+test "a day's only run goes to a near depot with one bike, until one from a far depot is booked" {
+  changes = [:set_limits(Limits { most_runs: 1 }), ride(["Ann", "Bob", "Cy"], delft, gouda, 3, 6)]
+  tab = open_with(scattered(1, 3, changes), "/vans")
+  expect listed(tab) == "Tue 2 Mar, Gouda → Delft, 1 bike · 20 km"
+  expect tab.texts(css(".loads .plate")) == ["#1"]
+  expect flags(tab).map(flag => flag.contains("The van's limits keep")) == [true, true]
+
+  book_run(tab, "2027-03-02", "Assen", "Delft")
+  from_assen = "Tue 2 Mar, Assen → Delft, 3 bikes · 186 km"
+  expect question(tab) == "" and listed(tab) == from_assen and flags(tab).is_empty()
+  expect tab.texts(css(".loads .plate")) == ["#2", "#3", "#4"]
+
+  booked_cargo = cargo(tab)
+  tab.click("Release Assen → Delft on Tue 2 Mar")
+  expect listed(tab) == from_assen and cargo(tab) + ["Booked"] == booked_cargo
+}
+
+test "a move asks about the bikes that it leaves behind, and then about the riders who'd have none" {
+  register = booked_in_march(2, [
+    :set_limits(Limits { most_runs: 1 }),
+    ride(["Ann"], delft, gouda, 2, 4),
+    ride(["Cy"], gouda, gouda, 3, 20),
+    ride(["Bob"], assen, delft, 12, 15),
+  ])
+
+  tab = open_with(register, "/vans")
+  stored = tab.stored(:local, "register")
+  tab.click("Move Gouda → Assen on Thu 11 Mar")
+  for answer in ["Go back", "Go ahead"] {
+    expect tab.stored(:local, "register") == stored
+    move_to(tab, "2027-03-02")
+    expect question(tab).starts_with("Move the run without 1 bike?")
+    tab.click("Go ahead")
+    expect question(tab)
+      == "Leave 1 rider without a bike? No other bike that fits can be spared for Cy (Cy's party)."
+    tab.click(answer)
+  }
+
+  expect tab.texts(css(".when strong, .road strong"))
+    == ["Tue 2 Mar", "Gouda → Assen", "Thu 11 Mar", "Gouda → Assen"]
+  expect cargo(tab)
+    == ["Nothing to carry", "Booked", "#2 City 53 cm for Bob (Bob's party), Fri 12 Mar"]
+}
+
+test "a day's runs are in the order of their depots, and the empty ones aren't in the totals" {
+  tab = open_with(booked_in_march(1, [ride(["Ann"], gouda, delft, 5, 8)]), "/vans")
+  book_run(tab, "2027-03-04", "Assen", "Delft")
+  book_run(tab, "2027-03-04", "Delft", "Assen")
+  expect runs_to_come(tab) == [
+    "Thu 4 Mar",
+    "Delft → Gouda",
+    "#1 City 53 cm for Ann (Ann's party), Fri 5 Mar",
+    "Delft → Assen",
+    "Nothing to carry",
+    "Assen → Delft",
+    "Nothing to carry",
+  ]
+
+  expect tab.texts(css(".stats > div:first-child dd")) == ["1", "in 1 run"]
 }

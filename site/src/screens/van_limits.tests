@@ -2,7 +2,9 @@
 import test_tabs { BrowserTab, css, role }
 import ../rules/trips { RiderId }
 import ../testing/examples { delft, gouda, party }
-import ../testing/march { ann_has_the_van, ann_then_bob, march, party_of_five, ride, scattered }
+import ../testing/march {
+  ann_has_the_van, ann_then_bob, booked_in_march, march, party_of_five, ride, scattered,
+}
 import ../testing/page { open_with }
 import ../testing/readings { flags, listed, question }
 
@@ -56,6 +58,12 @@ test "a wrong limit is told its range" {
   tab.type(field, "{most}")
   tab.click("Save limits")
   expect tab.has_text(css(".limits"), "At most {most} ")
+}
+
+test "a limit may have spaces round it" {
+  tab = open_with(booked_in_march(1, []), "/vans")
+  set_limit(tab, "Most bikes on a run", " 12 ")
+  expect tab.texts(css(".limits")) == ["At most 12 bikes on a run."]
 }
 
 test "days off are set as weekdays and as dates after today" {

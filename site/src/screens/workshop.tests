@@ -1,10 +1,10 @@
 // A bike's workshop days follow its party's return. These go through the whole page, and their days
 // are in March.
-import test_tabs { BrowserTab }
+import test_tabs { BrowserTab, css }
 import ../rules/register { Register }
 import ../testing/examples { delft, gouda }
 import ../testing/march { booked_in_march, march, ride }
-import ../testing/page { correct_return, open_on, send_to_workshop }
+import ../testing/page { choose, correct_return, open_on, send_to_workshop }
 import ../testing/readings { bike_shown, lane, question, whereabouts }
 
 with test_tabs
@@ -81,4 +81,19 @@ test "until a bike is handed in, its stay goes by the order and its party's pres
     expect whereabouts(tab) == "On tour with Ann (Ann's party) Out of the workshop on {ready}"
     expect stays_shown(tab) == [stay] and bike_shown(tab, "Bob") == bobs
   }
+}
+
+test "a bike that was to go in after today's van goes in at once if that didn't go" {
+  tab = open_on(4, booked_in_march(1, [ride(["Ann"], gouda, delft, 5, 8)]), "/bikes")
+  choose(tab, 1, "Send to the workshop…")
+  expect tab.has_text(css("dialog"), "It finishes its trip first, and goes in on Fri 5 Mar.")
+  tab.type("Ready again on", "2027-03-08")
+  tab.click("Send")
+  expect question(tab).ends_with("can be spared for Ann (Ann's party).")
+  tab.click("Go ahead")
+
+  tab.click("Van")
+  tab.click("Didn't go: Delft → Gouda")
+  expect question(tab) == ""
+  expect whereabouts(tab) == "In the workshop in Delft Out of the workshop on Mon 8 Mar"
 }
