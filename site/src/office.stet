@@ -32,7 +32,7 @@ pub live has_own_work = @store.found is some(found) and not found.register.depot
 pub live register = @saved.register
 pub live schedule = @register.schedule
 pub live rides = outlook.rides(@schedule)
-pub live van_runs = outlook.van_runs(@schedule)
+pub live manifests = outlook.manifests(@schedule)
 pub live without_bike = outlook.without_bike(@schedule, @today)
 pub live can_undo = @history.can_undo()
 pub live can_redo = @history.can_redo()

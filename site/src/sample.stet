@@ -114,7 +114,7 @@ pub fn company(today: Day) -> Register {
   }
 
   register = with_change(register, :set_limits(limits), opening)
-  runs = outlook.van_runs(register.schedule).map(it => it.run())
+  runs = outlook.manifests(register.schedule).map(it => it.run)
   next_run = runs.first_where(run => run.day > today) else panic("the sample needs the van")
   with_change(register, :book_run(next_run), opening)
 }

@@ -3,7 +3,7 @@ import icons { Icon }
 import ../office
 import ../parts/labels
 import ../rules/depot { map_height, map_width }
-import ../rules/outlook { Census }
+import ../rules/outlook { Census, Manifest }
 import ../rules/trips { Day }
 import ../words
 import ./land { Land }
@@ -12,7 +12,7 @@ import ./scene { DepotMark, PartyMark, VanMark }
 pub view FleetMap(day: Day, census: Census) {
   live depots = scene.depot_marks(office.register)
   live parties = scene.party_marks(office.register, @depots, day)
-  live runs = office.van_runs.filter(run => run.day == day)
+  live manifests = office.manifests.filter(it => it.run.day == day)
 
   <svg
     class="map"
@@ -25,8 +25,8 @@ pub view FleetMap(day: Day, census: Census) {
       <path class="tour" d={road.path()}/>
     }
     for party in @parties { <path class="ridden" d={party.ridden.path()}/> }
-    for at, run in @runs key at {
-      <Van mark={scene.van_mark(office.register, run, @depots, @parties)}/>
+    for at, manifest in @manifests key at {
+      <Van mark={scene.van_mark(office.register, manifest, @depots, @parties)}/>
     }
     for mark in @depots {
       <DepotMarker mark={mark} bikes={census.at(mark.id).total()}/>
@@ -73,8 +73,8 @@ view Party(mark: PartyMark) {
 }
 
 view Van(mark: VanMark) {
-  run = mark.run
-  description = "Van, {words.route(run.from, run.to)}: {words.bikes(run.loads.size)}"
+  Manifest { run, loads } = mark.manifest
+  description = "Van, {words.route(run.from, run.to)}: {words.bikes(loads.size)}"
 
   <path class="van-road" d={mark.road.path()}/>
   <g
@@ -86,6 +86,6 @@ view Van(mark: VanMark) {
   >
     <rect x="-10" y="-5.5" width="20" height="11" rx="3"/>
     <Icon name={icons.truck} x="-8" y="-3.75" width="7.5" height="7.5"/>
-    <text x="4.5">"{run.loads.size}"</text>
+    <text x="4.5">"{loads.size}"</text>
   </g>
 }

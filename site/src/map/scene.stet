@@ -1,5 +1,5 @@
 // Lays out what the map shows on one day.
-import ../rules/outlook { VanRun }
+import ../rules/outlook { Manifest }
 import ../rules/register { Register }
 import ../rules/trips { BookingId, Day, DepotId, Journey }
 import ./curve { Curve, Point }
@@ -19,7 +19,7 @@ pub data DepotMark { key id: DepotId, name: Text, marker: Area, label: Area }
 // A party has no label if there's no room for one.
 pub data PartyMark { key id: BookingId, name: Text, journey: Journey, ridden: Curve, label: Area? }
 
-pub data VanMark { run: VanRun, road: Curve, spot: Point }
+pub data VanMark { manifest: Manifest, road: Curve, spot: Point }
 
 fn tour_road(register: Register, from: DepotId, to: DepotId) -> Curve {
   curve.between(register.depots[from].spot, register.depots[to].spot, tour_bend)
@@ -82,7 +82,7 @@ fn ridden(register: Register, journey: Journey, day: Day) -> Curve {
 // The van is drawn near the middle of its road, wherever it covers the least.
 pub fn van_mark(
   register: Register,
-  run: VanRun,
+  manifest: Manifest,
   depots: [DepotMark],
   parties: [PartyMark],
 ) -> VanMark {
@@ -90,11 +90,12 @@ pub fn van_mark(
     + parties.map(party => square(party.ridden.end, 2.0 * party_radius))
     + parties.filter_map(party => party.label)
 
+  run = manifest.run
   road = curve.between(register.depots[run.from].spot, register.depots[run.to].spot, van_bend)
   spot = [0.5, 0.4, 0.6, 0.3, 0.7]
       .map(share => road.up_to(share).end)
       .min_by(center => Area { center, width: 20.0, height: 11.0 }.clashes(taken))
     else panic("there are five")
 
-  VanMark { run, road, spot }
+  VanMark { manifest, road, spot }
 }

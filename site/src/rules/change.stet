@@ -25,7 +25,7 @@ pub type Change =
   | cancel(BookingId)
   | swap_bike(Seat, BikeNumber)
   | correct_place(BikeNumber, DepotId)
-  | correct_run(day: Day, from: DepotId, to: DepotId)
+  | correct_run(Run)
   | correct_return(BookingId, last: Day, to: DepotId)
   | correct_date
   | set_limits(Limits)
@@ -34,7 +34,7 @@ pub type Change =
   | release_run(Run)
 
 pub fn Change.is_correction(self) -> Bool {
-  self is :correct_place(_, _) | :correct_run(_, _, _) | :correct_return(_, _, _)
+  self is :correct_place(_, _) | :correct_run(_) | :correct_return(_, _, _)
 }
 
 pub type Refusal =

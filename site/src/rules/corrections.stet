@@ -3,7 +3,8 @@ import ./bike { Bike, BikeNumber }
 import ./change { Refusal }
 import ./schedule { Schedule }
 import ./started
-import ./trips { BookingId, Day, DepotId, van_trip }
+import ./trips { BookingId, Day, DepotId }
+import ./van { Run }
 
 // Records that a bike stands at another depot today.
 pub fn correct_place(edit schedule: Schedule, number: BikeNumber, depot: DepotId, today: Day) {
@@ -23,25 +24,24 @@ pub fn correct_place(edit schedule: Schedule, number: BikeNumber, depot: DepotId
   if not schedule.correct_place(number, depot, today) { fail Refusal.bike_not_free }
 }
 
-pub fn is_recent(run_day: Day, today: Day) -> Bool { today - 1 <= run_day <= today }
+pub fn is_recent(run: Run, today: Day) -> Bool { today - 1 <= run.day <= today }
 
 // Records that a van run didn't go, so that its bikes are at the depot that they were to leave.
-pub fn correct_run(edit schedule: Schedule, day: Day, from: DepotId, to: DepotId, today: Day) {
-  claim schedule.keeps_started(old schedule, today, :correct_run(day, from, to))
+pub fn correct_run(edit schedule: Schedule, run: Run, today: Day) {
+  claim schedule.keeps_started(old schedule, today, :correct_run(run))
   claim schedule.keeps_service(old schedule, today, none)
   claim identical(schedule.bookings, old schedule.bookings)
 
-  if not is_recent(day, today) { fail Refusal.run_not_recent }
-  loaded = schedule.bikes.keys()
-    .filter(number => schedule.bikes[number].trips.has(van_trip(from, to, day)))
+  if not is_recent(run, today) { fail Refusal.run_not_recent }
+  loaded = schedule.bikes.keys().filter(number => schedule.bikes[number].trips.has(run.trip()))
   if loaded.is_empty() { fail Refusal.gone }
 
-  misplaced = loaded.filter(number => schedule.bikes[number].depot_on(today) != from)
+  misplaced = loaded.filter(number => schedule.bikes[number].depot_on(today) != run.from)
   if misplaced.is_empty() { fail Refusal.already_there }
   for number in misplaced {
-    invariant schedule.keeps_started(old schedule, today, :correct_run(day, from, to))
+    invariant schedule.keeps_started(old schedule, today, :correct_run(run))
 
-    correct_place(edit schedule, number, from, today)
+    correct_place(edit schedule, number, run.from, today)
   }
 }
 

@@ -8,9 +8,10 @@ import ./change { Change }
 import ./depot { Depot }
 import ./outlook
 import ./register { Register }
+import ./van { Run }
 
 fn runs(register: Register) -> List<(Day, DepotId, DepotId)> {
-  outlook.van_runs(register.schedule).map(run => (run.day, run.from, run.to))
+  outlook.manifests(register.schedule).map(it => (it.run.day, it.run.from, it.run.to))
 }
 
 fn place(register: Register, day: Day) -> bike.Place { register.schedule.bikes[1].place_on(day) }
@@ -107,6 +108,8 @@ test "a correction that the clock dated too late goes when the date is put right
   expect found.after(:correct_date, 4).schedule == handover(9).schedule
 }
 
+const to_gouda = Run { day: 4, from: delft, to: gouda }
+
 // The van takes bikes 1 and 2 to Gouda on the 4th for Ann and Al, and bike 3 to Assen for Bob.
 fn two_runs() -> Register {
   booked(3, [book(["Ann", "Al"], gouda, delft, 5, 8), book(["Bob"], assen, delft, 5, 8)])
@@ -118,7 +121,7 @@ fn depots_on(register: Register, day: Day) -> List<DepotId?> {
 
 test "a run that didn't go is the same as putting each of its bikes back, and no others" {
   today = each(4, 5)
-  stayed = two_runs().after(:correct_run(4, delft, gouda), today)
+  stayed = two_runs().after(:correct_run(to_gouda), today)
   expect stayed == changed(two_runs(), [:correct_place(1, delft), :correct_place(2, delft)], today)
   expect depots_on(stayed, 5) == [delft, delft, assen]
   expect (bike_of(stayed, ann), bike_of(stayed, bob)) == (none, 3)
@@ -126,24 +129,20 @@ test "a run that didn't go is the same as putting each of its bikes back, and no
 }
 
 test "a bike that has been put back already keeps its new rider when its run is marked" {
-  changes = [
-    :correct_place(1, delft),
-    book(["Cy"], delft, gouda, 5, 6),
-    :correct_run(4, delft, gouda),
-  ]
+  changes = [:correct_place(1, delft), book(["Cy"], delft, gouda, 5, 6), :correct_run(to_gouda)]
 
   stayed = changed(two_runs(), changes, 5)
   expect bike_of(stayed, cy) == 1 and depots_on(stayed, 5) == [delft, delft, assen]
-  expect stayed.after(:correct_run(4, delft, gouda), 5) fails :already_there
+  expect stayed.after(:correct_run(to_gouda), 5) fails :already_there
 }
 
 test "only a run of today or yesterday can be marked, and not if one of its bikes is retired" {
-  expect two_runs().after(:correct_run(4, delft, gouda), each(3, 6)) fails :run_not_recent
-  expect two_runs().after(:correct_run(4, gouda, delft), 5) fails :gone
+  expect two_runs().after(:correct_run(to_gouda), each(3, 6)) fails :run_not_recent
+  expect two_runs().after(:correct_run(Run { day: 4, from: gouda, to: delft }), 5) fails :gone
 
   retired = two_runs().after(:retire(2), 4)
-  expect retired.after(:correct_run(4, delft, gouda), 5) fails :retired(2)
-  expect diary(retired.after(:correct_run(4, delft, gouda), 4), 2, 3, 5) == ".--"
+  expect retired.after(:correct_run(to_gouda), 5) fails :retired(2)
+  expect diary(retired.after(:correct_run(to_gouda), 4), 2, 3, 5) == ".--"
 }
 
 fn late(register: Register, last: Day, to: DepotId, today: Day) -> Register {

@@ -11,9 +11,9 @@ import ./exchanges { Step }
 import ./pool { Pool, Turn }
 import ./schedule { Schedule }
 import ./sizing { Model }
-import ./timetable { Move, Road, Timetable }
+import ./timetable { Move, Timetable }
 import ./trips { Day, DepotId, Journey }
-import ./van { Run, Van }
+import ./van { Road, Run, Van }
 
 // The office has just moved this run to another day.
 pub data Moved { run: Run, day: Day }
@@ -67,6 +67,8 @@ fn Draft.new(
 // A rider of the pool at this position, whose bike the van was to bring on `day`.
 data Delivery { pool: Size, rider: Size, move: Move, day: Day }
 
+fn Delivery.run(self) -> Run { @move.road.on(@day) }
+
 // Gives each rider who had a bike the source that they had, and its day in the van if that still
 // has room. One whose source can't reach them any more is left to be settled. Returns whether
 // it could all be kept as it was.
@@ -76,14 +78,13 @@ fn Draft.keep(edit self, last_plan: Schedule, moved: Moved?) -> Bool {
 
   // If a day has too many runs, the fullest keep it. On a run, the soonest riders keep their
   // places.
-  var sizes = Map<(Day, Road), Int>()
-  for it in deliveries { sizes.increment((it.day, it.move.road)) }
-  deliveries.sort_by(it => (-sizes[(it.day, it.move.road)], it.move.last))
+  var sizes = Map<Run, Int>()
+  for it in deliveries { sizes.increment(it.run()) }
+  deliveries.sort_by(it => (-sizes[it.run()], it.move.last))
   displaced = deliveries.filter(it => not @timetable.add_on(@load_of(it), it.move, it.day))
 
   if moved is some(Moved { run, day }) {
-    road = Road { from: run.from, to: run.to }
-    aboard = deliveries.filter(it => (it.day, it.move.road) == (run.day, road))
+    aboard = deliveries.filter(it => it.run() == run)
     @timetable.shift(aboard.map(it => @load_of(it)), day)
   }
 

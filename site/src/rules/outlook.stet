@@ -108,64 +108,64 @@ fn can_reach(depot: DepotId, ready_on: Int, journey: Journey, today: Day) -> Boo
 // A bike in the van, and the rider who is waiting for it. That's none if they canceled too late to
 // stop the van, or if the bike's place was corrected afterwards.
 pub data Load { bike: BikeNumber, seat: Seat?, correction: Correction? }
-pub data VanRun { day: Day, from: DepotId, to: DepotId, loads: List<Load> }
 
-// A run's day, and the depots that it goes from and to.
-type Leg = (Day, DepotId, DepotId)
+// A run, and what it carries.
+pub data Manifest { run: Run, loads: List<Load> }
 
-// Every van run, past or to come, in order of their days.
-pub fn van_runs(schedule: Schedule) -> List<VanRun> {
+// One for every run that carries something, past or to come.
+pub fn manifests(schedule: Schedule) -> List<Manifest> {
   // No bike that goes by van is left off the list.
   claim every number, bike in schedule.bikes {
     every trip in bike.trips {
       if trip.seat is none {
-        any run in result {
-          (run.day, run.from, run.to) == leg_of(trip) and run.loads.any(load => load.bike == number)
+        any it in result {
+          it.run == run_of(trip) and it.loads.any(load => load.bike == number)
         }
       }
     }
   }
 
-  van_loads(schedule)
-    .map(((day, from, to), carried) => VanRun {
-      day,
-      from,
-      to,
-      loads: carried.sorted_by(it => it.bike),
-    })
-    .sorted_by(run => (run.day, Int(run.from), Int(run.to)))
+  found = van_loads(schedule)
+  in_order(found.map((run, loads) => Manifest { run, loads: loads.sorted_by(it => it.bike) }))
 }
 
-fn van_loads(schedule: Schedule) -> Map<Leg, List<Load>> {
+// Runs are listed by day, and then in the order in which their depots were added.
+fn in_order(listed: [Manifest]) -> List<Manifest> {
+  listed.sorted_by(it => (it.run.day, Int(it.run.from), Int(it.run.to)))
+}
+
+fn van_loads(schedule: Schedule) -> Map<Run, List<Load>> {
   claim every number, bike in schedule.bikes {
     every trip in bike.trips { trip.seat is not none or is_loaded(result, number, trip) }
   }
 
-  var loads = Map<Leg, List<Load>>()
+  var loads = Map<Run, List<Load>>()
   for number, bike in schedule.bikes {
     for at, trip in bike.trips {
       if trip.seat is not none { continue }
       correction = bike.correction_after(at)
       seat = if correction is none { bike.trips.get(at + 1)?.seat } else { none }
-      load = Load { bike: number, seat, correction }
-      loads.get_or_insert((trip.journey.first, trip.journey.from, trip.journey.to), []).push(load)
+      run = Run { day: trip.journey.first, from: trip.journey.from, to: trip.journey.to }
+      loads.get_or_insert(run, []).push(Load { bike: number, seat, correction })
     }
   }
 
   loads
 }
 
-spec fn leg_of(trip: Trip) -> Leg { (trip.journey.first, trip.journey.from, trip.journey.to) }
+spec fn run_of(trip: Trip) -> Run {
+  Run { day: trip.journey.first, from: trip.journey.from, to: trip.journey.to }
+}
 
-spec fn is_loaded(loads: Map<Leg, List<Load>>, number: BikeNumber, trip: Trip) -> Bool {
-  loads.get(leg_of(trip)) is some(carried) and carried.any(load => load.bike == number)
+spec fn is_loaded(loads: Map<Run, List<Load>>, number: BikeNumber, trip: Trip) -> Bool {
+  loads.get(run_of(trip)) is some(carried) and carried.any(load => load.bike == number)
 }
 
 // The bikes that a run carries, in order.
 pub fn bikes_on(schedule: Schedule, run: Run) -> List<BikeNumber> {
   claim every number: BikeNumber { result.has(number) == is_on(schedule, number, run) }
 
-  trip = van_trip(run.from, run.to, run.day)
+  trip = run.trip()
   schedule.bikes.keys().filter(number => schedule.bikes[number].trips.has(trip)).sorted()
 }
 
@@ -173,20 +173,15 @@ pub spec fn is_on(schedule: Schedule, number: BikeNumber, run: Run) -> Bool {
   schedule.bikes.get(number) is some(bike) and bike.trips.has(van_trip(run.from, run.to, run.day))
 }
 
-pub fn VanRun.run(self) -> Run { Run { day: @day, from: @from, to: @to } }
-
 // The runs that carry something, and the booked ones that don't but whose day is still to come.
-pub fn with_empty_runs(loaded: [VanRun], van: Van, today: Day) -> List<VanRun> {
-  empty = van.booked_after(today)
-    .filter(run => not loaded.any(it => it.run() == run))
-    .map(run => VanRun { day: run.day, from: run.from, to: run.to, loads: [] })
-
-  (empty + loaded).sorted_by(run => (run.day, Int(run.from), Int(run.to)))
+pub fn with_empty_runs(loaded: [Manifest], van: Van, today: Day) -> List<Manifest> {
+  empty = van.booked_after(today).filter(run => not loaded.any(it => it.run == run))
+  in_order(empty.map(run => Manifest { run, loads: [] }) + loaded)
 }
 
 // How many times a bike is still to be put in the van, counting today's.
 pub fn van_moves(schedule: Schedule, today: Day) -> Int {
-  van_runs(schedule).filter(run => run.day >= today).sum(run => run.loads.size)
+  manifests(schedule).filter(it => it.run.day >= today).sum(it => it.loads.size)
 }
 
 // How many riders still have to pick up a bike that an earlier rider leaves at their depot.

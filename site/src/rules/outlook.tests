@@ -24,9 +24,9 @@ test "a ride says who has the bike before and after" {
 }
 
 test "a van run lists its bikes and who they're for" {
-  [run] = van_runs(plan()) else panic("there should be one run")
-  expect (run.day, run.from, run.to) == (19, gouda, assen)
-  expect run.loads.map(load => load.seat) == [leader_of(third_party)]
+  [only] = manifests(plan()) else panic("there should be one run")
+  expect only.run == Run { day: 19, from: gouda, to: assen }
+  expect only.loads.map(load => load.seat) == [leader_of(third_party)]
 }
 
 test "every bike is counted once a day" {

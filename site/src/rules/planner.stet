@@ -4,10 +4,10 @@ import ./depot { Depot }
 import ./dispatch { Moved }
 import ./schedule { Schedule }
 import ./trips { Day, DepotId }
-import ./van { Van }
+import ./van { Road, Van }
 
-// The day of the latest van run that's been planned from one depot to another.
-type Runs = Map<(DepotId, DepotId), Day>
+// The day of the latest van run that's been planned on each road.
+type Runs = Map<Road, Day>
 
 // `last_plan` is the schedule from before the change that calls for a new plan.
 pub fn replan(
@@ -50,8 +50,8 @@ pub fn replan(
 // in order of their first days, so that makes as few runs as these moves can be made in.
 fn van_day(schedule: Schedule, link: Link, edit runs: Runs, today: Day) -> Day? {
   bike = schedule.bikes[link.bike]
-  road = (bike.ends_at(), link.journey.from)
-  if road.0 == road.1 { return none }
+  road = Road { from: bike.ends_at(), to: link.journey.from }
+  if road.from == road.to { return none }
   if link.van_day is some(day) { return day }
 
   ready_on = bike.free_from() else panic("a retired bike was proposed")

@@ -3,8 +3,9 @@
 import ./chains { Link, Need, Source, saving_by_booked_run }
 import ./depot { Depot }
 import ./exchanges { Bidder, Exchange, Offer, Step }
-import ./timetable { Move, Openings, Road, Timetable, later_of }
+import ./timetable { Move, Openings, Timetable, later_of }
 import ./trips { Day, DepotId, Journey }
+import ./van { Road }
 
 // The sources at one depot, in the order in which they're ready. `km_to` is how far each depot is.
 data Yard { depot: DepotId, ready_on: List<Int>, km_to: Map<DepotId, Int> }

@@ -289,7 +289,7 @@ fn Register.record(edit self, change: Change, today: Day) {
     :cancel(id) => @cancel(id, today)
     :swap_bike(seat, number) => @swap_bike(seat, number, today)
     :correct_place(number, depot) => @correct_place(number, depot, today)
-    :correct_run(day, from, to) => corrections.correct_run(edit @schedule, day, from, to, today)
+    :correct_run(run) => corrections.correct_run(edit @schedule, run, today)
     :correct_return(id, last, to) => @correct_return(id, last, to, today)
     :correct_date => @correct_date(today)
     :set_limits(limits) => @van.set_limits(limits, today)

@@ -47,8 +47,8 @@ pub spec fn may_be_struck_out(
 ) -> Bool {
   match change {
     some(:correct_place(named, _)) => named == number and trip.journey.first == today
-    some(:correct_run(day, from, to)) => {
-      bike.trips.has(van_trip(from, to, day)) and trip.journey.first == today
+    some(:correct_run(run)) => {
+      bike.trips.has(van_trip(run.from, run.to, run.day)) and trip.journey.first == today
     }
     some(:correct_return(id, _, _)) => {
       (trip.seat is none or trip.journey.first == today) and any ride in bike.trips {

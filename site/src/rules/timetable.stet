@@ -1,8 +1,6 @@
 // Finds each bike that needs the van a day to go on, within the van's limits. It only proposes.
-import ./trips { Day, DepotId }
-import ./van { Van }
-
-pub data Road { from: DepotId, to: DepotId }
+import ./trips { Day }
+import ./van { Road, Run, Van }
 
 // A bike has to go along this road, on one of the days from `first` to `last`.
 pub data Move { road: Road, first: Int, last: Int }
@@ -10,7 +8,7 @@ pub data Move { road: Road, first: Int, last: Int }
 // Loads are numbered, and each one that's in the timetable has a ticket for one day.
 pub data Ticket { move: Move, day: Int }
 
-// A run that isn't booked lasts only as long as it has a load.
+// A run on one day's sheet. One that isn't booked lasts only as long as it has a load.
 data Outing { road: Road, is_booked: Bool, loads: List<Size> }
 
 // One day's runs, and how many it may have.
@@ -49,8 +47,7 @@ pub fn Timetable.new(van: Van, load_count: Size, today: Day, until: Day) -> Time
   }
 
   for run in van.booked.filter(it => today < it.day < until) {
-    road = Road { from: run.from, to: run.to }
-    sheets[run.day - today - 1].runs.push(Outing { road, is_booked: true, loads: [] })
+    sheets[run.day - today - 1].runs.push(Outing { road: run.road(), is_booked: true, loads: [] })
   }
 
   most_bikes = limits.most_bikes else Int.max_value()
@@ -275,7 +272,7 @@ fn Timetable.load_afresh(edit self, loads: [Size]) {
 // `booked_days` have a booked run with room as it is.
 pub type Openings {
   open_days: List<Int> = [],
-  full: Set<(Int, Road)> = Set(),
+  full: Set<Run> = Set(),
   run_days: Map<Road, List<Int>> = Map(),
   booked_days: Map<Road, List<Int>> = Map(),
 }
@@ -290,7 +287,7 @@ pub fn Timetable.openings(self) -> Openings {
       is_full = run.loads.size >= @most_bikes
       if run.is_booked and not is_full { found.booked_days.get_or_insert(run.road, []).push(day) }
       if is_full and @stuck.has((day, run.road)) {
-        found.full.add((day, run.road))
+        found.full.add(run.road.on(day))
       } else {
         found.run_days.get_or_insert(run.road, []).push(day)
       }
@@ -302,7 +299,7 @@ pub fn Timetable.openings(self) -> Openings {
 
 pub fn Openings.last_day_before(self, until: Int, road: Road) -> Int? {
   shared = days_before(@run_days.get(road) else [], until).last()
-  fresh = days_before(@open_days, until).last_where(day => not @full.has((day, road)))
+  fresh = days_before(@open_days, until).last_where(day => not @full.has(road.on(day)))
   later_of(shared, fresh)
 }
 

@@ -1,3 +1,4 @@
+import ./trips { DepotId }
 import ./van { Limits, Run }
 
 const east = Road { from: DepotId(1), to: DepotId(2) }
@@ -36,7 +37,7 @@ test "a whole run makes way, or none of it" {
 }
 
 test "a booked run is used first, and holds its day even when it's empty" {
-  var it = timetable(Limits { most_runs: 1 }, [Run { day: 2, from: east.from, to: east.to }])
+  var it = timetable(Limits { most_runs: 1 }, [east.on(2)])
   expect days_of(edit it, [(west, 2, 2), (east, 5, 9), (east, 1, 9)]) == [none, 9, 2]
 }
 

@@ -2,7 +2,7 @@
 import json { Json }
 import time
 import ./change { Change, Refusal }
-import ./trips { Day, DepotId }
+import ./trips { Day, DepotId, Trip, van_trip }
 
 pub type RunSize = Int where 1 <= it <= 60, "A run takes from 1 to 60 bikes."
 pub type RunCount = Int where 1 <= it <= 10, "A day has from 1 to 10 runs."
@@ -28,8 +28,18 @@ pub fn Limits.apply_after(self, today: Day) -> Bool {
   Limits { ..self, dates_off: @dates_off.filter(day => day > today) } != Limits {}
 }
 
-// One road, driven one way, once on that day.
+// The way from one depot to another. The way back is another road.
+pub data Road { from: DepotId, to: DepotId }
+
+// One road, driven once on that day.
 pub data Run { day: Day, from: DepotId, to: DepotId }
+
+pub fn Road.on(self, day: Day) -> Run { Run { day, from: @from, to: @to } }
+
+pub fn Run.road(self) -> Road { Road { from: @from, to: @to } }
+
+// The trip that each bike on this run makes.
+pub fn Run.trip(self) -> Trip { van_trip(@from, @to, @day) }
 
 // `booked` keeps the runs whose day has come, in case that date turns out to have been wrong.
 pub data Van { limits: Limits = Limits {}, booked: List<Run> = [] }

@@ -24,8 +24,8 @@ fn with_limits(register: Register, limits: Limits) -> Register {
 
 // Each listed run's day, its road and how many bikes it carries.
 fn runs(register: Register, day: Int = 1) -> List<(Int, DepotId, DepotId, Int)> {
-  outlook.with_empty_runs(outlook.van_runs(register.schedule), register.van, march(day))
-    .map(run => (run.day - march(1) + 1, run.from, run.to, run.loads.size))
+  outlook.with_empty_runs(outlook.manifests(register.schedule), register.van, march(day))
+    .map(it => (it.run.day - march(1) + 1, it.run.from, it.run.to, it.loads.size))
 }
 
 // Each rider who has no bike, marked if that's because of the van.
@@ -276,7 +276,7 @@ test "new limits leave today's run alone, but hold for its bikes if it didn't go
   register = then(trio_on_thursday(), :set_limits(limits), day: 4)
   expect runs(register, day: 4) == [(4, delft, gouda, 3)] and flagged(register, day: 4).is_empty()
 
-  missed = then(register, :correct_run(march(4), delft, gouda), day: 4)
+  missed = then(register, :correct_run(run_on(4, delft, gouda)), day: 4)
   expect runs(missed, day: 4) == [(5, delft, gouda, 2)]
   expect flagged(missed, day: 4) is [rider] and rider.ends_with("(van)")
 }

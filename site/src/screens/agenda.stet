@@ -3,7 +3,7 @@ import icons { Icon }
 import ../office
 import ../parts/labels { DepotName }
 import ../parts/supply { RiderLink }
-import ../rules/outlook { Census, Stock }
+import ../rules/outlook { Census, Manifest, Stock }
 import ../rules/trips { BookingId, Day }
 import ../words
 
@@ -35,11 +35,11 @@ fn bikes_of(id: BookingId) -> Text {
 pub view Agenda(day: Day) {
   live leaving = office.schedule.bookings.filter((_, it) => it.journey.first == day)
   live arriving = office.schedule.bookings.filter((_, it) => it.journey.last == day)
-  live runs = office.van_runs.filter(run => run.day == day)
+  live manifests = office.manifests.filter(it => it.run.day == day)
 
   <div>
     <h2>"Comings and goings"</h2>
-    if @leaving.is_empty() and @arriving.is_empty() and @runs.is_empty() {
+    if @leaving.is_empty() and @arriving.is_empty() and @manifests.is_empty() {
       <p class="muted quiet">"No pick-ups, drop-offs or van runs on this day."</p>
     }
     <ul class="list agenda">
@@ -49,8 +49,8 @@ pub view Agenda(day: Day) {
           " picks up in {words.depot(booking.journey.from)}"
         </Event>
       }
-      for run in @runs key (Int(run.from), Int(run.to)) {
-        <Event icon={icons.truck} bikes={run.loads.map(load => words.bike(load.bike)).join(" ")}>
+      for Manifest { run, loads } in @manifests key (Int(run.from), Int(run.to)) {
+        <Event icon={icons.truck} bikes={loads.map(load => words.bike(load.bike)).join(" ")}>
           <a href="/vans">"Van"</a>" from {words.depot(run.from)} to {words.depot(run.to)}"
         </Event>
       }

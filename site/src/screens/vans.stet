@@ -6,7 +6,7 @@ import ../parts/labels { Route }
 import ../parts/layout { Layout }
 import ../parts/supply { RiderLink }
 import ../rules/corrections
-import ../rules/outlook { Load, VanRun }
+import ../rules/outlook { Load, Manifest }
 import ../rules/trips { Day }
 import ../rules/van { Limits, Run }
 import ../words
@@ -16,9 +16,9 @@ import ./van_limits { LimitsForm }
 type VanDialog = closed | limits | booking | moving(Run)
 
 pub view Vans(edit past: Bool = false) at "/vans" in Layout {
-  live coming = office.van_runs.filter(run => run.day >= office.today)
-  live runs = if @past {
-    office.van_runs.filter(run => run.day < office.today).reversed()
+  live coming = office.manifests.filter(it => it.run.day >= office.today)
+  live listed = if @past {
+    office.manifests.filter(it => it.run.day < office.today).reversed()
   } else {
     outlook.with_empty_runs(@coming, office.register.van, office.today)
   }
@@ -53,12 +53,12 @@ pub view Vans(edit past: Bool = false) at "/vans" in Layout {
   <dl class="stats">
     <div>
       <dt>"Bikes to move"</dt>
-      <dd>"{@coming.sum(run => run.loads.size)}"</dd>
+      <dd>"{@coming.sum(it => it.loads.size)}"</dd>
       <dd>"in {words.runs(@coming.size)}"</dd>
     </div>
     <div>
       <dt>"Distance"</dt>
-      <dd>"{@coming.sum(km_of).with_commas()} km"</dd>
+      <dd>"{@coming.sum(it => km_of(it.run)).with_commas()} km"</dd>
       <dd>"loaded, as the crow flies"</dd>
     </div>
     <div>
@@ -69,7 +69,7 @@ pub view Vans(edit past: Bool = false) at "/vans" in Layout {
     <button aria-pressed={not @past} on.click={@past = false}>"To come"</button>
     <button aria-pressed={@past} on.click={@past = true}>"Past"</button>
   </div>
-  if @runs.is_empty() {
+  if @listed.is_empty() {
     <p class="empty">
       if @past {
         "The van hasn't been out yet."
@@ -78,12 +78,12 @@ pub view Vans(edit past: Bool = false) at "/vans" in Layout {
       }
     </p>
   }
-  for day, its_runs in by_day(@runs) key day {
+  for day, manifests in by_day(@listed) key day {
     <div class="van-day" class.is-today={day == office.today}>
-      <DayHeading day={day} run_count={its_runs.size}/>
+      <DayHeading day={day} run_count={manifests.size}/>
       <ul class="runs">
-        for run in its_runs key (Int(run.from), Int(run.to)) {
-          <RunCard run={run} on.move={@form = :moving(run.run())}/>
+        for Manifest { run, loads } in manifests key (Int(run.from), Int(run.to)) {
+          <RunCard run={run} loads={loads} on.move={@form = :moving(run)}/>
         }
       </ul>
     </div>
@@ -104,9 +104,9 @@ fn describe(limits: Limits) -> Text {
   sentences.join(" ")
 }
 
-fn by_day(runs: [VanRun]) -> Map<Day, List<VanRun>> {
-  var days = Map<Day, List<VanRun>>()
-  for run in runs { days.get_or_insert(run.day, []).push(run) }
+fn by_day(manifests: [Manifest]) -> Map<Day, List<Manifest>> {
+  var days = Map<Day, List<Manifest>>()
+  for it in manifests { days.get_or_insert(it.run.day, []).push(it) }
   days
 }
 
@@ -121,8 +121,7 @@ view DayHeading(day: Day, run_count: Int) {
 }
 
 // Today's run may have been loaded before the limit was set, and earlier ones aren't compared.
-fn load_of(run: VanRun) -> Text {
-  count = run.loads.size
+fn load_of(run: Run, count: Int) -> Text {
   match office.register.van.limits.most_bikes {
     some(most) if run.day >= office.today and count <= most => "{count} of {words.bikes(most)}"
     some(most) if run.day >= office.today => "{words.bikes(count)}, limit now {most}"
@@ -130,32 +129,32 @@ fn load_of(run: VanRun) -> Text {
   }
 }
 
-fn km_of(run: VanRun) -> Int {
+fn km_of(run: Run) -> Int {
   from = office.register.depots.get(run.from) else return 0
   to = office.register.depots.get(run.to) else return 0
   from.spot.km_to(to.spot)
 }
 
-view RunCard(run: VanRun, on.move) {
-  live is_booked = office.register.van.booked.has(run.run())
+view RunCard(run: Run, loads: [Load], on.move) {
+  live is_booked = office.register.van.booked.has(run)
 
   <li class="card">
     <div class="two-lines road">
       <strong><Route from={run.from} to={run.to}/></strong>
-      <small>"{load_of(run)} · {km_of(run)} km"</small>
+      <small>"{load_of(run, loads.size)} · {km_of(run)} km"</small>
     </div>
     <ul class="loads">
-      for load in run.loads key load.bike { <li><Cargo load={load}/></li> }
-      if run.loads.is_empty() { <li class="muted">"Nothing to carry"</li> }
+      for load in loads key load.bike { <li><Cargo load={load}/></li> }
+      if loads.is_empty() { <li class="muted">"Nothing to carry"</li> }
     </ul>
     <div class="row run-tools">
       if @is_booked {
         <span class="badge primary"><Icon name={icons.calendar_check}/>"Booked"</span>
       }
       if run.day > office.today {
-        <RunButtons run={run.run()} is_booked={@is_booked} on.move={on.move()}/>
+        <RunButtons run={run} is_booked={@is_booked} on.move={on.move()}/>
       }
-      if corrections.is_recent(run.day, office.today) { <DidNotGo run={run}/> }
+      if corrections.is_recent(run, office.today) { <DidNotGo run={run} loads={loads}/> }
     </div>
   </li>
 }
@@ -178,15 +177,15 @@ view RunButtons(run: Run, is_booked: Bool, on.move) {
   <button class="small screen-only" aria-label="Move {@name}" on.click={on.move()}>"Move…"</button>
 }
 
-view DidNotGo(run: VanRun) {
-  live is_marked = run.loads.all(load => load.correction?.depot == run.from)
+view DidNotGo(run: Run, loads: [Load]) {
+  live is_marked = loads.all(load => load.correction?.depot == run.from)
   live news = "The bikes of that run are in {words.depot(run.from)}."
 
   if @is_marked { return }
   <button
     class="small screen-only"
     aria-label="Didn't go: {words.route(run.from, run.to)}"
-    on.click={commit.apply(:correct_run(run.day, run.from, run.to), @news)}
+    on.click={commit.apply(:correct_run(run), @news)}
   >
     "Didn't go"
   </button>

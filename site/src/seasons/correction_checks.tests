@@ -11,7 +11,7 @@ import ./service_checks { rides_with }
 fn put_at(number: BikeNumber, bike: Bike, change: Change) -> DepotId? {
   match change {
     :correct_place(named, depot) if named == number => depot
-    :correct_run(day, from, to) if bike.trips.has(trips.van_trip(from, to, day)) => from
+    :correct_run(run) if bike.trips.has(trips.van_trip(run.from, run.to, run.day)) => run.from
     else => none
   }
 }

@@ -1,6 +1,6 @@
 // What a plan must never do to a bike or a rider.
 import ../rules/change { Change }
-import ../rules/outlook
+import ../rules/outlook { Manifest }
 import ../rules/register { Register }
 import ../rules/schedule { Schedule }
 import ../rules/trips { Day, Seat }
@@ -64,12 +64,12 @@ pub fn expect_no_idle_bike_would_do(schedule: Schedule, today: Day) {
 
 // The list has each van trip once, and each one to come takes a bike to a rider who is waiting.
 pub fn expect_every_van_is_needed(schedule: Schedule, today: Day) {
-  runs = outlook.van_runs(schedule)
-  expect runs.sum(run => run.loads.size)
+  manifests = outlook.manifests(schedule)
+  expect manifests.sum(it => it.loads.size)
     == schedule.bikes.values().sum(bike => bike.trips.count(trip => trip.seat is none))
 
-  for run in runs.filter(it => it.day > today) {
-    for load in run.loads {
+  for Manifest { run, loads } in manifests.filter(it => it.run.day > today) {
+    for load in loads {
       seat = load.seat else panic("the van takes a bike to nobody")
       journey = schedule.bookings[seat.booking].journey
       expect run.from != run.to and run.to == journey.from and run.day < journey.first

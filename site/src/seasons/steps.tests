@@ -102,9 +102,8 @@ pub fn change_for(step: Step, register: Register, today: Day) -> Change? {
     }
     :find(number, town) => :correct_place(number, DepotId(town))
     :miss_run(n) => {
-      runs = outlook.van_runs(register.schedule).filter(run => today - 1 <= run.day <= today)
-      run = try runs.get(n % max(1, runs.size))
-      :correct_run(run.day, run.from, run.to)
+      recent = outlook.manifests(register.schedule).filter(it => today - 1 <= it.run.day <= today)
+      :correct_run(try recent.get(n % max(1, recent.size))?.run)
     }
     :come_late(n, town, days) => {
       over = register.schedule.bookings.filter((_, it) => it.journey.last < today).keys()
