@@ -4,6 +4,8 @@ import ./service { Service }
 import ./sizing { Model }
 import ./trips { Day, DepotId, Journey, Seat, Trip }
 
+part wrong_date
+
 // The number that's painted on the frame.
 pub type BikeNumber = Int where 1 <= it <= 99_999, "Use a number from 1 to 99999."
 
@@ -135,18 +137,28 @@ fn count_until(corrections: [Correction], day: Int) -> Size {
   corrections.find_where(it => it.day > day) else corrections.size
 }
 
-// Drops the trips that haven't started. A correction is dated later than today only if the clock
-// was wrong, and goes with them.
-pub fn Bike.release(edit self, today: Day) {
+// Drops the trips that haven't started.
+pub fn Bike.drop_planned_trips(edit self, today: Day) {
   claim @trips.size <= (old @trips).size and @trips == (old @trips)[..@trips.size]
   claim every at, trip in old @trips { (at < @trips.size) == trip.journey.has_started(today) }
   claim identical(self, Bike { ..old self, trips: @trips, corrections: @corrections })
   claim every it: Correction {
-    @corrections.has(it) == ((old @corrections).has(it) and it.day <= today)
+    if it.day <= today { @corrections.has(it) == (old @corrections).has(it) }
   }
 
   @keep_trips(@trips.find_where(trip => not trip.journey.has_started(today)) else @trips.size)
-  @corrections.truncate(count_until(@corrections, today))
+}
+
+// The bike with just the trips and the corrections of today and earlier.
+pub fn Bike.as_of(self, today: Day) -> Bike {
+  claim every it: Correction {
+    result.corrections.has(it) == (@corrections.has(it) and it.day <= today)
+  }
+
+  var so_far = self
+  so_far.drop_planned_trips(today)
+  so_far.drop_later_corrections(today)
+  so_far
 }
 
 // Puts the bike at a depot from today, and drops its trips from today on. Returns false if it's on
@@ -192,7 +204,7 @@ pub fn Bike.change_model(edit self, model: Model, today: Day) -> Bool {
   }
 
   if @trips.any(trip => trip.journey.first < today <= trip.journey.last) { return false }
-  @release(today)
+  @drop_planned_trips(today)
   if @trips.last() is some(trip) and trip.seat is not none and trip.journey.first == today {
     @keep_trips(@trips.size - 1)
   }
@@ -200,36 +212,6 @@ pub fn Bike.change_model(edit self, model: Model, today: Day) -> Bool {
   @formerly.push(Former { model: @model, until: today })
   @model = model
   true
-}
-
-// For when the clock was wrong. Changes of model that are dated later count from today, but a bike
-// that's with a rider is what they left with. Drops the trips that haven't started.
-pub fn Bike.correct_date(edit self, today: Day) {
-  claim @trips.size <= (old @trips).size and @trips == (old @trips)[..@trips.size]
-  claim every at, trip in old @trips { (at < @trips.size) == trip.journey.has_started(today) }
-  claim every trip in @trips {
-    trip.seat is none or @model_for(trip) == (old self).model_for(trip)
-  }
-
-  claim identical(@service, old @service)
-
-  @release(today)
-  if @place_on(today) is :away(trip) and trip.seat is not none { @model = @model_for(trip) }
-  @formerly = @formerly.map(it => Former { ..it, until: min(it.until, today) })
-}
-
-pub spec fn Bike.has_joined_by(self, day: Day) -> Bool {
-  @added_on <= day and @service.is_put_back_by(day)
-}
-
-// A bike is added, or put back in service, on a later day than today only if the clock was wrong.
-// That then counts from today.
-pub fn Bike.join_by(edit self, today: Day) {
-  claim identical(self, Bike { ..old self, added_on: @added_on, service: @service })
-  claim @service.has_past_of(old @service, today) and @has_joined_by(today)
-
-  @added_on = min(@added_on, today)
-  @service = @service.ended_by(today)
 }
 
 // Gives the trip at this position another return. Its holds make way for it, and each of its later
@@ -277,8 +259,8 @@ pub fn Bike.hands_in_on(self, today: Day) -> Day {
   if @place_on(today) is :away(trip) { trip.journey.last + 1 } else { today }
 }
 
-// A bike that's to go out of service after its trip does so when that really ends. Its later trips
-// have to be released first.
+// A bike that's to go out of service after its trip does so when that really ends. Its planned
+// trips have to be dropped first.
 pub fn Bike.follow_hand_in(edit self, today: Day) {
   claim identical(self, Bike { ..old self, service: @service })
   claim @service.has_past_of(old @service, today)

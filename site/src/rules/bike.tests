@@ -1,4 +1,4 @@
-import ../testing/examples { city_53, delft, gouda }
+import ../testing/examples { assen, city_53, delft, gouda }
 import ./service { Hold }
 import ./trips { BookingId, Journey, RiderId, Seat, van_trip }
 
@@ -53,10 +53,21 @@ test "a retired bike leaves the fleet on that day" {
   expect bike.place_on(19) == :ready(gouda) and bike.place_on(20) == :not_in_fleet
 }
 
-test "a trip can be released until the day that it starts" {
+test "a trip can be dropped until the day that it starts" {
   var bike = ridden_bike()
-  bike.release(10)
+  bike.drop_planned_trips(10)
   expect bike.trips.size == 1
-  bike.release(9)
+  bike.drop_planned_trips(9)
   expect bike.trips.is_empty()
+}
+
+test "a correction that's dated after today is left out, whether or not a trip comes before it" {
+  var bike = ridden_bike()
+  expect bike.correct_place(assen, 20)
+  (today, depot) = each((9, delft), (19, gouda), (20, assen))
+  expect bike.as_of(today).ends_at() == depot
+
+  bike.drop_planned_trips(today)
+  bike.mend_dates(today)
+  expect bike.ends_at() == depot
 }

@@ -85,8 +85,7 @@ pub fn has_idle_bike(schedule: Schedule, model: Model, journey: Journey, today: 
 }
 
 fn has_time_for(bike: Bike, journey: Journey, today: Day) -> Bool {
-  var idle = bike
-  idle.release(today)
+  idle = bike.as_of(today)
   var depot = idle.ends_at(), ready_on = idle.free_from() else return false
   for trip in bike.trips[idle.trips.size..].filter(it => it.seat is not none) {
     if can_reach(depot, ready_on, journey, today)
@@ -259,9 +258,7 @@ pub fn spare_bikes(schedule: Schedule, seat: Seat, today: Day) -> List<BikeNumbe
   for number, bike in schedule.bikes {
     if not rider.fits(bike.model) or not rider.fits(bike.model_for(ride)) { continue }
     if not bike.service.allows_all_of(booking.journey) { continue }
-    var idle = bike
-    idle.release(today)
-    if idle.can_make(ride) { spare.push(number) }
+    if bike.as_of(today).can_make(ride) { spare.push(number) }
   }
 
   spare.sorted()

@@ -25,7 +25,7 @@ pub fn replan(
   claim identical(schedule.bookings, old schedule.bookings)
   claim schedule.have_all_joined_by(today)
 
-  schedule.release(today)
+  schedule.prepare_to_plan(today)
 
   links = if van.has_a_say(today) {
     dispatch.propose(schedule, last_plan, depots, van, moved, today)

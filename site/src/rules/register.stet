@@ -167,7 +167,7 @@ pub fn Register.mended(self, today: Day) -> Register {
 
   var next = copy self
   if not @has_depots_cleaning_times(today) or not @keeps_limits(today) {
-    next.van.release_misfits(today)
+    next.van.release_ruled_out(today)
     next.plan(@schedule, today)
   }
 
@@ -178,7 +178,7 @@ pub fn Register.mended(self, today: Day) -> Register {
 pub fn Register.keeps_limits(self, today: Day) -> Bool {
   claim if result { workload.can_be_driven(@schedule, @van, today) }
 
-  @van.misfits(today).is_empty() and workload.is_within_limits(@schedule, @van, today)
+  @van.ruled_out(today).is_empty() and workload.is_within_limits(@schedule, @van, today)
 }
 
 // Whether each booking that isn't over records the time that its drop-off depot takes.
@@ -464,7 +464,7 @@ fn Register.swap_bike(edit self, seat: Seat, number: BikeNumber, today: Day) {
   chosen = @schedule.bikes.get(number) else fail Refusal.gone
   if not chosen.service.allows_all_of(booking.journey) { fail Refusal.bike_not_free }
 
-  @schedule.release(today)
+  @schedule.prepare_to_plan(today)
   @schedule.unassign(seat)
   if not @schedule.assign(number, seat) { fail Refusal.bike_not_free }
 }
@@ -494,13 +494,14 @@ fn Register.correct_return(edit self, id: BookingId, last: Day, to: DepotId, tod
   @schedule.correct_return(id, Journey { ..was, to, last, cleaning_days: depot.cleaning_days })
 }
 
+// The new plan that follows mends the bikes' other dates, as wrong_date.stet says.
 fn Register.correct_date(edit self, today: Day) {
   claim @schedule.keeps_started(old @schedule, today, none)
   claim @schedule.keeps_service(old @schedule, today, none)
   claim @van.follows(old @van, :correct_date, today)
 
-  @schedule.correct_date(today)
-  @van.release_misfits(today)
+  @schedule.mend_models(today)
+  @van.release_ruled_out(today)
 }
 
 fn Register.book_run(edit self, run: Run, today: Day) {

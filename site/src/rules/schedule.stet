@@ -124,7 +124,7 @@ pub fn Schedule.set_service(edit self, number: BikeNumber, hold: Hold?, today: D
   claim if hold is not some(it) or it.since >= today { @keeps_service(old self, today, none) }
 
   edit bike = @bikes.get(number) else return false
-  bike.release(today)
+  bike.drop_planned_trips(today)
   bike.set_service(bike.service.ordered(hold, today))
 }
 
@@ -139,11 +139,11 @@ pub fn Schedule.correct_place(edit self, number: BikeNumber, depot: DepotId, tod
 }
 
 // Brings each bike's changes of model into line with a clock that has been put right.
-pub fn Schedule.correct_date(edit self, today: Day) {
+pub fn Schedule.mend_models(edit self, today: Day) {
   claim @keeps_started(old self, today, none) and @keeps_service(old self, today, none)
   claim identical(@bookings, old @bookings)
 
-  for _, edit bike in @bikes { bike.correct_date(today) }
+  for _, edit bike in @bikes { bike.mend_models(today) }
 }
 
 // Whether each rider whose tour isn't over fits their bike as it is now.
@@ -228,17 +228,18 @@ pub spec fn Schedule.have_all_joined_by(self, day: Day) -> Bool {
   every _, bike in @bikes { bike.has_joined_by(day) }
 }
 
-// Drops every trip that hasn't started, so that they can be planned afresh. A bike that's due out
-// of service goes when the trip that it's on now ends, and none is still to join the fleet.
-pub fn Schedule.release(edit self, today: Day) {
+// Leaves only what has happened by today, so that the rest can be planned afresh. Each bike loses
+// its planned trips and any dates that a wrong clock gave it, and one that's due out of service
+// goes when the trip that it's on now ends.
+pub fn Schedule.prepare_to_plan(edit self, today: Day) {
   claim @keeps_started(old self, today, none)
   claim @keeps_service(old self, today, none)
   claim identical(@bookings, old @bookings)
   claim @have_all_joined_by(today)
 
   for _, edit bike in @bikes {
-    bike.release(today)
-    bike.join_by(today)
+    bike.drop_planned_trips(today)
+    bike.mend_dates(today)
     bike.follow_hand_in(today)
   }
 }

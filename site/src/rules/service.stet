@@ -114,7 +114,7 @@ pub fn Service.ordered(self, next: Hold?, today: Day) -> Service {
 }
 
 // The holds that the office has ended are over by today.
-pub fn Service.ended_by(self, today: Day) -> Service {
+pub fn Service.put_back_by(self, today: Day) -> Service {
   claim result.has_past_of(self, today) and result.is_put_back_by(today)
 
   holds = @holds

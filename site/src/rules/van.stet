@@ -75,7 +75,7 @@ pub fn Van.set_limits(edit self, limits: Limits, today: Day) {
     fail Refusal.not_after_today
   }
 
-  if Van { ..self, limits }.misfits(today).min_by(run => run.day) is some(run) {
+  if Van { ..self, limits }.ruled_out(today).min_by(run => run.day) is some(run) {
     fail Refusal.booked_run_in_the_way(run)
   }
 
@@ -83,7 +83,7 @@ pub fn Van.set_limits(edit self, limits: Limits, today: Day) {
 }
 
 // The booked runs to come that couldn't be booked now, if those before them had been.
-pub fn Van.misfits(self, today: Day) -> List<Run> {
+pub fn Van.ruled_out(self, today: Day) -> List<Run> {
   var found = List<Run>()
   for at, run in @booked {
     if run.day > today and obstacle_to(run, @booked[..at], @limits) is not none { found.push(run) }
@@ -93,7 +93,7 @@ pub fn Van.misfits(self, today: Day) -> List<Run> {
 }
 
 // Only a damaged register has any, or one whose limits were set on a date that was wrong.
-pub fn Van.release_misfits(edit self, today: Day) {
+pub fn Van.release_ruled_out(edit self, today: Day) {
   var kept = List<Run>()
   for run in @booked {
     if run.day <= today or obstacle_to(run, kept, @limits) is none { kept.push(run) }

@@ -34,8 +34,7 @@ pub fn can_drive(van: Van, loads: [Run], today: Day) -> Bool {
 data Gap { depot: DepotId, clean_on: Int, run: Run? = none, next: Journey? = none }
 
 fn gaps(bike: Bike, today: Day) -> List<Gap> {
-  var idle = bike
-  idle.release(today)
+  idle = bike.as_of(today)
   var found: List<Gap> = [Gap { depot: idle.ends_at(), clean_on: idle.free_from() else return [] }]
   for trip in bike.trips.filter(it => it.journey.first > today) {
     Journey { from, to, first, last, cleaning_days } = trip.journey
@@ -98,7 +97,7 @@ fn old_plan_would_do(before: Register, next: Register, change: Change, today: Da
   var bikes = List<Bike>()
   for number, was in before.schedule.bikes {
     var bike = next.schedule.bikes.get(number) else Bike(was.model, was.home, 1000)
-    bike.release(today)
+    bike.drop_planned_trips(today)
 
     // Unless it's by a swap, a new rider who leaves today was given the bike only by the new plan.
     if bike.trips.last()?.seat is some(seat)
