@@ -30,8 +30,7 @@ pub view Supply(ride: Ride, plan: Schedule) {
 // `register` is the one in which the rider has no bike, which may be one that isn't saved yet.
 pub fn why_no_bike(register: Register, model: Model, journey: Journey) -> Text {
   if journey.first < office.today { return "No bike is recorded for this rider." }
-  is_owned =
-    register.schedule.bikes.any((_, bike) => bike.model == model and bike.free_from() is not none)
+  is_owned = register.schedule.bikes.any((_, bike) => bike.model == model and not bike.is_retired())
   if not is_owned { return "The fleet has no {model.label()}." }
 
   pick_up = "{words.depot(journey.from)} on {words.day(journey.first)}"

@@ -103,6 +103,18 @@ pub fn Bike.ready_on(self) -> Int {
 // The same, but also out of the workshop. It's none for a bike that's retired.
 pub fn Bike.free_from(self) -> Int? { @service.free_from(@ready_on()) }
 
+// Whether it has been retired and not put back. It may still be finishing a trip.
+pub fn Bike.is_retired(self) -> Bool {
+  claim result == any hold in @service.holds { hold.back_on is none }
+
+  @service.retires_on() is not none
+}
+
+// Whether it's out of service or due to be, or has yet to join the fleet.
+pub fn Bike.can_be_put_back(self, today: Day) -> Bool {
+  @service.free_from(today) != today or @added_on > today
+}
+
 pub fn Bike.carries(self, seat: Seat) -> Bool {
   claim result == any trip in @trips { trip.seat == seat }
 

@@ -35,7 +35,7 @@ test "a bike has a place on each day" {
 }
 
 fn held(reason: service.Reason, since: Day, back_on: Day?) -> Service {
-  Service().ordered(Hold { reason, since, back_on }, 5)
+  Service().replaced_by(Hold { reason, since, back_on }, 5)
 }
 
 test "a bike makes no trip while it's in the workshop" {

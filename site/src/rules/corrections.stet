@@ -14,7 +14,7 @@ pub fn correct_place(edit schedule: Schedule, number: BikeNumber, depot: DepotId
 
   bike = schedule.bikes.get(number) else fail Refusal.gone
   match bike.place_on(today) {
-    :not_in_fleet if bike.service.retires_on() is not none => fail Refusal.retired(number)
+    :not_in_fleet if bike.is_retired() => fail Refusal.retired(number)
     :away(trip) if trip.journey.first < today and trip.seat is some(seat) => {
       fail Refusal.out_with(number, seat)
     }

@@ -74,7 +74,7 @@ pub fn Register.after(self, change: Change, today: Day) -> Register fails Refusa
   // and not put back.
   claim if succeeds {
     every _, bike in result.schedule.bikes {
-      bike.place_on(today) is not :not_in_fleet or bike.service.retires_on() is not none
+      bike.place_on(today) is not :not_in_fleet or bike.is_retired()
     }
   }
 
@@ -408,7 +408,7 @@ fn Register.send_to_workshop(edit self, number: BikeNumber, back_on: Day, today:
 
 fn Register.retire(edit self, number: BikeNumber, today: Day) {
   since = @hands_in_on(number, today)
-  @set_service(number, Hold { reason: :retired, since, back_on: none }, today)
+  @set_service(number, Hold.retirement(since), today)
 }
 
 fn Register.set_service(edit self, number: BikeNumber, hold: Hold?, today: Day) {

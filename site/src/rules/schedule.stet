@@ -125,7 +125,7 @@ pub fn Schedule.set_service(edit self, number: BikeNumber, hold: Hold?, today: D
 
   edit bike = @bikes.get(number) else return false
   bike.drop_planned_trips(today)
-  bike.set_service(bike.service.ordered(hold, today))
+  bike.set_service(bike.service.replaced_by(hold, today))
 }
 
 // Puts a bike at a depot from today. Returns false if it's on a trip that began earlier.

@@ -4,19 +4,25 @@ import ./trips { Day, Journey }
 
 pub type Reason = workshop | retired
 
-// A stay in the workshop as it was asked for, before any change to the day that it begins.
-pub data Order { since: Day, back_on: Day }
+// What a stay in the workshop has to give the bike, on whichever day it's handed in: that many
+// `days` there, and no leaving before the day that the office chose.
+pub data Order { days: Int, chosen_day: Day }
 
-// The day that was chosen, or else as many days after the hand-in as were ordered, if that's later.
-fn Order.ready_after(self, hand_in: Day) -> Day { max(@back_on, hand_in + @back_on - @since) }
+fn Order.of_stay(since: Day, back_on: Day) -> Order {
+  Order { days: back_on - since, chosen_day: back_on }
+}
+
+fn Order.ready_after(self, hand_in: Day) -> Day { max(@chosen_day, hand_in + @days) }
 
 // A bike is held from the day `since`, and is in service again on `back_on`. A retirement has no
 // such day until the bike is put back. Earlier versions of the page didn't save a stay's `order`.
 pub data Hold { reason: Reason, since: Day, back_on: Day?, order: Order? = none }
 
 pub fn Hold.stay(since: Day, back_on: Day) -> Hold {
-  Hold { reason: :workshop, since, back_on, order: Order { since, back_on } }
+  Hold { reason: :workshop, since, back_on, order: Order.of_stay(since, back_on) }
 }
+
+pub fn Hold.retirement(since: Day) -> Hold { Hold { reason: :retired, since, back_on: none } }
 
 pub fn Hold.covers(self, day: Int) -> Bool {
   claim result == not (day < @since or (@back_on is some(back_on) and day >= back_on))
@@ -27,14 +33,15 @@ pub fn Hold.covers(self, day: Int) -> Bool {
 // The same hold, for a bike that's handed in on another day.
 fn Hold.moved_to(self, since: Day) -> Hold {
   (:workshop, some(back_on)) = (@reason, @back_on) else return Hold { ..self, since }
-  order = @order else Order { since: @since, back_on }
+  order = @order else Order.of_stay(@since, back_on)
   Hold { ..self, since, back_on: order.ready_after(since), order }
 }
 
 // The day for which the office asked to have the bike back, or on which it ended the stay sooner.
-fn Hold.chosen_day(self) -> Day? { @back_on.map(day => min(day, @order?.back_on else day)) }
+fn Hold.chosen_day(self) -> Day? { @back_on.map(day => min(day, @order?.chosen_day else day)) }
 
-fn Hold.ended_by(self, day: Day) -> Hold { Hold { ..self, back_on: min(@back_on else day, day) } }
+// The same hold, but over by that day at the latest.
+fn Hold.cut_short(self, day: Day) -> Hold { Hold { ..self, back_on: min(@back_on else day, day) } }
 
 // Whether it's a retirement that the office has ended, or a stay that it has cut short.
 fn Hold.was_ended(self) -> Bool {
@@ -102,23 +109,22 @@ pub fn Service.free_from(self, day: Int) -> Int? {
   free
 }
 
-// Whatever was ordered earlier ends today, and `next` takes its place. With none, the bike is back
-// in service.
-pub fn Service.ordered(self, next: Hold?, today: Day) -> Service {
+// Every hold ends today, and `next` takes their place. With none, the bike is back in service.
+pub fn Service.replaced_by(self, next: Hold?, today: Day) -> Service {
   claim if next is not some(hold) or hold.since >= today { result.has_past_of(self, today) }
 
-  var holds = @holds.filter(hold => hold.since < today).map(hold => hold.ended_by(today))
+  var holds = @holds.filter(hold => hold.since < today).map(hold => hold.cut_short(today))
 
   if next is some(hold) { holds.push(hold) }
   Service { holds }
 }
 
-// The holds that the office has ended are over by today.
+// The holds that the office has ended are over by today, even if it ended them on a later date.
 pub fn Service.put_back_by(self, today: Day) -> Service {
   claim result.has_past_of(self, today) and result.is_put_back_by(today)
 
   holds = @holds
-    .map(hold => if hold.was_ended() { hold.ended_by(today) } else { hold })
+    .map(hold => if hold.was_ended() { hold.cut_short(today) } else { hold })
     .filter(hold => hold.covers(hold.since))
 
   Service { holds }
@@ -152,8 +158,8 @@ pub fn Service.after_ride(self, ride: Journey) -> Service {
   joined = @holds.filter(hold => hold.reason is :workshop and ride.first <= hold.since < back_on)
 
   // The party may still be out, so all these days count as ordered, for the latest day chosen.
-  chosen = joined.filter_map(hold => hold.chosen_day()).max() else back_on
-  order = Order { since: chosen - (back_on - since), back_on: chosen }
+  chosen_day = joined.filter_map(hold => hold.chosen_day()).max() else back_on
+  order = Order { days: back_on - since, chosen_day }
   stay = Hold { reason: :workshop, since, back_on, order }
   others = @holds
     .filter(hold => not joined.has(hold))
@@ -188,6 +194,23 @@ fn Service.is_retired_for_a_while(self, day: Int) -> Bool {
   @holds.any(hold => hold.reason is :retired and hold.was_ended() and hold.covers(day))
 }
 
+// An order is saved as the days that it would take if it ended on the chosen day.
+pub data SavedOrder { since: Day, back_on: Day }
+pub SavedOrder is Json
+
+pub Order is StandIn {
+  fn stand_in(self) -> SavedOrder {
+    SavedOrder { since: @chosen_day - @days, back_on: @chosen_day }
+  }
+
+  fn from_stand_in(take saved: SavedOrder) -> Order? { Order.of_stay(saved.since, saved.back_on) }
+}
+
+// Every saved order can be read, and is saved again just as it was.
+pub proof fn orders_read_back(saved: SavedOrder) {
+  claim Order.from_stand_in(saved) is some(order) and order.stand_in() == saved
+}
+
 // Earlier versions of the page saved only a bike's latest hold, as one of the first three cases.
 pub type Saved =
   | in_service
@@ -206,7 +229,7 @@ pub Service is StandIn {
     holds: List<Hold> = match take saved {
       :in_service => []
       :workshop(since, back_on) => [Hold { reason: :workshop, since, back_on }]
-      :retired(since) => [Hold { reason: :retired, since, back_on: none }]
+      :retired(since) => [Hold.retirement(since)]
       :holds(all) => all
     }
 

@@ -77,3 +77,12 @@ test "a stay that grew by an early return keeps all its days if the party turns 
   expect diary(early, 1, 5, 15) == "RWWWWWW...."
   expect diary(early.after(:correct_return(first_party, 8, gouda), 7), 1, 5, 15) == "RRRRWWWWWW."
 }
+
+test "an order is saved as it always has been, also one that a late return has made" {
+  sent = company(1).after(book(["Ann"], delft, gouda, 2, 4), 0).after(:send_to_workshop(1, 8), 5)
+  expect json.encode(sent).contains(`"since":5,"back_on":8,"order":{"since":5,"back_on":8}`)
+
+  late = sent.after(:correct_return(first_party, 9, gouda), 6)
+  expect json.encode(late).contains(`"since":10,"back_on":13,"order":{"since":5,"back_on":8}`)
+  expect json.decode<Register>(json.encode(late)) == late
+}

@@ -35,7 +35,7 @@ fn whereabouts(bike: Bike) -> Text {
     :cleaning(depot) => "Being cleaned in {words.depot(depot)}"
     :workshop(depot) => "In the workshop in {words.depot(depot)}"
     :ready(depot) => "Ready in {words.depot(depot)}"
-    :not_in_fleet if bike.service.retires_on() is not none => "Retired"
+    :not_in_fleet if bike.is_retired() => "Retired"
     :not_in_fleet => "Not in the fleet yet"
   }
 }
@@ -143,19 +143,16 @@ view End(bike: Bike) {
 
 view Actions(number: BikeNumber, bike: Bike, on.change, on.repair, on.correct) {
   live name = words.bike(number)
-  live is_retired = bike.service.retires_on() is not none
-  live is_held =
-    bike.service.free_from(office.today) != office.today or bike.added_on > office.today
   live has_been_out = bike.trips.any(trip => trip.journey.has_started(office.today))
 
   <Menu class="ghost icon" aria-label="Actions for {@name}">
     view label() { <Icon name={icons.ellipsis}/> }
-    if @is_held {
+    if bike.can_be_put_back(office.today) {
       <MenuItem on.click={commit.apply(:return_to_service(number), "{@name} is back in service.")}>
         "Put back in service"
       </MenuItem>
     }
-    if not @is_retired {
+    if not bike.is_retired() {
       <MenuItem on.click={on.repair()}>"Send to the workshop…"</MenuItem>
     }
     <MenuItem on.click={on.change()}>"Change type or frame…"</MenuItem>
@@ -164,7 +161,7 @@ view Actions(number: BikeNumber, bike: Bike, on.change, on.repair, on.correct) {
       <MenuItem on.click={commit.apply(:remove_bike(number), "Removed {@name}.")}>
         "Remove"
       </MenuItem>
-    } else if not @is_retired {
+    } else if not bike.is_retired() {
       <MenuItem on.click={commit.apply(:retire(number), "Retired {@name}.")}>"Retire"</MenuItem>
     }
   </Menu>

@@ -73,9 +73,8 @@ view DepotList() {
     if office.register.depots.is_empty() { <p class="empty">"There are no depots yet."</p> }
     <ul class="list depots">
       for id, depot in office.register.depots key Int(id) {
-        ending = office.schedule.bikes.count(
-          (_, bike) => bike.ends_at() == id and bike.service.retires_on() is none
-        )
+        ending =
+          office.schedule.bikes.count((_, bike) => bike.ends_at() == id and not bike.is_retired())
         <Entry name={depot.name} removal={:remove_depot(id)} on.edit={@form = :editing(id)}>
           <DepotName id={id}/>
           <small>
