@@ -173,27 +173,31 @@ pub fn Bike.as_of(self, today: Day) -> Bike {
   so_far
 }
 
-// Puts the bike at a depot from today, and drops its trips from today on. Returns false if it's on
-// one that began earlier.
-pub fn Bike.correct_place(edit self, depot: DepotId, today: Day) -> Bool {
+// Whether it left before today, on a trip that isn't over.
+pub spec fn Bike.is_still_out(self, today: Day) -> Bool {
+  any trip in @trips { trip.journey.first < today <= trip.journey.last }
+}
+
+// Puts the bike at a depot from today, and drops its trips from today on.
+pub fn Bike.correct_place(edit self, depot: DepotId, today: Day) {
+  proved require not @is_still_out(today)
+
   // Earlier days stay as they were recorded, and so do its cleaning and its holds.
   claim every day: Day { day >= today or @place_on(day) == (old self).place_on(day) }
   claim every at, trip in old @trips { trip.journey.first >= today or @trips.get(at) == trip }
   claim identical(self, Bike { ..old self, trips: @trips, corrections: @corrections })
-  claim if result and @place_on(today) is not :not_in_fleet { @depot_on(today) == depot }
+  claim if @place_on(today) is not :not_in_fleet { @depot_on(today) == depot }
 
-  if @trips.any(trip => trip.journey.first < today <= trip.journey.last) { return false }
   @keep_trips(@trips.find_where(trip => trip.journey.first >= today) else @trips.size)
   @corrections.truncate(count_until(@corrections, today - 1))
   @corrections.push(Correction { day: today, depot })
-  true
 }
 
 // Makes the bike another model from today, and drops its rides from today on and the van trips that
-// haven't started. Returns false if it's on a ride that began earlier.
-pub fn Bike.change_model(edit self, model: Model, today: Day) -> Bool {
-  claim result == not any trip in old @trips { trip.journey.first < today <= trip.journey.last }
-  claim if result { @model == model } else { identical(self, old self) }
+// haven't started.
+pub fn Bike.change_model(edit self, model: Model, today: Day) {
+  proved require not @is_still_out(today)
+  claim @model == model
 
   // Earlier days stay as they were, and so do its cleaning and its holds.
   claim every day: Day { day >= today or @model_on(day) == (old self).model_on(day) }
@@ -201,21 +205,18 @@ pub fn Bike.change_model(edit self, model: Model, today: Day) -> Bool {
   claim identical(@service, old @service)
 
   // So does today, but that a rider who was to pick it up leaves it at the depot.
-  claim if (old self).place_on(today) is :away(trip) and trip.seat is not none and result {
+  claim if (old self).place_on(today) is :away(trip) and trip.seat is not none {
     @place_on(today) == :ready(trip.journey.from)
   } else {
     @place_on(today) == (old self).place_on(today)
   }
 
   claim @trips.size <= (old @trips).size and @trips == (old @trips)[..@trips.size]
-  claim if result {
-    every at, trip in old @trips {
-      (at < @trips.size)
-        == (trip.journey.first < today or (trip.journey.first == today and trip.seat is none))
-    }
+  claim every at, trip in old @trips {
+    (at < @trips.size)
+      == (trip.journey.first < today or (trip.journey.first == today and trip.seat is none))
   }
 
-  if @trips.any(trip => trip.journey.first < today <= trip.journey.last) { return false }
   @drop_planned_trips(today)
   if @trips.last() is some(trip) and trip.seat is not none and trip.journey.first == today {
     @keep_trips(@trips.size - 1)
@@ -223,7 +224,6 @@ pub fn Bike.change_model(edit self, model: Model, today: Day) -> Bool {
 
   @formerly.push(Former { model: @model, until: today })
   @model = model
-  true
 }
 
 // Gives the trip at this position another return. Its holds make way for it, and each of its later

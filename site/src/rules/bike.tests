@@ -63,7 +63,7 @@ test "a trip can be dropped until the day that it starts" {
 
 test "a correction that's dated after today is left out, whether or not a trip comes before it" {
   var bike = ridden_bike()
-  expect bike.correct_place(assen, 20)
+  bike.correct_place(assen, 20)
   (today, depot) = each((9, delft), (19, gouda), (20, assen))
   expect bike.as_of(today).ends_at() == depot
 

@@ -2,7 +2,7 @@
 //
 // Every rider needs a source: a bike that's standing free, or the one that an earlier rider leaves.
 // Each source serves one rider at most, so the best chains are a cheapest matching of the two.
-import ./bike { Bike, BikeNumber }
+import ./bike { BikeNumber }
 import ./depot { Depot }
 import ./matching
 import ./schedule { Schedule }
@@ -109,7 +109,8 @@ fn cost(need: Need, source: Source, km_from: Map<DepotId, Int>, today: Day) -> I
 pub fn cost_by_van(km: Int) -> Int { cost_of_a_van + km * cost_per_km }
 
 // When bikes are short, those who had one keep it, and then the sooner tour comes first. Ahead of
-// them all is a rider who leaves today, and whose bike a correction has just taken.
+// them all is a rider who leaves today and has just lost their bike, such as by a correction or by
+// a change of its type or frame.
 pub fn cost_without_bike(need: Need, today: Day) -> Int {
   if need.promise is not none and need.journey.first == today { return cost_of_losing_a_bike_today }
 

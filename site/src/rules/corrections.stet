@@ -1,6 +1,7 @@
 // Puts the record right by hand, where it isn't what really happened.
 import ./bike { Bike, BikeNumber }
 import ./change { Refusal }
+import ./fleet
 import ./schedule { Schedule }
 import ./started
 import ./trips { BookingId, Day, DepotId }
@@ -13,15 +14,11 @@ pub fn correct_place(edit schedule: Schedule, number: BikeNumber, depot: DepotId
   claim identical(schedule.bookings, old schedule.bookings)
 
   bike = schedule.bikes.get(number) else fail Refusal.gone
-  match bike.place_on(today) {
-    :not_in_fleet if bike.is_retired() => fail Refusal.retired(number)
-    :away(trip) if trip.journey.first < today and trip.seat is some(seat) => {
-      fail Refusal.out_with(number, seat)
-    }
-    else => if bike.depot_on(today) == depot { fail Refusal.already_there }
-  }
+  if fleet.rider_still_out(bike, today) is some(seat) { fail Refusal.out_with(number, seat) }
+  if bike.place_on(today) is :not_in_fleet and bike.is_retired() { fail Refusal.retired(number) }
+  if bike.depot_on(today) == depot { fail Refusal.already_there }
 
-  if not schedule.correct_place(number, depot, today) { fail Refusal.bike_not_free }
+  schedule.correct_place(number, depot, today)
 }
 
 pub fn is_recent(run: Run, today: Day) -> Bool { today - 1 <= run.day <= today }

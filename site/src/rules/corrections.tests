@@ -1,8 +1,8 @@
 // The days are those of March, and everything is entered on the 1st.
 import json
 import ../testing/examples {
-  ann, assen, bike_of, bob, book, booked, changed, city_53, company, cy, delft, diary, first_party,
-  gouda,
+  ann, assen, bike_of, bob, book, booked, changed, city_53, city_57, company, cy, delft, diary,
+  first_party, gouda,
 }
 import ./change { Change }
 import ./depot { Depot }
@@ -258,4 +258,11 @@ test "a corrected register reads back, unless its trips don't follow from its co
 
   damage = each("", `{"day":6,"depot":1}`, `{"day":4,"depot":3},{"day":6,"depot":3}`)
   expect json.try_decode<Register>(text.replace(`{"day":6,"depot":3}`, damage)) is none
+}
+
+test "a bike is left alone during a van trip that a file says takes several days" {
+  text = json.encode(booked(1, [book(["Ann"], gouda, delft, 5, 8)]))
+  slow = json.decode<Register>(text.replace(`"first":4,"last":4`, `"first":2,"last":4`))
+  change: Change = each(:correct_place(1, assen), :change_model(1, city_57))
+  expect slow.after(change, 3) fails :bike_not_free
 }

@@ -3,20 +3,18 @@ import json { Json }
 import unicode
 import ./bike { BikeNumber }
 import ./booking { Booking, Tour, TourDays, TourId }
-import ./change { BikeCount, Change, Refusal }
+import ./change { Change, Refusal }
 import ./corrections
 import ./depot { Depot }
 import ./dispatch { Moved }
+import ./fleet
 import ./outlook
 import ./planner
 import ./schedule { Schedule }
-import ./service { Hold }
 import ./sizing { Model }
-import ./trips { BookingId, CleaningDays, Day, DepotId, Journey, Seat }
+import ./trips { BookingId, CleaningDays, Day, DepotId, Journey, Seat, max_days_ahead }
 import ./van { Run, Van }
 import ./workload
-
-const max_days_ahead = 5 * 366
 
 // `next_id` is the id of the next depot, tour or booking, so no id is ever used twice.
 // `changed_on` is the day of the latest change. Earlier versions of the page didn't save it.
@@ -279,12 +277,15 @@ fn Register.record(edit self, change: Change, today: Day) {
     :remove_depot(id) => @remove_depot(id, today)
     :save_tour(id, tour) => @save_tour(id, tour)
     :remove_tour(id) => @remove_tour(id)
-    :add_bikes(first, count, model, depot) => @add_bikes(first, count, model, depot, today)
-    :remove_bike(number) => @remove_bike(number, today)
-    :change_model(number, model) => @change_model(number, model, today)
-    :send_to_workshop(number, back_on) => @send_to_workshop(number, back_on, today)
-    :retire(number) => @retire(number, today)
-    :return_to_service(number) => @set_service(number, none, today)
+    :add_bikes(first, count, model, depot) => {
+      if not @depots.has(depot) { fail Refusal.gone }
+      fleet.add_bikes(edit @schedule, first, count, model, depot, today)
+    }
+    :remove_bike(number) => fleet.remove_bike(edit @schedule, number, today)
+    :change_model(number, model) => fleet.change_model(edit @schedule, number, model, today)
+    :send_to_workshop(number, day) => fleet.send_to_workshop(edit @schedule, number, day, today)
+    :retire(number) => fleet.retire(edit @schedule, number, today)
+    :return_to_service(number) => fleet.put_back(edit @schedule, number, today)
     :save_booking(id, booking) => @save_booking(id, booking, today)
     :cancel(id) => @cancel(id, today)
     :swap_bike(seat, number) => @swap_bike(seat, number, today)
@@ -351,68 +352,6 @@ fn Register.save_tour(edit self, known: TourId?, tour: Tour) {
 fn Register.remove_tour(edit self, id: TourId) {
   if @schedule.bookings.any((_, booking) => booking.tour == id) { fail Refusal.tour_in_use }
   @tours.retain((other, _) => other != id)
-}
-
-fn Register.add_bikes(
-  edit self,
-  first: BikeNumber,
-  count: BikeCount,
-  model: Model,
-  depot: DepotId,
-  today: Day,
-) {
-  claim @schedule.keeps_started(old @schedule, today, none)
-  claim @schedule.keeps_service(old @schedule, today, none)
-  claim @schedule.keeps_models(old @schedule, today, none)
-
-  if not @depots.has(depot) { fail Refusal.gone }
-  for offset in 0..count {
-    number = BikeNumber.of(first + offset) else fail Refusal.number_taken
-    if not @schedule.add_bike(number, model, depot, today) { fail Refusal.number_taken }
-  }
-}
-
-fn Register.remove_bike(edit self, number: BikeNumber, today: Day) {
-  if not @schedule.bikes.has(number) { fail Refusal.gone }
-  if not @schedule.remove_bike(number, today) { fail Refusal.bike_has_history }
-}
-
-// A rider who left before today keeps their bike, and it has to fit them, so it can't be changed.
-fn Register.change_model(edit self, number: BikeNumber, model: Model, today: Day) {
-  spec change = Change.change_model(number, model)
-  claim if succeeds { @schedule.keeps_started(old @schedule, today, change) }
-  claim if succeeds { @schedule.keeps_service(old @schedule, today, none) }
-  claim if succeeds { @schedule.keeps_models(old @schedule, today, change) }
-
-  bike = @schedule.bikes.get(number) else fail Refusal.gone
-  if bike.model == model { fail Refusal.same_model(number, model) }
-  if bike.place_on(today) is :away(trip)
-      and trip.journey.first < today
-      and trip.seat is some(seat) {
-    fail Refusal.on_tour(number, seat, trip.journey.last)
-  }
-
-  if not @schedule.change_model(number, model, today) { fail Refusal.bike_not_free }
-}
-
-pub fn Register.hands_in_on(self, number: BikeNumber, today: Day) -> Day {
-  @schedule.bikes.get(number)?.hands_in_on(today) else today
-}
-
-fn Register.send_to_workshop(edit self, number: BikeNumber, back_on: Day, today: Day) {
-  since = @hands_in_on(number, today)
-  if back_on <= since { fail Refusal.back_too_soon }
-  if back_on > today + max_days_ahead { fail Refusal.too_far_ahead }
-  @set_service(number, Hold.stay(since, back_on), today)
-}
-
-fn Register.retire(edit self, number: BikeNumber, today: Day) {
-  since = @hands_in_on(number, today)
-  @set_service(number, Hold.retirement(since), today)
-}
-
-fn Register.set_service(edit self, number: BikeNumber, hold: Hold?, today: Day) {
-  if not @schedule.set_service(number, hold, today) { fail Refusal.gone }
 }
 
 fn Register.save_booking(edit self, known: BookingId?, booking: Booking, today: Day) {

@@ -105,16 +105,15 @@ pub fn Schedule.remove_bike(edit self, number: BikeNumber, today: Day) -> Bool {
   true
 }
 
-// Makes a bike another model from today. Returns false if it's on a ride that began earlier.
-pub fn Schedule.change_model(edit self, number: BikeNumber, model: Model, today: Day) -> Bool {
-  proved require @bikes.get(number)?.model != model
+// Makes a bike another model from today.
+pub fn Schedule.change_model(edit self, number: BikeNumber, model: Model, today: Day) {
+  proved require @bikes.get(number) is some(it) and it.model != model and not it.is_still_out(today)
   spec change = Change.change_model(number, model)
   claim @keeps_started(old self, today, change) and @keeps_service(old self, today, none)
-  claim if result { @keeps_models(old self, today, change) }
+  claim @keeps_models(old self, today, change)
   claim identical(@bookings, old @bookings)
 
-  edit bike = @bikes.get(number) else return false
-  bike.change_model(model, today)
+  @bikes[number].change_model(model, today)
 }
 
 // Takes a bike out of service, or puts it back if `hold` is none, and drops its trips that haven't
@@ -128,14 +127,14 @@ pub fn Schedule.set_service(edit self, number: BikeNumber, hold: Hold?, today: D
   bike.set_service(bike.service.replaced_by(hold, today))
 }
 
-// Puts a bike at a depot from today. Returns false if it's on a trip that began earlier.
-pub fn Schedule.correct_place(edit self, number: BikeNumber, depot: DepotId, today: Day) -> Bool {
+// Puts a bike at a depot from today.
+pub fn Schedule.correct_place(edit self, number: BikeNumber, depot: DepotId, today: Day) {
+  proved require @bikes.get(number) is some(it) and not it.is_still_out(today)
   claim @keeps_started(old self, today, :correct_place(number, depot))
   claim @keeps_service(old self, today, none)
   claim identical(@bookings, old @bookings)
 
-  edit bike = @bikes.get(number) else return false
-  bike.correct_place(depot, today)
+  @bikes[number].correct_place(depot, today)
 }
 
 // Brings each bike's changes of model into line with a clock that has been put right.

@@ -1,6 +1,6 @@
-// What a change may do to a trip that has started, or to a past day out of service. The claims are
-// stated with these, and no code calls them. A `change` of none is a step that nobody asked for by
-// hand, such as planning.
+// What a change may do to a trip that has started, to a past day out of service, or to a bike's
+// type and frame. The claims are stated with these, and no code calls them. A `change` of none is a
+// step that nobody asked for by hand, such as planning.
 import ./bike { Bike, BikeNumber }
 import ./booking { Booking }
 import ./change { Change }

@@ -5,6 +5,9 @@ import time
 // Everything is planned in whole days, which are counted from 1970.
 pub type Day = time.DayNumber
 
+// No tour or stay in the workshop may end further ahead than this.
+pub const max_days_ahead = 5 * 366
+
 pub type DepotId = distinct Int
 pub type BookingId = distinct Int
 pub type RiderId = distinct Int

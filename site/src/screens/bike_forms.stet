@@ -6,6 +6,7 @@ import ../parts/form_dialog { FormDialog, Request }
 import ../parts/labels { DepotOptions }
 import ../rules/bike { BikeNumber }
 import ../rules/change { BikeCount }
+import ../rules/fleet
 import ../rules/sizing { Frame, Kind, Model }
 import ../rules/trips { DepotId }
 import ../words
@@ -80,7 +81,7 @@ pub view ChangeModel(number: BikeNumber, current: Model, on.close) {
 const usual_workshop_days = 3
 
 pub view SendToWorkshop(number: BikeNumber, on.close) {
-  live since = office.register.hands_in_on(number, office.today)
+  live since = fleet.hands_in_on(office.schedule, number, office.today)
   var back_on: time.Date? = words.date_of(@since + usual_workshop_days)
 
   live request: Request = match @back_on {
