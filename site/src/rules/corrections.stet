@@ -1,10 +1,12 @@
-// Puts the record right by hand, where it isn't what really happened.
+// Puts the record right by hand, where it isn't what really happened, and says when that's refused.
 import ./bike { Bike, BikeNumber }
-import ./change { Refusal }
+import ./booking { Booking, TourDays }
+import ./change { Change, Refusal }
+import ./depot { Depot }
 import ./fleet
 import ./schedule { Schedule }
 import ./started
-import ./trips { BookingId, Day, DepotId }
+import ./trips { BookingId, Day, DepotId, Journey }
 import ./van { Run }
 
 // Records that a bike stands at another depot today.
@@ -42,8 +44,48 @@ pub fn correct_run(edit schedule: Schedule, run: Run, today: Day) {
   }
 }
 
+// Records that a party whose tour is over came back later, or to another depot.
+pub fn correct_return(
+  edit schedule: Schedule,
+  depots: Map<DepotId, Depot>,
+  id: BookingId,
+  last: Day,
+  to: DepotId,
+  today: Day,
+) {
+  spec change = Change.correct_return(id, last, to)
+  claim if succeeds { schedule.keeps_started(old schedule, today, change) }
+  claim if succeeds { schedule.keeps_service(old schedule, today, change) }
+
+  // The booking gets just that return, with the depot's present cleaning time, and no other
+  // changes.
+  claim if succeeds {
+    (old schedule).bookings.get(id) is some(was)
+      and depots.get(to) is some(depot)
+      and schedule.bookings.get(id) is some(now)
+      and (now.journey.from, now.journey.first) == (was.journey.from, was.journey.first)
+      and (now.journey.to, now.journey.last) == (to, last)
+      and now.journey.cleaning_days == depot.cleaning_days
+      and identical(Booking { ..now, journey: was.journey }, was)
+  }
+
+  claim every other: BookingId {
+    other == id or identical(schedule.bookings.get(other), (old schedule).bookings.get(other))
+  }
+
+  depot = depots.get(to) else fail Refusal.gone
+  was = schedule.bookings.get(id)?.journey else fail Refusal.gone
+  if was.last >= today { fail Refusal.not_over }
+  if last < was.last { fail Refusal.not_later }
+  if (last, to) == (was.last, was.to) { fail Refusal.already_there }
+  if TourDays.of(last - was.first + 1) is none { fail Refusal.too_long }
+  check_return_is_open(schedule, id, today)
+
+  schedule.correct_return(id, Journey { ..was, to, last, cleaning_days: depot.cleaning_days })
+}
+
 // Refuses to have a party's return corrected if one of its bikes has moved on for good.
-pub fn check_return_is_open(schedule: Schedule, id: BookingId, today: Day) {
+fn check_return_is_open(schedule: Schedule, id: BookingId, today: Day) {
   claim succeeds == every _, bike in schedule.bikes {
     not started.has_left_since(bike, id, today) and not is_corrected_since(bike, id)
   }
@@ -69,5 +111,15 @@ fn check_bike_is_open(number: BikeNumber, bike: Bike, id: BookingId, today: Day)
 spec fn is_corrected_since(bike: Bike, id: BookingId) -> Bool {
   any ride in bike.trips {
     ride.seat?.booking == id and any it in bike.corrections { it.day > ride.journey.last }
+  }
+}
+
+// Refuses a late return that puts a rider back on the road, on a bike that has been changed since
+// and no longer fits. Every new plan is checked, so that nothing else can do that either.
+pub fn check_riders_fit(schedule: Schedule, today: Day) {
+  claim succeeds == schedule.fits_from(today)
+
+  for number, bike in schedule.bikes {
+    if bike.misfit(today) is some(seat) { fail Refusal.changed_since(number, seat) }
   }
 }

@@ -2,7 +2,7 @@
 import json { Json }
 import unicode
 import ./bike { BikeNumber }
-import ./booking { Booking, Tour, TourDays, TourId }
+import ./booking { Booking, Tour, TourId }
 import ./change { Change, Refusal }
 import ./corrections
 import ./depot { Depot }
@@ -100,9 +100,7 @@ pub fn Register.after(self, change: Change, today: Day) -> Register fails Refusa
   next.record(change, today)
   moved: Moved? = if change is :move_run(run, day) { Moved { run, day } } else { none }
   next.plan(@schedule, today, moved)
-
-  // A late return can put a rider back on the road, on a bike that has been changed since.
-  next.schedule.check_fit(today)
+  corrections.check_riders_fit(next.schedule, today)
   next.changed_on = today
   next
 }
@@ -289,9 +287,14 @@ fn Register.record(edit self, change: Change, today: Day) {
     :save_booking(id, booking) => @save_booking(id, booking, today)
     :cancel(id) => @cancel(id, today)
     :swap_bike(seat, number) => @swap_bike(seat, number, today)
-    :correct_place(number, depot) => @correct_place(number, depot, today)
+    :correct_place(number, depot) => {
+      if not @depots.has(depot) { fail Refusal.gone }
+      corrections.correct_place(edit @schedule, number, depot, today)
+    }
     :correct_run(run) => corrections.correct_run(edit @schedule, run, today)
-    :correct_return(id, last, to) => @correct_return(id, last, to, today)
+    :correct_return(id, last, to) => {
+      corrections.correct_return(edit @schedule, @depots, id, last, to, today)
+    }
     :correct_date => @correct_date(today)
     :set_limits(limits) => @van.set_limits(limits, today)
     :book_run(run) => @book_run(run, today)
@@ -406,31 +409,6 @@ fn Register.swap_bike(edit self, seat: Seat, number: BikeNumber, today: Day) {
   @schedule.prepare_to_plan(today)
   @schedule.unassign(seat)
   if not @schedule.assign(number, seat) { fail Refusal.bike_not_free }
-}
-
-fn Register.correct_place(edit self, number: BikeNumber, depot: DepotId, today: Day) {
-  if not @depots.has(depot) { fail Refusal.gone }
-  corrections.correct_place(edit @schedule, number, depot, today)
-}
-
-// Records that a party whose tour is over came back later, or to another depot.
-fn Register.correct_return(edit self, id: BookingId, last: Day, to: DepotId, today: Day) {
-  spec change = Change.correct_return(id, last, to)
-  claim if succeeds { @schedule.keeps_started(old @schedule, today, change) }
-  claim if succeeds { @schedule.keeps_service(old @schedule, today, change) }
-  claim if succeeds {
-    @has_recorded(change, old self) and @has_present_cleaning_time(id)
-  }
-
-  depot = @depots.get(to) else fail Refusal.gone
-  was = @schedule.bookings.get(id)?.journey else fail Refusal.gone
-  if was.last >= today { fail Refusal.not_over }
-  if last < was.last { fail Refusal.not_later }
-  if (last, to) == (was.last, was.to) { fail Refusal.already_there }
-  if TourDays.of(last - was.first + 1) is none { fail Refusal.too_long }
-  corrections.check_return_is_open(@schedule, id, today)
-
-  @schedule.correct_return(id, Journey { ..was, to, last, cleaning_days: depot.cleaning_days })
 }
 
 // The new plan that follows mends the bikes' other dates, as wrong_date.stet says.

@@ -2,7 +2,7 @@
 import json { Json }
 import ./bike { Bike, BikeNumber }
 import ./booking { Booking, Rider }
-import ./change { Change, Refusal }
+import ./change { Change }
 import ./service { Hold }
 import ./sizing { Model }
 import ./started
@@ -153,15 +153,6 @@ pub spec fn Schedule.fits_from(self, today: Day) -> Bool {
         @rider(seat) is some(rider) and rider.fits(bike.model)
       }
     }
-  }
-}
-
-// Refuses a schedule in which a rider whose tour isn't over doesn't fit their bike as it is now.
-pub fn Schedule.check_fit(self, today: Day) {
-  claim succeeds == @fits_from(today)
-
-  for number, bike in @bikes {
-    if bike.misfit(today) is some(seat) { fail Refusal.changed_since(number, seat) }
   }
 }
 
