@@ -1,4 +1,6 @@
 // Everything that the office has recorded. It changes only by `after`, which also plans it again.
+// This file has the main claims. Each change is recorded in register/, fleet.stet, corrections.stet
+// or van.stet.
 import json { Json }
 import unicode
 import ./bike { BikeNumber }
@@ -15,6 +17,8 @@ import ./sizing { Model }
 import ./trips { BookingId, CleaningDays, Day, DepotId, Journey, Seat, max_days_ahead }
 import ./van { Run, Van }
 import ./workload
+
+part register/bookings, register/catalog, register/cleaning, register/reading, register/runs
 
 // `next_id` is the id of the next depot, tour or booking, so no id is ever used twice.
 // `changed_on` is the day of the latest change. Earlier versions of the page didn't save it.
@@ -152,64 +156,6 @@ spec fn is_alike(a: read Booking?, b: read Booking?) -> Bool {
   identical(a.map(it => it.with_cleaning(0)), b.map(it => it.with_cleaning(0)))
 }
 
-// The same register, unless a booking has another cleaning time than its depot, or the plan breaks
-// the van's limits. Then it's planned again.
-pub fn Register.mended(self, today: Day) -> Register {
-  claim result.has_depots_cleaning_times(today) and result.leaves_time_to_clean(today)
-  claim result.schedule.keeps_started(@schedule, today, none)
-  claim workload.can_be_driven(result.schedule, result.van, today)
-  claim result.van.limits == @van.limits
-  claim if @has_depots_cleaning_times(today) and @keeps_limits(today) { identical(result, self) }
-
-  var next = copy self
-  if not @has_depots_cleaning_times(today) or not @keeps_limits(today) {
-    next.van.release_ruled_out(today)
-    next.plan(@schedule, today)
-  }
-
-  next
-}
-
-// Whether the van can drive all its runs after today.
-pub fn Register.keeps_limits(self, today: Day) -> Bool {
-  claim if result { workload.can_be_driven(@schedule, @van, today) }
-
-  @van.ruled_out(today).is_empty() and workload.is_within_limits(@schedule, @van, today)
-}
-
-// Whether each booking that isn't over records the time that its drop-off depot takes.
-pub fn Register.has_depots_cleaning_times(self, today: Day) -> Bool {
-  claim if result { @leaves_time_to_clean(today) }
-  claim result == every _, booking in @schedule.bookings {
-    if booking.journey.last >= today and @depots.get(booking.journey.to) is some(depot) {
-      booking.journey.cleaning_days == depot.cleaning_days
-    }
-  }
-
-  @schedule.bookings.all((_, booking) => @new_cleaning_time(booking.journey, today) is none)
-}
-
-// No bike that's handed in from today on leaves again before that depot has had time to clean it.
-spec fn Register.leaves_time_to_clean(self, today: Day) -> Bool {
-  every _, bike in @schedule.bikes {
-    every later, trip in bike.trips {
-      every ride in bike.trips[..later] {
-        if ride.seat is not none
-            and ride.journey.last >= today
-            and @depots.get(ride.journey.to) is some(depot) {
-          trip.journey.first > ride.journey.last + depot.cleaning_days
-        }
-      }
-    }
-  }
-}
-
-// The depot's cleaning time, if the journey has another and its bikes haven't been handed in yet.
-fn Register.new_cleaning_time(self, journey: Journey, today: Day) -> CleaningDays? {
-  days = (try @depots.get(journey.to)).cleaning_days
-  if journey.last >= today and journey.cleaning_days != days { days } else { none }
-}
-
 fn Register.plan(edit self, last_plan: Schedule, today: Day, moved: Moved? = none) {
   claim workload.can_be_driven(@schedule, @van, today) and @van == old @van
   claim @schedule.have_all_joined_by(today)
@@ -229,32 +175,6 @@ fn Register.plan(edit self, last_plan: Schedule, today: Day, moved: Moved? = non
   planner.replan(edit @schedule, last_plan, @depots, @van, today, moved)
   if not workload.is_within_limits(@schedule, @van, today) {
     panic("the proposed runs break the van's limits")
-  }
-}
-
-fn Register.copy_cleaning_times(edit self, today: Day) {
-  claim @schedule.keeps_started(old @schedule, today, none)
-  claim @schedule.keeps_service(old @schedule, today, none)
-  claim @has_depots_cleaning_times(today)
-  claim every id: BookingId {
-    if (old self).has_present_cleaning_time(id) { @has_present_cleaning_time(id) }
-  }
-
-  claim every id: BookingId {
-    is_alike(@schedule.bookings.get(id), (old @schedule).bookings.get(id))
-  }
-
-  ids = @schedule.bookings.keys()
-  for at, id in ids {
-    invariant @schedule.keeps_started(old @schedule, today, none)
-    invariant @schedule.keeps_service(old @schedule, today, none)
-    invariant every other, booking in @schedule.bookings {
-      ids[at..].has(other) or @new_cleaning_time(booking.journey, today) is none
-    }
-
-    booking = @schedule.bookings[id]
-    days = @new_cleaning_time(booking.journey, today) else continue
-    @schedule.set_booking(id, booking.with_cleaning(days))
   }
 }
 
@@ -311,106 +231,6 @@ fn Register.record(edit self, change: Change, today: Day) {
   prove @van.follows(old @van, change, today) by { cases change }
 }
 
-fn Register.take_id(edit self) -> Int {
-  @next_id += 1
-  @next_id - 1
-}
-
-fn Register.save_depot(edit self, known: DepotId?, depot: Depot) {
-  if known is some(id) and not @depots.has(id) { fail Refusal.gone }
-  name = unicode.name_key(depot.name)
-  if @depots.any((id, other) => id != known and unicode.name_key(other.name) == name) {
-    fail Refusal.name_taken
-  }
-
-  id = known else DepotId(@take_id())
-  @depots[id] = depot
-}
-
-fn Register.remove_depot(edit self, id: DepotId, today: Day) {
-  @van.leave_depot(id, today)
-  if @used_depots().has(id) { fail Refusal.depot_in_use }
-  @depots.retain((other, _) => other != id)
-}
-
-fn Register.used_depots(self) -> Set<DepotId> {
-  var used = List<DepotId>()
-  for _, tour in @tours { used.extend([tour.from, tour.to]) }
-  for _, booking in @schedule.bookings { used.extend([booking.journey.from, booking.journey.to]) }
-  for _, bike in @schedule.bikes {
-    used += bike.trips.map(trip => trip.journey.to) + [bike.home]
-    used += bike.corrections.map(correction => correction.depot)
-  }
-
-  Set.of(used)
-}
-
-fn Register.save_tour(edit self, known: TourId?, tour: Tour) {
-  if known is some(id) and not @tours.has(id) { fail Refusal.gone }
-  if not @depots.has(tour.from) or not @depots.has(tour.to) { fail Refusal.gone }
-  id = known else TourId(@take_id())
-  @tours[id] = tour
-}
-
-fn Register.remove_tour(edit self, id: TourId) {
-  if @schedule.bookings.any((_, booking) => booking.tour == id) { fail Refusal.tour_in_use }
-  @tours.retain((other, _) => other != id)
-}
-
-fn Register.save_booking(edit self, known: BookingId?, booking: Booking, today: Day) {
-  claim if succeeds {
-    @schedule.keeps_started(old @schedule, today, :save_booking(known, booking))
-  }
-
-  journey = booking.journey
-  if not @depots.has(journey.from) or not @depots.has(journey.to) { fail Refusal.gone }
-  if not @tours.has(booking.tour) { fail Refusal.gone }
-  if booking.riders.is_empty() { fail Refusal.no_riders }
-  if journey.last > today + max_days_ahead { fail Refusal.too_far_ahead }
-
-  id = known else BookingId(@next_id)
-  was: read Booking? = @schedule.bookings.get(id)
-  if (was is none) != (known is none) { fail Refusal.gone }
-  if @schedule.has_ended(id, today) { fail Refusal.has_ended }
-  if was is some(earlier) and earlier.journey.first < today {
-    if not booking.leaves_as(earlier) { fail Refusal.has_left }
-    if journey.last < today { fail Refusal.in_the_past }
-  } else if journey.first < today {
-    fail Refusal.in_the_past
-  }
-
-  if known is none { @next_id += 1 }
-  @schedule.set_booking(id, copy booking)
-}
-
-// A party that doesn't turn up can still be canceled on its first day.
-fn Register.cancel(edit self, id: BookingId, today: Day) {
-  claim if succeeds { @schedule.keeps_started(old @schedule, today, :cancel(id)) }
-
-  booking = @schedule.bookings.get(id) else fail Refusal.gone
-  if booking.journey.first < today { fail Refusal.has_left }
-  @schedule.set_booking(id, none)
-}
-
-// Records that a rider leaves, or left, with another bike than the one that was planned.
-fn Register.swap_bike(edit self, seat: Seat, number: BikeNumber, today: Day) {
-  claim if succeeds {
-    @schedule.keeps_started(old @schedule, today, :swap_bike(seat, number))
-  }
-
-  claim if succeeds { @schedule.keeps_service(old @schedule, today, none) }
-
-  booking = @schedule.bookings.get(seat.booking) else fail Refusal.gone
-  if not booking.journey.has_started(today) { fail Refusal.not_started }
-  if booking.journey.last < today { fail Refusal.has_ended }
-  chosen = @schedule.bikes.get(number) else fail Refusal.gone
-  if not chosen.service.allows_all_of(booking.journey) { fail Refusal.bike_not_free }
-
-  @schedule.prepare_to_plan(today)
-  @schedule.unassign(seat)
-  if not @schedule.assign(number, seat) { fail Refusal.bike_not_free }
-}
-
 // The new plan that follows mends the bikes' other dates, as wrong_date.stet says.
 fn Register.correct_date(edit self, today: Day) {
   claim @schedule.keeps_started(old @schedule, today, none)
@@ -419,34 +239,4 @@ fn Register.correct_date(edit self, today: Day) {
 
   @schedule.mend_models(today)
   @van.release_ruled_out(today)
-}
-
-fn Register.book_run(edit self, run: Run, today: Day) {
-  if not @depots.has(run.from) or not @depots.has(run.to) { fail Refusal.gone }
-  @van.book(run, today)
-}
-
-fn Register.move_run(edit self, run: Run, day: Day, today: Day) {
-  if not @van.booked.has(run) and outlook.bikes_on(@schedule, run).is_empty() { fail Refusal.gone }
-  @van.move(run, day, today)
-}
-
-// Whether each bike that was given another type or frame had it by the last change, and then fitted
-// its riders whose tours weren't over. In one that's read from a file, it may not.
-pub fn Register.has_sound_models(self) -> Bool {
-  @schedule.bikes.all(
-    (_, bike) => bike.formerly.is_empty()
-      or (@changed_on is some(day)
-        and bike.formerly.all(it => it.until <= day)
-        and bike.misfit(day) is none)
-  )
-}
-
-// Whether it has everything that it names. One that's read from a file may not.
-pub fn Register.is_complete(self) -> Bool {
-  @used_depots().all(id => @depots.has(id))
-    and @van.booked.all(run => @depots.has(run.from) and @depots.has(run.to))
-    and @depots.all((id, _) => Int(id) < @next_id)
-    and @tours.all((id, _) => Int(id) < @next_id)
-    and @schedule.bookings.all((id, booking) => Int(id) < @next_id and @tours.has(booking.tour))
 }
