@@ -39,6 +39,13 @@ pub data Source { origin: Origin, depot: DepotId, ready_on: Int }
 // Today's van may have left already, so a new run is tomorrow at the soonest.
 pub fn first_van_day(ready_on: Int, today: Day) -> Int { max(ready_on, today + 1) }
 
+// Whether a bike that's free at `depot` from the day `ready_on` could be at the journey's pick-up
+// in time, if the van had no limits.
+pub fn can_reach(depot: DepotId, ready_on: Int, journey: Journey, today: Day) -> Bool {
+  if depot == journey.from { return ready_on <= journey.first }
+  first_van_day(ready_on, today) < journey.first
+}
+
 // Proposes a bike for as many waiting riders as it can, in order of their first days. `schedule`
 // holds only the trips that have started, and `last_plan` is what the riders were counting on.
 pub fn propose(
@@ -48,7 +55,7 @@ pub fn propose(
   today: Day,
 ) -> List<Link> {
   var links = List<Link>()
-  for model, needs in waiting_riders(schedule, last_plan, today) {
+  for model, needs in waiting_riders(schedule, last_plan, :same_model_and_journey, today) {
     links.append(chain(needs, standing_bikes(schedule, model), depots, today))
   }
 
@@ -98,11 +105,9 @@ fn costs_for(
 
 // It's none if the bike can't be there in time.
 fn cost(need: Need, source: Source, km_from: Map<DepotId, Int>, today: Day) -> Int? {
-  if source.ready_on > need.journey.first { return none }
+  if not can_reach(source.depot, source.ready_on, need.journey, today) { return none }
   change = if is_as_promised(need, source) { 0 } else { cost_of_a_change }
   if source.depot == need.journey.from { return change }
-
-  if first_van_day(source.ready_on, today) >= need.journey.first { return none }
   cost_by_van(km_from[source.depot]) + change
 }
 
@@ -142,13 +147,16 @@ pub fn standing_bikes(schedule: Schedule, model: Model) -> List<Source> {
   sources
 }
 
-// The riders who have no bike and haven't left without one, by the model that they need. If it
-// `is_lenient`, a rider who has changed their dates or depots still counts as having had a bike.
+// What a rider has to be asking for still, to count as having had a bike. One who doesn't joins the
+// queue again, behind the others.
+pub type Terms = same_model | same_model_and_journey
+
+// The riders who have no bike and haven't left without one, by the model that they need.
 pub fn waiting_riders(
   schedule: Schedule,
   last_plan: Schedule,
+  terms: Terms,
   today: Day,
-  is_lenient: Bool = false,
 ) -> Map<Model, List<Need>> {
   on_bikes = promises(schedule)
   promised = promises(last_plan)
@@ -160,8 +168,7 @@ pub fn waiting_riders(
     for rider_id, rider in booking.riders {
       seat = Seat { booking: id, rider: rider_id }
       if on_bikes.has(seat) { continue }
-      promise = if promised.get(seat) is some(it)
-          and it.holds_for(if is_lenient { it.journey } else { journey }, rider.model()) {
+      promise = if promised.get(seat) is some(it) and it.holds_for(journey, rider.model(), terms) {
         some(it)
       } else {
         none
@@ -175,9 +182,10 @@ pub fn waiting_riders(
   waiting
 }
 
-// A rider who changes their dates, depots or bike joins the queue again, behind the others.
-fn Promise.holds_for(self, journey: Journey, model: Model) -> Bool {
-  @model == model and Journey { ..@journey, cleaning_days: journey.cleaning_days } == journey
+// A new cleaning time doesn't make it another journey.
+fn Promise.holds_for(self, journey: Journey, model: Model, terms: Terms) -> Bool {
+  if @model != model { return false }
+  terms is :same_model or Journey { ..@journey, cleaning_days: journey.cleaning_days } == journey
 }
 
 fn promises(plan: Schedule) -> Map<Seat, Promise> {

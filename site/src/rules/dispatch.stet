@@ -30,8 +30,8 @@ pub fn propose(
   today: Day,
 ) -> List<Link> {
   // A party that has changed its dates or depots keeps its place only if the whole last plan holds.
-  leniently = chains.waiting_riders(schedule, last_plan, today, is_lenient: true)
-  strictly = chains.waiting_riders(schedule, last_plan, today)
+  leniently = chains.waiting_riders(schedule, last_plan, :same_model, today)
+  strictly = chains.waiting_riders(schedule, last_plan, :same_model_and_journey, today)
   var draft = Draft(leniently, schedule, depots, van, today)
   if not draft.keep(last_plan, moved) and strictly != leniently {
     draft = Draft(strictly, schedule, depots, van, today)

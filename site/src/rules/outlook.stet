@@ -1,6 +1,6 @@
 // Reads a schedule the way the office does: by rider, by van run and by depot.
 import ./bike { Bike, BikeNumber, Correction, Place }
-import ./chains
+import ./chains { can_reach }
 import ./schedule { Schedule }
 import ./sizing { Model }
 import ./trips { Day, DepotId, Journey, Seat, Trip, van_trip }
@@ -97,11 +97,6 @@ fn has_time_for(bike: Bike, journey: Journey, today: Day) -> Bool {
   }
 
   can_reach(depot, ready_on, journey, today)
-}
-
-fn can_reach(depot: DepotId, ready_on: Int, journey: Journey, today: Day) -> Bool {
-  if depot == journey.from { return ready_on <= journey.first }
-  chains.first_van_day(ready_on, today) < journey.first
 }
 
 // A bike in the van, and the rider who is waiting for it. That's none if they canceled too late to

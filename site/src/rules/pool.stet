@@ -58,8 +58,8 @@ pub fn Pool.choose(edit self, rider: Size, source: Size?) { @chosen[rider] = sou
 
 // Whether the source could be at the rider's pick-up in time, if the van had no limits.
 pub fn Pool.is_in_time(self, step: Step) -> Bool {
-  if @move_for(step) is some(move) { return move.first <= move.last }
-  @sources[step.source].ready_on <= @needs[step.rider].journey.first
+  source = @sources[step.source]
+  chains.can_reach(source.depot, source.ready_on, @needs[step.rider].journey, @today)
 }
 
 // What the van has to do for the rider to have that source, if anything.
