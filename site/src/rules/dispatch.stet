@@ -7,11 +7,12 @@
 import ./bike { BikeNumber }
 import ./chains { Link, Need }
 import ./depot { Depot }
-import ./exchanges { Step }
+import ./exchanges { Step, return_of }
 import ./pool { Pool, Turn }
 import ./schedule { Schedule }
 import ./sizing { Model }
 import ./timetable { Move, Timetable }
+import ./trading
 import ./trips { Day, DepotId, Journey }
 import ./van { Road, Run, Van }
 
@@ -38,7 +39,7 @@ pub fn propose(
     _ = draft.keep(last_plan, moved)
   }
 
-  for edit pool in draft.pools { pool.settle(edit draft.timetable) }
+  for edit pool in draft.pools { trading.settle(edit pool, edit draft.timetable) }
   if draft.is_short() { draft.improve(:those_who_had_one) }
   draft.improve(:everyone)
   while draft.take_back_from_newcomers() { draft.improve(:everyone) }
@@ -89,16 +90,14 @@ fn Draft.keep(edit self, last_plan: Schedule, moved: Moved?) -> Bool {
   }
 
   for it in displaced.sorted_by(it => it.move.last) {
-    if not @timetable.add(@load_of(it), it.move) { @pools[it.pool].choose(it.rider, none) }
+    if @timetable.add(@load_of(it), it.move) is not :placed { @pools[it.pool].unsettle(it.rider) }
   }
 
   @timetable.find_what_is_stuck()
   displaced.is_empty() and @pools.all(pool => pool.is_settled())
 }
 
-fn Draft.load_of(self, delivery: Delivery) -> Size {
-  @pools[delivery.pool].first_load + delivery.rider
-}
+fn Draft.load_of(self, delivery: Delivery) -> Size { @pools[delivery.pool].load_of(delivery.rider) }
 
 // Returns what the van has to do for the chains that are kept.
 fn keep_chains(edit pool: Pool, position: Size, last_plan: Schedule) -> List<Delivery> {
@@ -109,8 +108,8 @@ fn keep_chains(edit pool: Pool, position: Size, last_plan: Schedule) -> List<Del
 
   for rider, need in copy pool.needs {
     bike = need.promise?.bike else continue
-    pool.choose(rider, none)
-    step = Step { rider, source: latest.put(bike, rider) else continue }
+    pool.unsettle(rider)
+    step = Step { rider, source: latest.put(bike, return_of(rider)) else continue }
     if not pool.is_in_time(step) { continue }
 
     if pool.move_for(step) is some(move) {
@@ -123,7 +122,7 @@ fn keep_chains(edit pool: Pool, position: Size, last_plan: Schedule) -> List<Del
       deliveries.push(Delivery { pool: position, rider, move, day })
     }
 
-    pool.choose(rider, step.source)
+    pool.choose(step)
   }
 
   deliveries
@@ -137,7 +136,7 @@ fn Draft.improve(edit self, turn: Turn) {
     @timetable.tidy()
     @timetable.find_what_is_stuck()
     for edit pool in @pools {
-      if pool.improve(edit @timetable, turn) { is_better = true }
+      if trading.improve(edit pool, edit @timetable, turn) { is_better = true }
     }
 
     if not is_better { is_better = @use_idle_bikes(turn) }

@@ -8,12 +8,20 @@ import ./chains { cost_of_a_change }
 // A rider could take any of the first `count` sources at one depot, at this cost.
 pub data Offer { depot: Size, count: Size, cost: Int }
 
-// `cost` is what the rider's source costs now. Rider `n` goes without a bike by taking source `n`,
-// which is their own return. Only later riders are offered that.
+// `cost` is what the rider's source costs now. A rider's return is offered only to later riders.
 pub data Bidder { source: Size?, cost: Int, cost_without_bike: Int, offers: List<Offer> }
 
 pub data Step { rider: Size, source: Size }
 pub type Exchange = List<Step>
+
+// The source that a rider leaves at their drop-off. These come first among the sources, in the
+// riders' order.
+pub fn return_of(rider: Size) -> Size { rider }
+
+// A rider goes without a bike by taking their own return, so that nobody else can count on it.
+pub fn Step.without_bike(rider: Size) -> Step { Step { rider, source: return_of(rider) } }
+
+pub fn Step.gives_a_bike(self) -> Bool { @source != return_of(@rider) }
 
 const unreached = 1 << 52
 
@@ -84,7 +92,7 @@ fn Search.lower_costs(edit self, bidders: [Bidder], depots: [List<Size>]) -> Boo
 
 // The rider's cheapest source, and what it costs along with freeing it.
 fn Search.best_for(self, rider: Size, bidder: Bidder) -> (Size, Int) {
-  var best = rider, least = min(unreached, bidder.cost_without_bike + @costs[rider])
+  var best = return_of(rider), least = min(unreached, bidder.cost_without_bike + @costs[best])
   for offer in bidder.offers {
     source = @cheapest[offer.depot][offer.count - 1]
     cost = offer.cost + @costs[source]

@@ -1,33 +1,33 @@
 // The riders who need one model of bike, each with the source that they have so far. Every source
 // that's at another depot has a ticket in the timetable.
-import ./chains { Link, Need, Source, saving_by_booked_run }
+import ./chains { Link, Need, Source }
 import ./depot { Depot }
-import ./exchanges { Bidder, Exchange, Offer, Step }
-import ./timetable { Move, Openings, Timetable, later_of }
+import ./exchanges { Exchange, Step }
+import ./timetable { Move, Placing, Timetable }
 import ./trips { Day, DepotId, Journey }
 import ./van { Road }
 
 // The sources at one depot, in the order in which they're ready. `km_to` is how far each depot is.
-data Yard { depot: DepotId, ready_on: List<Int>, km_to: Map<DepotId, Int> }
+pub data Yard { depot: DepotId, ready_on: List<Int>, km_to: Map<DepotId, Int> }
 
-// `sources` begin with the riders' own returns, and a rider who has chosen theirs has no bike. One
-// who has chosen nothing has yet to be settled. Rider `n` is the load `first_load + n`.
-// `withdrawn` has the sources that newcomers were made to give up.
+// `sources` are the riders' own returns, and then the bikes that are standing. A rider who has
+// chosen nothing has yet to be settled. `in_yards` has each yard's sources, in the order of its
+// `ready_on`. `withdrawn` has the sources that newcomers were made to give up.
 pub type Pool {
   pub readonly needs: List<Need>,
   pub readonly sources: List<Source>,
-  pub readonly first_load: Size,
+  pub readonly yards: List<Yard>,
+  pub readonly in_yards: List<List<Size>>,
+  pub readonly today: Day,
   chosen: List<Size?>,
+  first_load: Size,
   withdrawn: Map<Size, Size> = Map(),
-  yards: List<Yard>,
-  in_yards: List<List<Size>>,
-  today: Day,
 }
 
 // Whose wish for a bike counts. A newcomer can get one even before theirs does, if that helps.
 pub type Turn = those_who_had_one | everyone
 
-fn Turn.includes(self, need: Need) -> Bool { self is :everyone or need.promise is not none }
+pub fn Turn.includes(self, need: Need) -> Bool { self is :everyone or need.promise is not none }
 
 // Nobody has a bike yet. `needs` are in order of their first days.
 pub fn Pool.new(
@@ -49,12 +49,24 @@ pub fn Pool.new(
     km_to: Map.of(depots.keys(), id => (id, depots[depot].spot.km_to(depots[id].spot))),
   })
 
-  chosen: List<Size?> = List.filled_by(needs.size, rider => rider)
+  chosen: List<Size?> = List.filled_by(needs.size, rider => Step.without_bike(rider).source)
   Pool { needs, sources, first_load, chosen, yards, in_yards: at_depot.values(), today }
 }
 
+// The number that the rider's bike has in the timetable, which all the pools share.
+pub fn Pool.load_of(self, rider: Size) -> Size { @first_load + rider }
+
 // If the source is at another depot, the caller finds it a ticket.
-pub fn Pool.choose(edit self, rider: Size, source: Size?) { @chosen[rider] = source }
+pub fn Pool.choose(edit self, step: Step) { @chosen[step.rider] = step.source }
+
+pub fn Pool.unsettle(edit self, rider: Size) { @chosen[rider] = none }
+
+// What the rider has chosen. It's none if they have yet to be settled.
+pub fn Pool.choice_of(self, rider: Size) -> Step? { Step { rider, source: try @chosen[rider] } }
+
+pub fn Pool.has_no_bike(self, rider: Size) -> Bool {
+  @choice_of(rider) is some(choice) and not choice.gives_a_bike()
+}
 
 // Whether the source could be at the rider's pick-up in time, if the van had no limits.
 pub fn Pool.is_in_time(self, step: Step) -> Bool {
@@ -65,7 +77,7 @@ pub fn Pool.is_in_time(self, step: Step) -> Bool {
 // What the van has to do for the rider to have that source, if anything.
 pub fn Pool.move_for(self, step: Step) -> Move? {
   (source, journey) = (@sources[step.source], @needs[step.rider].journey)
-  if step.source == step.rider or source.depot == journey.from { return none }
+  if not step.gives_a_bike() or source.depot == journey.from { return none }
   Move {
     road: Road { from: source.depot, to: journey.from },
     first: chains.first_van_day(source.ready_on, @today),
@@ -79,7 +91,7 @@ pub fn Pool.is_settled(self) -> Bool { not @chosen.has(none) }
 pub fn Pool.losers(self) -> List<Need> {
   var found = List<Need>()
   for rider, need in @needs {
-    if need.promise is not none and @chosen[rider] == rider { found.push(need) }
+    if need.promise is not none and @has_no_bike(rider) { found.push(need) }
   }
 
   found
@@ -92,183 +104,34 @@ pub fn Pool.withdraw_newcomers(edit self, edit timetable: Timetable) -> Size {
   @withdrawn.clear()
   for rider in reverse 0..@needs.size {
     source = @chosen[rider] else panic("every rider has been settled")
-    if source == rider or @needs[rider].promise is not none { continue }
+    if @has_no_bike(rider) or @needs[rider].promise is not none { continue }
     if takers[rider] is some(next) and not @withdrawn.has(next) { continue }
 
     @withdrawn[rider] = source
-    @choose(rider, rider)
-    timetable.remove(@first_load + rider)
+    @choose(Step.without_bike(rider))
+    timetable.remove(@load_of(rider))
   }
 
   @withdrawn.size
 }
 
-// Gives each rider who has chosen nothing the best source there is, which may be no bike.
-pub fn Pool.settle(edit self, edit timetable: Timetable) {
-  _ = @trade(edit timetable, :those_who_had_one, only_to_settle: true)
-}
+// A step of an exchange whose move got no day in the van, and why.
+pub data Snag { step: Step, why: Placing }
 
-// Makes exchanges until no more pay. Returns whether it made any.
-pub fn Pool.improve(edit self, edit timetable: Timetable, turn: Turn) -> Bool {
-  @trade(edit timetable, turn)
-}
-
-// Working out the offers takes most of the time, so they stand until one has proved wrong.
-fn Pool.trade(
-  edit self,
-  edit timetable: Timetable,
-  turn: Turn,
-  only_to_settle: Bool = false,
-) -> Bool {
-  var barred = Barred(), bidders = List<Bidder>(), traded = List<Step>(), is_better = false
-  while not (only_to_settle and @is_settled()) {
-    openings = timetable.openings()
-    if traded.is_empty() {
-      bidders =
-        List.filled_by(@needs.size, rider => @bidder(rider, timetable, openings, turn, barred))
-    }
-
-    for step in traded {
-      bidders[step.rider] = @bidder(step.rider, timetable, openings, turn, barred)
-    }
-
-    found = exchanges.find(bidders, @in_yards, @sources.size)
-    if found.is_empty() { break }
-    made = found.filter(steps => @try_exchange(steps, edit timetable, turn, edit barred))
-    if not made.is_empty() { is_better = true }
-    traded = if made.size == found.size { made.flat_map(steps => steps) } else { [] }
-  }
-
-  is_better
-}
-
-// The roads that are no longer offered to the riders who leave on a day, since the van turned out
-// to have no room for them along with the rest of an exchange. Each has the first day that was
-// tried, and a booked run before that is still offered.
-type Barred = Map<(Road, Int), Int>
-
-fn bar(edit barred: Barred, move: Move) {
-  edit tried_from = barred.get_or_insert((move.road, move.last + 1), move.first)
-  tried_from = min(tried_from, move.first)
-}
-
-// Makes the exchange if the van has room, and it pays as the van then carries it. That may not be
-// as it was offered, since two riders can be offered the last place on a booked run.
-fn Pool.try_exchange(
-  edit self,
-  steps: [Step],
-  edit timetable: Timetable,
-  turn: Turn,
-  edit barred: Barred,
-) -> Bool {
-  (mark, known, booked) = (timetable.mark(), timetable.stuck_count(), timetable.booked_loads())
-  if @send_vans(steps, edit timetable) is some(move) {
-    if timetable.stuck_count() == known { bar(edit barred, move) }
-    return false
-  }
-
-  gain = (timetable.booked_loads() - booked) * saving_by_booked_run
-    + steps.sum(step => @gain_by(step, turn))
-  if gain <= 0 and steps.all(step => @chosen[step.rider] is not none) {
-    timetable.go_back_to(mark)
-    for move in steps.filter_map(step => @move_for(step)) { bar(edit barred, move) }
-    return false
-  }
-
-  for step in steps { @choose(step.rider, step.source) }
-  true
-}
-
-fn Pool.gain_by(self, step: Step, turn: Turn) -> Int {
-  source = @chosen[step.rider] else return 0
-  @cost(Step { ..step, source }, turn) - @cost(step, turn)
-}
-
-// What the rider's having that source costs, apart from what a booked run saves.
-fn Pool.cost(self, step: Step, turn: Turn) -> Int {
-  need = @needs[step.rider]
-  if step.source == step.rider {
-    return if turn.includes(need) { chains.cost_without_bike(need, @today) } else { 0 }
-  }
-
-  road = @move_for(step)?.road else return 0
-  yard = @yards.first_where(yard => yard.depot == road.from) else panic("its source is there")
-  chains.cost_by_van(yard.km_to[road.to])
-}
-
-// Gives the riders the tickets that these steps need, or else changes nothing and returns a move
-// that the van has no room for.
-fn Pool.send_vans(self, steps: [Step], edit timetable: Timetable) -> Move? {
+// Gives the riders the tickets that these steps need, or else changes no ticket and says what
+// stopped it.
+pub fn Pool.send_vans(self, steps: [Step], edit timetable: Timetable) -> Snag? {
   mark = timetable.mark()
-  for step in steps { timetable.remove(@first_load + step.rider) }
+  for step in steps { timetable.remove(@load_of(step.rider)) }
   for step in steps.sorted_by(step => step.rider) {
-    move = @move_for(step) else continue
-    if not timetable.add(@first_load + step.rider, move) {
+    placing = timetable.add(@load_of(step.rider), @move_for(step) else continue)
+    if placing is not :placed {
       timetable.go_back_to(mark)
-      return move
+      return Snag { step, why: placing }
     }
   }
 
   none
-}
-
-fn Pool.bidder(
-  self,
-  rider: Size,
-  timetable: Timetable,
-  openings: Openings,
-  turn: Turn,
-  barred: Barred,
-) -> Bidder {
-  source = @chosen[rider]
-  saving = if timetable.is_on_booked_run(@first_load + rider) { saving_by_booked_run } else { 0 }
-  Bidder {
-    source,
-    cost: source.map(it => @cost(Step { rider, source: it }, turn) - saving) else 0,
-    cost_without_bike: @cost(Step { rider, source: rider }, turn),
-    offers: @offers(rider, timetable, openings, barred),
-  }
-}
-
-fn Pool.offers(
-  self,
-  rider: Size,
-  timetable: Timetable,
-  openings: Openings,
-  barred: Barred,
-) -> List<Offer> {
-  (journey, load) = (@needs[rider].journey, @first_load + rider)
-  is_booked = timetable.is_on_booked_run(load)
-
-  var offers = List<Offer>()
-  for at, yard in @yards {
-    road = Road { from: yard.depot, to: journey.from }
-    if road.from == road.to {
-      offer(edit offers, at, yard, journey.first, 0)
-      continue
-    }
-
-    tried_from = barred.get((road, journey.first))
-    cost = chains.cost_by_van(yard.km_to[road.to])
-    own_day = timetable.day_freed_by(load, road)
-    if tried_from is none {
-      any_day = later_of(openings.last_day_before(journey.first, road), own_day)
-      offer(edit offers, at, yard, any_day, cost)
-    }
-
-    var booked_day = openings.last_booked_day_before(tried_from else journey.first, road)
-    if is_booked and tried_from is none { booked_day = later_of(booked_day, own_day) }
-    offer(edit offers, at, yard, booked_day, cost - saving_by_booked_run)
-  }
-
-  offers
-}
-
-// Offers the yard's sources that are ready by that day, if there are any.
-fn offer(edit offers: List<Offer>, depot: Size, yard: Yard, ready_by: Int?, cost: Int) {
-  last = ready_by else return
-  count = yard.ready_on.partition_point(day => day <= last)
-  if count > 0 { offers.push(Offer { depot, count, cost }) }
 }
 
 // Gives each rider who has no bike one that stands idle, if the van can bring it and then take it
@@ -277,7 +140,7 @@ fn offer(edit offers: List<Offer>, depot: Size, yard: Yard, ready_by: Int?, cost
 pub fn Pool.use_idle_bikes(edit self, edit timetable: Timetable, turn: Turn) -> Bool {
   var is_better = false, hopeless = Set<Journey>()
   for rider, need in copy @needs {
-    if @chosen[rider] != rider or hopeless.has(need.journey) { continue }
+    if not @has_no_bike(rider) or hopeless.has(need.journey) { continue }
     if not turn.includes(need) { continue }
     if @lend_to(rider, edit timetable) { is_better = true } else { hopeless.add(need.journey) }
   }
@@ -301,7 +164,7 @@ fn Pool.lend_to(edit self, rider: Size, edit timetable: Timetable) -> Bool {
     }
 
     if @send_vans(steps, edit timetable) is not none { continue }
-    for step in steps { @choose(step.rider, step.source) }
+    for step in steps { @choose(step) }
     return true
   }
 
@@ -323,7 +186,7 @@ fn Pool.steps_to_restore(self, newcomer: Size, takers: [Size?]) -> Exchange? {
 
 pub fn Pool.links(self, timetable: Timetable) -> List<Link> {
   chosen = @chosen.map(source => source else panic("every rider has been settled"))
-  loads = Map.of(List.filled_by(@needs.size, it => it), it => (@needs[it].seat, @first_load + it))
+  loads = Map.of(List.filled_by(@needs.size, it => it), it => (@needs[it].seat, @load_of(it)))
   chains.links_for(@needs, @sources, chosen).map(link => Link {
     ..link,
     van_day: timetable.ticket(loads[link.seat]).map(it => Day(it.day)),

@@ -23,8 +23,8 @@ test "a withdrawn newcomer gets their bike back if that takes it to a rider who 
   bike = Source { origin: :standing(1), depot: delft, ready_on: 0 }
   var pool = Pool(needs, [bike], 0, company(1).depots, 0)
   var timetable = Timetable(Van { limits: Limits { dates_off: [1, 2] } }, 3, 0, 3)
-  pool.choose(0, 3)
-  pool.choose(1, 0)
+  pool.choose(Step { rider: 0, source: 3 })
+  pool.choose(Step { rider: 1, source: exchanges.return_of(0) })
 
   expect pool.withdraw_newcomers(edit timetable) == 2 and pool.links(timetable).is_empty()
   expect pool.use_idle_bikes(edit timetable, :those_who_had_one)

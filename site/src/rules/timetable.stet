@@ -149,15 +149,22 @@ fn Timetable.best_day(self, move: Move) -> Int? {
   if shared is none { fresh } else { shared }
 }
 
-// Finds a load a day, for which others may have to go on other days. Returns false, with every
-// ticket as it was, if it finds none.
-pub fn Timetable.add(edit self, load: Size, move: Move) -> Bool {
+// Whether a load got a day. If it didn't, the search may have found a day or a run to be stuck,
+// which `openings` leaves out from then on. With `no_room`, it found nothing that `openings`
+// doesn't know.
+pub type Placing = placed | newly_stuck | no_room
+
+// Finds a load a day, for which others may have to go on other days. If it finds none, every ticket
+// is as it was.
+pub fn Timetable.add(edit self, load: Size, move: Move) -> Placing {
   known = @stuck.size
-  if not @squeeze_in(load, move, longest_shuffle) { return false }
+  if not @squeeze_in(load, move, longest_shuffle) {
+    return if @stuck.size > known { :newly_stuck } else { :no_room }
+  }
 
   // Only a search that fails shows that what it tried is stuck.
   while @stuck.size > known { @stuck.swap_remove(copy @stuck.key_at(@stuck.size - 1)) }
-  true
+  :placed
 }
 
 // Puts each of these loads on that day, if it suits them and others can make way.
@@ -170,7 +177,7 @@ pub fn Timetable.shift(edit self, loads: [Size], day: Int) {
     // For now it can go on no other day, so that it doesn't make way for the next.
     mark = @mark()
     @remove(load)
-    if @add(load, Move { ..move, first: day, last: day }) {
+    if @add(load, Move { ..move, first: day, last: day }) is :placed {
       shifted.push((load, move))
     } else {
       @go_back_to(mark)
@@ -321,6 +328,3 @@ pub fn Timetable.day_freed_by(self, load: Size, road: Road) -> Int? {
   run = try @run_on(day, move.road)
   if move.road == road or (run.loads.size == 1 and not run.is_booked) { day } else { none }
 }
-
-// It grows when `add` fails for a reason that `openings` didn't know of.
-pub fn Timetable.stuck_count(self) -> Size { @stuck.size }

@@ -53,9 +53,9 @@ test "tidying has loads share a run, on the last day allowed" {
 
 test "going back restores every ticket" {
   var it = timetable(Limits { most_runs: 1 })
-  expect it.add(0, Move { road: east, first: 1, last: 5 })
+  expect it.add(0, Move { road: east, first: 1, last: 5 }) is :placed
   mark = it.mark()
-  expect it.add(1, Move { road: west, first: 5, last: 5 }) and it.ticket(0)?.day == 4
+  expect it.add(1, Move { road: west, first: 5, last: 5 }) is :placed and it.ticket(0)?.day == 4
   it.go_back_to(mark)
   expect (it.ticket(0)?.day, it.ticket(1)?.day) == (5, none)
 }
@@ -64,8 +64,9 @@ test "a day is an opening until it's found that nothing can make way on it" {
   var it = timetable(Limits { most_runs: 1, most_bikes: 1, dates_off: [6] })
   expect days_of(edit it, [(east, 5, 5)]) == [5]
   expect it.openings().last_day_before(7, west) == 5
-  expect not it.add(1, Move { road: west, first: 5, last: 6 })
+  expect it.add(1, Move { road: west, first: 5, last: 6 }) is :newly_stuck
   expect it.openings().last_day_before(7, west) == 4
+  expect it.add(1, Move { road: west, first: 5, last: 6 }) is :no_room
   expect it.day_freed_by(0, west) == 5
 }
 
