@@ -8,6 +8,8 @@ import ./bike { BikeNumber }
 import ./chains { Link, Need }
 import ./depot { Depot }
 import ./exchanges { Step, return_of }
+import ./lending
+import ./newcomers { Withdrawn }
 import ./pool { Pool, Turn }
 import ./schedule { Schedule }
 import ./sizing { Model }
@@ -19,7 +21,8 @@ import ./van { Road, Run, Van }
 // The office has just moved this run to another day.
 pub data Moved { run: Run, day: Day }
 
-type Draft { pools: List<Pool>, timetable: Timetable, today: Day }
+// `withdrawn` has what was last taken back from the newcomers, if that has been done.
+type Draft { pools: List<Pool>, timetable: Timetable, withdrawn: Withdrawn, today: Day }
 
 // As `chains.propose` does, but each link that needs the van has its day.
 pub fn propose(
@@ -62,7 +65,7 @@ fn Draft.new(
     for need in needs { until = max(until, need.journey.first) }
   }
 
-  Draft { pools, timetable: Timetable(van, loads, today, until), today }
+  Draft { pools, timetable: Timetable(van, loads, today, until), withdrawn: Withdrawn(), today }
 }
 
 // A rider of the pool at this position, whose bike the van was to bring on `day`.
@@ -148,7 +151,7 @@ fn Draft.use_idle_bikes(edit self, turn: Turn) -> Bool {
   var is_better = false
   @timetable.find_what_is_stuck()
   for edit pool in @pools {
-    if pool.use_idle_bikes(edit @timetable, turn) { is_better = true }
+    if lending.use_idle_bikes(edit pool, edit @timetable, @withdrawn, turn) { is_better = true }
   }
 
   is_better
@@ -167,9 +170,9 @@ fn Draft.is_short(self) -> Bool { @losses() != (0, 0) }
 fn Draft.take_back_from_newcomers(edit self) -> Bool {
   if not @is_short() { return false }
 
-  var trial = copy self, withdrawn = 0
-  for edit pool in trial.pools { withdrawn += pool.withdraw_newcomers(edit trial.timetable) }
-  if withdrawn == 0 { return false }
+  var trial = Draft { ..self, withdrawn: Withdrawn() }
+  for edit pool in trial.pools { trial.withdrawn.take_from(edit pool, edit trial.timetable) }
+  if trial.withdrawn.count() == 0 { return false }
 
   // The idle bikes go first, before an exchange can use the room for anything else.
   _ = trial.use_idle_bikes(:those_who_had_one)

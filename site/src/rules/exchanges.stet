@@ -61,7 +61,7 @@ pub fn find(bidders: [Bidder], depots: [List<Size>], source_count: Size) -> List
 }
 
 // The rider who has each source, given the source that each rider has.
-pub fn takers_of(chosen: [Size?], source_count: Size) -> List<Size?> {
+fn takers_of(chosen: [Size?], source_count: Size) -> List<Size?> {
   var takers: List<Size?> = List.filled(source_count, none)
   for rider, source in chosen { takers[source else continue] = rider }
   takers

@@ -2,9 +2,9 @@
 // that's at another depot has a ticket in the timetable.
 import ./chains { Link, Need, Source }
 import ./depot { Depot }
-import ./exchanges { Exchange, Step }
+import ./exchanges { Step }
 import ./timetable { Move, Placing, Timetable }
-import ./trips { Day, DepotId, Journey }
+import ./trips { Day, DepotId }
 import ./van { Road }
 
 // The sources at one depot, in the order in which they're ready. `km_to` is how far each depot is.
@@ -12,7 +12,7 @@ pub data Yard { depot: DepotId, ready_on: List<Int>, km_to: Map<DepotId, Int> }
 
 // `sources` are the riders' own returns, and then the bikes that are standing. A rider who has
 // chosen nothing has yet to be settled. `in_yards` has each yard's sources, in the order of its
-// `ready_on`. `withdrawn` has the sources that newcomers were made to give up.
+// `ready_on`.
 pub type Pool {
   pub readonly needs: List<Need>,
   pub readonly sources: List<Source>,
@@ -21,7 +21,6 @@ pub type Pool {
   pub readonly today: Day,
   chosen: List<Size?>,
   first_load: Size,
-  withdrawn: Map<Size, Size> = Map(),
 }
 
 // Whose wish for a bike counts. A newcomer can get one even before theirs does, if that helps.
@@ -68,6 +67,20 @@ pub fn Pool.has_no_bike(self, rider: Size) -> Bool {
   @choice_of(rider) is some(choice) and not choice.gives_a_bike()
 }
 
+// What becomes of a source. The return of a rider who has no bike is `never_left`.
+pub type Fate = spare | goes_to(rider: Size) | never_left(by: Size)
+
+// One for each source.
+pub fn Pool.fates(self) -> List<Fate> {
+  var fates = List.filled(@sources.size, Fate.spare)
+  for rider in 0..@needs.size {
+    choice = @choice_of(rider) else continue
+    fates[choice.source] = if choice.gives_a_bike() { :goes_to(rider) } else { :never_left(rider) }
+  }
+
+  fates
+}
+
 // Whether the source could be at the rider's pick-up in time, if the van had no limits.
 pub fn Pool.is_in_time(self, step: Step) -> Bool {
   source = @sources[step.source]
@@ -97,24 +110,6 @@ pub fn Pool.losers(self) -> List<Need> {
   found
 }
 
-// Takes the bike and the ticket of each rider who had no bike, unless one who had rides it later.
-// Returns how many there were.
-pub fn Pool.withdraw_newcomers(edit self, edit timetable: Timetable) -> Size {
-  takers = exchanges.takers_of(@chosen, @sources.size)
-  @withdrawn.clear()
-  for rider in reverse 0..@needs.size {
-    source = @chosen[rider] else panic("every rider has been settled")
-    if @has_no_bike(rider) or @needs[rider].promise is not none { continue }
-    if takers[rider] is some(next) and not @withdrawn.has(next) { continue }
-
-    @withdrawn[rider] = source
-    @choose(Step.without_bike(rider))
-    timetable.remove(@load_of(rider))
-  }
-
-  @withdrawn.size
-}
-
 // A step of an exchange whose move got no day in the van, and why.
 pub data Snag { step: Step, why: Placing }
 
@@ -132,56 +127,6 @@ pub fn Pool.send_vans(self, steps: [Step], edit timetable: Timetable) -> Snag? {
   }
 
   none
-}
-
-// Gives each rider who has no bike one that stands idle, if the van can bring it and then take it
-// on to its next rider. An exchange can miss that, when a road has been barred. Returns whether
-// anyone got one.
-pub fn Pool.use_idle_bikes(edit self, edit timetable: Timetable, turn: Turn) -> Bool {
-  var is_better = false, hopeless = Set<Journey>()
-  for rider, need in copy @needs {
-    if not @has_no_bike(rider) or hopeless.has(need.journey) { continue }
-    if not turn.includes(need) { continue }
-    if @lend_to(rider, edit timetable) { is_better = true } else { hopeless.add(need.journey) }
-  }
-
-  is_better
-}
-
-fn Pool.lend_to(edit self, rider: Size, edit timetable: Timetable) -> Bool {
-  takers = exchanges.takers_of(@chosen, @sources.size)
-  for source, next in takers {
-    loan = Step { rider, source }
-    if (next == source and not @withdrawn.has(source)) or not @is_in_time(loan) { continue }
-
-    var steps: Exchange = [loan]
-    if next == source {
-      steps.append(@steps_to_restore(source, takers) else continue)
-    } else if next is some(later) {
-      onward = Step { rider: later, source: rider }
-      if not @is_in_time(onward) { continue }
-      steps.push(onward)
-    }
-
-    if @send_vans(steps, edit timetable) is not none { continue }
-    for step in steps { @choose(step) }
-    return true
-  }
-
-  false
-}
-
-// Gives a newcomer back their bike, along with those who were to ride it before them, so that it
-// ends up where they leave it. It's none if that bike has gone to somebody else.
-fn Pool.steps_to_restore(self, newcomer: Size, takers: [Size?]) -> Exchange? {
-  var steps = List<Step>(), rider = newcomer
-  while takers[rider] == rider {
-    source = try @withdrawn.get(rider)
-    steps.push(Step { rider, source })
-    rider = source
-  }
-
-  if takers[rider] is none { steps } else { none }
 }
 
 pub fn Pool.links(self, timetable: Timetable) -> List<Link> {

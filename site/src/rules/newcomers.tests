@@ -1,6 +1,7 @@
 import ../testing/examples { assen, city_53, company, delft, gouda, leader_of }
-import ./chains { Promise }
-import ./trips { BookingId }
+import ./chains { Need, Promise, Source }
+import ./lending
+import ./trips { BookingId, Day, DepotId, Journey }
 import ./van { Limits, Van }
 
 fn need(booking: Int, from: DepotId, to: DepotId, first: Day, had_a_bike: Bool = false) -> Need {
@@ -24,12 +25,16 @@ test "a withdrawn newcomer gets their bike back if that takes it to a rider who 
   var pool = Pool(needs, [bike], 0, company(1).depots, 0)
   var timetable = Timetable(Van { limits: Limits { dates_off: [1, 2] } }, 3, 0, 3)
   pool.choose(Step { rider: 0, source: 3 })
-  pool.choose(Step { rider: 1, source: exchanges.return_of(0) })
+  pool.choose(Step { rider: 1, source: return_of(0) })
 
-  expect pool.withdraw_newcomers(edit timetable) == 2 and pool.links(timetable).is_empty()
-  expect pool.use_idle_bikes(edit timetable, :those_who_had_one)
+  var withdrawn = Withdrawn()
+  withdrawn.take_from(edit pool, edit timetable)
+  expect withdrawn.count() == 2 and pool.links(timetable).is_empty()
+  expect lending.use_idle_bikes(edit pool, edit timetable, withdrawn, :those_who_had_one)
   expect pool.links(timetable).map(link => link.seat) == needs.map(it => it.seat)
 
   // Now somebody counts on them.
-  expect pool.withdraw_newcomers(edit timetable) == 0
+  withdrawn = Withdrawn()
+  withdrawn.take_from(edit pool, edit timetable)
+  expect withdrawn.count() == 0
 }
