@@ -1,13 +1,13 @@
-// Makes a change for the person. It asks first if that would take back a bike that may have left,
-// take one off a run that's being moved, or leave a rider without one.
+// Makes a change for the person. It first puts the questions that rules/questions.stet has for it.
 import locale
 import widgets/dialog
 import widgets/toasts
 import ../office
 import ../rules/bike { BikeNumber }
 import ../rules/change { Change, Refusal }
-import ../rules/impact
+import ../rules/impact { Handout }
 import ../rules/outlook
+import ../rules/questions { Question }
 import ../rules/schedule { Schedule }
 import ../rules/trips { Day, Seat }
 import ../words
@@ -26,7 +26,10 @@ pub fn commit(change: Change, news: Str) -> Verdict {
     :refused(refusal) => return :refused(refusal)
   }
 
-  if not await may_go_ahead(change, after.schedule) { return :called_off }
+  for question in questions.about(change, office.schedule, after.schedule, office.today) {
+    if not await ask(question, after.schedule) { return :called_off }
+  }
+
   if office.make(change, after) is some(refusal) { return :refused(refusal) }
   toasts.show(news, kind: :success)
   :made
@@ -40,69 +43,17 @@ pub action apply(change: Change, news: Text) {
   if verdict.problem() is some(problem) { toasts.show(problem, kind: :error) }
 }
 
-fn may_go_ahead(change: Change, after: Schedule) -> Bool {
-  taken = impact.taken_back(office.schedule, after, office.today)
-  losers = impact.left_short(office.schedule, after, office.today)
-
-  // To choose a swap is already to say which bike the rider has.
-  if change is :swap_bike(_, _) { return await may_leave_short(losers) }
-  if change is :move_run(run, day) {
-    left = impact.left_behind(office.schedule, after, run, day)
-    if not await may_leave_behind(left, day) { return false }
+// Returns whether the person goes ahead. `after` is the plan that the change would make.
+fn ask(question: Question, after: Schedule) -> Bool {
+  match question {
+    :leave_behind(bikes, day) => await may_leave_behind(bikes, day)
+    :give_up(taken) => await may_give_up(taken, after)
+    :still_at_depot(taken) => await is_still_at_depot(taken)
+    :leave_short(losers) => await may_leave_short(losers)
   }
-
-  riders = taken.filter_map(number => impact.rider_of(office.schedule, number, office.today))
-  if not change.is_correction() {
-    return await may_take_back(taken, riders) and await may_leave_short(losers)
-  }
-
-  // The first question says which of these would have no bike, so the second leaves them out.
-  await may_give_up(riders, after)
-    and await may_leave_short(losers.filter(it => not riders.has(it)))
-}
-
-fn may_give_up(riders: [Seat], after: Schedule) -> Bool {
-  if riders.is_empty() { return true }
-  rides = outlook.rides(after)
-  outcomes = riders.map(seat => {
-    instead = if rides.get(seat) is some(ride) {
-      "gets {words.bike(ride.bike)}"
-    } else {
-      "has no bike"
-    }
-
-    "{words.rider(seat)} gives up {words.bike(office.rides[seat].bike)}, and {instead}."
-  })
-
-  await dialog.confirm(
-    "Take back {words.bikes(riders.size)} from a tour that starts today?",
-    detail: "A bike has to be at the pick-up, and clean. {outcomes.join(" ")}",
-    accept: "Go ahead",
-    decline: "Go back",
-    is_destructive: true,
-  )
-}
-
-fn may_take_back(taken: [BikeNumber], riders: [Seat]) -> Bool {
-  bikes = taken.map(words.bike)
-  if bikes.is_empty() { return true }
-  (question, leaving) = if bikes.size == 1 {
-    ("Is", "is to leave on it")
-  } else {
-    ("Are", "are to leave on them")
-  }
-
-  await dialog.confirm(
-    "{question} {locale.list(bikes)} still at the depot?",
-    detail: "{locale.list(riders.map(words.rider))} {leaving} today. The change takes back {words.bikes(bikes.size)}, which other riders may then get.",
-    accept: "Yes, go ahead",
-    decline: "Go back",
-    is_destructive: true,
-  )
 }
 
 fn may_leave_behind(left: [BikeNumber], day: Day) -> Bool {
-  if left.is_empty() { return true }
   await dialog.confirm(
     "Move the run without {words.bikes(left.size)}?",
     detail: "{locale.list(left.map(words.bike))} won't follow it to {words.day(day)}, and will be planned afresh.",
@@ -111,12 +62,49 @@ fn may_leave_behind(left: [BikeNumber], day: Day) -> Bool {
   )
 }
 
-fn may_leave_short(seats: [Seat]) -> Bool {
-  losers = seats.map(words.rider)
-  if losers.is_empty() { return true }
+fn may_give_up(taken: [Handout], after: Schedule) -> Bool {
+  rides = outlook.rides(after)
+  outcomes = taken.map(it => {
+    instead = if rides.get(it.seat) is some(ride) {
+      "gets {words.bike(ride.bike)}"
+    } else {
+      "has no bike"
+    }
+
+    "{words.rider(it.seat)} gives up {words.bike(it.bike)}, and {instead}."
+  })
+
+  await dialog.confirm(
+    "Take back {words.bikes(taken.size)} from a tour that starts today?",
+    detail: "A bike has to be at the pick-up, and clean. {outcomes.join(" ")}",
+    accept: "Go ahead",
+    decline: "Go back",
+    is_destructive: true,
+  )
+}
+
+fn is_still_at_depot(taken: [Handout]) -> Bool {
+  bikes = locale.list(taken.map(it => words.bike(it.bike)))
+  riders = locale.list(taken.map(it => words.rider(it.seat)))
+  (question, leaving) = if taken.size == 1 {
+    ("Is", "is to leave on it")
+  } else {
+    ("Are", "are to leave on them")
+  }
+
+  await dialog.confirm(
+    "{question} {bikes} still at the depot?",
+    detail: "{riders} {leaving} today. The change takes back {words.bikes(taken.size)}, which other riders may then get.",
+    accept: "Yes, go ahead",
+    decline: "Go back",
+    is_destructive: true,
+  )
+}
+
+fn may_leave_short(losers: [Seat]) -> Bool {
   await dialog.confirm(
     "Leave {words.riders(losers.size)} without a bike?",
-    detail: "No other bike that fits can be spared for {locale.list(losers)}.",
+    detail: "No other bike that fits can be spared for {locale.list(losers.map(words.rider))}.",
     accept: "Go ahead",
     decline: "Go back",
     is_destructive: true,

@@ -87,23 +87,31 @@ spec fn has_bike(schedule: Schedule, seat: Seat) -> Bool {
   any _, bike in schedule.bikes { bike.carries(seat) }
 }
 
+// A bike, and the rider who has it.
+pub data Handout { bike: BikeNumber, seat: Seat }
+
 // The bikes that are out with a rider today, and would no longer be with that rider.
-pub fn taken_back(before: Schedule, after: Schedule, today: Day) -> List<BikeNumber> {
-  claim every number: BikeNumber {
-    result.has(number)
-      == (before.bikes.get(number) is some(bike) and any trip in bike.trips {
-        trip.seat is some(seat)
-          and trip.journey.covers(today)
-          and not is_out_with(after, number, seat, today)
-      })
+pub fn taken_back(before: Schedule, after: Schedule, today: Day) -> List<Handout> {
+  claim every it: Handout {
+    result.has(it)
+      == (is_out_with(before, it.bike, it.seat, today)
+        and not is_out_with(after, it.bike, it.seat, today))
   }
 
-  before.bikes.keys()
-    .filter(
-      number => rider_of(before, number, today) is some(seat)
-        and rider_of(after, number, today) != seat
-    )
-    .sorted()
+  var taken = List<Handout>()
+  for bike, _ in before.bikes {
+    invariant every it: Handout {
+      taken.has(it)
+        == (not _rest.has(it.bike)
+          and rider_of(before, it.bike, today) == it.seat
+          and rider_of(after, it.bike, today) != it.seat)
+    }
+
+    seat = rider_of(before, bike, today) else continue
+    if rider_of(after, bike, today) != seat { taken.push(Handout { bike, seat }) }
+  }
+
+  taken.sorted_by(it => it.bike)
 }
 
 spec fn is_out_with(schedule: Schedule, number: BikeNumber, seat: Seat, day: Day) -> Bool {
@@ -111,7 +119,7 @@ spec fn is_out_with(schedule: Schedule, number: BikeNumber, seat: Seat, day: Day
   any trip in bike.trips { trip.seat == seat and trip.journey.covers(day) }
 }
 
-pub fn rider_of(schedule: Schedule, number: BikeNumber, day: Day) -> Seat? {
+fn rider_of(schedule: Schedule, number: BikeNumber, day: Day) -> Seat? {
   claim every seat: Seat { (result == seat) == is_out_with(schedule, number, seat, day) }
 
   :away(trip) = (try schedule.bikes.get(number)).place_on(day) else return none
