@@ -1,20 +1,24 @@
 // How days, depots, riders and bikes are written on the page.
 import time
 import ./office
-import ./rules/bike { BikeNumber }
-import ./rules/change { Refusal }
+import ./rules/bike { BikeNumber, max_bike_number }
+import ./rules/booking { max_tour_days }
+import ./rules/change { Refusal, max_bike_count }
 import ./rules/sizing { Frame, max_height, min_height }
 import ./rules/trips { Day, DepotId, Journey, Seat }
-import ./rules/van { Run, Weekday }
+import ./rules/van { Run, Weekday, max_run_count, max_run_size }
 
 // What each number field takes. The browser would only say that an entry isn't valid, so the forms
 // have `novalidate`, and say these themselves.
 pub const height_range = "Our frames fit riders from {min_height} to {max_height} cm."
-pub const days_range = "A tour takes from 1 to 90 days."
-pub const bike_count_range = "Add from 1 to 200 bikes at a time."
-pub const bike_number_range = "Use a number from 1 to 99999."
-pub const run_size_range = "A run takes from 1 to 60 bikes. Leave it empty for no limit."
-pub const run_count_range = "A day has from 1 to 10 runs. Leave it empty for no limit."
+pub const days_range = "A tour takes from 1 to {max_tour_days} days."
+pub const bike_count_range = "Add from 1 to {max_bike_count} bikes at a time."
+pub const bike_number_range = "Use a number from 1 to {max_bike_number}."
+
+pub const run_size_range =
+  "A run takes from 1 to {max_run_size} bikes. Leave it empty for no limit."
+
+pub const run_count_range = "A day has from 1 to {max_run_count} runs. Leave it empty for no limit."
 
 const weekdays = ["Monday", "Tuesday", "Wednesday", "Thursday", "Friday", "Saturday", "Sunday"]
 

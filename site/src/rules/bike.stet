@@ -6,8 +6,10 @@ import ./trips { Day, DepotId, Journey, Seat, Trip }
 
 part wrong_date
 
+pub const max_bike_number = 99_999
+
 // The number that's painted on the frame.
-pub type BikeNumber = Int where 1 <= it <= 99_999, "Use a number from 1 to 99999."
+pub type BikeNumber = Int where 1 <= it <= max_bike_number, "Use a number from 1 to 99999."
 
 // The office has said that the bike stands at `depot` from the morning of `day`.
 pub data Correction { day: Day, depot: DepotId }

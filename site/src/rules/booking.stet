@@ -5,7 +5,9 @@ import ./trips { CleaningDays, Day, DepotId, Journey, RiderId }
 
 pub type TourId = distinct Int
 
-pub type TourDays = Int where 1 <= it <= 90, "A tour takes from 1 to 90 days."
+pub const max_tour_days = 90
+
+pub type TourDays = Int where 1 <= it <= max_tour_days, "A tour takes from 1 to 90 days."
 
 // `days` counts both the day of the pick-up and the day of the drop-off.
 pub data Tour { name: Text, from: DepotId, to: DepotId, days: TourDays }

@@ -6,7 +6,9 @@ import ./sizing { Model }
 import ./trips { BookingId, Day, DepotId, Seat }
 import ./van { Limits, Run }
 
-pub type BikeCount = Int where 1 <= it <= 200, "Add from 1 to 200 bikes at a time."
+pub const max_bike_count = 200
+
+pub type BikeCount = Int where 1 <= it <= max_bike_count, "Add from 1 to 200 bikes at a time."
 
 // To save with no id is to add. `correct_run` says that a van run didn't go. `correct_date` says
 // that today is right, though the last change was dated later.

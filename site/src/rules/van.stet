@@ -4,8 +4,11 @@ import time
 import ./change { Change, Refusal }
 import ./trips { Day, DepotId, Trip, van_trip }
 
-pub type RunSize = Int where 1 <= it <= 60, "A run takes from 1 to 60 bikes."
-pub type RunCount = Int where 1 <= it <= 10, "A day has from 1 to 10 runs."
+pub const max_run_size = 60
+pub const max_run_count = 10
+
+pub type RunSize = Int where 1 <= it <= max_run_size, "A run takes from 1 to 60 bikes."
+pub type RunCount = Int where 1 <= it <= max_run_count, "A day has from 1 to 10 runs."
 
 pub type Weekday = monday | tuesday | wednesday | thursday | friday | saturday | sunday
 
