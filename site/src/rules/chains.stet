@@ -42,8 +42,8 @@ pub fn first_van_day(ready_on: Int, today: Day) -> Int { max(ready_on, today + 1
 // Whether a bike that's free at `depot` from the day `ready_on` could be at the journey's pick-up
 // in time, if the van had no limits.
 pub fn can_reach(depot: DepotId, ready_on: Int, journey: Journey, today: Day) -> Bool {
-  if depot == journey.from { return ready_on <= journey.first }
-  first_van_day(ready_on, today) < journey.first
+  ready_on <= journey.first
+    and (depot == journey.from or first_van_day(ready_on, today) < journey.first)
 }
 
 // Proposes a bike for as many waiting riders as it can, in order of their first days. `schedule`
