@@ -1,23 +1,12 @@
+import ../testing/examples { assen, city_53, company, delft, gouda }
 import ./bike { BikeNumber }
 import ./booking { Booking, Rider, TourId }
-import ./depot { Spot }
-import ./sizing { Model }
 import ./trips { BookingId, Journey, RiderId }
-
-const delft = DepotId(0)
-const gouda = DepotId(1)
-const assen = DepotId(2)
-const model = Model { kind: :city, frame: :m }
-
-fn depots() -> Map<DepotId, Depot> {
-  places = [(delft, 80, 180), (gouda, 100, 180), (assen, 230, 70)]
-  Map.of(places, ((id, x, y)) => (id, Depot { name: "", spot: Spot { x, y }, cleaning_days: 1 }))
-}
 
 // The bikes are numbered from 1.
 fn fleet(homes: [DepotId]) -> Schedule {
   var schedule = Schedule()
-  for at, home in homes { expect schedule.add_bike(at + 1, model, home, 0) }
+  for at, home in homes { expect schedule.add_bike(at + 1, city_53, home, 0) }
   schedule
 }
 
@@ -30,10 +19,10 @@ fn add_rider(edit schedule: Schedule, id: Int, journey: Journey) {
   schedule.set_booking(BookingId(id), Booking { party: "", tour: TourId(1), journey, riders })
 }
 
-fn book(edit schedule: Schedule, id: Int, journey: Journey, today: Day = 0) {
+fn add_and_plan(edit schedule: Schedule, id: Int, journey: Journey, today: Day = 0) {
   last_plan = copy schedule
   add_rider(edit schedule, id, journey)
-  replan(edit schedule, last_plan, depots(), Van {}, today)
+  replan(edit schedule, last_plan, company(1).depots, Van {}, today)
 }
 
 // Each ride is written as its booking's id, and each van trip as "van" and its day.
@@ -49,30 +38,30 @@ fn trips_of(schedule: Schedule, number: BikeNumber) -> Text {
 
 test "a bike that one party leaves serves the next, once it's clean" {
   var schedule = fleet([delft, delft])
-  book(edit schedule, 1, journey(delft, gouda, 10, 16))
-  book(edit schedule, 2, journey(gouda, assen, 18, 24))
+  add_and_plan(edit schedule, 1, journey(delft, gouda, 10, 16))
+  add_and_plan(edit schedule, 2, journey(gouda, assen, 18, 24))
   expect (trips_of(schedule, 1), trips_of(schedule, 2)) == ("1 2", "")
 }
 
 test "a party that leaves during the cleaning gets another bike, by van" {
   var schedule = fleet([delft, delft])
-  book(edit schedule, 1, journey(delft, gouda, 10, 16))
-  book(edit schedule, 2, journey(gouda, assen, 17, 23))
+  add_and_plan(edit schedule, 1, journey(delft, gouda, 10, 16))
+  add_and_plan(edit schedule, 2, journey(gouda, assen, 17, 23))
   expect (trips_of(schedule, 1), trips_of(schedule, 2)) == ("1", "van16 2")
 }
 
 test "a new booking can do the van's job" {
   var schedule = fleet([delft])
-  book(edit schedule, 1, journey(gouda, assen, 18, 24))
+  add_and_plan(edit schedule, 1, journey(gouda, assen, 18, 24))
   expect trips_of(schedule, 1) == "van17 1"
-  book(edit schedule, 2, journey(delft, gouda, 10, 16))
+  add_and_plan(edit schedule, 2, journey(delft, gouda, 10, 16))
   expect trips_of(schedule, 1) == "2 1"
 }
 
 test "the van fetches the nearer bike, and bikes share a run where they can" {
   var schedule = fleet([assen, delft, delft])
-  book(edit schedule, 1, journey(gouda, assen, 10, 16))
-  book(edit schedule, 2, journey(gouda, assen, 14, 20))
+  add_and_plan(edit schedule, 1, journey(gouda, assen, 10, 16))
+  add_and_plan(edit schedule, 2, journey(gouda, assen, 14, 20))
   expect [trips_of(schedule, 1), trips_of(schedule, 2), trips_of(schedule, 3)]
     == ["", "van9 1", "van9 2"]
 }
@@ -80,48 +69,48 @@ test "the van fetches the nearer bike, and bikes share a run where they can" {
 test "a bike joins a run on the day it's clean, and not the day before" {
   for (last, expected) in [(7, "2 van9 3"), (8, "2 van13 3")] {
     var schedule = fleet([delft])
-    book(edit schedule, 1, journey(gouda, assen, 10, 16))
-    expect schedule.add_bike(2, model, delft, 0)
-    book(edit schedule, 2, journey(delft, delft, 4, last))
-    book(edit schedule, 3, journey(gouda, assen, 14, 20))
+    add_and_plan(edit schedule, 1, journey(gouda, assen, 10, 16))
+    expect schedule.add_bike(2, city_53, delft, 0)
+    add_and_plan(edit schedule, 2, journey(delft, delft, 4, last))
+    add_and_plan(edit schedule, 3, journey(gouda, assen, 14, 20))
     expect (trips_of(schedule, 1), trips_of(schedule, 2)) == ("van9 1", expected)
   }
 }
 
 test "a party that moves its dates can't take the bike of one that didn't" {
   var schedule = fleet([delft])
-  book(edit schedule, 1, journey(delft, delft, 20, 26))
-  book(edit schedule, 2, journey(delft, delft, 10, 16))
-  book(edit schedule, 2, journey(delft, delft, 15, 21))
+  add_and_plan(edit schedule, 1, journey(delft, delft, 20, 26))
+  add_and_plan(edit schedule, 2, journey(delft, delft, 10, 16))
+  add_and_plan(edit schedule, 2, journey(delft, delft, 15, 21))
   expect trips_of(schedule, 1) == "1"
 }
 
 test "a new van run is tomorrow at the soonest" {
   var schedule = fleet([delft])
-  book(edit schedule, 1, journey(gouda, assen, 11, 11), today: 10)
+  add_and_plan(edit schedule, 1, journey(gouda, assen, 11, 11), today: 10)
   expect trips_of(schedule, 1) == ""
-  book(edit schedule, 2, journey(gouda, assen, 12, 12), today: 10)
+  add_and_plan(edit schedule, 2, journey(gouda, assen, 12, 12), today: 10)
   expect trips_of(schedule, 1) == "van11 2"
 }
 
 test "a rider keeps their bike, though two new parties could have used it" {
   var schedule = fleet([delft])
-  book(edit schedule, 1, journey(delft, delft, 10, 30))
-  book(edit schedule, 2, journey(delft, delft, 5, 11))
-  book(edit schedule, 3, journey(delft, delft, 20, 26))
+  add_and_plan(edit schedule, 1, journey(delft, delft, 10, 30))
+  add_and_plan(edit schedule, 2, journey(delft, delft, 5, 11))
+  add_and_plan(edit schedule, 3, journey(delft, delft, 20, 26))
   expect trips_of(schedule, 1) == "1"
 }
 
 test "of two riders who are waiting, the one who leaves sooner gets a new bike" {
   var schedule = fleet([])
-  book(edit schedule, 1, journey(delft, gouda, 12, 18))
-  book(edit schedule, 2, journey(assen, gouda, 11, 17))
-  expect schedule.add_bike(1, model, delft, 0)
-  replan(edit schedule, copy schedule, depots(), Van {}, 0)
+  add_and_plan(edit schedule, 1, journey(delft, gouda, 12, 18))
+  add_and_plan(edit schedule, 2, journey(assen, gouda, 11, 17))
+  expect schedule.add_bike(1, city_53, delft, 0)
+  replan(edit schedule, copy schedule, company(1).depots, Van {}, 0)
   expect trips_of(schedule, 1) == "van10 2"
 }
 
-type Town = Int where 0 <= it <= 2
+type Town = Int where 1 <= it <= 3
 type Start = Int where 1 <= it <= 14
 type Nights = Int where 0 <= it <= 3
 data Wish { from: Town, to: Town, first: Start, nights: Nights }
@@ -156,7 +145,7 @@ test "no plan serves more riders, or serves them all with fewer van moves" (
     wishes.map(it => journey(DepotId(it.from), DepotId(it.to), it.first, it.first + it.nights))
   var schedule = fleet(homes.map(it => DepotId(it)))
   for id, wish in journeys { add_rider(edit schedule, id, wish) }
-  replan(edit schedule, Schedule(), depots(), Van {}, 0)
+  replan(edit schedule, Schedule(), company(1).depots, Van {}, 0)
 
   trips = schedule.bikes.values().flat_map(bike => bike.trips)
   (without, vans) =
@@ -166,6 +155,6 @@ test "no plan serves more riders, or serves them all with fewer van moves" (
 
   // Planning again, with nothing changed, shuffles no bikes.
   planned = copy schedule
-  replan(edit schedule, planned, depots(), Van {}, 0)
+  replan(edit schedule, planned, company(1).depots, Van {}, 0)
   expect schedule == planned
 }
