@@ -1,16 +1,9 @@
 import test_tabs { BrowserTab, css, role }
 import ../rules/register { Register }
 import ../testing/march { spring }
-import ../testing/page { open_with }
+import ../testing/page { add_depot, open_with }
 
 with test_tabs
-
-fn add_depot(tab: BrowserTab, town: Str) {
-  tab.click("Add a depot")
-  tab.type("Town", town)
-  tab.press("tab")
-  tab.click("Save depot")
-}
 
 test "an office sets up from nothing, as far as its first van run" {
   set_time_limit(120s)

@@ -67,3 +67,11 @@ pub fn restored(tab: BrowserTab) -> BrowserTab {
   tab.click("Van")
   laptop
 }
+
+// Adds a listed town, on the Tours screen.
+pub fn add_depot(tab: BrowserTab, town: Str) {
+  tab.click("Add a depot")
+  tab.type("Town", town)
+  tab.press("tab")
+  tab.click("Save depot")
+}
