@@ -1,6 +1,9 @@
 // The days are those of March, and everything is entered on the 1st.
 import json
-import ../testing/examples { ann, assen, bike_of, bob, book, booked, changed, city_53, city_57, company, cy, delft, diary, first_party, gouda }
+import ../testing/examples {
+  ann, assen, bike_of, bob, book, booked, changed, city_53, city_57, company, cy, delft, diary,
+  first_party, gouda,
+}
 import ./change { Change }
 import ./depot { Depot }
 import ./outlook

@@ -1,4 +1,6 @@
-import ../testing/examples { assen, book, changed, company, delft, first_party, gouda, leader_of, second_party, third_party }
+import ../testing/examples {
+  assen, book, changed, company, delft, first_party, gouda, leader_of, second_party, third_party,
+}
 import ./depot
 
 fn summary(found: [Effect]) -> List<(Seat, Outcome)> { found.map(it => (it.seat, it.outcome(0))) }

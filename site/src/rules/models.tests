@@ -1,7 +1,10 @@
 // The office changes a bike's type or frame. The days are those of March, and the bookings are
 // entered on the 1st.
 import json
-import ../testing/examples { ann, assen, bike_of, bob, book, book_tall, booked, changed, city_53, city_57, cy, delft, diary, first_party, gouda }
+import ../testing/examples {
+  ann, assen, bike_of, bob, book, book_tall, booked, changed, city_53, city_57, cy, delft, diary,
+  first_party, gouda,
+}
 import ./change { BikeCount, Change, Refusal }
 import ./outlook
 import ./register { Register }

@@ -1,4 +1,6 @@
-import ../testing/examples { assen, book, changed, company, delft, first_party, gouda, leader_of, second_party, third_party }
+import ../testing/examples {
+  assen, book, changed, company, delft, first_party, gouda, leader_of, second_party, third_party,
+}
 import ./service { Hold }
 
 // Ann and Al ride to Gouda. Bob takes one of their bikes on, and the van brings Cy the other.

@@ -1,4 +1,7 @@
-import ../testing/examples { ann, assen, bike_of, bob, book, changed, city_53, company, delft, diary, first_party, gouda, leader_of, party, second_party }
+import ../testing/examples {
+  ann, assen, bike_of, bob, book, changed, city_53, company, delft, diary, first_party, gouda,
+  leader_of, party, second_party,
+}
 import ./change { BikeCount }
 import ./service
 import ./trips { RiderId }

@@ -1,6 +1,12 @@
 // The van's limits and booked runs. The days are in March 2027, which begins on a Monday.
-import ../testing/examples { assen, bike_of, book_tall, changed, city_53, city_57, delft, first_party, gouda, leader_of, party, second_party, third_party }
-import ../testing/march { ann_and_tall_cy, ann_has_the_van, ann_needs_the_van, ann_then_bob, booked_in_march, march, party_of_five, ride, run_on, scattered, trio_on_thursday }
+import ../testing/examples {
+  assen, bike_of, book_tall, changed, city_53, city_57, delft, first_party, gouda, leader_of, party,
+  second_party, third_party,
+}
+import ../testing/march {
+  ann_and_tall_cy, ann_has_the_van, ann_needs_the_van, ann_then_bob, booked_in_march, march,
+  party_of_five, ride, run_on, scattered, trio_on_thursday,
+}
 import ./change { Change }
 import ./depot { Depot, Spot }
 import ./impact

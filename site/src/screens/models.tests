@@ -4,7 +4,9 @@ import test_tabs { BrowserTab, css, open_tab, role }
 import ../testing/examples { book, book_tall, changed, city_53, city_57, delft, gouda }
 import ../testing/march { booked_in_march, march, ride }
 import ../testing/page { choose, open_on, open_with, restored, send_to_workshop }
-import ../testing/readings { bike_shown, cargo, column_texts, lane, question, runs_to_come, whereabouts }
+import ../testing/readings {
+  bike_shown, cargo, column_texts, lane, question, runs_to_come, whereabouts,
+}
 
 with test_tabs
 

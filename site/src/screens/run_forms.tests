@@ -2,7 +2,10 @@
 import test_tabs { BrowserTab, becomes_true, css, role }
 import ../rules/van { Limits }
 import ../testing/examples { assen, delft, gouda }
-import ../testing/march { ann_and_tall_cy, ann_needs_the_van, ann_then_bob, booked_in_march, march, ride, scattered, trio_on_thursday }
+import ../testing/march {
+  ann_and_tall_cy, ann_needs_the_van, ann_then_bob, booked_in_march, march, ride, scattered,
+  trio_on_thursday,
+}
 import ../testing/page { open_on, open_with, reopen, restored }
 import ../testing/readings { cargo, flags, listed, question, runs_to_come }
 

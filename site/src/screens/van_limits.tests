@@ -2,7 +2,9 @@
 import test_tabs { BrowserTab, css, role }
 import ../rules/trips { RiderId }
 import ../testing/examples { delft, gouda, party }
-import ../testing/march { ann_has_the_van, ann_then_bob, booked_in_march, march, party_of_five, ride, scattered }
+import ../testing/march {
+  ann_has_the_van, ann_then_bob, booked_in_march, march, party_of_five, ride, scattered,
+}
 import ../testing/page { open_with }
 import ../testing/readings { flags, listed, question }
 

@@ -5,8 +5,13 @@ import ../rules/register { Register }
 import ../rules/trips { Day }
 import ./correction_checks { expect_correction_does_just_that, expect_the_past_stays }
 import ./model_checks { expect_bikes_stay_put, expect_only_the_named_bike_changes }
-import ./plan_checks { expect_every_bike_turns_up, expect_every_van_is_needed, expect_no_late_bikes, expect_spares_can_be_taken, served }
-import ./service_checks { expect_held_bikes_stay_in, expect_held_days_are_remembered, expect_workshop_days_move }
+import ./plan_checks {
+  expect_every_bike_turns_up, expect_every_van_is_needed, expect_no_late_bikes,
+  expect_spares_can_be_taken, served,
+}
+import ./service_checks {
+  expect_held_bikes_stay_in, expect_held_days_are_remembered, expect_workshop_days_move,
+}
 
 // What holds of every change, whatever the van's limits.
 pub fn expect_sound(register: Register, next: Register, change: Change, today: Day) {

@@ -10,7 +10,11 @@ import ./checks { expect_sound }
 import ./plan_checks { expect_no_queue_jumping }
 import ./play { Season, Turn, play }
 import ./steps { busy_step, change_for, days_passed, random_limits, troubled_step, van_change }
-import ./van_checks { can_drive, expect_booked_runs_stay, expect_flags_are_needed, expect_those_who_had_a_bike_come_first, expect_vans_are_well_used, loads_to_come, waiting, work_of }
+import ./van_checks {
+  can_drive, expect_booked_runs_stay, expect_flags_are_needed,
+  expect_those_who_had_a_bike_come_first, expect_vans_are_well_used, loads_to_come, waiting,
+  work_of,
+}
 
 // With no `limits`, the office keeps changing them, and books, moves and releases runs.
 fn play_with_van(seed: u64, limits: Limits?) -> Season {
